@@ -1,0 +1,29 @@
+// Places on the floor.
+
+// A spot is measured from the middle of the grid, with x to the right and y down. The unit is half
+// the distance between two dots, so the gap between two neighbors has a spot of its own.
+pub data Spot { x: Int, y: Int }
+
+pub table Side | dx: Int | dy: Int {
+  top          | 0       | -1
+  right        | 1       | 0
+  bottom       | 0       | 1
+  left         | -1      | 0
+}
+
+// The next side round a dot.
+pub table turned(side: Side, is_clockwise: Bool) -> Side {
+  :top    | true  => :right
+  :right  | true  => :bottom
+  :bottom | true  => :left
+  :left   | true  => :top
+  :top    | false => :left
+  :right  | false => :top
+  :bottom | false => :right
+  :left   | false => :bottom
+}
+
+// From a dot, one move reaches the gap on that side, and two reach the neighbor.
+pub fn Spot.moved(self, side: Side, moves: Int = 1) -> Spot {
+  Spot { x: @x + side.dx * moves, y: @y + side.dy * moves }
+}

@@ -83,9 +83,23 @@ pub fn Design.is_gap(self, spot: Spot) -> Bool {
 
 // Every spot of the grid, in reading order.
 pub fn Design.spots(self) -> List<Spot> {
+  claim every spot: Spot {
+    if @is_on_grid(spot) { result.has(spot) }
+  }
+
   var spots = List<Spot>()
   for y in 1 - @size..@size {
-    for x in 1 - @size..@size { spots.push(Spot { x, y }) }
+    invariant every spot: Spot {
+      if @is_on_grid(spot) and spot.y < y { spots.has(spot) }
+    }
+
+    for x in 1 - @size..@size {
+      invariant every spot: Spot {
+        if @is_on_grid(spot) and (spot.y < y or (spot.y == y and spot.x < x)) { spots.has(spot) }
+      }
+
+      spots.push(Spot { x, y })
+    }
   }
 
   spots

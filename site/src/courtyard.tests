@@ -1,0 +1,34 @@
+import ./sketch { Recipe, rectangle, sketch }
+
+expect extent_of(Design(5, :free)) is none
+expect extent_of(rectangle(5, 2)) == Extent { left: -4, top: -4, columns: 5, rows: 2 }
+
+expect [1, 75, 400].map(ticks => Unit.meters.show(ticks)) == ["0.5 cm", "37.5 cm", "200 cm"]
+
+expect [0, 2, 47, 48, 51, 109].map(ticks => Unit.feet.show(ticks))
+  == ["0 in", "½ in", "11¾ in", "1 ft", "1 ft ¾ in", "2 ft 3¼ in"]
+
+test "the tighter side sets the spacing, and the dots are centered" {
+  extent = Extent { left: -4, top: -2, columns: 5, rows: 3 }
+  wide = Courtyard { width: 6, depth: 2, border: 0.25 }
+  expect lay_out(wide, extent) == Layout { extent, spacing: 100, from_left: 400, from_top: 100 }
+  deep = Courtyard { unit: :feet, width: 7, depth: 10, border: 1 }
+  expect lay_out(deep, extent) == Layout { extent, spacing: 48, from_left: 72, from_top: 192 }
+}
+
+test "a border that takes the whole courtyard leaves no layout" {
+  extent = Extent { left: 0, top: 0, columns: 1, rows: 1 }
+  expect lay_out(Courtyard { width: 4, depth: 1, border: 0.5 }, extent) is none
+  expect lay_out(Courtyard { width: 1, depth: 1, border: 9 }, extent) is none
+}
+
+test "no dot is put on the border or outside the courtyard" (recipe: Recipe, courtyard: Courtyard) {
+  design = recipe.design()
+  layout = lay_out(courtyard, extent_of(design) else return) else return
+  ticks = courtyard.unit.ticks
+  border = courtyard.border.units * ticks
+  for dot in design.dots() {
+    expect border <= 100 * layout.column_at(dot.x) <= courtyard.width.units * ticks - border
+    expect border <= 100 * layout.row_at(dot.y) <= courtyard.depth.units * ticks - border
+  }
+}

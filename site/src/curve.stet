@@ -1,0 +1,77 @@
+// Rounds the line's steps into a smooth curve. A step has two halves, which meet in the middle of
+// its segment. A half that ends at a crossing is straight, and any other is an eighth of a circle.
+import ./design { Design }
+import ./grid { Spot }
+import ./line { Step, passage }
+
+// Drawings have this many units for each unit of a Spot, so that their numbers can be whole.
+pub const scale = 100
+
+// A circle of this radius, centered on a dot, just touches the four segments round it.
+const radius = 71
+
+data Point { x: Int, y: Int }
+
+// The SVG path of some steps that follow each other.
+pub fn path_data(design: Design, steps: [Step]) -> Text {
+  first = steps.first() else return ""
+  start = start_point(design, first)
+  var path = "M{start.x} {start.y}"
+  for step in steps {
+    path.add(half(design, step.reversed(), step.is_clockwise, middle_point(step)))
+    path.add(half(design, step, step.is_clockwise, end_point(design, step)))
+  }
+
+  path
+}
+
+// The half that lies at the end of `toward`, drawn as far as `to`.
+fn half(design: Design, toward: Step, is_clockwise: Bool, to: Point) -> Text {
+  match passage(design, toward) {
+    :cross => "L{to.x} {to.y}"
+    :curl => "A{radius} {radius} 0 0 {Int(is_clockwise)} {to.x} {to.y}"
+    :glide => "A{radius} {radius} 0 0 {Int(not is_clockwise)} {to.x} {to.y}"
+  }
+}
+
+fn middle_point(step: Step) -> Point {
+  (start, end) = (step.start(), step.end())
+  Point { x: (start.x + end.x) * scale / 2, y: (start.y + end.y) * scale / 2 }
+}
+
+fn start_point(design: Design, step: Step) -> Point { end_point(design, step.reversed()) }
+
+// A line that's turned by a barrier stops short of it, on the side that it came from.
+fn end_point(design: Design, step: Step) -> Point {
+  (x, y) = (step.end().x * scale, step.end().y * scale)
+  clearance = scale - radius
+  match passage(design, step) {
+    :cross => Point { x, y }
+    :curl => Point { x: x - step.exit.dx * clearance, y: y - step.exit.dy * clearance }
+    :glide => Point { x: x + step.entry().dx * clearance, y: y + step.entry().dy * clearance }
+  }
+}
+
+// The curve's length, where the distance between two dots is 1.
+pub fn curve_length(design: Design, steps: [Step]) -> F64 {
+  crossings = steps.count(step => passage(design, step) == :cross)
+    + steps.count(step => passage(design, step.reversed()) == :cross)
+  arcs = 2 * steps.size - crossings
+  straight_half = 2.0.sqrt() / 4.0
+  straight_half * (F64(crossings) + F64(arcs) * 45.0.to_radians())
+}
+
+// The SVG path of a barrier, which is a short stroke through its gap.
+pub fn barrier_data(design: Design, gap: Spot, is_wall: Bool) -> Text {
+  (x, y) = (gap.x * scale, gap.y * scale)
+  is_between_columns = design.beside(gap).0.y == gap.y
+  reach = if is_wall { 42 } else { 62 }
+  if is_between_columns == is_wall {
+    "M{x} {y - reach}V{y + reach}"
+  } else {
+    "M{x - reach} {y}H{x + reach}"
+  }
+}
+
+// Each loop's hue is a golden angle on from the last, so that neighbors in the list are far apart.
+pub fn loop_hue(index: Int) -> F64 { (85.0 + 137.508 * F64(index)).floor_mod(360.0).round_to(1) }

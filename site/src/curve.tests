@@ -1,0 +1,34 @@
+import ./loops { trace_loops }
+import ./sketch { Recipe, rectangle, sketch }
+
+test "a lone dot has a circle round it" {
+  design = Design(3, :free).painted(Spot { x: 0, y: 0 }, :dot)
+  steps = trace_loops(design)[0].steps
+  expect path_data(design, steps[..1]) == "M0 -71A71 71 0 0 1 50 -50A71 71 0 0 1 71 0"
+  expect curve_length(design, steps).is_near(2.2214, 0.0001)
+}
+
+test "the line goes straight through a crossing, and bends the other way beside a bridge" {
+  design = rectangle(3, 1).painted(Spot { x: 1, y: -2 }, :bridge)
+  steps = trace_loops(design)[0].steps
+  expect path_data(design, steps[..1]) == "M-200 -271A71 71 0 0 1 -150 -250L-100 -200"
+  expect path_data(design, steps[2..3]) == "M0 -129A71 71 0 0 0 50 -150A71 71 0 0 1 100 -171"
+}
+
+test "a wall stands across its gap, and a bridge lies along it" {
+  design = rectangle(3, 3)
+  expect barrier_data(design, Spot { x: 1, y: 0 }, true) == "M100 -42V42"
+  expect barrier_data(design, Spot { x: 0, y: 1 }, true) == "M-42 100H42"
+  expect barrier_data(design, Spot { x: 1, y: 0 }, false) == "M38 0H162"
+}
+
+test "each step is drawn from where the last one ended" (recipe: Recipe) {
+  design = recipe.design()
+  for found in trace_loops(design) {
+    for i, step in found.steps {
+      expect end_point(design, step) == start_point(design, found.steps[(i + 1) % found.steps.size])
+    }
+  }
+}
+
+expect Set.of(List.filled_by(225, index => "{loop_hue(index)}")).size == 225

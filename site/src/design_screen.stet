@@ -1,0 +1,38 @@
+// The screen where the design is painted and its loops are joined.
+import ./curve { loop_hue }
+import ./floor { Floor }
+import ./studio
+
+pub view DesignScreen() {
+  <div class="stage"><div class="canvas"><Floor/></div></div>
+  <div class="panel">
+    <LoopCount/>
+  </div>
+}
+
+view LoopCount() {
+  live count = studio.loops.size
+  live dot_count = studio.design.dots().size
+
+  <section class="tally" class.whole={@count == 1}>
+    <h2 aria-live="polite">
+      match @count {
+        0 => "An empty floor"
+        1 => "One unbroken loop"
+        else => "{@count} loops"
+      }
+    </h2>
+    <p class="muted">
+      "{@dot_count.with_noun("dot", "dots")} · {studio.loops.sum(it => it.steps.size)} segments"
+    </p>
+    if @count > 1 { <LoopList/> }
+  </section>
+}
+
+view LoopList() {
+  <ul class="loops" aria-label="Segments in each loop">
+    for index, found in studio.loops key index {
+      <li style.--hue={loop_hue(index)}>"{found.steps.size}"</li>
+    }
+  </ul>
+}

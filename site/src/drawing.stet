@@ -1,0 +1,44 @@
+// The layers that every picture of a kolam is made of. They go inside an <svg>.
+import ./curve { barrier_data, loop_hue, path_data, scale }
+import ./design { Design }
+import ./loops { Loop }
+import ./wording { column_name, row_number }
+
+// How far a labeled picture reaches from its middle, in a Spot's units.
+pub fn labeled_reach(design: Design) -> Int { design.size + 1 }
+
+pub fn view_box(reach: Int) -> Text {
+  "{-reach * scale} {-reach * scale} {2 * reach * scale} {2 * reach * scale}"
+}
+
+// A kolam that's all one loop is drawn in plain rice flour.
+pub view Lines(design: Design, loops: List<Loop>) {
+  <g class="lines" class.whole={loops.size == 1}>
+    for index, found in loops key index {
+      <path class="line" style.--hue={loop_hue(index)} d="{path_data(design, found.steps)}Z"/>
+    }
+  </g>
+}
+
+// The dots are one path of round specks, which keeps a page of many pictures light.
+pub view Dots(design: Design) {
+  <path class="dots" d={design.dots().map(dot => "M{dot.x * scale} {dot.y * scale}h0").join("")}/>
+}
+
+pub view Barriers(design: Design) {
+  for gap in design.barriers() key (gap.x, gap.y) {
+    mark = design.mark(gap)
+    <path class="barrier" data-mark={mark.name} d={barrier_data(design, gap, mark == :wall)}/>
+  }
+}
+
+pub view Labels(design: Design) {
+  live edge = -design.size * scale - scale / 2
+
+  <g class="labels" aria-hidden="true" font-size={22 + 2 * design.size}>
+    for at in 1 - design.size..design.size by 2 {
+      <text x={at * scale} y={@edge}>{column_name(design, at)}</text>
+      <text x={@edge} y={at * scale}>"{row_number(design, at)}"</text>
+    }
+  </g>
+}

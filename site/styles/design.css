@@ -1,0 +1,16 @@
+/* The design screen. */
+.panel .tally { gap: 0.35rem }
+.tally.whole h2 { color: var(--primary-text) }
+
+.loops { display: flex; flex-wrap: wrap; gap: 0.3rem; max-height: 3.6rem; margin: 0.2rem 0 0; padding: 0; overflow-y: auto; list-style: none }
+.loops li {
+  min-width: 2.1rem;
+  margin: 0;
+  padding: 0.1rem 0.5rem;
+  border-radius: 1rem;
+  color: #2a1208;
+  background: oklch(0.82 0.15 var(--hue));
+  font-size: 0.8rem;
+  font-weight: 600;
+  text-align: center;
+}

@@ -1,0 +1,37 @@
+/* The bar along the top, and under it a stage for the picture with a panel beside it. */
+.app { display: grid; grid-template: auto minmax(0, 1fr) / minmax(0, 1fr); height: 100dvh; background: var(--panel) }
+
+.bar { display: flex; align-items: center; gap: 0.5rem 2rem; padding: 0.5rem 1.25rem; border-bottom: 1px solid var(--rule) }
+.bar h1 { display: flex; align-items: center; gap: 0.65rem; margin: 0; font-size: 1.3rem; white-space: nowrap }
+.bar h1 img { width: 2.1rem; height: 2.1rem }
+
+.screen { display: grid; grid-template: minmax(0, 1fr) / minmax(0, 1fr) 24rem; padding: 0 }
+
+.stage {
+  position: relative;
+  display: flex;
+  flex-direction: column;
+  gap: 0.5rem;
+  padding: 1rem;
+  color: var(--flour);
+  background: radial-gradient(circle at 50% 48%, #5c1b11, var(--floor) 45%, var(--floor-edge) 110%);
+}
+
+.canvas { flex: 1; display: grid; place-items: center; min-height: 0; container-type: size }
+.canvas > svg { width: min(100cqw, 100cqh) }
+
+.panel { position: relative; display: flex; flex-direction: column; gap: 1.25rem; padding: 1.25rem; overflow-y: auto }
+.panel section { display: flex; flex-direction: column; gap: 0.6rem }
+.panel section + section { padding-top: 1.1rem; border-top: 1px solid var(--rule) }
+.panel h2 { margin: 0; font-size: 1.9rem; line-height: 1.1 }
+.panel h3 { margin: 0; font-size: 1.1rem }
+.panel p { margin: 0 }
+
+@media screen and (max-width: 820px) {
+  .app { display: block; height: auto; min-height: 100dvh }
+  .bar { flex-wrap: wrap; gap: 0.25rem; padding: 0.5rem 0.75rem 0 }
+  .bar h1 { font-size: 1.1rem }
+  .screen { display: block }
+  .stage { padding: 0.75rem 0.5rem }
+  .canvas { flex: none; height: min(100vw - 1rem, 70dvh) }
+}

@@ -1,4 +1,5 @@
 // A page for designing a kolam, joining its lines into one loop, and drawing it on the ground.
+import widgets/tooltips
 import ./design_screen { DesignScreen }
 
 view Page() {
@@ -7,5 +8,6 @@ view Page() {
       <h1><img src="/icon.svg" alt=""/>"Kolam Loop Designer"</h1>
     </header>
     <main class="screen"><DesignScreen/></main>
+    <tooltips.Tooltips/>
   </div>
 }

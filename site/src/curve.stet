@@ -73,5 +73,10 @@ pub fn barrier_data(design: Design, gap: Spot, is_wall: Bool) -> Text {
   }
 }
 
+// One SVG path with a speck at each spot, which keeps a page of many pictures light.
+pub fn specks(spots: [Spot]) -> Text {
+  spots.map(spot => "M{spot.x * scale} {spot.y * scale}h0").join("")
+}
+
 // Each loop's hue is a golden angle on from the last, so that neighbors in the list are far apart.
 pub fn loop_hue(index: Int) -> F64 { (85.0 + 137.508 * F64(index)).floor_mod(360.0).round_to(1) }

@@ -2,9 +2,14 @@
 import ./curve { loop_hue }
 import ./floor { Floor }
 import ./studio
+import ./toolbar { Toolbar }
 
 pub view DesignScreen() {
-  <div class="stage"><div class="canvas"><Floor/></div></div>
+  <div class="stage">
+    <Toolbar/>
+    <div class="canvas"><Floor/></div>
+    <p class="hint">{studio.brush.hint}</p>
+  </div>
   <div class="panel">
     <LoopCount/>
   </div>

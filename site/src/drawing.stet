@@ -1,5 +1,5 @@
 // The layers that every picture of a kolam is made of. They go inside an <svg>.
-import ./curve { barrier_data, loop_hue, path_data, scale }
+import ./curve { barrier_data, loop_hue, path_data, scale, specks }
 import ./design { Design }
 import ./loops { Loop }
 import ./wording { column_name, row_number }
@@ -20,9 +20,8 @@ pub view Lines(design: Design, loops: List<Loop>) {
   </g>
 }
 
-// The dots are one path of round specks, which keeps a page of many pictures light.
 pub view Dots(design: Design) {
-  <path class="dots" d={design.dots().map(dot => "M{dot.x * scale} {dot.y * scale}h0").join("")}/>
+  <path class="dots" d={specks(design.dots())}/>
 }
 
 pub view Barriers(design: Design) {

@@ -1,17 +1,136 @@
-// The floor that the design is painted on.
+// The floor that the design is painted on, by a pointer or by the keys.
+import ./brush { Position }
+import ./curve { barrier_data, scale, specks }
+import ./design { Design, Mark }
 import ./drawing { Barriers, Dots, Labels, Lines, labeled_reach, view_box }
+import ./grid { Side, Spot }
 import ./studio
+import ./wording { describe_spot }
 
 pub view Floor() {
+  // Only the pointer that began a stroke goes on with it, so a resting palm paints nothing.
+  var pointer_id = 0
+  var hover: Position? = none
+  var cursor: Spot? = none
+
+  live reach = labeled_reach(studio.design)
+  live cursor_on_grid = if @cursor is some(spot) and studio.design.is_on_grid(spot) {
+    spot
+  } else {
+    none
+  }
+
+  fn position_of(event: PointerEvent) -> Position {
+    Position {
+      x: (2.0 * event.x / event.width - 1.0) * F64(@reach),
+      y: (2.0 * event.y / event.height - 1.0) * F64(@reach),
+    }
+  }
+
+  fn press(event: PointerEvent) {
+    if event.button != 0 or (studio.is_brushing and event.id != @pointer_id) { return }
+    (@pointer_id, @hover, @cursor) = (event.id, none, none)
+    studio.begin_stroke(position_of(event))
+  }
+
+  fn move(event: PointerEvent) {
+    if studio.is_brushing {
+      if event.id == @pointer_id { studio.extend_stroke(position_of(event)) }
+    } else if not event.touch {
+      @hover = position_of(event)
+    }
+  }
+
+  fn press_key(event: KeyEvent) {
+    if event.ctrl or event.meta or event.alt { return }
+    if arrow_side(event.key) is some(side) {
+      next = @cursor_on_grid?.moved(side) else Spot { x: 0, y: 0 }
+      if studio.design.is_on_grid(next) { @cursor = next }
+    } else if event.key is " " | "Enter" and @cursor_on_grid is some(spot) {
+      studio.change_to(studio.settled.painted(spot, next_mark(studio.settled, spot)))
+    } else {
+      return
+    }
+
+    event.prevent_default()
+  }
+
   <svg
     id="floor"
-    viewBox={view_box(labeled_reach(studio.design))}
-    role="img"
-    aria-label="The floor"
+    viewBox={view_box(@reach)}
+    role="application"
+    aria-label="The floor. The arrow keys move over it, and Space changes a dot or a gap."
+    tabindex="0"
+    on.pointerdown={press(event)}
+    on.pointermove={move(event)}
+    on.pointerup={if event.id == @pointer_id { studio.end_stroke() }}
+    on.pointercancel={if event.id == @pointer_id { studio.cancel_stroke() }}
+    on.pointerleave={@hover = none}
+    on.keydown={press_key(event)}
+    on.keydown.escape={studio.cancel_stroke()}
+    on.blur={@cursor = none}
   >
     <Labels design={studio.design}/>
+    <Mirrors design={studio.design}/>
+    <UnusedPlaces design={studio.design}/>
     <Barriers design={studio.design}/>
     <Lines design={studio.design} loops={studio.loops}/>
     <Dots design={studio.design}/>
+    if @hover is some(at) and studio.brush.aim(studio.design, at) is some(spot) {
+      <g class="aim"><Ghosts design={studio.design} spot={spot} mark={studio.brush.mark}/></g>
+    }
+    if @cursor_on_grid is some(spot) {
+      <circle class="cursor" cx={spot.x * scale} cy={spot.y * scale} r="52"/>
+    }
   </svg>
+  <p class="sr-only" id="cursor-place" aria-live="polite">
+    if @cursor_on_grid is some(spot) { {describe_spot(studio.design, spot)} }
+  </p>
+}
+
+table arrow_side(key: Str) -> Side? {
+  "ArrowUp"    => :top
+  "ArrowRight" => :right
+  "ArrowDown"  => :bottom
+  "ArrowLeft"  => :left
+  else         => none
+}
+
+// Space goes through the marks that a spot can hold.
+fn next_mark(design: Design, spot: Spot) -> Mark {
+  match design.mark(spot) {
+    :empty => if design.is_dot_place(spot) { :dot } else { :wall }
+    :wall => :bridge
+    :dot | :bridge => :empty
+  }
+}
+
+// Shows where a mark would go, with all of its twins.
+view Ghosts(design: Design, spot: Spot, mark: Mark) {
+  for i, twin in design.symmetry.twins(spot) key i {
+    if mark is :wall | :bridge {
+      <path d={barrier_data(design, twin, mark == :wall)}/>
+    } else {
+      <circle cx={twin.x * scale} cy={twin.y * scale} r="36"/>
+    }
+  }
+}
+
+view UnusedPlaces(design: Design) {
+  live places =
+    design.spots().filter(spot => design.is_dot_place(spot) and not design.has_dot(spot))
+
+  <path class="unused" d={specks(@places)}/>
+}
+
+view Mirrors(design: Design) {
+  live end = design.size * scale
+
+  <g class="mirrors">
+    if design.symmetry is :mirror | :two_mirrors | :four_mirrors { <path d="M0 {-@end}V{@end}"/> }
+    if design.symmetry is :two_mirrors | :four_mirrors { <path d="M{-@end} 0H{@end}"/> }
+    if design.symmetry is :four_mirrors {
+      <path d="M{-@end} {-@end}L{@end} {@end}M{@end} {-@end}L{-@end} {@end}"/>
+    }
+  </g>
 }

@@ -1,6 +1,51 @@
-// The design that's being worked on.
+// The design that's being worked on, the stroke that's under way, and the changes that can be
+// undone.
+import extra/undo
+import ./brush { Brush, Position, Stroke }
+import ./design { Design }
 import ./loops { trace_loops }
 import ./patterns { first_design }
 
-pub var design = first_design()
+// The design as it was when the last change ended.
+pub var settled = first_design()
+pub var brush = Brush.wall
+
+var history = undo.History<Design>.new(max_steps: 200)
+var stroke: Stroke? = none
+
+pub live design = @stroke?.draft else @settled
 pub live loops = trace_loops(@design)
+pub live is_brushing = @stroke is not none
+pub live can_undo = @history.can_undo()
+pub live can_redo = @history.can_redo()
+
+// Every change goes through here, as one step that can be undone.
+pub fn change_to(next: Design) {
+  @stroke = none
+  if next == @settled { return }
+  @history.record(copy @settled)
+  @settled = next
+}
+
+// In the middle of a stroke, this takes back just that stroke.
+pub fn undo_change() {
+  if @is_brushing { return cancel_stroke() }
+  @history.undo(edit @settled)
+}
+
+pub fn redo_change() {
+  @stroke = none
+  @history.redo(edit @settled)
+}
+
+pub fn pick_up(chosen: Brush) { @brush = chosen }
+
+pub fn begin_stroke(at: Position) { @stroke = Stroke(@settled, @brush, at) }
+
+pub fn extend_stroke(to: Position) {
+  if edit @stroke is some(under_way) { under_way.extend(to) }
+}
+
+pub fn end_stroke() { change_to(copy @design) }
+
+pub fn cancel_stroke() { @stroke = none }

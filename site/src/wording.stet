@@ -24,6 +24,16 @@ pub fn gap_name(design: Design, gap: Spot) -> Text {
   "between {dot_name(design, first)} and {dot_name(design, second)}"
 }
 
+pub fn describe_spot(design: Design, spot: Spot) -> Text {
+  mark = design.mark(spot)
+  if design.is_dot_place(spot) {
+    return "{if mark == :dot { "Dot" } else { "No dot" }} at {dot_name(design, spot)}"
+  }
+
+  if not design.is_gap(spot) { return "Nothing goes here" }
+  "{if mark == :empty { "Crossing" } else { "A {mark.name}" }} {gap_name(design, spot)}"
+}
+
 pub fn describe_suggestion(design: Design, suggestion: Suggestion) -> Text {
   spot = suggestion.spot
   (present, wanted) = (design.mark(spot), suggestion.mark)

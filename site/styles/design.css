@@ -14,3 +14,10 @@
   font-weight: 600;
   text-align: center;
 }
+
+#floor { touch-action: none; cursor: crosshair; border-radius: 1rem; outline-color: var(--turmeric) }
+.unused { stroke: var(--flour); stroke-width: 14; opacity: 0.2 }
+.mirrors { stroke: var(--turmeric); stroke-width: 4; stroke-dasharray: 4 22; opacity: 0.45 }
+.aim { fill: none; stroke: var(--flour); stroke-width: 12; opacity: 0.55 }
+.cursor { fill: none; stroke: var(--turmeric); stroke-width: 10 }
+.brush-icon { width: 1.15rem; stroke: currentColor }

@@ -20,6 +20,15 @@
 .canvas { flex: 1; display: grid; place-items: center; min-height: 0; container-type: size }
 .canvas > svg { width: min(100cqw, 100cqh) }
 
+.hint { margin: 0; text-align: center; font-size: 0.9rem; opacity: 0.8 }
+
+/* Controls that lie on the stage. */
+.toolbar { display: flex; justify-content: center; gap: 0.75rem }
+.tray { display: flex; align-items: center; gap: 2px; padding: 4px; border-radius: 2rem; background: #0006 }
+.tray button { border: 0; border-radius: 2rem; color: var(--flour); background: none; box-shadow: none; outline-color: var(--turmeric) }
+.tray button:hover:enabled { background: #fff2 }
+.tray button:is([aria-pressed="true"], .main):enabled { color: #35100a; background: var(--turmeric) }
+
 .panel { position: relative; display: flex; flex-direction: column; gap: 1.25rem; padding: 1.25rem; overflow-y: auto }
 .panel section { display: flex; flex-direction: column; gap: 0.6rem }
 .panel section + section { padding-top: 1.1rem; border-top: 1px solid var(--rule) }
@@ -34,4 +43,7 @@
   .screen { display: block }
   .stage { padding: 0.75rem 0.5rem }
   .canvas { flex: none; height: min(100vw - 1rem, 70dvh) }
+  .toolbar { flex-wrap: wrap; gap: 0.35rem }
+  .tray button { gap: 0.25rem; padding-inline: 0.5rem; font-size: 0.8rem }
+  .hint { min-height: 2lh }
 }

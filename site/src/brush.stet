@@ -1,0 +1,72 @@
+// Turns a pointer's path over the floor into marks.
+import ./design { Design, Mark }
+import ./grid { Spot }
+
+pub table Brush | label: Str | mark: Mark | hint: Str {
+  dots          | "Dots"     | :dot       | "Tap or drag to set dots. Start on a dot to rub dots out."
+  wall          | "Wall"     | :wall      | "Tap or drag between two dots. A wall turns the line back round each."
+  bridge        | "Bridge"   | :bridge    | "Tap or drag between two dots. The line runs along a bridge, on both sides."
+  eraser        | "Erase"    | :empty     | "Tap or drag over dots, walls and bridges to rub them out."
+}
+
+// A place on the floor in a Spot's units, which needn't be whole.
+pub data Position { x: F64, y: F64 }
+
+fn Position.distance_to(self, spot: Spot) -> F64 { (@x - F64(spot.x)).hypot(@y - F64(spot.y)) }
+
+// A press may be well off its target. A drag has to pass closer, or a stroke along one row of gaps
+// would catch the rows beside it.
+const press_reach = 1.1
+const drag_reach = 0.6
+
+// The nearest spot that this brush can work on.
+pub fn Brush.aim(self, design: Design, at: Position, reach: F64 = press_reach) -> Spot? {
+  (x, y) = (try at.x.round().to_int(-99, 99), try at.y.round().to_int(-99, 99))
+  List
+    .filled_by(9, i => Spot { x: x + i % 3 - 1, y: y + i / 3 - 1 })
+    .filter(spot => at.distance_to(spot) <= reach and @works_on(design, spot))
+    .min_by(spot => at.distance_to(spot).ordered_bits())
+}
+
+fn Brush.works_on(self, design: Design, spot: Spot) -> Bool {
+  if self == :eraser { design.mark(spot) != :empty } else { design.can_hold(spot, @mark) }
+}
+
+// One press and drag. The first spot that it reaches decides what it does: if that already has the
+// brush's mark, the whole stroke rubs such marks out.
+pub type Stroke {
+  brush: Brush,
+  last: Position,
+  is_rubbing_out: Bool? = none,
+  pub readonly draft: Design,
+}
+
+pub fn Stroke.new(design: Design, brush: Brush, at: Position) -> Stroke {
+  var stroke = Stroke { brush, last: at, draft: design }
+  if brush.aim(design, at) is some(spot) { stroke.touch(spot) }
+  stroke
+}
+
+// A quick hand covers several spots between two events, so the way between them is brushed too.
+pub fn Stroke.extend(edit self, to: Position) {
+  (dx, dy) = (to.x - @last.x, to.y - @last.y)
+  count = (4.0 * dx.hypot(dy)).ceil().to_int_clamped(1, 1000)
+  for i in 1..=count {
+    share = F64(i) / F64(count)
+    at = Position { x: @last.x + dx * share, y: @last.y + dy * share }
+    if @brush.aim(@draft, at, reach: drag_reach) is some(spot) { @touch(spot) }
+  }
+
+  @last = to
+}
+
+fn Stroke.touch(edit self, spot: Spot) {
+  has_mark = @draft.mark(spot) == @brush.mark
+  is_rubbing_out = @is_rubbing_out else has_mark
+  @is_rubbing_out = is_rubbing_out
+  if not is_rubbing_out {
+    @draft.paint(spot, @brush.mark)
+  } else if has_mark {
+    @draft.paint(spot, :empty)
+  }
+}

@@ -1,0 +1,44 @@
+import ./sketch { rectangle, sketch }
+
+fn drag(design: Design, brush: Brush, from: (F64, F64), to: (F64, F64)) -> Design {
+  var stroke = Stroke(design, brush, Position { x: from.0, y: from.1 })
+  stroke.extend(Position { x: to.0, y: to.1 })
+  stroke.draft
+}
+
+test "one quick drag sets a whole row of dots, and another rubs it out" {
+  row = drag(Design(5, :free), :dots, (-4.3, -3.8), (4.0, -4.0))
+  expect row == rectangle(5, 1)
+  expect drag(row, :dots, (4.0, -4.0), (-90.0, -4.0)) == Design(5, :free)
+}
+
+test "a drag between two rows only walls those rows apart" {
+  expect drag(rectangle(3, 3), :wall, (-2.0, -1.2), (2.0, -0.8)) == sketch("""
+    o o o
+    # # #
+    o o o
+
+    o o o
+    """)
+}
+
+test "a stroke that crosses its own mirror image doesn't rub it out" {
+  expect drag(Design(3, :mirror), :dots, (-2.0, 0.0), (2.0, 0.0)).dots().size == 3
+}
+
+test "rubbing out walls leaves bridges, and the eraser takes both" {
+  design = sketch("""
+    o o o
+    # = #
+    o o o
+
+    . . .
+    """)
+  expect drag(design, :wall, (-2.0, -1.0), (2.0, -1.0)).barriers() == [Spot { x: 0, y: -1 }]
+  expect drag(design, :eraser, (-2.0, -1.0), (2.0, -1.0)) == rectangle(3, 2)
+}
+
+test "a press far from anything does nothing" {
+  expect drag(rectangle(3, 1), :wall, (1.0, 2.0), (1.0, 2.0)) == rectangle(3, 1)
+  expect Brush.dots.aim(rectangle(3, 1), Position { x: F64.nan(), y: 1e30 }) is none
+}

@@ -1,0 +1,82 @@
+import test_tabs { css, open_tab }
+import ./visitor { bridges, counts, dab, point, walls }
+
+with test_tabs
+
+const floor = css("#floor")
+
+test "a tap puts a wall at each twin, and a second tap takes them away" {
+  tab = open_tab("/")
+  before = walls(tab)
+  dab(tab, 0, -7)
+  expect walls(tab) == before + 4
+  expect tab.count(css("#floor .barrier[d='M-42 -700H42'], #floor .barrier[d='M700 -42V42']")) == 2
+  dab(tab, 0, -7)
+  expect walls(tab) == before
+}
+
+test "a drag is one step to undo and to redo" {
+  tab = open_tab("/")
+  expect tab.is_disabled("Undo") and tab.is_disabled("Redo")
+  tab.click("Dots")
+  point(tab, -8, -8)
+  tab.pointer_down()
+  point(tab, -4, -8)
+  tab.pointer_up()
+  expect counts(tab) == "53 dots · 212 segments"
+  tab.click("Undo")
+  expect counts(tab) == "41 dots · 164 segments" and tab.is_disabled("Undo")
+  tab.click("Redo")
+  expect counts(tab) == "53 dots · 212 segments" and tab.is_disabled("Redo")
+}
+
+test "a tap that paints nothing isn't a step" {
+  tab = open_tab("/")
+  dab(tab, -8, -8)
+  expect tab.is_disabled("Undo")
+}
+
+test "Escape takes back a stroke, and the rest of that drag paints nothing" {
+  tab = open_tab("/")
+  tab.click("Erase")
+  point(tab, 0, -8)
+  tab.pointer_down()
+  expect counts(tab) == "37 dots · 148 segments"
+  tab.press("escape")
+  point(tab, 0, 0)
+  tab.pointer_up()
+  expect counts(tab) == "41 dots · 164 segments" and tab.is_disabled("Undo")
+}
+
+test "an interrupted touch leaves no marks, and a second finger makes none" {
+  tab = open_tab("/")
+  tab.click("Bridge")
+  tab.finger_down(floor, 0.0, -700.0)
+  expect bridges(tab) == 4
+  tab.cancel_touch()
+  expect bridges(tab) == 0
+
+  tab.finger_down(floor, 0.0, -700.0)
+  tab.finger_down(floor, 0.0, -500.0, finger: 2)
+  tab.finger_move(floor, 0.0, -100.0, finger: 2)
+  tab.finger_up(finger: 2)
+  tab.finger_up()
+  expect bridges(tab) == 4
+}
+
+test "the keys reach a dot and a gap, and say what's there" {
+  tab = open_tab("/")
+  place = css("#cursor-place")
+  tab.press_in(floor, "right")
+  expect tab.texts(place) == ["Dot at E5"]
+  tab.press("right")
+  expect tab.texts(place) == ["Crossing between E5 and F5"]
+  for expected in ["A wall", "A bridge", "Crossing"] {
+    tab.press("space")
+    expect tab.texts(place) == ["{expected} between E5 and F5"]
+  }
+
+  for _ in 0..9 { tab.press("right") }
+  tab.press("enter")
+  expect tab.texts(place) == ["No dot at I5"] and counts(tab) == "37 dots · 148 segments"
+}

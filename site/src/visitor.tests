@@ -1,0 +1,21 @@
+// What page tests share: the things that someone does on the page, and what they read off it.
+import test_tabs { BrowserTab, css }
+
+// Points at a spot of the floor.
+pub fn point(tab: BrowserTab, x: Int, y: Int) {
+  tab.point_at(css("#floor"), F64(100 * x), F64(100 * y))
+}
+
+pub fn dab(tab: BrowserTab, x: Int, y: Int) {
+  point(tab, x, y)
+  tab.pointer_down()
+  tab.pointer_up()
+}
+
+pub fn heading(tab: BrowserTab) -> Text { tab.texts(css(".tally h2")).join("") }
+
+pub fn counts(tab: BrowserTab) -> Text { tab.texts(css(".tally p")).join("") }
+
+pub fn walls(tab: BrowserTab) -> Int { tab.count(css("#floor [data-mark=wall]")) }
+
+pub fn bridges(tab: BrowserTab) -> Int { tab.count(css("#floor [data-mark=bridge]")) }

@@ -1,6 +1,7 @@
 // The screen where the design is painted and its loops are joined.
 import ./curve { loop_hue }
 import ./floor { Floor }
+import ./settings { GridSizer, SymmetryPicker }
 import ./studio
 import ./toolbar { Toolbar }
 
@@ -12,6 +13,10 @@ pub view DesignScreen() {
   </div>
   <div class="panel">
     <LoopCount/>
+    <SymmetryPicker/>
+    <section>
+      <GridSizer/>
+    </section>
   </div>
 }
 

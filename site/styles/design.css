@@ -21,3 +21,11 @@
 .aim { fill: none; stroke: var(--flour); stroke-width: 12; opacity: 0.55 }
 .cursor { fill: none; stroke: var(--turmeric); stroke-width: 10 }
 .brush-icon { width: 1.15rem; stroke: currentColor }
+
+.symmetries { display: grid; grid-template-columns: repeat(3, 1fr); gap: 0.35rem }
+.symmetries button { flex-direction: column; gap: 0.15rem; height: auto; padding: 0.4rem 0.2rem; font-size: 0.8rem; background: var(--raised) }
+.symmetries svg { width: 1.5rem; height: 1.5rem; fill: var(--primary-text) }
+.symmetries [aria-pressed="true"] { border-color: var(--primary); box-shadow: 0 0 0 1px var(--primary); background: color-mix(in srgb, var(--turmeric) 22%, var(--raised)) }
+
+.sizer { display: flex; align-items: center; gap: 0.35rem }
+.sizer output { min-width: 3.6rem; text-align: center; font-variant-numeric: tabular-nums }

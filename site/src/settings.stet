@@ -1,0 +1,57 @@
+// The choices that hold for the whole design: its symmetry and the size of its grid.
+import icons { Icon }
+import ./grid { Spot }
+import ./studio
+import ./symmetry { Symmetry }
+
+pub view SymmetryPicker() {
+  <section>
+    <h3>"Symmetry"</h3>
+    <div class="symmetries" role="group" aria-label="Symmetry">
+      for symmetry in Symmetry.all {
+        <button
+          aria-pressed={symmetry == studio.design.symmetry}
+          on.click={studio.change_to(studio.settled.with_symmetry(symmetry))}
+        >
+          <svg viewBox="-12 -12 24 24" aria-hidden="true"><path d={petals(symmetry)}/></svg>
+          {symmetry.label}
+        </button>
+      }
+    </div>
+  </section>
+}
+
+// A lopsided petal, repeated as the symmetry would repeat it.
+fn petals(symmetry: Symmetry) -> Text {
+  roots = symmetry.twins(Spot { x: 1, y: -3 })
+  tips = symmetry.twins(Spot { x: 1, y: -11 })
+  sides = symmetry.twins(Spot { x: 7, y: -9 })
+  List
+    .filled_by(roots.size, i => {
+      "M{roots[i].x} {roots[i].y}L{tips[i].x} {tips[i].y}L{sides[i].x} {sides[i].y}Z"
+    })
+    .join("")
+}
+
+pub view GridSizer() {
+  <div class="sizer">
+    <span>"Grid"</span>
+    <ResizeButton label="Smaller grid" rings={-1}><Icon name={icons.minus}/></ResizeButton>
+    <output>"{studio.design.size} × {studio.design.size}"</output>
+    <ResizeButton label="Larger grid" rings={1}><Icon name={icons.plus}/></ResizeButton>
+  </div>
+}
+
+view ResizeButton(label: Str, rings: Int, children: view()) {
+  live resized = studio.settled.resized(rings)
+
+  <button
+    class="icon small"
+    aria-label={label}
+    data-tip={label}
+    disabled={@resized is none}
+    on.click={studio.change_to(@resized else return)}
+  >
+    children()
+  </button>
+}

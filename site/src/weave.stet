@@ -1,0 +1,89 @@
+// Makes many changes at once: joining all the loops that it can, or weaving new barriers.
+import random { Rng }
+import ./design { Design, Mark }
+import ./islands { count_islands }
+import ./loops { trace_loops }
+import ./suggestions { meeting_places, one_of_each }
+
+// How many changes in a row may fail to join anything before the search gives up, and before it
+// starts to try bridges.
+const patience = 150
+const patience_with_walls = 40
+
+// The same dots with fewer loops, or none if the search finds no way to that.
+pub fn join_loops(design: Design, edit rng: Rng) -> Design? {
+  claim if result is some(joined) {
+    trace_loops(joined).size < trace_loops(design).size and joined.symmetry == design.symmetry
+  }
+
+  joined = tidied(search(design, edit rng), design)
+  if trace_loops(joined).size < trace_loops(design).size { joined } else { none }
+}
+
+// Tries changes at random where loops meet. Under a symmetry, some loops can only be joined by two
+// changes together, so one that leaves the count as it was is kept too.
+fn search(design: Design, edit rng: Rng) -> Design {
+  claim result.symmetry == design.symmetry
+
+  var current = copy design, loops = trace_loops(design), failures = 0
+  var places = meeting_places(current, loops)
+  while failures < patience and rng.choice(places) is some(gap) {
+    trial = current.painted(gap, other_mark(current.mark(gap), failures, edit rng))
+    trial_loops = trace_loops(trial)
+    failures = if trial_loops.size < loops.size { 0 } else { failures + 1 }
+    if trial_loops.size <= loops.size {
+      places = meeting_places(trial, trial_loops)
+      (current, loops) = (trial, trial_loops)
+    }
+  }
+
+  current
+}
+
+// Walls and crossings make the classic look, so bridges wait until those have been tried.
+fn other_mark(mark: Mark, failures: Int, edit rng: Rng) -> Mark {
+  if mark == :bridge {
+    return if rng.chance(0.5) { :wall } else { :empty }
+  }
+
+  if failures > patience_with_walls and rng.chance(0.5) { return :bridge }
+  if mark == :wall { :empty } else { :wall }
+}
+
+// Takes back each change that turned out not to be needed.
+fn tidied(changed: Design, original: Design) -> Design {
+  claim result.symmetry == changed.symmetry
+
+  var tidy = copy changed
+  count = trace_loops(changed).size
+  for gap in one_of_each(original, original.gaps()) {
+    if tidy.mark(gap) == original.mark(gap) { continue }
+    trial = tidy.painted(gap, original.mark(gap))
+    if trace_loops(trial).size <= count { tidy = trial }
+  }
+
+  tidy
+}
+
+// New barriers for the same dots, with as few loops as a few tries can find.
+pub fn reweave(design: Design, edit rng: Rng) -> Design {
+  fewest_possible = count_islands(design)
+  var best = weave_once(design, edit rng)
+  for _ in 0..3 {
+    if trace_loops(best).size == fewest_possible and best != design { break }
+    rival = weave_once(design, edit rng)
+    if trace_loops(rival).size <= trace_loops(best).size { best = rival }
+  }
+
+  best
+}
+
+fn weave_once(design: Design, edit rng: Rng) -> Design {
+  var woven = design.without_barriers()
+  density = 0.15 + 0.25 * rng.float()
+  for gap in one_of_each(design, design.gaps()) {
+    if rng.chance(density) { woven.paint(gap, :wall) }
+  }
+
+  join_loops(woven, edit rng) else woven
+}

@@ -1,4 +1,6 @@
 // The screen where the design is painted and its loops are joined.
+import icons { Icon }
+import ./advice { Advice, weave_again }
 import ./curve { loop_hue }
 import ./floor { Floor }
 import ./settings { GridSizer, SymmetryPicker }
@@ -13,8 +15,21 @@ pub view DesignScreen() {
   </div>
   <div class="panel">
     <LoopCount/>
+    <Advice/>
     <SymmetryPicker/>
     <section>
+      <div class="pair">
+        <button disabled={studio.settled.gaps().is_empty()} on.click={weave_again()}>
+          <Icon name={icons.dices}/>
+          "Surprise me"
+        </button>
+        <button
+          disabled={studio.settled.barriers().is_empty()}
+          on.click={studio.change_to(studio.settled.without_barriers())}
+        >
+          "Clear barriers"
+        </button>
+      </div>
       <GridSizer/>
     </section>
   </div>

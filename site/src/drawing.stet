@@ -1,6 +1,7 @@
 // The layers that every picture of a kolam is made of. They go inside an <svg>.
 import ./curve { barrier_data, loop_hue, path_data, scale, specks }
-import ./design { Design }
+import ./design { Design, Mark }
+import ./grid { Spot }
 import ./loops { Loop }
 import ./wording { column_name, row_number }
 
@@ -28,6 +29,17 @@ pub view Barriers(design: Design) {
   for gap in design.barriers() key (gap.x, gap.y) {
     mark = design.mark(gap)
     <path class="barrier" data-mark={mark.name} d={barrier_data(design, gap, mark == :wall)}/>
+  }
+}
+
+// Shows where a mark would go, with all of its twins.
+pub view Ghosts(design: Design, spot: Spot, mark: Mark) {
+  for i, twin in design.symmetry.twins(spot) key i {
+    if mark is :wall | :bridge {
+      <path d={barrier_data(design, twin, mark == :wall)}/>
+    } else {
+      <circle cx={twin.x * scale} cy={twin.y * scale} r="36"/>
+    }
   }
 }
 

@@ -1,8 +1,9 @@
 // The floor that the design is painted on, by a pointer or by the keys.
+import ./advice { Pointers }
 import ./brush { Position }
-import ./curve { barrier_data, scale, specks }
+import ./curve { scale, specks }
 import ./design { Design, Mark }
-import ./drawing { Barriers, Dots, Labels, Lines, labeled_reach, view_box }
+import ./drawing { Barriers, Dots, Ghosts, Labels, Lines, labeled_reach, view_box }
 import ./grid { Side, Spot }
 import ./studio
 import ./wording { describe_spot }
@@ -76,6 +77,7 @@ pub view Floor() {
     <Barriers design={studio.design}/>
     <Lines design={studio.design} loops={studio.loops}/>
     <Dots design={studio.design}/>
+    <Pointers/>
     if @hover is some(at) and studio.brush.aim(studio.design, at) is some(spot) {
       <g class="aim"><Ghosts design={studio.design} spot={spot} mark={studio.brush.mark}/></g>
     }
@@ -102,17 +104,6 @@ fn next_mark(design: Design, spot: Spot) -> Mark {
     :empty => if design.is_dot_place(spot) { :dot } else { :wall }
     :wall => :bridge
     :dot | :bridge => :empty
-  }
-}
-
-// Shows where a mark would go, with all of its twins.
-view Ghosts(design: Design, spot: Spot, mark: Mark) {
-  for i, twin in design.symmetry.twins(spot) key i {
-    if mark is :wall | :bridge {
-      <path d={barrier_data(design, twin, mark == :wall)}/>
-    } else {
-      <circle cx={twin.x * scale} cy={twin.y * scale} r="36"/>
-    }
   }
 }
 

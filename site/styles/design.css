@@ -29,3 +29,30 @@
 
 .sizer { display: flex; align-items: center; gap: 0.35rem }
 .sizer output { min-width: 3.6rem; text-align: center; font-variant-numeric: tabular-nums }
+
+/* It takes up the slack, so that the controls below stay put as the advice changes. */
+.advice { flex: 1 0 auto; outline: none }
+.advice header { display: flex; align-items: center; justify-content: space-between; gap: 0.5rem }
+.advice ol { display: grid; gap: 0.35rem; margin: 0; padding: 0; list-style: none }
+.advice li { margin: 0 }
+
+.suggestion {
+  display: grid;
+  grid-template-columns: auto 1fr;
+  gap: 0 0.7rem;
+  justify-items: start;
+  width: 100%;
+  height: auto;
+  padding: 0.4rem 0.7rem;
+  background: var(--raised);
+  text-align: start;
+  white-space: normal;
+}
+
+.suggestion:hover { border-color: var(--primary) }
+.suggestion b { grid-row: span 2; display: grid; place-items: center; width: 1.5rem; height: 1.5rem; border-radius: 50%; color: #35100a; background: var(--turmeric) }
+.suggestion small { color: var(--muted-foreground); font-weight: 400 }
+
+.pointer circle { fill: var(--turmeric); stroke: var(--floor-edge); stroke-width: 8 }
+.pointer text { fill: #35100a; font-size: 44px; font-weight: 700; text-anchor: middle; dominant-baseline: central; user-select: none }
+.considered { fill: none; stroke: #fff; stroke-width: 20; filter: drop-shadow(0 0 18px #fff) }

@@ -35,6 +35,7 @@
 .panel h2 { margin: 0; font-size: 1.9rem; line-height: 1.1 }
 .panel h3 { margin: 0; font-size: 1.1rem }
 .panel p { margin: 0 }
+.pair { display: grid; grid-template-columns: 1fr 1fr; gap: 0.35rem }
 
 @media screen and (max-width: 820px) {
   .app { display: block; height: auto; min-height: 100dvh }

@@ -1,0 +1,122 @@
+// The suggestions for joining loops, in the panel and on the floor.
+import icons { Icon }
+import random
+import widgets/toasts
+import ./brush { Position, Stroke }
+import ./curve { scale }
+import ./design { Design }
+import ./drawing { Ghosts }
+import ./grid { Spot }
+import ./islands { count_islands }
+import ./loops { trace_loops }
+import ./studio
+import ./suggestions { Suggestion, suggest }
+import ./weave { join_loops, reweave }
+import ./wording { describe_suggestion }
+
+// These follow the settled design, so that no search slows a stroke down.
+live suggestions = suggest(studio.settled)
+live loop_count = trace_loops(studio.settled).size
+
+// The place in the list of the suggestion that has the pointer or the focus.
+var considered: Int? = none
+
+fn accept(suggestion: Suggestion) {
+  @considered = none
+  studio.change_to(studio.settled.painted(suggestion.spot, suggestion.mark))
+}
+
+fn fresh_rng() -> random.Rng { random.new(Random.below(1 << 40)) }
+
+fn join_all() {
+  var rng = fresh_rng()
+  match join_loops(studio.settled, edit rng) {
+    some(joined) => studio.change_to(joined)
+    none => toasts.show("The search found no barriers that would join these loops.")
+  }
+}
+
+pub fn weave_again() {
+  var rng = fresh_rng()
+  studio.change_to(reweave(studio.settled, edit rng))
+}
+
+pub view Advice() {
+  <section class="advice" tabindex="-1">
+    if @loop_count == 0 {
+      <p>"Set some dots with the Dots brush, and the line will find its own way round them."</p>
+    } else if @loop_count == 1 {
+      <p>
+        "One line passes round every dot and comes home, so it can be drawn without lifting your hand."
+      </p>
+    } else {
+      <header>
+        <h3>"Join the loops"</h3>
+        <button class="primary small" on.click={join_all()}>
+          <Icon name={icons.infinity}/>
+          "Join them for me"
+        </button>
+      </header>
+      if @suggestions.is_empty() {
+        <p class="obstacle">{obstacle(studio.settled)}</p>
+      } else {
+        <ol>
+          for index, suggestion in @suggestions key index {
+            <li><SuggestionButton index={index} suggestion={suggestion}/></li>
+          }
+        </ol>
+      }
+    }
+  </section>
+}
+
+view SuggestionButton(index: Int, suggestion: Suggestion) {
+  <button
+    class="suggestion"
+    on.click={accept(suggestion)}
+    on.pointerenter={@considered = index}
+    on.pointerleave={@considered = none}
+    on.focus={@considered = index}
+    on.blur={@considered = none}
+  >
+    <b aria-hidden="true">"{index + 1}"</b>
+    <span>{describe_suggestion(studio.settled, suggestion)}</span>
+    <small>"leaves {suggestion.loop_count.with_noun("loop", "loops")}"</small>
+  </button>
+}
+
+// Why nothing is suggested, and what might help.
+fn obstacle(design: Design) -> Text {
+  islands = count_islands(design)
+  if islands > 1 {
+    "The dots are in {islands} separate groups. Add dots until the groups touch side to side."
+  } else if design.symmetry == :four_mirrors {
+    "No single change helps. With four mirrors, each dot on a diagonal needs a loop of its own, so try two mirrors or a quarter turn."
+  } else if design.symmetry != :mirror and not design.has_dot(Spot { x: 0, y: 0 }) {
+    "No single change helps. With no dot in the very middle, this symmetry leaves at least two loops, so try one mirror or none."
+  } else {
+    "No single change helps under this symmetry. Several together may, or a simpler symmetry."
+  }
+}
+
+// Numbers the suggestions on the floor. So that a tap on a number does what it promises, only those
+// that the present brush would carry out are shown, and the one that's being considered.
+pub view Pointers() {
+  if studio.is_brushing { return }
+  for index, suggestion in @suggestions key index {
+    spot = suggestion.spot
+    if index == @considered {
+      <g class="considered"><Ghosts design={studio.settled} spot={spot} mark={suggestion.mark}/></g>
+    } else if is_one_tap(suggestion) {
+      <g class="pointer" transform="translate({spot.x * scale} {spot.y * scale})">
+        <circle r="36"/>
+        <text>"{index + 1}"</text>
+      </g>
+    }
+  }
+}
+
+fn is_one_tap(suggestion: Suggestion) -> Bool {
+  at = Position { x: F64(suggestion.spot.x), y: F64(suggestion.spot.y) }
+  Stroke(studio.settled, studio.brush, at).draft.mark(suggestion.spot) == suggestion.mark
+}

@@ -1,0 +1,67 @@
+import test_tabs { BrowserTab, css, open_tab }
+import ./visitor { counts, dab, heading, walls }
+
+with test_tabs
+
+const first_suggestion = css(".advice li:first-child button")
+
+fn loops_drawn(tab: BrowserTab) -> Int { tab.count(css("#floor .line")) }
+
+test "each suggestion leaves as many loops as it says" {
+  tab = open_tab("/")
+  before = loops_drawn(tab)
+  promises = tab.texts(css(".suggestion small"))
+  expect promises.size == 3
+  for index, promise in promises {
+    tab.click(css(".advice li:nth-child({index + 1}) button"))
+    expect promise == "leaves {loops_drawn(tab).with_noun("loop", "loops")}"
+    expect loops_drawn(tab) < before
+    expect tab.texts(css(".symmetries [aria-pressed=true]")) == ["Quarter turn"]
+    tab.click("Undo")
+  }
+}
+
+test "following the suggestions ends in one loop" {
+  tab = open_tab("/")
+  tab.click("Clear barriers")
+
+  // A plain diamond has one loop round its rim, and two more for each ring inside the first.
+  expect heading(tab) == "7 loops" and walls(tab) == 0 and tab.is_disabled("Clear barriers")
+  while tab.count(first_suggestion) == 1 { tab.click(first_suggestion) }
+  expect heading(tab) == "One unbroken loop" and loops_drawn(tab) == 1
+}
+
+test "a tap on a number does what that suggestion says" {
+  tab = open_tab("/")
+  tab.click("Clear barriers")
+  expect tab.texts(first_suggestion) == ["1 Add a wall between D4 and E4 leaves 3 loops"]
+  expect tab.count(css(".pointer[transform='translate(-100 -200)']"), showing: "1") == 1
+  dab(tab, -1, -2)
+  expect heading(tab) == "3 loops"
+  tab.click("Undo")
+  expect tab.count(css(".pointer")) == 3
+  tab.click("Dots")
+  expect tab.count(css(".pointer")) == 0
+}
+
+test "the page joins the loops in one step, and can weave them anew" {
+  tab = open_tab("/")
+  before = heading(tab)
+  tab.click("Join them for me")
+  expect heading(tab) == "One unbroken loop" and counts(tab).starts_with("41 dots")
+  tab.click("Undo")
+  expect heading(tab) == before
+  tab.click("Surprise me")
+  expect heading(tab) == "One unbroken loop" and counts(tab).starts_with("41 dots")
+}
+
+test "when the symmetry stands in the way, the page says so" {
+  tab = open_tab("/")
+  tab.click("Clear barriers")
+  tab.click("Four mirrors")
+  tab.click(first_suggestion)
+  expect tab.has_text(css(".obstacle"), "each dot on a diagonal needs a loop of its own")
+  tab.click("Join them for me")
+  expect heading(tab) == "5 loops"
+  expect tab.is_visible("The search found no barriers that would join these loops.")
+}

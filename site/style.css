@@ -2,6 +2,7 @@
 @import "./styles/frame.css";
 @import "./styles/drawing.css";
 @import "./styles/design.css";
+@import "./styles/gallery.css";
 
 @palette { color: #a8321c; gray: warm }
 

@@ -1,13 +1,40 @@
-// Designs to start from.
-import ./design { Design }
+// Designs to start from. Each is given as a kolam is by tradition, by the dots in each of its rows.
+import random
+import ./design { Design, GridSize }
 import ./grid { Spot }
+import ./symmetry { Symmetry }
+import ./weave { reweave }
 
-pub fn first_design() -> Design {
-  var design = Design(9, :quarter_turn)
-  for spot in design.spots() {
-    if spot.x.abs() + spot.y.abs() < design.size { design.paint(spot, :dot) }
+// `seed` picks the barriers. Each was chosen by eye.
+pub table Pattern | label: Str     | rows: Str                            | symmetry: Symmetry | seed: Int {
+  bud             | "Bud"          | "1 3 5 3 1"                          | :two_mirrors       | 1
+  lotus           | "Lotus"        | "1 3 5 7 9 7 5 3 1"                  | :quarter_turn      | 6
+  mat             | "Mat"          | "7 7 7 7 7 7 7"                      | :two_mirrors       | 6
+  lamp            | "Lamp"         | "1 3 1 9 7 3 1 1 3 5 7"              | :mirror            | 4
+  tower           | "Temple tower" | "2 2 4 4 6 6 8 8 10 10"              | :mirror            | 1
+  crossroads      | "Crossroads"   | "1 3 3 5 9 11 9 5 3 3 1"             | :quarter_turn      | 3
+  star            | "Star"         | "1 3 9 9 9 11 13 11 9 9 9 3 1"       | :quarter_turn      | 7
+  festival        | "Festival"     | "1 3 5 7 9 11 13 15 13 11 9 7 5 3 1" | :two_mirrors       | 6
+}
+
+pub fn Pattern.design(self) -> Design {
+  var rng = random.new(@seed)
+  reweave(@bare_dots(), edit rng)
+}
+
+fn Pattern.bare_dots(self) -> Design {
+  counts = @rows.words().list().map(word => word.to_int() else panic("a row isn't a number"))
+  var design = Design(GridSize(counts.size), @symmetry)
+  for row, count in counts {
+    for x in 1 - count..count by 2 { design.paint(Spot { x, y: 2 * row + 1 - counts.size }, :dot) }
   }
 
-  for (x, y) in [(1, -2), (3, -2)] { design.paint(Spot { x, y }, :wall) }
   design
+}
+
+// A first visit starts with a lotus whose loops are still to be joined.
+pub fn first_design() -> Design {
+  Pattern.lotus.bare_dots()
+    .painted(Spot { x: 1, y: -2 }, :wall)
+    .painted(Spot { x: 3, y: -2 }, :wall)
 }

@@ -4,6 +4,7 @@
 .bar { display: flex; align-items: center; gap: 0.5rem 2rem; padding: 0.5rem 1.25rem; border-bottom: 1px solid var(--rule) }
 .bar h1 { display: flex; align-items: center; gap: 0.65rem; margin: 0; font-size: 1.3rem; white-space: nowrap }
 .bar h1 img { width: 2.1rem; height: 2.1rem }
+.actions { display: flex; gap: 0.15rem; margin-inline-start: auto }
 
 .screen { display: grid; grid-template: minmax(0, 1fr) / minmax(0, 1fr) 24rem; padding: 0 }
 

@@ -4,6 +4,7 @@ import widgets/toasts
 import widgets/tooltips
 import ./design_screen { DesignScreen }
 import ./gallery { Gallery }
+import ./sharing
 
 var is_gallery_open = false
 
@@ -15,10 +16,14 @@ view Page() {
         <button class="ghost" on.click={@is_gallery_open = true}>
           <Icon name={icons.layout_grid}/>"New"
         </button>
+        <button class="ghost" on.click={sharing.copy_link()}>
+          <Icon name={icons.link}/>"Copy link"
+        </button>
       </div>
     </header>
     <main class="screen"><DesignScreen/></main>
     if @is_gallery_open { <Gallery on.close={@is_gallery_open = false}/> }
+    <sharing.LinkQuestion/>
     <toasts.ToastList/>
     <tooltips.Tooltips/>
   </div>

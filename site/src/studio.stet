@@ -1,13 +1,19 @@
 // The design that's being worked on, the stroke that's under way, and the changes that can be
 // undone.
+import storage
 import extra/undo
 import ./brush { Brush, Position, Stroke }
 import ./design { Design }
+import ./design_code { decode, encode }
 import ./loops { trace_loops }
 import ./patterns { first_design }
 
+live saved_code = storage.slot("kolam-design", "", on.outside_change: forget_history())
+
 // The design as it was when the last change ended.
-pub var settled = first_design()
+pub live settled = decode(@saved_code.value) else first_design()
+pub live has_own_work = @settled != first_design()
+
 pub var brush = Brush.wall
 
 var history = undo.History<Design>.new(max_steps: 200)
@@ -24,18 +30,26 @@ pub fn change_to(next: Design) {
   @stroke = none
   if next == @settled { return }
   @history.record(copy @settled)
-  @settled = next
+  @saved_code.set(encode(next))
 }
 
 // In the middle of a stroke, this takes back just that stroke.
 pub fn undo_change() {
   if @is_brushing { return cancel_stroke() }
-  @history.undo(edit @settled)
+  var restored = copy @settled
+  if @history.undo(edit restored) { @saved_code.set(encode(restored)) }
 }
 
 pub fn redo_change() {
   @stroke = none
-  @history.redo(edit @settled)
+  var restored = copy @settled
+  if @history.redo(edit restored) { @saved_code.set(encode(restored)) }
+}
+
+// Another tab has changed the design, and Undo mustn't erase its work.
+fn forget_history() {
+  @stroke = none
+  @history.clear()
 }
 
 pub fn pick_up(chosen: Brush) { @brush = chosen }

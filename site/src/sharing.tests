@@ -1,0 +1,67 @@
+import test_tabs { BrowserTab, css, open_tab, wait }
+import ./visitor { counts, heading }
+
+with test_tabs
+
+const one_dot = "/#3.mirror.AAAAAQAAAA"
+
+fn start_bud(tab: BrowserTab) {
+  tab.click("New")
+  tab.click("Bud")
+}
+
+test "the design is still there after a reload" {
+  tab = open_tab("/")
+  start_bud(tab)
+  tab.click("Larger grid")
+  tab.click("Undo")
+  tab.reload()
+  expect counts(tab).starts_with("13 dots") and tab.is_visible("5 × 5")
+}
+
+test "a change in another tab shows here, and can't be undone from here" {
+  (first, second) = (open_tab("/"), open_tab("/"))
+  first.click("Clear barriers")
+  start_bud(second)
+  wait(1s)
+  expect counts(first).starts_with("13 dots") and first.is_disabled("Undo")
+}
+
+test "the page goes on working when nothing can be saved" {
+  tab = open_tab("/")
+  tab.set_storage_full(true)
+  start_bud(tab)
+  expect counts(tab).starts_with("13 dots")
+}
+
+test "a copied link opens the same kolam in another browser" {
+  tab = open_tab("/")
+  tab.click("Surprise me")
+  tab.click("Copy link")
+  link = tab.copied() else panic("nothing was copied")
+  expect link.starts_with("http")
+  friend = open_tab("/#{link.cut('#').1 else ""}", browser: "friend")
+  expect friend.attribute(css("#floor .line"), "d") == tab.attribute(css("#floor .line"), "d")
+
+  friend.click("Clear barriers")
+  friend.reload()
+  expect heading(friend) == "7 loops" and friend.count(css("dialog")) == 0
+}
+
+test "a link asks before it replaces someone's work" {
+  tab = open_tab("/")
+  start_bud(tab)
+  tab.visit(one_dot)
+  tab.click("Keep mine")
+  expect counts(tab).starts_with("13 dots")
+  tab.visit(one_dot)
+  tab.reload()
+  tab.click("Open it")
+  expect counts(tab) == "1 dot · 4 segments"
+}
+
+test "a damaged link is explained, and changes nothing" {
+  tab = open_tab("/#3.mirror.AAAA")
+  expect tab.is_visible("That link doesn’t hold a whole kolam. It may have been cut short.")
+  expect heading(tab) == "7 loops"
+}

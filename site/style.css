@@ -3,6 +3,7 @@
 @import "./styles/drawing.css";
 @import "./styles/design.css";
 @import "./styles/gallery.css";
+@import "./styles/courtyard.css";
 
 @palette { color: #a8321c; gray: warm }
 

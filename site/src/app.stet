@@ -1,30 +1,78 @@
 // A page for designing a kolam, joining its lines into one loop, and drawing it on the ground.
 import icons { Icon }
+import widgets/tabs
 import widgets/toasts
 import widgets/tooltips
 import ./design_screen { DesignScreen }
 import ./gallery { Gallery }
 import ./sharing
+import ./studio
+import ./yard_screen { YardScreen }
 
+pub table Screen | label: Str {
+  design         | "Design"
+  courtyard      | "Courtyard"
+}
+
+var screen = Screen.design
 var is_gallery_open = false
+
+pub fn show(chosen: Screen) {
+  studio.cancel_stroke()
+  @screen = chosen
+}
 
 view Page() {
   <div class="app">
-    <header class="bar">
-      <h1><img src="/icon.svg" alt=""/>"Kolam Loop Designer"</h1>
-      <div class="actions">
-        <button class="ghost" on.click={@is_gallery_open = true}>
-          <Icon name={icons.layout_grid}/>"New"
-        </button>
-        <button class="ghost" on.click={sharing.copy_link()}>
-          <Icon name={icons.link}/>"Copy link"
-        </button>
-      </div>
-    </header>
-    <main class="screen"><DesignScreen/></main>
-    if @is_gallery_open { <Gallery on.close={@is_gallery_open = false}/> }
+    <TopBar/>
+    <main>
+      <tabs.Panel id="screens" class="screen"><CurrentScreen/></tabs.Panel>
+    </main>
+    if @is_gallery_open {
+      <Gallery on.start={show(:design)} on.close={@is_gallery_open = false}/>
+    }
     <sharing.LinkQuestion/>
     <toasts.ToastList/>
     <tooltips.Tooltips/>
   </div>
+}
+
+view TopBar() {
+  <header class="bar">
+    <h1><img src="/icon.svg" alt=""/>"Kolam Loop Designer"</h1>
+    <tabs.Tabs
+      id="screens"
+      aria-label="Stages"
+      items={Screen.all}
+      selected={@screen}
+      on.select={show(value)}
+    >
+      view label(tab) { {tab.label} }
+    </tabs.Tabs>
+    <div class="actions">
+      <button class="ghost" on.click={@is_gallery_open = true}>
+        <Icon name={icons.layout_grid}/>
+        <span>"New"</span>
+      </button>
+      <button class="ghost" on.click={sharing.copy_link()}>
+        <Icon name={icons.link}/>
+        <span>"Copy link"</span>
+      </button>
+    </div>
+  </header>
+}
+
+view CurrentScreen() {
+  if @screen != :design and studio.settled.dots().is_empty() {
+    <div class="stage bare">
+      <p class="notice">"There are no dots on the floor yet."</p>
+      <button class="primary" on.click={show(:design)}>"Set some dots"</button>
+    </div>
+    return
+  }
+
+  match @screen {
+    :design => <DesignScreen/>
+    :courtyard => <YardScreen/>
+  }
 }

@@ -7,10 +7,11 @@ import ./loops { trace_loops }
 import ./patterns { Pattern }
 import ./studio
 
-pub view Gallery(on.close) {
+pub view Gallery(on.start, on.close) {
   fn start(design: Design) {
     studio.change_to(design)
     studio.pick_up(if design.dots().is_empty() { :dots } else { :wall })
+    on.start()
     on.close()
   }
 

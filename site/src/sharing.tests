@@ -1,18 +1,13 @@
 import test_tabs { BrowserTab, css, open_tab, wait }
-import ./visitor { counts, heading }
+import ./visitor { counts, heading, start_pattern }
 
 with test_tabs
 
 const one_dot = "/#3.mirror.AAAAAQAAAA"
 
-fn start_bud(tab: BrowserTab) {
-  tab.click("New")
-  tab.click("Bud")
-}
-
 test "the design is still there after a reload" {
   tab = open_tab("/")
-  start_bud(tab)
+  start_pattern(tab, "Bud")
   tab.click("Larger grid")
   tab.click("Undo")
   tab.reload()
@@ -22,7 +17,7 @@ test "the design is still there after a reload" {
 test "a change in another tab shows here, and can't be undone from here" {
   (first, second) = (open_tab("/"), open_tab("/"))
   first.click("Clear barriers")
-  start_bud(second)
+  start_pattern(second, "Bud")
   wait(1s)
   expect counts(first).starts_with("13 dots") and first.is_disabled("Undo")
 }
@@ -30,7 +25,7 @@ test "a change in another tab shows here, and can't be undone from here" {
 test "the page goes on working when nothing can be saved" {
   tab = open_tab("/")
   tab.set_storage_full(true)
-  start_bud(tab)
+  start_pattern(tab, "Bud")
   expect counts(tab).starts_with("13 dots")
 }
 
@@ -50,7 +45,7 @@ test "a copied link opens the same kolam in another browser" {
 
 test "a link asks before it replaces someone's work" {
   tab = open_tab("/")
-  start_bud(tab)
+  start_pattern(tab, "Bud")
   tab.visit(one_dot)
   tab.click("Keep mine")
   expect counts(tab).starts_with("13 dots")

@@ -19,3 +19,8 @@ pub fn counts(tab: BrowserTab) -> Text { tab.texts(css(".tally p")).join("") }
 pub fn walls(tab: BrowserTab) -> Int { tab.count(css("#floor [data-mark=wall]")) }
 
 pub fn bridges(tab: BrowserTab) -> Int { tab.count(css("#floor [data-mark=bridge]")) }
+
+pub fn start_pattern(tab: BrowserTab, name: Str) {
+  tab.click("New")
+  tab.click(name)
+}

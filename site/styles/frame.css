@@ -6,7 +6,10 @@
 .bar h1 img { width: 2.1rem; height: 2.1rem }
 .actions { display: flex; gap: 0.15rem; margin-inline-start: auto }
 
-.screen { display: grid; grid-template: minmax(0, 1fr) / minmax(0, 1fr) 24rem; padding: 0 }
+.bar [role="tablist"] { align-self: stretch; margin-block: -0.5rem calc(-0.5rem - 1px); border: 0; box-shadow: none }
+.bar [role="tab"] { height: auto; min-height: 2.75rem; font-size: 1rem }
+
+.screen { display: grid; height: 100%; margin: 0; grid-template: minmax(0, 1fr) / minmax(0, 1fr) 24rem; padding: 0 }
 
 .stage {
   position: relative;
@@ -21,6 +24,8 @@
 .canvas { flex: 1; display: grid; place-items: center; min-height: 0; container-type: size }
 .canvas > svg { width: min(100cqw, 100cqh) }
 
+.stage.bare { grid-column: 1 / -1; align-items: center; justify-content: center; gap: 1rem; min-height: 60dvh }
+.notice { max-width: 24rem; margin: 0; font-size: 1.2rem; text-align: center }
 .hint { margin: 0; text-align: center; font-size: 0.9rem; opacity: 0.8 }
 
 /* Controls that lie on the stage. */
@@ -42,6 +47,8 @@
   .app { display: block; height: auto; min-height: 100dvh }
   .bar { flex-wrap: wrap; gap: 0.25rem; padding: 0.5rem 0.75rem 0 }
   .bar h1 { font-size: 1.1rem }
+  .bar [role="tablist"] { order: 1; flex-basis: 100%; justify-content: space-around; margin-block: 0 -1px }
+  .actions span { position: absolute; width: 1px; overflow: hidden; clip-path: inset(50%); white-space: nowrap }
   .screen { display: block }
   .stage { padding: 0.75rem 0.5rem }
   .canvas { flex: none; height: min(100vw - 1rem, 70dvh) }

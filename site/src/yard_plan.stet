@@ -1,0 +1,54 @@
+// A plan of the courtyard with the kolam in it, drawn to scale.
+import ./courtyard { Courtyard, Layout, Length }
+import ./curve { scale }
+import ./design { Design }
+import ./drawing { Dots, Lines }
+import ./loops { trace_loops }
+
+// The courtyard's longer side is this many of the plan's units.
+const long_side = 1000.0
+
+pub view YardPlan(design: Design, courtyard: Courtyard, layout: Layout) {
+  live width = plan_length(courtyard, courtyard.width)
+  live depth = plan_length(courtyard, courtyard.depth)
+  live border = plan_length(courtyard, courtyard.border)
+
+  <svg
+    class="plan"
+    viewBox="-90 -90 {@width + 120.0} {@depth + 120.0}"
+    role="img"
+    aria-label="Plan of the courtyard"
+  >
+    <rect class="ground" width={@width} height={@depth}/>
+    <rect
+      class="inside"
+      x={@border}
+      y={@border}
+      width={@width - 2.0 * @border}
+      height={@depth - 2.0 * @border}
+    />
+    <g transform={placement(courtyard, layout)}>
+      <Lines design={design} loops={trace_loops(design)}/>
+      <Dots design={design}/>
+    </g>
+    <g class="dimensions">
+      <path d="M0 -40v20m0 -10H{@width}m0 -10v20M-40 0h20m-10 0V{@depth}m-10 0h20"/>
+      <text x={@width / 2.0} y="-48">"{courtyard.width} {courtyard.unit.symbol}"</text>
+      <text transform="translate(-48 {@depth / 2.0}) rotate(-90)">
+        "{courtyard.depth} {courtyard.unit.symbol}"
+      </text>
+    </g>
+  </svg>
+}
+
+fn plan_length(courtyard: Courtyard, length: Length) -> F64 {
+  long_side * F64(length.units) / F64(max(courtyard.width, courtyard.depth).units)
+}
+
+// Moves the design's first column and row to where the layout puts them.
+fn placement(courtyard: Courtyard, layout: Layout) -> Text {
+  tick = plan_length(courtyard, 1) / F64(courtyard.unit.ticks)
+  zoom = tick * F64(layout.spacing) / F64(2 * scale)
+  (left, top) = (tick * F64(layout.from_left), tick * F64(layout.from_top))
+  "translate({left} {top}) scale({zoom}) translate({-layout.extent.left * scale} {-layout.extent.top * scale})"
+}

@@ -4,6 +4,7 @@
 @import "./styles/design.css";
 @import "./styles/gallery.css";
 @import "./styles/courtyard.css";
+@import "./styles/guide.css";
 
 @palette { color: #a8321c; gray: warm }
 

@@ -5,6 +5,8 @@ import widgets/toasts
 import widgets/tooltips
 import ./design_screen { DesignScreen }
 import ./gallery { Gallery }
+import ./guide_screen { GuideScreen }
+import ./player
 import ./sharing
 import ./studio
 import ./yard_screen { YardScreen }
@@ -12,6 +14,7 @@ import ./yard_screen { YardScreen }
 pub table Screen | label: Str {
   design         | "Design"
   courtyard      | "Courtyard"
+  guide          | "Guide"
 }
 
 var screen = Screen.design
@@ -19,6 +22,7 @@ var is_gallery_open = false
 
 pub fn show(chosen: Screen) {
   studio.cancel_stroke()
+  player.pause()
   @screen = chosen
 }
 
@@ -74,5 +78,6 @@ view CurrentScreen() {
   match @screen {
     :design => <DesignScreen/>
     :courtyard => <YardScreen/>
+    :guide => <GuideScreen/>
   }
 }

@@ -10,7 +10,7 @@ pub const scale = 100
 // A circle of this radius, centered on a dot, just touches the four segments round it.
 const radius = 71
 
-data Point { x: Int, y: Int }
+pub data Point { x: Int, y: Int }
 
 // The SVG path of some steps that follow each other.
 pub fn path_data(design: Design, steps: [Step]) -> Text {
@@ -39,7 +39,7 @@ fn middle_point(step: Step) -> Point {
   Point { x: (start.x + end.x) * scale / 2, y: (start.y + end.y) * scale / 2 }
 }
 
-fn start_point(design: Design, step: Step) -> Point { end_point(design, step.reversed()) }
+pub fn start_point(design: Design, step: Step) -> Point { end_point(design, step.reversed()) }
 
 // A line that's turned by a barrier stops short of it, on the side that it came from.
 fn end_point(design: Design, step: Step) -> Point {
@@ -50,6 +50,13 @@ fn end_point(design: Design, step: Step) -> Point {
     :curl => Point { x: x - step.exit.dx * clearance, y: y - step.exit.dy * clearance }
     :glide => Point { x: x + step.entry().dx * clearance, y: y + step.entry().dy * clearance }
   }
+}
+
+// The SVG path of an arrowhead in the middle of a step, where the curve runs along its heading.
+pub fn arrow_data(step: Step) -> Text {
+  middle = middle_point(step)
+  (dx, dy) = step.heading()
+  "M{middle.x + 22 * dx} {middle.y + 22 * dy}h{-52 * dx}l{52 * dx} {-52 * dy}Z"
 }
 
 // The curve's length, where the distance between two dots is 1.

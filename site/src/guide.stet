@@ -4,6 +4,9 @@ import ./design { Design }
 import ./line { Segment, Step, next_step, passage }
 import ./loops { Loop, times_in, times_traced, trace_loops }
 
+// A printed picture shows this many moves, which is few enough to tell them apart.
+pub const moves_per_picture = 6
+
 pub data Move { loop_index: Int, steps: List<Step>, is_first: Bool, is_last: Bool }
 
 // The moves of every loop, in the order to draw them.

@@ -1,0 +1,88 @@
+import test_tabs { BrowserTab, css, open_tab, wait }
+import ./design_code { encode }
+import ./sketch { sketch }
+import ./visitor { start_pattern }
+
+with test_tabs
+
+// Two dots with a figure of eight round them, and a third with a ring of its own.
+fn open_guide() -> BrowserTab {
+  design = sketch("""
+    o o .
+
+    . . .
+
+    . . o
+    """)
+  tab = open_tab("/#{encode(design)}")
+  tab.click("Guide")
+  tab
+}
+
+fn present(tab: BrowserTab) -> List<Text> { tab.texts(css(".present :is(h2, p)")) }
+
+test "the guide goes through each loop, in words and in the picture" {
+  tab = open_guide()
+  expect tab.is_disabled("Back") and tab.count(css(".done .line")) == 0
+  expect present(tab) == [
+    "Step 1 of 3",
+    "Loop 1 of 2 · 0 of 12 segments drawn",
+    "Start above A1. Go down and right past 1 dot, then curl counterclockwise all the way round B1.",
+  ]
+  first_sweep = tab.attribute(css(".sweep"), "d")
+
+  tab.click("Next")
+  expect present(tab) == [
+    "Step 2 of 3",
+    "Loop 1 of 2 · 5 of 12 segments drawn",
+    "Curl clockwise round A1 until you’re above it. That closes the loop.",
+  ]
+  expect tab.attribute(css(".done .line"), "d") == first_sweep
+  expect tab.attribute(css(".start"), "transform") == "translate(-100 -200)"
+
+  tab.click("Next")
+  expect present(tab)[1] == "Loop 2 of 2 · 8 of 12 segments drawn"
+  expect tab.attribute(css(".start"), "transform") == "translate(200 129)"
+
+  tab.click("Next")
+  expect present(tab)[..2] == ["Finished", "12 of 12 segments drawn"]
+  expect tab.is_disabled("Next") and tab.count(css("#guide .line")) == 2
+}
+
+test "it plays to the end, can be paused, and starts over from there" {
+  tab = open_guide()
+  tab.click("Play")
+  wait(1100ms)
+  tab.click("Pause")
+  wait(10s)
+  expect present(tab)[0] == "Step 2 of 3"
+  tab.click("Fast")
+  tab.click("Play")
+  wait(400ms)
+  expect present(tab)[0] == "Finished"
+  tab.click("Play")
+  expect present(tab)[0] == "Step 1 of 3"
+}
+
+test "leaving the guide pauses it" {
+  tab = open_guide()
+  tab.click("Play")
+  tab.click("Design")
+  wait(10s)
+  tab.click("Guide")
+  expect present(tab)[0] == "Step 1 of 3" and tab.is_visible("Play")
+}
+
+test "the place is kept through a reload, but not for another design" {
+  tab = open_tab("/")
+  tab.click("Guide")
+  tab.type("Steps done", "20")
+  expect tab.texts(css(".nearby b")) == ["19", "20", "21", "22", "23", "24"]
+  tab.click(css(".nearby li:last-child button"))
+  tab.reload()
+  tab.click("Guide")
+  expect present(tab)[0].starts_with("Step 24 of")
+  start_pattern(tab, "Bud")
+  tab.click("Guide")
+  expect present(tab)[0].starts_with("Step 1 of")
+}

@@ -1,0 +1,41 @@
+// A picture of a kolam partway through being drawn. It goes inside an <svg>.
+import ./curve { arrow_data, loop_hue, path_data, start_point }
+import ./design { Design }
+import ./drawing { Dots, Labels }
+import ./guide { Move }
+
+// The moves before `from` are done, and those from there up to `to` are picked out.
+pub view Progress(design: Design, moves: List<Move>, from: Int, to: Int) {
+  <Labels design={design}/>
+  <g class="done" class.whole={moves.all(move => move.loop_index == 0)}>
+    for index, path in loop_paths(design, moves[..from]) key index {
+      <path class="line" style.--hue={loop_hue(index)} d={path}/>
+    }
+  </g>
+  <Dots design={design}/>
+  for index in from..to key index {
+    steps = moves[index].steps
+    <g class="move">
+      <path class="sweep" pathLength="1" d={path_data(design, steps)}/>
+      <path class="arrow" d={arrow_data(steps[steps.size - 1])}/>
+    </g>
+  }
+  for index in from..to key index {
+    start = start_point(design, moves[index].steps[0])
+    <g class="start" transform="translate({start.x} {start.y})">
+      <circle/>
+      <text>"{index + 1}"</text>
+    </g>
+  }
+}
+
+// One path for each loop that these moves have begun.
+fn loop_paths(design: Design, moves: [Move]) -> List<Text> {
+  var paths = List<Text>()
+  for move in moves {
+    if move.is_first { paths.push("") }
+    paths[move.loop_index].add(path_data(design, move.steps))
+  }
+
+  paths
+}

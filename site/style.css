@@ -5,6 +5,7 @@
 @import "./styles/gallery.css";
 @import "./styles/courtyard.css";
 @import "./styles/guide.css";
+@import "./styles/sheet.css";
 
 @palette { color: #a8321c; gray: warm }
 

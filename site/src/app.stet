@@ -8,6 +8,7 @@ import ./gallery { Gallery }
 import ./guide_screen { GuideScreen }
 import ./player
 import ./sharing
+import ./sheet { PrintScreen }
 import ./studio
 import ./yard_screen { YardScreen }
 
@@ -15,6 +16,7 @@ pub table Screen | label: Str {
   design         | "Design"
   courtyard      | "Courtyard"
   guide          | "Guide"
+  print          | "Print"
 }
 
 var screen = Screen.design
@@ -24,6 +26,15 @@ pub fn show(chosen: Screen) {
   studio.cancel_stroke()
   player.pause()
   @screen = chosen
+}
+
+// The browser's own Print command should get the sheet too, whichever screen is showing.
+task show_sheet_to_printer {
+  loop {
+    await Window.wait_for(["beforeprint"])
+    @is_gallery_open = false
+    show(:print)
+  }
 }
 
 view Page() {
@@ -79,5 +90,6 @@ view CurrentScreen() {
     :design => <DesignScreen/>
     :courtyard => <YardScreen/>
     :guide => <GuideScreen/>
+    :print => <PrintScreen/>
   }
 }

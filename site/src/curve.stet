@@ -1,7 +1,7 @@
 // Rounds the line's steps into a smooth curve. A step has two halves, which meet in the middle of
 // its segment. A half that ends at a crossing is straight, and any other is an eighth of a circle.
 import ./design { Design }
-import ./grid { Spot }
+import ./grid { Spot, turned }
 import ./line { Step, passage }
 
 // Drawings have this many units for each unit of a Spot, so that their numbers can be whole.
@@ -34,12 +34,12 @@ fn half(design: Design, toward: Step, is_clockwise: Bool, to: Point) -> Text {
   }
 }
 
-fn middle_point(step: Step) -> Point {
+pub fn middle_point(step: Step) -> Point {
   (start, end) = (step.start(), step.end())
   Point { x: (start.x + end.x) * scale / 2, y: (start.y + end.y) * scale / 2 }
 }
 
-pub fn start_point(design: Design, step: Step) -> Point { end_point(design, step.reversed()) }
+fn start_point(design: Design, step: Step) -> Point { end_point(design, step.reversed()) }
 
 // A line that's turned by a barrier stops short of it, on the side that it came from.
 fn end_point(design: Design, step: Step) -> Point {
@@ -52,11 +52,18 @@ fn end_point(design: Design, step: Step) -> Point {
   }
 }
 
-// The SVG path of an arrowhead in the middle of a step, where the curve runs along its heading.
-pub fn arrow_data(step: Step) -> Text {
-  middle = middle_point(step)
-  (dx, dy) = step.heading()
-  "M{middle.x + 22 * dx} {middle.y + 22 * dy}h{-52 * dx}l{52 * dx} {-52 * dy}Z"
+// The SVG path of an arrowhead at the end of a step, which points the way that the curve goes
+// there.
+pub fn arrow_data(design: Design, step: Step) -> Text {
+  end = end_point(design, step)
+  onward = turned(step.exit, step.is_clockwise)
+  (dx, dy) = match passage(design, step) {
+    :cross => (22 * step.heading().0, 22 * step.heading().1)
+    :curl => (31 * onward.dx, 31 * onward.dy)
+    :glide => (31 * step.exit.dx, 31 * step.exit.dy)
+  }
+
+  "M{end.x + dx} {end.y + dy}L{end.x - dx - dy} {end.y - dy + dx}L{end.x - dx + dy} {end.y - dy - dx}Z"
 }
 
 // The curve's length, where the distance between two dots is 1.

@@ -15,6 +15,11 @@ test "the line goes straight through a crossing, and bends the other way beside 
   expect path_data(design, steps[2..3]) == "M0 -129A71 71 0 0 0 50 -150A71 71 0 0 1 100 -171"
 }
 
+test "an arrowhead points along the curve" {
+  design = Design(3, :free).painted(Spot { x: 0, y: 0 }, :dot)
+  expect arrow_data(design, trace_loops(design)[0].steps[0]) == "M71 31L40 -31L102 -31Z"
+}
+
 test "a wall stands across its gap, and a bridge lies along it" {
   design = rectangle(3, 3)
   expect barrier_data(design, Spot { x: 1, y: 0 }, true) == "M100 -42V42"

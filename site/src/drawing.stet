@@ -46,7 +46,7 @@ pub view Ghosts(design: Design, spot: Spot, mark: Mark) {
 pub view Labels(design: Design) {
   live edge = -design.size * scale - scale / 2
 
-  <g class="labels" aria-hidden="true" font-size={22 + 2 * design.size}>
+  <g class="labels" aria-hidden="true" style.--grid-size={design.size}>
     for at in 1 - design.size..design.size by 2 {
       <text x={at * scale} y={@edge}>{column_name(design, at)}</text>
       <text x={@edge} y={at * scale}>"{row_number(design, at)}"</text>

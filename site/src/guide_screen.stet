@@ -72,11 +72,11 @@ view Controls() {
 }
 
 view PresentStep() {
+  live move = player.moves.get(player.moves_done)
   live drawn = player.moves[..player.moves_done].sum(move => move.steps.size)
   live total = player.moves.sum(move => move.steps.size)
 
   <section class="present">
-    move = player.moves.get(player.moves_done)
     <h2>
       if player.is_finished {
         "Finished"
@@ -85,7 +85,7 @@ view PresentStep() {
       }
     </h2>
     <p class="muted">
-      if move is some(current) and studio.loops.size > 1 {
+      if @move is some(current) and studio.loops.size > 1 {
         "Loop {current.loop_index + 1} of {studio.loops.size} · "
       }
       "{@drawn} of {@total} segments drawn"
@@ -99,7 +99,7 @@ view PresentStep() {
       on.input={player.go_to(value)}
     />
     <p class="instruction" aria-live={if player.is_playing { "off" } else { "polite" }}>
-      if move is some(current) {
+      if @move is some(current) {
         {describe_move(studio.settled, current)}
       } else {
         "Every line is closed. Light the lamps!"

@@ -38,11 +38,12 @@ test "the guide goes through each loop, in words and in the picture" {
     "Curl clockwise round A1 until you’re above it. That closes the loop.",
   ]
   expect tab.attribute(css(".done .line"), "d") == first_sweep
-  expect tab.attribute(css(".start"), "transform") == "translate(-100 -200)"
+  expect tab.attribute(css(".sweep"), "d")?.starts_with("M-100 -200L-150 -150") == true
 
   tab.click("Next")
   expect present(tab)[1] == "Loop 2 of 2 · 8 of 12 segments drawn"
-  expect tab.attribute(css(".start"), "transform") == "translate(200 129)"
+  expect tab.attribute(css(".sweep"), "d")?.starts_with("M200 129A") == true
+  expect tab.count(css(".move-number[transform^='translate(250 150)']"), showing: "3") == 1
 
   tab.click("Next")
   expect present(tab)[..2] == ["Finished", "12 of 12 segments drawn"]

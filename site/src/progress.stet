@@ -1,5 +1,5 @@
 // A picture of a kolam partway through being drawn. It goes inside an <svg>.
-import ./curve { arrow_data, loop_hue, path_data, start_point }
+import ./curve { arrow_data, loop_hue, middle_point, path_data }
 import ./design { Design }
 import ./drawing { Dots, Labels }
 import ./guide { Move }
@@ -17,13 +17,18 @@ pub view Progress(design: Design, moves: List<Move>, from: Int, to: Int) {
     steps = moves[index].steps
     <g class="move">
       <path class="sweep" pathLength="1" d={path_data(design, steps)}/>
-      <path class="arrow" d={arrow_data(steps[steps.size - 1])}/>
+      <path class="arrow" d={arrow_data(design, steps[steps.size - 1])}/>
     </g>
   }
+
+  // A number goes on its move's first segment, since two moves may start at the same crossing.
   for index in from..to key index {
-    start = start_point(design, moves[index].steps[0])
-    <g class="start" transform="translate({start.x} {start.y})">
-      <circle/>
+    at = middle_point(moves[index].steps[0])
+    <g
+      class="move-number"
+      transform="translate({at.x} {at.y}) scale({0.8 + 0.045 * F64(design.size)})"
+    >
+      <circle r="36"/>
       <text>"{index + 1}"</text>
     </g>
   }

@@ -5,4 +5,4 @@ svg path { stroke-linecap: round; stroke-linejoin: round }
 .whole > .line { stroke: var(--flour) }
 .dots { stroke: var(--flour); stroke-width: 30 }
 .barrier { stroke: #d9683f; stroke-width: 12 }
-.labels { fill: currentColor; opacity: 0.55; text-anchor: middle; dominant-baseline: central; user-select: none }
+.labels { font-size: calc((22px + 2px * var(--grid-size)) * var(--label-zoom, 1)); fill: currentColor; opacity: 0.55; text-anchor: middle; dominant-baseline: central; user-select: none }

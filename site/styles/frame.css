@@ -55,4 +55,5 @@
   .toolbar { flex-wrap: wrap; gap: 0.35rem }
   .tray button { gap: 0.25rem; padding-inline: 0.5rem; font-size: 0.8rem }
   .hint { min-height: 2lh }
+  .labels { --label-zoom: 1.5 }
 }

@@ -1,0 +1,41 @@
+/* The sheet to print, which lies on a desk while it's on the screen. */
+.sheet { --panel: #fff; --turmeric: #c0261a; --flour: #1c1410; display: grid; grid-template-columns: minmax(0, 1fr); gap: 1.25rem; color: #1c1410; background: #fff }
+.sheet h2 { margin: 0; font-size: 2rem }
+.sheet h3 { margin: 0 0 0.4rem; font-size: 1.3rem; break-after: avoid }
+.sheet p { margin: 0 }
+.sheet svg { width: 100%; height: auto }
+.sheet .labels { --label-zoom: 1.8; opacity: 0.75 }
+.sheet .lines:not(.whole) .line { stroke: oklch(0.6 0.16 var(--hue)) }
+
+.overview { display: grid; grid-template-columns: 1.1fr 1fr; align-items: center; gap: 1.5rem }
+.overview > div { display: grid; gap: 0.7rem }
+.row-counts { color: #a8321c; font-size: 1.1rem; font-weight: 600 }
+
+.pictures { display: grid; grid-template-columns: repeat(2, 1fr); gap: 0.75rem 1.5rem; margin-top: 0.5rem }
+.pictures figure { margin: 0; border-top: 1px solid #ddd; break-inside: avoid }
+.pictures svg { display: block; max-width: 19rem; margin-inline: auto }
+.pictures .done .line { stroke: #aaa; stroke-width: 10 }
+.pictures .sweep { stroke-width: 16 }
+.pictures .move-number text { fill: #fff }
+.pictures ol { margin: 0; padding: 0; font-size: 0.8rem; line-height: 1.3; list-style: none }
+.pictures li { display: grid; grid-template-columns: 1.7rem 1fr; margin: 0.15rem 0 }
+.pictures b { color: #c0261a }
+
+@media screen {
+  .desk { position: relative; grid-column: 1 / -1; display: grid; justify-items: center; align-content: start; gap: 1rem; padding: 1rem 0.5rem 2rem; overflow-y: auto; background: var(--floor) }
+  .desk > button { color: #35100a; background: var(--turmeric) }
+  .sheet { width: min(52rem, 100%); padding: clamp(1rem, 4vw, 3rem); border-radius: 4px; box-shadow: 0 8px 40px #0008 }
+}
+
+@media screen and (max-width: 620px) {
+  .overview, .pictures { grid-template-columns: minmax(0, 1fr) }
+}
+
+@media print {
+  @page { margin: 12mm }
+  .app, .screen { display: block; height: auto; background: none }
+  .bar, .desk > button { display: none }
+  .sheet { display: block }
+  .drawing-steps { break-before: page }
+  .pictures svg { max-width: 76mm }
+}

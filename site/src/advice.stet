@@ -41,7 +41,7 @@ pub fn weave_again() {
   studio.change_to(reweave(studio.settled, edit rng))
 }
 
-pub view Advice() {
+pub view Advice(on.done) {
   <section class="advice" tabindex="-1">
     if @loop_count == 0 {
       <p>"Set some dots with the Dots brush, and the line will find its own way round them."</p>
@@ -49,6 +49,9 @@ pub view Advice() {
       <p>
         "One line passes round every dot and comes home, so it can be drawn without lifting your hand."
       </p>
+      <button class="primary" on.click={on.done()}>
+        "Fit it to your courtyard" <Icon name={icons.arrow_right}/>
+      </button>
     } else {
       <header>
         <h3>"Join the loops"</h3>

@@ -27,8 +27,12 @@ test "following the suggestions ends in one loop" {
 
   // A plain diamond has one loop round its rim, and two more for each ring inside the first.
   expect heading(tab) == "7 loops" and walls(tab) == 0 and tab.is_disabled("Clear barriers")
+  expect tab.count(css(".lamp.lit")) == 0
   while tab.count(first_suggestion) == 1 { tab.click(first_suggestion) }
   expect heading(tab) == "One unbroken loop" and loops_drawn(tab) == 1
+  expect tab.count(css(".lamp.lit")) == 2
+  tab.click("Fit it to your courtyard")
+  expect tab.is_visible("Your courtyard")
 }
 
 test "a tap on a number does what that suggestion says" {

@@ -6,23 +6,24 @@ import widgets/tooltips
 import ./design_screen { DesignScreen }
 import ./gallery { Gallery }
 import ./guide_screen { GuideScreen }
+import ./ornaments { Powder }
 import ./player
 import ./sharing
 import ./sheet { PrintScreen }
 import ./studio
 import ./yard_screen { YardScreen }
 
-pub table Screen | label: Str {
-  design         | "Design"
-  courtyard      | "Courtyard"
-  guide          | "Guide"
-  print          | "Print"
+table Screen | label: Str {
+  design     | "Design"
+  courtyard  | "Courtyard"
+  guide      | "Guide"
+  print      | "Print"
 }
 
 var screen = Screen.design
 var is_gallery_open = false
 
-pub fn show(chosen: Screen) {
+fn show(chosen: Screen) {
   studio.cancel_stroke()
   player.pause()
   @screen = chosen
@@ -47,6 +48,7 @@ view Page() {
       <Gallery on.start={show(:design)} on.close={@is_gallery_open = false}/>
     }
     <sharing.LinkQuestion/>
+    <Powder/>
     <toasts.ToastList/>
     <tooltips.Tooltips/>
   </div>
@@ -87,7 +89,7 @@ view CurrentScreen() {
   }
 
   match @screen {
-    :design => <DesignScreen/>
+    :design => <DesignScreen on.done={show(:courtyard)}/>
     :courtyard => <YardScreen/>
     :guide => <GuideScreen/>
     :print => <PrintScreen/>

@@ -3,35 +3,52 @@ import icons { Icon }
 import ./advice { Advice, weave_again }
 import ./curve { loop_hue }
 import ./floor { Floor }
+import ./ornaments { Lamps }
 import ./settings { GridSizer, SymmetryPicker }
 import ./studio
 import ./toolbar { Toolbar }
 
-pub view DesignScreen() {
+// The loop whose chip has the pointer on it.
+var picked_loop: Int? = none
+
+pub view DesignScreen(on.done) {
   <div class="stage">
     <Toolbar/>
-    <div class="canvas"><Floor/></div>
+    <div class="canvas">
+      <Floor
+        picked_loop={
+          if @picked_loop is some(index) and index < studio.loops.size { index } else { none }
+        }
+      />
+    </div>
     <p class="hint">{studio.brush.hint}</p>
+    <Lamps are_lit={studio.loops.size == 1}/>
   </div>
   <div class="panel">
     <LoopCount/>
-    <Advice/>
+    <Advice on.done={on.done()}/>
+    <section><BarrierButtons/></section>
     <SymmetryPicker/>
-    <section>
-      <div class="pair">
-        <button disabled={studio.settled.gaps().is_empty()} on.click={weave_again()}>
-          <Icon name={icons.dices}/>
-          "Surprise me"
-        </button>
-        <button
-          disabled={studio.settled.barriers().is_empty()}
-          on.click={studio.change_to(studio.settled.without_barriers())}
-        >
-          "Clear barriers"
-        </button>
-      </div>
-      <GridSizer/>
-    </section>
+    <GridSizer/>
+  </div>
+}
+
+view BarrierButtons() {
+  <div class="pair">
+    <button
+      disabled={studio.settled.gaps().is_empty()}
+      data-tip="Weave new barriers between the same dots"
+      on.click={weave_again()}
+    >
+      <Icon name={icons.dices}/>
+      "Surprise me"
+    </button>
+    <button
+      disabled={studio.settled.barriers().is_empty()}
+      on.click={studio.change_to(studio.settled.without_barriers())}
+    >
+      "Clear barriers"
+    </button>
   </div>
 }
 
@@ -57,7 +74,14 @@ view LoopCount() {
 view LoopList() {
   <ul class="loops" aria-label="Segments in each loop">
     for index, found in studio.loops key index {
-      <li style.--hue={loop_hue(index)}>"{found.steps.size}"</li>
+      <li
+        style.--hue={loop_hue(index)}
+        data-tip="Loop {index + 1} has {found.steps.size} segments"
+        on.pointerenter={@picked_loop = index}
+        on.pointerleave={@picked_loop = none}
+      >
+        "{found.steps.size}"
+      </li>
     }
   </ul>
 }

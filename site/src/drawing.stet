@@ -13,10 +13,15 @@ pub fn view_box(reach: Int) -> Text {
 }
 
 // A kolam that's all one loop is drawn in plain rice flour.
-pub view Lines(design: Design, loops: List<Loop>) {
+pub view Lines(design: Design, loops: List<Loop>, picked: Int? = none) {
   <g class="lines" class.whole={loops.size == 1}>
     for index, found in loops key index {
-      <path class="line" style.--hue={loop_hue(index)} d="{path_data(design, found.steps)}Z"/>
+      <path
+        class="line"
+        class.faded={picked is some(other) and other != index}
+        style.--hue={loop_hue(index)}
+        d="{path_data(design, found.steps)}Z"
+      />
     }
   </g>
 }

@@ -8,7 +8,8 @@ import ./grid { Side, Spot }
 import ./studio
 import ./wording { describe_spot }
 
-pub view Floor() {
+// `picked_loop` is drawn in full, while the others fade.
+pub view Floor(picked_loop: Int?) {
   // Only the pointer that began a stroke goes on with it, so a resting palm paints nothing.
   var pointer_id = 0
   var hover: Position? = none
@@ -74,8 +75,8 @@ pub view Floor() {
     <Labels design={studio.design}/>
     <Mirrors design={studio.design}/>
     <UnusedPlaces design={studio.design}/>
+    <Lines design={studio.design} loops={studio.loops} picked={picked_loop}/>
     <Barriers design={studio.design}/>
-    <Lines design={studio.design} loops={studio.loops}/>
     <Dots design={studio.design}/>
     <Pointers/>
     if @hover is some(at) and studio.brush.aim(studio.design, at) is some(spot) {

@@ -3,6 +3,7 @@ import icons { Icon }
 import ./curve { path_data }
 import ./drawing { Dots, Labels, Lines, labeled_reach, view_box }
 import ./guide { moves_per_picture }
+import ./ornaments { Lamps }
 import ./player
 import ./progress { Progress }
 import ./studio
@@ -12,6 +13,7 @@ pub view GuideScreen() {
   <div class="stage">
     <div class="canvas"><GuidePicture/></div>
     <Controls/>
+    <Lamps are_lit={player.is_finished}/>
   </div>
   <div class="panel">
     <PresentStep/>

@@ -2,7 +2,9 @@
 svg path { stroke-linecap: round; stroke-linejoin: round }
 
 .line { fill: none; stroke: oklch(0.82 0.15 var(--hue)); stroke-width: 15 }
+.line.faded { opacity: 0.15 }
 .whole > .line { stroke: var(--flour) }
 .dots { stroke: var(--flour); stroke-width: 30 }
 .barrier { stroke: #d9683f; stroke-width: 12 }
+.barrier[data-mark="bridge"] { stroke: #ffc9a0; stroke-width: 9 }
 .labels { font-size: calc((22px + 2px * var(--grid-size)) * var(--label-zoom, 1)); fill: currentColor; opacity: 0.55; text-anchor: middle; dominant-baseline: central; user-select: none }

@@ -35,11 +35,12 @@
 .tray button:hover:enabled { background: #fff2 }
 .tray button:is([aria-pressed="true"], .main):enabled { color: #35100a; background: var(--turmeric) }
 
-.panel { position: relative; display: flex; flex-direction: column; gap: 1.25rem; padding: 1.25rem; overflow-y: auto }
+.panel { position: relative; display: flex; flex-direction: column; gap: 1rem; padding: 1.25rem; overflow-y: auto }
 .panel section { display: flex; flex-direction: column; gap: 0.6rem }
-.panel section + section { padding-top: 1.1rem; border-top: 1px solid var(--rule) }
+.panel section + section { padding-top: 0.9rem; border-top: 1px solid var(--rule) }
+:is(h2, h3) { font-family: var(--font-heading) }
 .panel h2 { margin: 0; font-size: 1.9rem; line-height: 1.1 }
-.panel h3 { margin: 0; font-size: 1.1rem }
+.panel h3 { margin: 0; font-size: 1.2rem }
 .panel p { margin: 0 }
 .pair { display: grid; grid-template-columns: 1fr 1fr; gap: 0.35rem }
 

@@ -2,7 +2,7 @@
 @import "./styles/frame.css";
 @import "./styles/drawing.css";
 @import "./styles/design.css";
-@import "./styles/gallery.css";
+@import "./styles/dialogs.css";
 @import "./styles/courtyard.css";
 @import "./styles/guide.css";
 @import "./styles/sheet.css";

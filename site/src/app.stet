@@ -1,11 +1,14 @@
 // A page for designing a kolam, joining its lines into one loop, and drawing it on the ground.
 import icons { Icon }
+import widgets/shortcuts
 import widgets/tabs
 import widgets/toasts
 import widgets/tooltips
 import ./design_screen { DesignScreen }
 import ./gallery { Gallery }
 import ./guide_screen { GuideScreen }
+import ./help { Help }
+import ./keys
 import ./ornaments { Powder }
 import ./player
 import ./sharing
@@ -20,8 +23,17 @@ table Screen | label: Str {
   print      | "Print"
 }
 
+type Popup = gallery | help
+
 var screen = Screen.design
-var is_gallery_open = false
+var popup: Popup? = none
+var listener = shortcuts.Listener()
+
+live commands = match @screen {
+  :design => keys.design_keys
+  :guide => keys.guide_keys
+  :courtyard | :print => []
+}
 
 fn show(chosen: Screen) {
   studio.cancel_stroke()
@@ -33,19 +45,27 @@ fn show(chosen: Screen) {
 task show_sheet_to_printer {
   loop {
     await Window.wait_for(["beforeprint"])
-    @is_gallery_open = false
+    @popup = none
     show(:print)
   }
 }
 
 view Page() {
-  <div class="app">
+  <div class="app" on.keydown={if @listener.press(event, @commands) is some(id) { keys.run(id) }}>
     <TopBar/>
     <main>
       <tabs.Panel id="screens" class="screen"><CurrentScreen/></tabs.Panel>
     </main>
-    if @is_gallery_open {
-      <Gallery on.start={show(:design)} on.close={@is_gallery_open = false}/>
+    if @popup == :help {
+      <Help on.close={@popup = none}>
+        if not @commands.is_empty() {
+          <h3>"Keys for this screen"</h3>
+          <shortcuts.Sheet commands={@commands}/>
+        }
+      </Help>
+    }
+    if @popup == :gallery {
+      <Gallery on.start={show(:design)} on.close={@popup = none}/>
     }
     <sharing.LinkQuestion/>
     <Powder/>
@@ -67,13 +87,17 @@ view TopBar() {
       view label(tab) { {tab.label} }
     </tabs.Tabs>
     <div class="actions">
-      <button class="ghost" on.click={@is_gallery_open = true}>
+      <button class="ghost" on.click={@popup = :gallery}>
         <Icon name={icons.layout_grid}/>
         <span>"New"</span>
       </button>
       <button class="ghost" on.click={sharing.copy_link()}>
         <Icon name={icons.link}/>
         <span>"Copy link"</span>
+      </button>
+      <button class="ghost" on.click={@popup = :help}>
+        <Icon name={icons.circle_question_mark}/>
+        <span>"Help"</span>
       </button>
     </div>
   </header>

@@ -16,6 +16,7 @@
 }
 
 #floor { touch-action: none; cursor: crosshair; border-radius: 1rem; outline-color: var(--turmeric) }
+#floor:not(:focus-visible) { outline: none }
 .unused { stroke: var(--flour); stroke-width: 14; opacity: 0.2 }
 .mirrors { stroke: var(--turmeric); stroke-width: 4; stroke-dasharray: 4 22; opacity: 0.45 }
 .aim { fill: none; stroke: var(--flour); stroke-width: 12; opacity: 0.55 }

@@ -47,7 +47,8 @@
 @media screen and (max-width: 820px) {
   .app { display: block; height: auto; min-height: 100dvh }
   .bar { flex-wrap: wrap; gap: 0.25rem; padding: 0.5rem 0.75rem 0 }
-  .bar h1 { font-size: 1.1rem }
+  .bar h1 { gap: 0.4rem; font-size: 1.05rem }
+  .actions button { padding-inline: 0.5rem }
   .bar [role="tablist"] { order: 1; flex-basis: 100%; justify-content: space-around; margin-block: 0 -1px }
   .actions span { position: absolute; width: 1px; overflow: hidden; clip-path: inset(50%); white-space: nowrap }
   .screen { display: block }

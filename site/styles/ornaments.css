@@ -3,6 +3,7 @@
 
 /* Every other region lies round a dot, so the even-odd rule colors just those. */
 .lines.whole .line { fill: url("#powder"); fill-rule: evenodd; fill-opacity: 0.85 }
+.examples .lines.whole .line { fill: none }
 .sheet .lines.whole .line { fill-opacity: 0.3 }
 
 .lamp { position: absolute; bottom: 1.25rem; left: 1.75rem; width: 4.25rem; overflow: visible; opacity: 0.45; pointer-events: none; transition: opacity 0.8s }

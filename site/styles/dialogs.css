@@ -1,7 +1,14 @@
-/* The dialog of patterns to start from. */
-.gallery { width: min(54rem, 100vw - 1.5rem); max-width: none; background: var(--panel) }
-.gallery header { display: flex; align-items: center; justify-content: space-between }
-.gallery h2 { margin: 0; font-size: 1.5rem }
+/* The gallery of patterns, and the help. */
+.gallery, .help { max-width: none; background: var(--panel) }
+:is(.gallery, .help) header { display: flex; align-items: center; justify-content: space-between }
+:is(.gallery, .help) h2 { margin: 0; font-size: 1.5rem }
+
+.help { width: min(38rem, 100vw - 1.5rem) }
+.examples { display: grid; grid-template-columns: repeat(3, 1fr); gap: 0.75rem }
+.examples figure { margin: 0 }
+.examples svg { border-radius: var(--radius); background: var(--floor) }
+
+.gallery { width: min(54rem, 100vw - 1.5rem) }
 .gallery footer { display: flex; flex-wrap: wrap; align-items: center; gap: 0.5rem }
 .gallery footer span { flex: 1 1 16rem }
 

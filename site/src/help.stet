@@ -1,0 +1,46 @@
+// The dialog that says what a kolam is, how the line behaves, and which keys work.
+import icons { Icon }
+import widgets/dialog
+import ./design { Design, Mark }
+import ./drawing { Barriers, Dots, Lines }
+import ./grid { Spot }
+import ./loops { trace_loops }
+
+pub view Help(children: view(), on.close) {
+  <dialog.Dialog class="help" aria-label="How it works" on.close={on.close()}>
+    <header>
+      <h2>"How it works"</h2>
+      <button class="icon ghost" aria-label="Close" on.click={on.close()}>
+        <Icon name={icons.x}/>
+      </button>
+    </header>
+    <p>
+      "A kolam is drawn on the ground in rice flour, at doorsteps and temples across South India. "
+      "In this style, sikku kolam, a line winds round a grid of dots. You choose what it does in each gap, and try to make it all one loop."
+    </p>
+    <div class="examples">
+      <Example mark={:empty}>"Left open, the lines cross."</Example>
+      <Example mark={:wall}>"A wall turns them back."</Example>
+      <Example mark={:bridge}>"A bridge leads them past."</Example>
+    </div>
+    <p>
+      "Barriers only steer the line, and aren’t drawn on the ground. "
+      "To paint without a pointer, Tab to the floor, move with the arrows and press Space."
+    </p>
+    children()
+  </dialog.Dialog>
+}
+
+view Example(mark: Mark, children: view()) {
+  live design =
+    Design(4, :mirror).painted(Spot { x: 1, y: 1 }, :dot).painted(Spot { x: 0, y: 1 }, mark)
+
+  <figure>
+    <svg viewBox="-220 -20 440 240" aria-hidden="true">
+      <Lines design={@design} loops={trace_loops(@design)}/>
+      <Barriers design={@design}/>
+      <Dots design={@design}/>
+    </svg>
+    <figcaption>children()</figcaption>
+  </figure>
+}

@@ -22,7 +22,6 @@ live loop_count = trace_loops(studio.settled).size
 var considered: Int? = none
 
 fn accept(suggestion: Suggestion) {
-  @considered = none
   studio.change_to(studio.settled.painted(suggestion.spot, suggestion.mark))
 }
 
@@ -42,6 +41,13 @@ pub fn weave_again() {
 }
 
 pub view Advice(on.done) {
+  // A changed design has other suggestions, which nobody has pointed at yet.
+  task stop_considering {
+    restart on studio.settled
+
+    @considered = none
+  }
+
   <section class="advice" tabindex="-1">
     if @loop_count == 0 {
       <p>"Set some dots with the Dots brush, and the line will find its own way round them."</p>

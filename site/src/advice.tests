@@ -69,3 +69,12 @@ test "when the symmetry stands in the way, the page says so" {
   expect heading(tab) == "5 loops"
   expect tab.is_visible("The search found no barriers that would join these loops.")
 }
+
+test "a suggestion that's pointed at shows at all of its twins, until the design changes" {
+  tab = open_tab("/")
+  tab.hover(first_suggestion)
+  expect tab.count(css(".considered path")) == 4
+  expect tab.count(css(".considered path[d='M-100 -242V-158']")) == 1
+  tab.click(first_suggestion)
+  expect tab.count(css(".considered")) == 0
+}

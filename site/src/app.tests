@@ -2,7 +2,7 @@ import test_tabs { css, open_tab }
 import ./curve { path_data }
 import ./loops { trace_loops }
 import ./patterns { first_design }
-import ./visitor { counts, heading }
+import ./visitor { counts, heading, start_pattern }
 
 with test_tabs
 
@@ -28,4 +28,29 @@ test "pointing at a loop's chip picks it out on the floor" {
   expect tab.count(css(".faded")) == 6 and tab.count(css(".faded:nth-child(2)")) == 0
   tab.hover("New")
   expect tab.count(css(".faded")) == 0
+}
+
+test "a loop isn't left picked out when its chip goes" {
+  tab = open_tab("/")
+  tab.click("Join them for me")
+  tab.click("Undo")
+  tab.hover(css(".loops li:nth-child(2)"))
+  tab.press("ctrl+shift+z")
+  tab.click("Undo")
+  expect heading(tab) == "7 loops" and tab.count(css(".faded")) == 0
+}
+
+test "every screen fits a small phone, with the largest pattern" {
+  tab = open_tab("/")
+  tab.resize(360, 740)
+  start_pattern(tab, "Festival")
+  for screen in ["Design", "Courtyard", "Guide", "Print"] {
+    tab.click(screen)
+    expect not tab.overflows_horizontally(css("html"))
+  }
+}
+
+test "clicking about at random breaks nothing" {
+  set_time_limit(120s)
+  open_tab("/").run_random_steps(120)
 }

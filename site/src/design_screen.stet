@@ -12,15 +12,16 @@ import ./toolbar { Toolbar }
 var picked_loop: Int? = none
 
 pub view DesignScreen(on.done) {
+  // A chip that's removed from under the pointer never hears it leave.
+  task let_go_of_loop {
+    restart on studio.design
+
+    @picked_loop = none
+  }
+
   <div class="stage">
     <Toolbar/>
-    <div class="canvas">
-      <Floor
-        picked_loop={
-          if @picked_loop is some(index) and index < studio.loops.size { index } else { none }
-        }
-      />
-    </div>
+    <div class="canvas"><Floor picked_loop={@picked_loop}/></div>
     <p class="hint">{studio.brush.hint}</p>
     <Lamps are_lit={studio.loops.size == 1}/>
   </div>

@@ -20,6 +20,6 @@
   --turmeric: #ffc145;
   --panel: light-dark(#fcf6ea, #1e1613);
   --raised: light-dark(#fffdf8, #2a1f1b);
-  --secondary: light-dark(#f1e5cd, #382a24);
+  --secondary: light-dark(#f4e9d3, #382a24);
   --rule: light-dark(#e8dac0, #43332c);
 }

@@ -52,6 +52,23 @@ pub fn Design.mark(self, spot: Spot) -> Mark {
   if @is_on_grid(spot) { @marks[index_of(spot)] } else { :empty }
 }
 
+// The symmetry holds for the marks as other files read them, and not just as they're stored.
+pub proof fn looks_symmetric(design: Design, x: Int, y: Int) {
+  require -reach <= x <= reach and -reach <= y <= reach
+
+  spec here = design.mark(Spot { x, y })
+  claim match design.symmetry {
+    :free => true
+    :mirror => here == design.mark(Spot { x: -x, y })
+    :two_mirrors =>
+      here == design.mark(Spot { x: -x, y }) and here == design.mark(Spot { x, y: -y })
+    :half_turn => here == design.mark(Spot { x: -x, y: -y })
+    :quarter_turn => here == design.mark(Spot { x: -y, y: x })
+    :four_mirrors =>
+      here == design.mark(Spot { x: -x, y }) and here == design.mark(Spot { x: y, y: x })
+  }
+}
+
 pub fn Design.has_dot(self, spot: Spot) -> Bool { @mark(spot) == :dot }
 
 pub fn Design.is_on_grid(self, spot: Spot) -> Bool {
@@ -124,6 +141,7 @@ pub fn Design.can_hold(self, spot: Spot, mark: Mark) -> Bool {
 // barriers beside it too.
 pub fn Design.paint(edit self, spot: Spot, mark: Mark) {
   claim @symmetry == old @symmetry and @size == old @size
+  claim if old @can_hold(spot, mark) { @mark(spot) == mark } else { self == old self }
 
   if not @can_hold(spot, mark) { return }
   if @has_dot(spot) and mark == :empty {
@@ -135,6 +153,7 @@ pub fn Design.paint(edit self, spot: Spot, mark: Mark) {
 
 fn Design.set_twins(edit self, spot: Spot, mark: Mark) {
   claim @symmetry == old @symmetry and @size == old @size
+  claim if @is_on_grid(spot) { @mark(spot) == mark }
 
   if not is_in_reach(spot) { return }
   set_all(edit @marks, @symmetry.twins(spot), mark)

@@ -28,6 +28,7 @@ pub fn trace_loops(design: Design) -> List<Loop> {
   }
 
   claim terminates
+  claim never panics
 
   var loops = List<Loop>(), seen = List.filled(segment_count, false)
   segments = all_segments(design)

@@ -56,3 +56,14 @@ fn billiard_sizes(design: Design) -> List<Int> {
 test "the loops are the ones that a billiard ball would run" (recipe: Recipe) {
   expect sizes(recipe.design()) == billiard_sizes(recipe.design())
 }
+
+// The page gives these two facts as reasons why some loops can't be joined.
+test "with four mirrors, there are as many loops as dots on a diagonal, or more" (recipe: Recipe) {
+  design = recipe.design().with_symmetry(:four_mirrors)
+  expect sizes(design).size >= design.dots().count(dot => dot.x == dot.y)
+}
+
+test "a design that looks the same upside down needs a middle dot to be one loop" (recipe: Recipe) {
+  design = recipe.design().with_symmetry(:half_turn).painted(Spot { x: 0, y: 0 }, :empty)
+  expect sizes(design).size != 1
+}

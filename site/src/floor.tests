@@ -1,4 +1,6 @@
 import test_tabs { css, open_tab }
+import ./design_code { encode }
+import ./sketch { sketch }
 import ./visitor { bridges, counts, dab, point, walls }
 
 with test_tabs
@@ -79,4 +81,22 @@ test "the keys reach a dot and a gap, and say what's there" {
   for _ in 0..9 { tab.press("right") }
   tab.press("enter")
   expect tab.texts(place) == ["No dot at I5"] and counts(tab) == "37 dots · 148 segments"
+}
+
+test "the floor shows each dot and barrier in its place, under the right labels" {
+  design = sketch("""
+    o=o .
+    #
+    o . .
+
+    . . o
+    """)
+  tab = open_tab("/#{encode(design)}")
+  expect tab.attribute(css("#floor .dots"), "d") == "M-200 -200h0M0 -200h0M-200 0h0M200 200h0"
+  expect tab.attribute(css("#floor [data-mark=bridge]"), "d") == "M-162 -200H-38"
+  expect tab.attribute(css("#floor [data-mark=wall]"), "d") == "M-242 -100H-158"
+  expect tab.texts(css(".labels [x='-200']")) == ["A"]
+    and tab.texts(css(".labels [y='200']")) == ["3"]
+  tab.click("Mirror")
+  expect tab.attribute(css(".mirrors path"), "d") == "M0 -300V300"
 }

@@ -87,3 +87,13 @@ test "the place is kept through a reload, but not for another design" {
   tab.click("Guide")
   expect present(tab)[0].starts_with("Step 1 of")
 }
+
+test "each loop that's been drawn keeps a line of its own" {
+  tab = open_tab("/")
+  tab.click("Guide")
+  tab.type("Steps done", "5")
+  sixth = tab.attribute(css(".sweep"), "d")
+  tab.click("Next")
+  expect tab.count(css(".done .line")) == 2
+  expect tab.attribute(css(".done .line:last-child"), "d") == sixth
+}

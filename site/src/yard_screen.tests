@@ -77,3 +77,13 @@ test "an empty floor leads back to the design" {
   tab.click("Set some dots")
   expect tab.is_visible(css("#floor"))
 }
+
+test "the plan places a design that doesn't fill its grid" {
+  tab = open_tab("/")
+  start_pattern(tab, "Lamp")
+  tab.click("Courtyard")
+  (ground, dots) = (tab.bounding_box(css(".ground")), tab.bounding_box(css(".plan .dots")))
+  centimeter = ground.width / 400.0
+  expect ((dots.x - ground.x) / centimeter).is_near(96.0, 1.0)
+  expect ((dots.y - ground.y) / centimeter).is_near(45.0, 1.0)
+}

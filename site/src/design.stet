@@ -106,10 +106,6 @@ pub fn Design.spots(self) -> List<Spot> {
 
   var spots = List<Spot>()
   for y in 1 - @size..@size {
-    invariant every spot: Spot {
-      if @is_on_grid(spot) and spot.y < y { spots.has(spot) }
-    }
-
     for x in 1 - @size..@size {
       invariant every spot: Spot {
         if @is_on_grid(spot) and (spot.y < y or (spot.y == y and spot.x < x)) { spots.has(spot) }

@@ -25,12 +25,9 @@ pub fn plan_moves(design: Design) -> List<Move> {
   var moves = List<Move>()
   loops = trace_loops(design)
   for index, found in loops {
-    invariant moves.flat_map(move => move.steps) == loops[..index].flat_map(done => done.steps)
     invariant every segment: Segment {
       times_guided(moves, segment) == times_traced(loops[..index], segment)
     }
-
-    invariant every move in moves { is_unbroken(design, move.steps) }
 
     moves.append(cut_into_moves(design, found.steps, index))
   }

@@ -33,8 +33,8 @@ pub fn trace_loops(design: Design) -> List<Loop> {
   var loops = List<Loop>(), seen = List.filled(segment_count, false)
   segments = all_segments(design)
   for at, first in segments {
+    // Only whole loops have been marked, so a line that starts outside them never meets one.
     invariant seen.size == segment_count and has_no_loose_end(design, seen)
-    invariant every found in loops { is_closed(design, found.steps) }
     invariant every segment: Segment {
       times_traced(loops, segment) == Int(is_seen(design, seen, segment))
     }

@@ -26,7 +26,7 @@ pub view PrintScreen() {
         <p class="muted">
           "Stand at the near edge, so that up is away from you. Each picture shows its own steps in red, and the earlier ones in gray."
         </p>
-        <div class="pictures">
+        <div class="pictures" class.large={studio.settled.size > 11}>
           for from in 0..player.moves.size by moves_per_picture { <StepPicture from={from}/> }
         </div>
       </section>

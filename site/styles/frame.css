@@ -44,13 +44,16 @@
 .panel p { margin: 0 }
 .pair { display: grid; grid-template-columns: 1fr 1fr; gap: 0.35rem }
 
+@media screen and (max-width: 940px) {
+  .actions span { position: absolute; width: 1px; overflow: hidden; clip-path: inset(50%); white-space: nowrap }
+}
+
 @media screen and (max-width: 820px) {
   .app { display: block; height: auto; min-height: 100dvh }
   .bar { flex-wrap: wrap; gap: 0.25rem; padding: 0.5rem 0.75rem 0 }
   .bar h1 { gap: 0.4rem; font-size: 1.05rem }
   .actions button { padding-inline: 0.5rem }
   .bar [role="tablist"] { order: 1; flex-basis: 100%; justify-content: space-around; margin-block: 0 -1px }
-  .actions span { position: absolute; width: 1px; overflow: hidden; clip-path: inset(50%); white-space: nowrap }
   .screen { display: block }
   .stage { padding: 0.75rem 0.5rem }
   .canvas { flex: none; height: min(100vw - 1rem, 70dvh) }

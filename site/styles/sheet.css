@@ -3,7 +3,7 @@
 .sheet h2 { margin: 0; font-size: 2rem }
 .sheet h3 { margin: 0 0 0.4rem; font-size: 1.3rem; break-after: avoid }
 .sheet p { margin: 0 }
-.sheet svg { width: 100%; height: auto }
+.sheet svg { width: 100%; height: auto; overflow: visible }
 .sheet .labels { --label-zoom: 1.8; opacity: 0.75 }
 .sheet .lines:not(.whole) .line { stroke: oklch(0.6 0.16 var(--hue)) }
 
@@ -12,7 +12,7 @@
 .row-counts { color: #a8321c; font-size: 1.1rem; font-weight: 600 }
 
 .pictures { display: grid; grid-template-columns: repeat(2, 1fr); gap: 0.75rem 1.5rem; margin-top: 0.5rem }
-.pictures figure { margin: 0; border-top: 1px solid #ddd; break-inside: avoid }
+.pictures figure { margin: 0; padding-top: 0.4rem; border-top: 1px solid #ddd; break-inside: avoid }
 .pictures svg { display: block; max-width: 19rem; margin-inline: auto }
 .pictures .done .line { stroke: #aaa; stroke-width: 10 }
 .pictures .sweep { stroke-width: 16 }
@@ -20,6 +20,13 @@
 .pictures ol { margin: 0; padding: 0; font-size: 0.8rem; line-height: 1.3; list-style: none }
 .pictures li { display: grid; grid-template-columns: 1.7rem 1fr; margin: 0.15rem 0 }
 .pictures b { color: #c0261a }
+
+/* A large grid's pictures get a row each, or their numbers would hide the line. */
+@media print, (min-width: 621px) {
+  .pictures.large { grid-template-columns: 1fr }
+  .pictures.large figure { display: grid; grid-template-columns: 3fr 2fr; align-items: center; gap: 1rem }
+  .pictures.large svg { max-width: 108mm }
+}
 
 @media screen {
   .desk { position: relative; grid-column: 1 / -1; display: grid; justify-items: center; align-content: start; gap: 1rem; padding: 1rem 0.5rem 2rem; overflow-y: auto; background: var(--floor) }

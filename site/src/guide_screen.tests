@@ -1,6 +1,7 @@
 import test_tabs { BrowserTab, css, open_tab, wait }
 import ./design_code { encode }
-import ./sketch { sketch }
+import ./guide { plan_moves }
+import ./sketch { Recipe, sketch }
 import ./visitor { start_pattern }
 
 with test_tabs
@@ -96,4 +97,22 @@ test "each loop that's been drawn keeps a line of its own" {
   tab.click("Next")
   expect tab.count(css(".done .line")) == 2
   expect tab.attribute(css(".done .line:last-child"), "d") == sixth
+}
+
+test "the guide to the largest grid goes on to its last step" {
+  design = Recipe { size: 15, symmetry: :free, scatter: :light, seed: 1 }.design()
+  moves = plan_moves(design)
+  (last, segments) = (moves[moves.size - 1], 4 * design.dots().size)
+  loop_count = moves.count(move => move.is_first)
+  tab = open_tab("/#{encode(design)}")
+  tab.click("Guide")
+  tab.type("Steps done", "{moves.size - 1}")
+  expect present(tab) == [
+    "Step {moves.size} of {moves.size}",
+    "Loop {loop_count} of {loop_count} · {segments - last.steps.size} of {segments} segments drawn",
+    describe_move(design, last),
+  ]
+  expect tab.attribute(css(".sweep"), "d") == path_data(design, last.steps)
+  tab.click("Next")
+  expect present(tab)[0] == "Finished" and tab.count(css("#guide .line")) == loop_count
 }

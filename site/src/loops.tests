@@ -1,4 +1,4 @@
-import ./sketch { Recipe, rectangle, sketch }
+import ./sketch { Recipe, every_grid, rectangle, sketch }
 
 fn sizes(design: Design) -> List<Int> { trace_loops(design).map(found => found.steps.size) }
 
@@ -55,6 +55,10 @@ fn billiard_sizes(design: Design) -> List<Int> {
 
 test "the loops are the ones that a billiard ball would run" (recipe: Recipe) {
   expect sizes(recipe.design()) == billiard_sizes(recipe.design())
+}
+
+test "the billiard ball agrees on every grid" {
+  for design in every_grid() { expect sizes(design) == billiard_sizes(design) }
 }
 
 // The page gives these two facts as reasons why some loops can't be joined.

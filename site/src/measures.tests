@@ -1,5 +1,5 @@
 import ./courtyard { Courtyard, extent_of, lay_out }
-import ./sketch { Recipe, sketch }
+import ./sketch { Recipe, every_grid, sketch }
 
 expect [0.1, 5.0, 5.1, 95.1, 100.1].map(flour_weight)
   == ["50 g", "50 g", "100 g", "1.0 kg", "1.1 kg"]
@@ -27,4 +27,23 @@ test "rows with holes, in a design that's off the grid's middle" {
 test "the rows add up to all the dots" (recipe: Recipe) {
   design = recipe.design()
   expect dot_rows(design, :feet, none).sum(row => row.count) == design.dots().size
+}
+
+// The dots that someone would set from a row of the table, on a grid of this size.
+fn dots_named(row: DotRow, size: Int) -> List<Spot> {
+  row.columns.split_text(", ").list().flat_map(run => {
+    (first, last) = (Int(run[0] - 'A'), Int(run[run.size - 1] - 'A'))
+    List.filled_by(last - first + 1, i => Spot {
+      x: 2 * (first + i) + 1 - size,
+      y: 2 * row.row - 1 - size,
+    })
+  })
+}
+
+test "the table alone is enough to set every dot, on every grid" {
+  for design in every_grid() {
+    rows = dot_rows(design, :meters, none)
+    expect rows.flat_map(row => dots_named(row, design.size)) == design.dots()
+    expect rows.all(row => row.count == dots_named(row, design.size).size)
+  }
 }

@@ -1,7 +1,10 @@
 import test_tabs { css, open_tab }
 import ./curve { path_data }
+import ./design { Design }
+import ./design_code { encode }
 import ./guide { plan_moves }
 import ./patterns { first_design }
+import ./sketch { rectangle }
 import ./visitor { start_pattern }
 
 with test_tabs
@@ -19,17 +22,31 @@ test "the sheet has the dot counts and the measurements" {
 }
 
 test "the sheet has every step once, in order, in words and in its picture" {
-  tab = open_tab("/")
+  expect_every_step(first_design())
+}
+
+test "the sheet for the largest grid has every step too" {
+  set_time_limit(120s)
+
+  // A step ends at each bridge, so this has about the longest guide that there can be.
+  var design = rectangle(15, 15)
+  for gap in design.gaps() { design.paint(gap, :bridge) }
+  expect plan_moves(design).size == 841
+  expect_every_step(design)
+}
+
+fn expect_every_step(design: Design) {
+  tab = open_tab("/#{encode(design)}")
   tab.click("Print")
-  design = first_design()
   moves = plan_moves(design)
   expect tab.texts(css(".pictures li"))
     == List.filled_by(moves.size, i => "{i + 1} {describe_move(design, moves[i])}")
   expect tab.texts(css(".pictures .move-number text")) == List.filled_by(moves.size, i => "{i + 1}")
   expect tab.count(css(".sweep")) == moves.size
-  for i, move in moves {
-    sweep = css("figure:nth-child({i / 6 + 1}) .sweep[d='{path_data(design, move.steps)}']")
-    expect tab.count(sweep) == 1
+  for from in 0..moves.size by 6 {
+    shown = moves[from..min(from + 6, moves.size)]
+    sweeps = shown.map(move => ".sweep[d='{path_data(design, move.steps)}']").join(", ")
+    expect tab.count(css("figure:nth-child({from / 6 + 1}) :is({sweeps})")) == shown.size
   }
 }
 

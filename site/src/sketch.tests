@@ -1,5 +1,6 @@
 // Helpers that tests share, to draw designs as text and to generate them.
-import ./design { Design, GridSize, Mark }
+import random
+import ./design { Design, GridSize, Mark, max_size, min_size }
 import ./grid { Spot }
 import ./symmetry { Symmetry }
 
@@ -31,15 +32,47 @@ pub fn rectangle(columns: GridSize, rows: Int) -> Design {
   design
 }
 
-pub type SmallSize = Int where 3 <= it <= 7
+// How many marks are strewn at random. A generated list is too short to cover a large grid.
+pub table Scatter | holes: F64 | barriers: F64 {
+  bare            | 0.0        | 0.0
+  light           | 0.05       | 0.2
+  heavy           | 0.3        | 0.6
+}
 
-// What a generated test draws to get a design: a full grid, with some marks painted over it.
-pub data Recipe { size: SmallSize, symmetry: Symmetry, dabs: List<(u8, Mark)> }
+// What a generated test draws to get a design: a full grid of any size that the page allows, with
+// some marks strewn over it and some more painted over those.
+pub data Recipe {
+  size: GridSize,
+  symmetry: Symmetry,
+  scatter: Scatter,
+  seed: u16,
+  dabs: List<(u16, Mark)> = [],
+}
 
 pub fn Recipe.design(self) -> Design {
-  var design = Design(@size, @symmetry)
+  var design = Design(@size, @symmetry), rng = random.new(@seed)
   spots = design.spots()
-  for spot in spots { design.paint(spot, :dot) }
+  for spot in spots {
+    design.paint(spot, if rng.chance(@scatter.holes) { :empty } else { :dot })
+  }
+
+  for gap in design.gaps() {
+    if not rng.chance(@scatter.barriers) { continue }
+    design.paint(gap, if rng.chance(0.5) { :wall } else { :bridge })
+  }
+
   for (place, mark) in @dabs { design.paint(spots[Int(place) % spots.size], mark) }
   design
+}
+
+// A design of each size under each symmetry, for tests that mustn't leave a large grid to chance.
+pub fn every_grid() -> List<Design> {
+  var designs = List<Design>()
+  for size in min_size..=max_size {
+    for symmetry in Symmetry.all {
+      designs.push(Recipe { size, symmetry, scatter: :light, seed: u16(designs.size) }.design())
+    }
+  }
+
+  designs
 }

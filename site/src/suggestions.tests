@@ -45,12 +45,23 @@ test "a change whose twin would undo its work isn't offered" {
 
 test "something is suggested whenever one barrier could help" (recipe: Recipe) {
   design = recipe.design()
+  suggestions = suggest(design)
+  expect not suggestions.is_empty() or not can_one_barrier_help(design)
+  expect suggestions == suggestions.sorted_by(suggestion => suggestion.loop_count)
+}
+
+fn can_one_barrier_help(design: Design) -> Bool {
   count = trace_loops(design).size
-  can_help = design.gaps().any(gap => {
+  design.gaps().any(gap => {
     [Mark.empty, :wall, :bridge].any(mark => trace_loops(design.painted(gap, mark)).size < count)
   })
+}
 
-  suggestions = suggest(design)
-  expect not can_help or not suggestions.is_empty()
-  expect suggestions == suggestions.sorted_by(suggestion => suggestion.loop_count)
+test "two dots are joined wherever they are on the largest grid" {
+  blank = Design(15, :free)
+  for gap in rectangle(15, 15).gaps() {
+    (first, second) = blank.beside(gap)
+    design = blank.painted(first, :dot).painted(second, :dot).painted(gap, :wall)
+    expect suggest(design) == [Suggestion { spot: gap, mark: :empty, loop_count: 1 }]
+  }
 }

@@ -1,6 +1,6 @@
 import ./design { Mark }
 import ./guide { plan_moves }
-import ./sketch { Recipe, rectangle, sketch }
+import ./sketch { Recipe, every_grid, rectangle, sketch }
 
 fn guide_words(design: Design) -> List<Text> {
   plan_moves(design).map(move => describe_move(design, move))
@@ -29,6 +29,12 @@ test "the guide to a bridge and a lone dot" {
     "Curl clockwise round A1 until you’re above it. That closes the loop.",
     "Start above B3. Curl clockwise all the way round B3. That closes the loop.",
   ]
+}
+
+test "the largest grid's diagonal runs from A1 to O15" {
+  design = Design(15, :free)
+  expect List.filled_by(15, i => dot_name(design, Spot { x: 2 * i - 14, y: 2 * i - 14 })).join(" ")
+    == "A1 B2 C3 D4 E5 F6 G7 H8 I9 J10 K11 L12 M13 N14 O15"
 }
 
 test "each kind of suggestion has its words" {
@@ -65,7 +71,7 @@ fn side_in(text: Str) -> (Int, Int) {
 
 fn Reader.place(self, text: Str) -> Spot {
   (x, y) = side_in(text)
-  dot = @dot(text[text.bytes.find_in(ascii_set(letters)) else panic("no dot")..])
+  dot = @dot(text[text.bytes.find_in(ascii_set_where(c => c is 'A'..='Z')) else panic("no dot")..])
   Spot { x: dot.x + x, y: dot.y + y }
 }
 
@@ -95,7 +101,14 @@ fn Reader.curl(edit self, words: Str) {
 }
 
 test "the words alone are enough to draw each segment once, in order" (recipe: Recipe) {
-  design = recipe.design()
+  draw_from_words(recipe.design())
+}
+
+test "the words are enough on every grid" {
+  for design in every_grid() { draw_from_words(design) }
+}
+
+fn draw_from_words(design: Design) {
   var reader = Reader { size: design.size, hand: Spot { x: 0, y: 0 }, start: Spot { x: 0, y: 0 } }
   var is_drawing = false
   for words in guide_words(design) {

@@ -64,11 +64,23 @@ view Measurements(courtyard: Courtyard) {
   <small class="muted">"The border is left clear on every side, for people to walk on."</small>
 }
 
+// Only a form shows what's wrong with an entry, in the words of its type. It's reset once a length
+// has been taken, so that the field goes back to following the saved one.
 view LengthField(label: Str, length: Length, on.enter: Length) {
-  <label>
-    "{label} ({yard.courtyard.unit.symbol})"
-    <input inputmode="decimal" value={length} on.change={on.enter(value)}/>
-  </label>
+  fn enter(entered: Length) { on.enter(entered) }
+
+  // allow(unchecked-edit): the form has one field, and is only sent to replace that length.
+  <form
+    on.submit={
+      enter(form)
+      form.reset()
+    }
+  >
+    <label>
+      "{label} ({yard.courtyard.unit.symbol})"
+      <input inputmode="decimal" name="entered" value={length} on.change={form.submit()}/>
+    </label>
+  </form>
 }
 
 pub view Figures() {

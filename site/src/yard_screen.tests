@@ -1,4 +1,4 @@
-import test_tabs { BrowserTab, css, open_tab }
+import test_tabs { BrowserTab, css, open_blank_tab, open_tab, wait }
 import ./visitor { start_pattern }
 
 with test_tabs
@@ -67,6 +67,70 @@ test "an entry that's no length changes nothing" {
   for entry in ["", "wide", "-2", "9999"] {
     enter(tab, "Depth (m)", entry)
     expect tab.texts(css(".figures dd"))[0] == "58 cm"
+  }
+}
+
+test "a bad length is told what's wrong, until it's mended" {
+  tab = open_courtyard()
+  for field in ["Width (m)", "Depth (m)", "Border (m)"] {
+    for (entry, message) in [
+      ("501", "Enter a length from 0 to 500."),
+      ("wide", "Enter a plain number such as 1.50, with at most 2 decimal places."),
+      ("500.01", "Enter a length from 0 to 500."),
+      ("1.234", "Enter a plain number such as 1.50, with at most 2 decimal places."),
+      ("-0.01", "Enter a length from 0 to 500."),
+      ("", "This is required."),
+    ] {
+      enter(tab, field, entry)
+      expect tab.texts(css(".field-error")) == [message] and tab.value(field) == entry
+      expect tab.attribute(field, "aria-invalid") == "true"
+    }
+
+    enter(tab, field, "500")
+    expect tab.count(css(".field-error")) == 0 and tab.value(field) == "500.00"
+  }
+}
+
+test "leaving a field takes its length, or says what's wrong with it" {
+  tab = open_courtyard()
+  tab.type("Width (m)", "6")
+  tab.press("tab")
+  expect tab.texts(css(".dimensions text")) == ["6.00 m", "3.50 m"] and tab.is_focused("Depth (m)")
+  tab.type("Depth (m)", "501")
+  tab.press("tab")
+  expect tab.texts(css(".field-error")) == ["Enter a length from 0 to 500."]
+  expect tab.texts(css(".dimensions text")) == ["6.00 m", "3.50 m"]
+}
+
+test "a length that's typed just before another screen is opened isn't lost" {
+  tab = open_courtyard()
+  tab.type("Width (m)", "6")
+  tab.click("Print")
+  expect tab.has_text(css(".overview"), "6.00 × 3.50 m")
+}
+
+test "a length may have the decimal mark of the reader's language" {
+  tab = open_blank_tab()
+  tab.set_language("fr")
+  tab.visit("/")
+  tab.click("Courtyard")
+  enter(tab, "Width (m)", "5,5")
+  expect tab.texts(css(".dimensions text")) == ["5.50 m", "3.50 m"]
+}
+
+test "two tabs that measure the courtyard keep each other's lengths" {
+  (first, second) = (open_courtyard(), open_tab("/"))
+  second.click("Courtyard")
+  enter(first, "Width (m)", "6")
+  first.type("Depth (m)", "5")
+  wait(1s)
+  enter(second, "Width (m)", "7")
+  wait(1s)
+  first.press("enter")
+  wait(1s)
+  for tab in [first, second] {
+    expect [tab.value("Width (m)"), tab.value("Depth (m)")] == ["7.00", "5.00"]
+    expect tab.texts(css(".dimensions text")) == ["7.00 m", "5.00 m"]
   }
 }
 

@@ -53,8 +53,9 @@ These are only tested:
 - Choosing a symmetry repeats the marks that are there. Where two barriers disagree, the first in
   reading order wins.
 - Some designs can't be one loop: those with separate groups of dots, those with four mirrors and
-  several dots on a diagonal, and those that look the same upside down and have no dot in the
-  middle. The page says so once it has nothing left to suggest.
+  several dots on a diagonal, those held to look the same upside down with no dot in the middle,
+  and those whose dots along a mirror are in separate runs. The page says so once it has nothing
+  left to suggest, and names the symmetries under which the same dots can be one loop.
 - Switching between meters and feet keeps the numbers that were entered, and doesn't convert them.
 - One design is saved at a time. To keep another, copy its link.
 

@@ -4,11 +4,9 @@ import random
 import widgets/toasts
 import ./brush { Position, Stroke }
 import ./curve { scale }
-import ./design { Design }
 import ./drawing { Ghosts }
-import ./grid { Spot }
-import ./islands { count_islands }
 import ./loops { trace_loops }
+import ./obstacles { describe_obstacle }
 import ./studio
 import ./suggestions { Suggestion, suggest }
 import ./weave { join_loops, reweave }
@@ -67,7 +65,7 @@ pub view Advice(on.done) {
         </button>
       </header>
       if @suggestions.is_empty() {
-        <p class="obstacle">{obstacle(studio.settled)}</p>
+        <p class="obstacle">{describe_obstacle(studio.settled)}</p>
       } else {
         <ol>
           for index, suggestion in @suggestions key index {
@@ -92,20 +90,6 @@ view SuggestionButton(index: Int, suggestion: Suggestion) {
     <span>{describe_suggestion(studio.settled, suggestion)}</span>
     <small>"leaves {suggestion.loop_count.with_noun("loop", "loops")}"</small>
   </button>
-}
-
-// Why nothing is suggested, and what might help.
-fn obstacle(design: Design) -> Text {
-  islands = count_islands(design)
-  if islands > 1 {
-    "The dots are in {islands} separate groups. Add dots until the groups touch side to side."
-  } else if design.symmetry == :four_mirrors {
-    "No single change helps. With four mirrors, each dot on a diagonal needs a loop of its own, so try two mirrors or a quarter turn."
-  } else if design.symmetry != :mirror and not design.has_dot(Spot { x: 0, y: 0 }) {
-    "No single change helps. With no dot in the very middle, this symmetry leaves at least two loops, so try one mirror or none."
-  } else {
-    "No single change helps under this symmetry. Several together may, or a simpler symmetry."
-  }
 }
 
 // Numbers the suggestions on the floor. So that a tap on a number does what it promises, only those

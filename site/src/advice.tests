@@ -1,4 +1,7 @@
 import test_tabs { BrowserTab, css, open_tab }
+import ./design_code { encode }
+import ./grid { Spot }
+import ./sketch { rectangle }
 import ./visitor { counts, dab, heading, walls }
 
 with test_tabs
@@ -68,6 +71,24 @@ test "when the symmetry stands in the way, the page says so" {
   tab.click("Join them for me")
   expect heading(tab) == "5 loops"
   expect tab.is_visible("The search found no barriers that would join these loops.")
+}
+
+test "the symmetry that's offered in place of an obstacle leads to one loop" {
+  design = rectangle(5, 5).with_symmetry(:quarter_turn).painted(Spot { x: 0, y: 0 }, :empty)
+  tab = open_tab("/#{encode(design)}")
+  for (symmetry, reason) in [
+    ("Quarter turn", "no dot in the very middle"),
+    ("Mirror", "along a mirror are in 2 separate runs"),
+  ] {
+    tab.click(symmetry)
+    tab.click("Join them for me")
+    expect heading(tab) == "2 loops" and tab.has_text(css(".obstacle"), reason)
+    expect tab.has_text(css(".obstacle"), "For one loop, set the symmetry to “None”.")
+  }
+
+  tab.click("None")
+  tab.click(first_suggestion)
+  expect heading(tab) == "One unbroken loop"
 }
 
 test "a suggestion that's pointed at shows at all of its twins, until the design changes" {

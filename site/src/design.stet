@@ -1,6 +1,8 @@
 // A design is the dots and barriers on a square grid. It always has the symmetry that was chosen.
 import ./grid { Side, Spot, turned }
-import ./symmetry { Symmetry }
+import ./symmetry { Symmetry, are_twins }
+
+part proofs/design
 
 pub const min_size = 3
 pub const max_size = 15
@@ -22,27 +24,41 @@ fn is_in_reach(spot: Spot) -> Bool { -reach <= spot.x <= reach and -reach <= spo
 
 pub fn index_of(spot: Spot) -> Int { (spot.y + reach) * width + spot.x + reach }
 
-// What each symmetry means, said without the twins that painting relies on.
-spec fn is_symmetric_at(marks: [Mark], symmetry: Symmetry, x: Int, y: Int) -> Bool {
-  here = marks[(y + reach) * width + x + reach]
-  matches_across = here == marks[(y + reach) * width - x + reach]
-  matches_down = here == marks[(reach - y) * width + x + reach]
-  match symmetry {
-    :free => true
-    :mirror => matches_across
-    :two_mirrors => matches_across and matches_down
-    :half_turn => here == marks[(reach - y) * width - x + reach]
-    :quarter_turn => here == marks[(x + reach) * width - y + reach]
-    :four_mirrors =>
-      matches_across and matches_down and here == marks[(x + reach) * width + y + reach]
+spec fn stored(marks: [Mark], spot: Spot) -> Mark {
+  opaque
+  if is_in_reach(spot) and marks.size == spot_count { marks[index_of(spot)] } else { :empty }
+}
+
+spec fn is_symmetric(marks: [Mark], symmetry: Symmetry) -> Bool {
+  opaque
+  every a: Spot {
+    every b: Spot {
+      if are_twins(symmetry, a, b) { stored(marks, a) == stored(marks, b) }
+    }
   }
+}
+
+// A dot is on one of the grid's places, and a barrier is between two dots.
+spec fn is_in_place(marks: [Mark], size: GridSize, spot: Spot) -> Bool {
+  is_on_grid = -size < spot.x < size and -size < spot.y < size
+  match stored(marks, spot) {
+    :empty => true
+    :dot => is_on_grid and (spot.x + size) % 2 != 0 and (spot.y + size) % 2 != 0
+    :wall | :bridge => is_on_grid
+      and ((stored(marks, spot.moved(:left)) == :dot and stored(marks, spot.moved(:right)) == :dot)
+        or (stored(marks, spot.moved(:top)) == :dot and stored(marks, spot.moved(:bottom)) == :dot))
+  }
+}
+
+spec fn are_in_place(marks: [Mark], size: GridSize) -> Bool {
+  opaque
+  every spot: Spot { is_in_place(marks, size, spot) }
 }
 
 pub type Design { pub readonly size: GridSize, pub readonly symmetry: Symmetry, marks: List<Mark> }
   claim @marks.size == spot_count
-  claim every x in -reach..=reach {
-    every y in -reach..=reach { is_symmetric_at(@marks, @symmetry, x, y) }
-  }
+  claim is_symmetric(@marks, @symmetry)
+  claim are_in_place(@marks, @size)
 
 pub fn Design.new(size: GridSize, symmetry: Symmetry) -> Design {
   Design { size, symmetry, marks: List.filled(spot_count, Mark.empty) }
@@ -67,6 +83,14 @@ pub proof fn looks_symmetric(design: Design, x: Int, y: Int) {
     :four_mirrors =>
       here == design.mark(Spot { x: -x, y }) and here == design.mark(Spot { x: y, y: x })
   }
+
+  // Each of these is a twin under some symmetry.
+  spec spot = Spot { x, y }
+  twin_matches(design, spot, Spot { x: -x, y })
+  twin_matches(design, spot, Spot { x, y: -y })
+  twin_matches(design, spot, Spot { x: -x, y: -y })
+  twin_matches(design, spot, Spot { x: -y, y: x })
+  twin_matches(design, spot, Spot { x: y, y: x })
 }
 
 pub fn Design.has_dot(self, spot: Spot) -> Bool { @mark(spot) == :dot }
@@ -138,31 +162,85 @@ pub fn Design.can_hold(self, spot: Spot, mark: Mark) -> Bool {
 pub fn Design.paint(edit self, spot: Spot, mark: Mark) {
   claim @symmetry == old @symmetry and @size == old @size
   claim if old @can_hold(spot, mark) { @mark(spot) == mark } else { self == old self }
+  claim every other: Spot { @mark(other) == mark_after(old self, spot, mark, other) }
 
   if not @can_hold(spot, mark) { return }
+  spec before = self
   if @has_dot(spot) and mark == :empty {
-    for side in Side.all { @set_twins(spot.moved(side), :empty) }
+    for done, side in Side.all {
+      invariant @marks.size == spot_count
+      invariant every other: Spot {
+        stored(@marks, other)
+          == if (any i in 0..done { are_twins(@symmetry, spot.moved(Side.all[i]), other) }) {
+            Mark.empty
+          } else {
+            stored(before.marks, other)
+          }
+      }
+
+      set_twins(edit @marks, @symmetry, spot.moved(side), :empty)
+    }
   }
 
-  @set_twins(spot, mark)
+  set_twins(edit @marks, @symmetry, spot, mark)
+  proof marks_are_stored(before)
+  proof painting_is_symmetric(before, spot, mark, @marks)
+  proof painting_is_in_place(before, spot, mark, @marks)
 }
 
-fn Design.set_twins(edit self, spot: Spot, mark: Mark) {
-  claim @symmetry == old @symmetry and @size == old @size
-  claim if @is_on_grid(spot) { @mark(spot) == mark }
+// What `other` holds once a mark has been painted on `spot`.
+pub spec fn mark_after(design: Design, spot: Spot, mark: Mark, other: Spot) -> Mark {
+  if not design.can_hold(spot, mark) { return design.mark(other) }
+  if are_twins(design.symmetry, spot, other) { return mark }
+  if design.has_dot(spot) and mark == :empty and is_beside_twin(design.symmetry, spot, other) {
+    return :empty
+  }
 
-  if not is_in_reach(spot) { return }
-  set_all(edit @marks, @symmetry.twins(spot), mark)
+  design.mark(other)
+}
+
+spec fn is_beside_twin(symmetry: Symmetry, dot: Spot, other: Spot) -> Bool {
+  are_twins(symmetry, dot.moved(:top), other)
+    or are_twins(symmetry, dot.moved(:right), other)
+    or are_twins(symmetry, dot.moved(:bottom), other)
+    or are_twins(symmetry, dot.moved(:left), other)
+}
+
+// Twins always have the same mark, and no mark is ever where it doesn't belong.
+pub proof fn is_orderly(design: Design) {
+  claim every a: Spot {
+    every b: Spot {
+      if are_twins(design.symmetry, a, b) { design.mark(a) == design.mark(b) }
+    }
+  }
+
+  claim every spot: Spot {
+    if design.mark(spot) != :empty { design.can_hold(spot, design.mark(spot)) }
+  }
+
+  marks_are_stored(design)
+}
+
+fn set_twins(edit marks: List<Mark>, symmetry: Symmetry, spot: Spot, mark: Mark) {
+  proved require marks.size == spot_count
+  claim marks.size == spot_count
+  claim every other: Spot {
+    stored(marks, other)
+      == if is_in_reach(spot) and are_twins(symmetry, spot, other) {
+        mark
+      } else {
+        stored(old marks, other)
+      }
+  }
+
+  if is_in_reach(spot) { set_all(edit marks, symmetry.twins(spot), mark) }
 }
 
 fn set_all(edit marks: List<Mark>, spots: [Spot], mark: Mark) {
   require marks.size == spot_count and spots.all(is_in_reach)
   claim marks.size == spot_count
-  claim every x in -reach..=reach {
-    every y in -reach..=reach {
-      spot = Spot { x, y }
-      marks[index_of(spot)] == if spots.has(spot) { mark } else { (old marks)[index_of(spot)] }
-    }
+  claim every spot: Spot {
+    stored(marks, spot) == if spots.has(spot) { mark } else { stored(old marks, spot) }
   }
 
   for spot in spots { marks[index_of(spot)] = mark }

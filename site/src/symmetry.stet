@@ -10,9 +10,27 @@ pub table Symmetry | label: Str {
   four_mirrors     | "Four mirrors"
 }
 
+// Whether a symmetry's mirrors and turns carry one spot to the other.
+pub spec fn are_twins(symmetry: Symmetry, a: Spot, b: Spot) -> Bool {
+  is_same = b.x == a.x and b.y == a.y
+  is_opposite = b.x == -a.x and b.y == -a.y
+  match symmetry {
+    :free => is_same
+    :mirror => (b.x == a.x or b.x == -a.x) and b.y == a.y
+    :two_mirrors => (b.x == a.x or b.x == -a.x) and (b.y == a.y or b.y == -a.y)
+    :half_turn => is_same or is_opposite
+    :quarter_turn =>
+      is_same or is_opposite or (b.x == -a.y and b.y == a.x) or (b.x == a.y and b.y == -a.x)
+    :four_mirrors => ((b.x == a.x or b.x == -a.x) and (b.y == a.y or b.y == -a.y))
+      or ((b.x == a.y or b.x == -a.y) and (b.y == a.x or b.y == -a.x))
+  }
+}
+
 // The spots that have to match this one, starting with itself. One that lies on a mirror or in the
 // middle is listed more than once.
 pub fn Symmetry.twins(self, spot: Spot) -> List<Spot> {
+  claim every other: Spot { result.has(other) == are_twins(self, spot, other) }
+
   (x, y) = (spot.x, spot.y)
   match self {
     :free => [spot]

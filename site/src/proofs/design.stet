@@ -1,0 +1,66 @@
+// Lemmas for design.stet.
+part of design
+
+proof fn marks_are_stored(design: Design) {
+  claim every spot: Spot { design.mark(spot) == stored(design.marks, spot) }
+}
+
+proof fn twin_matches(design: Design, spot: Spot, twin: Spot) {
+  claim if are_twins(design.symmetry, spot, twin) { design.mark(spot) == design.mark(twin) }
+
+  is_orderly(design)
+}
+
+proof fn twin_can_hold(design: Design, spot: Spot, twin: Spot, mark: Mark) {
+  require are_twins(design.symmetry, spot, twin) and design.can_hold(spot, mark)
+  claim design.can_hold(twin, mark)
+
+  is_orderly(design)
+  if mark is :wall | :bridge {
+    spec ends = design.beside(spot)
+    spec twin_ends = design.beside(twin)
+    prove design.is_dot_place(ends.0) and design.is_dot_place(ends.1)
+    prove are_twins(design.symmetry, ends.0, twin_ends.0)
+      or are_twins(design.symmetry, ends.1, twin_ends.0)
+    prove are_twins(design.symmetry, ends.0, twin_ends.1)
+      or are_twins(design.symmetry, ends.1, twin_ends.1)
+  }
+}
+
+proof fn painting_is_symmetric(design: Design, spot: Spot, mark: Mark, marks: [Mark]) {
+  require design.can_hold(spot, mark)
+  require every other: Spot {
+    stored(marks, other) == mark_after(design, spot, mark, other)
+  }
+
+  claim is_symmetric(marks, design.symmetry)
+
+  marks_are_stored(design)
+}
+
+proof fn painting_is_in_place(design: Design, spot: Spot, mark: Mark, marks: [Mark]) {
+  require design.can_hold(spot, mark)
+  require every other: Spot {
+    stored(marks, other) == mark_after(design, spot, mark, other)
+  }
+
+  claim are_in_place(marks, design.size)
+
+  prove every other: Spot { is_in_place(marks, design.size, other) } by {
+    stays_in_place(design, spot, mark, marks, other)
+  }
+}
+
+proof fn stays_in_place(design: Design, spot: Spot, mark: Mark, marks: [Mark], here: Spot) {
+  require design.can_hold(spot, mark)
+  require every other: Spot {
+    stored(marks, other) == mark_after(design, spot, mark, other)
+  }
+
+  claim is_in_place(marks, design.size, here)
+
+  marks_are_stored(design)
+  prove is_in_place(design.marks, design.size, here)
+  prove is_in_place(design.marks, design.size, spot)
+  if are_twins(design.symmetry, spot, here) { twin_can_hold(design, spot, here, mark) }
+}

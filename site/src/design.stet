@@ -61,6 +61,9 @@ pub type Design { pub readonly size: GridSize, pub readonly symmetry: Symmetry, 
   claim are_in_place(@marks, @size)
 
 pub fn Design.new(size: GridSize, symmetry: Symmetry) -> Design {
+  claim result.size == size and result.symmetry == symmetry
+  claim every spot: Spot { result.mark(spot) == :empty }
+
   Design { size, symmetry, marks: List.filled(spot_count, Mark.empty) }
 }
 
@@ -122,17 +125,29 @@ pub fn Design.is_gap(self, spot: Spot) -> Bool {
   @has_dot(first) and @has_dot(second)
 }
 
+pub spec fn is_read_before(a: Spot, b: Spot) -> Bool { a.y < b.y or (a.y == b.y and a.x < b.x) }
+
+spec fn is_in_reading_order(spots: [Spot]) -> Bool {
+  opaque
+  every later in 0..spots.size {
+    every earlier in 0..later { is_read_before(spots[earlier], spots[later]) }
+  }
+}
+
 // Every spot of the grid, in reading order.
 pub fn Design.spots(self) -> List<Spot> {
-  claim every spot: Spot {
-    if @is_on_grid(spot) { result.has(spot) }
-  }
+  claim every spot: Spot { result.has(spot) == @is_on_grid(spot) }
+  claim is_in_reading_order(result)
 
   var spots = List<Spot>()
   for y in 1 - @size..@size {
+    invariant is_in_reading_order(spots)
+    invariant every spot: Spot { spots.has(spot) == (@is_on_grid(spot) and spot.y < y) }
+
     for x in 1 - @size..@size {
+      invariant is_in_reading_order(spots)
       invariant every spot: Spot {
-        if @is_on_grid(spot) and (spot.y < y or (spot.y == y and spot.x < x)) { spots.has(spot) }
+        spots.has(spot) == (@is_on_grid(spot) and is_read_before(spot, Spot { x, y }))
       }
 
       spots.push(Spot { x, y })
@@ -143,11 +158,41 @@ pub fn Design.spots(self) -> List<Spot> {
 }
 
 // The dots, in reading order.
-pub fn Design.dots(self) -> List<Spot> { @spots().filter(spot => @has_dot(spot)) }
+pub fn Design.dots(self) -> List<Spot> {
+  claim every spot: Spot { result.has(spot) == @has_dot(spot) }
+  claim is_in_reading_order(result)
 
-pub fn Design.gaps(self) -> List<Spot> { @spots().filter(spot => @is_gap(spot)) }
+  @spots().filter(spot => @has_dot(spot))
+}
 
-pub fn Design.barriers(self) -> List<Spot> { @gaps().filter(gap => @mark(gap) != :empty) }
+pub fn Design.gaps(self) -> List<Spot> {
+  claim every spot: Spot { result.has(spot) == @is_gap(spot) }
+  claim is_in_reading_order(result)
+
+  @spots().filter(spot => @is_gap(spot))
+}
+
+pub fn Design.barriers(self) -> List<Spot> {
+  claim every spot: Spot { result.has(spot) == has_barrier(self, spot) }
+  claim is_in_reading_order(result)
+
+  proof is_orderly(self)
+  @gaps().filter(gap => @mark(gap) != :empty)
+}
+
+pub spec fn has_barrier(design: Design, spot: Spot) -> Bool { design.mark(spot) is :wall | :bridge }
+
+// Two designs differ in nothing but their barriers.
+pub spec fn have_same_dots(a: Design, b: Design) -> Bool {
+  a.size == b.size
+    and a.symmetry == b.symmetry
+    and every spot: Spot { a.has_dot(spot) == b.has_dot(spot) }
+}
+
+pub proof fn have_same_gaps(a: Design, b: Design) {
+  require have_same_dots(a, b)
+  claim every spot: Spot { a.is_gap(spot) == b.is_gap(spot) }
+}
 
 pub fn Design.can_hold(self, spot: Spot, mark: Mark) -> Bool {
   match mark {
@@ -247,36 +292,153 @@ fn set_all(edit marks: List<Mark>, spots: [Spot], mark: Mark) {
 }
 
 pub fn Design.painted(self, spot: Spot, mark: Mark) -> Design {
+  claim result.symmetry == @symmetry and result.size == @size
+  claim every other: Spot { result.mark(other) == mark_after(self, spot, mark, other) }
+  claim if @is_gap(spot) { have_same_dots(result, self) }
+
   var changed = copy self
   changed.paint(spot, mark)
+  proof is_orderly(self)
   changed
 }
 
 pub fn Design.without_barriers(self) -> Design {
+  claim have_same_dots(result, self)
+  claim every spot: Spot { not has_barrier(result, spot) }
+
   var cleared = copy self
-  for gap in @barriers() { cleared.paint(gap, :empty) }
+  barriers = @barriers()
+  proof is_orderly(self)
+  for at, gap in barriers {
+    invariant have_same_dots(cleared, self)
+    invariant every spot: Spot {
+      if has_barrier(cleared, spot) { barriers[at..].has(spot) }
+    }
+
+    proof is_orderly(cleared)
+    cleared.paint(gap, :empty)
+  }
+
   cleared
 }
 
 // The same picture under another symmetry, which repeats each of its marks. Where two barriers
 // disagree, the one that's first in reading order wins.
 pub fn Design.with_symmetry(self, symmetry: Symmetry) -> Design {
-  claim result.symmetry == symmetry
+  claim result.symmetry == symmetry and result.size == @size
 
-  @copied_onto(Design(@size, symmetry))
+  // Every dot stays, and so does every barrier that doesn't give way to an earlier one.
+  claim every spot: Spot {
+    if @has_dot(spot) or is_unopposed(self, symmetry, spot) { result.mark(spot) == @mark(spot) }
+  }
+
+  claim makes_nothing_up(result, self)
+
+  proof is_orderly(self)
+  @copied_onto(@size, symmetry)
+}
+
+// There's a barrier here, and no twin that's read before it has the other kind.
+spec fn is_unopposed(design: Design, symmetry: Symmetry, gap: Spot) -> Bool {
+  has_barrier(design, gap) and every twin: Spot {
+    if are_twins(symmetry, twin, gap) and is_read_before(twin, gap) and has_barrier(design, twin) {
+      design.mark(twin) == design.mark(gap)
+    }
+  }
+}
+
+// Each mark of the copy repeats one that the original has.
+spec fn makes_nothing_up(copied: Design, original: Design) -> Bool {
+  every spot: Spot {
+    copied.mark(spot) == :empty or any twin: Spot {
+      are_twins(copied.symmetry, twin, spot) and original.mark(twin) == copied.mark(spot)
+    }
+  }
 }
 
 // The same picture with a ring of places added or cut off, or none if there's no such grid. The
 // size goes by twos so that the picture stays in the middle.
 pub fn Design.resized(self, rings: Int) -> Design? {
-  @copied_onto(Design(try GridSize.of(@size + 2 * rings), @symmetry))
+  claim (result is none) == not (min_size <= @size + 2 * rings <= max_size)
+  claim if result is some(resized) {
+    resized.symmetry == @symmetry and resized.size == @size + 2 * rings and every spot: Spot {
+      resized.mark(spot)
+        == if resized.can_hold(spot, @mark(spot)) { @mark(spot) } else { Mark.empty }
+    }
+  }
+
+  resized = @copied_onto(try GridSize.of(@size + 2 * rings), @symmetry)
+  proof is_orderly(self)
+  proof is_orderly(resized)
+  resized
 }
 
-fn Design.copied_onto(self, take blank: Design) -> Design {
-  claim result.symmetry == blank.symmetry
+fn Design.copied_onto(self, size: GridSize, symmetry: Symmetry) -> Design {
+  claim result.symmetry == symmetry and result.size == size
+  claim every spot: Spot {
+    if (@has_dot(spot) or is_unopposed(self, symmetry, spot))
+        and result.can_hold(spot, @mark(spot)) {
+      result.mark(spot) == @mark(spot)
+    }
+  }
 
-  var copied = blank
-  for dot in @dots() { copied.paint(dot, :dot) }
-  for gap in @barriers().reversed() { copied.paint(gap, @mark(gap)) }
+  claim makes_nothing_up(result, self)
+
+  var copied = Design(size, symmetry)
+  dots = @dots()
+  for at, dot in dots {
+    invariant copied.symmetry == symmetry and copied.size == size
+    invariant makes_nothing_up(copied, self)
+    invariant every i in 0..at {
+      if copied.is_dot_place(dots[i]) { copied.has_dot(dots[i]) }
+    }
+
+    copied.paint(dot, :dot)
+  }
+
+  spec dotted = copied
+  barriers = @barriers()
+  for at, gap in reverse barriers {
+    invariant have_same_dots(copied, dotted)
+    invariant makes_nothing_up(copied, self)
+    invariant every i in at..barriers.size {
+      if is_unopposed(self, symmetry, barriers[i]) and dotted.is_gap(barriers[i]) {
+        copied.mark(barriers[i]) == @mark(barriers[i])
+      }
+    }
+
+    proof is_orderly(copied)
+    prove has_barrier(self, gap)
+    proof have_same_gaps(copied, dotted)
+    prove every i in at + 1..barriers.size { is_read_before(gap, barriers[i]) }
+    prove every i in at + 1..barriers.size {
+      if is_unopposed(self, symmetry, barriers[i]) and are_twins(symmetry, gap, barriers[i]) {
+        @mark(gap) == @mark(barriers[i])
+      }
+    }
+
+    spec before = copied
+    copied.paint(gap, @mark(gap))
+    prove every other: Spot {
+      copied.mark(other)
+        == if before.is_gap(gap) and are_twins(symmetry, gap, other) {
+          @mark(gap)
+        } else {
+          before.mark(other)
+        }
+    }
+  }
+
+  proof have_same_gaps(copied, dotted)
+  prove every spot: Spot {
+    if @has_dot(spot) and copied.is_dot_place(spot) { dotted.has_dot(spot) }
+  }
+
+  prove every spot: Spot {
+    if is_unopposed(self, symmetry, spot) and dotted.is_gap(spot) {
+      copied.mark(spot) == @mark(spot)
+    }
+  }
+
   copied
 }

@@ -209,6 +209,8 @@ pub fn Design.paint(edit self, spot: Spot, mark: Mark) {
   claim if old @can_hold(spot, mark) { @mark(spot) == mark } else { self == old self }
   claim every other: Spot { @mark(other) == mark_after(old self, spot, mark, other) }
 
+  claim if old @is_gap(spot) { have_same_dots(self, old self) }
+
   if not @can_hold(spot, mark) { return }
   spec before = self
   if @has_dot(spot) and mark == :empty {

@@ -61,6 +61,8 @@ fn best_change(design: Design, spot: Spot) -> Suggestion? {
 // The gaps where two different loops meet, from the middle outward. A barrier anywhere else only
 // rearranges one loop, so it can't join anything.
 pub fn meeting_places(design: Design, loops: [Loop]) -> List<Spot> {
+  claim every spot in result { design.is_gap(spot) }
+
   var owners = List.filled(segment_count, 0)
   for number, found in loops {
     for step in found.steps { owners[step.segment().index()] = number }

@@ -1,6 +1,6 @@
 // Makes many changes at once: joining all the loops that it can, or weaving new barriers.
 import random { Rng }
-import ./design { Design, Mark }
+import ./design { Design, Mark, have_same_dots, have_same_gaps }
 import ./islands { count_islands }
 import ./loops { trace_loops }
 import ./suggestions { meeting_places, one_of_each }
@@ -13,7 +13,7 @@ const patience_with_walls = 40
 // The same dots with fewer loops, or none if the search finds no way to that.
 pub fn join_loops(design: Design, edit rng: Rng) -> Design? {
   claim if result is some(joined) {
-    trace_loops(joined).size < trace_loops(design).size and joined.symmetry == design.symmetry
+    trace_loops(joined).size < trace_loops(design).size and have_same_dots(joined, design)
   }
 
   joined = tidied(search(design, edit rng), design)
@@ -23,11 +23,13 @@ pub fn join_loops(design: Design, edit rng: Rng) -> Design? {
 // Tries changes at random where loops meet. Under a symmetry, some loops can only be joined by two
 // changes together, so one that leaves the count as it was is kept too.
 fn search(design: Design, edit rng: Rng) -> Design {
-  claim result.symmetry == design.symmetry
+  claim have_same_dots(result, design)
 
   var current = copy design, loops = trace_loops(design), failures = 0
   var places = meeting_places(current, loops)
   while failures < patience and rng.choice(places) is some(gap) {
+    invariant have_same_dots(current, design) and every place in places { current.is_gap(place) }
+
     trial = current.painted(gap, other_mark(current.mark(gap), failures, edit rng))
     trial_loops = trace_loops(trial)
     failures = if trial_loops.size < loops.size { 0 } else { failures + 1 }
@@ -52,11 +54,15 @@ fn other_mark(mark: Mark, failures: Int, edit rng: Rng) -> Mark {
 
 // Takes back each change that turned out not to be needed.
 fn tidied(changed: Design, original: Design) -> Design {
-  claim result.symmetry == changed.symmetry
+  proved require have_same_dots(changed, original)
+  claim have_same_dots(result, original)
 
   var tidy = copy changed
   count = trace_loops(changed).size
   for gap in one_of_each(original, original.gaps()) {
+    invariant have_same_dots(tidy, original)
+
+    proof have_same_gaps(tidy, original)
     if tidy.mark(gap) == original.mark(gap) { continue }
     trial = tidy.painted(gap, original.mark(gap))
     if trace_loops(trial).size <= count { tidy = trial }
@@ -67,6 +73,8 @@ fn tidied(changed: Design, original: Design) -> Design {
 
 // New barriers for the same dots, with as few loops as a few tries can find.
 pub fn reweave(design: Design, edit rng: Rng) -> Design {
+  claim have_same_dots(result, design)
+
   fewest_possible = count_islands(design)
   var best = weave_once(design, edit rng)
   for _ in 0..3 {
@@ -79,9 +87,14 @@ pub fn reweave(design: Design, edit rng: Rng) -> Design {
 }
 
 fn weave_once(design: Design, edit rng: Rng) -> Design {
+  claim have_same_dots(result, design)
+
   var woven = design.without_barriers()
   density = 0.15 + 0.25 * rng.float()
   for gap in one_of_each(design, design.gaps()) {
+    invariant have_same_dots(woven, design)
+
+    proof have_same_gaps(woven, design)
     if rng.chance(density) { woven.paint(gap, :wall) }
   }
 

@@ -1,7 +1,9 @@
 // Scales a design to a courtyard. Lengths on the ground are counted in ticks, the finest marks that
 // anyone would read off a tape: half a centimeter, or a quarter of an inch.
 import json { Json }
-import ./design { Design }
+import ./curve { radius, scale }
+import ./design { Design, is_orderly }
+import ./grid { Spot }
 
 pub table Unit | label: Str | symbol: Str | ticks: Int | in_meters: F64 {
   meters       | "Meters"   | "m"         | 200        | 1.0
@@ -25,8 +27,32 @@ pub Courtyard is Json
 // The smallest rectangle of places that holds every dot. `left` and `top` are spots' coordinates.
 pub data Extent { left: Int, top: Int, columns: Int, rows: Int } where columns >= 1 and rows >= 1
 
-pub fn extent_of(design: Design) -> Extent? {
+spec fn holds(extent: Extent, dot: Spot) -> Bool {
+  is_among(dot.x, extent.left, extent.columns) and is_among(dot.y, extent.top, extent.rows)
+}
+
+// Whether a coordinate is one of `count` lines of dots, from `first` on.
+spec fn is_among(at: Int, first: Int, count: Int) -> Bool {
+  first <= at <= first + 2 * (count - 1) and (at - first) % 2 == 0
+}
+
+// It holds every dot, and has one on each of its four sides.
+spec fn is_extent_of(design: Design, extent: Extent) -> Bool {
   dots = design.dots()
+  (every dot in dots { holds(extent, dot) })
+    and (any dot in dots { dot.x == extent.left })
+    and (any dot in dots { dot.y == extent.top })
+    and (any dot in dots { dot.x == extent.left + 2 * (extent.columns - 1) })
+    and (any dot in dots { dot.y == extent.top + 2 * (extent.rows - 1) })
+}
+
+pub fn extent_of(design: Design) -> Extent? {
+  claim (result is none) == design.dots().is_empty()
+  claim if result is some(extent) { is_extent_of(design, extent) }
+
+  dots = design.dots()
+  proof is_orderly(design)
+  prove every dot in dots { design.is_dot_place(dot) }
   (xs, ys) = (dots.map(dot => dot.x), dots.map(dot => dot.y))
   (left, top) = (try xs.min(), try ys.min())
   Extent {
@@ -47,12 +73,14 @@ spec fn fits(courtyard: Courtyard, extent: Extent, spacing: Int) -> Bool {
     and 100 * spacing * extent.rows + borders <= courtyard.depth.units * courtyard.unit.ticks
 }
 
+spec fn is_widest(courtyard: Courtyard, extent: Extent, spacing: Int) -> Bool {
+  spacing >= 1 and fits(courtyard, extent, spacing) and not fits(courtyard, extent, spacing + 1)
+}
+
 // The largest spacing at which the dots fit, or none if the border leaves no room for them.
 pub fn widest_spacing(courtyard: Courtyard, extent: Extent) -> Int? {
   claim (result is none) == not fits(courtyard, extent, 1)
-  claim if result is some(spacing) {
-    spacing >= 1 and fits(courtyard, extent, spacing) and not fits(courtyard, extent, spacing + 1)
-  }
+  claim if result is some(spacing) { is_widest(courtyard, extent, spacing) }
 
   across = courtyard.room(courtyard.width) / extent.columns
   down = courtyard.room(courtyard.depth) / extent.rows
@@ -65,8 +93,74 @@ fn Courtyard.room(self, side: Length) -> Int {
   max(0, side.units - 2 * @border.units) * @unit.ticks / 100
 }
 
+// Where a design's dots go, or none if it has none or there's no room for them.
+pub fn place_dots(design: Design, courtyard: Courtyard) -> Layout? {
+  claim (result is none) == not (extent_of(design) is some(extent) and fits(courtyard, extent, 1))
+  claim if result is some(layout) {
+    is_extent_of(design, layout.extent) and is_best(courtyard, layout)
+  }
+
+  // No dot is ever put on the border. Nor is the line, which keeps within its radius of the
+  // outermost dots, unless they're so close that rounding to a tick uses up the rest of their room.
+  claim if result is some(layout) {
+    every dot in design.dots() { is_clear(courtyard, layout, dot, 0) }
+  }
+
+  claim if result is some(layout) and layout.spacing >= 4 {
+    every dot in design.dots() { is_clear(courtyard, layout, dot, radius) }
+  }
+
+  extent = try extent_of(design)
+  layout = try lay_out(courtyard, extent)
+  prove every dot in design.dots() {
+    is_clear(courtyard, layout, dot, 0)
+      and if layout.spacing >= 4 { is_clear(courtyard, layout, dot, radius) }
+  } by {
+    keeps_clear(courtyard, layout, dot)
+  }
+
+  layout
+}
+
+proof fn keeps_clear(courtyard: Courtyard, layout: Layout, dot: Spot) {
+  require is_best(courtyard, layout) and holds(layout.extent, dot)
+  claim is_clear(courtyard, layout, dot, 0)
+  claim if layout.spacing >= 4 { is_clear(courtyard, layout, dot, radius) }
+}
+
+// Whether everything within this reach of a dot, in a drawing's units, is inside the border.
+spec fn is_clear(courtyard: Courtyard, layout: Layout, dot: Spot, reach: Int) -> Bool {
+  gap = min(
+    to_border(courtyard, courtyard.width, layout.column_at(dot.x)),
+    to_border(courtyard, courtyard.depth, layout.row_at(dot.y)),
+  )
+  gap * 2 * scale >= 100 * reach * layout.spacing
+}
+
+// How far a place along one side is from the nearer border, in hundredths of a tick.
+spec fn to_border(courtyard: Courtyard, side: Length, at: Int) -> Int {
+  ticks = courtyard.unit.ticks
+  min(100 * at, side.units * ticks - 100 * at) - courtyard.border.units * ticks
+}
+
+spec fn is_best(courtyard: Courtyard, layout: Layout) -> Bool {
+  (extent, spacing) = (layout.extent, layout.spacing)
+  is_widest(courtyard, extent, spacing)
+    and is_centered(courtyard, courtyard.width, layout.from_left, spacing * (extent.columns - 1))
+    and is_centered(courtyard, courtyard.depth, layout.from_top, spacing * (extent.rows - 1))
+}
+
+// What's left before a span and after it differ by a tick at most.
+spec fn is_centered(courtyard: Courtyard, side: Length, from: Int, span: Int) -> Bool {
+  after = side.units * courtyard.unit.ticks - 100 * (from + span)
+  -100 <= after - 100 * from <= 100
+}
+
 // Makes the design as large as it can be, in the middle of the courtyard.
 pub fn lay_out(courtyard: Courtyard, extent: Extent) -> Layout? {
+  claim (result is none) == not fits(courtyard, extent, 1)
+  claim if result is some(layout) { layout.extent == extent and is_best(courtyard, layout) }
+
   spacing = try widest_spacing(courtyard, extent)
   Layout {
     extent,
@@ -81,9 +175,21 @@ fn Courtyard.centered(self, side: Length, span: Int) -> Int {
   (side.units * @unit.ticks - 100 * span + 100) / 200
 }
 
-pub fn Layout.column_at(self, x: Int) -> Int { @from_left + (x - @extent.left) / 2 * @spacing }
+pub fn Layout.column_at(self, x: Int) -> Int {
+  claim every column in 0..@extent.columns {
+    if x == @extent.left + 2 * column { result == @from_left + column * @spacing }
+  }
 
-pub fn Layout.row_at(self, y: Int) -> Int { @from_top + (y - @extent.top) / 2 * @spacing }
+  @from_left + (x - @extent.left) / 2 * @spacing
+}
+
+pub fn Layout.row_at(self, y: Int) -> Int {
+  claim every row in 0..@extent.rows {
+    if y == @extent.top + 2 * row { result == @from_top + row * @spacing }
+  }
+
+  @from_top + (y - @extent.top) / 2 * @spacing
+}
 
 // A number of ticks as it's read off a tape, such as "37.5 cm" or "2 ft 3¼ in".
 pub fn Unit.show(self, ticks: Int) -> Text {

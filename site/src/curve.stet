@@ -8,7 +8,7 @@ import ./line { Step, passage }
 pub const scale = 100
 
 // A circle of this radius, centered on a dot, just touches the four segments round it.
-const radius = 71
+pub const radius = 71
 
 pub data Point { x: Int, y: Int }
 

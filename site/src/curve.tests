@@ -37,3 +37,15 @@ test "each step is drawn from where the last one ended" (recipe: Recipe) {
 }
 
 expect Set.of(List.filled_by(225, index => "{loop_hue(index)}")).size == 225
+
+// The courtyard leaves just this much room for the line.
+test "no step ends further than the radius beyond the outermost dots" (recipe: Recipe) {
+  design = recipe.design()
+  (xs, ys) = (design.dots().map(dot => dot.x * scale), design.dots().map(dot => dot.y * scale))
+  (left, right) = (xs.min() else return, xs.max() else return)
+  (top, bottom) = (ys.min() else return, ys.max() else return)
+  for step in trace_loops(design).flat_map(found => found.steps) {
+    end = end_point(design, step)
+    expect left - radius <= end.x <= right + radius and top - radius <= end.y <= bottom + radius
+  }
+}

@@ -1,4 +1,4 @@
-import ./courtyard { Courtyard, extent_of, lay_out }
+import ./courtyard { Courtyard, Extent, extent_of, lay_out, place_dots }
 import ./sketch { Recipe, every_grid, sketch }
 
 expect [0.1, 5.0, 5.1, 95.1, 100.1].map(flour_weight)
@@ -46,4 +46,24 @@ test "the table alone is enough to set every dot, on every grid" {
     expect rows.flat_map(row => dots_named(row, design.size)) == design.dots()
     expect rows.all(row => row.count == dots_named(row, design.size).size)
   }
+}
+
+// Under 4 ticks, the line isn't proved to stay off the border, so the warning has to cover those.
+test "dots are cramped at every spacing under five centimeters" {
+  extent = Extent { left: 0, top: 0, columns: 1, rows: 1 }
+  for spacing in 1..20 {
+    layout = Layout { extent, spacing, from_left: 0, from_top: 0 }
+    expect is_cramped(:meters, layout) == (spacing < 10)
+    expect is_cramped(:feet, layout) == (spacing < 8)
+  }
+}
+
+test "the far corner of the largest grid is measured from the courtyard's edges" {
+  design =
+    Design(15, :free).painted(Spot { x: -14, y: -14 }, :dot).painted(Spot { x: 14, y: 14 }, :dot)
+  layout = place_dots(design, Courtyard { width: 20, depth: 17, border: 1 })
+  expect dot_rows(design, :meters, layout) == [
+    DotRow { row: 1, count: 1, columns: "A", from_top: "150 cm", from_left: "300 cm" },
+    DotRow { row: 15, count: 1, columns: "O", from_top: "1550 cm", from_left: "1700 cm" },
+  ]
 }

@@ -151,3 +151,24 @@ test "the plan places a design that doesn't fill its grid" {
   expect ((dots.x - ground.x) / centimeter).is_near(96.0, 1.0)
   expect ((dots.y - ground.y) / centimeter).is_near(45.0, 1.0)
 }
+
+test "the plan's line is inside the border, even where the design fills the courtyard" {
+  tab = open_tab("/")
+  start_pattern(tab, "Festival")
+  tab.click("Courtyard")
+  enter(tab, "Width (m)", "3.6")
+  enter(tab, "Depth (m)", "3.6")
+  expect tab.texts(css(".figures dd"))[..2] == ["20 cm", "280 cm × 280 cm"]
+  (inside, line) = (tab.bounding_box(css(".inside")), tab.bounding_box(css(".plan .line")))
+  centimeter = inside.width / 300.0
+
+  // The outermost dots are 10 cm from the border, and the line passes 7.1 cm from them.
+  for clearance in [
+    line.x - inside.x,
+    line.y - inside.y,
+    inside.x + inside.width - line.x - line.width,
+    inside.y + inside.height - line.y - line.height,
+  ] {
+    expect (clearance / centimeter).is_near(2.9, 0.5)
+  }
+}

@@ -20,6 +20,14 @@ pub spec fn times_traced(loops: [Loop], segment: Segment) -> Int {
   loops.sum(each_loop => times_in(each_loop.steps, segment))
 }
 
+// What `trace_loops` claims, under one name for other proofs.
+pub spec fn is_tracing(design: Design, loops: [Loop]) -> Bool {
+  opaque
+  (every found in loops { is_closed(design, found.steps) }) and every segment: Segment {
+    times_traced(loops, segment) == Int(design.has_dot(segment.dot))
+  }
+}
+
 // The loops, in the order that a reader of the rows would meet them.
 pub fn trace_loops(design: Design) -> List<Loop> {
   claim every found in result { is_closed(design, found.steps) }

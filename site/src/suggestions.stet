@@ -1,10 +1,15 @@
 // Finds single changes that join loops. A change is repeated at its twins, where it may part the
 // loops that it has just joined, so each one is tried out before it's offered.
-import ./design { Design, Mark }
+import ./design {
+  Design, Mark, have_same_dots, is_orderly, is_read_before, mark_after, twin_can_hold,
+}
 import ./grid { Side, Spot }
 import ./islands { stepping_stones }
-import ./line { Segment, segment_count }
-import ./loops { Loop, trace_loops }
+import ./line { Segment, Step, moves_like_light, next_step, retraces, segment_count }
+import ./loops { Loop, is_closed, is_tracing, times_in, times_traced, trace_loops }
+import ./symmetry { Symmetry, are_twins }
+
+part proofs/suggestions
 
 pub const max_suggestions = 3
 
@@ -25,10 +30,26 @@ spec fn is_honest(design: Design, suggestion: Suggestion) -> Bool {
 pub fn suggest(design: Design) -> List<Suggestion> {
   claim every suggestion in result { is_honest(design, suggestion) }
 
+  // Something is suggested whenever adding, changing or removing one barrier could help.
+  claim if result.is_empty() {
+    every gap in design.gaps() {
+      every mark: Mark {
+        if trace_loops(design.painted(gap, mark)) returns traced {
+          traced.size >= trace_loops(design).size
+        }
+      }
+    }
+  }
+
   loops = trace_loops(design)
   var found = List<Suggestion>()
-  for spot in meeting_places(design, loops) + one_of_each(design, stepping_stones(design)) {
+  spec places = meeting_places(design, loops)
+  spots = meeting_places(design, loops) + one_of_each(design, stepping_stones(design))
+  for at, spot in spots {
     invariant every suggestion in found { is_honest(design, suggestion) }
+    invariant if found.is_empty() {
+      every i in 0..at { is_no_help(design, spots[i], loops.size) }
+    }
 
     if found.size == enough_to_rank { break }
     if best_change(design, spot) is some(change) and change.loop_count < loops.size {
@@ -36,15 +57,42 @@ pub fn suggest(design: Design) -> List<Suggestion> {
     }
   }
 
+  prove is_tracing(design, loops)
+  prove if found.is_empty() {
+    every place in places { is_no_help(design, place, loops.size) }
+  }
+
+  prove if found.is_empty() {
+    every gap in design.gaps() {
+      every mark: Mark {
+        if trace_loops(design.painted(gap, mark)) returns traced { traced.size >= loops.size }
+      }
+    }
+  } by {
+    no_gap_helps(design, loops, places)
+  }
+
   found.sort_by(suggestion => suggestion.loop_count)
   found.truncate(max_suggestions)
   found
+}
+
+// No other mark on this spot leaves fewer loops than this.
+spec fn is_no_help(design: Design, spot: Spot, count: Int) -> Bool {
+  every mark: Mark {
+    if mark != design.mark(spot) and design.can_hold(spot, mark) {
+      trace_loops(design.painted(spot, mark)).size >= count
+    }
+  }
 }
 
 // Of two marks that do equally well, the plainer is chosen.
 fn best_change(design: Design, spot: Spot) -> Suggestion? {
   claim if result is some(best) {
     best.loop_count == trace_loops(design.painted(best.spot, best.mark)).size
+      and is_no_help(design, spot, best.loop_count)
+  } else {
+    every mark: Mark { mark == design.mark(spot) or not design.can_hold(spot, mark) }
   }
 
   var best: Suggestion? = none
@@ -61,23 +109,75 @@ fn best_change(design: Design, spot: Spot) -> Suggestion? {
 // The gaps where two different loops meet, from the middle outward. A barrier anywhere else only
 // rearranges one loop, so it can't join anything.
 pub fn meeting_places(design: Design, loops: [Loop]) -> List<Spot> {
+  proved require is_tracing(design, loops)
   claim every spot in result { design.is_gap(spot) }
+  claim has_every_meeting(design, loops, result)
+
+  owners = number_segments(design, loops)
+  meetings = one_of_each(design, design.gaps())
+    .filter(gap => design.symmetry.twins(gap).any(twin => is_meeting(design, owners, twin)))
+  places = meetings.sorted_by(gap => gap.x * gap.x + gap.y * gap.y)
+  prove every first: Spot {
+    every gap: Spot {
+      if design.is_gap(first)
+          and is_first_twin(design.symmetry, first)
+          and are_twins(design.symmetry, first, gap)
+          and not places.has(first) {
+        has_one_loop(design, loops, gap)
+      }
+    }
+  } by {
+    twin_can_hold(design, first, gap, :wall)
+    prove design.symmetry.twins(first).has(gap)
+    prove not is_meeting(design, owners, gap)
+    is_no_meeting(design, loops, owners, gap)
+  }
+
+  places
+}
+
+// The number of each segment's loop, by the segment's index.
+fn number_segments(design: Design, loops: [Loop]) -> List<Int> {
+  proved require is_tracing(design, loops)
+  claim are_owners(design, loops, result)
 
   var owners = List.filled(segment_count, 0)
   for number, found in loops {
-    for step in found.steps { owners[step.segment().index()] = number }
+    invariant is_numbered_up_to(design, loops, owners, number, 0)
+
+    for at, step in found.steps {
+      invariant is_numbered_up_to(design, loops, owners, number, at)
+
+      proof step_is_owned(design, loops, number, at)
+      owners[step.segment().index()] = number
+    }
   }
 
-  meetings = design.gaps().filter(gap => {
-    around = segments_at(design, gap).map(segment => owners[segment.index()])
-    around.any(owner => owner != around[0])
-  })
+  owners
+}
 
-  one_of_each(design, meetings).sorted_by(gap => gap.x * gap.x + gap.y * gap.y)
+fn is_meeting(design: Design, owners: [Int], gap: Spot) -> Bool {
+  claim if design.is_gap(gap) and not result {
+    every step: Step {
+      if design.has_dot(step.dot) and step.end() == gap {
+        owners[step.segment().index()] == owners[segments_at(design, gap)[0].index()]
+      }
+    }
+  }
+
+  around = segments_at(design, gap).map(segment => owners[segment.index()])
+  around.any(number => number != around[0])
 }
 
 // The four segments that end in a gap.
 fn segments_at(design: Design, gap: Spot) -> List<Segment> {
+  claim if design.is_gap(gap) {
+    every step: Step {
+      if design.has_dot(step.dot) and step.end() == gap { result.has(step.segment()) }
+    }
+  }
+
+  proof is_orderly(design)
   (first, second) = design.beside(gap)
   sides = if first.y == second.y {
     [Side.right, :bottom, :left, :top]
@@ -90,6 +190,10 @@ fn segments_at(design: Design, gap: Spot) -> List<Segment> {
 
 // Keeps the first of each set of twins, since painting one paints them all.
 pub fn one_of_each(design: Design, spots: [Spot]) -> List<Spot> {
+  claim every spot: Spot {
+    result.has(spot) == (spots.has(spot) and is_first_twin(design.symmetry, spot))
+  }
+
   spots.filter(spot => {
     design.symmetry.twins(spot).all(twin => (spot.y, spot.x) <= (twin.y, twin.x))
   })

@@ -11,7 +11,7 @@ proof fn twin_matches(design: Design, spot: Spot, twin: Spot) {
   is_orderly(design)
 }
 
-proof fn twin_can_hold(design: Design, spot: Spot, twin: Spot, mark: Mark) {
+pub proof fn twin_can_hold(design: Design, spot: Spot, twin: Spot, mark: Mark) {
   require are_twins(design.symmetry, spot, twin) and design.can_hold(spot, mark)
   claim design.can_hold(twin, mark)
 

@@ -1,0 +1,296 @@
+// Why it's enough to try the gaps where two loops meet.
+part of suggestions
+
+// The number of the loop that a segment is in, and its place in that loop.
+spec fn owner(loops: [Loop], segment: Segment) -> Int {
+  opaque
+  loops.find_where(found => times_in(found.steps, segment) > 0) else -1
+}
+
+spec fn place_in(steps: [Step], segment: Segment) -> Int {
+  opaque
+  steps.find_where(step => step.segment() == segment) else -1
+}
+
+// Every line that reaches this gap is part of the same loop.
+spec fn has_one_loop(design: Design, loops: [Loop], gap: Spot) -> Bool {
+  opaque
+  every a: Step {
+    every b: Step {
+      if design.has_dot(a.dot) and design.has_dot(b.dot) and a.end() == gap and b.end() == gap {
+        owner(loops, a.segment()) == owner(loops, b.segment())
+      }
+    }
+  }
+}
+
+proof fn segment_is_owned(design: Design, loops: [Loop], segment: Segment) {
+  require is_tracing(design, loops) and design.has_dot(segment.dot)
+
+  spec i = owner(loops, segment)
+  claim 0 <= i < loops.size
+  claim 0 <= place_in(loops[i].steps, segment) < loops[i].steps.size
+  claim loops[i].steps[place_in(loops[i].steps, segment)].segment() == segment
+
+  prove times_traced(loops, segment) == 1
+}
+
+proof fn step_is_owned(design: Design, loops: [Loop], i: Int, j: Int) {
+  require is_tracing(design, loops) and 0 <= i < loops.size and 0 <= j < loops[i].steps.size
+
+  spec segment = loops[i].steps[j].segment()
+  claim design.has_dot(segment.dot) and owner(loops, segment) == i
+
+  prove times_in(loops[i].steps, segment) >= 1
+  prove times_traced(loops, segment) == Int(design.has_dot(segment.dot))
+  prove times_traced(loops, segment) >= 1
+  prove 0 <= owner(loops, segment) <= i
+  prove times_traced(loops, segment)
+    == times_traced(loops[..i], segment) + times_traced(loops[i..], segment)
+  prove times_traced(loops[i..], segment) >= 1
+  prove if owner(loops, segment) < i { times_traced(loops[..i], segment) >= 1 }
+}
+
+// A line stays in its loop, whichever way it's followed.
+proof fn line_keeps_owner(design: Design, loops: [Loop], step: Step) {
+  require is_tracing(design, loops) and design.has_dot(step.dot)
+  claim owner(loops, next_step(design, step).segment()) == owner(loops, step.segment())
+
+  segment_is_owned(design, loops, step.segment())
+  spec i = owner(loops, step.segment())
+  spec steps = loops[i].steps
+  spec j = place_in(steps, step.segment())
+  prove is_closed(design, steps)
+  if steps[j] == step {
+    spec next = if j + 1 < steps.size { j + 1 } else { 0 }
+    prove steps[next] == next_step(design, step)
+    step_is_owned(design, loops, i, next)
+  } else {
+    spec previous = if j > 0 { j - 1 } else { steps.size - 1 }
+    prove step == steps[j].reversed()
+    prove steps[j] == next_step(design, steps[previous])
+    step_is_owned(design, loops, i, previous)
+    retraces(design, steps[previous])
+  }
+}
+
+// Two designs differ only at gaps that a single loop of the first passes through.
+spec fn differ_within_loops(before: Design, loops: [Loop], after: Design) -> Bool {
+  opaque
+  have_same_dots(before, after) and every gap: Spot {
+    before.mark(gap) == after.mark(gap) or has_one_loop(before, loops, gap)
+  }
+}
+
+proof fn new_line_keeps_owner(before: Design, loops: [Loop], after: Design, step: Step) {
+  require is_tracing(before, loops) and differ_within_loops(before, loops, after)
+  require after.has_dot(step.dot)
+  claim owner(loops, next_step(after, step).segment()) == owner(loops, step.segment())
+
+  prove before.has_dot(step.dot)
+    and before.has_dot(step.neighbor()) == after.has_dot(step.neighbor())
+
+  if before.mark(step.end()) == after.mark(step.end()) {
+    prove next_step(after, step) == next_step(before, step)
+    line_keeps_owner(before, loops, step)
+  } else {
+    moves_like_light(after, step)
+    spec back = next_step(after, step).reversed()
+    prove has_one_loop(before, loops, step.end())
+    prove back.end() == step.end() and before.has_dot(back.dot)
+    prove owner(loops, back.segment()) == owner(loops, step.segment())
+  }
+}
+
+// So each new loop lies within one old loop.
+proof fn new_loop_keeps_owner(
+  before: Design,
+  loops: [Loop],
+  after: Design,
+  new_loops: [Loop],
+  i: Int,
+  j: Int,
+) {
+  require is_tracing(before, loops) and is_tracing(after, new_loops)
+  require differ_within_loops(before, loops, after)
+  require 0 <= i < new_loops.size and 0 <= j < new_loops[i].steps.size
+
+  spec steps = new_loops[i].steps
+  claim owner(loops, steps[j].segment()) == owner(loops, steps[0].segment())
+
+  if j > 0 {
+    new_loop_keeps_owner(before, loops, after, new_loops, i, j - 1)
+    step_is_owned(after, new_loops, i, j - 1)
+    new_line_keeps_owner(before, loops, after, steps[j - 1])
+    prove is_closed(after, steps)
+    prove steps[j] == next_step(after, steps[j - 1])
+  }
+}
+
+// The new loop that has an old loop's first segment.
+spec fn heir(loops: [Loop], new_loops: [Loop], i: Int) -> Int {
+  opaque
+  if 0 <= i < loops.size and loops[i].steps.size > 0 {
+    owner(new_loops, loops[i].steps[0].segment())
+  } else {
+    -1
+  }
+}
+
+proof fn heir_leads_back(before: Design, loops: [Loop], after: Design, new_loops: [Loop], i: Int) {
+  require is_tracing(before, loops) and is_tracing(after, new_loops)
+  require differ_within_loops(before, loops, after) and 0 <= i < loops.size
+  claim 0 <= heir(loops, new_loops, i) < new_loops.size
+  claim heir(new_loops, loops, heir(loops, new_loops, i)) == i
+
+  prove is_closed(before, loops[i].steps)
+
+  spec segment = loops[i].steps[0].segment()
+  step_is_owned(before, loops, i, 0)
+  segment_is_owned(after, new_loops, segment)
+  spec k = owner(new_loops, segment)
+  new_loop_keeps_owner(before, loops, after, new_loops, k, place_in(new_loops[k].steps, segment))
+}
+
+// No two old loops have the same heir, so there are at least as many new loops as old.
+proof fn has_no_fewer_loops(before: Design, loops: [Loop], after: Design, new_loops: [Loop]) {
+  require is_tracing(before, loops) and is_tracing(after, new_loops)
+  require differ_within_loops(before, loops, after)
+  claim new_loops.size >= loops.size
+
+  prove every i in 0..loops.size {
+    0 <= heir(loops, new_loops, i) < new_loops.size
+      and heir(new_loops, loops, heir(loops, new_loops, i)) == i
+  } by {
+    heir_leads_back(before, loops, after, new_loops, i)
+  }
+
+  pigeonhole_in_range(range_list(0, loops.size), i => heir(loops, new_loops, i), 0, new_loops.size)
+}
+
+spec fn are_owners(design: Design, loops: [Loop], owners: [Int]) -> Bool {
+  owners.size == segment_count and every segment: Segment {
+    if design.has_dot(segment.dot) { owners[segment.index()] == owner(loops, segment) }
+  }
+}
+
+spec fn is_numbered_up_to(
+  design: Design,
+  loops: [Loop],
+  owners: [Int],
+  number: Int,
+  at: Int,
+) -> Bool {
+  owners.size == segment_count and every segment: Segment {
+    its_loop = owner(loops, segment)
+    is_done = its_loop < number
+      or (its_loop == number
+        and number < loops.size
+        and place_in(loops[number].steps, segment) < at)
+    if design.has_dot(segment.dot) and is_done { owners[segment.index()] == its_loop }
+  }
+}
+
+spec fn is_first_twin(symmetry: Symmetry, spot: Spot) -> Bool {
+  every twin: Spot {
+    if are_twins(symmetry, spot, twin) { not is_read_before(twin, spot) }
+  }
+}
+
+// Only one loop passes through a gap, unless the first of its twins is one of these places.
+spec fn has_every_meeting(design: Design, loops: [Loop], places: [Spot]) -> Bool {
+  opaque
+  every first: Spot {
+    every gap: Spot {
+      if design.is_gap(first)
+          and is_first_twin(design.symmetry, first)
+          and are_twins(design.symmetry, first, gap) {
+        places.has(first) or has_one_loop(design, loops, gap)
+      }
+    }
+  }
+}
+
+proof fn has_first_twin(design: Design, gap: Spot) {
+  require design.is_on_grid(gap)
+  claim any first: Spot {
+    are_twins(design.symmetry, gap, first) and is_first_twin(design.symmetry, first)
+  }
+
+  spec first = design.symmetry.twins(gap).min_by(twin => 100 * twin.y + twin.x) else gap
+  prove are_twins(design.symmetry, gap, first)
+  prove is_first_twin(design.symmetry, first)
+}
+
+proof fn no_gap_helps(design: Design, loops: [Loop], places: [Spot]) {
+  require identical(loops, trace_loops(design)) and has_every_meeting(design, loops, places)
+  require every place in places { is_no_help(design, place, loops.size) }
+  claim every gap in design.gaps() {
+    every mark: Mark {
+      if trace_loops(design.painted(gap, mark)) returns traced { traced.size >= loops.size }
+    }
+  }
+
+  prove every gap in design.gaps() {
+    every mark: Mark {
+      if trace_loops(design.painted(gap, mark)) returns traced { traced.size >= loops.size }
+    }
+  } by {
+    has_first_twin(design, gap)
+    prove every first: Spot {
+      if are_twins(design.symmetry, gap, first) and is_first_twin(design.symmetry, first) {
+        if trace_loops(design.painted(gap, mark)) returns traced { traced.size >= loops.size }
+      }
+    } by {
+      mark_is_no_help(design, loops, places, gap, first, mark)
+    }
+  }
+}
+
+proof fn mark_is_no_help(
+  design: Design,
+  loops: [Loop],
+  places: [Spot],
+  gap: Spot,
+  first: Spot,
+  mark: Mark,
+) {
+  require identical(loops, trace_loops(design)) and has_every_meeting(design, loops, places)
+  require every place in places { is_no_help(design, place, loops.size) }
+  require design.is_gap(gap)
+    and are_twins(design.symmetry, gap, first)
+    and is_first_twin(design.symmetry, first)
+  claim if trace_loops(design.painted(gap, mark)) returns traced { traced.size >= loops.size }
+
+  spec after = design.painted(gap, mark)
+  is_orderly(design)
+  twin_can_hold(design, gap, first, :wall)
+  prove is_tracing(design, loops) and is_tracing(after, trace_loops(after))
+  if places.has(first) and mark != design.mark(first) and mark != :dot {
+    // Painting either twin gives the same design, and the first has been tried.
+    spec tried = design.painted(first, mark)
+    prove is_tracing(tried, trace_loops(tried))
+    prove every spot: Spot { tried.mark(spot) == after.mark(spot) }
+    has_no_fewer_loops(tried, trace_loops(tried), after, trace_loops(after))
+  } else {
+    prove every spot: Spot {
+      design.mark(spot) == after.mark(spot)
+        or (not places.has(first) and are_twins(design.symmetry, first, spot))
+    }
+
+    has_no_fewer_loops(design, loops, after, trace_loops(after))
+  }
+}
+
+proof fn is_no_meeting(design: Design, loops: [Loop], owners: [Int], gap: Spot) {
+  require are_owners(design, loops, owners)
+    and design.is_gap(gap)
+    and not is_meeting(design, owners, gap)
+  claim has_one_loop(design, loops, gap)
+
+  prove every step: Step {
+    if design.has_dot(step.dot) and step.end() == gap {
+      owner(loops, step.segment()) == owners[segments_at(design, gap)[0].index()]
+    }
+  }
+}

@@ -52,7 +52,6 @@ pub fn extent_of(design: Design) -> Extent? {
 
   dots = design.dots()
   proof is_orderly(design)
-  prove every dot in dots { design.is_dot_place(dot) }
   (xs, ys) = (dots.map(dot => dot.x), dots.map(dot => dot.y))
   (left, top) = (try xs.min(), try ys.min())
   Extent {

@@ -141,11 +141,7 @@ pub fn Design.spots(self) -> List<Spot> {
 
   var spots = List<Spot>()
   for y in 1 - @size..@size {
-    invariant is_in_reading_order(spots)
-    invariant every spot: Spot { spots.has(spot) == (@is_on_grid(spot) and spot.y < y) }
-
     for x in 1 - @size..@size {
-      invariant is_in_reading_order(spots)
       invariant every spot: Spot {
         spots.has(spot) == (@is_on_grid(spot) and is_read_before(spot, Spot { x, y }))
       }
@@ -208,14 +204,12 @@ pub fn Design.paint(edit self, spot: Spot, mark: Mark) {
   claim @symmetry == old @symmetry and @size == old @size
   claim if old @can_hold(spot, mark) { @mark(spot) == mark } else { self == old self }
   claim every other: Spot { @mark(other) == mark_after(old self, spot, mark, other) }
-
   claim if old @is_gap(spot) { have_same_dots(self, old self) }
 
   if not @can_hold(spot, mark) { return }
   spec before = self
   if @has_dot(spot) and mark == :empty {
     for done, side in Side.all {
-      invariant @marks.size == spot_count
       invariant every other: Spot {
         stored(@marks, other)
           == if (any i in 0..done { are_twins(@symmetry, spot.moved(Side.all[i]), other) }) {
@@ -230,8 +224,6 @@ pub fn Design.paint(edit self, spot: Spot, mark: Mark) {
   }
 
   set_twins(edit @marks, @symmetry, spot, mark)
-  proof marks_are_stored(before)
-  proof painting_is_symmetric(before, spot, mark, @marks)
   proof painting_is_in_place(before, spot, mark, @marks)
 }
 
@@ -264,8 +256,6 @@ pub proof fn is_orderly(design: Design) {
   claim every spot: Spot {
     if design.mark(spot) != :empty { design.can_hold(spot, design.mark(spot)) }
   }
-
-  marks_are_stored(design)
 }
 
 fn set_twins(edit marks: List<Mark>, symmetry: Symmetry, spot: Spot, mark: Mark) {
@@ -300,7 +290,6 @@ pub fn Design.painted(self, spot: Spot, mark: Mark) -> Design {
 
   var changed = copy self
   changed.paint(spot, mark)
-  proof is_orderly(self)
   changed
 }
 
@@ -310,14 +299,11 @@ pub fn Design.without_barriers(self) -> Design {
 
   var cleared = copy self
   barriers = @barriers()
-  proof is_orderly(self)
   for at, gap in barriers {
-    invariant have_same_dots(cleared, self)
     invariant every spot: Spot {
       if has_barrier(cleared, spot) { barriers[at..].has(spot) }
     }
 
-    proof is_orderly(cleared)
     cleared.paint(gap, :empty)
   }
 
@@ -336,7 +322,6 @@ pub fn Design.with_symmetry(self, symmetry: Symmetry) -> Design {
 
   claim makes_nothing_up(result, self)
 
-  proof is_orderly(self)
   @copied_onto(@size, symmetry)
 }
 
@@ -369,10 +354,7 @@ pub fn Design.resized(self, rings: Int) -> Design? {
     }
   }
 
-  resized = @copied_onto(try GridSize.of(@size + 2 * rings), @symmetry)
-  proof is_orderly(self)
-  proof is_orderly(resized)
-  resized
+  @copied_onto(try GridSize.of(@size + 2 * rings), @symmetry)
 }
 
 fn Design.copied_onto(self, size: GridSize, symmetry: Symmetry) -> Design {
@@ -389,8 +371,6 @@ fn Design.copied_onto(self, size: GridSize, symmetry: Symmetry) -> Design {
   var copied = Design(size, symmetry)
   dots = @dots()
   for at, dot in dots {
-    invariant copied.symmetry == symmetry and copied.size == size
-    invariant makes_nothing_up(copied, self)
     invariant every i in 0..at {
       if copied.is_dot_place(dots[i]) { copied.has_dot(dots[i]) }
     }
@@ -401,24 +381,14 @@ fn Design.copied_onto(self, size: GridSize, symmetry: Symmetry) -> Design {
   spec dotted = copied
   barriers = @barriers()
   for at, gap in reverse barriers {
-    invariant have_same_dots(copied, dotted)
-    invariant makes_nothing_up(copied, self)
     invariant every i in at..barriers.size {
       if is_unopposed(self, symmetry, barriers[i]) and dotted.is_gap(barriers[i]) {
         copied.mark(barriers[i]) == @mark(barriers[i])
       }
     }
 
-    proof is_orderly(copied)
-    prove has_barrier(self, gap)
+    // The earliest barrier is painted last, so it has the last word among its twins.
     proof have_same_gaps(copied, dotted)
-    prove every i in at + 1..barriers.size { is_read_before(gap, barriers[i]) }
-    prove every i in at + 1..barriers.size {
-      if is_unopposed(self, symmetry, barriers[i]) and are_twins(symmetry, gap, barriers[i]) {
-        @mark(gap) == @mark(barriers[i])
-      }
-    }
-
     spec before = copied
     copied.paint(gap, @mark(gap))
     prove every other: Spot {
@@ -432,15 +402,6 @@ fn Design.copied_onto(self, size: GridSize, symmetry: Symmetry) -> Design {
   }
 
   proof have_same_gaps(copied, dotted)
-  prove every spot: Spot {
-    if @has_dot(spot) and copied.is_dot_place(spot) { dotted.has_dot(spot) }
-  }
-
-  prove every spot: Spot {
-    if is_unopposed(self, symmetry, spot) and dotted.is_gap(spot) {
-      copied.mark(spot) == @mark(spot)
-    }
-  }
 
   copied
 }

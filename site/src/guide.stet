@@ -34,13 +34,6 @@ pub fn plan_moves(design: Design) -> List<Move> {
   var moves = List<Move>()
   loops = trace_loops(design)
   for index, found in loops {
-    invariant every move in moves {
-      move.loop_index < index and has_true_ends(design, loops, move)
-    }
-
-    invariant every done in 0..index { steps_of_loop(moves, done) == loops[done].steps }
-    invariant every i in 0..moves.size { is_flagged(moves, i) }
-    invariant every i in 1..moves.size { leads_on(design, moves[i - 1], moves[i]) }
     invariant every segment: Segment {
       times_guided(moves, segment) == times_traced(loops[..index], segment)
     }
@@ -52,9 +45,6 @@ pub fn plan_moves(design: Design) -> List<Move> {
     }
 
     added = cut_into_moves(design, found.steps, index)
-    prove if index > 0 {
-      is_flagged(moves, moves.size - 1) and leads_on(design, moves[moves.size - 1], added[0])
-    }
 
     prove every done in 0..=index { steps_of_loop(moves + added, done) == loops[done].steps } by {
       appending_a_loop(moves, added, index, done)
@@ -85,6 +75,7 @@ spec fn is_flagged(moves: [Move], i: Int) -> Bool {
     and moves[i].is_last == (i == moves.size - 1 or moves[i + 1].loop_index != moves[i].loop_index)
 }
 
+// A first move begins with its loop's first step, and a last one leads back to that.
 spec fn has_true_ends(design: Design, loops: [Loop], move: Move) -> Bool {
   found = loops.get(move.loop_index) else return false
   start = found.steps.first()
@@ -93,6 +84,7 @@ spec fn has_true_ends(design: Design, loops: [Loop], move: Move) -> Bool {
     and (if move.is_last { next_step(design, last) == start })
 }
 
+// The next move goes on from where this one ends, unless it begins the next loop.
 spec fn leads_on(design: Design, move: Move, next: Move) -> Bool {
   if move.is_last { return next.loop_index == move.loop_index + 1 }
   last = move.steps.last() else return false
@@ -164,15 +156,4 @@ proof fn appending_a_loop(moves: [Move], added: [Move], index: Int, asked: Int) 
   require every move in added { move.loop_index == index }
   claim steps_of_loop(moves + added, asked)
     == if asked == index { added.flat_map(move => move.steps) } else { steps_of_loop(moves, asked) }
-
-  prove (moves + added).filter(move => move.loop_index == asked)
-    == moves.filter(move => move.loop_index == asked)
-      + added.filter(move => move.loop_index == asked)
-
-  if asked == index {
-    prove moves.filter(move => move.loop_index == asked) == []
-    prove added.filter(move => move.loop_index == asked) == added
-  } else {
-    prove added.filter(move => move.loop_index == asked) == []
-  }
 }

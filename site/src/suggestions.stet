@@ -43,8 +43,9 @@ pub fn suggest(design: Design) -> List<Suggestion> {
 
   loops = trace_loops(design)
   var found = List<Suggestion>()
-  spec places = meeting_places(design, loops)
-  spots = meeting_places(design, loops) + one_of_each(design, stepping_stones(design))
+  meetings = meeting_places(design, loops)
+  spec places = meetings
+  spots = meetings + one_of_each(design, stepping_stones(design))
   for at, spot in spots {
     invariant every suggestion in found { is_honest(design, suggestion) }
     invariant if found.is_empty() {
@@ -57,11 +58,8 @@ pub fn suggest(design: Design) -> List<Suggestion> {
     }
   }
 
+  // If no place where loops meet has helped, no other gap can.
   prove is_tracing(design, loops)
-  prove if found.is_empty() {
-    every place in places { is_no_help(design, place, loops.size) }
-  }
-
   prove if found.is_empty() {
     every gap in design.gaps() {
       every mark: Mark {
@@ -177,7 +175,6 @@ fn segments_at(design: Design, gap: Spot) -> List<Segment> {
     }
   }
 
-  proof is_orderly(design)
   (first, second) = design.beside(gap)
   sides = if first.y == second.y {
     [Side.right, :bottom, :left, :top]

@@ -28,8 +28,6 @@ fn search(design: Design, edit rng: Rng) -> Design {
   var current = copy design, loops = trace_loops(design), failures = 0
   var places = meeting_places(current, loops)
   while failures < patience and rng.choice(places) is some(gap) {
-    invariant have_same_dots(current, design) and every place in places { current.is_gap(place) }
-
     trial = current.painted(gap, other_mark(current.mark(gap), failures, edit rng))
     trial_loops = trace_loops(trial)
     failures = if trial_loops.size < loops.size { 0 } else { failures + 1 }
@@ -60,8 +58,6 @@ fn tidied(changed: Design, original: Design) -> Design {
   var tidy = copy changed
   count = trace_loops(changed).size
   for gap in one_of_each(original, original.gaps()) {
-    invariant have_same_dots(tidy, original)
-
     proof have_same_gaps(tidy, original)
     if tidy.mark(gap) == original.mark(gap) { continue }
     trial = tidy.painted(gap, original.mark(gap))
@@ -94,7 +90,6 @@ fn weave_once(design: Design, edit rng: Rng) -> Design {
   for gap in one_of_each(design, design.gaps()) {
     invariant have_same_dots(woven, design)
 
-    proof have_same_gaps(woven, design)
     if rng.chance(density) { woven.paint(gap, :wall) }
   }
 

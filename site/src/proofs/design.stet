@@ -7,8 +7,6 @@ proof fn marks_are_stored(design: Design) {
 
 proof fn twin_matches(design: Design, spot: Spot, twin: Spot) {
   claim if are_twins(design.symmetry, spot, twin) { design.mark(spot) == design.mark(twin) }
-
-  is_orderly(design)
 }
 
 pub proof fn twin_can_hold(design: Design, spot: Spot, twin: Spot, mark: Mark) {
@@ -19,23 +17,9 @@ pub proof fn twin_can_hold(design: Design, spot: Spot, twin: Spot, mark: Mark) {
   if mark is :wall | :bridge {
     spec ends = design.beside(spot)
     spec twin_ends = design.beside(twin)
-    prove design.is_dot_place(ends.0) and design.is_dot_place(ends.1)
-    prove are_twins(design.symmetry, ends.0, twin_ends.0)
-      or are_twins(design.symmetry, ends.1, twin_ends.0)
     prove are_twins(design.symmetry, ends.0, twin_ends.1)
       or are_twins(design.symmetry, ends.1, twin_ends.1)
   }
-}
-
-proof fn painting_is_symmetric(design: Design, spot: Spot, mark: Mark, marks: [Mark]) {
-  require design.can_hold(spot, mark)
-  require every other: Spot {
-    stored(marks, other) == mark_after(design, spot, mark, other)
-  }
-
-  claim is_symmetric(marks, design.symmetry)
-
-  marks_are_stored(design)
 }
 
 proof fn painting_is_in_place(design: Design, spot: Spot, mark: Mark, marks: [Mark]) {

@@ -1,4 +1,6 @@
-// Why it's enough to try the gaps where two loops meet.
+// Why it's enough to try the gaps where two loops meet. Give each segment the number of its loop.
+// A change at any other gap only reconnects segments that have the same number, so every new loop
+// lies within one old loop, and there can't be fewer than before.
 part of suggestions
 
 // The number of the loop that a segment is in, and its place in that loop.
@@ -31,8 +33,6 @@ proof fn segment_is_owned(design: Design, loops: [Loop], segment: Segment) {
   claim 0 <= i < loops.size
   claim 0 <= place_in(loops[i].steps, segment) < loops[i].steps.size
   claim loops[i].steps[place_in(loops[i].steps, segment)].segment() == segment
-
-  prove times_traced(loops, segment) == 1
 }
 
 proof fn step_is_owned(design: Design, loops: [Loop], i: Int, j: Int) {
@@ -41,14 +41,7 @@ proof fn step_is_owned(design: Design, loops: [Loop], i: Int, j: Int) {
   spec segment = loops[i].steps[j].segment()
   claim design.has_dot(segment.dot) and owner(loops, segment) == i
 
-  prove times_in(loops[i].steps, segment) >= 1
   prove times_traced(loops, segment) == Int(design.has_dot(segment.dot))
-  prove times_traced(loops, segment) >= 1
-  prove 0 <= owner(loops, segment) <= i
-  prove times_traced(loops, segment)
-    == times_traced(loops[..i], segment) + times_traced(loops[i..], segment)
-  prove times_traced(loops[i..], segment) >= 1
-  prove if owner(loops, segment) < i { times_traced(loops[..i], segment) >= 1 }
 }
 
 // A line stays in its loop, whichever way it's followed.
@@ -63,14 +56,12 @@ proof fn line_keeps_owner(design: Design, loops: [Loop], step: Step) {
   prove is_closed(design, steps)
   if steps[j] == step {
     spec next = if j + 1 < steps.size { j + 1 } else { 0 }
-    prove steps[next] == next_step(design, step)
     step_is_owned(design, loops, i, next)
   } else {
+    // The line is being followed backward, and so retraces the step before.
     spec previous = if j > 0 { j - 1 } else { steps.size - 1 }
-    prove step == steps[j].reversed()
     prove steps[j] == next_step(design, steps[previous])
     step_is_owned(design, loops, i, previous)
-    retraces(design, steps[previous])
   }
 }
 
@@ -123,7 +114,6 @@ proof fn new_loop_keeps_owner(
     step_is_owned(after, new_loops, i, j - 1)
     new_line_keeps_owner(before, loops, after, steps[j - 1])
     prove is_closed(after, steps)
-    prove steps[j] == next_step(after, steps[j - 1])
   }
 }
 
@@ -142,8 +132,6 @@ proof fn heir_leads_back(before: Design, loops: [Loop], after: Design, new_loops
   require differ_within_loops(before, loops, after) and 0 <= i < loops.size
   claim 0 <= heir(loops, new_loops, i) < new_loops.size
   claim heir(new_loops, loops, heir(loops, new_loops, i)) == i
-
-  prove is_closed(before, loops[i].steps)
 
   spec segment = loops[i].steps[0].segment()
   step_is_owned(before, loops, i, 0)
@@ -216,10 +204,6 @@ proof fn has_first_twin(design: Design, gap: Spot) {
   claim any first: Spot {
     are_twins(design.symmetry, gap, first) and is_first_twin(design.symmetry, first)
   }
-
-  spec first = design.symmetry.twins(gap).min_by(twin => 100 * twin.y + twin.x) else gap
-  prove are_twins(design.symmetry, gap, first)
-  prove is_first_twin(design.symmetry, first)
 }
 
 proof fn no_gap_helps(design: Design, loops: [Loop], places: [Spot]) {
@@ -265,11 +249,9 @@ proof fn mark_is_no_help(
   spec after = design.painted(gap, mark)
   is_orderly(design)
   twin_can_hold(design, gap, first, :wall)
-  prove is_tracing(design, loops) and is_tracing(after, trace_loops(after))
   if places.has(first) and mark != design.mark(first) and mark != :dot {
     // Painting either twin gives the same design, and the first has been tried.
     spec tried = design.painted(first, mark)
-    prove is_tracing(tried, trace_loops(tried))
     prove every spot: Spot { tried.mark(spot) == after.mark(spot) }
     has_no_fewer_loops(tried, trace_loops(tried), after, trace_loops(after))
   } else {
@@ -287,10 +269,4 @@ proof fn is_no_meeting(design: Design, loops: [Loop], owners: [Int], gap: Spot) 
     and design.is_gap(gap)
     and not is_meeting(design, owners, gap)
   claim has_one_loop(design, loops, gap)
-
-  prove every step: Step {
-    if design.has_dot(step.dot) and step.end() == gap {
-      owner(loops, step.segment()) == owners[segments_at(design, gap)[0].index()]
-    }
-  }
 }

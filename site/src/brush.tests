@@ -42,3 +42,12 @@ test "a press far from anything does nothing" {
   expect drag(rectangle(3, 1), :wall, (1.0, 2.0), (1.0, 2.0)) == rectangle(3, 1)
   expect Brush.dots.aim(rectangle(3, 1), Position { x: F64.nan(), y: 1e30 }) is none
 }
+
+test "a tap reaches every dot and every gap of the largest grid" {
+  full = rectangle(15, 15)
+  for (brush, spots) in [(Brush.dots, full.dots()), (Brush.wall, full.gaps())] {
+    for spot in spots {
+      expect brush.aim(full, Position { x: F64(spot.x) + 0.3, y: F64(spot.y) - 0.3 }) == spot
+    }
+  }
+}

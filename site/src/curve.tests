@@ -1,3 +1,4 @@
+import ./line { next_step }
 import ./loops { trace_loops }
 import ./sketch { Recipe, rectangle, sketch }
 
@@ -18,6 +19,21 @@ test "the line goes straight through a crossing, and bends the other way beside 
 test "an arrowhead points along the curve" {
   design = Design(3, :free).painted(Spot { x: 0, y: 0 }, :dot)
   expect arrow_data(design, trace_loops(design)[0].steps[0]) == "M71 31L40 -31L102 -31Z"
+}
+
+test "every arrowhead's tip is ahead of its step's end" (recipe: Recipe) {
+  design = recipe.design()
+  for step in trace_loops(design).flat_map(found => found.steps) {
+    corners =
+      arrow_data(design, step)[1..].cut('L').0.words().list().filter_map(word => word.to_int())
+    [x, y] = corners else panic("the tip isn't two numbers")
+    end = end_point(design, step)
+
+    // Where the line turns, it runs midway between the way that it came and the way that it goes.
+    (before, after) = (step.heading(), next_step(design, step).heading())
+    (across, down) = ((before.0 + after.0) / 2, (before.1 + after.1) / 2)
+    expect ((x - end.x).clamp(-1, 1), (y - end.y).clamp(-1, 1)) == (across, down)
+  }
 }
 
 test "a wall stands across its gap, and a bridge lies along it" {

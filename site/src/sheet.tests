@@ -1,8 +1,9 @@
 import test_tabs { css, open_tab }
-import ./curve { path_data }
+import ./curve { arrow_data, path_data }
 import ./design { Design }
 import ./design_code { encode }
 import ./guide { plan_moves }
+import ./loops { trace_loops }
 import ./patterns { first_design }
 import ./sketch { rectangle }
 import ./visitor { start_pattern }
@@ -35,6 +36,18 @@ test "the sheet for the largest grid has every step too" {
   expect_every_step(design)
 }
 
+test "the sheet for the largest grid has all of its rows, labels and loops" {
+  var design = rectangle(15, 15)
+  for gap in design.gaps() { design.paint(gap, :wall) }
+  tab = open_tab("/#{encode(design)}")
+  tab.click("Print")
+  expect tab.texts(css("tbody tr"))
+    == List.filled_by(15, i => "{i + 1} 15 A–O {42 + 19 * i} cm 67 cm")
+  expect tab.texts(css(".overview .labels [y='-1550']")).join("") == "ABCDEFGHIJKLMNO"
+  expect tab.texts(css(".overview .labels [x='-1550']")) == List.filled_by(15, i => "{i + 1}")
+  expect tab.count(css(".overview .line")) == 225
+}
+
 fn expect_every_step(design: Design) {
   tab = open_tab("/#{encode(design)}")
   tab.click("Print")
@@ -43,11 +56,27 @@ fn expect_every_step(design: Design) {
     == List.filled_by(moves.size, i => "{i + 1} {describe_move(design, moves[i])}")
   expect tab.texts(css(".pictures .move-number text")) == List.filled_by(moves.size, i => "{i + 1}")
   expect tab.count(css(".sweep")) == moves.size
+  expect tab.has_text(css(".overview"), "{trace_loops(design).size} loops in {moves.size} steps,")
   for from in 0..moves.size by 6 {
     shown = moves[from..min(from + 6, moves.size)]
-    sweeps = shown.map(move => ".sweep[d='{path_data(design, move.steps)}']").join(", ")
-    expect tab.count(css("figure:nth-child({from / 6 + 1}) :is({sweeps})")) == shown.size
+    sweeps = shown.map(move => {
+      arrow = arrow_data(design, move.steps[move.steps.size - 1])
+      ".sweep[d='{path_data(design, move.steps)}'] + .arrow[d='{arrow}']"
+    })
+
+    expect tab.count(css("figure:nth-child({from / 6 + 1}) :is({sweeps.join(", ")})")) == shown.size
   }
+
+  // The last picture has all the earlier steps in gray, with a line for each loop.
+  earlier = moves[..(moves.size - 1) / 6 * 6]
+  last_loop = earlier[earlier.size - 1].loop_index
+  gray = "figure:last-child .done .line"
+  expect tab.count(css(gray)) == last_loop + 1
+  expect tab.attribute(css("{gray}:last-child"), "d")
+    == earlier
+      .filter(move => move.loop_index == last_loop)
+      .map(move => path_data(design, move.steps))
+      .join("")
 }
 
 test "printing from any screen prints the sheet, and nothing else" {

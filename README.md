@@ -28,23 +28,39 @@ The line passes each dot on four slanting *segments*. The files are in site/src/
 |-|-|
 | The line never jumps. It goes straight through an open gap, and bounces off a barrier or the edge. | line.stet |
 | Every loop closes. Each segment of each dot is in exactly one loop, once, and the loops have no other segments. Tracing always ends, and never panics. | loops.stet |
-| The dots and barriers always have the chosen symmetry. | design.stet |
+| The dots and barriers always have the chosen symmetry. A dot is always on one of the grid's places, and a barrier between two dots. | design.stet |
+| Painting changes a spot and its twins, and nothing else, except that a dot that's rubbed out takes the barriers beside it. | design.stet |
+| A new symmetry keeps every dot, keeps each barrier unless an earlier twin disagrees, and only adds copies of what was there. A new grid size keeps all that still fits, and adds nothing. | design.stet |
 | A suggestion leaves fewer loops, exactly as many as it says, and keeps the symmetry. That holds because each one is tried out before it's offered. | suggestions.stet |
-| If *Join them for me* changes anything, it leaves fewer loops and keeps the symmetry. Its answer is checked on every call. | weave.stet |
-| The guide covers each segment once. It follows the loops in turn, each from its start to its end, and no step has a break in it. | guide.stet |
-| The spacing is the widest, to half a centimeter or a quarter of an inch, at which a given number of rows and columns fits inside the border. | courtyard.stet |
+| Something is suggested whenever adding, changing or removing one barrier, with its twins, would leave fewer loops. | suggestions.stet |
+| *Join them for me*, *Surprise me* and *Clear barriers* keep the dots, the grid and the symmetry. | weave.stet, design.stet |
+| If *Join them for me* changes anything, it leaves fewer loops. That's checked on every call. | weave.stet |
+| The guide covers each segment once. It follows the loops in turn, each from its start to its end, with no break within a step or between two steps of a loop. Each step has its loop's number, and is marked as the first or the last just when it is. | guide.stet |
+| The rows and columns that are measured hold every dot, with none to spare. The spacing is the widest at which they fit inside the border, to half a centimeter or a quarter of an inch, and they're centered as finely. They're only refused if no spacing fits. | courtyard.stet |
+| No dot is inside the border's strip. If the spacing is 2 cm or 1 in or more, each dot also has room for the line's curl round it. | courtyard.stet |
 
-These are only tested:
+The proofs stop here:
 
-- That something is suggested whenever one barrier could help. *Join them for me* is a random search,
-  and under a symmetry it may stop short of the fewest loops.
-- That joining and *Surprise me* leave the dots alone.
-- The guide's words, and where it says that a loop starts and closes. A test follows the words
-  alone, and has to draw each segment once.
-- Counting a design's rows and columns, centering them, the dot counts and the length of the line.
-  The weight of flour is a guess.
-- The brushes, Undo, saving, links, and all that the page draws and prints. Page tests read the
-  figures, lists and pictures back.
+- They're about what those files work out, and not about what the page shows or saves. Apart from
+  tracing, they don't say that a call ends or doesn't panic.
+- At a spacing under 2 cm or 1 in, rounding can put the line on the border, by less than 3 mm. The
+  page warns that any spacing under 5 cm is too close to draw.
+
+These are only tested. Generated designs have every size from 3 to 15, and every symmetry.
+
+- The reason that's given when nothing is suggested, and the symmetries that are offered with it.
+  Where no obstacle is named, a test builds one loop from the same dots. Where one is, none of the
+  barriers that are tried gets round it, and on the smallest grid, under a symmetry, all are tried.
+- Counting the separate groups of dots, suggesting a dot to join them, and the order of the
+  suggestions. No other dot is ever suggested, even if adding or removing it would help.
+- That *Join them for me* finds anything. It's a random search, and under a symmetry it may stop short
+  of the fewest loops.
+- The guide's words. A test follows the words alone, and has to draw each segment once.
+- That the curve keeps to the room that's left for it, the dot counts, the way that measurements are
+  written, and the length of the line. The weight of flour is a guess.
+- That a design reads back from its code. Every change is saved that way, and so are links.
+- The brushes, Undo, what a bad length is told, and all that the page draws and prints. Page tests
+  read the figures, lists and pictures back, up to a sheet of 841 steps.
 
 ## Choices that the brief left open
 

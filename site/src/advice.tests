@@ -51,6 +51,15 @@ test "a tap on a number does what that suggestion says" {
   expect tab.count(css(".pointer")) == 0
 }
 
+test "a wall to remove has no number under the dots brush, which would rub out a dot" {
+  tab = open_tab("/")
+  number = css(".pointer[transform='translate(100 -200)']")
+  expect tab.texts(css(".suggestion span"))[1] == "Remove the wall between E4 and F4"
+  expect tab.count(number) == 1
+  tab.click("Dots")
+  expect tab.count(number) == 0
+}
+
 test "the page joins the loops in one step, and can weave them anew" {
   tab = open_tab("/")
   before = heading(tab)

@@ -1,7 +1,9 @@
 import test_tabs { BrowserTab, css, open_tab }
+import ./brush { Brush }
 import ./design_code { encode }
 import ./grid { Spot }
-import ./sketch { rectangle }
+import ./sketch { Recipe, rectangle }
+import ./symmetry { Symmetry }
 import ./visitor { counts, dab, heading, walls }
 
 with test_tabs
@@ -58,6 +60,38 @@ test "a wall to remove has no number under the dots brush, which would rub out a
   expect tab.count(number) == 1
   tab.click("Dots")
   expect tab.count(number) == 0
+}
+
+test "under every brush, a tap on any number does just what its button does" {
+  set_time_limit(120s)
+  var brushes_tapped = Set<Brush>()
+  for seed in 0..8 {
+    design = Recipe {
+      size: 5,
+      symmetry: Symmetry.all[seed % 2],
+      scatter: :heavy,
+      seed: u16(seed),
+    }.design()
+
+    tab = open_tab("/#{encode(design)}", browser: "{seed}")
+    for index, suggestion in suggest(design) {
+      tab.click(css(".advice li:nth-child({index + 1}) button"))
+      promised = tab.stored(:local, "kolam-design")
+      tab.click("Undo")
+      for brush in Brush.all {
+        tab.click(brush.label)
+        if not tab.texts(css(".pointer text")).has("{index + 1}") { continue }
+        dab(tab, suggestion.spot.x, suggestion.spot.y)
+        expect tab.stored(:local, "kolam-design") == promised
+        tab.click("Undo")
+        brushes_tapped.add(brush)
+      }
+    }
+
+    tab.close()
+  }
+
+  expect brushes_tapped.size == Brush.all.size
 }
 
 test "the page joins the loops in one step, and can weave them anew" {

@@ -111,5 +111,6 @@ pub view Pointers() {
 
 fn is_one_tap(suggestion: Suggestion) -> Bool {
   at = Position { x: F64(suggestion.spot.x), y: F64(suggestion.spot.y) }
-  Stroke(studio.settled, studio.brush, at).draft.mark(suggestion.spot) == suggestion.mark
+  Stroke(studio.settled, studio.brush, at).draft
+    == studio.settled.painted(suggestion.spot, suggestion.mark)
 }

@@ -38,6 +38,11 @@ test "rubbing out walls leaves bridges, and the eraser takes both" {
   expect drag(design, :eraser, (-2.0, -1.0), (2.0, -1.0)) == rectangle(3, 2)
 }
 
+test "an unsteady tap of the eraser on a wall leaves the dot beside it" {
+  walled = rectangle(3, 3).painted(Spot { x: 1, y: 0 }, :wall)
+  expect drag(walled, :eraser, (0.55, 0.0), (0.55, 0.02)) == rectangle(3, 3)
+}
+
 test "a press far from anything does nothing" {
   expect drag(rectangle(3, 1), :wall, (1.0, 2.0), (1.0, 2.0)) == rectangle(3, 1)
   expect Brush.dots.aim(rectangle(3, 1), Position { x: F64.nan(), y: 1e30 }) is none

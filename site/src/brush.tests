@@ -1,4 +1,5 @@
-import ./sketch { rectangle, sketch }
+import random
+import ./sketch { Recipe, rectangle, sketch }
 
 fn drag(design: Design, brush: Brush, from: (F64, F64), to: (F64, F64)) -> Design {
   var stroke = Stroke(design, brush, Position { x: from.0, y: from.1 })
@@ -41,6 +42,29 @@ test "rubbing out walls leaves bridges, and the eraser takes both" {
 test "an unsteady tap of the eraser on a wall leaves the dot beside it" {
   walled = rectangle(3, 3).painted(Spot { x: 1, y: 0 }, :wall)
   expect drag(walled, :eraser, (0.55, 0.0), (0.55, 0.02)) == rectangle(3, 3)
+}
+
+// A distance in hundredths of a Spot's unit, by which any hand may be off.
+type Wobble = Int where -25 <= it <= 25
+
+fn wobbled(x: F64, y: F64, by: (Wobble, Wobble)) -> Position {
+  Position { x: x + F64(by.0) / 100.0, y: y + F64(by.1) / 100.0 }
+}
+
+test "a tap does the same whether or not the hand is steady" (
+  recipe: Recipe,
+  brush: Brush,
+  wobbles: List<(Wobble, Wobble)>,
+) {
+  design = recipe.design()
+  var rng = random.new(recipe.seed)
+  for _ in 0..20 {
+    reach = F64(design.size)
+    at = Position { x: (2.0 * rng.float() - 1.0) * reach, y: (2.0 * rng.float() - 1.0) * reach }
+    var unsteady = Stroke(design, brush, at)
+    for wobble in wobbles { unsteady.extend(wobbled(at.x, at.y, wobble)) }
+    expect unsteady.draft == Stroke(design, brush, at).draft
+  }
 }
 
 test "a press far from anything does nothing" {

@@ -19,6 +19,9 @@ fn Position.distance_to(self, spot: Spot) -> F64 { (@x - F64(spot.x)).hypot(@y -
 const press_reach = 1.1
 const drag_reach = 0.6
 
+// No hand is quite still, so a press is only a drag once it has moved this far.
+const min_drag = 0.4
+
 // The nearest spot that this brush can work on.
 pub fn Brush.aim(self, design: Design, at: Position, reach: F64 = press_reach) -> Spot? {
   (x, y) = (try at.x.round().to_int(-99, 99), try at.y.round().to_int(-99, 99))
@@ -37,6 +40,7 @@ fn Brush.works_on(self, design: Design, spot: Spot) -> Bool {
 pub type Stroke {
   brush: Brush,
   last: Position,
+  is_drag: Bool = false,
   is_rubbing_out: Bool? = none,
   pub readonly draft: Design,
 }
@@ -50,6 +54,11 @@ pub fn Stroke.new(design: Design, brush: Brush, at: Position) -> Stroke {
 // A quick hand covers several spots between two events, so the way between them is brushed too.
 pub fn Stroke.extend(edit self, to: Position) {
   (dx, dy) = (to.x - @last.x, to.y - @last.y)
+  if not @is_drag {
+    if dx.hypot(dy) < min_drag { return }
+    @is_drag = true
+  }
+
   count = (4.0 * dx.hypot(dy)).ceil().to_int_clamped(1, 1000)
   for i in 1..=count {
     share = F64(i) / F64(count)

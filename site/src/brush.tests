@@ -39,6 +39,10 @@ test "rubbing out walls leaves bridges, and the eraser takes both" {
   expect drag(design, :eraser, (-2.0, -1.0), (2.0, -1.0)) == rectangle(3, 2)
 }
 
+test "a bridge that's dragged from one dot to the next goes between those two" {
+  expect drag(rectangle(3, 3), :bridge, (0.0, 0.0), (2.0, 0.0)).barriers() == [Spot { x: 1, y: 0 }]
+}
+
 test "an unsteady tap of the eraser on a wall leaves the dot beside it" {
   walled = rectangle(3, 3).painted(Spot { x: 1, y: 0 }, :wall)
   expect drag(walled, :eraser, (0.55, 0.0), (0.55, 0.02)) == rectangle(3, 3)

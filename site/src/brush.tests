@@ -1,4 +1,5 @@
 import random
+import ./grid { Side }
 import ./sketch { Recipe, rectangle, sketch }
 
 fn drag(design: Design, brush: Brush, from: (F64, F64), to: (F64, F64)) -> Design {
@@ -53,6 +54,26 @@ type Wobble = Int where -25 <= it <= 25
 
 fn wobbled(x: F64, y: F64, by: (Wobble, Wobble)) -> Position {
   Position { x: x + F64(by.0) / 100.0, y: y + F64(by.1) / 100.0 }
+}
+
+// A bridge is dragged along the way from dot to dot, and a wall across it.
+test "a drag through one gap changes that gap, and no other" (
+  recipe: Recipe,
+  from_off: (Wobble, Wobble),
+  to_off: (Wobble, Wobble),
+) {
+  design = recipe.design()
+  var rng = random.new(recipe.seed)
+  gap = rng.choice(design.gaps()) else return
+  for brush in [Brush.wall, :bridge] {
+    for side in Side.all {
+      (from, to) = (gap.moved(side, moves: -1), gap.moved(side))
+      var stroke = Stroke(design, brush, wobbled(F64(from.x), F64(from.y), from_off))
+      stroke.extend(wobbled(F64(to.x), F64(to.y), to_off))
+      mark = if design.mark(gap) == brush.mark { Mark.empty } else { brush.mark }
+      expect stroke.draft == design.painted(gap, mark)
+    }
+  }
 }
 
 test "a tap does the same whether or not the hand is steady" (

@@ -39,6 +39,7 @@ fn Brush.works_on(self, design: Design, spot: Spot) -> Bool {
 // brush's mark, the whole stroke rubs such marks out.
 pub type Stroke {
   brush: Brush,
+  before: Design,
   last: Position,
   is_drag: Bool = false,
   is_rubbing_out: Bool? = none,
@@ -46,7 +47,7 @@ pub type Stroke {
 }
 
 pub fn Stroke.new(design: Design, brush: Brush, at: Position) -> Stroke {
-  var stroke = Stroke { brush, last: at, draft: design }
+  var stroke = Stroke { brush, before: design, last: at, draft: design }
   if brush.aim(design, at) is some(spot) { stroke.touch(spot) }
   stroke
 }
@@ -56,7 +57,7 @@ pub fn Stroke.extend(edit self, to: Position) {
   (dx, dy) = (to.x - @last.x, to.y - @last.y)
   if not @is_drag {
     if dx.hypot(dy) < min_drag { return }
-    @is_drag = true
+    @begin_drag()
   }
 
   count = (4.0 * dx.hypot(dy)).ceil().to_int_clamped(1, 1000)
@@ -67,6 +68,16 @@ pub fn Stroke.extend(edit self, to: Position) {
   }
 
   @last = to
+}
+
+// A press on a dot, or in the middle of four, is as near to one gap as to the next. A tap has to
+// guess which was meant, but a drag shows it, so the guess is taken back.
+fn Stroke.begin_drag(edit self) {
+  @is_drag = true
+  if @brush is :wall | :bridge and @brush.aim(@before, @last, reach: drag_reach) is none {
+    @draft = @before
+    @is_rubbing_out = none
+  }
 }
 
 fn Stroke.touch(edit self, spot: Spot) {

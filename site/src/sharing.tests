@@ -55,6 +55,16 @@ test "a link asks before it replaces someone's work" {
   expect counts(tab) == "1 dot · 4 segments"
 }
 
+test "a link that was opened twice doesn't come back to interrupt later work" {
+  start_pattern(open_tab("/"), "Bud")
+  (first, second) = (open_tab(one_dot), open_tab(one_dot))
+  second.click("Open it")
+  wait(1s)
+  if first.is_visible("Open it") { first.click("Open it") }
+  first.click("Larger grid")
+  expect first.count(css("dialog")) == 0
+}
+
 test "a damaged link is explained, and changes nothing" {
   tab = open_tab("/#3.mirror.AAAA")
   expect tab.is_visible("That link doesn’t hold a whole kolam. It may have been cut short.")

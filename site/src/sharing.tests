@@ -65,6 +65,29 @@ test "a link that was opened twice doesn't come back to interrupt later work" {
   expect first.count(css("dialog")) == 0
 }
 
+test "a link's question waits for its answer, whatever another tab does meanwhile" {
+  (deed, answer) = (each("undo", "open the link", "start anew"), each("Keep mine", "Open it"))
+  other = open_tab("/")
+  start_pattern(other, "Bud")
+  asked = open_tab(one_dot)
+  match deed {
+    "undo" => other.click("Undo")
+    "start anew" => start_pattern(other, "Mat")
+    else => {
+      other.visit(one_dot)
+      other.click("Open it")
+    }
+  }
+
+  wait(1s)
+  mine = counts(other)
+  asked.click(answer)
+  expect counts(asked) == if answer == "Open it" { "1 dot · 4 segments" } else { mine }
+  asked.click("Larger grid")
+  asked.reload()
+  expect asked.count(css("dialog")) == 0
+}
+
 test "a damaged link is explained, and changes nothing" {
   tab = open_tab("/#3.mirror.AAAA")
   expect tab.is_visible("That link doesn’t hold a whole kolam. It may have been cut short.")

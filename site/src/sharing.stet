@@ -3,6 +3,7 @@ import browser
 import router
 import widgets/dialog
 import widgets/toasts
+import ./design { Design }
 import ./design_code { decode, encode }
 import ./studio
 
@@ -19,24 +20,29 @@ pub action copy_link() {
 
 fn page_address() -> Text { window.origin + router.url.cut('#').0 }
 
-live linked = decode(router.fragment())
+// The linked design, while the page is asking whether to open it.
+var offered: Design? = none
 
 // A link opens at once, unless it would replace someone's work.
-live must_ask = @linked is some(design) and design != studio.settled and studio.has_own_work
-
 task open_link {
   restart on router.fragment()
 
-  if router.fragment().is_empty() or @must_ask { return }
-  if @linked is none {
+  @offered = none
+  if router.fragment().is_empty() { return }
+  linked = decode(router.fragment()) else {
     toasts.show("That link doesn’t hold a whole kolam. It may have been cut short.", kind: :error)
+    return drop_link()
   }
 
-  accept_link()
+  if linked != studio.settled and studio.has_own_work {
+    @offered = linked
+  } else {
+    accept_link(linked)
+  }
 }
 
-fn accept_link() {
-  if @linked is some(design) { studio.change_to(copy design) }
+fn accept_link(linked: Design) {
+  studio.change_to(linked)
   drop_link()
 }
 
@@ -44,13 +50,14 @@ fn accept_link() {
 fn drop_link() { router.replace("#") }
 
 pub view LinkQuestion() {
-  if not @must_ask { return }
+  linked = @offered else return
+
   <dialog.AlertDialog class="confirm" aria-label="Open the linked kolam?" on.close={drop_link()}>
     <h2>"Open the linked kolam?"</h2>
     <p>"It will take the place of the one that you were working on."</p>
     <div class="confirm-buttons">
       <button on.click={drop_link()}>"Keep mine"</button>
-      <button class="primary" on.click={accept_link()}>"Open it"</button>
+      <button class="primary" on.click={accept_link(linked)}>"Open it"</button>
     </div>
   </dialog.AlertDialog>
 }

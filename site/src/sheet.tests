@@ -86,3 +86,20 @@ test "printing from any screen prints the sheet, and nothing else" {
   expect tab.is_visible("A kolam of 41 dots")
   expect not tab.is_visible("Copy link") and not tab.is_visible("Print this sheet")
 }
+
+test "a length that's typed just before the browser's Print is on the sheet" {
+  tab = open_tab("/")
+  tab.click("Courtyard")
+  tab.type("Width (m)", "6")
+  tab.set_printing(true)
+  expect tab.has_text(css(".overview"), "6.00 × 3.50 m")
+}
+
+test "a link's question isn't printed in place of the sheet" {
+  tab = open_tab("/")
+  start_pattern(tab, "Bud")
+  tab.visit("/#{encode(rectangle(3, 3))}")
+  expect tab.is_visible("Open the linked kolam?")
+  tab.set_printing(true)
+  expect tab.is_visible("A kolam of 13 dots") and not tab.is_visible("Open the linked kolam?")
+}

@@ -1,4 +1,4 @@
-import test_tabs { css, open_tab }
+import test_tabs { BrowserTab, css, open_tab }
 import ./curve { arrow_data, path_data }
 import ./design { Design }
 import ./design_code { encode }
@@ -102,4 +102,41 @@ test "a link's question isn't printed in place of the sheet" {
   expect tab.is_visible("Open the linked kolam?")
   tab.set_printing(true)
   expect tab.is_visible("A kolam of 13 dots") and not tab.is_visible("Open the linked kolam?")
+}
+
+// Things that someone may be in the middle of.
+type Errand = guiding | typing(field: Text) | reading(dialog: Text) | asked_about_link
+
+fn begin(tab: BrowserTab, errand: Errand) {
+  tab.set_printing(false)
+  tab.store(:local, "kolam-courtyard", "\{}")
+  match errand {
+    :guiding => tab.click("Guide")
+    :typing(field) => {
+      tab.click("Courtyard")
+      tab.type(field, "1.25")
+    }
+    :reading(dialog) => tab.click(dialog)
+    :asked_about_link => tab.visit("/#{encode(rectangle(3, 3))}")
+  }
+}
+
+test "whatever is under way, the browser's Print gives the sheet that the Print tab would" {
+  set_time_limit(120s)
+  tab = open_tab("/")
+  start_pattern(tab, "Bud")
+  for errand in [
+    Errand.guiding, :typing("Width (m)"), :typing("Depth (m)"), :typing("Border (m)"),
+    :reading("New"), :reading("Help"), :asked_about_link,
+  ] {
+    begin(tab, errand)
+    if tab.count(css("dialog")) > 0 { tab.press("escape") }
+    tab.click("Print")
+    tab.set_printing(true)
+    sheet = tab.screen()
+
+    begin(tab, errand)
+    tab.set_printing(true)
+    expect tab.screen() == sheet and tab.is_visible("A kolam of 13 dots")
+  }
 }

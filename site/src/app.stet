@@ -1,4 +1,5 @@
 // A page for designing a kolam, joining its lines into one loop, and drawing it on the ground.
+import browser
 import icons { Icon }
 import widgets/shortcuts
 import widgets/tabs
@@ -45,7 +46,12 @@ fn show(chosen: Screen) {
 task show_sheet_to_printer {
   loop {
     await Window.wait_for(["beforeprint"])
+
+    // What's been typed in a field is lost if the field is removed while it has the focus.
+    document.active_element?.blur()
+    await next_draw()
     @popup = none
+    sharing.decline_link()
     show(:print)
   }
 }

@@ -46,6 +46,10 @@ fn accept_link(linked: Design) {
   drop_link()
 }
 
+pub fn decline_link() {
+  if @offered is not none { drop_link() }
+}
+
 // The code is taken off the address, or a reload would put it back over later work.
 fn drop_link() { router.replace("#") }
 

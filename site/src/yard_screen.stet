@@ -65,12 +65,15 @@ view Measurements(courtyard: Courtyard) {
 }
 
 // Only a form shows what's wrong with an entry, in the words of its type. It's reset once a length
-// has been taken, so that the field goes back to following the saved one.
+// has been taken, so that the field goes back to following the saved one. A good length is taken
+// without waiting for the form to be sent, which is too late for the browser's Print.
 view LengthField(label: Str, length: Length, on.enter: Length) {
   fn enter(entered: Length) { on.enter(entered) }
 
+  // allow(form-timing): there's no other field to hold up or to write over.
   // allow(unchecked-edit): the form has one field, and is only sent to replace that length.
   <form
+    on.change={form.submit()}
     on.submit={
       enter(form)
       form.reset()
@@ -78,7 +81,7 @@ view LengthField(label: Str, length: Length, on.enter: Length) {
   >
     <label>
       "{label} ({yard.courtyard.unit.symbol})"
-      <input inputmode="decimal" name="entered" value={length} on.change={form.submit()}/>
+      <input inputmode="decimal" name="entered" value={length} on.change={enter(value)}/>
     </label>
   </form>
 }

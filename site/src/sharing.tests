@@ -29,6 +29,18 @@ test "the page goes on working when nothing can be saved" {
   expect counts(tab).starts_with("13 dots")
 }
 
+test "a saved design that can't be read is reported, and set aside when the next is saved" {
+  notice = "The saved kolam couldn’t be read, so this is a fresh one."
+  unreadable = each("\"17.free.AAAA\"", "\"3.mirror.AAAA\"", "\{")
+  tab = open_tab("/")
+  expect not tab.is_visible(notice)
+  tab.store(:local, "kolam-design", unreadable)
+  tab.reload()
+  was_reported = tab.is_visible(notice)
+  tab.click("Clear barriers")
+  expect tab.stored(:local, "kolam-design.unread") == unreadable and was_reported
+}
+
 test "a copied link opens the same kolam in another browser" {
   tab = open_tab("/")
   tab.click("Surprise me")

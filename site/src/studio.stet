@@ -1,14 +1,28 @@
 // The design that's being worked on, the stroke that's under way, and the changes that can be
 // undone.
+import json
 import storage
 import extra/undo
+import widgets/toasts
 import ./brush { Brush, Position, Stroke }
 import ./design { Design }
 import ./design_code { decode, encode }
 import ./loops { trace_loops }
 import ./patterns { first_design }
 
-live saved_code = storage.slot("kolam-design", "", on.outside_change: forget_history())
+live saved_code = storage.slot("kolam-design", "", from_text: read_code, on.outside_change: forget_history())
+
+// The slot keeps a copy of any text that this refuses, before it saves over it.
+fn read_code(text: Str) -> Text? {
+  code = try json.try_decode<Text>(text)
+  if decode(code) is none { none } else { code }
+}
+
+task report_unreadable {
+  run while @saved_code.is_unreadable
+
+  toasts.show("The saved kolam couldn’t be read, so this is a fresh one.", kind: :error)
+}
 
 // The design as it was when the last change ended.
 pub live settled = decode(@saved_code.value) else first_design()

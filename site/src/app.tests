@@ -30,6 +30,14 @@ test "pointing at a loop's chip picks it out on the floor" {
   expect tab.count(css(".faded")) == 0
 }
 
+test "the keys pick a loop out too, until the focus leaves the chips" {
+  tab = open_tab("/")
+  tab.press_in(css(".loops"), "right")
+  expect tab.count(css(".faded")) == 6 and tab.count(css(".faded:nth-child(1)")) == 0
+  tab.press("tab")
+  expect tab.count(css(".faded")) == 0
+}
+
 test "a loop isn't left picked out when its chip goes" {
   tab = open_tab("/")
   tab.click("Join them for me")

@@ -1,7 +1,9 @@
 import test_tabs { css, open_tab }
 import ./curve { path_data }
+import ./design_code { encode }
 import ./loops { trace_loops }
 import ./patterns { first_design }
+import ./sketch { rectangle }
 import ./visitor { counts, heading, start_pattern }
 
 with test_tabs
@@ -36,6 +38,25 @@ test "the keys pick a loop out too, until the focus leaves the chips" {
   expect tab.count(css(".faded")) == 6 and tab.count(css(".faded:nth-child(1)")) == 0
   tab.press("tab")
   expect tab.count(css(".faded")) == 0
+}
+
+test "the keys reach every loop that the pointer does, both ways, and keep its chip in sight" {
+  set_time_limit(120s)
+
+  // There are more loops than the list has room to show at once.
+  var design = rectangle(5, 5)
+  for gap in design.gaps() { design.paint(gap, :wall) }
+  tab = open_tab("/#{encode(design)}")
+  numbers = List.filled_by(25, i => i + 1)
+  for (key, reached) in [("right", numbers + [1]), ("left", numbers.reversed())] {
+    for number in reached {
+      tab.press_in(css(".loops"), key)
+      expect tab.count(css(".faded")) == 24 and tab.count(css(".faded:nth-child({number})")) == 0
+      list = tab.bounding_box(css(".loops"))
+      chip = tab.bounding_box(css(".loops li:nth-child({number})[aria-current=true]"))
+      expect list.y < chip.y + chip.height / 2.0 < list.y + list.height
+    }
+  }
 }
 
 test "a loop isn't left picked out when its chip goes" {

@@ -8,7 +8,7 @@ import ./settings { GridSizer, SymmetryPicker }
 import ./studio
 import ./toolbar { Toolbar }
 
-// The loop whose chip has the pointer on it.
+// The loop whose chip has the pointer on it, or was reached by the keys.
 var picked_loop: Int? = none
 
 pub view DesignScreen(on.done) {
@@ -72,10 +72,26 @@ view LoopCount() {
   </section>
 }
 
+// The list is one stop for Tab, since it may have hundreds of chips.
 view LoopList() {
-  <ul class="loops" aria-label="Segments in each loop">
+  fn pick(index: Int) {
+    wrapped = index.floor_mod(studio.loops.size)
+    @picked_loop = wrapped
+    Window.scroll_into_view("loop-{wrapped}")
+  }
+
+  <ul
+    class="loops"
+    aria-label="Segments in each loop. The left and right arrows pick a loop out."
+    tabindex="0"
+    on.keydown.right.prevent={pick((@picked_loop else -1) + 1)}
+    on.keydown.left.prevent={pick((@picked_loop else 0) - 1)}
+    on.blur={@picked_loop = none}
+  >
     for index, found in studio.loops key index {
       <li
+        id="loop-{index}"
+        aria-current={index == @picked_loop}
         style.--hue={loop_hue(index)}
         data-tip="Loop {index + 1} has {found.steps.size} segments"
         on.pointerenter={@picked_loop = index}

@@ -25,7 +25,8 @@ pub view Help(children: view(), on.close) {
     </div>
     <p>
       "Barriers only steer the line, and aren’t drawn on the ground. "
-      "To paint without a pointer, Tab to the floor, move with the arrows and press Space."
+      "To paint without a pointer, Tab to the floor, move with the arrows and press Space. "
+      "To pick out one loop, point at its chip, or Tab to the chips and use the arrows."
     </p>
     children()
   </dialog.Dialog>

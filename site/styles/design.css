@@ -15,6 +15,8 @@
   text-align: center;
 }
 
+.loops li[aria-current="true"] { box-shadow: inset 0 0 0 2px #2a1208 }
+
 #floor { touch-action: none; cursor: crosshair; border-radius: 1rem; outline-color: var(--turmeric) }
 #floor:not(:focus-visible) { outline: none }
 .unused { stroke: var(--flour); stroke-width: 14; opacity: 0.2 }

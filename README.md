@@ -20,6 +20,19 @@ It's written in Stet, whose pages are experimental. It has only been tried in Ch
     stet test           # runs its tests, some of them in Chromium
     stet release        # writes the site to site/dist
 
+## Open questions for the owner
+
+1. **Should a replaced design outlast a reload?** One design is saved at a time. After *New* or a
+   link, only Undo brings the old one back, and Undo is forgotten at a reload or when another tab
+   changes the design. For now, copy a design's link to keep it. The page could keep the last few.
+2. **Should Meters and Feet convert?** They keep the numbers that were entered, so 4 m becomes 4 ft.
+   That suits someone who typed first and chose the unit afterward, but not someone who wants to read
+   the same courtyard in the other unit.
+3. **Should a refused length stop the printing?** If "6m" is typed and another screen is opened, the
+   message goes with the field, and the sheet is for the last good size, which it states.
+4. **Should more dots be suggested?** One is only suggested where it joins two groups. For a ring of
+   eight, the page says to drop the symmetry, though a dot in the middle would keep it.
+
 ## The rules that it keeps
 
 The line passes each dot on four slanting *segments*. The files are in site/src/.
@@ -29,14 +42,14 @@ The line passes each dot on four slanting *segments*. The files are in site/src/
 | The line never jumps. It goes straight through an open gap, and bounces off a barrier or the edge. | line.stet |
 | Every loop closes. Each segment of each dot is in exactly one loop, once, and the loops have no other segments. Tracing always ends, and never panics. | loops.stet |
 | The dots and barriers always have the chosen symmetry. A dot is always on one of the grid's places, and a barrier between two dots. | design.stet |
-| Painting changes a spot and its twins, and nothing else, except that a dot that's rubbed out takes the barriers beside it. | design.stet |
+| Painting changes a spot and its twins, and nothing else, except that a dot that's rubbed out takes the barriers beside it. Which spots a tap or a drag paints is only tested. | design.stet |
 | A new symmetry keeps every dot, keeps each barrier unless an earlier twin disagrees, and only adds copies of what was there. A new grid size keeps all that still fits, and adds nothing. | design.stet |
 | A suggestion leaves fewer loops, exactly as many as it says, and keeps the symmetry. That holds because each one is tried out before it's offered. | suggestions.stet |
 | Something is suggested whenever adding, changing or removing one barrier, with its twins, would leave fewer loops. | suggestions.stet |
 | *Join them for me*, *Surprise me* and *Clear barriers* keep the dots, the grid and the symmetry. | weave.stet, design.stet |
 | If *Join them for me* changes anything, it leaves fewer loops. That's checked on every call. | weave.stet |
 | The guide covers each segment once. It follows the loops in turn, each from its start to its end, with no break within a step or between two steps of a loop. Each step has its loop's number, and is marked as the first or the last just when it is. | guide.stet |
-| The rows and columns that are measured hold every dot, with none to spare. The spacing is the widest at which they fit inside the border, to half a centimeter or a quarter of an inch, and they're centered as finely. They're only refused if no spacing fits. | courtyard.stet |
+| The rows and columns that are measured hold every dot, with none to spare. The spacing is the widest at which they fit inside the border with half a spacing to spare all round. It's worked out to half a centimeter or a quarter of an inch, and they're centered as finely. They're only refused if no spacing fits. | courtyard.stet |
 | No dot is inside the border's strip. If the spacing is 2 cm or 1 in or more, each dot also has room for the line's curl round it. | courtyard.stet |
 
 The proofs stop here:
@@ -59,8 +72,9 @@ These are only tested. Generated designs have every size from 3 to 15, and every
 - That the curve keeps to the room that's left for it, the dot counts, the way that measurements are
   written, and the length of the line. The weight of flour is a guess.
 - That a design reads back from its code. Every change is saved that way, and so are links.
-- The brushes, Undo, what a bad length is told, and all that the page draws and prints. Page tests
-  read the figures, lists and pictures back, up to a sheet of 841 steps.
+- That a tap on a suggestion's number makes just that change.
+- The brushes, Undo, links, what a bad length is told, and all that the page draws and prints. Page
+  tests read the figures, lists and pictures back, up to a sheet of 841 steps.
 
 ## Choices that the brief left open
 
@@ -72,8 +86,12 @@ These are only tested. Generated designs have every size from 3 to 15, and every
   several dots on a diagonal, those held to look the same upside down with no dot in the middle,
   and those whose dots along a mirror are in separate runs. The page says so once it has nothing
   left to suggest, and names the symmetries under which the same dots can be one loop.
-- Switching between meters and feet keeps the numbers that were entered, and doesn't convert them.
-- One design is saved at a time. To keep another, copy its link.
+- A tap paints the nearest spot, even if the hand shakes. A drag of a wall or a bridge paints only the
+  gaps that it passes through, so it can start on a dot.
+- The browser's own Print gives the sheet from any screen. It takes a length that's being typed, and
+  answers a link's question with *Keep mine*.
+- If the saved design can't be read, the page says so and starts afresh. The text is kept in the
+  browser's storage, as `kolam-design.unread`.
 
 ## Stet's parts
 

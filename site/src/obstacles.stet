@@ -4,7 +4,7 @@ import ./grid { Side, Spot }
 import ./islands { count_islands }
 import ./symmetry { Symmetry }
 
-// Each number is also the fewest loops that there can be.
+// There are always at least as many loops as each number.
 pub type Obstacle = islands(Int) | diagonal_dots(Int) | no_middle_dot | runs_on_mirror(Int)
 
 // What keeps a design's dots from being one loop under its symmetry, or none if they can be.

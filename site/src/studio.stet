@@ -10,7 +10,8 @@ import ./design_code { decode, encode }
 import ./loops { trace_loops }
 import ./patterns { first_design }
 
-live saved_code = storage.slot("kolam-design", "", from_text: read_code, on.outside_change: forget_history())
+live saved_code =
+  storage.slot("kolam-design", "", from_text: read_code, on.outside_change: forget_history())
 
 // The slot keeps a copy of any text that this refuses, before it saves over it.
 fn read_code(text: Str) -> Text? {

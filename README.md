@@ -20,18 +20,17 @@ It's written in Stet, whose pages are experimental. It has only been tried in Ch
     stet test           # runs its tests, some of them in Chromium
     stet release        # writes the site to site/dist
 
-## Open questions for the owner
+## The owner's rules
 
-1. **Should a replaced design outlast a reload?** One design is saved at a time. After *New* or a
-   link, only Undo brings the old one back, and Undo is forgotten at a reload or when another tab
-   changes the design. For now, copy a design's link to keep it. The page could keep the last few.
-2. **Should Meters and Feet convert?** They keep the numbers that were entered, so 4 m becomes 4 ft.
-   That suits someone who typed first and chose the unit afterward, but not someone who wants to read
-   the same courtyard in the other unit.
-3. **Should a refused length stop the printing?** If "6m" is typed and another screen is opened, the
-   message goes with the field, and the sheet is for the last good size, which it states.
-4. **Should more dots be suggested?** One is only suggested where it joins two groups. For a ring of
-   eight, the page says to drop the symmetry, though a dot in the middle would keep it.
+- *Meters* and *Feet* convert all three lengths, at 0.3048 m to the foot, to the nearest hundredth,
+  with halves rounded up. Going there and back gives exactly the old numbers, even after a reload or
+  in another tab. Once any length has been changed, all three are converted afresh. If one would come
+  to more than 500, the unit and the lengths stay, and the page says why.
+- If no barrier helps, and no dot joins two groups, up to three other empty places are suggested at
+  which a new dot, with its twins, leaves fewer loops, fewest first. The reason why no barrier helps
+  is still shown. Rubbing out a dot is never suggested.
+- These are accepted as they are: the line can be on the border at a spacing under 2 cm, *Join them
+  for me* sometimes needs another press, and a link clears Redo.
 
 ## The rules that it keeps
 

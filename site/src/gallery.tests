@@ -1,5 +1,5 @@
 import test_tabs { css, open_tab }
-import ./visitor { counts, dab, heading }
+import ./visitor { counts, dab, heading, start_pattern }
 
 with test_tabs
 
@@ -27,4 +27,26 @@ test "an empty floor comes with the dots brush, and two islands are joined by a 
   expect tab.texts(css(".suggestion"))[0] == "1 Add a dot at C2 leaves 1 loop"
   tab.click(css(".advice li:first-child button"))
   expect heading(tab) == "One unbroken loop" and counts(tab) == "8 dots · 32 segments"
+}
+
+test "work that New replaced can be had back after a reload" {
+  tab = open_tab("/")
+  tab.click("New")
+  expect tab.count(css(".kept")) == 0
+  tab.click("Close")
+  tab.click(css(".advice li:first-child button"))
+  mine = tab.stored(:local, "kolam-design")
+  start_pattern(tab, "Mat")
+  tab.reload()
+  tab.click("New")
+  expect tab.texts(css(".kept button")) == ["41 dots"]
+  tab.click(css(".kept button"))
+  expect heading(tab) == "3 loops" and tab.stored(:local, "kolam-design") == mine
+
+  // The Mat was unchanged, so it isn't kept.
+  tab.click("New")
+  expect tab.texts(css(".kept button")) == ["41 dots"]
+  tab.click("Close")
+  tab.click("Undo")
+  expect counts(tab).starts_with("49 dots")
 }

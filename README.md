@@ -22,6 +22,10 @@ It's written in Stet, whose pages are experimental. It has only been tried in Ch
 
 ## The owner's rules
 
+- The last eight designs that *New* or a link replaced are kept, across reloads and for all tabs.
+  *New* lists them, newest first, and one that's kept again moves to the front. An unchanged pattern,
+  the first visit's lotus and a design with no dots aren't kept. Choosing one leaves it in the list,
+  unless it's the last of eight and the work that it replaces pushes it out.
 - *Meters* and *Feet* convert all three lengths, at 0.3048 m to the foot, to the nearest hundredth,
   with halves rounded up. Going there and back gives exactly the old numbers, even after a reload or
   in another tab. Once any length has been changed, all three are converted afresh. If one would come

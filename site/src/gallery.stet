@@ -1,7 +1,8 @@
-// The dialog in which a new design is begun, from a pattern or an empty floor.
+// The dialog in which a new design is begun, from a pattern, an empty floor or one that was kept.
 import icons { Icon }
 import widgets/dialog
 import ./design { Design }
+import ./design_code { encode }
 import ./drawing { Dots, Lines, view_box }
 import ./loops { trace_loops }
 import ./patterns { Pattern }
@@ -9,7 +10,7 @@ import ./studio
 
 pub view Gallery(on.start, on.close) {
   fn start(design: Design) {
-    studio.change_to(design)
+    studio.replace_with(design)
     studio.pick_up(if design.dots().is_empty() { :dots } else { :wall })
     on.start()
     on.close()
@@ -27,6 +28,7 @@ pub view Gallery(on.start, on.close) {
         <PatternButton pattern={pattern} on.choose={start(value)}/>
       }
     </div>
+    <KeptDesigns on.choose={start(value)}/>
     <footer>
       <span class="muted">"Undo brings back what’s on the floor now."</span>
       <button on.click={start(Design(9, :quarter_turn))}>"Empty 9 × 9"</button>
@@ -39,10 +41,33 @@ view PatternButton(pattern: Pattern, on.choose: Design) {
   live design = pattern.design()
 
   <button class="plain" aria-label={pattern.label} on.click={on.choose(@design)}>
-    <svg viewBox={view_box(@design.size + 1)} aria-hidden="true">
-      <Lines design={@design} loops={trace_loops(@design)}/>
-      <Dots design={@design}/>
-    </svg>
+    <Picture design={@design}/>
     <span>"{pattern.label} " <small>"{@design.dots().size} dots"</small></span>
   </button>
+}
+
+view KeptDesigns(on.choose: Design) {
+  if studio.kept.is_empty() { return }
+
+  <h3>"Your earlier kolams"</h3>
+  <div class="kept">
+    for index, design in studio.kept key encode(design) {
+      dots = design.dots().size.with_noun("dot", "dots")
+      <button
+        class="plain"
+        aria-label="Earlier kolam {index + 1}, {dots}"
+        on.click={on.choose(design)}
+      >
+        <Picture design={design}/>
+        <small>{dots}</small>
+      </button>
+    }
+  </div>
+}
+
+view Picture(design: Design) {
+  <svg viewBox={view_box(design.size + 1)} aria-hidden="true">
+    <Lines design={design} loops={trace_loops(design)}/>
+    <Dots design={design}/>
+  </svg>
 }

@@ -38,3 +38,11 @@ pub fn first_design() -> Design {
     .painted(Spot { x: 1, y: -2 }, :wall)
     .painted(Spot { x: 3, y: -2 }, :wall)
 }
+
+// Whether a design is a pattern or the first lotus, unchanged.
+pub fn is_ready_made(design: Design) -> Bool {
+  // Weaving a pattern is slow, so its dots are compared first.
+  dots = design.without_barriers()
+  design == first_design()
+    or Pattern.all.any(pattern => pattern.bare_dots() == dots and pattern.design() == design)
+}

@@ -11,3 +11,17 @@ test "each pattern is one loop, with the dots that its rows give" {
     expect rows.map(count => "{count}").join(" ") == pattern.rows
   }
 }
+
+test "a ready-made design is someone's work once its barriers, dots, grid or symmetry change" {
+  for design in Pattern.all.map(pattern => pattern.design()) + [first_design()] {
+    expect is_ready_made(design)
+    for changed in [
+      design.painted(design.barriers()[0], :empty),
+      design.painted(design.dots()[0], :empty),
+      design.resized(1) else design.resized(-1) else panic("there's no other grid"),
+      design.with_symmetry(:free),
+    ] {
+      expect not is_ready_made(changed)
+    }
+  }
+}

@@ -42,7 +42,7 @@ task open_link {
 }
 
 fn accept_link(linked: Design) {
-  studio.change_to(linked)
+  studio.replace_with(linked)
   drop_link()
 }
 

@@ -1,5 +1,5 @@
-// The design that's being worked on, the stroke that's under way, and the changes that can be
-// undone.
+// The design that's being worked on, the stroke that's under way, the changes that can be undone,
+// and the designs that were replaced.
 import json
 import storage
 import extra/undo
@@ -8,7 +8,8 @@ import ./brush { Brush, Position, Stroke }
 import ./design { Design }
 import ./design_code { decode, encode }
 import ./loops { trace_loops }
-import ./patterns { first_design }
+import ./patterns { first_design, is_ready_made }
+import ./shelf { Shelf }
 
 live saved_code =
   storage.slot("kolam-design", "", from_text: read_code, on.outside_change: forget_history())
@@ -29,6 +30,10 @@ task report_unreadable {
 pub live settled = decode(@saved_code.value) else first_design()
 pub live has_own_work = @settled != first_design()
 
+live saved_shelf = storage.slot("kolam-kept", Shelf())
+
+pub live kept = @saved_shelf.value.codes.filter_map(code => decode(code))
+
 pub var brush = Brush.wall
 
 var history = undo.History<Design>.new(max_steps: 200)
@@ -46,6 +51,18 @@ pub fn change_to(next: Design) {
   if next == @settled { return }
   @history.record(copy @settled)
   @saved_code.set(encode(next))
+}
+
+// Puts another design on the floor, and keeps the work that was there.
+pub fn replace_with(next: Design) {
+  // Another tab may have saved work that this one hasn't heard of yet.
+  @saved_code.read_again()
+  if next != @settled and not @settled.dots().is_empty() and not is_ready_made(@settled) {
+    code = encode(@settled)
+    @saved_shelf.change(it => it.keep(code))
+  }
+
+  change_to(next)
 }
 
 // In the middle of a stroke, this takes back just that stroke.

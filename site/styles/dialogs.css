@@ -9,16 +9,19 @@
 .examples svg { border-radius: var(--radius); background: var(--floor) }
 
 .gallery { width: min(54rem, 100vw - 1.5rem) }
+.gallery h3 { margin: 0 0 0.5rem; font-size: 1.2rem }
 .gallery footer { display: flex; flex-wrap: wrap; align-items: center; gap: 0.5rem }
 .gallery footer span { flex: 1 1 16rem }
 
 .patterns { display: grid; grid-template-columns: repeat(4, 1fr); gap: 1rem }
-.patterns button { display: grid; grid-template-columns: 100%; gap: 0.35rem; font-weight: 600; text-align: start }
-.patterns svg { width: 100%; height: auto; border-radius: var(--radius); background: var(--floor); transition: background 0.15s }
-.patterns button:hover svg { background: #7a1f14 }
-.patterns .line { stroke-width: 20 }
-.patterns small { color: var(--muted-foreground); font-weight: 400 }
+.kept { display: grid; grid-template-columns: repeat(8, 1fr); gap: 0.5rem }
+:is(.patterns, .kept) button { display: grid; grid-template-columns: 100%; gap: 0.35rem; font-weight: 600; text-align: start }
+:is(.patterns, .kept) svg { width: 100%; height: auto; border-radius: var(--radius); background: var(--floor); transition: background 0.15s }
+:is(.patterns, .kept) button:hover svg { background: #7a1f14 }
+:is(.patterns, .kept) .line { stroke-width: 20 }
+:is(.patterns, .kept) small { color: var(--muted-foreground); font-weight: 400 }
 
 @media (max-width: 620px) {
   .patterns { grid-template-columns: repeat(2, 1fr) }
+  .kept { grid-template-columns: repeat(4, 1fr) }
 }

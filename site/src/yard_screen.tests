@@ -172,3 +172,20 @@ test "the plan's line is inside the border, even where the design fills the cour
     expect (clearance / centimeter).is_near(2.9, 0.5)
   }
 }
+
+test "a refused depth is on the sheet as a warning, and stays in its field until it's corrected" {
+  tab = open_tab("/")
+  tab.click("Courtyard")
+  tab.type("Depth (m)", "6m")
+  if each("tab", "browser") == "tab" { tab.click("Print") } else { tab.set_printing(true) }
+  expect tab.has_text(css(".overview"), "4.00 × 3.50 m")
+  expect tab.is_visible("The entry for the depth was refused, so this sheet uses 3.50 m.")
+  tab.set_printing(false)
+  tab.click("Courtyard")
+  expect tab.value("Depth (m)") == "6m"
+  expect tab.texts(css(".field-error"))
+    == ["Enter a plain number such as 1.50, with at most 2 decimal places."]
+  enter(tab, "Depth (m)", "6")
+  tab.click("Print")
+  expect tab.has_text(css(".overview"), "4.00 × 6.00 m") and tab.count(css(".sheet .warning")) == 0
+}

@@ -1,3 +1,4 @@
+import random
 import test_tabs { BrowserTab, css, open_blank_tab, open_tab, wait }
 import ./visitor { start_pattern }
 
@@ -188,4 +189,76 @@ test "a refused depth is on the sheet as a warning, and stays in its field until
   enter(tab, "Depth (m)", "6")
   tab.click("Print")
   expect tab.has_text(css(".overview"), "4.00 × 6.00 m") and tab.count(css(".sheet .warning")) == 0
+}
+
+// What a field is called, the last length that it took, and any entry that it has refused since.
+data FieldModel { name: Text, length: Text, refused: Text? = none }
+
+test "whatever is typed, the sheet is for what the fields hold, or says which it isn't for" {
+  set_time_limit(120s)
+  var rng = random.new(each(0..3))
+  var models = [
+    FieldModel { name: "Width", length: "4.00" },
+    FieldModel { name: "Depth", length: "3.50" },
+    FieldModel { name: "Border", length: "0.30" },
+  ]
+
+  tab = open_courtyard()
+  for _ in 0..20 {
+    edit typed = models[rng.below(3)]
+    if rng.chance(0.6) {
+      typed.refused = ["6m", "", "501", "-1", "1.234"][rng.below(5)]
+    } else {
+      typed.refused = none
+      if rng.chance(0.5) { typed.length = "{rng.below(9)}.25" }
+    }
+
+    tab.type("{typed.name} (m)", typed.refused else typed.length)
+    if rng.chance(0.3) { tab.press("enter") }
+    if rng.chance(0.3) { tab.click("Design") }
+    tab.click("Print")
+    if rng.chance(0.1) {
+      tab.reload()
+      tab.click("Print")
+      for edit model in models { model.refused = none }
+    }
+
+    wrong = models.filter(it => it.refused is not none)
+    expect tab.has_text(css(".overview"), "of {models[0].length} × {models[1].length} m")
+    expect tab.texts(css(".sheet .refused p")) == wrong.map(it => {
+      "The entry for the {it.name.lower_ascii()} was refused, so this sheet uses {it.length} m."
+    })
+
+    tab.click("Courtyard")
+    expect tab.count(css(".field-error")) == wrong.size
+    for model in models {
+      expect tab.value("{model.name} (m)") == (model.refused else model.length)
+    }
+  }
+}
+
+test "another tab's length doesn't replace an entry that's being typed or was refused" {
+  (first, second) = (open_courtyard(), open_tab("/"))
+  second.click("Courtyard")
+  first.type("Depth (m)", "6m")
+  if each(true, false) { first.press("tab") }
+  enter(second, "Depth (m)", "7")
+  wait(1s)
+  expect first.value("Depth (m)") == "6m"
+  first.click("Print")
+  expect first.is_visible("The entry for the depth was refused, so this sheet uses 7.00 m.")
+}
+
+test "a refused entry goes when the unit changes, and not when the same unit is pressed" {
+  tab = open_courtyard()
+  tab.type("Depth (m)", "6m")
+  tab.click("Meters")
+  expect tab.value("Depth (m)") == "6m" and tab.count(css(".field-error")) == 1
+  tab.type("Width (m)", "5m")
+  tab.click("Feet")
+  expect tab.count(css(".field-error")) == 0
+  expect ["Width", "Depth"].map(name => "{tab.value("{name} (ft)")} ft")
+    == tab.texts(css(".dimensions text"))
+  tab.click("Print")
+  expect tab.count(css(".sheet .refused")) == 0
 }

@@ -26,6 +26,9 @@ It's written in Stet, whose pages are experimental. It has only been tried in Ch
   *New* lists them, newest first, and one that's kept again moves to the front. An unchanged pattern,
   the first visit's lotus and a design with no dots aren't kept. Choosing one leaves it in the list,
   unless it's the last of eight and the work that it replaces pushes it out.
+- A refused entry stays in its field, with its message, until it's corrected, the unit changes or its
+  tab is reloaded. Meanwhile that tab's sheet warns of each such field, and gives the length that was
+  used instead. It can still be printed.
 - *Meters* and *Feet* convert all three lengths, at 0.3048 m to the foot, to the nearest hundredth,
   with halves rounded up. Going there and back gives exactly the old numbers, even after a reload or
   in another tab. Once any length has been changed, all three are converted afresh. If one would come

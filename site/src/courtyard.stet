@@ -12,7 +12,8 @@ pub table Unit | label: Str | symbol: Str | ticks: Int | in_meters: F64 {
 
 pub Unit is Json
 
-pub type Length = Decimal(2) where 0 <= it <= 500, "Enter a length from 0 to 500."
+pub type Hundredths = Decimal(2)
+pub type Length = Hundredths where 0 <= it <= 500
 
 // `border` is the strip that's left clear along each edge, for people to walk on.
 pub data Courtyard {
@@ -23,6 +24,28 @@ pub data Courtyard {
 }
 
 pub Courtyard is Json
+
+pub table Dimension | label: Str {
+  width             | "Width"
+  depth             | "Depth"
+  border            | "Border"
+}
+
+pub fn Courtyard.length(self, dimension: Dimension) -> Length {
+  match dimension {
+    :width => @width
+    :depth => @depth
+    :border => @border
+  }
+}
+
+pub fn Courtyard.measure(edit self, dimension: Dimension, length: Length) {
+  match dimension {
+    :width => @width = length
+    :depth => @depth = length
+    :border => @border = length
+  }
+}
 
 // The smallest rectangle of places that holds every dot. `left` and `top` are spots' coordinates.
 pub data Extent { left: Int, top: Int, columns: Int, rows: Int } where columns >= 1 and rows >= 1

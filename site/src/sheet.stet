@@ -1,5 +1,6 @@
 // The sheet to print and take to the courtyard.
 import icons { Icon }
+import ./courtyard { Dimension }
 import ./drawing { Dots, Labels, Lines, labeled_reach, view_box }
 import ./guide { moves_per_picture }
 import ./measures { dot_rows }
@@ -52,6 +53,7 @@ view Overview() {
         "{studio.loops.size.with_noun("loop", "loops")} in {player.moves.size.with_noun("step", "steps")}, "
         "for a courtyard of {@courtyard.width} × {@courtyard.depth} {@courtyard.unit.symbol}."
       </p>
+      <RefusedEntries/>
       if yard.layout is none {
         <p class="alert warning">
           "There’s no room for the dots there, so this sheet has no measurements."
@@ -60,6 +62,17 @@ view Overview() {
       <Figures/>
     </div>
   </header>
+}
+
+view RefusedEntries() {
+  if yard.refused.is_empty() { return }
+
+  <div class="alert warning refused">
+    for dimension in Dimension.all.filter(it => yard.refused.has(it)) {
+      used = "{yard.courtyard.length(dimension)} {yard.courtyard.unit.symbol}"
+      <p>"The entry for the {dimension.name} was refused, so this sheet uses {used}."</p>
+    }
+  </div>
 }
 
 view StepPicture(from: Int) {

@@ -1,9 +1,9 @@
 // The screen where the design is scaled to the courtyard.
 import extra/data_table
-import ./courtyard { Courtyard, Length, Unit }
+import ./courtyard { Dimension, Unit }
 import ./measures { dot_rows, figures, grams_per_meter, is_cramped }
 import ./studio
-import ./yard
+import ./yard { Entry }
 import ./yard_plan { YardPlan }
 
 pub view YardScreen() {
@@ -21,7 +21,7 @@ pub view YardScreen() {
   <div class="panel">
     <section>
       <h2>"Your courtyard"</h2>
-      <Measurements courtyard={yard.courtyard}/>
+      <Measurements/>
     </section>
     if yard.layout is not none {
       <section><Figures/></section>
@@ -33,57 +33,64 @@ pub view YardScreen() {
   </div>
 }
 
-view Measurements(courtyard: Courtyard) {
+view Measurements() {
   <div class="segmented" role="group" aria-label="Unit">
     for unit in Unit.all {
-      <button
-        aria-pressed={unit == courtyard.unit}
-        on.click={yard.measure(Courtyard { ..yard.courtyard, unit })}
-      >
+      <button aria-pressed={unit == yard.courtyard.unit} on.click={yard.choose_unit(unit)}>
         {unit.label}
       </button>
     }
   </div>
   <div class="measurements">
-    <LengthField
-      label="Width"
-      length={courtyard.width}
-      on.enter={yard.measure(Courtyard { ..yard.courtyard, width: value })}
-    />
-    <LengthField
-      label="Depth"
-      length={courtyard.depth}
-      on.enter={yard.measure(Courtyard { ..yard.courtyard, depth: value })}
-    />
-    <LengthField
-      label="Border"
-      length={courtyard.border}
-      on.enter={yard.measure(Courtyard { ..yard.courtyard, border: value })}
-    />
+    for dimension in Dimension.all { <LengthField dimension={dimension}/> }
   </div>
   <small class="muted">"The border is left clear on every side, for people to walk on."</small>
 }
 
-// Only a form shows what's wrong with an entry, in the words of its type. It's reset once a length
-// has been taken, so that the field goes back to following the saved one. A good length is taken
-// without waiting for the form to be sent, which is too late for the browser's Print.
-view LengthField(label: Str, length: Length, on.enter: Length) {
-  fn enter(entered: Length) { on.enter(entered) }
+view LengthField(dimension: Dimension) {
+  var entry = yard.entry_for(dimension)
+  var is_typing = false
 
-  // allow(form-timing): there's no other field to hold up or to write over.
-  // allow(unchecked-edit): the form has one field, and is only sent to replace that length.
-  <form
-    on.change={form.submit()}
-    on.submit={
-      enter(form)
-      form.reset()
-    }
-  >
+  live message = yard.refused.get(dimension).map(refused => explain_refusal(refused))
+
+  task follow_courtyard {
+    run while not @is_typing
+    restart on yard.entry_for(dimension)
+
+    @entry = yard.entry_for(dimension)
+  }
+
+  fn finish_typing() {
+    if @is_typing { yard.enter(dimension, @entry) }
+    @is_typing = false
+  }
+
+  <div>
     <label>
-      "{label} ({yard.courtyard.unit.symbol})"
-      <input inputmode="decimal" name="entered" value={length} on.change={enter(value)}/>
+      "{dimension.label} ({yard.courtyard.unit.symbol})"
+      <input
+        inputmode="decimal"
+        value={edit @entry}
+        aria-invalid={@message is not none}
+        aria-describedby="message-{dimension.name}"
+        on.input={@is_typing = true}
+        on.keydown.enter={finish_typing()}
+        on.blur={finish_typing()}
+      />
     </label>
-  </form>
+    <div id="message-{dimension.name}" aria-live="polite">
+      if @message is some(message) { <small class="field-error">{message}</small> }
+    </div>
+  </div>
+}
+
+fn explain_refusal(entry: Entry) -> Text {
+  if entry.text().is_blank() { return "This is required." }
+  if entry.value() is none {
+    "Enter a plain number such as 1.50, with at most 2 decimal places."
+  } else {
+    "Enter a length from 0 to 500."
+  }
 }
 
 pub view Figures() {

@@ -4,7 +4,7 @@ import ./design_code { encode }
 import ./grid { Spot }
 import ./sketch { Recipe, rectangle }
 import ./symmetry { Symmetry }
-import ./visitor { counts, dab, heading, walls }
+import ./visitor { counts, dab, heading, start_pattern, walls }
 
 with test_tabs
 
@@ -141,4 +141,17 @@ test "a suggestion that's pointed at shows at all of its twins, until the design
   expect tab.count(css(".considered path[d='M-100 -242V-158']")) == 1
   tab.click(first_suggestion)
   expect tab.count(css(".considered")) == 0
+}
+
+test "each of a hundred surprises changes the Bud's barriers, and nothing else" {
+  set_time_limit(120s)
+  tab = open_tab("/")
+  start_pattern(tab, "Bud")
+  for _ in 0..100 {
+    before = tab.stored(:local, "kolam-design")
+    tab.click("Surprise me")
+    expect tab.stored(:local, "kolam-design") != before
+    expect heading(tab) == "One unbroken loop" and counts(tab).starts_with("13 dots")
+    expect tab.texts(css(".symmetries [aria-pressed=true]")) == ["Two mirrors"]
+  }
 }

@@ -1,5 +1,6 @@
 import test_tabs { BrowserTab, css, open_tab }
 import ./brush { Brush }
+import ./design { GridSize }
 import ./design_code { encode }
 import ./grid { Spot }
 import ./sketch { Recipe, rectangle }
@@ -154,4 +155,42 @@ test "each of a hundred surprises changes the Bud's barriers, and nothing else" 
     expect heading(tab) == "One unbroken loop" and counts(tab).starts_with("13 dots")
     expect tab.texts(css(".symmetries [aria-pressed=true]")) == ["Two mirrors"]
   }
+}
+
+const no_other_weave = "The search found no other weave for these dots."
+
+test "a single dot has no surprise, which is said, and there's nothing to undo" {
+  tab = open_tab("/#3.mirror.AAAAAQAAAA")
+  tab.reload()
+  tab.click("Surprise me")
+  expect tab.is_visible(no_other_weave) and tab.is_disabled("Undo")
+}
+
+// Small designs have few weaves, so they're the likeliest to get the same one again.
+test "a surprise either changes the design or says that it found no other weave" {
+  set_time_limit(120s)
+  var outcomes = Set<Bool>()
+  for seed in 0..18 {
+    recipe = Recipe {
+      size: GridSize(3 + seed / 6),
+      symmetry: Symmetry.all[seed % 6],
+      scatter: :heavy,
+      seed: u16(seed),
+    }
+
+    if recipe.design().dots().is_empty() { continue }
+    tab = open_tab("/#{encode(recipe.design())}", browser: "{seed}")
+    for _ in 0..6 {
+      before = tab.stored(:local, "kolam-design")
+      tab.click("Surprise me")
+      is_same = tab.stored(:local, "kolam-design") == before
+      expect tab.is_visible(no_other_weave) == is_same
+      outcomes.add(is_same)
+      if is_same { break }
+    }
+
+    tab.close()
+  }
+
+  expect outcomes.size == 2
 }

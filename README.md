@@ -29,6 +29,8 @@ It's written in Stet, whose pages are experimental. It has only been tried in Ch
 - A refused entry stays in its field, with its message, until it's corrected, the unit changes or its
   tab is reloaded. Meanwhile that tab's sheet warns of each such field, and gives the length that was
   used instead. It can still be printed.
+- *Surprise me* changes the barriers, or else says that it found no other weave and adds nothing to
+  Undo. It won't take more loops just to be different.
 - *Meters* and *Feet* convert all three lengths, at 0.3048 m to the foot, to the nearest hundredth,
   with halves rounded up. Going there and back gives exactly the old numbers, even after a reload or
   in another tab. Once any length has been changed, all three are converted afresh. If one would come

@@ -9,7 +9,7 @@ import ./loops { trace_loops }
 import ./obstacles { describe_obstacle }
 import ./studio
 import ./suggestions { Suggestion, suggest }
-import ./weave { join_loops, reweave }
+import ./weave { join_loops, other_weave }
 import ./wording { describe_suggestion }
 
 // These follow the settled design, so that no search slows a stroke down.
@@ -35,7 +35,10 @@ fn join_all() {
 
 pub fn weave_again() {
   var rng = fresh_rng()
-  studio.change_to(reweave(studio.settled, edit rng))
+  match other_weave(studio.settled, edit rng) {
+    some(woven) => studio.change_to(woven)
+    none => toasts.show("The search found no other weave for these dots.")
+  }
 }
 
 pub view Advice(on.done) {

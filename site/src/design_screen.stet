@@ -37,7 +37,7 @@ pub view DesignScreen(on.done) {
 view BarrierButtons() {
   <div class="pair">
     <button
-      disabled={studio.settled.gaps().is_empty()}
+      disabled={studio.settled.dots().is_empty()}
       data-tip="Weave new barriers between the same dots"
       on.click={weave_again()}
     >

@@ -10,6 +10,9 @@ import ./suggestions { meeting_places, one_of_each }
 const patience = 150
 const patience_with_walls = 40
 
+// How many times the same barriers may be woven before it's said that no others were found.
+const max_repeats = 6
+
 // The same dots with fewer loops, or none if the search finds no way to that.
 pub fn join_loops(design: Design, edit rng: Rng) -> Design? {
   claim if result is some(joined) {
@@ -67,7 +70,22 @@ fn tidied(changed: Design, original: Design) -> Design {
   tidy
 }
 
-// New barriers for the same dots, with as few loops as a few tries can find.
+// Other barriers for the same dots, or none if weaving keeps coming back to these.
+pub fn other_weave(design: Design, edit rng: Rng) -> Design? {
+  claim if result is some(woven) { woven != design and have_same_dots(woven, design) }
+
+  for repeats in 0..max_repeats {
+    woven = reweave(design, edit rng)
+
+    // Trying again mustn't give more loops than the weave that was passed over.
+    is_worse = repeats > 0 and trace_loops(woven).size > trace_loops(design).size
+    if woven != design and not is_worse { return woven }
+  }
+
+  none
+}
+
+// Barriers for the same dots, woven afresh, with as few loops as a few tries can find.
 pub fn reweave(design: Design, edit rng: Rng) -> Design {
   claim have_same_dots(result, design)
 

@@ -1,3 +1,4 @@
+import ./design { GridSize }
 import ./sketch { Recipe, rectangle }
 
 test "with no symmetry, each island becomes one loop" (recipe: Recipe, seed: u8) {
@@ -25,4 +26,13 @@ test "a square of five is joined by the four walls that it needs, and no more" {
 test "the largest grid is woven into one loop under a quarter turn" {
   var rng = random.new(1)
   expect trace_loops(reweave(rectangle(15, 15).with_symmetry(:quarter_turn), edit rng)).size == 1
+}
+
+test "insisting on other barriers never costs a loop" (recipe: Recipe, seed: u8) {
+  // A small design that has just been woven is the likeliest to come up again.
+  var rng = random.new(seed)
+  design = reweave(Recipe { ..recipe, size: GridSize(3 + recipe.size % 3) }.design(), edit rng)
+  var same_rng = copy rng
+  other = other_weave(design, edit rng) else design
+  expect trace_loops(other).size <= trace_loops(reweave(design, edit same_rng)).size
 }

@@ -5,6 +5,7 @@ const max_kept = 8
 
 pub type Shelf { pub readonly codes: List<Text> }
   claim @codes.size <= max_kept
+  // allow(slow-guard): there are only eight.
   claim every later in 0..@codes.size {
     every earlier in 0..later { @codes[earlier] != @codes[later] }
   }

@@ -15,12 +15,18 @@ pub Unit is Json
 pub type Hundredths = Decimal(2)
 pub type Length = Hundredths where 0 <= it <= 500
 
-// `border` is the strip that's left clear along each edge, for people to walk on.
+pub data Lengths { width: Length, depth: Length, border: Length }
+
+pub Lengths is Json
+
+// `border` is the strip that's left clear along each edge, for people to walk on. `converted_from`
+// has the lengths in the other unit, if these were converted from them.
 pub data Courtyard {
   unit: Unit = :meters,
   width: Length = 4,
   depth: Length = 3.5,
   border: Length = 0.3,
+  converted_from: Lengths? = none,
 }
 
 pub Courtyard is Json
@@ -40,6 +46,7 @@ pub fn Courtyard.length(self, dimension: Dimension) -> Length {
 }
 
 pub fn Courtyard.measure(edit self, dimension: Dimension, length: Length) {
+  if length != @length(dimension) { @converted_from = none }
   match dimension {
     :width => @width = length
     :depth => @depth = length

@@ -1,6 +1,8 @@
 // The courtyard that was measured, the entries that were refused, and how the design lies in it.
 import editing { Draft }
 import storage
+import widgets/toasts
+import ./conversion { in_unit }
 import ./courtyard { Courtyard, Dimension, Hundredths, Length, Unit, place_dots }
 import ./studio
 
@@ -35,4 +37,9 @@ pub fn enter(dimension: Dimension, entry: Entry) {
   }
 }
 
-pub fn choose_unit(unit: Unit) { @saved.set(Courtyard { ..@courtyard, unit }) }
+pub fn choose_unit(unit: Unit) {
+  match in_unit(@courtyard, unit) {
+    some(converted) => @saved.set(converted)
+    none => toasts.show("A length would come to more than 500 {unit.symbol}, so the courtyard stays in {@courtyard.unit.name}.", kind: :warning)
+  }
+}

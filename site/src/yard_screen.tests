@@ -262,3 +262,61 @@ test "a refused entry goes when the unit changes, and not when the same unit is 
   tab.click("Print")
   expect tab.count(css(".sheet .refused")) == 0
 }
+
+fn lengths(tab: BrowserTab, symbol: Str) -> List<Text> {
+  ["Width", "Depth", "Border"].map(name => tab.value("{name} ({symbol})"))
+}
+
+fn spacing(tab: BrowserTab) -> Text { tab.texts(css(".figures dd"))[0] }
+
+test "Meters and Feet convert, and going there and back gives the same numbers" {
+  tab = open_tab("/")
+  tab.click("Courtyard")
+  tab.click("Feet")
+  expect lengths(tab, "ft") == ["13.12", "11.48", "0.98"] and spacing(tab) == "1 ft ½ in"
+  enter(tab, "Width (ft)", "12")
+  enter(tab, "Depth (ft)", "10")
+  enter(tab, "Border (ft)", "1")
+  expect spacing(tab) == "10½ in"
+  tab.click("Meters")
+  expect lengths(tab, "m") == ["3.66", "3.05", "0.30"] and spacing(tab) == "27 cm"
+  tab.click("Feet")
+  expect lengths(tab, "ft") == ["12.00", "10.00", "1.00"] and spacing(tab) == "10½ in"
+  tab.type("Width (ft)", "6.25")
+  tab.click("Meters")
+  expect lengths(tab, "m") == ["1.91", "3.05", "0.30"]
+}
+
+test "another tab can go back to the old numbers, unless a length has changed" {
+  (width, in_feet) = each(("3.66", "12.00 10.00 1.00"), ("5", "16.40 10.01 0.98"))
+  first = open_tab("/")
+
+  // This is how a courtyard was saved before the units converted.
+  first.store(
+    :local,
+    "kolam-courtyard",
+    `{"unit":"feet","width":12.00,"depth":10.00,"border":1.00}`,
+  )
+  first.click("Courtyard")
+  first.click("Meters")
+  enter(first, "Width (m)", width)
+  second = open_tab("/")
+  second.click("Courtyard")
+  second.click("Feet")
+  wait(1s)
+  for tab in [first, second] { expect lengths(tab, "ft").join(" ") == in_feet }
+}
+
+test "a length that would come to more than 500 keeps the unit, and that's explained" {
+  reason = "A length would come to more than 500 ft, so the courtyard stays in meters."
+  name = each("Width", "Depth", "Border")
+  tab = open_courtyard()
+  enter(tab, "{name} (m)", "152.40")
+  tab.click("Feet")
+  expect tab.value("{name} (ft)") == "500.00" and not tab.is_visible(reason)
+  tab.click("Meters")
+  enter(tab, "{name} (m)", "152.41")
+  before = lengths(tab, "m")
+  tab.click("Feet")
+  expect lengths(tab, "m") == before and before.has("152.41") and tab.is_visible(reason)
+}

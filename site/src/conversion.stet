@@ -1,0 +1,73 @@
+// Converts a courtyard between meters and feet.
+import ./courtyard { Courtyard, Dimension, Hundredths, Length, Lengths, Unit }
+
+// A unit's length, in tenths of a millimeter.
+table size(unit: Unit) -> Int {
+  :meters => 10000
+  :feet   => 3048
+}
+
+spec fn microns(hundredths: Int, unit: Unit) -> Int {
+  if unit == :meters { 10000 * hundredths } else { 3048 * hundredths }
+}
+
+// Whether each length of `to` is that of `from` to the nearest hundredth, with halves rounded up.
+spec fn is_rounded(from: Courtyard, to: Courtyard) -> Bool {
+  every dimension: Dimension {
+    excess = microns(to.length(dimension).units, to.unit)
+      - microns(from.length(dimension).units, from.unit)
+    -microns(1, to.unit) < 2 * excess <= microns(1, to.unit)
+  }
+}
+
+spec fn reads_the_same(a: Courtyard, b: Courtyard) -> Bool {
+  a.unit == b.unit and a.width == b.width and a.depth == b.depth and a.border == b.border
+}
+
+// The same courtyard in this unit, or none if a length would come to more than 500.
+pub fn in_unit(courtyard: Courtyard, unit: Unit) -> Courtyard? {
+  claim (result is none) == any dimension: Dimension {
+    2 * microns(courtyard.length(dimension).units, courtyard.unit) >= microns(2 * 50000 + 1, unit)
+  }
+
+  claim if result is some(changed) {
+    changed.unit == unit
+      and (is_rounded(courtyard, changed)
+        or (courtyard.converted_from == lengths_of(changed) and is_rounded(changed, courtyard)))
+  }
+
+  if unit == courtyard.unit { return courtyard }
+  present = lengths_of(courtyard)
+
+  // What's saved may have been edited, so the old lengths have to agree with these.
+  if courtyard.converted_from is some(former)
+      and convert_all(former, unit, courtyard.unit) == present {
+    return Courtyard { unit, width: former.width, depth: former.depth, border: former.border }
+  }
+
+  Lengths { width, depth, border } = try convert_all(present, courtyard.unit, unit)
+  Courtyard { unit, width, depth, border, converted_from: present }
+}
+
+// So however often the unit changes, the lengths only go between the same two sets of numbers.
+pub proof fn comes_back_exactly(courtyard: Courtyard, unit: Unit) {
+  claim if in_unit(courtyard, unit) is some(there) {
+    in_unit(there, courtyard.unit) is some(back) and reads_the_same(back, courtyard)
+  }
+}
+
+fn lengths_of(courtyard: Courtyard) -> Lengths {
+  Lengths { width: courtyard.width, depth: courtyard.depth, border: courtyard.border }
+}
+
+fn convert_all(lengths: Lengths, from: Unit, to: Unit) -> Lengths? {
+  Lengths {
+    width: try convert(lengths.width, from, to),
+    depth: try convert(lengths.depth, from, to),
+    border: try convert(lengths.border, from, to),
+  }
+}
+
+fn convert(length: Length, from: Unit, to: Unit) -> Length? {
+  Length.of(Hundredths.units((length.units * size(from) + size(to) / 2) / size(to)))
+}

@@ -67,9 +67,12 @@ pub view Advice(on.done) {
           "Join them for me"
         </button>
       </header>
-      if @suggestions.is_empty() {
-        <p class="obstacle">{describe_obstacle(studio.settled)}</p>
-      } else {
+      if @suggestions.all(suggestion => suggestion.is_last_resort) {
+        <p class="obstacle">
+          {describe_obstacle(studio.settled, loops_with_dot: @suggestions.first()?.loop_count)}
+        </p>
+      }
+      if not @suggestions.is_empty() {
         <ol>
           for index, suggestion in @suggestions key index {
             <li><SuggestionButton index={index} suggestion={suggestion}/></li>

@@ -118,7 +118,7 @@ test "when the symmetry stands in the way, the page says so" {
 }
 
 test "the symmetry that's offered in place of an obstacle leads to one loop" {
-  design = rectangle(5, 5).with_symmetry(:quarter_turn).painted(Spot { x: 0, y: 0 }, :empty)
+  design = rectangle(3, 3).with_symmetry(:quarter_turn).painted(Spot { x: 0, y: 0 }, :empty)
   tab = open_tab("/#{encode(design)}")
   for (symmetry, reason) in [
     ("Quarter turn", "no dot in the very middle"),
@@ -193,4 +193,35 @@ test "a surprise either changes the design or says that it found no other weave"
   }
 
   expect outcomes.size == 2
+}
+
+test "a dot is suggested where no barrier helps, with a reason that agrees with it" {
+  (code, place, dots, symmetry, reason) = each(
+    (
+      "5.half_turn.EREAAJABEQgAEBAAgBABGQAAEBEB",
+      "C3",
+      19,
+      "Half turn",
+      "With no dot in the very middle, this symmetry leaves at least two loops.",
+    ),
+    ("4.mirror.EREAEBEBAAEQAAAAAA", "B3", 12, "Mirror", "but several together can make one loop."),
+  )
+  tab = open_tab("/#{code}")
+  expect heading(tab) == "2 loops"
+  expect tab.texts(css(".suggestion")) == ["1 Add a dot at {place} leaves 1 loop"]
+  expect tab.texts(css(".obstacle"))[0]
+    .ends_with("{reason} A new dot, as below, leaves fewer loops and keeps the symmetry.")
+  tab.click("Dots")
+  expect tab.texts(css(".pointer text")) == ["1"]
+  tab.click(first_suggestion)
+  expect heading(tab) == "One unbroken loop" and counts(tab) == "{dots} dots · {4 * dots} segments"
+  expect tab.texts(css(".symmetries [aria-pressed=true]")) == [symmetry]
+}
+
+test "a ring of eight has no suggestion, since a dot in its middle would leave three loops" {
+  tab = open_tab("/#3.quarter_turn.EQEQEAARAQ")
+  expect heading(tab) == "2 loops" and tab.count(css(".suggestion")) == 0
+  expect tab.texts(css(".obstacle")) == [
+    "No single wall or bridge helps. With no dot in the very middle, this symmetry leaves at least two loops. For one loop, set the symmetry to “None”.",
+  ]
 }

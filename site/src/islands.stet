@@ -24,6 +24,8 @@ pub fn count_islands(design: Design) -> Int { Set.of(number_islands(design).valu
 
 // The unused places where a dot would touch two islands.
 pub fn stepping_stones(design: Design) -> List<Spot> {
+  claim every spot in result { not design.has_dot(spot) }
+
   numbers = number_islands(design)
   design.spots().filter(spot => {
     if not design.is_dot_place(spot) or design.has_dot(spot) { return false }

@@ -48,11 +48,18 @@ pub fn one_loop_symmetries(design: Design) -> List<Symmetry> {
   })
 }
 
-// What to say when a design has several loops and nothing is suggested.
-pub fn describe_obstacle(design: Design) -> Text {
+// What to say when a design has several loops and no barrier helps. `loops_with_dot` is how many
+// the best new dot would leave, if any is suggested.
+pub fn describe_obstacle(design: Design, loops_with_dot: Int? = none) -> Text {
+  offer = if loops_with_dot is none {
+    ""
+  } else {
+    " A new dot, as below, leaves fewer loops and keeps the symmetry."
+  }
+
   reason = match find_obstacle(design) {
-    none => return "No single wall or bridge helps under this symmetry, but several together can make one loop."
-    some(:islands(count)) => return "The dots are in {count} separate groups. Add dots until the groups touch side to side."
+    none => return "No single wall or bridge helps under this symmetry, but several together can make one loop.{offer}"
+    some(:islands(count)) => return "The dots are in {count} separate groups. Add dots until the groups touch side to side.{offer}"
     some(:diagonal_dots(_)) => "With four mirrors, each dot on a diagonal needs a loop of its own."
     some(:no_middle_dot) =>
       "With no dot in the very middle, this symmetry leaves at least two loops."
@@ -60,8 +67,11 @@ pub fn describe_obstacle(design: Design) -> Text {
       "The dots along a mirror are in {count} separate runs, which leaves at least {count} loops."
   }
 
+  opening = "No single wall or bridge helps. {reason}{offer}"
+  if loops_with_dot == 1 { return opening }
+  goal = if loops_with_dot is none { "one loop" } else { "one loop with no new dots" }
   choices = one_loop_symmetries(design).map(symmetry => "“{symmetry.label}”")
-  "No single wall or bridge helps. {reason} For one loop, set the symmetry to {any_of(choices)}."
+  "{opening} For {goal}, set the symmetry to {any_of(choices)}."
 }
 
 fn any_of(choices: [Text]) -> Text {

@@ -156,3 +156,8 @@ test "on the smallest grid, no barriers at all get round an obstacle" {
     }
   }
 }
+
+test "another symmetry is still offered if a new dot would leave several loops" {
+  expect describe_obstacle(ring(5, :mirror), loops_with_dot: 2)
+    .ends_with("keeps the symmetry. For one loop with no new dots, set the symmetry to “None”.")
+}

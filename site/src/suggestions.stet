@@ -5,10 +5,11 @@ import ./design {
 }
 import ./grid { Side, Spot }
 import ./islands { stepping_stones }
-import ./line { Segment, Step, moves_like_light, next_step, retraces, segment_count }
+import ./line { Segment, Step, moves_like_light, next_step, passage, retraces, segment_count }
 import ./loops { Loop, is_closed, is_tracing, times_in, times_traced, trace_loops }
 import ./symmetry { Symmetry, are_twins }
 
+part proofs/new_dots
 part proofs/suggestions
 
 pub const max_suggestions = 3
@@ -16,14 +17,17 @@ pub const max_suggestions = 3
 // The search stops once it has this many to choose from, which keeps a large design quick.
 const enough_to_rank = 12
 
-// `loop_count` is how many loops there will be once the mark is painted on the spot.
-pub data Suggestion { spot: Spot, mark: Mark, loop_count: Int }
+// `loop_count` is how many loops there will be once the mark is painted on the spot. A last resort
+// is a dot that's only offered since nothing else helps.
+pub data Suggestion { spot: Spot, mark: Mark, loop_count: Int, is_last_resort: Bool = false }
 
+// It does what it says, and leaves the symmetry and the dots that are there alone.
 spec fn is_honest(design: Design, suggestion: Suggestion) -> Bool {
   after = design.painted(suggestion.spot, suggestion.mark)
   trace_loops(after).size == suggestion.loop_count
     and suggestion.loop_count < trace_loops(design).size
     and after.symmetry == design.symmetry
+    and not design.has_dot(suggestion.spot)
 }
 
 // The changes that leave the fewest loops come first.
@@ -40,6 +44,9 @@ pub fn suggest(design: Design) -> List<Suggestion> {
       }
     }
   }
+
+  // The same goes for one new dot.
+  claim if result.is_empty() { no_dot_helps(design) }
 
   loops = trace_loops(design)
   var found = List<Suggestion>()
@@ -70,9 +77,94 @@ pub fn suggest(design: Design) -> List<Suggestion> {
     no_gap_helps(design, loops, places)
   }
 
+  if found.is_empty() { found = helpful_dots(design) }
   found.sort_by(suggestion => suggestion.loop_count)
   found.truncate(max_suggestions)
   found
+}
+
+spec fn no_dot_helps(design: Design) -> Bool {
+  every place in design.spots() { is_no_place_for_dot(design, place) }
+}
+
+spec fn is_no_place_for_dot(design: Design, place: Spot) -> Bool {
+  if trace_loops(design.painted(place, :dot)) returns traced {
+    traced.size >= trace_loops(design).size
+  }
+}
+
+// Every new dot that leaves fewer loops, with one for each set of twins.
+fn helpful_dots(design: Design) -> List<Suggestion> {
+  claim every suggestion in result { is_honest(design, suggestion) }
+  claim if result.is_empty() { no_dot_helps(design) }
+
+  loops = trace_loops(design)
+  places = joining_places(design, loops)
+  var found = List<Suggestion>()
+  for at, spot in places {
+    invariant every suggestion in found { is_honest(design, suggestion) }
+    invariant if found.is_empty() {
+      every i in 0..at {
+        trace_loops(design.painted(places[i], :dot)).size >= loops.size
+      }
+    }
+
+    loop_count = trace_loops(design.painted(spot, :dot)).size
+    if loop_count < loops.size {
+      found.push(Suggestion { spot, mark: :dot, loop_count, is_last_resort: true })
+    }
+  }
+
+  prove if found.is_empty() { no_dot_helps(design) } by {
+    no_other_dot_helps(design, loops, places)
+  }
+
+  found
+}
+
+// The unused places where a dot is worth trying. Leaving the others out keeps a large grid quick.
+fn joining_places(design: Design, loops: [Loop]) -> List<Spot> {
+  proved require is_tracing(design, loops)
+  claim has_every_joining_place(design, loops, result)
+
+  owners = number_segments(design, loops)
+  unused = design.spots().filter(spot => design.is_dot_place(spot) and not design.has_dot(spot))
+  places = one_of_each(design, unused)
+    .filter(place => design.symmetry.twins(place).any(twin => could_join(design, owners, twin)))
+  prove every first: Spot {
+    every place: Spot {
+      if design.is_dot_place(first)
+          and not design.has_dot(first)
+          and is_first_twin(design.symmetry, first)
+          and are_twins(design.symmetry, first, place)
+          and not places.has(first) {
+        is_aloof(design, loops, place)
+      }
+    }
+  } by {
+    twin_can_hold(design, first, place, :dot)
+    prove unused.has(first)
+    prove design.symmetry.twins(first).has(place)
+    prove not could_join(design, owners, place)
+    could_not_join(design, loops, owners, place)
+  }
+
+  places
+}
+
+// A new dot can only join loops if it touches two of them, or touches one of its own twins.
+fn could_join(design: Design, owners: [Int], place: Spot) -> Bool {
+  var touched: Int? = none
+  for side in [Side.top, :right, :bottom, :left] {
+    dot = place.moved(side, moves: -2)
+    if design.symmetry.twins(place).has(dot) { return true }
+    if not design.has_dot(dot) { continue }
+    number = owners[Segment { dot, side }.index()]
+    if touched is some(other) and other != number { return true }
+    touched = number
+  }
+
+  false
 }
 
 // No other mark on this spot leaves fewer loops than this.
@@ -87,7 +179,8 @@ spec fn is_no_help(design: Design, spot: Spot, count: Int) -> Bool {
 // Of two marks that do equally well, the plainer is chosen.
 fn best_change(design: Design, spot: Spot) -> Suggestion? {
   claim if result is some(best) {
-    best.loop_count == trace_loops(design.painted(best.spot, best.mark)).size
+    best.spot == spot
+      and best.loop_count == trace_loops(design.painted(best.spot, best.mark)).size
       and is_no_help(design, spot, best.loop_count)
   } else {
     every mark: Mark { mark == design.mark(spot) or not design.can_hold(spot, mark) }

@@ -40,6 +40,9 @@ pub fn enter(dimension: Dimension, entry: Entry) {
 pub fn choose_unit(unit: Unit) {
   match in_unit(@courtyard, unit) {
     some(converted) => @saved.set(converted)
-    none => toasts.show("A length would come to more than 500 {unit.symbol}, so the courtyard stays in {@courtyard.unit.name}.", kind: :warning)
+    none => toasts.show(
+      "A length would come to more than 500 {unit.symbol}, so the courtyard stays in {@courtyard.unit.name}.",
+      kind: :warning,
+    )
   }
 }

@@ -1,6 +1,7 @@
 // Why it's enough to try the gaps where two loops meet. Give each segment the number of its loop.
 // A change at any other gap only reconnects segments that have the same number, so every new loop
-// lies within one old loop, and there can't be fewer than before.
+// lies within one old loop, and there can't be fewer than before. The same goes for a new dot that
+// only touches one loop, if its segments are given that loop's number.
 part of suggestions
 
 // The number of the loop that a segment is in, and its place in that loop.
@@ -93,8 +94,50 @@ proof fn new_line_keeps_owner(before: Design, loops: [Loop], after: Design, step
   }
 }
 
+// The segment that runs up to an unused place from this direction, if there's a dot there.
+spec fn facing(place: Spot, side: Side) -> Segment {
+  Segment { dot: place.moved(side, moves: -2), side }
+}
+
+// The number of a loop that touches an unused place, if any does.
+spec fn host(design: Design, loops: [Loop], place: Spot) -> Int {
+  opaque
+  side = if design.has_dot(facing(place, :top).dot) {
+    Side.top
+  } else if design.has_dot(facing(place, :right).dot) {
+    Side.right
+  } else if design.has_dot(facing(place, :bottom).dot) {
+    Side.bottom
+  } else {
+    Side.left
+  }
+
+  owner(loops, facing(place, side))
+}
+
+// A segment's number, whether its dot is old or new.
+spec fn number_of(design: Design, loops: [Loop], segment: Segment) -> Int {
+  if design.has_dot(segment.dot) { owner(loops, segment) } else { host(design, loops, segment.dot) }
+}
+
+// A change takes no dot away, and its lines never go from one number to another.
+spec fn keeps_numbers(before: Design, loops: [Loop], after: Design) -> Bool {
+  opaque
+  (every spot: Spot {
+    if before.has_dot(spot) { after.has_dot(spot) }
+  })
+    and every step: Step {
+      if after.has_dot(step.dot) { keeps_number(before, loops, after, step) }
+    }
+}
+
+spec fn keeps_number(before: Design, loops: [Loop], after: Design, step: Step) -> Bool {
+  number_of(before, loops, next_step(after, step).segment())
+    == number_of(before, loops, step.segment())
+}
+
 // So each new loop lies within one old loop.
-proof fn new_loop_keeps_owner(
+proof fn new_loop_keeps_number(
   before: Design,
   loops: [Loop],
   after: Design,
@@ -103,16 +146,16 @@ proof fn new_loop_keeps_owner(
   j: Int,
 ) {
   require is_tracing(before, loops) and is_tracing(after, new_loops)
-  require differ_within_loops(before, loops, after)
+  require keeps_numbers(before, loops, after)
   require 0 <= i < new_loops.size and 0 <= j < new_loops[i].steps.size
 
   spec steps = new_loops[i].steps
-  claim owner(loops, steps[j].segment()) == owner(loops, steps[0].segment())
+  claim number_of(before, loops, steps[j].segment()) == number_of(before, loops, steps[0].segment())
 
   if j > 0 {
-    new_loop_keeps_owner(before, loops, after, new_loops, i, j - 1)
+    new_loop_keeps_number(before, loops, after, new_loops, i, j - 1)
     step_is_owned(after, new_loops, i, j - 1)
-    new_line_keeps_owner(before, loops, after, steps[j - 1])
+    prove keeps_number(before, loops, after, steps[j - 1])
     prove is_closed(after, steps)
   }
 }
@@ -127,33 +170,58 @@ spec fn heir(loops: [Loop], new_loops: [Loop], i: Int) -> Int {
   }
 }
 
+// The number that a new loop's segments have.
+spec fn forebear(before: Design, loops: [Loop], new_loops: [Loop], k: Int) -> Int {
+  opaque
+  if 0 <= k < new_loops.size and new_loops[k].steps.size > 0 {
+    number_of(before, loops, new_loops[k].steps[0].segment())
+  } else {
+    -1
+  }
+}
+
 proof fn heir_leads_back(before: Design, loops: [Loop], after: Design, new_loops: [Loop], i: Int) {
   require is_tracing(before, loops) and is_tracing(after, new_loops)
-  require differ_within_loops(before, loops, after) and 0 <= i < loops.size
+  require keeps_numbers(before, loops, after) and 0 <= i < loops.size
   claim 0 <= heir(loops, new_loops, i) < new_loops.size
-  claim heir(new_loops, loops, heir(loops, new_loops, i)) == i
+  claim forebear(before, loops, new_loops, heir(loops, new_loops, i)) == i
 
   spec segment = loops[i].steps[0].segment()
   step_is_owned(before, loops, i, 0)
   segment_is_owned(after, new_loops, segment)
   spec k = owner(new_loops, segment)
-  new_loop_keeps_owner(before, loops, after, new_loops, k, place_in(new_loops[k].steps, segment))
+  new_loop_keeps_number(before, loops, after, new_loops, k, place_in(new_loops[k].steps, segment))
 }
 
 // No two old loops have the same heir, so there are at least as many new loops as old.
 proof fn has_no_fewer_loops(before: Design, loops: [Loop], after: Design, new_loops: [Loop]) {
   require is_tracing(before, loops) and is_tracing(after, new_loops)
-  require differ_within_loops(before, loops, after)
+  require keeps_numbers(before, loops, after)
   claim new_loops.size >= loops.size
 
   prove every i in 0..loops.size {
     0 <= heir(loops, new_loops, i) < new_loops.size
-      and heir(new_loops, loops, heir(loops, new_loops, i)) == i
+      and forebear(before, loops, new_loops, heir(loops, new_loops, i)) == i
   } by {
     heir_leads_back(before, loops, after, new_loops, i)
   }
 
   pigeonhole_in_range(range_list(0, loops.size), i => heir(loops, new_loops, i), 0, new_loops.size)
+}
+
+proof fn barriers_join_nothing(before: Design, loops: [Loop], after: Design, new_loops: [Loop]) {
+  require is_tracing(before, loops) and is_tracing(after, new_loops)
+  require differ_within_loops(before, loops, after)
+  claim new_loops.size >= loops.size
+
+  prove every step: Step {
+    if after.has_dot(step.dot) { keeps_number(before, loops, after, step) }
+  } by {
+    new_line_keeps_owner(before, loops, after, step)
+    retraces(after, step)
+  }
+
+  has_no_fewer_loops(before, loops, after, new_loops)
 }
 
 spec fn are_owners(design: Design, loops: [Loop], owners: [Int]) -> Bool {
@@ -253,14 +321,14 @@ proof fn mark_is_no_help(
     // Painting either twin gives the same design, and the first has been tried.
     spec tried = design.painted(first, mark)
     prove every spot: Spot { tried.mark(spot) == after.mark(spot) }
-    has_no_fewer_loops(tried, trace_loops(tried), after, trace_loops(after))
+    barriers_join_nothing(tried, trace_loops(tried), after, trace_loops(after))
   } else {
     prove every spot: Spot {
       design.mark(spot) == after.mark(spot)
         or (not places.has(first) and are_twins(design.symmetry, first, spot))
     }
 
-    has_no_fewer_loops(design, loops, after, trace_loops(after))
+    barriers_join_nothing(design, loops, after, trace_loops(after))
   }
 }
 

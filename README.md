@@ -7,7 +7,7 @@ It runs in the browser, with no server, and keeps your work there.
 1. **Design.** Paint dots, and brush barriers between them, under any of six symmetry settings. A
    *wall* turns the line back round each dot, and a *bridge* leads it past both. Each loop has its
    own color. Take a suggestion to join some, or press *Join them for me*. *New* has eight patterns
-   to start from, and *Copy link* shares a design.
+   to start from, and your earlier kolams. *Copy link* shares a design.
 2. **Courtyard.** Enter its size, in meters or feet, to get the spacing, the dots in each row and
    where each row starts.
 3. **Guide.** Step through the drawing, or play it.
@@ -52,13 +52,16 @@ The line passes each dot on four slanting *segments*. The files are in site/src/
 | The dots and barriers always have the chosen symmetry. A dot is always on one of the grid's places, and a barrier between two dots. | design.stet |
 | Painting changes a spot and its twins, and nothing else, except that a dot that's rubbed out takes the barriers beside it. Which spots a tap or a drag paints is only tested. | design.stet |
 | A new symmetry keeps every dot, keeps each barrier unless an earlier twin disagrees, and only adds copies of what was there. A new grid size keeps all that still fits, and adds nothing. | design.stet |
-| A suggestion leaves fewer loops, exactly as many as it says, and keeps the symmetry. That holds because each one is tried out before it's offered. | suggestions.stet |
-| Something is suggested whenever adding, changing or removing one barrier, with its twins, would leave fewer loops. | suggestions.stet |
+| A suggestion leaves fewer loops, exactly as many as it says, and keeps the symmetry. That holds because each one is tried out before it's offered. It never rubs out a dot. | suggestions.stet |
+| Something is suggested whenever adding, changing or removing one barrier, or adding one dot, with its twins, would leave fewer loops. | suggestions.stet |
 | *Join them for me*, *Surprise me* and *Clear barriers* keep the dots, the grid and the symmetry. | weave.stet, design.stet |
 | If *Join them for me* changes anything, it leaves fewer loops. That's checked on every call. | weave.stet |
+| The weave that *Surprise me* finds is never the one that's there. That's checked on every call. | weave.stet |
 | The guide covers each segment once. It follows the loops in turn, each from its start to its end, with no break within a step or between two steps of a loop. Each step has its loop's number, and is marked as the first or the last just when it is. | guide.stet |
 | The rows and columns that are measured hold every dot, with none to spare. The spacing is the widest at which they fit inside the border with half a spacing to spare all round. It's worked out to half a centimeter or a quarter of an inch, and they're centered as finely. They're only refused if no spacing fits. | courtyard.stet |
 | No dot is inside the border's strip. If the spacing is 2 cm or 1 in or more, each dot also has room for the line's curl round it. | courtyard.stet |
+| A change of unit gives each length to the nearest hundredth, with halves rounded up, or else gives back the lengths that these were rounded from. Going there and back gives exactly the same numbers. It's refused just when a length would come to more than 500. | conversion.stet |
+| The list of kept designs has at most eight, and none twice. One that's kept goes to the front, and each that it passes moves back one place, so only the last of eight can be dropped. Which designs are put on the list is only tested. | shelf.stet |
 
 The proofs stop here:
 
@@ -69,13 +72,16 @@ The proofs stop here:
 
 These are only tested. Generated designs have every size from 3 to 15, and every symmetry.
 
-- The reason that's given when nothing is suggested, and the symmetries that are offered with it.
+- The reason that's given when no barrier helps, and the symmetries that are offered with it.
   Where no obstacle is named, a test builds one loop from the same dots. Where one is, none of the
   barriers that are tried gets round it, and on the smallest grid, under a symmetry, all are tried.
-- Counting the separate groups of dots, suggesting a dot to join them, and the order of the
-  suggestions. No other dot is ever suggested, even if adding or removing it would help.
-- That *Join them for me* finds anything. It's a random search, and under a symmetry it may stop short
-  of the fewest loops.
+- Counting the separate groups of dots, and the order of the suggestions. That a dot which joins no
+  groups is only suggested when nothing else helps, and that those are then the best three.
+- That *Join them for me* and *Surprise me* find anything. They're random searches, and under a
+  symmetry they may stop short of the fewest loops.
+- That *New* and links keep the work that they replace. Two tabs take turns at random, against a model.
+- That a refused entry stays and the sheet warns of it, and that changing a length makes the next
+  change of unit convert afresh.
 - The guide's words. A test follows the words alone, and has to draw each segment once.
 - That the curve keeps to the room that's left for it, the dot counts, the way that measurements are
   written, and the length of the line. The weight of flour is a guess.
@@ -92,12 +98,15 @@ These are only tested. Generated designs have every size from 3 to 15, and every
   reading order wins.
 - Some designs can't be one loop: those with separate groups of dots, those with four mirrors and
   several dots on a diagonal, those held to look the same upside down with no dot in the middle,
-  and those whose dots along a mirror are in separate runs. The page says so once it has nothing
-  left to suggest, and names the symmetries under which the same dots can be one loop.
+  and those whose dots along a mirror are in separate runs. The page says so once it has no
+  barrier left to suggest, and names the symmetries under which the same dots can be one loop.
 - A tap paints the nearest spot, even if the hand shakes. A drag of a wall or a bridge paints only the
   gaps that it passes through, so it can start on a dot.
 - The browser's own Print gives the sheet from any screen. It takes a length that's being typed, and
   answers a link's question with *Keep mine*.
+- Where a suggested dot would make one loop, no other symmetry is offered.
+- If the browser's storage is full, the page says that it couldn't save, and goes on. What's replaced
+  then may not outlast a reload.
 - If the saved design can't be read, the page says so and starts afresh. The text is kept in the
   browser's storage, as `kolam-design.unread`.
 

@@ -5,7 +5,7 @@ import ./design {
 }
 import ./grid { Side, Spot }
 import ./islands { stepping_stones }
-import ./line { Segment, Step, moves_like_light, next_step, passage, retraces, segment_count }
+import ./line { Segment, Step, moves_like_light, next_step, retraces, segment_count }
 import ./loops { Loop, is_closed, is_tracing, times_in, times_traced, trace_loops }
 import ./symmetry { Symmetry, are_twins }
 
@@ -101,14 +101,7 @@ fn helpful_dots(design: Design) -> List<Suggestion> {
   loops = trace_loops(design)
   places = joining_places(design, loops)
   var found = List<Suggestion>()
-  for at, spot in places {
-    invariant every suggestion in found { is_honest(design, suggestion) }
-    invariant if found.is_empty() {
-      every i in 0..at {
-        trace_loops(design.painted(places[i], :dot)).size >= loops.size
-      }
-    }
-
+  for spot in places {
     loop_count = trace_loops(design.painted(spot, :dot)).size
     if loop_count < loops.size {
       found.push(Suggestion { spot, mark: :dot, loop_count, is_last_resort: true })
@@ -143,9 +136,7 @@ fn joining_places(design: Design, loops: [Loop]) -> List<Spot> {
     }
   } by {
     twin_can_hold(design, first, place, :dot)
-    prove unused.has(first)
     prove design.symmetry.twins(first).has(place)
-    prove not could_join(design, owners, place)
     could_not_join(design, loops, owners, place)
   }
 

@@ -25,7 +25,6 @@ proof fn is_hosted(design: Design, loops: [Loop], step: Step) {
 
   line_keeps_owner(design, loops, step)
   prove facing(step.neighbor(), step.exit) == Segment { dot: step.dot, side: step.exit }
-  prove owner(loops, facing(step.neighbor(), step.exit)) == host(design, loops, step.neighbor())
 }
 
 // `after` has new dots on an unused place and its twins, all of which are aloof.
@@ -56,9 +55,6 @@ proof fn old_line_is_unchanged(before: Design, after: Design, step: Step) {
   require is_same_or_new_dot(before, after, step.neighbor())
   require before.has_dot(next_step(after, step).dot)
   claim next_step(after, step) == next_step(before, step)
-
-  prove if passage(after, step) != :curl { next_step(after, step).dot == step.neighbor() }
-  prove passage(after, step) == passage(before, step)
 }
 
 proof fn new_dot_keeps_number(
@@ -146,12 +142,6 @@ proof fn dot_is_no_help(design: Design, loops: [Loop], places: [Spot], place: Sp
     prove every spot: Spot { tried.mark(spot) == after.mark(spot) }
     barriers_join_nothing(tried, trace_loops(tried), after, trace_loops(after))
   } else {
-    twin_can_hold(design, place, first, :dot)
-    prove design.mark(first) == :empty
-    prove every spot: Spot {
-      are_twins(design.symmetry, place, spot) == are_twins(design.symmetry, first, spot)
-    }
-
     prove adds_aloof_dots(design, loops, after, first)
     prove every step: Step {
       if after.has_dot(step.dot) { keeps_number(design, loops, after, step) }

@@ -218,7 +218,6 @@ proof fn barriers_join_nothing(before: Design, loops: [Loop], after: Design, new
     if after.has_dot(step.dot) { keeps_number(before, loops, after, step) }
   } by {
     new_line_keeps_owner(before, loops, after, step)
-    retraces(after, step)
   }
 
   has_no_fewer_loops(before, loops, after, new_loops)

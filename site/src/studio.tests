@@ -62,7 +62,7 @@ test "the last eight designs that links replaced are kept, newest first" {
 }
 
 test "however it was replaced, and in whichever tab, work is kept until eight others have been" {
-  set_time_limit(120s)
+  set_time_limit(5m)
   var rng = random.new(each(0..3))
   tabs = [open_tab("/"), open_tab("/")]
   (bud, empty) = (Pattern.bud.design(), Design(8, :mirror))

@@ -32,14 +32,36 @@ It's written in Stet, whose pages are experimental. It has only been tried in Ch
 - *Surprise me* changes the barriers, or else says that it found no other weave and adds nothing to
   Undo. It won't take more loops just to be different.
 - *Meters* and *Feet* convert all three lengths, at 0.3048 m to the foot, to the nearest hundredth,
-  with halves rounded up. Going there and back gives exactly the old numbers, even after a reload or
-  in another tab. Once any length has been changed, all three are converted afresh. If one would come
-  to more than 500, the unit and the lengths stay, and the page says why.
+  and the spacing to the nearest half centimeter or quarter inch, with halves rounded up. Going there
+  and back gives exactly the old numbers, even after a reload or in another tab. Once any of the four
+  has been changed, they're all converted afresh. If a length would come to more than 500, the unit
+  and the lengths stay, and the page says why.
 - If no barrier helps, and no dot joins two groups, up to three other empty places are suggested at
   which a new dot, with its twins, leaves fewer loops, fewest first. The reason why no barrier helps
-  is still shown. Rubbing out a dot is never suggested.
+  is still shown. Where such a dot would make one loop, no other symmetry is offered. Rubbing out a
+  dot is never suggested.
+- A grid has from 3 to 25 columns, and from 3 to 25 rows. Each changes by one on each side, and all
+  that still fits is kept. *Quarter turn* and *Four mirrors* need a square grid. On an oblong one they
+  can't be chosen and aren't advised, and while either is chosen, columns and rows change together.
+- *New* takes up to 25 row counts, each from 1 to 25, all odd or all even, separated by spaces, commas
+  or "·". Each row is centered, with no barriers. The grid just holds them, with an empty line added
+  on both sides where it would be under 3. The symmetry is *Two mirrors* if the counts read the same
+  backwards, and otherwise *Mirror*. Anything else is refused with a reason, and changes nothing.
+- The spacing is 5 to 254 cm in halves, or 2 to 100 in in quarters, and is saved and refused like the
+  other lengths. Blank means the widest that fits. If it's too wide for the design, the field keeps
+  it, the widest that fits is used, and both the screen and the sheet say so.
+- *Fill the courtyard* makes a full rectangle of dots, on a grid of just that size, with the largest
+  odd numbers of columns and rows that fit at the spacing. Each stops at 25, and the page says when
+  that leaves room unused. It's one loop with two mirrors, and the same size always has the same
+  weave. With no spacing, a refused entry or room for fewer than 3 either way, it says why and changes
+  nothing.
+- Row counts and *Fill* keep the work that they replace, as a pattern does, and are one step of Undo.
+- The floor can be enlarged, and moved about without painting.
+- Links, saved and kept designs, courtyards and the place in the guide from before oblong grids all
+  open as they were.
 - These are accepted as they are: the line can be on the border at a spacing under 2 cm, *Join them
-  for me* sometimes needs another press, and a link clears Redo.
+  for me* sometimes needs another press, and a link clears Redo. If the browser's storage is full, the
+  page says that it couldn't save and goes on, so what's replaced then may not outlast a reload.
 
 ## The rules that it keeps
 
@@ -92,8 +114,7 @@ These are only tested. Generated designs have every size from 3 to 15, and every
 
 ## Choices that the brief left open
 
-- A grid has from 3 to 15 dots a side. It grows and shrinks by a whole ring, so that the design stays
-  in the middle. For an even grid, start from *Temple tower* or *Empty 8 × 8*.
+- For an even grid, start from *Temple tower*, *Empty 8 × 8* or even row counts.
 - Choosing a symmetry repeats the marks that are there. Where two barriers disagree, the first in
   reading order wins.
 - Some designs can't be one loop: those with separate groups of dots, those with four mirrors and
@@ -104,9 +125,6 @@ These are only tested. Generated designs have every size from 3 to 15, and every
   gaps that it passes through, so it can start on a dot.
 - The browser's own Print gives the sheet from any screen. It takes a length that's being typed, and
   answers a link's question with *Keep mine*.
-- Where a suggested dot would make one loop, no other symmetry is offered.
-- If the browser's storage is full, the page says that it couldn't save, and goes on. What's replaced
-  then may not outlast a reload.
 - If the saved design can't be read, the page says so and starts afresh. The text is kept in the
   browser's storage, as `kolam-design.unread`.
 

@@ -1,3 +1,4 @@
+import ./design_code { encode }
 import ./loops { trace_loops }
 
 test "each pattern is one loop, with the dots that its rows give" {
@@ -24,4 +25,19 @@ test "a ready-made design is someone's work once its barriers, dots, grid or sym
       expect not is_ready_made(changed)
     }
   }
+}
+
+// An unchanged pattern is known by its weave, so a saved one would turn into someone's work if the
+// search took another path.
+test "the patterns keep the weaves that were chosen for them" {
+  expect Pattern.all.map(pattern => encode(pattern.design())) == [
+    "5.two_mirrors.AAEAAACZAQAAEREBAACZAQAAAAEA",
+    "9.quarter_turn.AAABAAAAAAAAAJEBAAAIAAAAEZEBAIgAAAARmZkBCAgIABEREREBgICAAJmZEQEAAIgAABkRAQAAgAAAABkBAAAAAAAAAAEAAA",
+    "7.two_mirrors.EZkRCQgIGJEZEYCAAJkRmYEIiBARERGIgAiZEZkBCAgQkRmRgICAEZkRAQ",
+    "11.mirror.AAAQAAAAAAAAAAAAEBEAAAAAAAAAAAAQAAAAAAAAAAARERERAYAIAIgAABEREQEAAAAAAAAAkBkAAAAAAAAAAAAQAAAAAAAAAAAAAAEAAAAAAAAAAAARAQAAAAAAAAAAkRkBAAAIAAgAABGZEQEA",
+    "10.mirror.AAARAAAAAAAAAACQAQAAAAAAAACQkQEAAAAAAAAAEREAAIAACAAAERERAICACAgAkBGRAQAAAAAAkBERkQEAAAAAAJGZmREAAAAAABmZkRkZCAAAgBARkRERAQ",
+    "11.quarter_turn.AAAQAAAAAAAAAAAAkBEAAAAAgAAAAAARAQAAAIgAAAAAEZEBAACICAAAkBGRmREAAAgAgBCRGZEZEQgAgAAAEJkZERkAAICIAAAAGREBAAAAiAAAAAARAQAAAAgAAAAAEBkAAAAAAAAAAAAQAAAA",
+    "13.quarter_turn.AAAAAQAAAAAAAAAAAAAAEQEAAAAAAAgAAAAZGRERAQAACAgICAAQkZEZEQAAgIAIAAAAGRERmQEAgACAgAgAGZmREREBAAgIAAAAEZkREZkRAQAAgIAAABERGZmRAYAICAAIAACZERGRAQAAgAgIAAAQkRkZEQCAgICAAAAAERGRkQEAAIAAAAAAAAARAQAAAAAAAAAAAAAAAQAAAA",
+    "15.two_mirrors.AAAAEAAAAAAAAAAAAAAAAAAQEQAAAAAAgIAAAAAAAJCZGQAAAAAAAAAAAAAAEBmREQAAAACAgAAAAAAQEREREQAAAIgAgAgAABARkRkREQCACAgACIgAEJEZEZEZEYAAiACACIAQEREREREREQiACACIAAgQkRkRkRkRAIiAAICACAAQEZEZEREAAIAIAIgAAAAQEREREQAAAAAICAAAAAAQGZERAAAAAAAAAAAAAACQmRkAAAAAAAgIAAAAAAAQEQAAAAAAAAAAAAAAAAAQAAAAAA",
+  ]
 }

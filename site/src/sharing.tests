@@ -105,3 +105,31 @@ test "a damaged link is explained, and changes nothing" {
   expect tab.is_visible("That link doesn’t hold a whole kolam. It may have been cut short.")
   expect heading(tab) == "7 loops"
 }
+
+test "what was saved when every grid was square opens as it was" {
+  lotus = "9.quarter_turn.AAABAAAAAAAAAJEBAAAIAAAAEZEBAIgAAAARmZkBCAgIABEREREBgICAAJmZEQEAAIgAABkRAQAAgAAAABkBAAAAAAAAAAEAAA"
+  tab = open_tab("/")
+  for (key, text) in [
+    ("design", "\"{lotus}\""),
+    ("bookmark", "\{\"design_code\":\"{lotus}\",\"moves_done\":17}"),
+    ("kept", `{"codes":["4.mirror.EREAEBEBAAEQAAAAAA","3.mirror.AAAAAQAAAA"]}`),
+    (
+      "courtyard",
+      `{"unit":"meters","width":3.66,"depth":3.05,"border":0.30,"converted_from":{"width":12.00,"depth":10.00,"border":1.00}}`,
+    ),
+  ] {
+    tab.store(:local, "kolam-{key}", text)
+  }
+
+  tab.reload()
+  expect heading(tab) == "One unbroken loop" and counts(tab).starts_with("41 dots")
+  tab.click("Guide")
+  expect tab.texts(css(".present h2"))[0].starts_with("Step 18 of")
+  tab.click("Courtyard")
+  expect tab.texts(css(".figures dd"))[0] == "27 cm"
+  tab.click("Feet")
+  expect tab.texts(css(".dimensions text")) == ["12.00 ft", "10.00 ft"]
+  start_pattern(tab, "Bud")
+  tab.click("New")
+  expect tab.texts(css(".kept button")) == ["10 dots", "1 dot"]
+}

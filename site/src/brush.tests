@@ -1,4 +1,5 @@
 import random
+import ./design { square }
 import ./grid { Side }
 import ./sketch { Recipe, rectangle, sketch }
 
@@ -9,9 +10,9 @@ fn drag(design: Design, brush: Brush, from: (F64, F64), to: (F64, F64)) -> Desig
 }
 
 test "one quick drag sets a whole row of dots, and another rubs it out" {
-  row = drag(Design(5, :free), :dots, (-4.3, -3.8), (4.0, -4.0))
+  row = drag(Design(square(5), :free), :dots, (-4.3, -3.8), (4.0, -4.0))
   expect row == rectangle(5, 1)
-  expect drag(row, :dots, (4.0, -4.0), (-90.0, -4.0)) == Design(5, :free)
+  expect drag(row, :dots, (4.0, -4.0), (-90.0, -4.0)) == Design(square(5), :free)
 }
 
 test "a drag between two rows only walls those rows apart" {
@@ -25,7 +26,7 @@ test "a drag between two rows only walls those rows apart" {
 }
 
 test "a stroke that crosses its own mirror image doesn't rub it out" {
-  expect drag(Design(3, :mirror), :dots, (-2.0, 0.0), (2.0, 0.0)).dots().size == 3
+  expect drag(Design(square(3), :mirror), :dots, (-2.0, 0.0), (2.0, 0.0)).dots().size == 3
 }
 
 test "rubbing out walls leaves bridges, and the eraser takes both" {
@@ -84,8 +85,8 @@ test "a tap does the same whether or not the hand is steady" (
   design = recipe.design()
   var rng = random.new(recipe.seed)
   for _ in 0..20 {
-    reach = F64(design.size)
-    at = Position { x: (2.0 * rng.float() - 1.0) * reach, y: (2.0 * rng.float() - 1.0) * reach }
+    (across, down) = (F64(design.grid.columns), F64(design.grid.rows))
+    at = Position { x: (2.0 * rng.float() - 1.0) * across, y: (2.0 * rng.float() - 1.0) * down }
     var unsteady = Stroke(design, brush, at)
     for wobble in wobbles { unsteady.extend(wobbled(at.x, at.y, wobble)) }
     expect unsteady.draft == Stroke(design, brush, at).draft

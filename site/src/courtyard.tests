@@ -1,6 +1,7 @@
+import ./design { square }
 import ./sketch { Recipe, rectangle, sketch }
 
-expect extent_of(Design(5, :free)) is none
+expect extent_of(Design(square(5), :free)) is none
 expect extent_of(rectangle(5, 2)) == Extent { left: -4, top: -4, columns: 5, rows: 2 }
 
 expect [1, 75, 400].map(ticks => Unit.meters.show(ticks)) == ["0.5 cm", "37.5 cm", "200 cm"]

@@ -1,9 +1,10 @@
+import ./design { square }
 import ./line { next_step }
 import ./loops { trace_loops }
 import ./sketch { Recipe, rectangle, sketch }
 
 test "a lone dot has a circle round it" {
-  design = Design(3, :free).painted(Spot { x: 0, y: 0 }, :dot)
+  design = Design(square(3), :free).painted(Spot { x: 0, y: 0 }, :dot)
   steps = trace_loops(design)[0].steps
   expect path_data(design, steps[..1]) == "M0 -71A71 71 0 0 1 50 -50A71 71 0 0 1 71 0"
   expect curve_length(design, steps).is_near(2.2214, 0.0001)
@@ -17,7 +18,7 @@ test "the line goes straight through a crossing, and bends the other way beside 
 }
 
 test "an arrowhead points along the curve" {
-  design = Design(3, :free).painted(Spot { x: 0, y: 0 }, :dot)
+  design = Design(square(3), :free).painted(Spot { x: 0, y: 0 }, :dot)
   expect arrow_data(design, trace_loops(design)[0].steps[0]) == "M71 31L40 -31L102 -31Z"
 }
 

@@ -1,4 +1,4 @@
-// A design is the dots and barriers on a square grid. It always has the symmetry that was chosen.
+// A design is the dots and barriers on a grid. It always has the symmetry that was chosen.
 import ./grid { Side, Spot, turned }
 import ./symmetry { Symmetry, are_twins }
 
@@ -9,6 +9,16 @@ pub const max_size = 15
 
 // How many dots fit along a side of the grid.
 pub type GridSize = Int where min_size <= it <= max_size
+
+pub data Grid { columns: GridSize, rows: GridSize }
+
+pub fn square(size: GridSize) -> Grid { Grid { columns: size, rows: size } }
+
+pub fn Grid.allows(self, symmetry: Symmetry) -> Bool {
+  @columns == @rows or not symmetry.needs_square()
+}
+
+pub fn Grid.longer_side(self) -> Int { max(@columns, @rows) }
 
 // Walls and bridges are the two barriers. A wall stands across the gap between two dots, and turns
 // the line back round each. A bridge reaches from one dot to the other, and the line runs beside
@@ -39,32 +49,34 @@ spec fn is_symmetric(marks: [Mark], symmetry: Symmetry) -> Bool {
 }
 
 // A dot is on one of the grid's places, and a barrier is between two dots.
-spec fn is_in_place(marks: [Mark], size: GridSize, spot: Spot) -> Bool {
-  is_on_grid = -size < spot.x < size and -size < spot.y < size
+spec fn is_in_place(marks: [Mark], grid: Grid, spot: Spot) -> Bool {
+  is_on_grid = -grid.columns < spot.x < grid.columns and -grid.rows < spot.y < grid.rows
   match stored(marks, spot) {
     :empty => true
-    :dot => is_on_grid and (spot.x + size) % 2 != 0 and (spot.y + size) % 2 != 0
+    :dot => is_on_grid and (spot.x + grid.columns) % 2 != 0 and (spot.y + grid.rows) % 2 != 0
     :wall | :bridge => is_on_grid
       and ((stored(marks, spot.moved(:left)) == :dot and stored(marks, spot.moved(:right)) == :dot)
         or (stored(marks, spot.moved(:top)) == :dot and stored(marks, spot.moved(:bottom)) == :dot))
   }
 }
 
-spec fn are_in_place(marks: [Mark], size: GridSize) -> Bool {
+spec fn are_in_place(marks: [Mark], grid: Grid) -> Bool {
   opaque
-  every spot: Spot { is_in_place(marks, size, spot) }
+  every spot: Spot { is_in_place(marks, grid, spot) }
 }
 
-pub type Design { pub readonly size: GridSize, pub readonly symmetry: Symmetry, marks: List<Mark> }
+pub type Design { pub readonly grid: Grid, pub readonly symmetry: Symmetry, marks: List<Mark> }
   claim @marks.size == spot_count
+  claim @grid.allows(@symmetry)
   claim is_symmetric(@marks, @symmetry)
-  claim are_in_place(@marks, @size)
+  claim are_in_place(@marks, @grid)
 
-pub fn Design.new(size: GridSize, symmetry: Symmetry) -> Design {
-  claim result.size == size and result.symmetry == symmetry
+pub fn Design.new(grid: Grid, symmetry: Symmetry) -> Design {
+  require grid.allows(symmetry)
+  claim result.grid == grid and result.symmetry == symmetry
   claim every spot: Spot { result.mark(spot) == :empty }
 
-  Design { size, symmetry, marks: List.filled(spot_count, Mark.empty) }
+  Design { grid, symmetry, marks: List.filled(spot_count, Mark.empty) }
 }
 
 pub fn Design.mark(self, spot: Spot) -> Mark {
@@ -99,19 +111,19 @@ pub proof fn looks_symmetric(design: Design, x: Int, y: Int) {
 pub fn Design.has_dot(self, spot: Spot) -> Bool { @mark(spot) == :dot }
 
 pub fn Design.is_on_grid(self, spot: Spot) -> Bool {
-  -@size < spot.x < @size and -@size < spot.y < @size
+  -@grid.columns < spot.x < @grid.columns and -@grid.rows < spot.y < @grid.rows
 }
 
-// Whether a row or a column with this coordinate runs through the dots, and not between them.
-fn Design.is_dot_line(self, coordinate: Int) -> Bool { (coordinate + @size) % 2 != 0 }
+// Whether this coordinate is that of one of `count` rows or columns, and doesn't lie between them.
+fn is_dot_line(coordinate: Int, count: GridSize) -> Bool { (coordinate + count) % 2 != 0 }
 
 pub fn Design.is_dot_place(self, spot: Spot) -> Bool {
-  @is_on_grid(spot) and @is_dot_line(spot.x) and @is_dot_line(spot.y)
+  @is_on_grid(spot) and is_dot_line(spot.x, @grid.columns) and is_dot_line(spot.y, @grid.rows)
 }
 
 // The places on each side of a gap, in reading order.
 pub fn Design.beside(self, gap: Spot) -> (Spot, Spot) {
-  if @is_dot_line(gap.y) {
+  if is_dot_line(gap.y, @grid.rows) {
     (gap.moved(:left), gap.moved(:right))
   } else {
     (gap.moved(:top), gap.moved(:bottom))
@@ -140,8 +152,8 @@ pub fn Design.spots(self) -> List<Spot> {
   claim is_in_reading_order(result)
 
   var spots = List<Spot>()
-  for y in 1 - @size..@size {
-    for x in 1 - @size..@size {
+  for y in 1 - @grid.rows..@grid.rows {
+    for x in 1 - @grid.columns..@grid.columns {
       invariant every spot: Spot {
         spots.has(spot) == (@is_on_grid(spot) and is_read_before(spot, Spot { x, y }))
       }
@@ -180,7 +192,7 @@ pub spec fn has_barrier(design: Design, spot: Spot) -> Bool { design.mark(spot) 
 
 // Two designs differ in nothing but their barriers.
 pub spec fn have_same_dots(a: Design, b: Design) -> Bool {
-  a.size == b.size
+  a.grid == b.grid
     and a.symmetry == b.symmetry
     and every spot: Spot { a.has_dot(spot) == b.has_dot(spot) }
 }
@@ -201,7 +213,7 @@ pub fn Design.can_hold(self, spot: Spot, mark: Mark) -> Bool {
 // Puts a mark on a spot and its twins, if it belongs there. A dot that's rubbed out takes the
 // barriers beside it too.
 pub fn Design.paint(edit self, spot: Spot, mark: Mark) {
-  claim @symmetry == old @symmetry and @size == old @size
+  claim @symmetry == old @symmetry and @grid == old @grid
   claim if old @can_hold(spot, mark) { @mark(spot) == mark } else { self == old self }
   claim every other: Spot { @mark(other) == mark_after(old self, spot, mark, other) }
   claim if old @is_gap(spot) { have_same_dots(self, old self) }
@@ -284,7 +296,7 @@ fn set_all(edit marks: List<Mark>, spots: [Spot], mark: Mark) {
 }
 
 pub fn Design.painted(self, spot: Spot, mark: Mark) -> Design {
-  claim result.symmetry == @symmetry and result.size == @size
+  claim result.symmetry == @symmetry and result.grid == @grid
   claim every other: Spot { result.mark(other) == mark_after(self, spot, mark, other) }
   claim if @is_gap(spot) { have_same_dots(result, self) }
 
@@ -313,7 +325,8 @@ pub fn Design.without_barriers(self) -> Design {
 // The same picture under another symmetry, which repeats each of its marks. Where two barriers
 // disagree, the one that's first in reading order wins.
 pub fn Design.with_symmetry(self, symmetry: Symmetry) -> Design {
-  claim result.symmetry == symmetry and result.size == @size
+  require @grid.allows(symmetry)
+  claim result.symmetry == symmetry and result.grid == @grid
 
   // Every dot stays, and so does every barrier that doesn't give way to an earlier one.
   claim every spot: Spot {
@@ -322,7 +335,7 @@ pub fn Design.with_symmetry(self, symmetry: Symmetry) -> Design {
 
   claim makes_nothing_up(result, self)
 
-  @copied_onto(@size, symmetry)
+  @copied_onto(@grid, symmetry)
 }
 
 // There's a barrier here, and no twin that's read before it has the other kind.
@@ -343,22 +356,34 @@ spec fn makes_nothing_up(copied: Design, original: Design) -> Bool {
   }
 }
 
-// The same picture with a ring of places added or cut off, or none if there's no such grid. The
-// size goes by twos so that the picture stays in the middle.
-pub fn Design.resized(self, rings: Int) -> Design? {
-  claim (result is none) == not (min_size <= @size + 2 * rings <= max_size)
+// The same picture with so many columns and rows added or cut off on each side, which keeps it in
+// the middle. It's none if there's no such grid, or the symmetry couldn't be kept on it.
+pub fn Design.resized(self, columns: Int = 0, rows: Int = 0) -> Design? {
+  spec across = @grid.columns + 2 * columns
+  spec down = @grid.rows + 2 * rows
+  claim (result is not none)
+    == (min_size <= across <= max_size
+      and min_size <= down <= max_size
+      and (across == down or @symmetry is not :quarter_turn | :four_mirrors))
+  claim if result is some(resized) { resized.grid.columns == across and resized.grid.rows == down }
   claim if result is some(resized) {
-    resized.symmetry == @symmetry and resized.size == @size + 2 * rings and every spot: Spot {
+    resized.symmetry == @symmetry and every spot: Spot {
       resized.mark(spot)
         == if resized.can_hold(spot, @mark(spot)) { @mark(spot) } else { Mark.empty }
     }
   }
 
-  @copied_onto(try GridSize.of(@size + 2 * rings), @symmetry)
+  grid = Grid {
+    columns: try GridSize.of(@grid.columns + 2 * columns),
+    rows: try GridSize.of(@grid.rows + 2 * rows),
+  }
+
+  if grid.allows(@symmetry) { @copied_onto(grid, @symmetry) } else { none }
 }
 
-fn Design.copied_onto(self, size: GridSize, symmetry: Symmetry) -> Design {
-  claim result.symmetry == symmetry and result.size == size
+fn Design.copied_onto(self, grid: Grid, symmetry: Symmetry) -> Design {
+  proved require grid.allows(symmetry)
+  claim result.symmetry == symmetry and result.grid == grid
   claim every spot: Spot {
     if (@has_dot(spot) or is_unopposed(self, symmetry, spot))
         and result.can_hold(spot, @mark(spot)) {
@@ -368,7 +393,7 @@ fn Design.copied_onto(self, size: GridSize, symmetry: Symmetry) -> Design {
 
   claim makes_nothing_up(result, self)
 
-  var copied = Design(size, symmetry)
+  var copied = Design(grid, symmetry)
   dots = @dots()
   for at, dot in dots {
     invariant every i in 0..at {

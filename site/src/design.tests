@@ -9,7 +9,7 @@ test "each symmetry repeats a dot in its own way" {
     (:quarter_turn, "2,-4 -4,-2 4,2 -2,4"),
     (:four_mirrors, "-2,-4 2,-4 -4,-2 4,-2 -4,2 4,2 -2,4 2,4"),
   ] {
-    dots = Design(5, symmetry).painted(Spot { x: 2, y: -4 }, :dot).dots()
+    dots = Design(square(5), symmetry).painted(Spot { x: 2, y: -4 }, :dot).dots()
     expect dots.map(dot => "{dot.x},{dot.y}").join(" ") == expected
   }
 }
@@ -49,9 +49,10 @@ test "a new symmetry repeats what's there, and the first of two barriers wins" {
 
 test "a grid grows and shrinks by a ring, within its limits" {
   design = rectangle(5, 5).painted(Spot { x: 3, y: 0 }, :wall)
-  expect design.resized(1)?.resized(-1) == design
-  expect design.resized(-1) == rectangle(3, 3)
-  expect design.resized(-2) is none and design.resized(6) is none
+  expect design.resized(columns: 1, rows: 1)?.resized(columns: -1, rows: -1) == design
+  expect design.resized(columns: -1, rows: -1) == rectangle(3, 3)
+  expect design.resized(columns: -2, rows: -2) is none
+    and design.resized(columns: 6, rows: 6) is none
 }
 
 test "no mark is ever left where it doesn't belong" (recipe: Recipe, symmetry: Symmetry) {

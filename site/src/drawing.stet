@@ -5,11 +5,23 @@ import ./grid { Spot }
 import ./loops { Loop }
 import ./wording { column_name, row_number }
 
-// How far a labeled picture reaches from its middle, in a Spot's units.
-pub fn labeled_reach(design: Design) -> Int { design.size + 1 }
+// A picture reaches from its middle to this corner, which leaves room for its labels.
+pub fn far_corner(design: Design) -> Spot {
+  Spot { x: design.grid.columns + 1, y: design.grid.rows + 1 }
+}
 
-pub fn view_box(reach: Int) -> Text {
-  "{-reach * scale} {-reach * scale} {2 * reach * scale} {2 * reach * scale}"
+// A picture has its grid's shape. A style sheet fits it to a box by `--shape`, which is its width
+// over its height.
+pub view Picture(design: Design, children: view(), ...svg) {
+  live corner = far_corner(design)
+
+  <svg viewBox={view_box(@corner)} style.--shape={F64(@corner.x) / F64(@corner.y)} ...>
+    children()
+  </svg>
+}
+
+fn view_box(corner: Spot) -> Text {
+  "{-corner.x * scale} {-corner.y * scale} {2 * corner.x * scale} {2 * corner.y * scale}"
 }
 
 // A kolam that's all one loop is drawn in plain rice flour.
@@ -49,12 +61,14 @@ pub view Ghosts(design: Design, spot: Spot, mark: Mark) {
 }
 
 pub view Labels(design: Design) {
-  live edge = -design.size * scale - scale / 2
+  live grid = design.grid
 
-  <g class="labels" aria-hidden="true" style.--grid-size={design.size}>
-    for at in 1 - design.size..design.size by 2 {
-      <text x={at * scale} y={@edge}>{column_name(design, at)}</text>
-      <text x={@edge} y={at * scale}>"{row_number(design, at)}"</text>
+  <g class="labels" aria-hidden="true" style.--grid-size={@grid.longer_side()}>
+    for x in 1 - @grid.columns..@grid.columns by 2 {
+      <text x={x * scale} y={-@grid.rows * scale - scale / 2}>{column_name(design, x)}</text>
+    }
+    for y in 1 - @grid.rows..@grid.rows by 2 {
+      <text x={-@grid.columns * scale - scale / 2} y={y * scale}>"{row_number(design, y)}"</text>
     }
   </g>
 }

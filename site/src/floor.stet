@@ -3,7 +3,7 @@ import ./advice { Pointers }
 import ./brush { Position }
 import ./curve { scale, specks }
 import ./design { Design, Mark }
-import ./drawing { Barriers, Dots, Ghosts, Labels, Lines, labeled_reach, view_box }
+import ./drawing { Barriers, Dots, Ghosts, Labels, Lines, Picture, far_corner }
 import ./grid { Side, Spot }
 import ./studio
 import ./wording { describe_spot }
@@ -15,7 +15,7 @@ pub view Floor(picked_loop: Int?) {
   var hover: Position? = none
   var cursor: Spot? = none
 
-  live reach = labeled_reach(studio.design)
+  live corner = far_corner(studio.design)
   live cursor_on_grid = if @cursor is some(spot) and studio.design.is_on_grid(spot) {
     spot
   } else {
@@ -24,8 +24,8 @@ pub view Floor(picked_loop: Int?) {
 
   fn position_of(event: PointerEvent) -> Position {
     Position {
-      x: (2.0 * event.x / event.width - 1.0) * F64(@reach),
-      y: (2.0 * event.y / event.height - 1.0) * F64(@reach),
+      x: (2.0 * event.x / event.width - 1.0) * F64(@corner.x),
+      y: (2.0 * event.y / event.height - 1.0) * F64(@corner.y),
     }
   }
 
@@ -57,9 +57,9 @@ pub view Floor(picked_loop: Int?) {
     event.prevent_default()
   }
 
-  <svg
+  <Picture
     id="floor"
-    viewBox={view_box(@reach)}
+    design={studio.design}
     role="application"
     aria-label="The floor. The arrow keys move over it, and Space changes a dot or a gap."
     tabindex="0"
@@ -85,7 +85,7 @@ pub view Floor(picked_loop: Int?) {
     if @cursor_on_grid is some(spot) {
       <circle class="cursor" cx={spot.x * scale} cy={spot.y * scale} r="52"/>
     }
-  </svg>
+  </Picture>
   <p class="sr-only" id="cursor-place" aria-live="polite">
     if @cursor_on_grid is some(spot) { {describe_spot(studio.design, spot)} }
   </p>
@@ -116,13 +116,16 @@ view UnusedPlaces(design: Design) {
 }
 
 view Mirrors(design: Design) {
-  live end = design.size * scale
+  live right = design.grid.columns * scale
+  live bottom = design.grid.rows * scale
 
   <g class="mirrors">
-    if design.symmetry is :mirror | :two_mirrors | :four_mirrors { <path d="M0 {-@end}V{@end}"/> }
-    if design.symmetry is :two_mirrors | :four_mirrors { <path d="M{-@end} 0H{@end}"/> }
+    if design.symmetry is :mirror | :two_mirrors | :four_mirrors {
+      <path d="M0 {-@bottom}V{@bottom}"/>
+    }
+    if design.symmetry is :two_mirrors | :four_mirrors { <path d="M{-@right} 0H{@right}"/> }
     if design.symmetry is :four_mirrors {
-      <path d="M{-@end} {-@end}L{@end} {@end}M{@end} {-@end}L{-@end} {@end}"/>
+      <path d="M{-@right} {-@bottom}L{@right} {@bottom}M{@right} {-@bottom}L{-@right} {@bottom}"/>
     }
   </g>
 }

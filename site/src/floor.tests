@@ -1,6 +1,7 @@
 import test_tabs { css, open_tab }
+import ./design { Grid, GridSize }
 import ./design_code { encode }
-import ./sketch { sketch }
+import ./sketch { full, sketch }
 import ./visitor { bridges, counts, dab, point, walls }
 
 with test_tabs
@@ -99,4 +100,25 @@ test "the floor shows each dot and barrier in its place, under the right labels"
     and tab.texts(css(".labels [y='200']")) == ["3"]
   tab.click("Mirror")
   expect tab.attribute(css(".mirrors path"), "d") == "M0 -300V300"
+}
+
+test "an oblong floor has its grid's shape, labels and mirrors, and is painted in its corners" {
+  (columns, rows, corner) = each((9, 3, "I3"), (3, 9, "C9"))
+  design = full(Grid { columns: GridSize(columns), rows: GridSize(rows) }, symmetry: :two_mirrors)
+  tab = open_tab("/#{encode(design)}")
+  (box, stage) = (tab.bounding_box(floor), tab.bounding_box(css(".canvas")))
+  expect (box.width / box.height).is_near(F64(columns + 1) / F64(rows + 1), 0.01)
+  expect max(box.width - stage.width, box.height - stage.height).is_near(0.0, 1.0)
+  expect tab.texts(css(".labels text")).join("") == "ABCDEFGHI"[..columns] + "123456789"[..rows]
+  expect tab.attribute(css(".mirrors :first-child"), "d") == "M0 -{rows}00V{rows}00"
+  expect tab.attribute(css(".mirrors :last-child"), "d") == "M-{columns}00 0H{columns}00"
+
+  tab.click("Erase")
+  dab(tab, columns - 1, rows - 1)
+  expect counts(tab) == "23 dots · 92 segments"
+  for key in ["right", "down"] {
+    for _ in 0..12 { tab.press_in(floor, key) }
+  }
+
+  expect tab.texts(css("#cursor-place")) == ["No dot at {corner}"]
 }

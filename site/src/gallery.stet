@@ -1,9 +1,9 @@
 // The dialog in which a new design is begun, from a pattern, an empty floor or one that was kept.
 import icons { Icon }
 import widgets/dialog
-import ./design { Design }
+import ./design { Design, square }
 import ./design_code { encode }
-import ./drawing { Dots, Lines, view_box }
+import ./drawing { Dots, Lines, Picture }
 import ./loops { trace_loops }
 import ./patterns { Pattern }
 import ./studio
@@ -31,8 +31,8 @@ pub view Gallery(on.start, on.close) {
     <KeptDesigns on.choose={start(value)}/>
     <footer>
       <span class="muted">"Undo brings back what’s on the floor now."</span>
-      <button on.click={start(Design(9, :quarter_turn))}>"Empty 9 × 9"</button>
-      <button on.click={start(Design(8, :mirror))}>"Empty 8 × 8"</button>
+      <button on.click={start(Design(square(9), :quarter_turn))}>"Empty 9 × 9"</button>
+      <button on.click={start(Design(square(8), :mirror))}>"Empty 8 × 8"</button>
     </footer>
   </dialog.Dialog>
 }
@@ -41,7 +41,7 @@ view PatternButton(pattern: Pattern, on.choose: Design) {
   live design = pattern.design()
 
   <button class="plain" aria-label={pattern.label} on.click={on.choose(@design)}>
-    <Picture design={@design}/>
+    <Thumbnail design={@design}/>
     <span>"{pattern.label} " <small>"{@design.dots().size} dots"</small></span>
   </button>
 }
@@ -58,16 +58,16 @@ view KeptDesigns(on.choose: Design) {
         aria-label="Earlier kolam {index + 1}, {dots}"
         on.click={on.choose(design)}
       >
-        <Picture design={design}/>
+        <Thumbnail design={design}/>
         <small>{dots}</small>
       </button>
     }
   </div>
 }
 
-view Picture(design: Design) {
-  <svg viewBox={view_box(design.size + 1)} aria-hidden="true">
+view Thumbnail(design: Design) {
+  <Picture design={design} aria-hidden="true">
     <Lines design={design} loops={trace_loops(design)}/>
     <Dots design={design}/>
-  </svg>
+  </Picture>
 }

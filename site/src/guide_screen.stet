@@ -1,7 +1,7 @@
 // The screen that goes through the drawing one step at a time.
 import icons { Icon }
 import ./curve { path_data }
-import ./drawing { Dots, Labels, Lines, labeled_reach, view_box }
+import ./drawing { Dots, Labels, Lines, Picture }
 import ./guide { moves_per_picture }
 import ./ornaments { Lamps }
 import ./player
@@ -25,9 +25,9 @@ view GuidePicture() {
   live design = studio.settled
   live outline = studio.loops.map(found => path_data(@design, found.steps)).join("")
 
-  <svg
+  <Picture
     id="guide"
-    viewBox={view_box(labeled_reach(@design))}
+    design={@design}
     role="img"
     aria-label="The kolam so far"
     style.--move-time="{player.move_ms}ms"
@@ -45,7 +45,7 @@ view GuidePicture() {
         to={player.moves_done + 1}
       />
     }
-  </svg>
+  </Picture>
 }
 
 view Controls() {

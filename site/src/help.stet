@@ -1,7 +1,7 @@
 // The dialog that says what a kolam is, how the line behaves, and which keys work.
 import icons { Icon }
 import widgets/dialog
-import ./design { Design, Mark }
+import ./design { Design, Mark, square }
 import ./drawing { Barriers, Dots, Lines }
 import ./grid { Spot }
 import ./loops { trace_loops }
@@ -34,7 +34,7 @@ pub view Help(children: view(), on.close) {
 
 view Example(mark: Mark, children: view()) {
   live design =
-    Design(4, :mirror).painted(Spot { x: 1, y: 1 }, :dot).painted(Spot { x: 0, y: 1 }, mark)
+    Design(square(4), :mirror).painted(Spot { x: 1, y: 1 }, :dot).painted(Spot { x: 0, y: 1 }, mark)
 
   <figure>
     <svg viewBox="-220 -20 440 240" aria-hidden="true">

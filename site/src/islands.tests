@@ -1,4 +1,5 @@
-import ./sketch { Recipe, every_grid, rectangle }
+import ./design { square }
+import ./sketch { Recipe, every_grid, full, rectangle }
 
 // A plain model. Each dot starts with a number of its own, and takes any lower one from a neighbor
 // until nothing changes.
@@ -29,7 +30,7 @@ fn numbers_round(numbers: Map<Spot, Int>, spot: Spot) -> List<Int> {
 fn expect_model_agrees(design: Design) {
   numbers = lowest_numbers(design)
   expect count_islands(design) == Set.of(numbers.values()).size
-  expect stepping_stones(design) == rectangle(design.size, design.size).dots().filter(place => {
+  expect stepping_stones(design) == full(design.grid).dots().filter(place => {
     not numbers.has(place) and Set.of(numbers_round(numbers, place)).size >= 2
   })
 }
@@ -43,7 +44,7 @@ test "the model agrees on every grid" {
 }
 
 test "on the largest checkerboard, every dot is an island and every other place is a stone" {
-  var design = Design(15, :free)
+  var design = Design(square(15), :free)
   for dot in rectangle(15, 15).dots() {
     if (dot.x + dot.y) % 4 == 0 { design.paint(dot, :dot) }
   }

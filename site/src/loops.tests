@@ -1,3 +1,4 @@
+import ./design { square }
 import ./sketch { Recipe, every_grid, rectangle, sketch }
 
 fn sizes(design: Design) -> List<Int> { trace_loops(design).map(found => found.steps.size) }
@@ -6,7 +7,7 @@ fn greatest_common_divisor(a: Int, b: Int) -> Int {
   if b == 0 { a } else { greatest_common_divisor(b, a % b) }
 }
 
-expect sizes(Design(3, :free)) == []
+expect sizes(Design(square(3), :free)) == []
 
 test "a plain rectangle has as many loops as its sides' greatest common divisor" {
   for columns in 3..=15 {

@@ -19,7 +19,7 @@ pub DotRow is fields.Fields
 pub fn dot_rows(design: Design, unit: Unit, layout: Layout?) -> List<DotRow> {
   var rows = List<DotRow>()
   all_dots = design.dots()
-  for y in 1 - design.size..design.size by 2 {
+  for y in 1 - design.grid.rows..design.grid.rows by 2 {
     dots = all_dots.filter(dot => dot.y == y)
     first = dots.first() else continue
     rows.push(DotRow {

@@ -1,3 +1,4 @@
+import ./design { Grid, square }
 import ./courtyard { Courtyard, Extent, extent_of, lay_out, place_dots }
 import ./sketch { Recipe, every_grid, sketch }
 
@@ -29,13 +30,13 @@ test "the rows add up to all the dots" (recipe: Recipe) {
   expect dot_rows(design, :feet, none).sum(row => row.count) == design.dots().size
 }
 
-// The dots that someone would set from a row of the table, on a grid of this size.
-fn dots_named(row: DotRow, size: Int) -> List<Spot> {
+// The dots that someone would set from a row of the table, on this grid.
+fn dots_named(row: DotRow, grid: Grid) -> List<Spot> {
   row.columns.split_text(", ").list().flat_map(run => {
     (first, last) = (Int(run[0] - 'A'), Int(run[run.size - 1] - 'A'))
     List.filled_by(last - first + 1, i => Spot {
-      x: 2 * (first + i) + 1 - size,
-      y: 2 * row.row - 1 - size,
+      x: 2 * (first + i) + 1 - grid.columns,
+      y: 2 * row.row - 1 - grid.rows,
     })
   })
 }
@@ -43,8 +44,8 @@ fn dots_named(row: DotRow, size: Int) -> List<Spot> {
 test "the table alone is enough to set every dot, on every grid" {
   for design in every_grid() {
     rows = dot_rows(design, :meters, none)
-    expect rows.flat_map(row => dots_named(row, design.size)) == design.dots()
-    expect rows.all(row => row.count == dots_named(row, design.size).size)
+    expect rows.flat_map(row => dots_named(row, design.grid)) == design.dots()
+    expect rows.all(row => row.count == dots_named(row, design.grid).size)
   }
 }
 
@@ -59,8 +60,9 @@ test "dots are cramped at every spacing under five centimeters" {
 }
 
 test "the far corner of the largest grid is measured from the courtyard's edges" {
-  design =
-    Design(15, :free).painted(Spot { x: -14, y: -14 }, :dot).painted(Spot { x: 14, y: 14 }, :dot)
+  design = Design(square(15), :free)
+    .painted(Spot { x: -14, y: -14 }, :dot)
+    .painted(Spot { x: 14, y: 14 }, :dot)
   layout = place_dots(design, Courtyard { width: 20, depth: 17, border: 1 })
   expect dot_rows(design, :meters, layout) == [
     DotRow { row: 1, count: 1, columns: "A", from_top: "150 cm", from_left: "300 cm" },

@@ -43,6 +43,7 @@ fn runs_through_middle(design: Design, side: Side) -> Int {
 // The symmetries that would add no dots to a design, and under which those can be one loop.
 pub fn one_loop_symmetries(design: Design) -> List<Symmetry> {
   Symmetry.all.filter(symmetry => {
+    if not design.grid.allows(symmetry) { return false }
     changed = design.with_symmetry(symmetry)
     changed.dots() == design.dots() and find_obstacle(changed) is none
   })

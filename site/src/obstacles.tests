@@ -1,5 +1,5 @@
 import random
-import ./design { GridSize, Mark }
+import ./design { GridSize, Mark, square }
 import ./loops { trace_loops }
 import ./sketch { Recipe, every_grid, rectangle, sketch }
 import ./suggestions { one_of_each }
@@ -128,7 +128,7 @@ fn paintings(design: Design, spots: [Spot], marks: [Mark]) -> List<Design> {
 }
 
 fn every_set_of_dots(size: GridSize, symmetry: Symmetry) -> List<Design> {
-  paintings(Design(size, symmetry), rectangle(size, size).dots(), [:empty, :dot])
+  paintings(Design(square(size), symmetry), rectangle(size, size).dots(), [:empty, :dot])
 }
 
 test "the reason is true for every small set of dots" {

@@ -1,6 +1,6 @@
 // Designs to start from. Each is given as a kolam is by tradition, by the dots in each of its rows.
 import random
-import ./design { Design, GridSize }
+import ./design { Design, GridSize, square }
 import ./grid { Spot }
 import ./symmetry { Symmetry }
 import ./weave { reweave }
@@ -24,7 +24,7 @@ pub fn Pattern.design(self) -> Design {
 
 fn Pattern.bare_dots(self) -> Design {
   counts = @rows.words().list().map(word => word.to_int() else panic("a row isn't a number"))
-  var design = Design(GridSize(counts.size), @symmetry)
+  var design = Design(square(GridSize(counts.size)), @symmetry)
   for row, count in counts {
     for x in 1 - count..count by 2 { design.paint(Spot { x, y: 2 * row + 1 - counts.size }, :dot) }
   }

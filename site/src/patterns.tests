@@ -6,8 +6,8 @@ test "each pattern is one loop, with the dots that its rows give" {
     design = pattern.design()
     expect trace_loops(design).size == 1
     rows = List.filled_by(
-      design.size,
-      row => design.dots().count(dot => dot.y == 2 * row + 1 - design.size),
+      design.grid.rows,
+      row => design.dots().count(dot => dot.y == 2 * row + 1 - design.grid.rows),
     )
     expect rows.map(count => "{count}").join(" ") == pattern.rows
   }
@@ -19,7 +19,9 @@ test "a ready-made design is someone's work once its barriers, dots, grid or sym
     for changed in [
       design.painted(design.barriers()[0], :empty),
       design.painted(design.dots()[0], :empty),
-      design.resized(1) else design.resized(-1) else panic("there's no other grid"),
+      design.resized(columns: 1, rows: 1)
+        else design.resized(columns: -1, rows: -1)
+        else panic("there's no other grid"),
       design.with_symmetry(:free),
     ] {
       expect not is_ready_made(changed)

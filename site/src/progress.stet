@@ -26,7 +26,7 @@ pub view Progress(design: Design, moves: List<Move>, from: Int, to: Int) {
     at = middle_point(moves[index].steps[0])
     <g
       class="move-number"
-      transform="translate({at.x} {at.y}) scale({min(0.8 + 0.045 * F64(design.size), 1.25)})"
+      transform="translate({at.x} {at.y}) scale({min(0.8 + 0.045 * F64(design.grid.longer_side()), 1.25)})"
     >
       <circle r="36"/>
       <text>"{index + 1}"</text>

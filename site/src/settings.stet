@@ -11,6 +11,7 @@ pub view SymmetryPicker() {
       for symmetry in Symmetry.all {
         <button
           aria-pressed={symmetry == studio.design.symmetry}
+          disabled={not studio.design.grid.allows(symmetry)}
           on.click={studio.change_to(studio.settled.with_symmetry(symmetry))}
         >
           <svg viewBox="-12 -12 24 24" aria-hidden="true"><path d={petals(symmetry)}/></svg>
@@ -18,6 +19,9 @@ pub view SymmetryPicker() {
         </button>
       }
     </div>
+    if studio.design.grid.columns != studio.design.grid.rows {
+      <small class="muted">"Quarter turn and Four mirrors need a square grid."</small>
+    }
   </section>
 }
 
@@ -37,13 +41,13 @@ pub view GridSizer() {
   <div class="sizer">
     <span>"Grid"</span>
     <ResizeButton label="Smaller grid" rings={-1}><Icon name={icons.minus}/></ResizeButton>
-    <output>"{studio.design.size} × {studio.design.size}"</output>
+    <output>"{studio.design.grid.columns} × {studio.design.grid.rows}"</output>
     <ResizeButton label="Larger grid" rings={1}><Icon name={icons.plus}/></ResizeButton>
   </div>
 }
 
 view ResizeButton(label: Str, rings: Int, children: view()) {
-  live resized = studio.settled.resized(rings)
+  live resized = studio.settled.resized(columns: rings, rows: rings)
 
   <button
     class="icon small"

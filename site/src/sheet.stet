@@ -1,7 +1,7 @@
 // The sheet to print and take to the courtyard.
 import icons { Icon }
 import ./courtyard { Dimension }
-import ./drawing { Dots, Labels, Lines, labeled_reach, view_box }
+import ./drawing { Dots, Labels, Lines, Picture }
 import ./guide { moves_per_picture }
 import ./measures { dot_rows }
 import ./player
@@ -27,7 +27,7 @@ pub view PrintScreen() {
         <p class="muted">
           "Stand at the near edge, so that up is away from you. Each picture shows its own steps in red, and the earlier ones in gray."
         </p>
-        <div class="pictures" class.large={studio.settled.size > 11}>
+        <div class="pictures" class.large={studio.settled.grid.longer_side() > 11}>
           for from in 0..player.moves.size by moves_per_picture { <StepPicture from={from}/> }
         </div>
       </section>
@@ -41,11 +41,11 @@ view Overview() {
   live counts = dot_rows(@design, @courtyard.unit, none).map(row => "{row.count}")
 
   <header class="overview">
-    <svg viewBox={view_box(labeled_reach(@design))} role="img" aria-label="The finished kolam">
+    <Picture design={@design} role="img" aria-label="The finished kolam">
       <Labels design={@design}/>
       <Lines design={@design} loops={studio.loops}/>
       <Dots design={@design}/>
-    </svg>
+    </Picture>
     <div>
       <h2>"A kolam of {@design.dots().size.with_noun("dot", "dots")}"</h2>
       <p class="row-counts">{@counts.join(" · ")}</p>
@@ -80,13 +80,9 @@ view StepPicture(from: Int) {
 
   if from >= @to { return }
   <figure>
-    <svg
-      viewBox={view_box(labeled_reach(studio.settled))}
-      role="img"
-      aria-label="Steps {from + 1} to {@to}"
-    >
+    <Picture design={studio.settled} role="img" aria-label="Steps {from + 1} to {@to}">
       <Progress design={studio.settled} moves={player.moves} from={from} to={@to}/>
-    </svg>
+    </Picture>
     <ol>
       for index in from..@to {
         <li>

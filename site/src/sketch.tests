@@ -1,6 +1,6 @@
 // Helpers that tests share, to draw designs as text and to generate them.
 import random
-import ./design { Design, GridSize, Mark, max_size, min_size }
+import ./design { Design, Grid, GridSize, Mark, max_size, min_size, square }
 import ./grid { Spot }
 import ./symmetry { Symmetry }
 
@@ -8,7 +8,7 @@ import ./symmetry { Symmetry }
 pub fn sketch(picture: Str, symmetry: Symmetry = :free) -> Design {
   lines = picture.lines()
   size = GridSize.of((lines.size + 1) / 2) else panic("the picture is no grid's size")
-  var design = Design(size, symmetry)
+  var design = Design(square(size), symmetry)
   for (letter, mark) in [(u8('o'), Mark.dot), ('#', :wall), ('=', :bridge)] {
     for row, line in lines {
       for column, byte in line.bytes {
@@ -24,11 +24,18 @@ pub fn sketch(picture: Str, symmetry: Symmetry = :free) -> Design {
 
 // A rectangle of dots with no barriers, in the top left corner of a grid.
 pub fn rectangle(columns: GridSize, rows: Int) -> Design {
-  var design = Design(columns, :free)
+  var design = Design(square(columns), :free)
   for spot in design.spots() {
     if spot.y + columns < 2 * rows { design.paint(spot, :dot) }
   }
 
+  design
+}
+
+// A grid with a dot on every place, and no barriers.
+pub fn full(grid: Grid, symmetry: Symmetry = :free) -> Design {
+  var design = Design(grid, symmetry)
+  for spot in design.spots() { design.paint(spot, :dot) }
   design
 }
 
@@ -50,7 +57,7 @@ pub data Recipe {
 }
 
 pub fn Recipe.design(self) -> Design {
-  var design = Design(@size, @symmetry), rng = random.new(@seed)
+  var design = Design(square(@size), @symmetry), rng = random.new(@seed)
   spots = design.spots()
   for spot in spots {
     design.paint(spot, if rng.chance(@scatter.holes) { :empty } else { :dot })

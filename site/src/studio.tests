@@ -1,5 +1,6 @@
 import random
 import test_tabs { BrowserTab, css, open_tab, wait }
+import ./design { square }
 import ./curve { path_data, specks }
 import ./grid { Spot }
 import ./patterns { Pattern }
@@ -65,7 +66,7 @@ test "however it was replaced, and in whichever tab, work is kept until eight ot
   set_time_limit(5m)
   var rng = random.new(each(0..3))
   tabs = [open_tab("/"), open_tab("/")]
-  (bud, empty) = (Pattern.bud.design(), Design(8, :mirror))
+  (bud, empty) = (Pattern.bud.design(), Design(square(8), :mirror))
 
   // The model forgets nothing. Its newest is first.
   var floor = first_design(), replaced = List<Design>()

@@ -1,10 +1,10 @@
 import random
-import ./design { GridSize }
+import ./design { GridSize, square }
 import ./islands { count_islands }
-import ./sketch { Recipe, rectangle, sketch }
+import ./sketch { Recipe, full, rectangle, sketch }
 import ./weave { join_loops }
 
-expect suggest(Design(3, :free)) == []
+expect suggest(Design(square(3), :free)) == []
 expect suggest(rectangle(4, 3)) == []
 
 test "a wall between two rings is taken away" {
@@ -61,7 +61,7 @@ fn can_one_barrier_help(design: Design) -> Bool {
 }
 
 test "two dots are joined wherever they are on the largest grid" {
-  blank = Design(15, :free)
+  blank = Design(square(15), :free)
   for gap in rectangle(15, 15).gaps() {
     (first, second) = blank.beside(gap)
     design = blank.painted(first, :dot).painted(second, :dot).painted(gap, :wall)
@@ -72,7 +72,7 @@ test "two dots are joined wherever they are on the largest grid" {
 // A plain model, which tries a dot on every empty place. Gives how many last resorts there are.
 fn expect_best_dots(design: Design) -> Int {
   count = trace_loops(design).size
-  helpful = one_of_each(design, rectangle(design.size, design.size).dots())
+  helpful = one_of_each(design, full(design.grid).dots())
     .filter(spot => not design.has_dot(spot))
     .map(spot => Suggestion {
       spot,

@@ -10,6 +10,9 @@ pub table Symmetry | label: Str {
   four_mirrors     | "Four mirrors"
 }
 
+// These carry rows to columns, so there have to be as many of each.
+pub fn Symmetry.needs_square(self) -> Bool { self is :quarter_turn | :four_mirrors }
+
 // Whether a symmetry's mirrors and turns carry one spot to the other.
 pub spec fn are_twins(symmetry: Symmetry, a: Spot, b: Spot) -> Bool {
   is_same = b.x == a.x and b.y == a.y

@@ -8,11 +8,11 @@ import ./suggestions { Suggestion }
 const letters = "ABCDEFGHIJKLMNO"
 
 pub fn column_name(design: Design, x: Int) -> Text {
-  index = (x + design.size - 1) / 2
+  index = (x + design.grid.columns - 1) / 2
   letters[index..index + 1]
 }
 
-pub fn row_number(design: Design, y: Int) -> Int { (y + design.size + 1) / 2 }
+pub fn row_number(design: Design, y: Int) -> Int { (y + design.grid.rows + 1) / 2 }
 
 // A dot is named as a square on a map is, such as C4.
 pub fn dot_name(design: Design, dot: Spot) -> Text {

@@ -1,4 +1,4 @@
-import ./design { Mark }
+import ./design { Grid, Mark, square }
 import ./guide { plan_moves }
 import ./sketch { Recipe, every_grid, rectangle, sketch }
 
@@ -32,7 +32,7 @@ test "the guide to a bridge and a lone dot" {
 }
 
 test "the largest grid's diagonal runs from A1 to O15" {
-  design = Design(15, :free)
+  design = Design(square(15), :free)
   expect List.filled_by(15, i => dot_name(design, Spot { x: 2 * i - 14, y: 2 * i - 14 })).join(" ")
     == "A1 B2 C3 D4 E5 F6 G7 H8 I9 J10 K11 L12 M13 N14 O15"
 }
@@ -52,13 +52,13 @@ test "each kind of suggestion has its words" {
 
 // Someone who draws from the guide's words alone. They know only how large the grid is. Each
 // segment that they draw is kept as the sum of its two ends, which is the same in either direction.
-type Reader { size: Int, hand: Spot, start: Spot, drawn: List<Spot> = [] }
+type Reader { grid: Grid, hand: Spot, start: Spot, drawn: List<Spot> = [] }
 
 fn after(text: Str, opening: Str) -> Str? { text.cut_text(opening).1 }
 
 fn Reader.dot(self, text: Str) -> Spot {
   row = text[1..text.bytes.skip(1, ascii_set("0123456789"))].to_int() else panic("no row")
-  Spot { x: 2 * Int(text[0] - 'A') + 1 - @size, y: 2 * row - 1 - @size }
+  Spot { x: 2 * Int(text[0] - 'A') + 1 - @grid.columns, y: 2 * row - 1 - @grid.rows }
 }
 
 fn side_in(text: Str) -> (Int, Int) {
@@ -109,7 +109,7 @@ test "the words are enough on every grid" {
 }
 
 fn draw_from_words(design: Design) {
-  var reader = Reader { size: design.size, hand: Spot { x: 0, y: 0 }, start: Spot { x: 0, y: 0 } }
+  var reader = Reader { grid: design.grid, hand: Spot { x: 0, y: 0 }, start: Spot { x: 0, y: 0 } }
   var is_drawing = false
   for words in guide_words(design) {
     expect words.starts_with("Start") == not is_drawing

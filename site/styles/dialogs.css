@@ -16,7 +16,7 @@
 .patterns { display: grid; grid-template-columns: repeat(4, 1fr); gap: 1rem }
 .kept { display: grid; grid-template-columns: repeat(8, 1fr); gap: 0.5rem }
 :is(.patterns, .kept) button { display: grid; grid-template-columns: 100%; gap: 0.35rem; font-weight: 600; text-align: start }
-:is(.patterns, .kept) svg { width: 100%; height: auto; border-radius: var(--radius); background: var(--floor); transition: background 0.15s }
+:is(.patterns, .kept) svg { width: calc(100% * min(var(--shape), 1)); height: auto; border-radius: var(--radius); background: var(--floor); transition: background 0.15s }
 :is(.patterns, .kept) button:hover svg { background: #7a1f14 }
 :is(.patterns, .kept) .line { stroke-width: 20 }
 :is(.patterns, .kept) small { color: var(--muted-foreground); font-weight: 400 }

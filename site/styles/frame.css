@@ -22,7 +22,7 @@
 }
 
 .canvas { flex: 1; display: grid; place-items: center; min-height: 0; container-type: size }
-.canvas > svg { width: min(100cqw, 100cqh) }
+.canvas > svg { width: min(100cqw, 100cqh * var(--shape)) }
 
 .stage.bare { grid-column: 1 / -1; align-items: center; justify-content: center; gap: 1rem; min-height: 60dvh }
 .notice { max-width: 24rem; margin: 0; font-size: 1.2rem; text-align: center }

@@ -3,7 +3,8 @@
 .sheet h2 { margin: 0; font-size: 2rem }
 .sheet h3 { margin: 0 0 0.4rem; font-size: 1.3rem; break-after: avoid }
 .sheet p { margin: 0 }
-.sheet svg { width: 100%; height: auto; overflow: visible }
+/* A picture's longer side fills its column, up to --longest. */
+.sheet svg { display: block; width: calc(min(100%, var(--longest, 100%)) * min(var(--shape), 1)); height: auto; margin-inline: auto; overflow: visible }
 .sheet .labels { --label-zoom: 1.8; opacity: 0.75 }
 .sheet .lines:not(.whole) .line { stroke: oklch(0.6 0.16 var(--hue)) }
 
@@ -14,7 +15,7 @@
 
 .pictures { display: grid; grid-template-columns: repeat(2, 1fr); gap: 0.75rem 1.5rem; margin-top: 0.5rem }
 .pictures figure { margin: 0; padding-top: 0.4rem; border-top: 1px solid #ddd; break-inside: avoid }
-.pictures svg { display: block; max-width: 19rem; margin-inline: auto }
+.pictures svg { --longest: 19rem }
 .pictures .done .line { stroke: #aaa; stroke-width: 10 }
 .pictures .sweep { stroke-width: 16 }
 .pictures .move-number text { fill: #fff }
@@ -26,7 +27,7 @@
 @media print, (min-width: 621px) {
   .pictures.large { grid-template-columns: 1fr }
   .pictures.large figure { display: grid; grid-template-columns: 3fr 2fr; align-items: center; gap: 1rem }
-  .pictures.large svg { max-width: 108mm }
+  .pictures.large svg { --longest: 108mm }
 }
 
 @media screen {
@@ -45,5 +46,5 @@
   .bar, .desk > button { display: none }
   .sheet { display: block }
   .drawing-steps { break-before: page }
-  .pictures svg { max-width: 76mm }
+  .pictures svg { --longest: 76mm }
 }

@@ -28,9 +28,9 @@ proof fn painting_is_in_place(design: Design, spot: Spot, mark: Mark, marks: [Ma
     stored(marks, other) == mark_after(design, spot, mark, other)
   }
 
-  claim are_in_place(marks, design.size)
+  claim are_in_place(marks, design.grid)
 
-  prove every other: Spot { is_in_place(marks, design.size, other) } by {
+  prove every other: Spot { is_in_place(marks, design.grid, other) } by {
     stays_in_place(design, spot, mark, marks, other)
   }
 }
@@ -41,10 +41,10 @@ proof fn stays_in_place(design: Design, spot: Spot, mark: Mark, marks: [Mark], h
     stored(marks, other) == mark_after(design, spot, mark, other)
   }
 
-  claim is_in_place(marks, design.size, here)
+  claim is_in_place(marks, design.grid, here)
 
   marks_are_stored(design)
-  prove is_in_place(design.marks, design.size, here)
-  prove is_in_place(design.marks, design.size, spot)
+  prove is_in_place(design.marks, design.grid, here)
+  prove is_in_place(design.marks, design.grid, spot)
   if are_twins(design.symmetry, spot, here) { twin_can_hold(design, spot, here, mark) }
 }

@@ -56,6 +56,10 @@ test "a grid grows and shrinks by a ring, within its limits" {
 }
 
 test "no mark is ever left where it doesn't belong" (recipe: Recipe, symmetry: Symmetry) {
-  design = recipe.design().with_symmetry(symmetry)
+  design = Recipe {
+    ..recipe,
+    rows: if symmetry.needs_square() { none } else { recipe.rows },
+  }.design().with_symmetry(symmetry)
+
   expect design.spots().all(spot => design.can_hold(spot, design.mark(spot)))
 }

@@ -64,11 +64,17 @@ test "the billiard ball agrees on every grid" {
 
 // The page gives these two facts as reasons why some loops can't be joined.
 test "with four mirrors, there are as many loops as dots on a diagonal, or more" (recipe: Recipe) {
-  design = recipe.design().with_symmetry(:four_mirrors)
+  design = Recipe { ..recipe, rows: none }.design().with_symmetry(:four_mirrors)
   expect sizes(design).size >= design.dots().count(dot => dot.x == dot.y)
 }
 
-test "a design that looks the same upside down needs a middle dot to be one loop" (recipe: Recipe) {
-  design = recipe.design().with_symmetry(:half_turn).painted(Spot { x: 0, y: 0 }, :empty)
+test "a design that looks the same upside down needs a middle dot or pair to be one loop" (
+  recipe: Recipe,
+) {
+  var design = recipe.design().with_symmetry(:half_turn)
+  for (x, y) in [(0, 0), (1, 0), (0, 1)] {
+    if design.has_dot(Spot { x, y }) { design.paint(Spot { x, y }, :empty) }
+  }
+
   expect sizes(design).size != 1
 }

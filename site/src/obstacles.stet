@@ -5,7 +5,12 @@ import ./islands { count_islands }
 import ./symmetry { Symmetry }
 
 // There are always at least as many loops as each number.
-pub type Obstacle = islands(Int) | diagonal_dots(Int) | no_middle_dot | runs_on_mirror(Int)
+pub type Obstacle =
+  | islands(Int)
+  | diagonal_dots(Int)
+  | no_middle_dot
+  | no_middle_pair
+  | runs_on_mirror(Int)
 
 // What keeps a design's dots from being one loop under its symmetry, or none if they can be.
 pub fn find_obstacle(design: Design) -> Obstacle? {
@@ -18,9 +23,17 @@ pub fn find_obstacle(design: Design) -> Obstacle? {
   if design.symmetry == :four_mirrors and diagonal_dots > 1 { return :diagonal_dots(diagonal_dots) }
 
   // A single loop that looks the same upside down winds round the middle an odd number of times,
-  // and the line only does that round a dot.
-  if design.symmetry is not :free | :mirror and not design.has_dot(Spot { x: 0, y: 0 }) {
-    return :no_middle_dot
+  // which the line only does round a dot, or else it passes through a gap there. The middle lies
+  // between two places if the columns are odd in number and the rows even, or the other way round.
+  middle = Spot { x: 0, y: 0 }
+  if design.symmetry is not :free | :mirror
+      and not design.has_dot(middle)
+      and not design.is_gap(middle) {
+    return if design.grid.columns % 2 == design.grid.rows % 2 {
+      :no_middle_dot
+    } else {
+      :no_middle_pair
+    }
   }
 
   runs = match design.symmetry {
@@ -64,6 +77,8 @@ pub fn describe_obstacle(design: Design, loops_with_dot: Int? = none) -> Text {
     some(:diagonal_dots(_)) => "With four mirrors, each dot on a diagonal needs a loop of its own."
     some(:no_middle_dot) =>
       "With no dot in the very middle, this symmetry leaves at least two loops."
+    some(:no_middle_pair) =>
+      "With no dot on either side of the very middle, this symmetry leaves at least two loops."
     some(:runs_on_mirror(count)) =>
       "The dots along a mirror are in {count} separate runs, which leaves at least {count} loops."
   }

@@ -1,7 +1,7 @@
 import random
-import ./design { GridSize, Mark, square }
+import ./design { Grid, GridSize, Mark, square }
 import ./loops { trace_loops }
-import ./sketch { Recipe, every_grid, rectangle, sketch }
+import ./sketch { Recipe, every_grid, full, rectangle, sketch }
 import ./suggestions { one_of_each }
 import ./weave { join_loops }
 
@@ -23,6 +23,23 @@ test "a square with its middle rubbed out isn't sent from one dead end to anothe
 test "an even grid has no middle dot, and no dots along its mirror" {
   expect describe_obstacle(rectangle(4, 4).with_symmetry(:half_turn))
     == "{opening} With no dot in the very middle, this symmetry leaves at least two loops. For one loop, set the symmetry to “None” or “Mirror”."
+}
+
+test "where the middle is between two places, one loop needs a dot on each, and none between" {
+  for (columns, rows, beside_middle) in [(4, 5, Spot { x: 1, y: 0 }), (5, 4, Spot { x: 0, y: 1 })] {
+    for symmetry in [Symmetry.half_turn, :two_mirrors] {
+      design = full(Grid { columns: GridSize(columns), rows: GridSize(rows) }, symmetry: symmetry)
+      expect find_obstacle(design) is none and trace_loops(design).size == 1
+      expect describe_obstacle(design.painted(beside_middle, :empty)).starts_with(
+        "{opening} With no dot on either side of the very middle, this symmetry leaves at least two loops."
+      )
+    }
+  }
+}
+
+test "on an oblong grid, no symmetry that needs a square is offered, even if the dots make one" {
+  design = rectangle(3, 3).resized(columns: 1) else panic("there's no such grid")
+  expect one_loop_symmetries(design) == [:free, :mirror, :two_mirrors, :half_turn]
 }
 
 test "the diagonal is only blamed if it has several dots" {
@@ -57,9 +74,9 @@ fn tree_of_bridges(design: Design) -> Design {
   var tree = copy design
   for gap in design.gaps() { tree.paint(gap, :wall) }
   root = design.dots().min_by(dot => (dot.x.abs(), dot.y.abs())) else return tree
-  if design.symmetry == :mirror and root.x.abs() == 1 {
-    tree.paint(Spot { x: 0, y: root.y }, :bridge)
-  }
+
+  // If there's a gap between the root and its twin, the tree starts with a bridge over that.
+  tree.paint(Spot { x: 0, y: if design.symmetry == :mirror { root.y } else { 0 } }, :bridge)
 
   var reached = Set.of(design.symmetry.twins(root)), waiting = Deque<Spot>()
   waiting.push_back(root)
@@ -79,7 +96,7 @@ fn tree_of_bridges(design: Design) -> Design {
 fn fewest_loops(obstacle: Obstacle) -> Int {
   match obstacle {
     :islands(count) | :diagonal_dots(count) | :runs_on_mirror(count) => count
-    :no_middle_dot => 2
+    :no_middle_dot | :no_middle_pair => 2
   }
 }
 
@@ -127,8 +144,8 @@ fn paintings(design: Design, spots: [Spot], marks: [Mark]) -> List<Design> {
   designs
 }
 
-fn every_set_of_dots(size: GridSize, symmetry: Symmetry) -> List<Design> {
-  paintings(Design(square(size), symmetry), rectangle(size, size).dots(), [:empty, :dot])
+fn every_set_of_dots(grid: Grid, symmetry: Symmetry) -> List<Design> {
+  paintings(Design(grid, symmetry), full(grid).dots(), [:empty, :dot])
 }
 
 test "the reason is true for every small set of dots" {
@@ -140,15 +157,20 @@ test "the reason is true for every small set of dots" {
       :two_mirrors | :quarter_turn | :four_mirrors => 6
     }
 
-    for size in 3..=largest {
-      for design in every_set_of_dots(GridSize(size), symmetry) { expect_true_reason(design) }
+    for columns in 3..=largest {
+      for rows in 3..=largest {
+        grid = Grid { columns: GridSize(columns), rows: GridSize(rows) }
+        if not grid.allows(symmetry) { continue }
+        for design in every_set_of_dots(grid, symmetry) { expect_true_reason(design) }
+      }
     }
   }
 }
 
-test "on the smallest grid, no barriers at all get round an obstacle" {
-  for symmetry in Symmetry.all.filter(symmetry => symmetry != :free) {
-    for dots in every_set_of_dots(3, symmetry).filter(design => not design.dots().is_empty()) {
+test "on the smallest grids, no barriers at all get round an obstacle" {
+  grid = each(square(3), Grid { columns: 4, rows: 3 }, Grid { columns: 3, rows: 4 })
+  for symmetry in Symmetry.all.filter(symmetry => symmetry != :free and grid.allows(symmetry)) {
+    for dots in every_set_of_dots(grid, symmetry).filter(design => not design.dots().is_empty()) {
       obstacle = find_obstacle(dots) else continue
       for design in paintings(dots, dots.gaps(), [:empty, :wall, :bridge]) {
         expect trace_loops(design).size >= fewest_loops(obstacle)

@@ -47,9 +47,11 @@ pub table Scatter | holes: F64 | barriers: F64 {
 }
 
 // What a generated test draws to get a design: a full grid of any size that the page allows, with
-// some marks strewn over it and some more painted over those.
+// some marks strewn over it and some more painted over those. It has `size` columns, and as many
+// rows unless `rows` says otherwise and the symmetry allows that.
 pub data Recipe {
   size: GridSize,
+  rows: GridSize? = none,
   symmetry: Symmetry,
   scatter: Scatter,
   seed: u16,
@@ -57,7 +59,9 @@ pub data Recipe {
 }
 
 pub fn Recipe.design(self) -> Design {
-  var design = Design(square(@size), @symmetry), rng = random.new(@seed)
+  oblong = Grid { columns: @size, rows: @rows else @size }
+  grid = if oblong.allows(@symmetry) { oblong } else { square(@size) }
+  var design = Design(grid, @symmetry), rng = random.new(@seed)
   spots = design.spots()
   for spot in spots {
     design.paint(spot, if rng.chance(@scatter.holes) { :empty } else { :dot })
@@ -72,12 +76,22 @@ pub fn Recipe.design(self) -> Design {
   design
 }
 
-// A design of each size under each symmetry, for tests that mustn't leave a large grid to chance.
+// A design on each grid, for tests that mustn't leave a large one to chance. A square grid has one
+// under each symmetry, and the oblong ones take the symmetries in turn.
 pub fn every_grid() -> List<Design> {
   var designs = List<Design>()
   for size in min_size..=max_size {
     for symmetry in Symmetry.all {
       designs.push(Recipe { size, symmetry, scatter: :light, seed: u16(designs.size) }.design())
+    }
+  }
+
+  oblong_symmetries = Symmetry.all.filter(symmetry => not symmetry.needs_square())
+  for size in min_size..=max_size {
+    for rows in min_size..=max_size {
+      if rows == size { continue }
+      symmetry = oblong_symmetries[(size / 2 + rows / 2) % 4]
+      designs.push(Recipe { size, rows, symmetry, scatter: :light, seed: u16(designs.size) }.design())
     }
   }
 

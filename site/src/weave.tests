@@ -31,7 +31,14 @@ test "the largest grid is woven into one loop under a quarter turn" {
 test "insisting on other barriers never costs a loop" (recipe: Recipe, seed: u8) {
   // A small design that has just been woven is the likeliest to come up again.
   var rng = random.new(seed)
-  design = reweave(Recipe { ..recipe, size: GridSize(3 + recipe.size % 3) }.design(), edit rng)
+  design = reweave(
+    Recipe {
+      ..recipe,
+      size: GridSize(3 + recipe.size % 3),
+      rows: recipe.rows.map(rows => GridSize(3 + rows % 3)),
+    }.design(),
+    edit rng,
+  )
   var same_rng = copy rng
   other = other_weave(design, edit rng) else design
   expect trace_loops(other).size <= trace_loops(reweave(design, edit same_rng)).size

@@ -1,4 +1,4 @@
-import ./sketch { Recipe, rectangle, sketch }
+import ./sketch { Recipe, full, rectangle, sketch }
 
 test "each symmetry repeats a dot in its own way" {
   for (symmetry, expected) in [
@@ -62,4 +62,11 @@ test "no mark is ever left where it doesn't belong" (recipe: Recipe, symmetry: S
   }.design().with_symmetry(symmetry)
 
   expect design.spots().all(spot => design.can_hold(spot, design.mark(spot)))
+}
+
+test "columns and rows change separately, unless the symmetry needs a square" {
+  design = rectangle(5, 5).painted(Spot { x: 3, y: 0 }, :wall)
+  expect design.resized(columns: -1) == full(Grid { columns: 3, rows: 5 })
+  expect design.resized(rows: -1)?.barriers() == [Spot { x: 3, y: 0 }]
+  expect design.with_symmetry(:quarter_turn).resized(columns: 1) is none
 }

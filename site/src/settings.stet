@@ -38,16 +38,36 @@ fn petals(symmetry: Symmetry) -> Text {
 }
 
 pub view GridSizer() {
-  <div class="sizer">
-    <span>"Grid"</span>
-    <ResizeButton label="Smaller grid" rings={-1}><Icon name={icons.minus}/></ResizeButton>
-    <output>"{studio.design.grid.columns} × {studio.design.grid.rows}"</output>
-    <ResizeButton label="Larger grid" rings={1}><Icon name={icons.plus}/></ResizeButton>
-  </div>
+  live grid = studio.design.grid
+
+  <section class="sizer">
+    <h3>"Grid " <output>"{@grid.columns} × {@grid.rows}"</output></h3>
+    <div class="pair">
+      <div>
+        "Columns"
+        <ResizeButton label="Fewer columns" columns={-1}><Icon name={icons.minus}/></ResizeButton>
+        <ResizeButton label="More columns" columns={1}><Icon name={icons.plus}/></ResizeButton>
+      </div>
+      <div>
+        "Rows"
+        <ResizeButton label="Fewer rows" rows={-1}><Icon name={icons.minus}/></ResizeButton>
+        <ResizeButton label="More rows" rows={1}><Icon name={icons.plus}/></ResizeButton>
+      </div>
+    </div>
+    if studio.design.symmetry.needs_square() {
+      <small class="muted">
+        "With {studio.design.symmetry.label}, columns and rows change together."
+      </small>
+    }
+  </section>
 }
 
-view ResizeButton(label: Str, rings: Int, children: view()) {
-  live resized = studio.settled.resized(columns: rings, rows: rings)
+view ResizeButton(label: Str, columns: Int = 0, rows: Int = 0, children: view()) {
+  live resized = if studio.settled.symmetry.needs_square() {
+    studio.settled.resized(columns: columns + rows, rows: columns + rows)
+  } else {
+    studio.settled.resized(columns: columns, rows: rows)
+  }
 
   <button
     class="icon small"

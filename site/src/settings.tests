@@ -1,5 +1,5 @@
-import test_tabs { css, open_tab }
-import ./visitor { counts, dab }
+import test_tabs { BrowserTab, css, open_tab }
+import ./visitor { counts, dab, heading, start_pattern, walls }
 
 with test_tabs
 
@@ -23,10 +23,59 @@ test "a lone dot is repeated when a symmetry is chosen, and Undo brings back bot
 
 test "the grid grows and shrinks between its limits" {
   tab = open_tab("/")
-  for _ in 0..3 { tab.click("Larger grid") }
-  expect tab.is_visible("15 × 15") and tab.is_disabled("Larger grid")
+  for _ in 0..3 { tab.click("More rows") }
+  expect tab.is_visible("15 × 15")
+    and tab.is_disabled("More rows")
+    and tab.is_disabled("More columns")
   expect counts(tab).starts_with("41 dots")
-  for _ in 0..6 { tab.click("Smaller grid") }
-  expect tab.is_visible("3 × 3") and tab.is_disabled("Smaller grid")
+  for _ in 0..6 { tab.click("Fewer columns") }
+  expect tab.is_visible("3 × 3")
+    and tab.is_disabled("Fewer rows")
+    and tab.is_disabled("Fewer columns")
   expect counts(tab).starts_with("9 dots")
+}
+
+fn grid(tab: BrowserTab) -> Text { tab.texts(css(".sizer output")).join("") }
+
+test "columns and rows change separately, and each change is a step to undo" {
+  tab = open_tab("/")
+  start_pattern(tab, "Mat")
+  (mat, mat_walls) = (tab.stored(:local, "kolam-design"), walls(tab))
+  tab.click("More columns")
+  expect grid(tab) == "9 × 7" and counts(tab).starts_with("49 dots") and walls(tab) == mat_walls
+  expect heading(tab) == "One unbroken loop"
+  tab.click("Courtyard")
+  expect tab.texts(css("tbody td:nth-child(3)")) == List.filled(7, "B–H")
+  tab.click("Design")
+  tab.click("Fewer rows")
+  expect grid(tab) == "9 × 5" and counts(tab).starts_with("35 dots")
+  expect tab.is_enabled("Fewer rows")
+  tab.click("Fewer rows")
+  expect tab.is_disabled("Fewer rows") and tab.is_enabled("Fewer columns")
+  for _ in 0..3 { tab.click("Undo") }
+  expect tab.stored(:local, "kolam-design") == mat
+}
+
+test "under a symmetry that needs a square, columns and rows change together" {
+  symmetry = each("Quarter turn", "Four mirrors")
+  tab = open_tab("/")
+  tab.click(symmetry)
+  expect tab.is_visible("With {symmetry}, columns and rows change together.")
+  for (button, size) in [
+    ("More columns", 11), ("More rows", 13), ("Fewer rows", 11), ("Fewer columns", 9),
+  ] {
+    tab.click(button)
+    expect grid(tab) == "{size} × {size}"
+  }
+}
+
+test "a symmetry that needs a square can't be chosen on an oblong grid, and the page says why" {
+  why = "Quarter turn and Four mirrors need a square grid."
+  tab = open_tab("/")
+  tab.click("Half turn")
+  tab.click("More rows")
+  expect Symmetry.all.filter(it => tab.is_disabled(it.label)) == [:quarter_turn, :four_mirrors]
+  expect grid(tab) == "9 × 11" and tab.is_visible(why)
+  tab.click("More columns")
+  expect Symmetry.all.all(it => tab.is_enabled(it.label)) and not tab.is_visible(why)
 }

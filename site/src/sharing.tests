@@ -8,7 +8,7 @@ const one_dot = "/#3.mirror.AAAAAQAAAA"
 test "the design is still there after a reload" {
   tab = open_tab("/")
   start_pattern(tab, "Bud")
-  tab.click("Larger grid")
+  tab.click("More columns")
   tab.click("Undo")
   tab.reload()
   expect counts(tab).starts_with("13 dots") and tab.is_visible("5 × 5")
@@ -73,7 +73,7 @@ test "a link that was opened twice doesn't come back to interrupt later work" {
   second.click("Open it")
   wait(1s)
   if first.is_visible("Open it") { first.click("Open it") }
-  first.click("Larger grid")
+  first.click("More columns")
   expect first.count(css("dialog")) == 0
 }
 
@@ -95,7 +95,7 @@ test "a link's question waits for its answer, whatever another tab does meanwhil
   mine = counts(other)
   asked.click(answer)
   expect counts(asked) == if answer == "Open it" { "1 dot · 4 segments" } else { mine }
-  asked.click("Larger grid")
+  asked.click("More columns")
   asked.reload()
   expect asked.count(css("dialog")) == 0
 }

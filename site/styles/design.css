@@ -30,8 +30,8 @@
 .symmetries svg { width: 1.5rem; height: 1.5rem; fill: var(--primary-text) }
 .symmetries [aria-pressed="true"] { border-color: var(--primary); box-shadow: 0 0 0 1px var(--primary); background: color-mix(in srgb, var(--turmeric) 22%, var(--raised)) }
 
-.sizer { display: flex; align-items: center; gap: 0.35rem }
-.sizer output { min-width: 3.6rem; text-align: center; font-variant-numeric: tabular-nums }
+.sizer output { margin-inline-start: 0.35rem; font: 400 1rem var(--font-sans) }
+.sizer .pair > div { display: flex; align-items: center; gap: 0.35rem }
 
 /* It takes up the slack, so that the controls below stay put as the advice changes. */
 .advice { flex: 1 0 auto; outline: none }

@@ -99,7 +99,7 @@ test "a press far from anything does nothing" {
 }
 
 test "a tap reaches every dot and every gap of the largest grid" {
-  full = rectangle(15, 15)
+  full = rectangle(25, 25)
   for (brush, spots) in [(Brush.dots, full.dots()), (Brush.wall, full.gaps())] {
     for spot in spots {
       expect brush.aim(full, Position { x: F64(spot.x) + 0.3, y: F64(spot.y) - 0.3 }) == spot

@@ -53,7 +53,7 @@ test "each step is drawn from where the last one ended" (recipe: Recipe) {
   }
 }
 
-expect Set.of(List.filled_by(225, index => "{loop_hue(index)}")).size == 225
+expect Set.of(List.filled_by(625, index => "{loop_hue(index)}")).size == 625
 
 // The courtyard leaves just this much room for the line.
 test "no step ends further than the radius beyond the outermost dots" (recipe: Recipe) {

@@ -5,7 +5,7 @@ import ./symmetry { Symmetry, are_twins }
 part proofs/design
 
 pub const min_size = 3
-pub const max_size = 15
+pub const max_size = 25
 
 // How many dots fit along a side of the grid.
 pub type GridSize = Int where min_size <= it <= max_size

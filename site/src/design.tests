@@ -52,7 +52,7 @@ test "a grid grows and shrinks by a ring, within its limits" {
   expect design.resized(columns: 1, rows: 1)?.resized(columns: -1, rows: -1) == design
   expect design.resized(columns: -1, rows: -1) == rectangle(3, 3)
   expect design.resized(columns: -2, rows: -2) is none
-    and design.resized(columns: 6, rows: 6) is none
+    and design.resized(columns: 11, rows: 11) is none
 }
 
 test "no mark is ever left where it doesn't belong" (recipe: Recipe, symmetry: Symmetry) {

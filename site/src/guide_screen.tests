@@ -100,7 +100,7 @@ test "each loop that's been drawn keeps a line of its own" {
 }
 
 test "the guide to the largest grid goes on to its last step" {
-  design = Recipe { size: 15, symmetry: :free, scatter: :light, seed: 1 }.design()
+  design = Recipe { size: 25, symmetry: :free, scatter: :light, seed: 1 }.design()
   moves = plan_moves(design)
   (last, segments) = (moves[moves.size - 1], 4 * design.dots().size)
   loop_count = moves.count(move => move.is_first)

@@ -44,10 +44,10 @@ test "the model agrees on every grid" {
 }
 
 test "on the largest checkerboard, every dot is an island and every other place is a stone" {
-  var design = Design(square(15), :free)
-  for dot in rectangle(15, 15).dots() {
+  var design = Design(square(25), :free)
+  for dot in rectangle(25, 25).dots() {
     if (dot.x + dot.y) % 4 == 0 { design.paint(dot, :dot) }
   }
 
-  expect count_islands(design) == 113 and stepping_stones(design).size == 112
+  expect count_islands(design) == 313 and stepping_stones(design).size == 312
 }

@@ -10,7 +10,7 @@ fn greatest_common_divisor(a: Int, b: Int) -> Int {
 expect sizes(Design(square(3), :free)) == []
 
 test "a plain rectangle has as many loops as its sides' greatest common divisor" {
-  for columns in 3..=15 {
+  for columns in 3..=25 {
     for rows in 1..=columns {
       expect sizes(rectangle(columns, rows)).size == greatest_common_divisor(columns, rows)
     }

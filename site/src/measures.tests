@@ -60,12 +60,12 @@ test "dots are cramped at every spacing under five centimeters" {
 }
 
 test "the far corner of the largest grid is measured from the courtyard's edges" {
-  design = Design(square(15), :free)
-    .painted(Spot { x: -14, y: -14 }, :dot)
-    .painted(Spot { x: 14, y: 14 }, :dot)
-  layout = place_dots(design, Courtyard { width: 20, depth: 17, border: 1 })
+  design = Design(square(25), :free)
+    .painted(Spot { x: -24, y: -24 }, :dot)
+    .painted(Spot { x: 24, y: 24 }, :dot)
+  layout = place_dots(design, Courtyard { width: 30, depth: 27, border: 1 })
   expect dot_rows(design, :meters, layout) == [
     DotRow { row: 1, count: 1, columns: "A", from_top: "150 cm", from_left: "300 cm" },
-    DotRow { row: 15, count: 1, columns: "O", from_top: "1550 cm", from_left: "1700 cm" },
+    DotRow { row: 25, count: 1, columns: "Y", from_top: "2550 cm", from_left: "2700 cm" },
   ]
 }

@@ -14,7 +14,7 @@ fn ring(size: GridSize, symmetry: Symmetry) -> Design {
 test "a square with its middle rubbed out isn't sent from one dead end to another" {
   expect describe_obstacle(ring(5, :quarter_turn))
     == "{opening} With no dot in the very middle, this symmetry leaves at least two loops. For one loop, set the symmetry to “None”."
-  for size in [3, 5, 15] {
+  for size in [3, 5, 15, 25] {
     expect describe_obstacle(ring(GridSize(size), :mirror))
       == "{opening} The dots along a mirror are in 2 separate runs, which leaves at least 2 loops. For one loop, set the symmetry to “None”."
   }

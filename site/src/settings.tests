@@ -23,12 +23,12 @@ test "a lone dot is repeated when a symmetry is chosen, and Undo brings back bot
 
 test "the grid grows and shrinks between its limits" {
   tab = open_tab("/")
-  for _ in 0..3 { tab.click("More rows") }
-  expect tab.is_visible("15 × 15")
+  for _ in 0..8 { tab.click("More rows") }
+  expect tab.is_visible("25 × 25")
     and tab.is_disabled("More rows")
     and tab.is_disabled("More columns")
   expect counts(tab).starts_with("41 dots")
-  for _ in 0..6 { tab.click("Fewer columns") }
+  for _ in 0..11 { tab.click("Fewer columns") }
   expect tab.is_visible("3 × 3")
     and tab.is_disabled("Fewer rows")
     and tab.is_disabled("Fewer columns")

@@ -1,4 +1,5 @@
 import test_tabs { BrowserTab, css, open_tab }
+import ./courtyard { Unit }
 import ./curve { arrow_data, path_data }
 import ./design { Design }
 import ./design_code { encode }
@@ -27,25 +28,25 @@ test "the sheet has every step once, in order, in words and in its picture" {
 }
 
 test "the sheet for the largest grid has every step too" {
-  set_time_limit(120s)
+  set_time_limit(8m)
 
   // A step ends at each bridge, so this has about the longest guide that there can be.
-  var design = rectangle(15, 15)
+  var design = rectangle(25, 25)
   for gap in design.gaps() { design.paint(gap, :bridge) }
-  expect plan_moves(design).size == 841
+  expect plan_moves(design).size == 2401
   expect_every_step(design)
 }
 
 test "the sheet for the largest grid has all of its rows, labels and loops" {
-  var design = rectangle(15, 15)
+  var design = rectangle(25, 25)
   for gap in design.gaps() { design.paint(gap, :wall) }
   tab = open_tab("/#{encode(design)}")
   tab.click("Print")
   expect tab.texts(css("tbody tr"))
-    == List.filled_by(15, i => "{i + 1} 15 A–O {42 + 19 * i} cm 67 cm")
-  expect tab.texts(css(".overview .labels [y='-1550']")).join("") == "ABCDEFGHIJKLMNO"
-  expect tab.texts(css(".overview .labels [x='-1550']")) == List.filled_by(15, i => "{i + 1}")
-  expect tab.count(css(".overview .line")) == 225
+    == List.filled_by(25, i => "{i + 1} 25 A–Y {Unit.meters.show(74 + 23 * i)} 62 cm")
+  expect tab.texts(css(".overview .labels [y='-2550']")).join("") == "ABCDEFGHIJKLMNOPQRSTUVWXY"
+  expect tab.texts(css(".overview .labels [x='-2550']")) == List.filled_by(25, i => "{i + 1}")
+  expect tab.count(css(".overview .line")) == 625
 }
 
 fn expect_every_step(design: Design) {
@@ -56,7 +57,10 @@ fn expect_every_step(design: Design) {
     == List.filled_by(moves.size, i => "{i + 1} {describe_move(design, moves[i])}")
   expect tab.texts(css(".pictures .move-number text")) == List.filled_by(moves.size, i => "{i + 1}")
   expect tab.count(css(".sweep")) == moves.size
-  expect tab.has_text(css(".overview"), "{trace_loops(design).size} loops in {moves.size} steps,")
+  expect tab.has_text(
+    css(".overview"),
+    "{trace_loops(design).size} loops in {moves.size.with_commas()} steps,",
+  )
   for from in 0..moves.size by 6 {
     shown = moves[from..min(from + 6, moves.size)]
     sweeps = shown.map(move => {

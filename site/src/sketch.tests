@@ -91,7 +91,9 @@ pub fn every_grid() -> List<Design> {
     for rows in min_size..=max_size {
       if rows == size { continue }
       symmetry = oblong_symmetries[(size / 2 + rows / 2) % 4]
-      designs.push(Recipe { size, rows, symmetry, scatter: :light, seed: u16(designs.size) }.design())
+      designs.push(
+        Recipe { size, rows, symmetry, scatter: :light, seed: u16(designs.size) }.design()
+      )
     }
   }
 

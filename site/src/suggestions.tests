@@ -61,8 +61,8 @@ fn can_one_barrier_help(design: Design) -> Bool {
 }
 
 test "two dots are joined wherever they are on the largest grid" {
-  blank = Design(square(15), :free)
-  for gap in rectangle(15, 15).gaps() {
+  blank = Design(square(25), :free)
+  for gap in rectangle(25, 25).gaps() {
     (first, second) = blank.beside(gap)
     design = blank.painted(first, :dot).painted(second, :dot).painted(gap, :wall)
     expect suggest(design) == [Suggestion { spot: gap, mark: :empty, loop_count: 1 }]
@@ -122,7 +122,7 @@ test "on grids with many holes, the suggestions can be followed until no barrier
   expect last_resorts >= 10
 }
 
-test "of many holes along the largest grid's mirrors, the best three are suggested" {
+test "of many holes along a large grid's mirrors, the best three are suggested" {
   var most_choices = 0
   for seed in 0..30 {
     var rng = random.new(seed)

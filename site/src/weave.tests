@@ -25,7 +25,7 @@ test "a square of five is joined by the four walls that it needs, and no more" {
 
 test "the largest grid is woven into one loop under a quarter turn" {
   var rng = random.new(1)
-  expect trace_loops(reweave(rectangle(15, 15).with_symmetry(:quarter_turn), edit rng)).size == 1
+  expect trace_loops(reweave(rectangle(25, 25).with_symmetry(:quarter_turn), edit rng)).size == 1
 }
 
 test "insisting on other barriers never costs a loop" (recipe: Recipe, seed: u8) {

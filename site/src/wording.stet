@@ -5,7 +5,7 @@ import ./guide { Move }
 import ./line { Step, passage }
 import ./suggestions { Suggestion }
 
-const letters = "ABCDEFGHIJKLMNO"
+const letters = "ABCDEFGHIJKLMNOPQRSTUVWXY"
 
 pub fn column_name(design: Design, x: Int) -> Text {
   index = (x + design.grid.columns - 1) / 2

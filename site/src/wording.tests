@@ -31,10 +31,10 @@ test "the guide to a bridge and a lone dot" {
   ]
 }
 
-test "the largest grid's diagonal runs from A1 to O15" {
-  design = Design(square(15), :free)
-  expect List.filled_by(15, i => dot_name(design, Spot { x: 2 * i - 14, y: 2 * i - 14 })).join(" ")
-    == "A1 B2 C3 D4 E5 F6 G7 H8 I9 J10 K11 L12 M13 N14 O15"
+test "the largest grid's diagonal runs from A1 to Y25" {
+  design = Design(square(25), :free)
+  expect List.filled_by(25, i => dot_name(design, Spot { x: 2 * i - 24, y: 2 * i - 24 })).join(" ")
+    == "A1 B2 C3 D4 E5 F6 G7 H8 I9 J10 K11 L12 M13 N14 O15 P16 Q17 R18 S19 T20 U21 V22 W23 X24 Y25"
 }
 
 test "each kind of suggestion has its words" {

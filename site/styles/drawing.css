@@ -7,4 +7,4 @@ svg path { stroke-linecap: round; stroke-linejoin: round }
 .dots { stroke: var(--flour); stroke-width: 30 }
 .barrier { stroke: #d9683f; stroke-width: 12 }
 .barrier[data-mark="bridge"] { stroke: #ffc9a0; stroke-width: 9 }
-.labels { font-size: calc((22px + 2px * var(--grid-size)) * var(--label-zoom, 1)); fill: currentColor; opacity: 0.55; text-anchor: middle; dominant-baseline: central; user-select: none }
+.labels { font-size: min((22px + 2px * var(--grid-size)) * var(--label-zoom, 1), 94px); fill: currentColor; opacity: 0.55; text-anchor: middle; dominant-baseline: central; user-select: none }

@@ -1,19 +1,19 @@
 // The suggestions for joining loops, in the panel and on the floor.
 import icons { Icon }
-import random
 import widgets/toasts
 import ./brush { Position, Stroke }
 import ./curve { scale }
+import ./design_code { encode }
 import ./drawing { Ghosts }
 import ./loops { trace_loops }
 import ./obstacles { describe_obstacle }
+import ./searches { design_of }
 import ./studio
-import ./suggestions { Suggestion, suggest }
-import ./weave { join_loops, other_weave }
+import ./suggestions { Suggestion }
 import ./wording { describe_suggestion }
 
 // These follow the settled design, so that no search slows a stroke down.
-live suggestions = suggest(studio.settled)
+live suggestions = searches.suggestions_for(encode(studio.settled))
 live loop_count = trace_loops(studio.settled).size
 
 // The place in the list of the suggestion that has the pointer or the focus.
@@ -23,20 +23,18 @@ fn accept(suggestion: Suggestion) {
   studio.change_to(studio.settled.painted(suggestion.spot, suggestion.mark))
 }
 
-fn fresh_rng() -> random.Rng { random.new(Random.below(1 << 40)) }
+fn fresh_seed() -> Int { Random.below(1 << 40) }
 
 fn join_all() {
-  var rng = fresh_rng()
-  match join_loops(studio.settled, edit rng) {
-    some(joined) => studio.change_to(joined)
+  match searches.joined(encode(studio.settled), fresh_seed()) {
+    some(joined) => studio.change_to(design_of(joined))
     none => toasts.show("The search found no barriers that would join these loops.")
   }
 }
 
 pub fn weave_again() {
-  var rng = fresh_rng()
-  match other_weave(studio.settled, edit rng) {
-    some(woven) => studio.change_to(woven)
+  match searches.rewoven(encode(studio.settled), fresh_seed()) {
+    some(woven) => studio.change_to(design_of(woven))
     none => toasts.show("The search found no other weave for these dots.")
   }
 }

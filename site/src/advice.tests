@@ -1,9 +1,10 @@
 import test_tabs { BrowserTab, css, open_tab }
 import ./brush { Brush }
-import ./design { GridSize }
+import ./design { Grid, GridSize }
 import ./design_code { encode }
 import ./grid { Spot }
-import ./sketch { Recipe, rectangle }
+import ./sketch { Recipe, full, rectangle }
+import ./suggestions { suggest }
 import ./symmetry { Symmetry }
 import ./visitor { counts, dab, heading, start_pattern, walls }
 
@@ -224,4 +225,22 @@ test "a ring of eight has no suggestion, since a dot in its middle would leave t
   expect tab.texts(css(".obstacle")) == [
     "No single wall or bridge helps. With no dot in the very middle, this symmetry leaves at least two loops. For one loop, set the symmetry to “None”.",
   ]
+}
+
+test "the largest grids get their suggestions, are joined, and are woven anew" {
+  set_time_limit(120s)
+  (columns, rows, symmetry) =
+    each((25, 25, Symmetry.quarter_turn), (25, 15, :two_mirrors), (6, 24, :mirror))
+  design = full(Grid { columns: GridSize(columns), rows: GridSize(rows) }, symmetry: symmetry)
+  tab = open_tab("/#{encode(design)}")
+  expect tab.count(css(".suggestion")) == 3
+  expect tab.texts(css(".suggestion span"))
+    == suggest(design).map(it => describe_suggestion(design, it))
+  for button in ["Join them for me", "Surprise me"] {
+    before = tab.stored(:local, "kolam-design")
+    tab.click(button)
+    expect tab.stored(:local, "kolam-design") != before and heading(tab) == "One unbroken loop"
+    expect counts(tab).starts_with("{columns * rows} dots")
+    expect tab.texts(css(".symmetries [aria-pressed=true]")) == [symmetry.label]
+  }
 }

@@ -1,6 +1,7 @@
 // A page for designing a kolam, joining its lines into one loop, and drawing it on the ground.
 import browser
 import icons { Icon }
+import site
 import widgets/shortcuts
 import widgets/tabs
 import widgets/toasts
@@ -16,6 +17,8 @@ import ./sharing
 import ./sheet { PrintScreen }
 import ./studio
 import ./yard_screen { YardScreen }
+
+const config = site.Config { wasm: ["site/src/searches"] }
 
 table Screen | label: Str {
   design     | "Design"

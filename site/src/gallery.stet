@@ -1,4 +1,5 @@
-// The dialog in which a new design is begun, from a pattern, an empty floor or one that was kept.
+// The dialog in which a new design is begun, from a pattern, row counts, an empty floor or one
+// that was kept.
 import icons { Icon }
 import widgets/dialog
 import ./design { Design, square }
@@ -6,6 +7,7 @@ import ./design_code { encode }
 import ./drawing { Dots, Lines, Picture }
 import ./loops { trace_loops }
 import ./patterns { Pattern }
+import ./row_counts { design_from_rows, read_counts }
 import ./studio
 
 pub view Gallery(on.start, on.close) {
@@ -28,6 +30,7 @@ pub view Gallery(on.start, on.close) {
         <PatternButton pattern={pattern} on.choose={start(value)}/>
       }
     </div>
+    <RowCounts on.choose={start(value)}/>
     <KeptDesigns on.choose={start(value)}/>
     <footer>
       <span class="muted">"Undo brings back what’s on the floor now."</span>
@@ -44,6 +47,38 @@ view PatternButton(pattern: Pattern, on.choose: Design) {
     <Thumbnail design={@design}/>
     <span>"{pattern.label} " <small>"{@design.dots().size} dots"</small></span>
   </button>
+}
+
+view RowCounts(on.choose: Design) {
+  var text = ""
+  var message: Text? = none
+
+  fn submit() {
+    counts = read_counts(@text) catch refusal {
+      @message = refusal.reason()
+      return
+    }
+
+    on.choose(design_from_rows(counts))
+  }
+
+  <form class="by-rows" on.submit={submit()}>
+    <label>
+      "Row counts"
+      <input
+        placeholder="1 3 5 3 1"
+        autocomplete="off"
+        value={edit @text}
+        aria-invalid={@message is not none}
+        aria-describedby="message-rows"
+        on.input={@message = none}
+      />
+    </label>
+    <button>"Start from these rows"</button>
+    <div id="message-rows" aria-live="polite">
+      if @message is some(message) { <small class="field-error">{message}</small> }
+    </div>
+  </form>
 }
 
 view KeptDesigns(on.choose: Design) {

@@ -1,5 +1,5 @@
-import test_tabs { BrowserTab, css, open_tab }
-import ./visitor { counts, dab, heading, start_pattern, walls }
+import test_tabs { css, open_tab }
+import ./visitor { counts, dab, grid, heading, start_pattern, walls }
 
 with test_tabs
 
@@ -34,8 +34,6 @@ test "the grid grows and shrinks between its limits" {
     and tab.is_disabled("Fewer columns")
   expect counts(tab).starts_with("9 dots")
 }
-
-fn grid(tab: BrowserTab) -> Text { tab.texts(css(".sizer output")).join("") }
 
 test "columns and rows change separately, and each change is a step to undo" {
   tab = open_tab("/")

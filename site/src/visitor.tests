@@ -24,3 +24,13 @@ pub fn start_pattern(tab: BrowserTab, name: Str) {
   tab.click("New")
   tab.click(name)
 }
+
+pub fn start_rows(tab: BrowserTab, counts: Str) {
+  tab.click("New")
+  tab.type("Row counts", counts)
+  tab.click("Start from these rows")
+}
+
+pub fn grid(tab: BrowserTab) -> Text { tab.texts(css(".sizer output")).join("") }
+
+pub fn symmetry(tab: BrowserTab) -> Text { tab.texts(css(".symmetries [aria-pressed=true]")).join("") }

@@ -13,6 +13,11 @@
 .gallery footer { display: flex; flex-wrap: wrap; align-items: center; gap: 0.5rem }
 .gallery footer span { flex: 1 1 16rem }
 
+.by-rows { display: flex; flex-flow: row wrap; align-items: end; gap: 0.35rem 0.5rem; max-width: none }
+.by-rows label { flex: 1 1 12rem }
+.by-rows input { background: var(--raised) }
+.by-rows > div { flex-basis: 100%; overflow-wrap: anywhere }
+
 .patterns { display: grid; grid-template-columns: repeat(4, 1fr); gap: 1rem }
 .kept { display: grid; grid-template-columns: repeat(8, 1fr); gap: 0.5rem }
 :is(.patterns, .kept) button { display: grid; grid-template-columns: 100%; gap: 0.35rem; font-weight: 600; text-align: start }

@@ -1,5 +1,5 @@
 // Converts a courtyard between meters and feet.
-import ./courtyard { Courtyard, Dimension, Hundredths, Length, Lengths, Unit }
+import ./courtyard { Courtyard, Dimension, Hundredths, Length, Lengths, Spacing, Unit }
 
 // A unit's length, in tenths of a millimeter.
 table size(unit: Unit) -> Int {
@@ -7,13 +7,31 @@ table size(unit: Unit) -> Int {
   :feet   => 3048
 }
 
+// A tick's length, in twentieths of a millimeter.
+table tick_size(unit: Unit) -> Int {
+  :meters => 100
+  :feet   => 127
+}
+
 spec fn microns(hundredths: Int, unit: Unit) -> Int {
   if unit == :meters { 10000 * hundredths } else { 3048 * hundredths }
 }
 
+spec fn tick_microns(ticks: Int, unit: Unit) -> Int {
+  if unit == :meters { 5000 * ticks } else { 6350 * ticks }
+}
+
+// A blank spacing stays blank, and any other goes to the nearest tick, with halves rounded up.
+spec fn is_spacing_rounded(from: Courtyard, to: Courtyard) -> Bool {
+  before = from.spacing else return to.spacing is none
+  after = to.spacing else return false
+  excess = tick_microns(after, to.unit) - tick_microns(before, from.unit)
+  -tick_microns(1, to.unit) < 2 * excess <= tick_microns(1, to.unit)
+}
+
 // Whether each length of `to` is that of `from` to the nearest hundredth, with halves rounded up.
 spec fn is_rounded(from: Courtyard, to: Courtyard) -> Bool {
-  every dimension: Dimension {
+  is_spacing_rounded(from, to) and every dimension: Dimension {
     excess = microns(to.length(dimension).units, to.unit)
       - microns(from.length(dimension).units, from.unit)
     -microns(1, to.unit) < 2 * excess <= microns(1, to.unit)
@@ -21,7 +39,11 @@ spec fn is_rounded(from: Courtyard, to: Courtyard) -> Bool {
 }
 
 spec fn reads_the_same(a: Courtyard, b: Courtyard) -> Bool {
-  a.unit == b.unit and a.width == b.width and a.depth == b.depth and a.border == b.border
+  a.unit == b.unit
+    and a.width == b.width
+    and a.depth == b.depth
+    and a.border == b.border
+    and a.spacing == b.spacing
 }
 
 // The same courtyard in this unit, or none if a length would come to more than 500.
@@ -42,11 +64,17 @@ pub fn in_unit(courtyard: Courtyard, unit: Unit) -> Courtyard? {
   // What's saved may have been edited, so the old lengths have to agree with these.
   if courtyard.converted_from is some(former)
       and convert_all(former, unit, courtyard.unit) == present {
-    return Courtyard { unit, width: former.width, depth: former.depth, border: former.border }
+    return Courtyard {
+      unit,
+      width: former.width,
+      depth: former.depth,
+      border: former.border,
+      spacing: former.spacing,
+    }
   }
 
-  Lengths { width, depth, border } = try convert_all(present, courtyard.unit, unit)
-  Courtyard { unit, width, depth, border, converted_from: present }
+  Lengths { width, depth, border, spacing } = try convert_all(present, courtyard.unit, unit)
+  Courtyard { unit, width, depth, border, spacing, converted_from: present }
 }
 
 // So however often the unit changes, the lengths only go between the same two sets of numbers.
@@ -57,7 +85,12 @@ pub proof fn comes_back_exactly(courtyard: Courtyard, unit: Unit) {
 }
 
 fn lengths_of(courtyard: Courtyard) -> Lengths {
-  Lengths { width: courtyard.width, depth: courtyard.depth, border: courtyard.border }
+  Lengths {
+    width: courtyard.width,
+    depth: courtyard.depth,
+    border: courtyard.border,
+    spacing: courtyard.spacing,
+  }
 }
 
 fn convert_all(lengths: Lengths, from: Unit, to: Unit) -> Lengths? {
@@ -65,9 +98,18 @@ fn convert_all(lengths: Lengths, from: Unit, to: Unit) -> Lengths? {
     width: try convert(lengths.width, from, to),
     depth: try convert(lengths.depth, from, to),
     border: try convert(lengths.border, from, to),
+    spacing: if lengths.spacing is some(ticks) {
+      some(try convert_spacing(ticks, from, to))
+    } else {
+      none
+    },
   }
 }
 
 fn convert(length: Length, from: Unit, to: Unit) -> Length? {
   Length.of(Hundredths.units((length.units * size(from) + size(to) / 2) / size(to)))
+}
+
+fn convert_spacing(ticks: Spacing, from: Unit, to: Unit) -> Spacing? {
+  Spacing.of((2 * Int(ticks) * tick_size(from) + tick_size(to)) / (2 * tick_size(to)))
 }

@@ -19,3 +19,29 @@ test "old lengths that don't agree with the present ones are ignored" {
   edited = Courtyard { converted_from: Lengths { width: 12, depth: 10, border: 1 } }
   expect in_unit(edited, :feet) == in_unit(Courtyard {}, :feet)
 }
+
+test "every spacing converts as floating point says, and comes back exactly" {
+  for (from, to, least, most) in [(Unit.meters, Unit.feet, 10, 508), (:feet, :meters, 8, 400)] {
+    for ticks in least..=most {
+      courtyard = Courtyard { unit: from, spacing: Spacing(ticks) }
+      meters = F64(ticks) / F64(from.ticks) * from.in_meters
+      wanted = (meters / to.in_meters * F64(to.ticks) + 0.000001).round()
+      there = in_unit(courtyard, to) else panic("it was refused")
+      expect there.spacing.map(it => F64(it)) == wanted and in_unit(there, from) == courtyard
+    }
+  }
+}
+
+test "changing the spacing, or any length, makes all four convert afresh" {
+  var courtyard = in_unit(Courtyard { spacing: 40 }, :feet) else panic("it was refused")
+  courtyard.choose_spacing(31)
+  expect in_unit(courtyard, :meters)?.spacing == 40
+  if each(true, false) {
+    courtyard.measure(:width, 20)
+  } else {
+    courtyard.choose_spacing(none)
+    courtyard.choose_spacing(31)
+  }
+
+  expect in_unit(courtyard, :meters)?.spacing == 39
+}

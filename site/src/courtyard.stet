@@ -15,19 +15,30 @@ pub Unit is Json
 pub type Hundredths = Decimal(2)
 pub type Length = Hundredths where 0 <= it <= 500
 
-pub data Lengths { width: Length, depth: Length, border: Length }
+// A spacing that someone has chosen, in ticks. It's 5 to 254 cm, or 2 to 100 in.
+pub type Spacing = Int where 8 <= it <= 508
+
+pub table is_spacing(unit: Unit, ticks: Int) -> Bool {
+  :meters | 10..=508 => true
+  :feet   | 8..=400  => true
+  _       | _        => false
+}
+
+pub data Lengths { width: Length, depth: Length, border: Length, spacing: Spacing? = none }
 
 pub Lengths is Json
 
-// `border` is the strip that's left clear along each edge, for people to walk on. `converted_from`
-// has the lengths in the other unit, if these were converted from them.
+// `border` is the strip that's left clear along each edge, for people to walk on. With no
+// `spacing`, the widest that fits is used. `converted_from` has the lengths in the other unit, if
+// these were converted from them.
 pub data Courtyard {
   unit: Unit = :meters,
   width: Length = 4,
   depth: Length = 3.5,
   border: Length = 0.3,
+  spacing: Spacing? = none,
   converted_from: Lengths? = none,
-}
+} where spacing is not some(ticks) or is_spacing(unit, ticks)
 
 pub Courtyard is Json
 
@@ -52,6 +63,11 @@ pub fn Courtyard.measure(edit self, dimension: Dimension, length: Length) {
     :depth => @depth = length
     :border => @border = length
   }
+}
+
+pub fn Courtyard.choose_spacing(edit self, spacing: Spacing?) {
+  if spacing != @spacing { @converted_from = none }
+  @spacing = spacing
 }
 
 // The smallest rectangle of places that holds every dot. `left` and `top` are spots' coordinates.
@@ -96,7 +112,7 @@ pub fn extent_of(design: Design) -> Extent? {
 pub data Layout { extent: Extent, spacing: Int, from_left: Int, from_top: Int }
 
 // Each dot needs a square as wide as the spacing, and its part of the line stays inside that.
-spec fn fits(courtyard: Courtyard, extent: Extent, spacing: Int) -> Bool {
+pub spec fn fits(courtyard: Courtyard, extent: Extent, spacing: Int) -> Bool {
   borders = 2 * courtyard.border.units * courtyard.unit.ticks
   100 * spacing * extent.columns + borders <= courtyard.width.units * courtyard.unit.ticks
     and 100 * spacing * extent.rows + borders <= courtyard.depth.units * courtyard.unit.ticks
@@ -104,6 +120,15 @@ spec fn fits(courtyard: Courtyard, extent: Extent, spacing: Int) -> Bool {
 
 spec fn is_widest(courtyard: Courtyard, extent: Extent, spacing: Int) -> Bool {
   spacing >= 1 and fits(courtyard, extent, spacing) and not fits(courtyard, extent, spacing + 1)
+}
+
+// It's the chosen spacing whenever that fits, and otherwise the widest that does.
+spec fn is_right_spacing(courtyard: Courtyard, extent: Extent, spacing: Int) -> Bool {
+  if courtyard.spacing is some(chosen) and fits(courtyard, extent, chosen) {
+    spacing == chosen
+  } else {
+    is_widest(courtyard, extent, spacing)
+  }
 }
 
 // The largest spacing at which the dots fit, or none if the border leaves no room for them.
@@ -174,7 +199,7 @@ spec fn to_border(courtyard: Courtyard, side: Length, at: Int) -> Int {
 
 spec fn is_best(courtyard: Courtyard, layout: Layout) -> Bool {
   (extent, spacing) = (layout.extent, layout.spacing)
-  is_widest(courtyard, extent, spacing)
+  is_right_spacing(courtyard, extent, spacing)
     and is_centered(courtyard, courtyard.width, layout.from_left, spacing * (extent.columns - 1))
     and is_centered(courtyard, courtyard.depth, layout.from_top, spacing * (extent.rows - 1))
 }
@@ -185,18 +210,40 @@ spec fn is_centered(courtyard: Courtyard, side: Length, from: Int, span: Int) ->
   -100 <= after - 100 * from <= 100
 }
 
-// Makes the design as large as it can be, in the middle of the courtyard.
+// Puts the design in the middle of the courtyard, as large as it and the chosen spacing allow.
 pub fn lay_out(courtyard: Courtyard, extent: Extent) -> Layout? {
   claim (result is none) == not fits(courtyard, extent, 1)
   claim if result is some(layout) { layout.extent == extent and is_best(courtyard, layout) }
 
-  spacing = try widest_spacing(courtyard, extent)
+  widest = try widest_spacing(courtyard, extent)
+  spacing = if courtyard.spacing is some(chosen) and chosen <= widest {
+    Int(chosen)
+  } else {
+    widest
+  }
+
   Layout {
     extent,
     spacing,
     from_left: courtyard.centered(courtyard.width, spacing * (extent.columns - 1)),
     from_top: courtyard.centered(courtyard.depth, spacing * (extent.rows - 1)),
   }
+}
+
+// The spacing that was chosen, if the design is laid out at another since that one is too wide.
+pub fn spacing_passed_over(design: Design, courtyard: Courtyard) -> Spacing? {
+  claim if place_dots(design, courtyard) is some(layout) and courtyard.spacing is some(chosen) {
+    if fits(courtyard, layout.extent, chosen) {
+      layout.spacing == chosen and result is none
+    } else {
+      layout.spacing < chosen and result == chosen
+    }
+  } else {
+    result is none
+  }
+
+  layout = try place_dots(design, courtyard)
+  if courtyard.spacing == layout.spacing { none } else { courtyard.spacing }
 }
 
 // Where a span starts if it's in the middle of a side, to the nearest tick.

@@ -33,3 +33,18 @@ test "no dot is put on the border or outside the courtyard" (recipe: Recipe, cou
     expect border <= 100 * layout.row_at(dot.y) <= courtyard.depth.units * ticks - border
   }
 }
+
+test "a chosen spacing is used up to the widest that fits, and the dots stay centered" {
+  design = rectangle(5, 3)
+  for (chosen, spacing, from_left, from_top) in [
+    (60, 60, 480, 140), (100, 100, 400, 100), (101, 100, 400, 100),
+  ] {
+    courtyard = Courtyard { width: 6, depth: 2, border: 0.25, spacing: Spacing(chosen) }
+    extent = Extent { left: -4, top: -4, columns: 5, rows: 3 }
+    expect place_dots(design, courtyard) == Layout { extent, spacing, from_left, from_top }
+    expect spacing_passed_over(design, courtyard) == if chosen == 101 { 101 } else { none }
+  }
+}
+
+expect json.try_decode<Courtyard>(`{"unit":"meters","spacing":508}`)?.spacing == 508
+expect json.try_decode<Courtyard>(`{"unit":"feet","spacing":508}`) is none

@@ -5,9 +5,11 @@ import ./curve { radius, scale }
 import ./design { Design, is_orderly }
 import ./grid { Spot }
 
-pub table Unit | label: Str | symbol: Str | ticks: Int | in_meters: F64 {
-  meters       | "Meters"   | "m"         | 200        | 1.0
-  feet         | "Feet"     | "ft"        | 48         | 0.3048
+// A spacing is entered in the small unit.
+pub table Unit | label: Str | symbol: Str | ticks: Int | in_meters: F64 | small_symbol: Str
+    | small_ticks: Int {
+  meters | "Meters" | "m"  | 200 | 1.0    | "cm" | 2
+  feet   | "Feet"   | "ft" | 48  | 0.3048 | "in" | 4
 }
 
 pub Unit is Json
@@ -18,11 +20,28 @@ pub type Length = Hundredths where 0 <= it <= 500
 // A spacing that someone has chosen, in ticks. It's 5 to 254 cm, or 2 to 100 in.
 pub type Spacing = Int where 8 <= it <= 508
 
-pub table is_spacing(unit: Unit, ticks: Int) -> Bool {
+table is_spacing(unit: Unit, ticks: Int) -> Bool {
   :meters | 10..=508 => true
   :feet   | 8..=400  => true
   _       | _        => false
 }
+
+// The spacing that's this many centimeters or inches, or none if that can't be chosen.
+pub fn Unit.read_spacing(self, number: Hundredths) -> Spacing? {
+  claim (result is not none) == match self {
+    :meters => 500 <= number.units <= 25400 and number.units % 50 == 0
+    :feet => 200 <= number.units <= 10000 and number.units % 25 == 0
+  }
+
+  claim if result is some(ticks) { 100 * ticks == number.units * @small_ticks }
+
+  per_tick = 100 / @small_ticks
+  ticks = number.units / per_tick
+  if number.units % per_tick == 0 and is_spacing(self, ticks) { Spacing(ticks) } else { none }
+}
+
+// A spacing as someone would enter it, such as "20" or "7.75".
+pub fn Unit.write_spacing(self, ticks: Spacing) -> Text { "{F64(ticks) / F64(@small_ticks)}" }
 
 pub data Lengths { width: Length, depth: Length, border: Length, spacing: Spacing? = none }
 

@@ -48,3 +48,12 @@ test "a chosen spacing is used up to the widest that fits, and the dots stay cen
 
 expect json.try_decode<Courtyard>(`{"unit":"meters","spacing":508}`)?.spacing == 508
 expect json.try_decode<Courtyard>(`{"unit":"feet","spacing":508}`) is none
+
+test "every spacing reads back from what its field shows" {
+  for unit in Unit.all {
+    for ticks in 8..=508 {
+      number = Hundredths.read(unit.write_spacing(Spacing(ticks))) else panic("it's no number")
+      expect (unit.read_spacing(number) == ticks) == is_spacing(unit, ticks)
+    }
+  }
+}

@@ -1,6 +1,5 @@
 // The sheet to print and take to the courtyard.
 import icons { Icon }
-import ./courtyard { Dimension }
 import ./drawing { Dots, Labels, Lines, Picture }
 import ./guide { moves_per_picture }
 import ./measures { dot_rows }
@@ -8,7 +7,7 @@ import ./player
 import ./progress { Progress }
 import ./studio
 import ./wording { describe_move }
-import ./yard
+import ./yard { Field }
 import ./yard_screen { DotTable, Figures }
 
 pub view PrintScreen() {
@@ -68,11 +67,18 @@ view RefusedEntries() {
   if yard.refused.is_empty() { return }
 
   <div class="alert warning refused">
-    for dimension in Dimension.all.filter(it => yard.refused.has(it)) {
-      used = "{yard.courtyard.length(dimension)} {yard.courtyard.unit.symbol}"
-      <p>"The entry for the {dimension.name} was refused, so this sheet uses {used}."</p>
+    for field in yard.fields.filter(it => yard.refused.has(it)) key field.noun() {
+      <p>"The entry for the {field.noun()} was refused, so this sheet uses {used_for(field)}."</p>
     }
   </div>
+}
+
+fn used_for(field: Field) -> Text {
+  unit = yard.courtyard.unit
+  match field {
+    :length(dimension) => "{yard.courtyard.length(dimension)} {unit.symbol}"
+    :spacing => yard.layout.map(layout => unit.show(layout.spacing)) else "none"
+  }
 }
 
 view StepPicture(from: Int) {

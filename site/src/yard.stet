@@ -3,8 +3,16 @@ import editing { Draft }
 import storage
 import widgets/toasts
 import ./conversion { in_unit }
-import ./courtyard { Courtyard, Dimension, Hundredths, Length, Unit, place_dots }
+import ./courtyard { Courtyard, Dimension, Hundredths, Length, Unit, place_dots, spacing_passed_over }
 import ./studio
+
+pub type Field = length(Dimension) | spacing
+
+pub const fields: List<Field> = [:length(:width), :length(:depth), :length(:border), :spacing]
+
+pub fn Field.noun(self) -> Str {
+  if self is :length(dimension) { dimension.name } else { "spacing" }
+}
 
 // What a field holds, which needn't be a number.
 pub type Entry = Draft<Hundredths>
@@ -14,9 +22,10 @@ live saved = storage.slot("kolam-courtyard", Courtyard {})
 pub live courtyard = @saved.value
 
 pub live layout = place_dots(studio.settled, @courtyard)
+pub live too_wide = spacing_passed_over(studio.settled, @courtyard)
 
 // These are kept here since a field goes with its screen.
-pub var refused = Map<Dimension, Entry>()
+pub var refused = Map<Field, Entry>()
 
 task forget_refused {
   restart on @courtyard.unit
@@ -24,17 +33,37 @@ task forget_refused {
   @refused.clear()
 }
 
-pub fn entry_for(dimension: Dimension) -> Entry {
-  @refused.get(dimension) else Entry.of(@courtyard.length(dimension))
+pub fn entry_for(field: Field) -> Entry {
+  if @refused.get(field) is some(entry) { return entry }
+  if field is :length(dimension) { return Entry.of(@courtyard.length(dimension)) }
+  var written = Entry.blank()
+  if @courtyard.spacing is some(ticks) { editing.enter(edit written, @courtyard.unit.write_spacing(ticks)) }
+  written
 }
 
-pub fn enter(dimension: Dimension, entry: Entry) {
-  if entry.value() is some(number) and Length.of(number) is some(length) {
-    _ = @refused.swap_remove(dimension)
-    @saved.change(it => it.measure(dimension, length))
-  } else {
-    @refused[dimension] = entry
+pub fn enter(field: Field, entry: Entry) {
+  is_taken = match field {
+    :length(dimension) => take_length(dimension, entry)
+    :spacing => take_spacing(entry)
   }
+
+  if is_taken { _ = @refused.swap_remove(field) } else { @refused[field] = entry }
+}
+
+fn take_length(dimension: Dimension, entry: Entry) -> Bool {
+  length = Length.of(entry.value() else return false) else return false
+  @saved.change(it => it.measure(dimension, length))
+  true
+}
+
+fn take_spacing(entry: Entry) -> Bool {
+  unit = @courtyard.unit
+  spacing = if entry.value() is some(number) { unit.read_spacing(number) } else { none }
+  if spacing is none and not entry.text().is_blank() { return false }
+
+  // Another tab may just have changed the unit, in which these ticks would be another length.
+  @saved.change(it => if it.unit == unit { it.choose_spacing(spacing) })
+  true
 }
 
 pub fn choose_unit(unit: Unit) {

@@ -3,7 +3,7 @@ import extra/data_table
 import ./courtyard { Dimension, Unit }
 import ./measures { dot_rows, figures, grams_per_meter, is_cramped }
 import ./studio
-import ./yard { Entry }
+import ./yard { Entry, Field }
 import ./yard_plan { YardPlan }
 
 pub view YardScreen() {
@@ -42,49 +42,60 @@ view Measurements() {
     }
   </div>
   <div class="measurements">
-    for dimension in Dimension.all { <LengthField dimension={dimension}/> }
+    for dimension in Dimension.all { <LengthField field={:length(dimension)}/> }
   </div>
   <small class="muted">"The border is left clear on every side, for people to walk on."</small>
+  <div class="spacing"><LengthField field={:spacing}/></div>
 }
 
-view LengthField(dimension: Dimension) {
-  var entry = yard.entry_for(dimension)
+view LengthField(field: Field) {
+  var entry = yard.entry_for(field)
   var is_typing = false
 
-  live message = yard.refused.get(dimension).map(refused => explain_refusal(refused))
+  live message =
+    yard.refused.get(field).map(refused => explain_refusal(field, refused, yard.courtyard.unit))
 
   task follow_courtyard {
     run while not @is_typing
-    restart on yard.entry_for(dimension)
+    restart on yard.entry_for(field)
 
-    @entry = yard.entry_for(dimension)
+    @entry = yard.entry_for(field)
   }
 
   fn finish_typing() {
-    if @is_typing { yard.enter(dimension, @entry) }
+    if @is_typing { yard.enter(field, @entry) }
     @is_typing = false
   }
 
   <div>
     <label>
-      "{dimension.label} ({yard.courtyard.unit.symbol})"
+      match field {
+        :length(dimension) => "{dimension.label} ({yard.courtyard.unit.symbol})"
+        :spacing => "Spacing ({yard.courtyard.unit.small_symbol})"
+      }
       <input
         inputmode="decimal"
+        placeholder={if field == :spacing { "Widest that fits" } else { none }}
         value={edit @entry}
         aria-invalid={@message is not none}
-        aria-describedby="message-{dimension.name}"
+        aria-describedby="message-{field.noun()}"
         on.input={@is_typing = true}
         on.keydown.enter={finish_typing()}
         on.blur={finish_typing()}
       />
     </label>
-    <div id="message-{dimension.name}" aria-live="polite">
+    <div id="message-{field.noun()}" aria-live="polite">
       if @message is some(message) { <small class="field-error">{message}</small> }
     </div>
   </div>
 }
 
-fn explain_refusal(entry: Entry) -> Text {
+fn explain_refusal(field: Field, entry: Entry, unit: Unit) -> Text {
+  if field == :spacing {
+    range = if unit == :meters { "5 to 254 cm, in halves" } else { "2 to 100 in, in quarters" }
+    return "Enter a plain number from {range}, or leave it blank."
+  }
+
   if entry.text().is_blank() { return "This is required." }
   if entry.value() is none {
     "Enter a plain number such as 1.50, with at most 2 decimal places."
@@ -95,16 +106,22 @@ fn explain_refusal(entry: Entry) -> Text {
 
 pub view Figures() {
   layout = yard.layout else return
+  unit = yard.courtyard.unit
 
+  if yard.too_wide is some(chosen) {
+    <p class="alert warning too-wide" role="status">
+      "A spacing of {unit.write_spacing(chosen)} {unit.small_symbol} doesn’t fit, so this is the widest that does, {unit.show(layout.spacing)}."
+    </p>
+  }
   <dl class="figures">
-    for figure in figures(studio.settled, yard.courtyard.unit, layout) {
+    for figure in figures(studio.settled, unit, layout) {
       <div><dt>{figure.label}</dt><dd>{figure.value}</dd></div>
     }
   </dl>
   <small class="muted">
     "The flour is a guess, at {grams_per_meter} g for each meter of line."
   </small>
-  if is_cramped(yard.courtyard.unit, layout) {
+  if is_cramped(unit, layout) {
     <p class="alert warning">
       "These dots are too close to draw between. Use fewer, or more room."
     </p>

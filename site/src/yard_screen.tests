@@ -117,6 +117,8 @@ test "a length may have the decimal mark of the reader's language" {
   tab.click("Courtyard")
   enter(tab, "Width (m)", "5,5")
   expect tab.texts(css(".dimensions text")) == ["5.50 m", "3.50 m"]
+  enter(tab, "Spacing (cm)", "20,5")
+  expect spacing(tab) == "20.5 cm"
 }
 
 test "two tabs that measure the courtyard keep each other's lengths" {
@@ -319,4 +321,96 @@ test "a length that would come to more than 500 keeps the unit, and that's expla
   before = lengths(tab, "m")
   tab.click("Feet")
   expect lengths(tab, "m") == before and before.has("152.41") and tab.is_visible(reason)
+}
+
+fn open_lotus() -> BrowserTab {
+  tab = open_tab("/")
+  tab.click("Courtyard")
+  tab
+}
+
+test "the figures, the table, the plan and the sheet follow my spacing" {
+  tab = open_lotus()
+  expect tab.value("Spacing (cm)") == "" and spacing(tab) == "32 cm"
+  enter(tab, "Spacing (cm)", "25")
+  (ground, dots) = (tab.bounding_box(css(".ground")), tab.bounding_box(css(".plan .dots")))
+  centimeter = ground.width / 400.0
+  expect ((dots.x - ground.x) / centimeter).is_near(100.0, 1.0)
+  expect ((dots.y - ground.y) / centimeter).is_near(75.0, 1.0)
+  expect (dots.width / centimeter).is_near(200.0, 2.0)
+  for screen in ["Courtyard", "Print"] {
+    tab.click(screen)
+    expect tab.texts(css(".figures dd"))[..2] == ["25 cm", "200 cm × 200 cm"]
+    expect tab.texts(css("tbody tr"))[4] == "5 9 A–I 175 cm 100 cm"
+    expect tab.count(css(".warning")) == 0
+  }
+}
+
+test "a spacing that's too wide is kept and warned of, until it fits or is cleared" {
+  warning = "A spacing of 40 cm doesn’t fit, so this is the widest that does, 32 cm."
+  tab = open_lotus()
+  enter(tab, "Spacing (cm)", "40")
+  for screen in ["Print", "Courtyard"] {
+    tab.click(screen)
+    expect spacing(tab) == "32 cm" and tab.texts(css(".warning")) == [warning]
+  }
+
+  expect tab.value("Spacing (cm)") == "40"
+  match each("clear it", "just fit", "smaller design") {
+    "clear it" => enter(tab, "Spacing (cm)", " ")
+    "just fit" => enter(tab, "Spacing (cm)", "32")
+    else => {
+      start_pattern(tab, "Bud")
+      tab.click("Courtyard")
+      expect spacing(tab) == "40 cm" and tab.count(css(".warning")) == 0
+      return
+    }
+  }
+
+  expect spacing(tab) == "32 cm" and tab.count(css(".warning, .field-error")) == 0
+}
+
+test "a refused spacing stays in its field, and the sheet gives the one that was used" {
+  (before, used) = each(("", "32 cm"), ("25", "25 cm"), ("40", "32 cm"))
+  tab = open_lotus()
+  enter(tab, "Spacing (cm)", before)
+  for entry in ["4.5", "20.3", "255", "wide", "0", "-20"] {
+    tab.type("Spacing (cm)", entry)
+    tab.click("Print")
+    expect tab.is_visible("The entry for the spacing was refused, so this sheet uses {used}.")
+    tab.click("Courtyard")
+    expect tab.value("Spacing (cm)") == entry and spacing(tab) == used
+    expect tab.texts(css(".field-error"))
+      == ["Enter a plain number from 5 to 254 cm, in halves, or leave it blank."]
+  }
+
+  tab.click("Feet")
+  expect tab.count(css(".field-error")) == 0
+  enter(tab, "Spacing (in)", "100.25")
+  expect tab.texts(css(".field-error"))
+    == ["Enter a plain number from 2 to 100 in, in quarters, or leave it blank."]
+  enter(tab, "Spacing (in)", "")
+  expect tab.count(css(".field-error")) == 0
+}
+
+test "my spacing converts, and comes back exactly after a reload" {
+  tab = open_lotus()
+  tab.click("Feet")
+  expect tab.value("Spacing (in)") == ""
+  tab.click("Meters")
+  expect tab.value("Spacing (cm)") == ""
+  enter(tab, "Spacing (cm)", "20")
+  tab.click("Feet")
+  expect tab.value("Spacing (in)") == "7.75" and spacing(tab) == "7¾ in"
+  tab.reload()
+  tab.click("Courtyard")
+  tab.click("Meters")
+  expect tab.value("Spacing (cm)") == "20" and spacing(tab) == "20 cm"
+}
+
+test "a spacing isn't saved in a unit that another tab has just left" {
+  tab = open_lotus()
+  tab.store(:local, "kolam-courtyard", `{"unit":"feet","width":12,"depth":10}`, is_heard: false)
+  enter(tab, "Spacing (cm)", "250")
+  expect tab.value("Spacing (in)") == "" and tab.value("Width (ft)") == "12.00"
 }

@@ -7,8 +7,8 @@
 
 .panel .segmented { align-self: start }
 .measurements { display: grid; grid-template-columns: repeat(3, minmax(0, 1fr)); align-items: start; gap: 0.5rem }
-.measurements input { background: var(--raised) }
-.measurements input[aria-invalid=true] { border-color: var(--destructive) }
+:is(.measurements, .spacing) input { background: var(--raised) }
+:is(.measurements, .spacing) input[aria-invalid=true] { border-color: var(--destructive) }
 
 .figures { display: grid; grid-template-columns: 1fr 1fr; gap: 0.7rem 1rem; margin: 0 }
 .figures dt { color: var(--muted-foreground); font-size: 0.85rem }

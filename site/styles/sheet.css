@@ -11,7 +11,7 @@
 .overview { display: grid; grid-template-columns: 1.1fr 1fr; align-items: center; gap: 1.5rem }
 .overview > div { display: grid; gap: 0.7rem }
 .row-counts { color: #a8321c; font-size: 1.1rem; font-weight: 600 }
-.sheet .refused { display: grid; gap: 0.25rem; border: 1px solid; font-weight: 600 }
+.sheet :is(.refused, .too-wide) { display: grid; gap: 0.25rem; border: 1px solid; font-weight: 600 }
 
 .pictures { display: grid; grid-template-columns: repeat(2, 1fr); gap: 0.75rem 1.5rem; margin-top: 0.5rem }
 .pictures figure { margin: 0; padding-top: 0.4rem; border-top: 1px solid #ddd; break-inside: avoid }

@@ -16,7 +16,7 @@ import ./player
 import ./sharing
 import ./sheet { PrintScreen }
 import ./studio
-import ./yard_screen { YardScreen }
+import ./yard_screen { EmptyFloor, YardScreen }
 
 const config = site.Config { wasm: ["site/src/searches"] }
 
@@ -113,17 +113,14 @@ view TopBar() {
 }
 
 view CurrentScreen() {
-  if @screen != :design and studio.settled.dots().is_empty() {
-    <div class="stage bare">
-      <p class="notice">"There are no dots on the floor yet."</p>
-      <button class="primary" on.click={show(:design)}>"Set some dots"</button>
-    </div>
+  if @screen is :guide | :print and studio.settled.dots().is_empty() {
+    <div class="stage bare"><EmptyFloor on.set_dots={show(:design)}/></div>
     return
   }
 
   match @screen {
     :design => <DesignScreen on.done={show(:courtyard)}/>
-    :courtyard => <YardScreen/>
+    :courtyard => <YardScreen on.set_dots={show(:design)}/>
     :guide => <GuideScreen/>
     :print => <PrintScreen/>
   }

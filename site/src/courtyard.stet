@@ -162,7 +162,7 @@ pub fn widest_spacing(courtyard: Courtyard, extent: Extent) -> Int? {
 }
 
 // The whole ticks between the borders of one side.
-fn Courtyard.room(self, side: Length) -> Int {
+pub fn Courtyard.room(self, side: Length) -> Int {
   max(0, side.units - 2 * @border.units) * @unit.ticks / 100
 }
 
@@ -202,7 +202,7 @@ proof fn keeps_clear(courtyard: Courtyard, layout: Layout, dot: Spot) {
 }
 
 // Whether everything within this reach of a dot, in a drawing's units, is inside the border.
-spec fn is_clear(courtyard: Courtyard, layout: Layout, dot: Spot, reach: Int) -> Bool {
+pub spec fn is_clear(courtyard: Courtyard, layout: Layout, dot: Spot, reach: Int) -> Bool {
   gap = min(
     to_border(courtyard, courtyard.width, layout.column_at(dot.x)),
     to_border(courtyard, courtyard.depth, layout.row_at(dot.y)),

@@ -113,3 +113,24 @@ fn weave_once(design: Design, edit rng: Rng) -> Design {
 
   join_loops(woven, edit rng) else woven
 }
+
+// Adds walls at random, up to a third of the gaps, leaving out each that would make more loops. On
+// a large grid, that gives one loop without bridges far sooner than joining random walls does.
+pub fn weave_walls(design: Design, edit rng: Rng) -> Design {
+  claim have_same_dots(result, design)
+
+  var woven = copy design, count = trace_loops(design).size
+  var gaps = one_of_each(design, design.gaps()), walls = 0
+  rng.shuffle(edit gaps)
+  for gap in gaps {
+    invariant have_same_dots(woven, design)
+
+    trial = woven.painted(gap, :wall)
+    trial_count = trace_loops(trial).size
+    if trial_count < count or (trial_count == count and 3 * walls < gaps.size) {
+      (woven, count, walls) = (trial, trial_count, walls + 1)
+    }
+  }
+
+  woven
+}

@@ -1,4 +1,6 @@
+import ./courtyard { Courtyard }
 import ./design { Grid, Mark, square }
+import ./fill { fill }
 import ./guide { plan_moves }
 import ./sketch { Recipe, every_grid, rectangle, sketch }
 
@@ -106,6 +108,12 @@ test "the words alone are enough to draw each segment once, in order" (recipe: R
 
 test "the words are enough on every grid" {
   for design in every_grid() { draw_from_words(design) }
+}
+
+test "the words are enough for a filled courtyard's 900 segments" {
+  design = fill(Courtyard { width: 12, depth: 5, spacing: 90 }).design
+  expect design.dots().size == 225
+  draw_from_words(design)
 }
 
 fn draw_from_words(design: Design) {

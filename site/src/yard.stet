@@ -4,6 +4,7 @@ import storage
 import widgets/toasts
 import ./conversion { in_unit }
 import ./courtyard { Courtyard, Dimension, Hundredths, Length, Unit, place_dots, spacing_passed_over }
+import ./fill { fill }
 import ./studio
 
 pub type Field = length(Dimension) | spacing
@@ -75,3 +76,23 @@ pub fn choose_unit(unit: Unit) {
     )
   }
 }
+
+pub fn fill_courtyard() {
+  if fields.first_where(field => @refused.has(field)) is some(field) {
+    return decline("The entry for the {field.noun()} was refused. Correct it, and then fill the courtyard.")
+  }
+
+  filling = fill(@courtyard) catch refusal {
+    return decline(match refusal {
+      :no_spacing => "Enter a spacing to fill the courtyard at."
+      :too_little_room => "At this spacing, there isn’t room for 3 dots each way inside the border."
+    })
+  }
+
+  studio.replace_with(filling.design)
+  if filling.has_room_left {
+    toasts.show("A grid stops at 25 dots each way, so some room is left over.")
+  }
+}
+
+fn decline(reason: Text) { toasts.show(reason, kind: :warning) }

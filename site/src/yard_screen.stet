@@ -1,4 +1,5 @@
 // The screen where the design is scaled to the courtyard.
+import browser
 import extra/data_table
 import ./courtyard { Dimension, Unit }
 import ./measures { dot_rows, figures, grams_per_meter, is_cramped }
@@ -6,11 +7,13 @@ import ./studio
 import ./yard { Entry, Field }
 import ./yard_plan { YardPlan }
 
-pub view YardScreen() {
+pub view YardScreen(on.set_dots) {
   <div class="stage">
     <div class="canvas">
       if yard.layout is some(layout) {
         <YardPlan design={studio.settled} courtyard={yard.courtyard} layout={layout}/>
+      } else if studio.settled.dots().is_empty() {
+        <EmptyFloor on.set_dots={on.set_dots()}/>
       } else {
         <p class="notice" role="alert">
           "There’s no room for the dots. Make the courtyard larger, or its border narrower."
@@ -26,10 +29,19 @@ pub view YardScreen() {
     if yard.layout is not none {
       <section><Figures/></section>
     }
-    <section>
-      <h3>"Dots in each row"</h3>
-      <DotTable/>
-    </section>
+    if not studio.settled.dots().is_empty() {
+      <section>
+        <h3>"Dots in each row"</h3>
+        <DotTable/>
+      </section>
+    }
+  </div>
+}
+
+pub view EmptyFloor(on.set_dots) {
+  <div class="empty-floor">
+    <p class="notice">"There are no dots on the floor yet."</p>
+    <button class="primary" on.click={on.set_dots()}>"Set some dots"</button>
   </div>
 }
 
@@ -45,7 +57,29 @@ view Measurements() {
     for dimension in Dimension.all { <LengthField field={:length(dimension)}/> }
   </div>
   <small class="muted">"The border is left clear on every side, for people to walk on."</small>
-  <div class="spacing"><LengthField field={:spacing}/></div>
+  <div class="spacing">
+    <LengthField field={:spacing}/>
+
+    // A field that's left may gain or lose its message, which would move this from under a press.
+    // So the field keeps the focus until the click.
+    <button
+      id="fill"
+      class="primary"
+      on.mousedown={event.prevent_default()}
+      on.click={fill_courtyard()}
+    >
+      "Fill the courtyard"
+    </button>
+  </div>
+}
+
+action fill_courtyard() {
+  skip if running
+
+  document.active_element?.blur()
+  await next_draw()
+  Window.focus("fill")
+  yard.fill_courtyard()
 }
 
 view LengthField(field: Field) {

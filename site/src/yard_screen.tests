@@ -1,6 +1,6 @@
 import random
 import test_tabs { BrowserTab, css, open_blank_tab, open_tab, wait }
-import ./visitor { start_pattern }
+import ./visitor { counts, grid, heading, start_pattern, symmetry }
 
 with test_tabs
 
@@ -413,4 +413,93 @@ test "a spacing isn't saved in a unit that another tab has just left" {
   tab.store(:local, "kolam-courtyard", `{"unit":"feet","width":12,"depth":10}`, is_heard: false)
   enter(tab, "Spacing (cm)", "250")
   expect tab.value("Spacing (in)") == "" and tab.value("Width (ft)") == "12.00"
+}
+
+const fill_button = "Fill the courtyard"
+
+test "a courtyard of 12 by 5 meters is filled, once, and that's one step to undo" {
+  tab = open_lotus()
+  enter(tab, "Width (m)", "12")
+  enter(tab, "Depth (m)", "5")
+  tab.type("Spacing (cm)", "45")
+  tab.click(fill_button)
+  expect tab.texts(css(".figures dd"))[..2] == ["45 cm", "1080 cm × 360 cm"]
+  expect tab.texts(css("tbody tr"))
+    == List.filled_by(9, i => "{i + 1} 25 A–Y {70 + 45 * i} cm 60 cm")
+  expect tab.count(css(".warning")) == 0 and not tab.has_text(css("body"), "room is left over")
+  filled = tab.stored(:local, "kolam-design")
+  tab.click(fill_button)
+  expect tab.stored(:local, "kolam-design") == filled and tab.stored(:local, "kolam-kept") is none
+
+  tab.click("Copy link")
+  friend = open_tab("/#{tab.copied()?.cut('#').1 else ""}", browser: "friend")
+  tab.click("Design")
+  for each_tab in [tab, friend] {
+    expect grid(each_tab) == "25 × 9" and counts(each_tab) == "225 dots · 900 segments"
+    expect symmetry(each_tab) == "Two mirrors" and heading(each_tab) == "One unbroken loop"
+    expect each_tab.stored(:local, "kolam-design") == filled
+  }
+
+  tab.click("Undo")
+  expect heading(tab) == "7 loops" and tab.is_disabled("Undo")
+}
+
+test "a courtyard that's larger than any grid is filled in its middle, and that's said" {
+  tab = open_lotus()
+  enter(tab, "Width (m)", "20")
+  enter(tab, "Depth (m)", "20")
+  enter(tab, "Spacing (cm)", "30")
+  tab.click(fill_button)
+  expect tab.is_visible("A grid stops at 25 dots each way, so some room is left over.")
+  expect tab.count(css("tbody tr")) == 25
+    and tab.texts(css("tbody tr"))[0] == "1 25 A–Y 640 cm 640 cm"
+}
+
+test "a courtyard that can't be filled is told why, and nothing changes" {
+  correct = "was refused. Correct it, and then fill the courtyard."
+  (field, entry, reason) = each(
+    ("Spacing (cm)", "", "Enter a spacing to fill the courtyard at."),
+    (
+      "Spacing (cm)",
+      "97",
+      "At this spacing, there isn’t room for 3 dots each way inside the border.",
+    ),
+    ("Spacing (cm)", "20.3", "The entry for the spacing {correct}"),
+    ("Border (m)", "1m", "The entry for the border {correct}"),
+  )
+  tab = open_lotus()
+  enter(tab, "Spacing (cm)", "20")
+  tab.type(field, entry)
+  tab.click(fill_button)
+  expect tab.is_visible(reason)
+  tab.click("Design")
+  expect heading(tab) == "7 loops" and tab.is_disabled("Undo")
+}
+
+test "one press fills the courtyard, though it also takes a field's message away" {
+  tab = open_lotus()
+  enter(tab, "Spacing (cm)", "20")
+  enter(tab, "Depth (m)", "deep")
+  tab.type("Depth (m)", "3.5")
+  tab.point_at(fill_button, 20.0, 4.0)
+  tab.pointer_down()
+  wait(100ms)
+  tab.pointer_up()
+  expect tab.count(css("tbody tr")) == 13 and tab.count(css(".field-error")) == 0
+}
+
+test "Fill keeps the work that it replaces, and works on an empty floor too" {
+  tab = open_tab("/")
+  tab.click("Clear barriers")
+  tab.click("Courtyard")
+  enter(tab, "Spacing (cm)", "96.5")
+  tab.click(fill_button)
+  start_pattern(tab, "Empty 9 × 9")
+  tab.click("Courtyard")
+  enter(tab, "Spacing (cm)", "20.5")
+  tab.click(fill_button)
+  tab.reload()
+  expect grid(tab) == "15 × 13"
+  tab.click("New")
+  expect tab.texts(css(".kept button")) == ["9 dots", "41 dots"]
 }

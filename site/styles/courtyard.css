@@ -7,6 +7,9 @@
 
 .panel .segmented { align-self: start }
 .measurements { display: grid; grid-template-columns: repeat(3, minmax(0, 1fr)); align-items: start; gap: 0.5rem }
+.spacing { display: grid; grid-template-columns: repeat(2, minmax(0, 1fr)); align-items: end; gap: 0 0.5rem }
+.spacing > div { display: contents }
+.spacing [aria-live] { grid-area: 2 / 1 / auto / -1 }
 :is(.measurements, .spacing) input { background: var(--raised) }
 :is(.measurements, .spacing) input[aria-invalid=true] { border-color: var(--destructive) }
 

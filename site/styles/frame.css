@@ -24,7 +24,8 @@
 .canvas { flex: 1; display: grid; place-items: center; min-height: 0; container-type: size }
 .canvas > svg { width: min(100cqw, 100cqh * var(--shape)) }
 
-.stage.bare { grid-column: 1 / -1; align-items: center; justify-content: center; gap: 1rem; min-height: 60dvh }
+.stage.bare { grid-column: 1 / -1; justify-content: center; min-height: 60dvh }
+.empty-floor { display: grid; justify-items: center; gap: 1rem }
 .notice { max-width: 24rem; margin: 0; font-size: 1.2rem; text-align: center }
 .hint { margin: 0; text-align: center; font-size: 0.9rem; opacity: 0.8 }
 

@@ -104,7 +104,7 @@ pub view Pointers() {
     spot = suggestion.spot
     if index == @considered {
       <g class="considered"><Ghosts design={studio.settled} spot={spot} mark={suggestion.mark}/></g>
-    } else if is_one_tap(suggestion) {
+    } else if not studio.is_moving and is_one_tap(suggestion) {
       <g class="pointer" transform="translate({spot.x * scale} {spot.y * scale})">
         <circle r="36"/>
         <text>"{index + 1}"</text>

@@ -22,7 +22,13 @@ pub view DesignScreen(on.done) {
   <div class="stage">
     <Toolbar/>
     <div class="canvas"><Floor picked_loop={@picked_loop}/></div>
-    <p class="hint">{studio.brush.hint}</p>
+    <p class="hint">
+      if studio.is_moving {
+        "Pinch or press + to enlarge the floor, and drag to move about. Nothing is painted."
+      } else {
+        {studio.brush.hint}
+      }
+    </p>
     <Lamps are_lit={studio.loops.size == 1}/>
   </div>
   <div class="panel">

@@ -1,4 +1,5 @@
 // The floor that the design is painted on, by a pointer or by the keys.
+import extra/zoomable { Zoom, Zoomable }
 import ./advice { Pointers }
 import ./brush { Position }
 import ./curve { scale, specks }
@@ -10,6 +11,30 @@ import ./wording { describe_spot }
 
 // `picked_loop` is drawn in full, while the others fade.
 pub view Floor(picked_loop: Int?) {
+  var zoom = Zoom.new()
+
+  task show_whole_grid {
+    restart on studio.settled.grid
+
+    @zoom = Zoom.new()
+  }
+
+  // The keys' cursor is kept in the middle of an enlarged floor.
+  fn look_at(spot: Spot) {
+    corner = far_corner(studio.design)
+    @zoom = Zoom.new(
+      scale: @zoom.scale,
+      x: F64(corner.x + spot.x) / F64(2 * corner.x),
+      y: F64(corner.y + spot.y) / F64(2 * corner.y),
+    )
+  }
+
+  <Zoomable label="View of the floor" fills={true} zoom={edit @zoom}>
+    <Surface picked_loop={picked_loop} on.reach={look_at(value)}/>
+  </Zoomable>
+}
+
+view Surface(picked_loop: Int?, on.reach: Spot) {
   // Only the pointer that began a stroke goes on with it, so a resting palm paints nothing.
   var pointer_id = 0
   var hover: Position? = none
@@ -30,6 +55,10 @@ pub view Floor(picked_loop: Int?) {
   }
 
   fn press(event: PointerEvent) {
+    if studio.is_moving { return }
+
+    // The frame round the floor would take the press for the start of a move.
+    event.stop_propagation()
     if event.button != 0 or (studio.is_brushing and event.id != @pointer_id) { return }
     (@pointer_id, @hover, @cursor) = (event.id, none, none)
     studio.begin_stroke(position_of(event))
@@ -38,7 +67,7 @@ pub view Floor(picked_loop: Int?) {
   fn move(event: PointerEvent) {
     if studio.is_brushing {
       if event.id == @pointer_id { studio.extend_stroke(position_of(event)) }
-    } else if not event.touch {
+    } else if not event.touch and not studio.is_moving {
       @hover = position_of(event)
     }
   }
@@ -47,7 +76,10 @@ pub view Floor(picked_loop: Int?) {
     if event.ctrl or event.meta or event.alt { return }
     if arrow_side(event.key) is some(side) {
       next = @cursor_on_grid?.moved(side) else Spot { x: 0, y: 0 }
-      if studio.design.is_on_grid(next) { @cursor = next }
+      if studio.design.is_on_grid(next) {
+        @cursor = next
+        on.reach(next)
+      }
     } else if event.key is " " | "Enter" and @cursor_on_grid is some(spot) {
       studio.change_to(studio.settled.painted(spot, next_mark(studio.settled, spot)))
     } else {
@@ -60,6 +92,7 @@ pub view Floor(picked_loop: Int?) {
   <Picture
     id="floor"
     design={studio.design}
+    class.moving={studio.is_moving}
     role="application"
     aria-label="The floor. The arrow keys move over it, and Space changes a dot or a gap."
     tabindex="0"

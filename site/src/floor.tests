@@ -1,4 +1,4 @@
-import test_tabs { css, open_tab }
+import test_tabs { BrowserTab, css, open_blank_tab, open_tab, wait }
 import ./design { Grid, GridSize }
 import ./design_code { encode }
 import ./sketch { full, sketch }
@@ -7,6 +7,7 @@ import ./visitor { bridges, counts, dab, point, walls }
 with test_tabs
 
 const floor = css("#floor")
+const frame = css(".zoomable-frame")
 
 test "a tap puts a wall at each twin, and a second tap takes them away" {
   tab = open_tab("/")
@@ -106,7 +107,7 @@ test "an oblong floor has its grid's shape, labels and mirrors, and is painted i
   (columns, rows, corner) = each((9, 3, "I3"), (3, 9, "C9"))
   design = full(Grid { columns: GridSize(columns), rows: GridSize(rows) }, symmetry: :two_mirrors)
   tab = open_tab("/#{encode(design)}")
-  (box, stage) = (tab.bounding_box(floor), tab.bounding_box(css(".canvas")))
+  (box, stage) = (tab.bounding_box(floor), tab.bounding_box(frame))
   expect (box.width / box.height).is_near(F64(columns + 1) / F64(rows + 1), 0.01)
   expect max(box.width - stage.width, box.height - stage.height).is_near(0.0, 1.0)
   expect tab.texts(css(".labels text")).join("") == "ABCDEFGHI"[..columns] + "123456789"[..rows]
@@ -121,4 +122,76 @@ test "an oblong floor has its grid's shape, labels and mirrors, and is painted i
   }
 
   expect tab.texts(css("#cursor-place")) == ["No dot at {corner}"]
+}
+
+fn open_on_phone() -> BrowserTab {
+  tab = open_blank_tab()
+  tab.add_touch_screen()
+  tab.resize(360, 740)
+  tab.visit("/#{encode(full(Grid { columns: 25, rows: 25 }))}")
+  tab.reload()
+  tab
+}
+
+fn enlargement(tab: BrowserTab) -> F64 {
+  wait(1s)
+  tab.bounding_box(floor).width / tab.bounding_box(frame).width
+}
+
+test "on a phone, the floor is pinched and dragged without painting, and then painted where it is" {
+  set_time_limit(120s)
+  tab = open_on_phone()
+  expect enlargement(tab).is_near(1.0, 0.01) and not tab.overflows_horizontally(css("html"))
+  expect not tab.bounding_box(floor).overlaps(tab.bounding_box(css(".zoomable-buttons")))
+  tab.click("Move")
+  expect tab.texts(css(".tray [aria-pressed=true]")) == ["Move"] and tab.count(css(".pointer")) == 0
+  tab.finger_down(frame, 150.0, 170.0)
+  tab.finger_down(frame, 190.0, 170.0, finger: 2)
+  tab.finger_move(frame, 110.0, 170.0)
+  tab.finger_move(frame, 230.0, 170.0, finger: 2)
+  tab.finger_up(finger: 2)
+  tab.finger_up()
+  expect enlargement(tab).is_near(3.0, 0.1)
+
+  before = tab.bounding_box(floor)
+  tab.finger_down(frame, 250.0, 250.0)
+  for at in [200.0, 150.0] { tab.finger_move(frame, at, at) }
+  wait(1s)
+  tab.finger_up()
+  wait(1s)
+  moved = tab.bounding_box(floor)
+  expect (before.x - moved.x).is_near(100.0, 2.0) and (before.y - moved.y).is_near(100.0, 2.0)
+  expect walls(tab) == 0 and tab.is_disabled("Undo")
+
+  tab.click("Wall")
+  tab.finger_down(floor, 500.0, 400.0)
+  tab.finger_move(floor, 500.0, 600.0)
+  tab.finger_up()
+  wait(1s)
+  expect walls(tab) == 2 and tab.bounding_box(floor) == moved
+  expect tab.count(css("#floor :is([d='M500 358V442'], [d='M500 558V642'])")) == 2
+}
+
+test "the buttons enlarge the floor, which two quick taps of a brush don't, and a new grid shows whole" {
+  tab = open_on_phone()
+  tab.double_click(floor)
+  expect enlargement(tab).is_near(1.0, 0.01)
+  tab.click("Zoom in")
+  expect enlargement(tab).is_near(2.0, 0.01)
+  dab(tab, 1, 0)
+  expect enlargement(tab).is_near(2.0, 0.01) and tab.count(css("#floor [d='M100 -42V42']")) == 1
+  tab.click("Fewer rows")
+  expect enlargement(tab).is_near(1.0, 0.01)
+}
+
+test "the keys' cursor stays in sight on an enlarged floor" {
+  tab = open_tab("/")
+  for _ in 0..2 { tab.click("Zoom in") }
+  for key in ["left", "up"] {
+    for _ in 0..9 { tab.press_in(floor, key) }
+    wait(1s)
+    expect tab.bounding_box(css(".cursor")).overlaps(tab.bounding_box(frame))
+  }
+
+  expect tab.texts(css("#cursor-place")) == ["No dot at A1"] and enlargement(tab) > 2.0
 }

@@ -4,13 +4,14 @@ import ./brush { Brush }
 import ./player
 import ./studio
 
-pub type Shortcut = pick_up(Brush) | undo | redo | next_step | previous_step | play_or_pause
+pub type Shortcut = pick_up(Brush) | move | undo | redo | next_step | previous_step | play_or_pause
 
 pub const design_keys: List<Command<Shortcut>> = [
   Command { id: :pick_up(:dots), label: "Dots", keys: "d" },
   Command { id: :pick_up(:wall), label: "Wall", keys: "w" },
   Command { id: :pick_up(:bridge), label: "Bridge", keys: "b" },
   Command { id: :pick_up(:eraser), label: "Erase", keys: "e" },
+  Command { id: :move, label: "Move", keys: "m" },
   Command { id: :undo, label: "Undo", keys: "mod+z" },
   Command { id: :redo, label: "Redo", keys: "mod+shift+z" },
 ]
@@ -24,6 +25,7 @@ pub const guide_keys: List<Command<Shortcut>> = [
 pub fn run(shortcut: Shortcut) {
   match shortcut {
     :pick_up(brush) => studio.pick_up(brush)
+    :move => studio.put_down_brush()
     :undo => studio.undo_change()
     :redo => studio.redo_change()
     :next_step => player.go_to(player.moves_done + 1)

@@ -36,6 +36,9 @@ pub live kept = @saved_shelf.value.codes.filter_map(code => decode(code))
 
 pub var brush = Brush.wall
 
+// While this is on, the brush is put down, and a drag moves the floor.
+pub var is_moving = false
+
 var history = undo.History<Design>.new(max_steps: 200)
 var stroke: Stroke? = none
 
@@ -84,7 +87,9 @@ fn forget_history() {
   @history.clear()
 }
 
-pub fn pick_up(chosen: Brush) { @brush = chosen }
+pub fn pick_up(chosen: Brush) { (@brush, @is_moving) = (chosen, false) }
+
+pub fn put_down_brush() { @is_moving = true }
 
 pub fn begin_stroke(at: Position) { @stroke = Stroke(@settled, @brush, at) }
 

@@ -1,4 +1,4 @@
-// The brushes, with Undo and Redo.
+// The brushes and Move, with Undo and Redo.
 import icons { Icon }
 import ./brush { Brush }
 import ./studio
@@ -7,11 +7,20 @@ pub view Toolbar() {
   <div class="toolbar">
     <div class="tray" role="group" aria-label="Brush">
       for brush in Brush.all {
-        <button aria-pressed={brush == studio.brush} on.click={studio.pick_up(brush)}>
+        <button
+          aria-pressed={brush == studio.brush and not studio.is_moving}
+          on.click={studio.pick_up(brush)}
+        >
           <BrushIcon brush={brush}/>
           {brush.label}
         </button>
       }
+    </div>
+    <div class="tray">
+      <button aria-pressed={studio.is_moving} on.click={studio.put_down_brush()}>
+        <Icon name={icons.hand}/>
+        "Move"
+      </button>
     </div>
     <div class="tray">
       <button

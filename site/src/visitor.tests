@@ -33,4 +33,6 @@ pub fn start_rows(tab: BrowserTab, counts: Str) {
 
 pub fn grid(tab: BrowserTab) -> Text { tab.texts(css(".sizer output")).join("") }
 
-pub fn symmetry(tab: BrowserTab) -> Text { tab.texts(css(".symmetries [aria-pressed=true]")).join("") }
+pub fn symmetry(tab: BrowserTab) -> Text {
+  tab.texts(css(".symmetries [aria-pressed=true]")).join("")
+}

@@ -3,7 +3,9 @@ import editing { Draft }
 import storage
 import widgets/toasts
 import ./conversion { in_unit }
-import ./courtyard { Courtyard, Dimension, Hundredths, Length, Unit, place_dots, spacing_passed_over }
+import ./courtyard {
+  Courtyard, Dimension, Hundredths, Length, Unit, place_dots, spacing_passed_over,
+}
 import ./fill { fill }
 import ./studio
 
@@ -38,7 +40,10 @@ pub fn entry_for(field: Field) -> Entry {
   if @refused.get(field) is some(entry) { return entry }
   if field is :length(dimension) { return Entry.of(@courtyard.length(dimension)) }
   var written = Entry.blank()
-  if @courtyard.spacing is some(ticks) { editing.enter(edit written, @courtyard.unit.write_spacing(ticks)) }
+  if @courtyard.spacing is some(ticks) {
+    editing.enter(edit written, @courtyard.unit.write_spacing(ticks))
+  }
+
   written
 }
 
@@ -79,7 +84,9 @@ pub fn choose_unit(unit: Unit) {
 
 pub fn fill_courtyard() {
   if fields.first_where(field => @refused.has(field)) is some(field) {
-    return decline("The entry for the {field.noun()} was refused. Correct it, and then fill the courtyard.")
+    return decline(
+      "The entry for the {field.noun()} was refused. Correct it, and then fill the courtyard."
+    )
   }
 
   filling = fill(@courtyard) catch refusal {

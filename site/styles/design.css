@@ -17,13 +17,24 @@
 
 .loops li[aria-current="true"] { box-shadow: inset 0 0 0 2px #2a1208 }
 
-#floor { touch-action: none; cursor: crosshair; border-radius: 1rem; outline-color: var(--turmeric) }
+#floor { touch-action: none; cursor: crosshair; border-radius: 1rem; outline-color: var(--turmeric); outline-offset: -2px }
+#floor.moving { cursor: grab }
 #floor:not(:focus-visible) { outline: none }
 .unused { stroke: var(--flour); stroke-width: 14; opacity: 0.2 }
 .mirrors { stroke: var(--turmeric); stroke-width: 4; stroke-dasharray: 4 22; opacity: 0.45 }
 .aim { fill: none; stroke: var(--flour); stroke-width: 12; opacity: 0.55 }
 .cursor { fill: none; stroke: var(--turmeric); stroke-width: 10 }
 .brush-icon { width: 1.15rem; stroke: currentColor }
+
+/* The zoom buttons have a strip of their own, so that they never cover a dot. */
+.canvas > .zoomable { width: 100%; padding-inline: 2.5rem }
+.canvas .zoomable-buttons { inset: 0 0 auto auto; flex-direction: column }
+
+@media screen and (max-width: 820px) {
+  .canvas:has(> .zoomable) { height: calc(min(100vw - 1rem, 70dvh) + 2.75rem) }
+  .canvas > .zoomable { padding: 0 0 2.75rem }
+  .canvas .zoomable-buttons { inset: auto 0 0; flex-direction: row; justify-content: center }
+}
 
 .symmetries { display: grid; grid-template-columns: repeat(3, 1fr); gap: 0.35rem }
 .symmetries button { flex-direction: column; gap: 0.15rem; height: auto; padding: 0.4rem 0.2rem; font-size: 0.8rem; background: var(--raised) }

@@ -22,7 +22,7 @@
 }
 
 .canvas { flex: 1; display: grid; place-items: center; min-height: 0; container-type: size }
-.canvas > svg { width: min(100cqw, 100cqh * var(--shape)) }
+.canvas > svg, #floor { width: min(100cqw, 100cqh * var(--shape)) }
 
 .stage.bare { grid-column: 1 / -1; justify-content: center; min-height: 60dvh }
 .empty-floor { display: grid; justify-items: center; gap: 1rem }
@@ -30,7 +30,7 @@
 .hint { margin: 0; text-align: center; font-size: 0.9rem; opacity: 0.8 }
 
 /* Controls that lie on the stage. */
-.toolbar { display: flex; justify-content: center; gap: 0.75rem }
+.toolbar { display: flex; flex-wrap: wrap; justify-content: center; gap: 0.35rem 0.75rem }
 .tray { display: flex; align-items: center; gap: 2px; padding: 4px; border-radius: 2rem; background: #0006 }
 .tray button { border: 0; border-radius: 2rem; color: var(--flour); background: none; box-shadow: none; outline-color: var(--turmeric) }
 .tray button:hover:enabled { background: #fff2 }
@@ -58,7 +58,7 @@
   .screen { display: block }
   .stage { padding: 0.75rem 0.5rem }
   .canvas { flex: none; height: min(100vw - 1rem, 70dvh) }
-  .toolbar { flex-wrap: wrap; gap: 0.35rem }
+  .toolbar { gap: 0.35rem }
   .tray button { gap: 0.25rem; padding-inline: 0.5rem; font-size: 0.8rem }
   .hint { min-height: 2lh }
   .labels { --label-zoom: 1.5 }

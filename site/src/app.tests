@@ -4,7 +4,7 @@ import ./design_code { encode }
 import ./loops { trace_loops }
 import ./patterns { first_design }
 import ./sketch { rectangle }
-import ./visitor { counts, heading, start_pattern }
+import ./visitor { counts, heading, start_pattern, start_rows }
 
 with test_tabs
 
@@ -69,10 +69,16 @@ test "a loop isn't left picked out when its chip goes" {
   expect heading(tab) == "7 loops" and tab.count(css(".faded")) == 0
 }
 
-test "every screen fits a small phone, with the largest pattern" {
+test "every screen fits a small phone, with the largest pattern and the longest grids" {
+  set_time_limit(120s)
   tab = open_tab("/")
   tab.resize(360, 740)
-  start_pattern(tab, "Festival")
+  match each("pattern", "wide", "tall") {
+    "pattern" => start_pattern(tab, "Festival")
+    "wide" => start_rows(tab, "25 25 25")
+    else => start_rows(tab, "3 ".repeat(25))
+  }
+
   for screen in ["Design", "Courtyard", "Guide", "Print"] {
     tab.click(screen)
     expect not tab.overflows_horizontally(css("html"))

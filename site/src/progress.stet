@@ -1,8 +1,9 @@
 // A picture of a kolam partway through being drawn. It goes inside an <svg>.
-import ./curve { arrow_data, loop_hue, middle_point, path_data }
+import ./curve { arrow_data, loop_hue, path_data }
 import ./design { Design }
 import ./drawing { Dots, Labels }
 import ./guide { Move }
+import ./tags { font_size, place_tags }
 
 // The moves before `from` are done, and those from there up to `to` are picked out.
 pub view Progress(design: Design, moves: List<Move>, from: Int, to: Int) {
@@ -12,7 +13,6 @@ pub view Progress(design: Design, moves: List<Move>, from: Int, to: Int) {
       <path class="line" style.--hue={loop_hue(index)} d={path}/>
     }
   </g>
-  <Dots design={design}/>
   for index in from..to key index {
     steps = moves[index].steps
     <g class="move">
@@ -20,18 +20,14 @@ pub view Progress(design: Design, moves: List<Move>, from: Int, to: Int) {
       <path class="arrow" d={arrow_data(design, steps[steps.size - 1])}/>
     </g>
   }
-
-  // A number goes on its move's first segment, since two moves may start at the same crossing.
-  for index in from..to key index {
-    at = middle_point(moves[index].steps[0])
-    <g
-      class="move-number"
-      transform="translate({at.x} {at.y}) scale({min(0.8 + 0.045 * F64(design.grid.longer_side()), 1.25)})"
-    >
-      <circle r="36"/>
-      <text>"{index + 1}"</text>
+  for tag in place_tags(design.grid, moves, from, to) {
+    <g class="move-number" transform="translate({tag.middle.x} {tag.middle.y})">
+      if tag.middle != tag.anchor { <path d="M0 0V{tag.anchor.y - tag.middle.y}"/> }
+      <rect x={-tag.width / 2} y={-tag.height / 2} width={tag.width} height={tag.height} rx={tag.height / 2}/>
+      <text font-size={font_size(design.grid)}>"{tag.number}"</text>
     </g>
   }
+  <Dots design={design}/>
 }
 
 // One path for each loop that these moves have begun.

@@ -11,11 +11,18 @@ import ./yard { Field }
 import ./yard_screen { DotTable, Figures }
 
 pub view PrintScreen() {
+  live grid = studio.settled.grid
+
   <div class="desk">
     <button class="primary" on.click={Window.print()}>
       <Icon name={icons.printer}/>"Print this sheet"
     </button>
-    <article class="sheet light">
+    <article
+      class="sheet light"
+      class.vast={@grid.longer_side() > 15}
+      style.--columns={@grid.columns}
+      style.--rows={@grid.rows}
+    >
       <Overview/>
       <section>
         <h3>"First, set the dots"</h3>
@@ -26,7 +33,7 @@ pub view PrintScreen() {
         <p class="muted">
           "Stand at the near edge, so that up is away from you. Each picture shows its own steps in red, and the earlier ones in gray."
         </p>
-        <div class="pictures" class.large={studio.settled.grid.longer_side() > 11}>
+        <div class="pictures" class.large={11 < @grid.longer_side() <= 15}>
           for from in 0..player.moves.size by moves_per_picture { <StepPicture from={from}/> }
         </div>
       </section>

@@ -1,12 +1,12 @@
 import test_tabs { BrowserTab, css, open_tab }
 import ./courtyard { Unit }
 import ./curve { arrow_data, path_data }
-import ./design { Design }
+import ./design { Design, Grid, GridSize }
 import ./design_code { encode }
 import ./guide { plan_moves }
 import ./loops { trace_loops }
 import ./patterns { first_design }
-import ./sketch { rectangle }
+import ./sketch { full, rectangle }
 import ./visitor { start_pattern }
 
 with test_tabs
@@ -142,5 +142,30 @@ test "whatever is under way, the browser's Print gives the sheet that the Print 
     begin(tab, errand)
     tab.set_printing(true)
     expect tab.screen() == sheet and tab.is_visible("A kolam of 13 dots")
+  }
+}
+
+// A4 less its margins is 186 by 273 mm. A point is 4/3 of a pixel.
+test "on A4, pictures have the grid's shape and fit a page, with labels and numbers of 6 points or more" {
+  set_time_limit(120s)
+  (columns, rows) = each((25, 25), (25, 9), (3, 25), (17, 16), (15, 5), (4, 15), (11, 11), (3, 3))
+  design = full(Grid { columns: GridSize(columns), rows: GridSize(rows) })
+  tab = open_tab("/#{encode(design)}")
+  tab.resize(703, 1032)
+  tab.set_printing(true)
+  for place in [".overview", "figure:last-child"] {
+    picture = tab.bounding_box(css("{place} > svg"))
+    expect (picture.width / picture.height).is_near(F64(columns + 1) / F64(rows + 1), 0.01)
+    expect tab.bounding_box(css(place)).height <= 1032.0 and picture.x + picture.width <= 703.0
+
+    // A line of text is about 1.15 times as high as its size.
+    texts = tab.bounding_boxes(css("{place} text"))
+    expect texts.size >= columns + rows
+    expect texts.all(text => text.height >= 6.0 * 4.0 / 3.0 * 1.15 and text.x >= 0.0)
+  }
+
+  tags = tab.bounding_boxes(css("figure:last-child .move-number rect"))
+  for i, number in tab.bounding_boxes(css("figure:last-child .move-number text")) {
+    expect tags[i].x <= number.x and number.x + number.width <= tags[i].x + tags[i].width
   }
 }

@@ -2,8 +2,9 @@
 .to-come { fill: none; stroke: var(--flour); stroke-width: 6; opacity: 0.16 }
 .sweep { fill: none; stroke: var(--turmeric); stroke-width: 24 }
 .arrow { fill: var(--turmeric) }
-.move-number circle { fill: var(--turmeric) }
-.move-number text { fill: #35100a; font-size: 40px; font-weight: 700; text-anchor: middle; dominant-baseline: central }
+.move-number rect { fill: var(--turmeric) }
+.move-number path { stroke: var(--turmeric); stroke-width: 5 }
+.move-number text { fill: #35100a; font-weight: 700; text-anchor: middle; dominant-baseline: central }
 
 /* Among colored loops, the present move is white, so that it can't be taken for one of them. */
 #guide .done:not(.whole) { opacity: 0.75 }

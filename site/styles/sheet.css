@@ -20,7 +20,7 @@
 .pictures .sweep { stroke-width: 16 }
 .pictures .move-number text { fill: #fff }
 .pictures ol { margin: 0; padding: 0; font-size: 0.8rem; line-height: 1.3; list-style: none }
-.pictures li { display: grid; grid-template-columns: 1.7rem 1fr; margin: 0.15rem 0 }
+.pictures li { display: grid; grid-template-columns: minmax(1.7rem, auto) 1fr; column-gap: 0.2rem; margin: 0.15rem 0 }
 .pictures b { color: #c0261a }
 
 /* A large grid's pictures get a row each, or their numbers would hide the line. */
@@ -30,7 +30,19 @@
   .pictures.large svg { --longest: 108mm }
 }
 
+/* Beyond 15 dots a side, they're printed 7 mm apart, at which 25 just fit across A4. Words go beside
+   a picture if there's room, and otherwise under it. */
+.vast { --picture-width: calc(7mm * (var(--columns) + 1)) }
+.sheet.vast svg { flex: none; width: min(100%, var(--picture-width)) }
+.vast .pictures { grid-template-columns: repeat(auto-fill, minmax(min(100%, max(55mm, var(--picture-width))), 1fr)) }
+.vast :is(.overview, figure) { display: flex; flex-wrap: wrap; align-content: start; align-items: center; gap: 0.25rem 1rem; padding-inline-start: 1mm }
+.vast .overview > div { flex: 1 1 70mm }
+.vast .pictures ol { flex: 1 1 50mm; columns: 55mm }
+.vast .pictures li { break-inside: avoid }
+
 @media screen {
+  /* There may be hundreds of pictures, so only those in sight are laid out. */
+  .vast figure { content-visibility: auto; contain-intrinsic-height: auto calc(7mm * (var(--rows) + 4)) }
   .desk { position: relative; grid-column: 1 / -1; display: grid; justify-items: center; align-content: start; gap: 1rem; padding: 1rem 0.5rem 2rem; overflow-y: auto; background: var(--floor) }
   .desk > button { color: #35100a; background: var(--turmeric) }
   .sheet { width: min(52rem, 100%); padding: clamp(1rem, 4vw, 3rem); border-radius: 4px; box-shadow: 0 8px 40px #0008 }

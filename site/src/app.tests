@@ -89,3 +89,13 @@ test "clicking about at random breaks nothing" {
   set_time_limit(120s)
   open_tab("/").run_random_steps(120)
 }
+
+test "the help has the rules for grids, row counts, the spacing and Fill, and the key for Move" {
+  tab = open_tab("/")
+  tab.click("Help")
+  expect tab.texts(css(".rules dt"))
+    == ["The grid", "A closer look", "Row counts", "Your spacing", "Fill the courtyard"]
+  tab.click("Close")
+  tab.press("m")
+  expect tab.texts(css(".tray [aria-pressed=true]")) == ["Move"]
+}

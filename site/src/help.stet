@@ -28,8 +28,38 @@ pub view Help(children: view(), on.close) {
       "To paint without a pointer, Tab to the floor, move with the arrows and press Space. "
       "To pick out one loop, point at its chip, or Tab to the chips and use the arrows."
     </p>
+    <Rules/>
     children()
   </dialog.Dialog>
+}
+
+view Rules() {
+  <dl class="rules">
+    <dt>"The grid"</dt>
+    <dd>
+      "Columns and rows each run from 3 to 25, and change by one on each side. All that still fits is kept. "
+      "Quarter turn and Four mirrors need a square grid, so with those, columns and rows change together."
+    </dd>
+    <dt>"A closer look"</dt>
+    <dd>
+      "Press + by the floor to enlarge it. Choose Move to drag or pinch it without painting, and a brush to paint again."
+    </dd>
+    <dt>"Row counts"</dt>
+    <dd>
+      "In New, type up to 25 counts from 1 to 25, all odd or all even, with spaces, commas or “·” between. "
+      "Each row is centered. There are two mirrors if the counts read the same backwards, and otherwise one."
+    </dd>
+    <dt>"Your spacing"</dt>
+    <dd>
+      "In Courtyard, enter 5 to 254 cm in halves, or 2 to 100 in in quarters. "
+      "If it’s blank, the widest that fits is used. That’s also used if yours is too wide, and you’re told."
+    </dd>
+    <dt>"Fill the courtyard"</dt>
+    <dd>
+      "This makes one loop with two mirrors, on as many dots as fit at your spacing: an odd number each way, from 3 to 25. "
+      "Like row counts, it can be undone, and the work that it replaces is kept in New."
+    </dd>
+  </dl>
 }
 
 view Example(mark: Mark, children: view()) {

@@ -5,6 +5,9 @@
 
 .help { width: min(38rem, 100vw - 1.5rem) }
 .examples { display: grid; grid-template-columns: repeat(3, 1fr); gap: 0.75rem }
+.rules { display: block }
+.rules dt { color: inherit; font-weight: 600 }
+.rules dd { margin: 0 0 0.5rem }
 .examples figure { margin: 0 }
 .examples svg { border-radius: var(--radius); background: var(--floor) }
 

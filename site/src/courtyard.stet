@@ -195,6 +195,22 @@ pub fn place_dots(design: Design, courtyard: Courtyard) -> Layout? {
   layout
 }
 
+// Dots that fit at the chosen spacing with their whole grid are laid out at that spacing.
+pub proof fn fits_with_its_grid(design: Design, courtyard: Courtyard, spacing: Spacing) {
+  require courtyard.spacing == spacing and not design.dots().is_empty()
+  require fits(
+    courtyard,
+    Extent { left: 0, top: 0, columns: design.grid.columns, rows: design.grid.rows },
+    spacing,
+  )
+  claim place_dots(design, courtyard) is some(layout) and layout.spacing == spacing
+
+  if extent_of(design) is some(extent) {
+    prove extent.columns <= design.grid.columns and extent.rows <= design.grid.rows
+    prove fits(courtyard, extent, spacing) and fits(courtyard, extent, 1)
+  }
+}
+
 proof fn keeps_clear(courtyard: Courtyard, layout: Layout, dot: Spot) {
   require is_best(courtyard, layout) and holds(layout.extent, dot)
   claim is_clear(courtyard, layout, dot, 0)

@@ -1,6 +1,8 @@
 // Makes a kolam of the courtyard's own shape, at the spacing that was chosen.
 import random
-import ./courtyard { Courtyard, Extent, Length, Spacing, fits, is_clear, place_dots }
+import ./courtyard {
+  Courtyard, Extent, Length, Spacing, fits, fits_with_its_grid, is_clear, place_dots,
+}
 import ./curve { radius }
 import ./design { Design, Grid, GridSize, max_size, min_size }
 import ./grid { Spot }
@@ -49,7 +51,10 @@ pub fn fill(courtyard: Courtyard) -> Filling {
   rows = most_dots(courtyard, courtyard.depth, spacing)
   if min(columns, rows) < min_size { fail Refusal.too_little_room }
   grid = Grid { columns: GridSize(min(columns, max_size)), rows: GridSize(min(rows, max_size)) }
-  Filling { design: woven_rectangle(grid), has_room_left: max(columns, rows) > max_size }
+  design = woven_rectangle(grid)
+  prove design.dots().has(Spot { x: 0, y: 0 })
+  proof fits_with_its_grid(design, courtyard, spacing)
+  Filling { design, has_room_left: max(columns, rows) > max_size }
 }
 
 // It's odd, so that there's a dot in the middle for one loop to wind round.

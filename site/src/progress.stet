@@ -23,7 +23,13 @@ pub view Progress(design: Design, moves: List<Move>, from: Int, to: Int) {
   for tag in place_tags(design.grid, moves, from, to) {
     <g class="move-number" transform="translate({tag.middle.x} {tag.middle.y})">
       if tag.middle != tag.anchor { <path d="M0 0V{tag.anchor.y - tag.middle.y}"/> }
-      <rect x={-tag.width / 2} y={-tag.height / 2} width={tag.width} height={tag.height} rx={tag.height / 2}/>
+      <rect
+        x={-tag.width / 2}
+        y={-tag.height / 2}
+        width={tag.width}
+        height={tag.height}
+        rx={tag.height / 2}
+      />
       <text font-size={font_size(design.grid)}>"{tag.number}"</text>
     </g>
   }

@@ -68,8 +68,19 @@ pub fn design_from_rows(counts: [Count]) -> Design {
     rows: holding(counts.size),
   }
 
-  var design = Design(grid, if counts.reversed() == counts { :two_mirrors } else { :mirror })
-  for spot in design.spots() {
+  symmetry: Symmetry = if counts.reversed() == counts { :two_mirrors } else { :mirror }
+  var design = Design(grid, symmetry)
+  spots = design.spots()
+  for at, spot in spots {
+    invariant design.grid == grid and design.symmetry == symmetry
+    invariant every other: Spot {
+      design.mark(other) == :empty or (design.has_dot(other) and is_in_rows(counts, other))
+    }
+
+    invariant every i in 0..at {
+      if is_in_rows(counts, spots[i]) { design.has_dot(spots[i]) }
+    }
+
     if spot.y.abs() < counts.size and spot.x.abs() < counts[(spot.y + counts.size - 1) / 2] {
       design.paint(spot, :dot)
     }

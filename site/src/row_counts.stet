@@ -72,7 +72,6 @@ pub fn design_from_rows(counts: [Count]) -> Design {
   var design = Design(grid, symmetry)
   spots = design.spots()
   for at, spot in spots {
-    invariant design.grid == grid and design.symmetry == symmetry
     invariant every other: Spot {
       design.mark(other) == :empty or (design.has_dot(other) and is_in_rows(counts, other))
     }

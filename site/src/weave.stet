@@ -123,8 +123,6 @@ pub fn weave_walls(design: Design, edit rng: Rng) -> Design {
   var gaps = one_of_each(design, design.gaps()), walls = 0
   rng.shuffle(edit gaps)
   for gap in gaps {
-    invariant have_same_dots(woven, design)
-
     trial = woven.painted(gap, :wall)
     trial_count = trace_loops(trial).size
     if trial_count < count or (trial_count == count and 3 * walls < gaps.size) {

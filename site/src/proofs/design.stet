@@ -44,7 +44,6 @@ proof fn stays_in_place(design: Design, spot: Spot, mark: Mark, marks: [Mark], h
   claim is_in_place(marks, design.grid, here)
 
   marks_are_stored(design)
-  prove is_in_place(design.marks, design.grid, here)
   prove is_in_place(design.marks, design.grid, spot)
   if are_twins(design.symmetry, spot, here) { twin_can_hold(design, spot, here, mark) }
 }

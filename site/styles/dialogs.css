@@ -18,6 +18,7 @@
 
 .by-rows { display: flex; flex-flow: row wrap; align-items: end; gap: 0.35rem 0.5rem; max-width: none }
 .by-rows label { flex: 1 1 12rem }
+.by-rows button { align-self: end }
 .by-rows input { background: var(--raised) }
 .by-rows > div { flex-basis: 100%; overflow-wrap: anywhere }
 
@@ -25,6 +26,8 @@
 .kept { display: grid; grid-template-columns: repeat(8, 1fr); gap: 0.5rem }
 :is(.patterns, .kept) button { display: grid; grid-template-columns: 100%; gap: 0.35rem; font-weight: 600; text-align: start }
 :is(.patterns, .kept) svg { width: calc(100% * min(var(--shape), 1)); height: auto; border-radius: var(--radius); background: var(--floor); transition: background 0.15s }
+.kept button { grid-template-rows: 1fr auto; align-items: center }
+.kept svg { border-radius: 4px }
 :is(.patterns, .kept) button:hover svg { background: #7a1f14 }
 :is(.patterns, .kept) .line { stroke-width: 20 }
 :is(.patterns, .kept) small { color: var(--muted-foreground); font-weight: 400 }

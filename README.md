@@ -7,9 +7,9 @@ It runs in the browser, with no server, and keeps your work there.
 1. **Design.** Paint dots, and brush barriers between them, under any of six symmetry settings. A
    *wall* turns the line back round each dot, and a *bridge* leads it past both. Each loop has its
    own color. Take a suggestion to join some, or press *Join them for me*. *New* has eight patterns
-   to start from, and your earlier kolams. *Copy link* shares a design.
-2. **Courtyard.** Enter its size, in meters or feet, to get the spacing, the dots in each row and
-   where each row starts.
+   to start from, a field for row counts, and your earlier kolams. *Copy link* shares a design.
+2. **Courtyard.** Enter its size, in meters or feet, and your spacing if you have one, to get the dots
+   in each row and where each row starts. *Fill the courtyard* makes a kolam of its shape.
 3. **Guide.** Step through the drawing, or play it.
 4. **Print.** Take the counts, the measurements and every step with you on paper.
 
@@ -20,9 +20,11 @@ It's written in Stet, whose pages are experimental. It has only been tried in Ch
     stet test           # runs its tests, some of them in Chromium
     stet release        # writes the site to site/dist
 
+The site has Wasm in it, so a host that sends a content policy has to use the release's policy.txt.
+
 ## The owner's rules
 
-- The last eight designs that *New* or a link replaced are kept, across reloads and for all tabs.
+- The last eight designs that *New*, *Fill* or a link replaced are kept, across reloads and for all tabs.
   *New* lists them, newest first, and one that's kept again moves to the front. An unchanged pattern,
   the first visit's lotus and a design with no dots aren't kept. Choosing one leaves it in the list,
   unless it's the last of eight and the work that it replaces pushes it out.
@@ -71,18 +73,23 @@ The line passes each dot on four slanting *segments*. The files are in site/src/
 |-|-|
 | The line never jumps. It goes straight through an open gap, and bounces off a barrier or the edge. | line.stet |
 | Every loop closes. Each segment of each dot is in exactly one loop, once, and the loops have no other segments. Tracing always ends, and never panics. | loops.stet |
-| The dots and barriers always have the chosen symmetry. A dot is always on one of the grid's places, and a barrier between two dots. | design.stet |
+| The dots and barriers always have the chosen symmetry. *Quarter turn* and *Four mirrors* are never on an oblong grid. A dot is always on one of the grid's places, and a barrier between two dots. | design.stet |
 | Painting changes a spot and its twins, and nothing else, except that a dot that's rubbed out takes the barriers beside it. Which spots a tap or a drag paints is only tested. | design.stet |
-| A new symmetry keeps every dot, keeps each barrier unless an earlier twin disagrees, and only adds copies of what was there. A new grid size keeps all that still fits, and adds nothing. | design.stet |
+| A new symmetry keeps every dot, keeps each barrier unless an earlier twin disagrees, and only adds copies of what was there. A new grid size keeps all that still fits, and adds nothing. It's refused just when a side would be outside 3 to 25, or the symmetry needs a square and it's none. | design.stet |
+| Row counts give just those rows, centered, with no barriers, on the grid and with the symmetry that the rules above say. Reading the counts from what's typed is only tested. | row_counts.stet |
 | A suggestion leaves fewer loops, exactly as many as it says, and keeps the symmetry. That holds because each one is tried out before it's offered. It never rubs out a dot. | suggestions.stet |
 | Something is suggested whenever adding, changing or removing one barrier, or adding one dot, with its twins, would leave fewer loops. | suggestions.stet |
 | *Join them for me*, *Surprise me* and *Clear barriers* keep the dots, the grid and the symmetry. | weave.stet, design.stet |
 | If *Join them for me* changes anything, it leaves fewer loops. That's checked on every call. | weave.stet |
 | The weave that *Surprise me* finds is never the one that's there. That's checked on every call. | weave.stet |
 | The guide covers each segment once. It follows the loops in turn, each from its start to its end, with no break within a step or between two steps of a loop. Each step has its loop's number, and is marked as the first or the last just when it is. | guide.stet |
-| The rows and columns that are measured hold every dot, with none to spare. The spacing is the widest at which they fit inside the border with half a spacing to spare all round. It's worked out to half a centimeter or a quarter of an inch, and they're centered as finely. They're only refused if no spacing fits. | courtyard.stet |
+| The rows and columns that are measured hold every dot, with none to spare. They fit if they're inside the border with half a spacing to spare all round. The spacing is yours whenever they fit at that, and otherwise the widest at which they do. It's worked out to half a centimeter or a quarter of an inch, and they're centered as finely. They're only refused if no spacing fits. | courtyard.stet |
+| Where there's a layout, your spacing is reported as too wide just when it isn't the one that's used. That the screen and the sheet show this is only tested. | courtyard.stet |
+| A number is taken as a spacing just when it's 5 to 254 cm in halves, or 2 to 100 in in quarters, and then exactly. | courtyard.stet |
+| *Fill* gives a full rectangle with two mirrors, which is laid out at exactly your spacing, with every dot and its curl inside the border. Its sides are the largest odd numbers that fit, up to 25, and room is reported as left over just when two more dots would fit. It's refused just when there's no spacing, or no room for 3 × 3. | fill.stet |
+| A filled courtyard is one loop. That's checked on every call, which weaves again until it is, and a test shows that this ends for each of the 144 sizes. | fill.stet |
 | No dot is inside the border's strip. If the spacing is 2 cm or 1 in or more, each dot also has room for the line's curl round it. | courtyard.stet |
-| A change of unit gives each length to the nearest hundredth, with halves rounded up, or else gives back the lengths that these were rounded from. Going there and back gives exactly the same numbers. It's refused just when a length would come to more than 500. | conversion.stet |
+| A change of unit gives each length to the nearest hundredth, and the spacing to the nearest half centimeter or quarter inch, with halves rounded up, or else gives back the lengths that these were rounded from. Going there and back gives exactly the same numbers. It's refused just when a length would come to more than 500. | conversion.stet |
 | The list of kept designs has at most eight, and none twice. One that's kept goes to the front, and each that it passes moves back one place, so only the last of eight can be dropped. Which designs are put on the list is only tested. | shelf.stet |
 
 The proofs stop here:
@@ -92,35 +99,48 @@ The proofs stop here:
 - At a spacing under 2 cm or 1 in, rounding can put the line on the border, by less than 3 mm. The
   page warns that any spacing under 5 cm is too close to draw.
 
-These are only tested. Generated designs have every size from 3 to 15, and every symmetry.
+These are only tested. Generated designs are square or oblong, from 3 to 25 a side, with every symmetry.
 
 - The reason that's given when no barrier helps, and the symmetries that are offered with it.
   Where no obstacle is named, a test builds one loop from the same dots. Where one is, none of the
-  barriers that are tried gets round it, and on the smallest grid, under a symmetry, all are tried.
+  barriers that are tried gets round it, and on the smallest grids, under a symmetry, all are tried.
 - Counting the separate groups of dots, and the order of the suggestions. That a dot which joins no
   groups is only suggested when nothing else helps, and that those are then the best three.
 - That *Join them for me* and *Surprise me* find anything. They're random searches, and under a
   symmetry they may stop short of the fewest loops.
-- That *New* and links keep the work that they replace. Two tabs take turns at random, against a model.
+- That *New*, *Fill* and links keep the work that they replace. For patterns and links, two tabs take
+  turns at random, against a model.
+- That *Fill* has walls and no bridges, gives the same weave for the same size, and waits for a refused
+  entry to be corrected.
 - That a refused entry stays and the sheet warns of it, and that changing a length makes the next
   change of unit convert afresh.
 - The guide's words. A test follows the words alone, and has to draw each segment once.
 - That the curve keeps to the room that's left for it, the dot counts, the way that measurements are
   written, and the length of the line. The weight of flour is a guess.
-- That a design reads back from its code. Every change is saved that way, and so are links.
+- That a design reads back from its code. Every change is saved that way, and so are links. The
+  searches run as Wasm, and get their design that way too.
 - That a tap on a suggestion's number makes just that change.
-- The brushes, Undo, links, what a bad length is told, and all that the page draws and prints. Page
-  tests read the figures, lists and pictures back, up to a sheet of 841 steps.
+- That printed labels and step numbers are 6 points or more on A4, and that no number hides another.
+- The brushes, Move, Undo, links, what a bad length is told, and all that the page draws and prints.
+  Page tests read the figures, lists and pictures back, up to a sheet of 2,401 steps.
 
 ## Choices that the brief left open
 
 - For an even grid, start from *Temple tower*, *Empty 8 × 8* or even row counts.
+- Between row counts, and at either end, several separators count as one.
+- With room for 26 dots, *Fill* doesn't say that room is left over, since an odd number would stop at
+  25 anyway. A design from *Fill* or row counts is your work, and is kept when it's replaced.
+- A brush paints under the first finger, so pinching and dragging the floor need *Move*. The + and −
+  buttons work at any time. A new grid size shows the whole floor again.
+- A grid of more than 15 dots a side is printed with its dots 7 mm apart. A filled 25 × 9 takes 20
+  pages of A4, and a filled 25 × 25 takes 107.
 - Choosing a symmetry repeats the marks that are there. Where two barriers disagree, the first in
   reading order wins.
 - Some designs can't be one loop: those with separate groups of dots, those with four mirrors and
-  several dots on a diagonal, those held to look the same upside down with no dot in the middle,
-  and those whose dots along a mirror are in separate runs. The page says so once it has no
-  barrier left to suggest, and names the symmetries under which the same dots can be one loop.
+  several dots on a diagonal, those held to look the same upside down with neither a dot nor a gap
+  between two dots in the middle, and those whose dots along a mirror are in separate runs. The page
+  says so once it has no barrier left to suggest, and names the symmetries under which the same dots
+  can be one loop.
 - A tap paints the nearest spot, even if the hand shakes. A drag of a wall or a bridge paints only the
   gaps that it passes through, so it can start on a dot.
 - The browser's own Print gives the sheet from any screen. It takes a length that's being typed, and
@@ -130,7 +150,6 @@ These are only tested. Generated designs have every size from 3 to 15, and every
 
 ## Stet's parts
 
-The page uses the look, icons, tabs, dialog, toasts, tooltips, shortcuts, extra/undo and
-extra/data_table. It leaves extra/zoomable, since a drag on the floor paints where that would pan,
-and the whole grid is always in view. It leaves menus, since each choice has few enough options to
+The page uses the look, icons, tabs, dialog, toasts, tooltips, shortcuts, extra/undo,
+extra/data_table and extra/zoomable. It leaves menus, since each choice has few enough options to
 show them all.

@@ -67,7 +67,7 @@ view Surface(picked_loop: Int?, on.reach: Spot) {
   fn move(event: PointerEvent) {
     if studio.is_brushing {
       if event.id == @pointer_id { studio.extend_stroke(position_of(event)) }
-    } else if not event.touch and not studio.is_moving {
+    } else if not event.touch {
       @hover = position_of(event)
     }
   }
@@ -112,7 +112,9 @@ view Surface(picked_loop: Int?, on.reach: Spot) {
     <Barriers design={studio.design}/>
     <Dots design={studio.design}/>
     <Pointers/>
-    if @hover is some(at) and studio.brush.aim(studio.design, at) is some(spot) {
+    if not studio.is_moving
+        and @hover is some(at)
+        and studio.brush.aim(studio.design, at) is some(spot) {
       <g class="aim"><Ghosts design={studio.design} spot={spot} mark={studio.brush.mark}/></g>
     }
     if @cursor_on_grid is some(spot) {

@@ -195,3 +195,18 @@ test "the keys' cursor stays in sight on an enlarged floor" {
 
   expect tab.texts(css("#cursor-place")) == ["No dot at A1"] and enlargement(tab) > 2.0
 }
+
+test "Move takes the brush's aim away, and a mouse then drags the floor and paints nothing" {
+  tab = open_tab("/")
+  tab.click("Zoom in")
+  wait(1s)
+  point(tab, 1, 0)
+  expect tab.count(css(".aim")) == 1
+  tab.press("m")
+  expect tab.count(css(".aim")) == 0
+  before = tab.bounding_box(floor)
+  tab.pointer_down()
+  point(tab, 1, 2)
+  tab.pointer_up()
+  expect tab.bounding_box(floor).y > before.y + 50.0 and tab.is_disabled("Undo")
+}

@@ -1,0 +1,110 @@
+import test_tabs { BrowserTab, css }
+import ./onlooker { Device, drag_to_end, frame, is_inside, look, open_on }
+import ./visitor { bridges, grid, heading, start_rows, walls }
+
+with test_tabs
+
+fn open_rows(device: Device, columns: Int, rows: Int) -> BrowserTab {
+  tab = open_on(device)
+  start_rows(tab, "{columns} ".repeat(rows))
+  tab
+}
+
+fn enlarge_twice(tab: BrowserTab) {
+  for _ in 0..2 { tab.click("Zoom in") }
+}
+
+test "on a first visit, the lotus is in the middle, under the middle of the tools" {
+  tab = open_on(each(Device.desktop, Device.monitor, Device.phone))
+  sight = look(tab)
+  sight.expect_in_middle(0, 0)
+  tools = tab.bounding_box(css(".toolbar"))
+  expect (sight.view.x + sight.middle().x).is_near(tools.x + tools.width / 2.0, 2.0)
+}
+
+test "a filled courtyard of 9 × 25 keeps E13 in the middle through + and −" {
+  tab = open_on(each(Device.desktop, Device.phone))
+  tab.click("Courtyard")
+  for (field, length) in [("Width (m)", "5"), ("Depth (m)", "12"), ("Spacing (cm)", "45")] {
+    tab.type(field, length)
+  }
+
+  tab.click("Fill the courtyard")
+  tab.click("Design")
+  expect grid(tab) == "9 × 25"
+  whole = look(tab)
+  whole.expect_in_middle(0, 0)
+  for (button, times) in [
+    ("Zoom in", 2.0), ("Zoom in", 4.0), ("Zoom out", 2.0), ("Zoom out", 1.0),
+  ] {
+    tab.click(button)
+    sight = look(tab)
+    sight.expect_in_middle(0, 0)
+    expect (sight.unit() / whole.unit()).is_near(times, 0.01)
+    if times <= 2.0 { expect sight.shows(-8, 0) and sight.shows(8, 0) }
+  }
+}
+
+test "on a phone, a tap on an enlarged 9 × 25 walls the gap under the finger, and its twin" {
+  tab = open_rows(:phone, 9, 25)
+  expect heading(tab) == "One unbroken loop"
+  enlarge_twice(tab)
+  sight = look(tab)
+  tab.finger_down(frame, sight.middle().x + sight.unit(), sight.middle().y)
+  tab.finger_up()
+  expect tab.count(css("#floor .barrier:is([d='M100 -42V42'], [d='M-100 -42V42'])")) == 2
+  expect walls(tab) == 2 and bridges(tab) == 0 and heading(tab) == "3 loops"
+}
+
+test "dragging an enlarged 9 × 25 reaches I25 and A1, and paints nothing" {
+  set_time_limit(120s)
+  device = each(Device.desktop, Device.phone)
+  tab = open_rows(device, 9, 25)
+  design = tab.stored(:local, "kolam-design")
+  enlarge_twice(tab)
+  tab.click("Move")
+  expect drag_to_end(tab, -1.0, -1.0, device.has_touch).shows(8, 24)
+  expect drag_to_end(tab, 1.0, 1.0, device.has_touch).shows(-8, -24)
+  expect tab.stored(:local, "kolam-design") == design
+}
+
+test "the keys' cursor is in view after every key, to A1 and then to I25" {
+  set_time_limit(120s)
+  tab = open_rows(:desktop, 9, 25)
+  enlarge_twice(tab)
+  view = look(tab).view
+  tab.focus(css("#floor"))
+  for (key, times, place) in [
+    ("left", 9, "A13"),
+    ("up", 24, "A1"),
+    ("right", 16, "I1"),
+    ("down", 48, "I25"),
+  ] {
+    for _ in 0..times {
+      tab.press(key)
+      expect is_inside(tab.bounding_box(css(".cursor")), view)
+    }
+
+    expect tab.texts(css("#cursor-place")) == ["Dot at {place}"]
+  }
+}
+
+test "an enlarged 3 × 25 shows all its columns, and can't be dragged sideways" {
+  tab = open_rows(:desktop, 3, 25)
+  enlarge_twice(tab)
+  tab.click("Move")
+  for across in [0.0, -1.0, 1.0] {
+    sight = drag_to_end(tab, across, 0.0, by_finger: false)
+    sight.expect_in_middle(0, 0)
+    expect sight.shows(-2, 0) and sight.shows(2, 0)
+  }
+}
+
+test "a 25 × 9 keeps M5 in the middle" {
+  tab = open_rows(each(Device.desktop, Device.phone), 25, 9)
+  look(tab).expect_in_middle(0, 0)
+  for _ in 0..2 {
+    tab.click("Zoom in")
+    look(tab).expect_in_middle(0, 0)
+  }
+}

@@ -1,0 +1,98 @@
+// What tests of the view share: the ways to move the floor, and where it's then found on the screen.
+import test_tabs { BoundingBox, BrowserTab, css, open_blank_tab, wait }
+import ./brush { Position }
+import ./curve { scale }
+
+pub const floor = css("#floor")
+pub const frame = css(".zoomable-frame")
+
+pub table Device | width: Int | height: Int | has_touch: Bool {
+  desktop        | 1280       | 800         | false
+  monitor        | 1920       | 1000        | false
+  phone          | 390        | 800         | true
+}
+
+pub fn open_on(device: Device, address: Str = "/") -> BrowserTab {
+  tab = open_blank_tab()
+  if device.has_touch { tab.add_touch_screen() }
+  tab.resize(device.width, device.height)
+  tab.visit(address)
+  tab
+}
+
+// A place in the view, from its top left corner.
+pub data Pixel { x: F64, y: F64 }
+
+// The view and the floor as the browser has drawn them. `corner` is how far the floor reaches from
+// its middle, in a Spot's units.
+pub data Sight { view: BoundingBox, floor: BoundingBox, corner: Position }
+
+// Waits for the floor to come to rest.
+pub fn look(tab: BrowserTab) -> Sight {
+  wait(1s)
+  view_box = tab.attribute(floor, "viewBox") else panic("the floor has no viewBox")
+  edges = view_box.words().list().filter_map(word => word.to_float())
+  Sight {
+    view: tab.bounding_box(frame),
+    floor: tab.bounding_box(floor),
+    corner: Position { x: -edges[0] / F64(scale), y: -edges[1] / F64(scale) },
+  }
+}
+
+pub fn Sight.middle(self) -> Pixel { Pixel { x: @view.width / 2.0, y: @view.height / 2.0 } }
+
+// How many pixels one of a Spot's units takes.
+pub fn Sight.unit(self) -> F64 { @floor.width / (2.0 * @corner.x) }
+
+pub fn Sight.pixel_of(self, x: F64, y: F64) -> Pixel {
+  Pixel {
+    x: @floor.x - @view.x + (@corner.x + x) * @unit(),
+    y: @floor.y - @view.y + (@corner.y + y) * @unit(),
+  }
+}
+
+pub fn Sight.shows(self, x: Int, y: Int) -> Bool {
+  at = @pixel_of(F64(x), F64(y))
+  0.0 <= at.x <= @view.width and 0.0 <= at.y <= @view.height
+}
+
+pub fn Sight.expect_in_middle(self, x: Int, y: Int) {
+  at = @pixel_of(F64(x), F64(y))
+  expect at.x.is_near(@middle().x, 2.0)
+  expect at.y.is_near(@middle().y, 2.0)
+}
+
+pub fn is_inside(box: BoundingBox, outer: BoundingBox) -> Bool {
+  box.x >= outer.x - 0.5
+    and box.y >= outer.y - 0.5
+    and box.x + box.width <= outer.x + outer.width + 0.5
+    and box.y + box.height <= outer.y + outer.height + 0.5
+}
+
+// The hand stops before it lets go, so the floor doesn't coast.
+pub fn drag(tab: BrowserTab, from: Pixel, to: Pixel, by_finger: Bool) {
+  if by_finger {
+    tab.finger_down(frame, from.x, from.y)
+    tab.finger_move(frame, to.x, to.y)
+    wait(500ms)
+    tab.finger_up()
+  } else {
+    tab.point_at(frame, from.x, from.y)
+    tab.pointer_down()
+    tab.point_at(frame, to.x, to.y)
+    wait(500ms)
+    tab.pointer_up()
+  }
+}
+
+// Drags as far as the floor goes. Each of `across` and `down` is -1, 0 or 1.
+pub fn drag_to_end(tab: BrowserTab, across: F64, down: F64, by_finger: Bool) -> Sight {
+  var sight = look(tab)
+  (x, y) = (sight.middle().x, sight.middle().y)
+  (dx, dy) = (across * (x - 5.0), down * (y - 5.0))
+  loop {
+    drag(tab, Pixel { x: x - dx, y: y - dy }, Pixel { x: x + dx, y: y + dy }, by_finger)
+    before = replace(edit sight, look(tab))
+    if (sight.floor.x - before.floor.x).hypot(sight.floor.y - before.floor.y) < 0.5 { return sight }
+  }
+}

@@ -85,6 +85,18 @@ pub fn drag(tab: BrowserTab, from: Pixel, to: Pixel, by_finger: Bool) {
   }
 }
 
+// One finger rests while the other slides away from it or toward it, so what's under the first has
+// no reason to move.
+pub fn pinch(tab: BrowserTab, resting: Pixel, from: Pixel, times: F64) {
+  tab.finger_down(frame, resting.x, resting.y)
+  tab.finger_down(frame, from.x, from.y, finger: 2)
+  (dx, dy) = (from.x - resting.x, from.y - resting.y)
+  tab.finger_move(frame, resting.x + times * dx, resting.y + times * dy, finger: 2)
+  wait(500ms)
+  tab.finger_up(finger: 2)
+  tab.finger_up()
+}
+
 // Drags as far as the floor goes. Each of `across` and `down` is -1, 0 or 1.
 pub fn drag_to_end(tab: BrowserTab, across: F64, down: F64, by_finger: Bool) -> Sight {
   var sight = look(tab)

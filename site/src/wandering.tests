@@ -1,0 +1,203 @@
+// Enlarges and moves floors of all shapes at random, in windows of all shapes, and measures what
+// the browser draws against the owner's rules.
+import random { Rng }
+import test_tabs { BrowserTab, open_blank_tab }
+import ./design { Design, Grid, GridSize, Mark }
+import ./design_code { encode }
+import ./grid { Spot }
+import ./onlooker { Pixel, Sight, drag, frame, look, pinch }
+import ./sketch { full }
+
+with test_tabs
+
+// The narrowest and the widest are where a slip shows most, so they come up often.
+fn any_side(edit rng: Rng) -> GridSize {
+  GridSize(match rng.below(4) {
+    0 => 3
+    1 => 25
+    else => 4 + rng.below(21)
+  })
+}
+
+fn any_full_design(edit rng: Rng) -> Design {
+  full(Grid { columns: any_side(edit rng), rows: any_side(edit rng) })
+}
+
+// A phone either way up, a tablet or a monitor. The view is never below the window's bottom edge.
+fn resize_at_random(tab: BrowserTab, edit rng: Rng) {
+  match rng.below(4) {
+    0 => tab.resize(320 + rng.below(500), 760 + rng.below(500))
+    1 => tab.resize(821 + rng.below(280), 360 + rng.below(1000))
+    else => tab.resize(1101 + rng.below(1000), 500 + rng.below(900))
+  }
+}
+
+fn open_in_any_window(design: Design, edit rng: Rng) -> BrowserTab {
+  tab = open_blank_tab()
+  tab.add_touch_screen()
+  resize_at_random(tab, edit rng)
+  tab.visit("/#{encode(design)}")
+  tab
+}
+
+fn any_pixel(sight: Sight, edit rng: Rng) -> Pixel {
+  Pixel {
+    x: sight.view.width * (0.05 + 0.9 * rng.float()),
+    y: sight.view.height * (0.05 + 0.9 * rng.float()),
+  }
+}
+
+// The floor across the view or down it, in pixels from the view's start.
+data Span { start: F64, size: F64, view: F64 }
+
+fn across(sight: Sight) -> Span {
+  Span { start: sight.floor.x - sight.view.x, size: sight.floor.width, view: sight.view.width }
+}
+
+fn down(sight: Sight) -> Span {
+  Span { start: sight.floor.y - sight.view.y, size: sight.floor.height, view: sight.view.height }
+}
+
+// The floor is centered if it's smaller than the view. Otherwise it covers the view, and starts as
+// near to `wanted` as that allows.
+fn Span.expect_start(self, wanted: F64) {
+  allowed = if @size <= @view { (@view - @size) / 2.0 } else { wanted.clamp(@view - @size, 0.0) }
+  expect @start.is_near(allowed, 2.0)
+}
+
+fn Span.expect_grown_about(self, pixel: F64, before: Span) {
+  @expect_start(pixel - (pixel - before.start) * @size / before.size)
+}
+
+fn expect_framed(sight: Sight) {
+  for span in [across(sight), down(sight)] { span.expect_start(span.start) }
+  expect (sight.floor.height / (2.0 * sight.corner.y) / sight.unit()).is_near(1.0, 0.001)
+}
+
+// At 1, the whole floor just fits.
+fn enlargement(sight: Sight) -> F64 {
+  max(sight.floor.width / sight.view.width, sight.floor.height / sight.view.height)
+}
+
+type Step = zoom_in | zoom_out | drag | pinch | wheel
+
+fn take_step(tab: BrowserTab, step: Step, before: Sight, edit rng: Rng) -> Sight {
+  match step {
+    :zoom_in => press_button(tab, "Zoom in", min(2.0 * enlargement(before), 8.0), before)
+    :zoom_out => press_button(tab, "Zoom out", max(enlargement(before) / 2.0, 1.0), before)
+    :drag => {
+      (from, to) = (any_pixel(before, edit rng), any_pixel(before, edit rng))
+
+      // A shorter drag is a tap.
+      if (to.x - from.x).hypot(to.y - from.y) < 20.0 { return before }
+      drag(tab, from, to, by_finger: rng.chance(0.5))
+      expect_moved(look(tab), to.x - from.x, to.y - from.y, before)
+    }
+    :pinch => pinch_at_random(tab, before, edit rng)
+    :wheel => {
+      (dx, dy) = (F64(rng.below(1201) - 600), F64(rng.below(1201) - 600))
+      tab.scroll_by(frame, dx, dy)
+      expect_moved(look(tab), -dx, -dy, before)
+    }
+  }
+}
+
+fn press_button(tab: BrowserTab, button: Str, wanted: F64, before: Sight) -> Sight {
+  if wanted.is_near(enlargement(before), 0.001) { return before }
+  tab.click(button)
+  sight = look(tab)
+  expect enlargement(sight).is_near(wanted, 0.01)
+  across(sight).expect_grown_about(before.middle().x, across(before))
+  down(sight).expect_grown_about(before.middle().y, down(before))
+  sight
+}
+
+fn expect_moved(sight: Sight, dx: F64, dy: F64, before: Sight) -> Sight {
+  expect enlargement(sight).is_near(enlargement(before), 0.01)
+  across(sight).expect_start(across(before).start + dx)
+  down(sight).expect_start(down(before).start + dy)
+  sight
+}
+
+fn pinch_at_random(tab: BrowserTab, before: Sight, edit rng: Rng) -> Sight {
+  resting = any_pixel(before, edit rng)
+  from = Pixel {
+    x: resting.x + if resting.x < before.middle().x { 60.0 } else { -60.0 },
+    y: resting.y,
+  }
+
+  wanted = (enlargement(before) * (0.6 + 1.4 * rng.float())).clamp(1.0, 8.0)
+  if wanted.is_near(enlargement(before), 0.2 * wanted) { return before }
+  pinch(tab, resting, from, wanted / enlargement(before))
+  sight = look(tab)
+  expect enlargement(sight).is_near(wanted, 0.01)
+
+  // While the floor is smaller than the view it's held in the middle, and slips under the fingers.
+  for (span, was, pixel) in [
+    (across(sight), across(before), resting.x),
+    (down(sight), down(before), resting.y),
+  ] {
+    if was.size >= was.view { span.expect_grown_about(pixel, was) }
+  }
+
+  sight
+}
+
+// Drags a spot toward the middle until it's well in view.
+fn fetch(tab: BrowserTab, spot: Spot) {
+  for _ in 0..20 {
+    sight = look(tab)
+    (at, middle) = (sight.pixel_of(F64(spot.x), F64(spot.y)), sight.middle())
+    if (at.x - middle.x).abs() < middle.x - 2.0 and (at.y - middle.y).abs() < middle.y - 2.0 {
+      return
+    }
+
+    dx = (middle.x - at.x).clamp(5.0 - middle.x, middle.x - 5.0)
+    dy = (middle.y - at.y).clamp(5.0 - middle.y, middle.y - 5.0)
+    drag(tab, middle, Pixel { x: middle.x + dx, y: middle.y + dy }, by_finger: false)
+  }
+
+  panic("a spot can't be dragged into view")
+}
+
+test "the whole floor is centered, and as large as fits" {
+  set_time_limit(2m)
+  var rng = random.new(each(0..16))
+  tab = open_in_any_window(any_full_design(edit rng), edit rng)
+  for _ in 0..6 {
+    sight = look(tab)
+    expect_framed(sight)
+    expect enlargement(sight).is_near(1.0, 0.01)
+    resize_at_random(tab, edit rng)
+  }
+}
+
+test "however the floor is moved, it's framed and unchanged, and any spot can be fetched and painted" {
+  set_time_limit(5m)
+  var rng = random.new(each(0..12))
+  design = any_full_design(edit rng)
+  tab = open_in_any_window(design, edit rng)
+  tab.click("Move")
+  saved = tab.stored(:local, "kolam-design")
+  var sight = take_step(tab, :zoom_in, look(tab), edit rng)
+  for _ in 0..16 {
+    sight = take_step(tab, Step.all[rng.below(Step.all.size)], sight, edit rng)
+    expect_framed(sight)
+  }
+
+  expect tab.stored(:local, "kolam-design") == saved
+
+  (brush, mark, spots) = if rng.chance(0.5) {
+    ("Wall", Mark.wall, design.gaps())
+  } else {
+    ("Erase", Mark.empty, design.dots())
+  }
+
+  spot = spots[rng.below(spots.size)]
+  fetch(tab, spot)
+  tab.click(brush)
+  at = look(tab).pixel_of(F64(spot.x), F64(spot.y))
+  tab.finger_down(frame, at.x, at.y)
+  tab.finger_up()
+  expect tab.stored(:local, "kolam-design") == "\"{encode(design.painted(spot, mark))}\""
+}

@@ -58,7 +58,10 @@ The site has Wasm in it, so a host that sends a content policy has to use the re
   weave. With no spacing, a refused entry or room for fewer than 3 either way, it says why and changes
   nothing.
 - Row counts and *Fill* keep the work that they replace, as a pattern does, and are one step of Undo.
-- The floor can be enlarged, and moved about without painting.
+- The floor can be enlarged, and moved about without painting. Across and down, it's centered if it's
+  smaller than the view. Otherwise it covers the view, and dragging stops at its edge. As far as that
+  allows, + and − keep the point that's in the middle of the view, and a pinch keeps the one that's
+  under the fingers. So the floor can't be lost, and every dot and gap can be brought into view.
 - Links, saved and kept designs, courtyards and the place in the guide from before oblong grids all
   open as they were.
 - These are accepted as they are: the line can be on the border at a spacing under 2 cm, *Join them

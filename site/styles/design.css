@@ -26,6 +26,11 @@
 .cursor { fill: none; stroke: var(--turmeric); stroke-width: 10 }
 .brush-icon { width: 1.15rem; stroke: currentColor }
 
+/* Zoomable centers, enlarges and stops the box round the floor, so that box has to be just the
+   floor's size. The floor is fitted to the view, without the strips beside it. */
+.canvas .zoomable-frame { container-type: size }
+.canvas .zoomable-fit { width: fit-content; margin-inline: auto }
+
 /* The zoom buttons have a strip of their own, so that they never cover a dot. */
 .canvas > .zoomable { width: 100%; padding-inline: 2.5rem }
 .canvas .zoomable-buttons { inset: 0 0 auto auto; flex-direction: column }

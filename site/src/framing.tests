@@ -108,3 +108,13 @@ test "a 25 × 9 keeps M5 in the middle" {
     look(tab).expect_in_middle(0, 0)
   }
 }
+
+test "no lamp is on a dot or a label of a whole 9 × 25 or 25 × 21" {
+  (columns, rows) = each((9, 25), (25, 21))
+  tab = open_rows(:desktop, columns, rows)
+  lamps = tab.bounding_boxes(css(".lamp"))
+  expect lamps.size == 2
+  for box in tab.bounding_boxes(css("#floor :is(.dots, .labels text)")) {
+    expect not lamps.any(lamp => lamp.overlaps(box))
+  }
+}

@@ -1,7 +1,7 @@
 // Enlarges and moves floors of all shapes at random, in windows of all shapes, and measures what
 // the browser draws against the owner's rules.
 import random { Rng }
-import test_tabs { BrowserTab, open_blank_tab }
+import test_tabs { BrowserTab, css, open_blank_tab }
 import ./design { Design, Grid, GridSize, Mark }
 import ./design_code { encode }
 import ./grid { Spot }
@@ -168,6 +168,18 @@ test "the whole floor is centered, and as large as fits" {
     sight = look(tab)
     expect_framed(sight)
     expect enlargement(sight).is_near(1.0, 0.01)
+    resize_at_random(tab, edit rng)
+  }
+}
+
+// A dot or a label can be brought to any part of the view, so all of it has to be clear.
+test "no lamp or button is on the view, in any window" {
+  set_time_limit(2m)
+  var rng = random.new(0)
+  tab = open_in_any_window(any_full_design(edit rng), edit rng)
+  for _ in 0..60 {
+    view = tab.bounding_box(frame)
+    for box in tab.bounding_boxes(css(".lamp, button")) { expect not box.overlaps(view) }
     resize_at_random(tab, edit rng)
   }
 }

@@ -62,6 +62,7 @@ The site has Wasm in it, so a host that sends a content policy has to use the re
   smaller than the view. Otherwise it covers the view, and dragging stops at its edge. As far as that
   allows, + and − keep the point that's in the middle of the view, and a pinch keeps the one that's
   under the fingers. So the floor can't be lost, and every dot and gap can be brought into view.
+- No lamp or button hides any of the floor.
 - Links, saved and kept designs, courtyards and the place in the guide from before oblong grids all
   open as they were.
 - These are accepted as they are: the line can be on the border at a spacing under 2 cm, *Join them

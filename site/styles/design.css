@@ -31,9 +31,10 @@
 .canvas .zoomable-frame { container-type: size }
 .canvas .zoomable-fit { width: fit-content; margin-inline: auto }
 
-/* The zoom buttons have a strip of their own, so that they never cover a dot. */
+/* The zoom buttons and the lamps keep to a strip on each side, so that they never cover a dot. */
 .canvas > .zoomable { width: 100%; padding-inline: 2.5rem }
 .canvas .zoomable-buttons { inset: 0 0 auto auto; flex-direction: column }
+.stage:has(.zoomable) { --lamp-width: 2.75rem; --lamp-inset: 0.625rem }
 
 @media screen and (max-width: 820px) {
   .canvas:has(> .zoomable) { height: calc(min(100vw - 1rem, 70dvh) + 2.75rem) }

@@ -6,8 +6,9 @@
 .examples .lines.whole .line { fill: none }
 .sheet .lines.whole .line { fill-opacity: 0.3 }
 
-.lamp { position: absolute; bottom: 1.25rem; left: 1.75rem; width: 4.25rem; overflow: visible; opacity: 0.45; pointer-events: none; transition: opacity 0.8s }
-.lamp + .lamp { left: auto; right: 1.75rem }
+.stage { --lamp-width: 4.25rem; --lamp-inset: 1.75rem }
+.lamp { position: absolute; bottom: 1.25rem; left: var(--lamp-inset); width: var(--lamp-width); overflow: visible; opacity: 0.45; pointer-events: none; transition: opacity 0.8s }
+.lamp + .lamp { left: auto; right: var(--lamp-inset) }
 .lamp.lit { opacity: 1 }
 .bowl { fill: #b9552a }
 .wick { stroke: #1c0805; stroke-width: 3 }

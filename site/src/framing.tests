@@ -1,5 +1,5 @@
 import test_tabs { BrowserTab, css }
-import ./onlooker { Device, drag_to_end, frame, is_inside, look, open_on }
+import ./onlooker { Device, drag_to_end, floor, frame, is_inside, look, open_on }
 import ./visitor { bridges, grid, heading, start_rows, walls }
 
 with test_tabs
@@ -73,7 +73,7 @@ test "the keys' cursor is in view after every key, to A1 and then to I25" {
   tab = open_rows(:desktop, 9, 25)
   enlarge_twice(tab)
   view = look(tab).view
-  tab.focus(css("#floor"))
+  tab.focus(floor)
   for (key, times, place) in [
     ("left", 9, "A13"),
     ("up", 24, "A1"),
@@ -117,4 +117,20 @@ test "no lamp is on a dot or a label of a whole 9 × 25 or 25 × 21" {
   for box in tab.bounding_boxes(css("#floor :is(.dots, .labels text)")) {
     expect not lamps.any(lamp => lamp.overlaps(box))
   }
+}
+
+test "the arrow keys don't move a whole floor" {
+  tab = open_on(:desktop)
+  for key in ["left", "left", "left", "up", "up"] { tab.press_in(floor, key) }
+  expect tab.texts(css("#cursor-place")) == ["Dot at D4"]
+  look(tab).expect_in_middle(0, 0)
+}
+
+test "a floor that was dragged to its edge is centered when the window grows wider than it" {
+  tab = open_rows(:desktop, 9, 25)
+  enlarge_twice(tab)
+  tab.click("Move")
+  _ = drag_to_end(tab, 1.0, 0.0, by_finger: false)
+  tab.resize(1920, 700)
+  look(tab).expect_in_middle(0, 0)
 }

@@ -5,7 +5,7 @@ import test_tabs { BrowserTab, css, open_blank_tab }
 import ./design { Design, Grid, GridSize, Mark }
 import ./design_code { encode }
 import ./grid { Spot }
-import ./onlooker { Pixel, Sight, drag, frame, look, pinch }
+import ./onlooker { Pixel, Sight, drag, floor, frame, look, pinch }
 import ./sketch { full }
 
 with test_tabs
@@ -79,7 +79,7 @@ fn enlargement(sight: Sight) -> F64 {
   max(sight.floor.width / sight.view.width, sight.floor.height / sight.view.height)
 }
 
-type Step = zoom_in | zoom_out | drag | pinch | wheel
+type Step = zoom_in | zoom_out | drag | pinch | wheel | arrows | resize
 
 fn take_step(tab: BrowserTab, step: Step, before: Sight, edit rng: Rng) -> Sight {
   match step {
@@ -99,6 +99,15 @@ fn take_step(tab: BrowserTab, step: Step, before: Sight, edit rng: Rng) -> Sight
       tab.scroll_by(frame, dx, dy)
       expect_moved(look(tab), -dx, -dy, before)
     }
+    :arrows => {
+      key = ["left", "right", "up", "down"][rng.below(4)]
+      for _ in 0..=rng.below(12) { tab.press_in(floor, key) }
+      expect_same_enlargement(look(tab), before)
+    }
+    :resize => {
+      resize_at_random(tab, edit rng)
+      expect_same_enlargement(look(tab), before)
+    }
   }
 }
 
@@ -112,11 +121,15 @@ fn press_button(tab: BrowserTab, button: Str, wanted: F64, before: Sight) -> Sig
   sight
 }
 
-fn expect_moved(sight: Sight, dx: F64, dy: F64, before: Sight) -> Sight {
+fn expect_same_enlargement(sight: Sight, before: Sight) -> Sight {
   expect enlargement(sight).is_near(enlargement(before), 0.01)
+  sight
+}
+
+fn expect_moved(sight: Sight, dx: F64, dy: F64, before: Sight) -> Sight {
   across(sight).expect_start(across(before).start + dx)
   down(sight).expect_start(down(before).start + dy)
-  sight
+  expect_same_enlargement(sight, before)
 }
 
 fn pinch_at_random(tab: BrowserTab, before: Sight, edit rng: Rng) -> Sight {
@@ -192,7 +205,7 @@ test "however the floor is moved, it's framed and unchanged, and any spot can be
   tab.click("Move")
   saved = tab.stored(:local, "kolam-design")
   var sight = take_step(tab, :zoom_in, look(tab), edit rng)
-  for _ in 0..16 {
+  for _ in 0..20 {
     sight = take_step(tab, Step.all[rng.below(Step.all.size)], sight, edit rng)
     expect_framed(sight)
   }

@@ -61,7 +61,8 @@ The site has Wasm in it, so a host that sends a content policy has to use the re
 - The floor can be enlarged, and moved about without painting. Across and down, it's centered if it's
   smaller than the view. Otherwise it covers the view, and dragging stops at its edge. As far as that
   allows, + and − keep the point that's in the middle of the view, and a pinch keeps the one that's
-  under the fingers. So the floor can't be lost, and every dot and gap can be brought into view.
+  under the fingers. The arrow keys and a change of window keep to the same edges. So the floor can't
+  be lost, and every dot and gap can be brought into view.
 - No lamp or button hides any of the floor.
 - Links, saved and kept designs, courtyards and the place in the guide from before oblong grids all
   open as they were.

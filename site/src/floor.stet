@@ -1,10 +1,13 @@
 // The floor that the design is painted on, by a pointer or by the keys.
+import page
 import extra/zoomable { Zoom, Zoomable }
+import extra/zoomable/zoom { Extent }
 import ./advice { Pointers }
 import ./brush { Position }
 import ./curve { scale, specks }
 import ./design { Design, Mark }
 import ./drawing { Barriers, Dots, Ghosts, Labels, Lines, Picture, far_corner }
+import ./framing { Framing }
 import ./grid { Side, Spot }
 import ./studio
 import ./wording { describe_spot }
@@ -12,6 +15,7 @@ import ./wording { describe_spot }
 // `picked_loop` is drawn in full, while the others fade.
 pub view Floor(picked_loop: Int?) {
   var zoom = Zoom.new()
+  var framing = Framing {}
 
   task show_whole_grid {
     restart on studio.settled.grid
@@ -19,14 +23,23 @@ pub view Floor(picked_loop: Int?) {
     @zoom = Zoom.new()
   }
 
-  // The keys' cursor is kept in the middle of an enlarged floor.
+  // A whole floor is all in view and can't be moved, so only an enlarged one has to be measured.
+  task follow_view_size {
+    run while @zoom.scale > 1.0
+
+    await page.watch_rect(".zoomable-frame", found => {
+      (frame, whole) = (found else return, page.rect(".zoomable-fit") else return)
+      @framing = Framing {
+        across: Extent(frame.width, whole.width),
+        down: Extent(frame.height, whole.height),
+      }
+
+      @zoom = @framing.settled(@zoom)
+    })
+  }
+
   fn look_at(spot: Spot) {
-    corner = far_corner(studio.design)
-    @zoom = Zoom.new(
-      scale: @zoom.scale,
-      x: F64(corner.x + spot.x) / F64(2 * corner.x),
-      y: F64(corner.y + spot.y) / F64(2 * corner.y),
-    )
+    @zoom = @framing.looking_at(spot, far_corner(studio.design), @zoom.scale)
   }
 
   <Zoomable label="View of the floor" fills={true} zoom={edit @zoom}>

@@ -134,3 +134,17 @@ test "a floor that was dragged to its edge is centered when the window grows wid
   tab.resize(1920, 700)
   look(tab).expect_in_middle(0, 0)
 }
+
+test "the wheel pushes the keys' cursor along, so Space paints what can be seen" {
+  tab = open_rows(:desktop, 9, 25)
+  enlarge_twice(tab)
+  tab.press_in(floor, "down")
+  expect tab.texts(css("#cursor-place")) == ["Dot at E13"]
+
+  // A row is 98.6 pixels high, so the view's top edge is then at row 18.9.
+  tab.scroll_by(frame, 0.0, 900.0)
+  view = look(tab).view
+  expect is_inside(tab.bounding_box(css(".cursor")), view)
+  tab.press("space")
+  expect tab.texts(css("#cursor-place")) == ["A wall between E19 and E20"]
+}

@@ -74,6 +74,13 @@ fn expect_framed(sight: Sight) {
   expect (sight.floor.height / (2.0 * sight.corner.y) / sight.unit()).is_near(1.0, 0.001)
 }
 
+// The view of a small grid can be too small for the whole ring, so this looks for its middle.
+fn expect_cursor_in_sight(tab: BrowserTab, sight: Sight) {
+  ring = tab.bounding_box(css(".cursor"))
+  expect sight.view.x <= ring.x + ring.width / 2.0 <= sight.view.x + sight.view.width
+  expect sight.view.y <= ring.y + ring.height / 2.0 <= sight.view.y + sight.view.height
+}
+
 // At 1, the whole floor just fits.
 fn enlargement(sight: Sight) -> F64 {
   max(sight.floor.width / sight.view.width, sight.floor.height / sight.view.height)
@@ -206,8 +213,12 @@ test "however the floor is moved, it's framed and unchanged, and any spot can be
   saved = tab.stored(:local, "kolam-design")
   var sight = take_step(tab, :zoom_in, look(tab), edit rng)
   for _ in 0..20 {
-    sight = take_step(tab, Step.all[rng.below(Step.all.size)], sight, edit rng)
+    step = Step.all[rng.below(Step.all.size)]
+    sight = take_step(tab, step, sight, edit rng)
     expect_framed(sight)
+
+    // The cursor goes when the floor loses the focus.
+    if step == :arrows or tab.count(css(".cursor")) > 0 { expect_cursor_in_sight(tab, sight) }
   }
 
   expect tab.stored(:local, "kolam-design") == saved

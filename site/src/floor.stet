@@ -43,18 +43,21 @@ pub view Floor(picked_loop: Int?) {
   }
 
   <Zoomable label="View of the floor" fills={true} zoom={edit @zoom}>
-    <Surface picked_loop={picked_loop} on.reach={look_at(value)}/>
+    <Surface picked_loop={picked_loop} framing={@framing} shown={@zoom} on.reach={look_at(value)}/>
   </Zoomable>
 }
 
-view Surface(picked_loop: Int?, on.reach: Spot) {
+view Surface(picked_loop: Int?, framing: Framing, shown: Zoom, on.reach: Spot) {
   // Only the pointer that began a stroke goes on with it, so a resting palm paints nothing.
   var pointer_id = 0
   var hover: Position? = none
   var cursor: Spot? = none
 
   live corner = far_corner(studio.design)
-  live cursor_on_grid = if @cursor is some(spot) and studio.design.is_on_grid(spot) {
+
+  // When the floor is moved by other means, the view's edge pushes the cursor along.
+  live cursor_in_view = @cursor.map(spot => framing.nearest_in_view(spot, @corner, shown))
+  live cursor_on_grid = if @cursor_in_view is some(spot) and studio.design.is_on_grid(spot) {
     spot
   } else {
     none

@@ -148,3 +148,17 @@ test "the wheel pushes the keys' cursor along, so Space paints what can be seen"
   tab.press("space")
   expect tab.texts(css("#cursor-place")) == ["A wall between E19 and E20"]
 }
+
+test "two fingers that move the floor paint nothing, though one of them is on it with a brush" {
+  tab = open_rows(:phone, 9, 25)
+  tab.click("Zoom in")
+  before = look(tab)
+  gap = before.pixel_of(1.0, 8.0)
+  tab.finger_down(frame, 10.0, gap.y)
+  tab.finger_down(frame, gap.x, gap.y, finger: 2)
+  tab.finger_move(frame, 10.0, gap.y - 100.0)
+  tab.finger_move(frame, gap.x, gap.y - 100.0, finger: 2)
+  for finger in 1..=2 { tab.finger_up(finger: finger) }
+  expect look(tab).floor.y < before.floor.y - 90.0
+  expect walls(tab) == 0
+}

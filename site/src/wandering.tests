@@ -2,11 +2,13 @@
 // the browser draws against the owner's rules.
 import random { Rng }
 import test_tabs { BrowserTab, css, open_blank_tab }
+import ./brush { Brush }
 import ./design { Design, Grid, GridSize, Mark }
 import ./design_code { encode }
 import ./grid { Spot }
-import ./onlooker { Pixel, Sight, drag, floor, frame, look, pinch }
+import ./onlooker { Pixel, Sight, drag, floor, frame, look, open_on, pinch }
 import ./sketch { full }
+import ./visitor { bridges, counts, walls }
 
 with test_tabs
 
@@ -236,4 +238,38 @@ test "however the floor is moved, it's framed and unchanged, and any spot can be
   tab.finger_down(frame, at.x, at.y)
   tab.finger_up()
   expect tab.stored(:local, "kolam-design") == "\"{encode(design.painted(spot, mark))}\""
+}
+
+type Nudge = wheel | finger_beside | arrow_key | zoom_key
+
+test "whatever moves the floor while a brush is down, the design is left as it was" {
+  set_time_limit(2m)
+  nudge = each(Nudge.all)
+  var rng = random.new(Int(nudge))
+  tab = open_on(:desktop, "/#{encode(full(Grid { columns: 5, rows: 25 }))}")
+  saved = tab.stored(:local, "kolam-design")
+  for brush in Brush.all {
+    tab.click(brush.label)
+    for _ in 0..2 { tab.click("Zoom in") }
+    tab.scroll_by(frame, 0.0, 300.0)
+    before = look(tab)
+    at = before.pixel_of(F64(2 * rng.below(4) - 4), F64(2 * rng.below(4) + 4))
+    tab.point_at(frame, at.x, at.y)
+    tab.pointer_down()
+    tab.point_at(frame, at.x + 2.0 * before.unit(), at.y)
+    expect counts(tab) != "125 dots · 500 segments" or walls(tab) + bridges(tab) > 0
+    match nudge {
+      :wheel => tab.scroll_by(frame, 0.0, -200.0)
+      :finger_beside =>
+        drag(tab, Pixel { x: 10.0, y: 100.0 }, Pixel { x: 10.0, y: 300.0 }, by_finger: true)
+      :arrow_key => tab.press("down")
+      :zoom_key => tab.press_in(frame, "-")
+    }
+
+    expect look(tab).floor != before.floor
+    tab.point_at(frame, at.x, at.y)
+    tab.pointer_up()
+    expect tab.stored(:local, "kolam-design") == saved
+    tab.click("Show all")
+  }
 }

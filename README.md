@@ -64,7 +64,7 @@ The site has Wasm in it, so a host that sends a content policy has to use the re
   under the fingers. The arrow keys and a change of window keep to the same edges. So the floor can't
   be lost, and every dot and gap can be brought into view.
 - No lamp or button hides any of the floor. The keys' cursor stays in sight, and a brush paints the
-  spot that's under the finger.
+  spot that's under the finger. Enlarging and moving never change the design.
 - Links, saved and kept designs, courtyards and the place in the guide from before oblong grids all
   open as they were.
 - These are accepted as they are: the line can be on the border at a spacing under 2 cm, *Join them
@@ -140,6 +140,8 @@ These are only tested. Generated designs are square or oblong, from 3 to 25 a si
   buttons work at any time. A new grid size shows the whole floor again.
 - The arrow keys keep their cursor as near the middle of the view as the floor's edges allow. If the
   floor is moved some other way, the view's edge pushes the cursor along.
+- If the floor moves while a brush is down, as by the wheel or a finger beside it, that stroke is
+  taken back.
 - A grid of more than 15 dots a side is printed with its dots 7 mm apart. A filled 25 × 9 takes 20
   pages of A4, and a filled 25 × 25 takes 107.
 - Choosing a symmetry repeats the marks that are there. Where two barriers disagree, the first in

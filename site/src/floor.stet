@@ -23,6 +23,13 @@ pub view Floor(picked_loop: Int?) {
     @zoom = Zoom.new()
   }
 
+  // A floor that slid under a brush would take a trail of marks that the hand never made.
+  task take_back_stroke {
+    restart on @zoom
+
+    studio.cancel_stroke()
+  }
+
   // A whole floor is all in view and can't be moved, so only an enlarged one has to be measured.
   task follow_view_size {
     run while @zoom.scale > 1.0

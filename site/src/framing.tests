@@ -1,5 +1,5 @@
 import test_tabs { BrowserTab, css }
-import ./onlooker { Device, drag_to_end, floor, frame, is_inside, look, open_on }
+import ./onlooker { Device, drag_to_end, enlarge_fully, floor, frame, is_inside, look, open_on }
 import ./visitor { bridges, grid, heading, start_rows, walls }
 
 with test_tabs
@@ -161,4 +161,13 @@ test "two fingers that move the floor paint nothing, though one of them is on it
   for finger in 1..=2 { tab.finger_up(finger: finger) }
   expect look(tab).floor.y < before.floor.y - 90.0
   expect walls(tab) == 0
+}
+
+test "a 3 × 3 that's enlarged all the way and scrolled to a corner still shows A1" {
+  tab = open_rows(:desktop, 3, 3)
+  enlarge_fully(tab)
+  tab.scroll_by(frame, -5000.0, -5000.0)
+  sight = look(tab)
+  expect sight.pixel_of(-2.0, -2.0).y <= sight.view.height + 1.0
+  expect (sight.floor.height / sight.view.height).is_near(4.0, 0.01)
 }

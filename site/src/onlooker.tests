@@ -69,6 +69,10 @@ pub fn is_inside(box: BoundingBox, outer: BoundingBox) -> Bool {
     and box.y + box.height <= outer.y + outer.height + 0.5
 }
 
+pub fn enlarge_fully(tab: BrowserTab) {
+  for _ in 0..4 { tab.press_in(frame, "+") }
+}
+
 // The hand stops before it lets go, so the floor doesn't coast.
 pub fn drag(tab: BrowserTab, from: Pixel, to: Pixel, by_finger: Bool) {
   if by_finger {

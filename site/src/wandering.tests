@@ -6,7 +6,7 @@ import ./brush { Brush }
 import ./design { Design, Grid, GridSize, Mark }
 import ./design_code { encode }
 import ./grid { Spot }
-import ./onlooker { Pixel, Sight, drag, floor, frame, look, open_on, pinch }
+import ./onlooker { Pixel, Sight, drag, enlarge_fully, floor, frame, look, open_on, pinch }
 import ./sketch { full }
 import ./visitor { bridges, counts, walls }
 
@@ -76,11 +76,17 @@ fn expect_framed(sight: Sight) {
   expect (sight.floor.height / (2.0 * sight.corner.y) / sight.unit()).is_near(1.0, 0.001)
 }
 
+// The view's very edge counts, to the nearest pixel.
+fn expect_in_view(at: Pixel, sight: Sight) {
+  expect -0.5 <= at.x <= sight.view.width + 0.5
+  expect -0.5 <= at.y <= sight.view.height + 0.5
+}
+
 // The view of a small grid can be too small for the whole ring, so this looks for its middle.
 fn expect_cursor_in_sight(tab: BrowserTab, sight: Sight) {
   ring = tab.bounding_box(css(".cursor"))
-  expect sight.view.x <= ring.x + ring.width / 2.0 <= sight.view.x + sight.view.width
-  expect sight.view.y <= ring.y + ring.height / 2.0 <= sight.view.y + sight.view.height
+  (x, y) = (ring.x + ring.width / 2.0, ring.y + ring.height / 2.0)
+  expect_in_view(Pixel { x: x - sight.view.x, y: y - sight.view.y }, sight)
 }
 
 // At 1, the whole floor just fits.
@@ -190,6 +196,23 @@ test "the whole floor is centered, and as large as fits" {
     sight = look(tab)
     expect_framed(sight)
     expect enlargement(sight).is_near(1.0, 0.01)
+    resize_at_random(tab, edit rng)
+  }
+}
+
+// The corners are as far from the grid as the view can get.
+test "enlarged all the way, each corner of the floor shows its dot, and the keys' cursor" {
+  set_time_limit(2m)
+  var rng = random.new(each(0..8))
+  grid = Grid { columns: GridSize(3 + rng.below(7)), rows: GridSize(3 + rng.below(7)) }
+  tab = open_in_any_window(full(grid), edit rng)
+  enlarge_fully(tab)
+  tab.press_in(floor, "down")
+  for (x, y) in [(-1.0, -1.0), (1.0, -1.0), (1.0, 1.0), (-1.0, 1.0)] {
+    tab.scroll_by(frame, 20000.0 * x, 20000.0 * y)
+    sight = look(tab)
+    expect_in_view(sight.pixel_of(x * F64(grid.columns - 1), y * F64(grid.rows - 1)), sight)
+    expect_cursor_in_sight(tab, sight)
     resize_at_random(tab, edit rng)
   }
 }

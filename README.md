@@ -138,6 +138,8 @@ These are only tested. Generated designs are square or oblong, from 3 to 25 a si
   25 anyway. A design from *Fill* or row counts is your work, and is kept when it's replaced.
 - A brush paints under the first finger, so pinching and dragging the floor need *Move*. The + and −
   buttons work at any time. A new grid size shows the whole floor again.
+- The floor enlarges up to eight times. A small grid stops sooner, when the view is just the space
+  between two dots, since it could otherwise show only the floor's margin. A 3 × 3 stops at four times.
 - The arrow keys keep their cursor as near the middle of the view as the floor's edges allow. If the
   floor is moved some other way, the view's edge pushes the cursor along.
 - If the floor moves while a brush is down, as by the wheel or a finger beside it, that stroke is

@@ -15,7 +15,10 @@ import ./wording { describe_spot }
 // `picked_loop` is drawn in full, while the others fade.
 pub view Floor(picked_loop: Int?) {
   var zoom = Zoom.new()
-  var framing = Framing {}
+  var across = Extent(1.0, 1.0)
+  var down = Extent(1.0, 1.0)
+
+  live framing = Framing { corner: far_corner(studio.settled), across: @across, down: @down }
 
   task show_whole_grid {
     restart on studio.settled.grid
@@ -36,21 +39,23 @@ pub view Floor(picked_loop: Int?) {
 
     await page.watch_rect(".zoomable-frame", found => {
       (frame, whole) = (found else return, page.rect(".zoomable-fit") else return)
-      @framing = Framing {
-        across: Extent(frame.width, whole.width),
-        down: Extent(frame.height, whole.height),
-      }
-
+      (@across, @down) = (Extent(frame.width, whole.width), Extent(frame.height, whole.height))
       @zoom = @framing.settled(@zoom)
     })
   }
 
-  fn look_at(spot: Spot) {
-    @zoom = @framing.looking_at(spot, far_corner(studio.design), @zoom.scale)
-  }
-
-  <Zoomable label="View of the floor" fills={true} zoom={edit @zoom}>
-    <Surface picked_loop={picked_loop} framing={@framing} shown={@zoom} on.reach={look_at(value)}/>
+  <Zoomable
+    label="View of the floor"
+    fills={true}
+    most={@framing.largest_scale()}
+    zoom={edit @zoom}
+  >
+    <Surface
+      picked_loop={picked_loop}
+      framing={@framing}
+      shown={@zoom}
+      on.reach={@zoom = @framing.looking_at(value, @zoom.scale)}
+    />
   </Zoomable>
 }
 
@@ -63,9 +68,8 @@ view Surface(picked_loop: Int?, framing: Framing, shown: Zoom, on.reach: Spot) {
   live corner = far_corner(studio.design)
 
   // When the floor is moved by other means, the view's edge pushes the cursor along.
-  live cursor_in_view = @cursor.map(spot => framing.nearest_in_view(spot, @corner, shown))
-  live cursor_on_grid = if @cursor_in_view is some(spot) and studio.design.is_on_grid(spot) {
-    spot
+  live cursor_on_grid = if @cursor is some(spot) and studio.design.is_on_grid(spot) {
+    framing.nearest_in_view(spot, shown)
   } else {
     none
   }

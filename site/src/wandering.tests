@@ -94,11 +94,17 @@ fn enlargement(sight: Sight) -> F64 {
   max(sight.floor.width / sight.view.width, sight.floor.height / sight.view.height)
 }
 
+// It stops at eight times, or once the view is no larger one way than the space between two dots.
+fn most_enlargement(sight: Sight) -> F64 {
+  min(enlargement(sight) * min(sight.view.width, sight.view.height) / (2.0 * sight.unit()), 8.0)
+}
+
 type Step = zoom_in | zoom_out | drag | pinch | wheel | arrows | resize
 
 fn take_step(tab: BrowserTab, step: Step, before: Sight, edit rng: Rng) -> Sight {
   match step {
-    :zoom_in => press_button(tab, "Zoom in", min(2.0 * enlargement(before), 8.0), before)
+    :zoom_in =>
+      press_button(tab, "Zoom in", min(2.0 * enlargement(before), most_enlargement(before)), before)
     :zoom_out => press_button(tab, "Zoom out", max(enlargement(before) / 2.0, 1.0), before)
     :drag => {
       (from, to) = (any_pixel(before, edit rng), any_pixel(before, edit rng))
@@ -121,7 +127,9 @@ fn take_step(tab: BrowserTab, step: Step, before: Sight, edit rng: Rng) -> Sight
     }
     :resize => {
       resize_at_random(tab, edit rng)
-      expect_same_enlargement(look(tab), before)
+      sight = look(tab)
+      expect enlargement(sight).is_near(min(enlargement(before), most_enlargement(sight)), 0.01)
+      sight
     }
   }
 }
@@ -154,7 +162,7 @@ fn pinch_at_random(tab: BrowserTab, before: Sight, edit rng: Rng) -> Sight {
     y: resting.y,
   }
 
-  wanted = (enlargement(before) * (0.6 + 1.4 * rng.float())).clamp(1.0, 8.0)
+  wanted = (enlargement(before) * (0.6 + 1.4 * rng.float())).clamp(1.0, most_enlargement(before))
   if wanted.is_near(enlargement(before), 0.2 * wanted) { return before }
   pinch(tab, resting, from, wanted / enlargement(before))
   sight = look(tab)

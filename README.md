@@ -63,8 +63,8 @@ The site has Wasm in it, so a host that sends a content policy has to use the re
   allows, + and − keep the point that's in the middle of the view, and a pinch keeps the one that's
   under the fingers. The arrow keys and a change of window keep to the same edges. So the floor can't
   be lost, and every dot and gap can be brought into view.
-- No lamp or button hides any of the floor. The keys' cursor stays in sight, and a brush paints the
-  spot that's under the finger. Enlarging and moving never change the design.
+- In *Design*, no lamp or button hides any of the floor. The keys' cursor stays in sight, and a brush
+  paints the spot that's under the finger. Enlarging and moving never change the design.
 - Links, saved and kept designs, courtyards and the place in the guide from before oblong grids all
   open as they were.
 - These are accepted as they are: the line can be on the border at a spacing under 2 cm, *Join them
@@ -127,6 +127,9 @@ These are only tested. Generated designs are square or oblong, from 3 to 25 a si
   searches run as Wasm, and get their design that way too.
 - That a tap on a suggestion's number makes just that change.
 - That printed labels and step numbers are 6 points or more on A4, and that no number hides another.
+- All the rules about where the floor and the cursor are in the view, and that moving paints nothing.
+  They rest on the browser's layout. So wandering.tests enlarges and moves random grids in random
+  windows, and measures what Chromium draws after each step.
 - The brushes, Move, Undo, links, what a bad length is told, and all that the page draws and prints.
   Page tests read the figures, lists and pictures back, up to a sheet of 2,401 steps.
 

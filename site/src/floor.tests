@@ -1,13 +1,11 @@
 import test_tabs { BrowserTab, css, open_blank_tab, open_tab, wait }
 import ./design { Grid, GridSize }
 import ./design_code { encode }
+import ./onlooker { floor, frame }
 import ./sketch { full, sketch }
 import ./visitor { bridges, counts, dab, point, walls }
 
 with test_tabs
-
-const floor = css("#floor")
-const frame = css(".zoomable-frame")
 
 test "a tap puts a wall at each twin, and a second tap takes them away" {
   tab = open_tab("/")

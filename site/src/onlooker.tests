@@ -1,4 +1,4 @@
-// What tests of the view share: the ways to move the floor, and where it's then found on the screen.
+// What tests of the view share: the ways to move the floor, and to find it on the screen.
 import test_tabs { BoundingBox, BrowserTab, css, open_blank_tab, wait }
 import ./brush { Position }
 import ./curve { scale }

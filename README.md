@@ -7,7 +7,8 @@ It runs in the browser, with no server, and keeps your work there.
 1. **Design.** Paint dots, and brush barriers between them, under any of six symmetry settings. A
    *wall* turns the line back round each dot, and a *bridge* leads it past both. Each loop has its
    own color. Take a suggestion to join some, or press *Join them for me*. *New* has eight patterns
-   to start from, a field for row counts, and your earlier kolams. *Copy link* shares a design.
+   to start from, a field for row counts, and your earlier kolams. *Rotate* turns the whole kolam, to
+   suit a courtyard that runs the other way. *Copy link* shares a design.
 2. **Courtyard.** Enter its size, in meters or feet, and your spacing if you have one, to get the dots
    in each row and where each row starts. *Fill the courtyard* makes a kolam of its shape.
 3. **Guide.** Step through the drawing, or play it.
@@ -58,6 +59,12 @@ The site has Wasm in it, so a host that sends a content policy has to use the re
   weave. With no spacing, a refused entry or room for fewer than 3 either way, it says why and changes
   nothing.
 - Row counts and *Fill* keep the work that they replace, as a pattern does, and are one step of Undo.
+- *Rotate* turns the whole kolam a quarter clockwise with its grid, so the top row becomes the
+  right-hand column. It adds and loses no dot or barrier, and leaves as many loops, of the same
+  lengths. Four presses give back exactly the same design. The labels don't turn, and the courtyard's
+  lengths, the spacing and the unit stay as they were entered.
+- A press of *Rotate* is one step of Undo, adds nothing to the earlier kolams, and shows the whole
+  floor. If the rotated design is just the same as before, the press does nothing.
 - The floor can be enlarged, and moved about without painting. Across and down, it's centered if it's
   smaller than the view. Otherwise it covers the view, and dragging stops at its edge. As far as that
   allows, + and − keep the point that's in the middle of the view, and a pinch keeps the one that's
@@ -65,8 +72,14 @@ The site has Wasm in it, so a host that sends a content policy has to use the re
   be lost, and every dot and gap can be brought into view.
 - In *Design*, no lamp or button hides any of the floor. The keys' cursor stays in sight, and a brush
   paints the spot that's under the finger. Enlarging and moving never change the design.
-- Links, saved and kept designs, courtyards and the place in the guide from before oblong grids all
-  open as they were.
+- The floor enlarges up to eight times. A small grid stops sooner, when the view is just the space
+  between two dots, since it could otherwise show only the floor's margin. A 3 × 3 stops at four times.
+- The arrow keys keep their cursor as near the middle of the view as the floor's edges allow. If the
+  floor is moved some other way, the view's edge pushes the cursor along.
+- If the floor moves while a brush is down, as by the wheel or a finger beside it, that stroke is
+  taken back.
+- Links, saved and kept designs, courtyards and the place in the guide from before oblong grids, or
+  from before *Rotate*, all open as they were.
 - These are accepted as they are: the line can be on the border at a spacing under 2 cm, *Join them
   for me* sometimes needs another press, and a link clears Redo. If the browser's storage is full, the
   page says that it couldn't save and goes on, so what's replaced then may not outlast a reload.
@@ -135,18 +148,15 @@ These are only tested. Generated designs are square or oblong, from 3 to 25 a si
 
 ## Choices that the brief left open
 
+- Under *Mirror*, *Rotate* turns the mirror with the kolam, so after one press the top matches the
+  bottom. The setting is still called *Mirror*, and choosing it from another one always matches left
+  with right. A turned mirror is a change to the design, even if every dot and barrier looks the same.
 - For an even grid, start from *Temple tower*, *Empty 8 × 8* or even row counts.
 - Between row counts, and at either end, several separators count as one.
 - With room for 26 dots, *Fill* doesn't say that room is left over, since an odd number would stop at
   25 anyway. A design from *Fill* or row counts is your work, and is kept when it's replaced.
 - A brush paints under the first finger, so pinching and dragging the floor need *Move*. The + and −
   buttons work at any time. A new grid size shows the whole floor again.
-- The floor enlarges up to eight times. A small grid stops sooner, when the view is just the space
-  between two dots, since it could otherwise show only the floor's margin. A 3 × 3 stops at four times.
-- The arrow keys keep their cursor as near the middle of the view as the floor's edges allow. If the
-  floor is moved some other way, the view's edge pushes the cursor along.
-- If the floor moves while a brush is down, as by the wheel or a finger beside it, that stroke is
-  taken back.
 - A grid of more than 15 dots a side is printed with its dots 7 mm apart. A filled 25 × 9 takes 20
   pages of A4, and a filled 25 × 25 takes 107.
 - Choosing a symmetry repeats the marks that are there. Where two barriers disagree, the first in

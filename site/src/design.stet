@@ -91,6 +91,7 @@ pub proof fn looks_symmetric(design: Design, x: Int, y: Int) {
   claim match design.symmetry {
     :free => true
     :mirror => here == design.mark(Spot { x: -x, y })
+    :level_mirror => here == design.mark(Spot { x, y: -y })
     :two_mirrors =>
       here == design.mark(Spot { x: -x, y }) and here == design.mark(Spot { x, y: -y })
     :half_turn => here == design.mark(Spot { x: -x, y: -y })

@@ -4,6 +4,7 @@ test "each symmetry repeats a dot in its own way" {
   for (symmetry, expected) in [
     (Symmetry.free, "2,-4"),
     (:mirror, "-2,-4 2,-4"),
+    (:level_mirror, "2,-4 2,4"),
     (:two_mirrors, "-2,-4 2,-4 -2,4 2,4"),
     (:half_turn, "2,-4 -2,4"),
     (:quarter_turn, "2,-4 -4,-2 4,2 -2,4"),

@@ -6,6 +6,9 @@ import ./sketch { Recipe, every_grid }
 expect encode(Design(square(3), :mirror).painted(Spot { x: 0, y: 0 }, :dot))
   == "3.mirror.AAAAAQAAAA"
 
+expect encode(Design(square(3), :level_mirror).painted(Spot { x: 0, y: 0 }, :dot))
+  == "3.level_mirror.AAAAAQAAAA"
+
 test "a design reads back, but not if its code is cut short" (recipe: Recipe) {
   code = encode(recipe.design())
   expect decode(code) == recipe.design()

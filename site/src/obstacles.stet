@@ -26,7 +26,7 @@ pub fn find_obstacle(design: Design) -> Obstacle? {
   // which the line only does round a dot, or else it passes through a gap there. The middle lies
   // between two places if the columns are odd in number and the rows even, or the other way round.
   middle = Spot { x: 0, y: 0 }
-  if design.symmetry is not :free | :mirror
+  if design.symmetry is not :free | :mirror | :level_mirror
       and not design.has_dot(middle)
       and not design.is_gap(middle) {
     return if design.grid.columns % 2 == design.grid.rows % 2 {
@@ -38,6 +38,7 @@ pub fn find_obstacle(design: Design) -> Obstacle? {
 
   runs = match design.symmetry {
     :mirror => runs_through_middle(design, :top)
+    :level_mirror => runs_through_middle(design, :left)
     :two_mirrors | :four_mirrors =>
       max(runs_through_middle(design, :top), runs_through_middle(design, :left))
     :free | :half_turn | :quarter_turn => 0
@@ -55,7 +56,7 @@ fn runs_through_middle(design: Design, side: Side) -> Int {
 
 // The symmetries that would add no dots to a design, and under which those can be one loop.
 pub fn one_loop_symmetries(design: Design) -> List<Symmetry> {
-  Symmetry.all.filter(symmetry => {
+  design.symmetry.choices().filter(symmetry => {
     if not design.grid.allows(symmetry) { return false }
     changed = design.with_symmetry(symmetry)
     changed.dots() == design.dots() and find_obstacle(changed) is none

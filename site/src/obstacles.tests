@@ -58,6 +58,16 @@ test "two mirrors are stopped by holes along either of them" {
   }
 }
 
+test "a level mirror is stopped by holes along it, and Mirror isn't offered as the way out" {
+  whole = rectangle(5, 5).with_symmetry(:level_mirror)
+  expect find_obstacle(whole.painted(Spot { x: 0, y: 2 }, :empty)) is none
+
+  // An upright mirror would do for these dots, but the button that says Mirror is already pressed.
+  holed = whole.painted(Spot { x: 2, y: 0 }, :empty).painted(Spot { x: -2, y: 0 }, :empty)
+  expect describe_obstacle(holed)
+    == "{opening} The dots along a mirror are in 3 separate runs, which leaves at least 3 loops. For one loop, set the symmetry to “None” or “Half turn”."
+}
+
 test "a symmetry that would add dots isn't offered" {
   design = rectangle(4, 4).with_symmetry(:half_turn).painted(Spot { x: 3, y: 3 }, :empty)
   expect one_loop_symmetries(design) == [:free]
@@ -73,10 +83,15 @@ test "dots that only touch at their corners are separate groups" {
 fn tree_of_bridges(design: Design) -> Design {
   var tree = copy design
   for gap in design.gaps() { tree.paint(gap, :wall) }
-  root = design.dots().min_by(dot => (dot.x.abs(), dot.y.abs())) else return tree
+  is_level = design.symmetry == :level_mirror
+  root = design.dots().min_by(dot => {
+    if is_level { (dot.y.abs(), dot.x.abs()) } else { (dot.x.abs(), dot.y.abs()) }
+  }) else return tree
 
   // If there's a gap between the root and its twin, the tree starts with a bridge over that.
-  tree.paint(Spot { x: 0, y: if design.symmetry == :mirror { root.y } else { 0 } }, :bridge)
+  x = if is_level { root.x } else { 0 }
+  y = if design.symmetry == :mirror { root.y } else { 0 }
+  tree.paint(Spot { x, y }, :bridge)
 
   var reached = Set.of(design.symmetry.twins(root)), waiting = Deque<Spot>()
   waiting.push_back(root)
@@ -153,7 +168,7 @@ test "the reason is true for every small set of dots" {
   for symmetry in Symmetry.all {
     largest = match symmetry {
       :free => 3
-      :mirror | :half_turn => 4
+      :mirror | :level_mirror | :half_turn => 4
       :two_mirrors | :quarter_turn | :four_mirrors => 6
     }
 

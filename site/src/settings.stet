@@ -8,7 +8,7 @@ pub view SymmetryPicker() {
   <section>
     <h3>"Symmetry"</h3>
     <div class="symmetries" role="group" aria-label="Symmetry">
-      for symmetry in Symmetry.all {
+      for symmetry in studio.design.symmetry.choices() {
         <button
           aria-pressed={symmetry == studio.design.symmetry}
           disabled={not studio.design.grid.allows(symmetry)}
@@ -19,6 +19,9 @@ pub view SymmetryPicker() {
         </button>
       }
     </div>
+    if studio.design.symmetry == :level_mirror {
+      <small class="muted">"The mirror has turned with the kolam, so top and bottom match."</small>
+    }
     if studio.design.grid.columns != studio.design.grid.rows {
       <small class="muted">"Quarter turn and Four mirrors need a square grid."</small>
     }

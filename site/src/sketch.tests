@@ -90,7 +90,7 @@ pub fn every_grid() -> List<Design> {
   for size in min_size..=max_size {
     for rows in min_size..=max_size {
       if rows == size { continue }
-      symmetry = oblong_symmetries[(size / 2 + rows / 2) % 4]
+      symmetry = oblong_symmetries[(size / 2 + rows / 2) % oblong_symmetries.size]
       designs.push(
         Recipe { size, rows, symmetry, scatter: :light, seed: u16(designs.size) }.design()
       )

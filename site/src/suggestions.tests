@@ -104,10 +104,10 @@ test "the best three dots are suggested just when nothing else helps" (recipe: R
 test "on grids with many holes, the suggestions can be followed until no barrier or dot helps" {
   set_time_limit(120s)
   var last_resorts = 0
-  for seed in 0..390 {
+  for seed in 0..455 {
     var design = Recipe {
       size: GridSize(3 + seed % 13),
-      symmetry: Symmetry.all[seed % 6],
+      symmetry: Symmetry.all[seed % Symmetry.all.size],
       scatter: :heavy,
       seed: u16(seed),
     }.design()

@@ -1,6 +1,7 @@
 // The symmetries that a design can be held to.
 import ./grid { Spot }
 
+// `mirror` stands upright, and matches left with right. `level_mirror` matches top with bottom.
 pub table Symmetry | label: Str {
   free             | "None"
   mirror           | "Mirror"
@@ -8,6 +9,14 @@ pub table Symmetry | label: Str {
   half_turn        | "Half turn"
   quarter_turn     | "Quarter turn"
   four_mirrors     | "Four mirrors"
+  level_mirror     | "Mirror"
+}
+
+// The settings that can be chosen from this one. They have just one Mirror, which is upright unless
+// it's level already.
+pub fn Symmetry.choices(self) -> List<Symmetry> {
+  mirror = if self == :level_mirror { self } else { Symmetry.mirror }
+  [:free, mirror, :two_mirrors, :half_turn, :quarter_turn, :four_mirrors]
 }
 
 // These carry rows to columns, so there have to be as many of each.
@@ -20,6 +29,7 @@ pub spec fn are_twins(symmetry: Symmetry, a: Spot, b: Spot) -> Bool {
   match symmetry {
     :free => is_same
     :mirror => (b.x == a.x or b.x == -a.x) and b.y == a.y
+    :level_mirror => b.x == a.x and (b.y == a.y or b.y == -a.y)
     :two_mirrors => (b.x == a.x or b.x == -a.x) and (b.y == a.y or b.y == -a.y)
     :half_turn => is_same or is_opposite
     :quarter_turn =>
@@ -38,6 +48,7 @@ pub fn Symmetry.twins(self, spot: Spot) -> List<Spot> {
   match self {
     :free => [spot]
     :mirror => [spot, at(-x, y)]
+    :level_mirror => [spot, at(x, -y)]
     :two_mirrors => [spot, at(-x, y), at(x, -y), at(-x, -y)]
     :half_turn => [spot, at(-x, -y)]
     :quarter_turn => [spot, at(-y, x), at(-x, -y), at(y, -x)]

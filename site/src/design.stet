@@ -382,6 +382,14 @@ pub fn Design.resized(self, columns: Int = 0, rows: Int = 0) -> Design? {
   if grid.allows(@symmetry) { @copied_onto(grid, @symmetry) } else { none }
 }
 
+// The whole design, with its grid and its mirrors, turned a quarter clockwise.
+pub fn Design.rotated(self) -> Design {
+  var marks = List.filled(spot_count, Mark.empty)
+  for spot in @spots() { marks[index_of(spot.rotated())] = @mark(spot) }
+  grid = Grid { columns: @grid.rows, rows: @grid.columns }
+  Design { grid, symmetry: @symmetry.rotated(), marks }
+}
+
 fn Design.copied_onto(self, grid: Grid, symmetry: Symmetry) -> Design {
   proved require grid.allows(symmetry)
   claim result.symmetry == symmetry and result.grid == grid

@@ -1,4 +1,5 @@
-import ./sketch { Recipe, full, rectangle, sketch }
+import ./loops { trace_loops }
+import ./sketch { Recipe, every_grid, full, rectangle, sketch }
 
 test "each symmetry repeats a dot in its own way" {
   for (symmetry, expected) in [
@@ -70,4 +71,68 @@ test "columns and rows change separately, unless the symmetry needs a square" {
   expect design.resized(columns: -1) == full(Grid { columns: 3, rows: 5 })
   expect design.resized(rows: -1)?.barriers() == [Spot { x: 3, y: 0 }]
   expect design.with_symmetry(:quarter_turn).resized(columns: 1) is none
+}
+
+test "rotating makes the top row the right-hand column, and keeps each barrier's kind" {
+  before = sketch("""
+    o#o o
+        =
+    o . o
+
+    . . o
+    """)
+  after = sketch("""
+    . o o
+        #
+    . . o
+
+    o o=o
+    """)
+  expect before.rotated() == after
+}
+
+// The marks as they're read off the floor, a row at a time.
+fn rows_of(design: Design) -> List<List<Mark>> {
+  marks = design.spots().map(spot => design.mark(spot))
+  width = 2 * design.grid.columns - 1
+  List.filled_by(marks.size / width, row => List.filled_by(width, i => marks[row * width + i]))
+}
+
+fn loop_lengths(design: Design) -> List<Int> {
+  trace_loops(design).map(found => found.steps.size).sorted()
+}
+
+fn expect_four_true_turns(design: Design) {
+  var before = copy design
+  for _ in 0..4 {
+    after = before.rotated()
+
+    // Each new row is an old column, read from the bottom up.
+    upward = rows_of(before).reversed()
+    expect rows_of(after) == List.filled_by(upward[0].size, i => upward.map(row => row[i]))
+    expect loop_lengths(after) == loop_lengths(design)
+    expect after.with_symmetry(after.symmetry) == after
+    before = after
+  }
+
+  expect before == design
+}
+
+test "each turn keeps the marks and the loops, and four give the design back" (recipe: Recipe) {
+  expect_four_true_turns(recipe.design())
+}
+
+test "four turns are true on every grid" {
+  set_time_limit(120s)
+  for design in every_grid() { expect_four_true_turns(design) }
+}
+
+test "painting and then rotating is the same as rotating and then painting" (
+  recipe: Recipe,
+  place: u16,
+  mark: Mark,
+) {
+  design = recipe.design()
+  spot = design.spots()[Int(place) % design.spots().size]
+  expect design.painted(spot, mark).rotated() == design.rotated().painted(spot.rotated(), mark)
 }

@@ -27,3 +27,6 @@ pub table turned(side: Side, is_clockwise: Bool) -> Side {
 pub fn Spot.moved(self, side: Side, moves: Int = 1) -> Spot {
   Spot { x: @x + side.dx * moves, y: @y + side.dy * moves }
 }
+
+// Where a quarter turn clockwise about the middle carries this spot.
+pub fn Spot.rotated(self) -> Spot { Spot { x: -@y, y: @x } }

@@ -22,6 +22,13 @@ pub fn Symmetry.choices(self) -> List<Symmetry> {
 // These carry rows to columns, so there have to be as many of each.
 pub fn Symmetry.needs_square(self) -> Bool { self is :quarter_turn | :four_mirrors }
 
+// The symmetry that a design has once it's been given a quarter turn.
+pub table Symmetry.rotated(self) -> Symmetry {
+  :mirror       => :level_mirror
+  :level_mirror => :mirror
+  else          => self
+}
+
 // Whether a symmetry's mirrors and turns carry one spot to the other.
 pub spec fn are_twins(symmetry: Symmetry, a: Spot, b: Spot) -> Bool {
   is_same = b.x == a.x and b.y == a.y

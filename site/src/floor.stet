@@ -21,7 +21,7 @@ pub view Floor(picked_loop: Int?) {
   live framing = Framing { corner: far_corner(studio.settled), across: @across, down: @down }
 
   task show_whole_grid {
-    restart on studio.settled.grid
+    restart on studio.settled.grid, studio.rotations
 
     @zoom = Zoom.new()
   }

@@ -163,6 +163,28 @@ test "two fingers that move the floor paint nothing, though one of them is on it
   expect walls(tab) == 0
 }
 
+test "Rotate shows the whole floor again, centered, whether or not the grid's size changes" {
+  (counts, rotated) = each(("25 ".repeat(9), "9 × 25"), ("1 3 5 5 5", "5 × 5"))
+  tab = open_on(each(Device.phone, Device.desktop))
+  start_rows(tab, counts)
+  enlarge_twice(tab)
+  tab.scroll_by(frame, 100.0, 100.0)
+  expect not is_inside(look(tab).floor, look(tab).view)
+  tab.click("Rotate")
+  sight = look(tab)
+  expect grid(tab) == rotated and is_inside(sight.floor, sight.view)
+  sight.expect_in_middle(0, 0)
+  expect not tab.overflows_horizontally(css("html"))
+}
+
+test "a press of Rotate that changes nothing leaves an enlarged floor where it is" {
+  tab = open_on(:desktop)
+  enlarge_twice(tab)
+  before = look(tab)
+  tab.click("Rotate")
+  expect look(tab).floor == before.floor
+}
+
 test "a 3 × 3 that's enlarged all the way and scrolled to a corner still shows A1" {
   tab = open_rows(:desktop, 3, 3)
   enlarge_fully(tab)

@@ -1,4 +1,4 @@
-// The choices that hold for the whole design: its symmetry and the size of its grid.
+// The choices that hold for the whole design: its symmetry, its grid's size and which way it lies.
 import icons { Icon }
 import ./grid { Spot }
 import ./studio
@@ -11,6 +11,9 @@ pub view SymmetryPicker() {
       for symmetry in studio.design.symmetry.choices() {
         <button
           aria-pressed={symmetry == studio.design.symmetry}
+          data-tip={
+            if symmetry == :level_mirror { "Rotated, so top and bottom match" } else { none }
+          }
           disabled={not studio.design.grid.allows(symmetry)}
           on.click={studio.change_to(studio.settled.with_symmetry(symmetry))}
         >
@@ -19,9 +22,6 @@ pub view SymmetryPicker() {
         </button>
       }
     </div>
-    if studio.design.symmetry == :level_mirror {
-      <small class="muted">"The mirror has turned with the kolam, so top and bottom match."</small>
-    }
     if studio.design.grid.columns != studio.design.grid.rows {
       <small class="muted">"Quarter turn and Four mirrors need a square grid."</small>
     }
@@ -44,7 +44,17 @@ pub view GridSizer() {
   live grid = studio.design.grid
 
   <section class="sizer">
-    <h3>"Grid " <output>"{@grid.columns} × {@grid.rows}"</output></h3>
+    <header>
+      <h3>"Grid " <output>"{@grid.columns} × {@grid.rows}"</output></h3>
+      <button
+        class="small"
+        data-tip="Turn the kolam a quarter clockwise"
+        on.click={studio.rotate()}
+      >
+        <Icon name={icons.rotate_cw_square}/>
+        "Rotate"
+      </button>
+    </header>
     <div class="pair">
       <div>
         "Columns"

@@ -25,18 +25,19 @@ test "a lone dot is repeated when a symmetry is chosen, and Undo brings back bot
 }
 
 test "a level mirror is drawn across the floor, and is Mirror until another symmetry is chosen" {
-  note = "The mirror has turned with the kolam, so top and bottom match."
   tab = open_tab("/#{encode(full(Grid { columns: 3, rows: 5 }, symmetry: :level_mirror))}")
   level = tab.stored(:local, "kolam-design")
   expect tab.texts(css(".symmetries button"))
     == ["None", "Mirror", "Two mirrors", "Half turn", "Quarter turn", "Four mirrors"]
-  expect tab.texts(css(".symmetries [aria-pressed=true]")) == ["Mirror"] and tab.is_visible(note)
+  expect tab.texts(css(".symmetries [aria-pressed=true]")) == ["Mirror"]
+  expect tab.attribute("Mirror", "data-tip") == "Rotated, so top and bottom match"
   expect tab.attribute(css(".mirrors path"), "d") == "M-300 0H300"
   tab.click("Mirror")
   expect tab.stored(:local, "kolam-design") == level
   tab.click("None")
   tab.click("Mirror")
-  expect tab.attribute(css(".mirrors path"), "d") == "M0 -500V500" and not tab.is_visible(note)
+  expect tab.attribute(css(".mirrors path"), "d") == "M0 -500V500"
+  expect tab.attribute("Mirror", "data-tip") is none
 }
 
 test "the grid grows and shrinks between its limits" {

@@ -39,6 +39,9 @@ pub var brush = Brush.wall
 // While this is on, the brush is put down, and a drag moves the floor.
 pub var is_moving = false
 
+// How many times the design has been rotated. The floor is shown whole after each.
+pub var rotations = 0
+
 var history = undo.History<Design>.new(max_steps: 200)
 var stroke: Stroke? = none
 
@@ -54,6 +57,13 @@ pub fn change_to(next: Design) {
   if next == @settled { return }
   @history.record(copy @settled)
   @saved_code.set(encode(next))
+}
+
+pub fn rotate() {
+  rotated = @settled.rotated()
+  if rotated == @settled { return }
+  change_to(rotated)
+  @rotations += 1
 }
 
 // Puts another design on the floor, and keeps the work that was there.

@@ -52,7 +52,7 @@
 
 /* It takes up the slack, so that the controls below stay put as the advice changes. */
 .advice { flex: 1 0 auto; outline: none }
-.advice header { display: flex; align-items: center; justify-content: space-between; gap: 0.5rem }
+:is(.advice, .sizer) header { display: flex; align-items: center; justify-content: space-between; gap: 0.5rem }
 .advice ol { display: grid; gap: 0.35rem; margin: 0; padding: 0; list-style: none }
 .advice li { margin: 0 }
 

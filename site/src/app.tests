@@ -90,11 +90,11 @@ test "clicking about at random breaks nothing" {
   open_tab("/").run_random_steps(120)
 }
 
-test "the help has the rules for grids, row counts, the spacing and Fill, and the key for Move" {
+test "the help has the rules for grids, Rotate, row counts, the spacing and Fill, and Move's key" {
   tab = open_tab("/")
   tab.click("Help")
   expect tab.texts(css(".rules dt"))
-    == ["The grid", "A closer look", "Row counts", "Your spacing", "Fill the courtyard"]
+    == ["The grid", "Rotate", "A closer look", "Row counts", "Your spacing", "Fill the courtyard"]
   tab.click("Close")
   tab.press("m")
   expect tab.texts(css(".tray [aria-pressed=true]")) == ["Move"]

@@ -40,6 +40,11 @@ view Rules() {
       "Columns and rows each run from 3 to 25, and change by one on each side. All that still fits is kept. "
       "Quarter turn and Four mirrors need a square grid, so with those, columns and rows change together."
     </dd>
+    <dt>"Rotate"</dt>
+    <dd>
+      "Beside the grid’s size, this turns the whole kolam a quarter clockwise, so 25 × 9 becomes 9 × 25. "
+      "A mirror turns with it, and the labels don’t. Four presses bring it back."
+    </dd>
     <dt>"A closer look"</dt>
     <dd>
       "Press + by the floor to enlarge it. Choose Move to drag or pinch it without painting, and a brush to paint again."

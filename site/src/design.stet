@@ -384,10 +384,44 @@ pub fn Design.resized(self, columns: Int = 0, rows: Int = 0) -> Design? {
 
 // The whole design, with its grid and its mirrors, turned a quarter clockwise.
 pub fn Design.rotated(self) -> Design {
+  claim result.grid.columns == @grid.rows and result.grid.rows == @grid.columns
+  claim result.symmetry == @symmetry.rotated()
+  claim every spot: Spot { result.mark(spot) == mark_when_rotated(self, spot) }
+
   var marks = List.filled(spot_count, Mark.empty)
-  for spot in @spots() { marks[index_of(spot.rotated())] = @mark(spot) }
+  spots = @spots()
+  for at, spot in spots {
+    invariant marks.size == spot_count
+    invariant every to: Spot {
+      if is_in_reach(to) {
+        from = Spot { x: to.y, y: -to.x }
+        marks[index_of(to)] == if spots[..at].has(from) { @mark(from) } else { Mark.empty }
+      }
+    }
+
+    marks[index_of(spot.rotated())] = @mark(spot)
+  }
+
   grid = Grid { columns: @grid.rows, rows: @grid.columns }
   Design { grid, symmetry: @symmetry.rotated(), marks }
+}
+
+// What's so far right of the middle was as far above it, and what's below it was to its right.
+pub spec fn mark_when_rotated(design: Design, spot: Spot) -> Mark {
+  if is_in_reach(spot) { design.mark(Spot { x: spot.y, y: -spot.x }) } else { :empty }
+}
+
+pub proof fn four_turns_change_nothing(design: Design) {
+  claim design.rotated().rotated().rotated().rotated() == design
+
+  spec half = design.rotated().rotated()
+  spec whole = half.rotated().rotated()
+  prove every spot: Spot { whole.mark(spot) == design.mark(spot) } by {
+    half_turn_is_opposite(design, spot)
+    if design.is_on_grid(spot) { half_turn_is_opposite(half, Spot { x: -spot.x, y: -spot.y }) }
+  }
+
+  is_known_by_marks(whole, design)
 }
 
 fn Design.copied_onto(self, grid: Grid, symmetry: Symmetry) -> Design {

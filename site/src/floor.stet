@@ -185,7 +185,9 @@ view Mirrors(design: Design) {
     if design.symmetry is :mirror | :two_mirrors | :four_mirrors {
       <path d="M0 {-@bottom}V{@bottom}"/>
     }
-    if design.symmetry is :level_mirror | :two_mirrors | :four_mirrors { <path d="M{-@right} 0H{@right}"/> }
+    if design.symmetry is :level_mirror | :two_mirrors | :four_mirrors {
+      <path d="M{-@right} 0H{@right}"/>
+    }
     if design.symmetry is :four_mirrors {
       <path d="M{-@right} {-@bottom}L{@right} {@bottom}M{@right} {-@bottom}L{-@right} {@bottom}"/>
     }

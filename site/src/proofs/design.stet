@@ -47,3 +47,39 @@ proof fn stays_in_place(design: Design, spot: Spot, mark: Mark, marks: [Mark], h
   prove is_in_place(design.marks, design.grid, spot)
   if are_twins(design.symmetry, spot, here) { twin_can_hold(design, spot, here, mark) }
 }
+
+proof fn turn_reads(design: Design, spot: Spot) {
+  claim design.rotated().mark(spot) == mark_when_rotated(design, spot)
+}
+
+proof fn turn_carries(design: Design, spot: Spot) {
+  require design.is_on_grid(spot)
+  claim design.rotated().mark(spot.rotated()) == design.mark(spot)
+
+  turn_reads(design, spot.rotated())
+}
+
+proof fn half_turn_is_opposite(design: Design, spot: Spot) {
+  claim if design.is_on_grid(spot) {
+    design.rotated().rotated().mark(Spot { x: -spot.x, y: -spot.y }) == design.mark(spot)
+  }
+
+  if design.is_on_grid(spot) {
+    turn_carries(design, spot)
+    turn_carries(design.rotated(), spot.rotated())
+  }
+}
+
+// Nothing is stored but what can be read off the floor.
+proof fn is_known_by_marks(a: Design, b: Design) {
+  require a.grid == b.grid and a.symmetry == b.symmetry
+  require every spot: Spot { a.mark(spot) == b.mark(spot) }
+  claim a == b
+
+  marks_are_stored(a)
+  marks_are_stored(b)
+  prove every i in 0..spot_count { a.marks[i] == b.marks[i] } by {
+    spec spot = Spot { x: i % width - reach, y: i / width - reach }
+    prove stored(a.marks, spot) == a.marks[i] and stored(b.marks, spot) == b.marks[i]
+  }
+}

@@ -3,6 +3,8 @@ import ./design { Design }
 import ./grid { Side, Spot }
 import ./line { Segment, Step, next_step, retraces, segment_count }
 
+part proofs/owners
+
 pub data Loop { steps: List<Step> }
 
 // Each step leads to the next, and the last leads back to the first.

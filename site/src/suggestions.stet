@@ -6,7 +6,10 @@ import ./design {
 import ./grid { Side, Spot }
 import ./islands { stepping_stones }
 import ./line { Segment, Step, moves_like_light, next_step, retraces, segment_count }
-import ./loops { Loop, is_closed, is_tracing, times_in, times_traced, trace_loops }
+import ./loops {
+  Loop, is_closed, is_tracing, line_keeps_owner, owner, place_in, segment_is_owned, step_is_owned,
+  times_in, times_traced, trace_loops,
+}
 import ./symmetry { Symmetry, are_twins }
 
 part proofs/new_dots

@@ -1,9 +1,10 @@
 // Traces a design's lines into closed loops.
-import ./design { Design }
-import ./grid { Side, Spot }
-import ./line { Segment, Step, next_step, retraces, segment_count }
+import ./design { Design, turn_reads }
+import ./grid { Side, Spot, turned }
+import ./line { Segment, Step, next_step, passage, retraces, segment_count }
 
 part proofs/owners
+part proofs/rotation
 
 pub data Loop { steps: List<Step> }
 
@@ -57,6 +58,22 @@ pub fn trace_loops(design: Design) -> List<Loop> {
   }
 
   loops
+}
+
+spec fn count_of_length(loops: [Loop], length: Int) -> Int {
+  loops.count(found => found.steps.size == length)
+}
+
+// A rotated design has as many loops as before, and as many of each length.
+pub proof fn rotating_keeps_loops(design: Design, length: Int) {
+  spec before = trace_loops(design)
+  spec after = trace_loops(design.rotated())
+  claim after.size == before.size
+  claim count_of_length(after, length) == count_of_length(before, length)
+
+  rotating_is_a_turn(design)
+  has_no_fewer_images(design, before, design.rotated(), after, true, length)
+  has_no_fewer_images(design.rotated(), after, design, before, false, length)
 }
 
 fn all_segments(design: Design) -> List<Segment> {

@@ -48,7 +48,7 @@ proof fn stays_in_place(design: Design, spot: Spot, mark: Mark, marks: [Mark], h
   if are_twins(design.symmetry, spot, here) { twin_can_hold(design, spot, here, mark) }
 }
 
-proof fn turn_reads(design: Design, spot: Spot) {
+pub proof fn turn_reads(design: Design, spot: Spot) {
   claim design.rotated().mark(spot) == mark_when_rotated(design, spot)
 }
 

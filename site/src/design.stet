@@ -391,7 +391,6 @@ pub fn Design.rotated(self) -> Design {
   var marks = List.filled(spot_count, Mark.empty)
   spots = @spots()
   for at, spot in spots {
-    invariant marks.size == spot_count
     invariant every to: Spot {
       if is_in_reach(to) {
         from = Spot { x: to.y, y: -to.x }

@@ -1,5 +1,5 @@
 // Traces a design's lines into closed loops.
-import ./design { Design, turn_reads }
+import ./design { Design }
 import ./grid { Side, Spot, turned }
 import ./line { Segment, Step, next_step, passage, retraces, segment_count }
 
@@ -71,7 +71,6 @@ pub proof fn rotating_keeps_loops(design: Design, length: Int) {
   claim after.size == before.size
   claim count_of_length(after, length) == count_of_length(before, length)
 
-  rotating_is_a_turn(design)
   has_no_fewer_images(design, before, design.rotated(), after, true, length)
   has_no_fewer_images(design.rotated(), after, design, before, false, length)
 }

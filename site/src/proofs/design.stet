@@ -48,7 +48,7 @@ proof fn stays_in_place(design: Design, spot: Spot, mark: Mark, marks: [Mark], h
   if are_twins(design.symmetry, spot, here) { twin_can_hold(design, spot, here, mark) }
 }
 
-pub proof fn turn_reads(design: Design, spot: Spot) {
+proof fn turn_reads(design: Design, spot: Spot) {
   claim design.rotated().mark(spot) == mark_when_rotated(design, spot)
 }
 
@@ -65,6 +65,7 @@ proof fn half_turn_is_opposite(design: Design, spot: Spot) {
   }
 
   if design.is_on_grid(spot) {
+    // Each of the two turns carries the mark a quarter of the way round.
     turn_carries(design, spot)
     turn_carries(design.rotated(), spot.rotated())
   }

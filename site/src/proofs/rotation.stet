@@ -37,10 +37,6 @@ spec fn is_turn(
     and every spot: Spot { carries_mark(from, to, is_clockwise, spot) }
 }
 
-proof fn carries_back(segment: Segment, is_clockwise: Bool) {
-  claim carried_segment(carried_segment(segment, is_clockwise), not is_clockwise) == segment
-}
-
 proof fn line_is_carried(from: Design, to: Design, is_clockwise: Bool, step: Step) {
   require from.has_dot(step.dot)
   require carries_mark(from, to, is_clockwise, step.end())
@@ -51,7 +47,6 @@ proof fn line_is_carried(from: Design, to: Design, is_clockwise: Bool, step: Ste
   claim next_step(to, image).segment()
     == carried_segment(next_step(from, step).segment(), is_clockwise)
 
-  prove image.end() == carried(step.end(), is_clockwise)
   prove image.neighbor() == carried(step.neighbor(), is_clockwise)
   prove passage(to, image) == passage(from, step)
 }
@@ -88,13 +83,11 @@ proof fn lies_in_image(
     and owner(images, segment) == image_of(loops, images, is_clockwise, i)
 
   step_is_owned(from, loops, i, j)
-  prove carries_mark(from, to, is_clockwise, loops[i].steps[j].dot)
   prove to.has_dot(segment.dot)
   if j > 0 {
     spec step = loops[i].steps[j - 1]
     lies_in_image(from, loops, to, images, is_clockwise, i, j - 1)
     step_is_owned(from, loops, i, j - 1)
-    prove is_closed(from, loops[i].steps)
     prove loops[i].steps[j] == next_step(from, step)
     line_is_carried(from, to, is_clockwise, step)
     line_keeps_owner(to, images, carried_step(step, is_clockwise))
@@ -108,7 +101,6 @@ proof fn has_one_place(design: Design, loops: [Loop], i: Int, j: Int) {
 
   spec segment = loops[i].steps[j].segment()
   prove times_traced(loops, segment) <= 1
-  prove times_in(loops[i].steps, segment) <= 1
 }
 
 // The place in a loop's image at which one of its steps comes to lie.
@@ -142,7 +134,6 @@ proof fn step_turns_back(
 
   lies_in_image(from, loops, to, images, is_clockwise, i, j)
   segment_is_owned(to, images, segment_image(loops, is_clockwise, i, j))
-  carries_back(loops[i].steps[j].segment(), is_clockwise)
   has_one_place(from, loops, i, j)
 }
 
@@ -161,7 +152,6 @@ proof fn image_is_no_shorter(
   claim 0 <= k < images.size and image_of(images, loops, not is_clockwise, k) == i
   claim loops[i].steps.size <= images[k].steps.size
 
-  prove is_closed(from, loops[i].steps)
   step_turns_back(from, loops, to, images, is_clockwise, i, 0)
   step_is_owned(from, loops, i, 0)
   lies_in_image(
@@ -225,12 +215,8 @@ proof fn pairs_keep_lengths(loops: [Loop], images: [Loop], is_clockwise: Bool, l
   spec image_numbers = numbers_of_length(images, length, images.size)
   prove every i in numbers { image_numbers.has(image_of(loops, images, is_clockwise, i)) } by {
     is_numbered(loops, length, i)
-    prove is_paired(loops, images, is_clockwise, i)
-    is_numbered(images, length, image_of(loops, images, is_clockwise, i))
   }
 
-  prove numbers.all_distinct(i => i)
-  prove numbers.all_distinct(i => image_of(loops, images, is_clockwise, i))
   pigeonhole(numbers, i => image_of(loops, images, is_clockwise, i), image_numbers)
   numbers_are_counted(loops, length, loops.size)
   numbers_are_counted(images, length, images.size)
@@ -268,17 +254,4 @@ proof fn has_no_fewer_images(
     images.size,
   )
   pairs_keep_lengths(loops, images, is_clockwise, length)
-}
-
-proof fn rotating_is_a_turn(design: Design) {
-  spec rotated = design.rotated()
-  claim is_turn(design, trace_loops(design), rotated, trace_loops(rotated), true)
-  claim is_turn(rotated, trace_loops(rotated), design, trace_loops(design), false)
-
-  prove every spot: Spot {
-    carries_mark(design, rotated, true, spot) and carries_mark(rotated, design, false, spot)
-  } by {
-    turn_reads(design, spot)
-    turn_reads(design, carried(spot, true))
-  }
 }

@@ -95,6 +95,8 @@ The line passes each dot on four slanting *segments*. The files are in site/src/
 | The dots and barriers always have the chosen symmetry. *Quarter turn* and *Four mirrors* are never on an oblong grid. A dot is always on one of the grid's places, and a barrier between two dots. | design.stet |
 | Painting changes a spot and its twins, and nothing else, except that a dot that's rubbed out takes the barriers beside it. Which spots a tap or a drag paints is only tested. | design.stet |
 | A new symmetry keeps every dot, keeps each barrier unless an earlier twin disagrees, and only adds copies of what was there. A new grid size keeps all that still fits, and adds nothing. It's refused just when a side would be outside 3 to 25, or the symmetry needs a square and it's none. | design.stet |
+| Rotating swaps the grid's columns and rows, and carries every dot and barrier a quarter clockwise, as the same kind of mark, adding and losing none. Four turns give back exactly the same design, with its grid and its symmetry. | design.stet |
+| A rotated design has as many loops as before, and as many of each length in segments. | loops.stet |
 | Row counts give just those rows, centered, with no barriers, on the grid and with the symmetry that the rules above say. Reading the counts from what's typed is only tested. | row_counts.stet |
 | A suggestion leaves fewer loops, exactly as many as it says, and keeps the symmetry. That holds because each one is tried out before it's offered. It never rubs out a dot. | suggestions.stet |
 | Something is suggested whenever adding, changing or removing one barrier, or adding one dot, with its twins, would leave fewer loops. | suggestions.stet |
@@ -138,6 +140,9 @@ These are only tested. Generated designs are square or oblong, from 3 to 25 a si
   written, and the length of the line. The weight of flour is a guess.
 - That a design reads back from its code. Every change is saved that way, and so are links. The
   searches run as Wasm, and get their design that way too.
+- That the *Rotate* button makes one such turn, as one step of Undo, or does nothing if nothing would
+  change. That it shows the whole floor, keeps no earlier kolam and leaves the courtyard alone, and that
+  the measurements, the guide, the sheet and links follow it.
 - That a tap on a suggestion's number makes just that change.
 - That printed labels and step numbers are 6 points or more on A4, and that no number hides another.
 - All the rules about where the floor and the cursor are in the view, and that moving paints nothing.

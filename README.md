@@ -156,6 +156,8 @@ These are only tested. Generated designs are square or oblong, from 3 to 25 a si
 - Under *Mirror*, *Rotate* turns the mirror with the kolam, so after one press the top matches the
   bottom. The setting is still called *Mirror*, and choosing it from another one always matches left
   with right. A turned mirror is a change to the design, even if every dot and barrier looks the same.
+- *Rotate* shows the whole floor in its view, and doesn't scroll the page. On a phone you scroll up
+  to see it, but the button stays under the finger for the next press.
 - For an even grid, start from *Temple tower*, *Empty 8 × 8* or even row counts.
 - Between row counts, and at either end, several separators count as one.
 - With room for 26 dots, *Fill* doesn't say that room is left over, since an odd number would stop at

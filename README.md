@@ -86,7 +86,9 @@ The site has Wasm in it, so a host that sends a content policy has to use the re
 
 ## The rules that it keeps
 
-The line passes each dot on four slanting *segments*. The files are in site/src/.
+The line passes each dot on four slanting *segments*. A *gap* lies between two neighboring dots, and a
+*spot* is a place for a dot or a barrier. Its *twins* are the spots that the symmetry makes match it.
+The files are in site/src/.
 
 | Proved, for every design | Where |
 |-|-|
@@ -94,7 +96,8 @@ The line passes each dot on four slanting *segments*. The files are in site/src/
 | Every loop closes. Each segment of each dot is in exactly one loop, once, and the loops have no other segments. Tracing always ends, and never panics. | loops.stet |
 | The dots and barriers always have the chosen symmetry. *Quarter turn* and *Four mirrors* are never on an oblong grid. A dot is always on one of the grid's places, and a barrier between two dots. | design.stet |
 | Painting changes a spot and its twins, and nothing else, except that a dot that's rubbed out takes the barriers beside it. Which spots a tap or a drag paints is only tested. | design.stet |
-| A new symmetry keeps every dot, keeps each barrier unless an earlier twin disagrees, and only adds copies of what was there. A new grid size keeps all that still fits, and adds nothing. It's refused just when a side would be outside 3 to 25, or the symmetry needs a square and it's none. | design.stet |
+| A new symmetry keeps every dot, and only adds copies of what was there. It keeps each barrier too, unless a twin that's earlier in reading order has the other kind. | design.stet |
+| A new grid size keeps all that still fits, and adds nothing. It's refused just when a side would be outside 3 to 25, or the grid would be oblong under a symmetry that needs a square. | design.stet |
 | Rotating swaps the grid's columns and rows, and carries every dot and barrier a quarter clockwise, as the same kind of mark, adding and losing none. Four turns give back exactly the same design, with its grid and its symmetry. | design.stet |
 | A rotated design has as many loops as before, and as many of each length in segments. | loops.stet |
 | Row counts give just those rows, centered, with no barriers, on the grid and with the symmetry that the rules above say. Reading the counts from what's typed is only tested. | row_counts.stet |
@@ -104,19 +107,24 @@ The line passes each dot on four slanting *segments*. The files are in site/src/
 | If *Join them for me* changes anything, it leaves fewer loops. That's checked on every call. | weave.stet |
 | The weave that *Surprise me* finds is never the one that's there. That's checked on every call. | weave.stet |
 | The guide covers each segment once. It follows the loops in turn, each from its start to its end, with no break within a step or between two steps of a loop. Each step has its loop's number, and is marked as the first or the last just when it is. | guide.stet |
-| The rows and columns that are measured hold every dot, with none to spare. They fit if they're inside the border with half a spacing to spare all round. The spacing is yours whenever they fit at that, and otherwise the widest at which they do. It's worked out to half a centimeter or a quarter of an inch, and they're centered as finely. They're only refused if no spacing fits. | courtyard.stet |
-| Where there's a layout, your spacing is reported as too wide just when it isn't the one that's used. That the screen and the sheet show this is only tested. | courtyard.stet |
+| The smallest rectangle that holds every dot is centered in the courtyard. It *fits* if it's half a spacing or more from the border all round. Your spacing is used whenever it fits, and otherwise the widest that does. The spacing and the centering go to half a centimeter or a quarter inch. There's said to be no room only if no spacing fits. | courtyard.stet |
+| If there's room for the dots, your spacing is reported as too wide just when it isn't the one that's used. | courtyard.stet |
 | A number is taken as a spacing just when it's 5 to 254 cm in halves, or 2 to 100 in in quarters, and then exactly. | courtyard.stet |
 | *Fill* gives a full rectangle with two mirrors, which is laid out at exactly your spacing, with every dot and its curl inside the border. Its sides are the largest odd numbers that fit, up to 25, and room is reported as left over just when two more dots would fit. It's refused just when there's no spacing, or no room for 3 × 3. | fill.stet |
 | A filled courtyard is one loop. That's checked on every call, which weaves again until it is, and a test shows that this ends for each of the 144 sizes. | fill.stet |
-| No dot is inside the border's strip. If the spacing is 2 cm or 1 in or more, each dot also has room for the line's curl round it. | courtyard.stet |
-| A change of unit gives each length to the nearest hundredth, and the spacing to the nearest half centimeter or quarter inch, with halves rounded up, or else gives back the lengths that these were rounded from. Going there and back gives exactly the same numbers. It's refused just when a length would come to more than 500. | conversion.stet |
+| Every dot is inside the border. At a spacing of at least 2 cm or 1 in, each dot also has room for the line's curl round it. | courtyard.stet |
+| A change of unit gives each length to the nearest hundredth, and the spacing to the nearest half centimeter or quarter inch, with halves rounded up, unless it's going back to the numbers that were converted. Going there and back gives exactly the same numbers. It's refused just when a length would come to more than 500. | conversion.stet |
 | The list of kept designs has at most eight, and none twice. One that's kept goes to the front, and each that it passes moves back one place, so only the last of eight can be dropped. Which designs are put on the list is only tested. | shelf.stet |
 
 The proofs stop here:
 
 - They're about what those files work out, and not about what the page shows or saves. Apart from
   tracing, they don't say that a call ends or doesn't panic.
+- They place the dots in the courtyard, but don't cover the figures that you measure from. Each row's
+  *Down* and *Across*, the dots' span and reading the lengths that you type are only tested.
+- They take some fixed numbers from the code, so a wrong one could get past them: how many half
+  centimeters make a meter, how many quarter inches make a foot, and the most designs that are kept.
+  Those are only tested.
 - At a spacing under 2 cm or 1 in, rounding can put the line on the border, by less than 3 mm. The
   page warns that any spacing under 5 cm is too close to draw.
 
@@ -147,7 +155,8 @@ These are only tested. Generated designs are square or oblong, from 3 to 25 a si
 - That printed labels and step numbers are 6 points or more on A4, and that no number hides another.
 - All the rules about where the floor and the cursor are in the view, and that moving paints nothing.
   They rest on the browser's layout. So wandering.tests enlarges and moves random grids in random
-  windows, and measures what Chromium draws after each step.
+  windows, and measures what Chromium draws after each step. It looks at the floor within its view,
+  and not at what happens when the whole page scrolls. See REVIEWS.md for what goes wrong then.
 - The brushes, Move, Undo, links, what a bad length is told, and all that the page draws and prints.
   Page tests read the figures, lists and pictures back, up to a sheet of 2,401 steps.
 

@@ -56,3 +56,65 @@ README.md allows each of these, but they could cost someone work.
   presses gave 35, 33, 35 and 33. Is that within "It won't take more loops just to be different"?
 - **Any change forgets the place in the guide,** even one that leaves every step the same. Choosing the
   symmetry *None* took the lotus from step 11 back to step 1.
+
+## 2027-01-09, a second look, at dcdcf15
+
+The code is the same as above, so those bugs are still there. I looked where that review didn't, again
+in desktop Chromium, with emulated touch and high contrast.
+
+These showed no bug:
+- 1,200 random strokes, presses and links, against a model of Undo and Redo, past its 200 steps.
+- 300 random designs with holes, under every symmetry. *Join them for me* and the suggestions took each
+  to one loop, or to a named obstacle, within three rounds.
+- The shortcuts under a dialog, in a field and after Undo is disabled, the guide's slider, a stroke that
+  ends outside the floor, and coming Back to a page whose design another tab has changed.
+- Printing with a toast or a tooltip showing, in dark mode, and on Letter paper.
+
+### Bugs, worst first
+
+The first three change the saved design without a word. Undo takes each back, until a reload.
+
+1. **A double click in a dialog paints the kolam behind it.**
+   - Input: in a window of 1280 × 800, press *New*, and double-click *Crossroads*.
+   - Right: *Crossroads* as it's pictured, with one loop and 32 barriers. Both clicks were for its button.
+   - Seen: it opens with 5 loops and 36 barriers.
+   - An earlier kolam is spoiled in the same way, and so is *Mat* by a double tap at 390 × 800. Even
+     *Keep mine* does it: start from nine 9s, open a link to another design, and double-click
+     *Keep mine*. My kolam gains four walls.
+2. **One tap can move the floor under the finger, and rub out a dot as well.** This is like the second
+   bug above, but nobody scrolls while the brush is down.
+   - Input: on a tablet of 820 × 1180, start from fifteen 13s, choose *None*, and put a wall between G14
+     and G15. Choose *Erase*, and scroll to the bottom of the page. Tap that wall, with the finger
+     slipping by 2 pixels.
+   - Right: just the wall goes, which leaves 195 dots in one loop, as it does with the page at its top.
+     README.md says "A tap paints the nearest spot, even if the hand shakes."
+   - Seen: the floor jumps down by 30 as the finger lands, and G14 goes too. That leaves 194 dots in 4
+     loops. A mouse does the same at 800 × 1000.
+3. **Other buttons than *Rotate* move when they're pressed, on a laptop too, so the next press changes
+   something else.** Mending the first bug above for *Rotate*, or for narrow windows, would leave these.
+   - Input: on a first visit at 1366 × 650, click *Surprise me*, wait, and click again without moving.
+   - Right: another weave, still with *Quarter turn*.
+   - Seen: the button moves up by 132, and the second click sets the symmetry to *None*.
+   - In that window, with *Mat* and the panel scrolled to its end, a second click on *Fewer columns*
+     sets *Half turn*. At 390 × 800, with *Lamp* and the page at its bottom, a second tap on *More rows*
+     lands on *Rotate*, and gives 13 × 11 in place of 11 × 15.
+4. **A phone that's held sideways has almost no floor.**
+   - Input: open the page with touch at 844 × 300, about what such a phone leaves under its browser's bars.
+   - Right: a floor that can be read and painted. At 667 × 375 it's 262 across, and the page scrolls.
+   - Seen: the whole lotus is 40 across, with its dots 4 apart, and the page doesn't scroll. Enlarging
+     shows it through a slit 40 high. It's 80 across at 844 × 340, and 130 at 844 × 390.
+5. **In a light high-contrast theme, the guide's step can't be seen.**
+   - Input: with light forced colors, open *Guide* on a first visit, and press *Next*.
+   - Right: the picture shows the dots, and step 2's line and arrow.
+   - Seen: the line and the arrow are white on white. The dots are cream on white, in *Design* too, and
+     so is the line that's been drawn of a kolam with one loop.
+
+### For the owner to decide
+
+- **A length isn't used until you press Enter or leave its field.** With 2 typed as the width, the
+  figures stay those for 4 m, with no sign of that, and a reload brings the 4 back. Should it be taken
+  as it's typed?
+- **Pinching with a brush paints,** as README.md says. On a phone, one pinch on nine 9s left six walls.
+  Should a second finger on the floor take the stroke back?
+- **A tall kolam prints badly on landscape paper.** With twenty-five 9s on A4, the steps' words are on
+  the page after their pictures, and page 7 is blank. Should the sheet ask for upright paper?

@@ -5,6 +5,7 @@ import ./curve { scale }
 
 pub const floor = css("#floor")
 pub const frame = css(".zoomable-frame")
+pub const whole_page = css("html")
 
 pub table Device | width: Int | height: Int | has_touch: Bool {
   desktop        | 1280       | 800         | false
@@ -13,11 +14,47 @@ pub table Device | width: Int | height: Int | has_touch: Bool {
 }
 
 pub fn open_on(device: Device, address: Str = "/") -> BrowserTab {
+  open_window(device.width, device.height, device.has_touch, address: address)
+}
+
+pub fn open_window(width: Int, height: Int, has_touch: Bool, address: Str = "/") -> BrowserTab {
   tab = open_blank_tab()
-  if device.has_touch { tab.add_touch_screen() }
-  tab.resize(device.width, device.height)
+  if has_touch { tab.add_touch_screen() }
+  tab.resize(width, height)
   tab.visit(address)
   tab
+}
+
+// A place in the window, which stays where it is whatever the page does.
+pub data Point { x: F64, y: F64 }
+
+pub fn middle_of(box: BoundingBox) -> Point {
+  Point { x: box.x + box.width / 2.0, y: box.y + box.height / 2.0 }
+}
+
+// A step needs a target, and only a dialog can be one while it's open.
+fn on_top(tab: BrowserTab, at: Point) -> (Text, F64, F64) {
+  target = if tab.count(css("dialog")) > 0 { css("dialog") } else { whole_page }
+  box = tab.bounding_box(target)
+  (target, at.x - box.x, at.y - box.y)
+}
+
+pub fn move_mouse(tab: BrowserTab, to: Point) {
+  (target, x, y) = on_top(tab, to)
+  tab.point_at(target, x, y)
+}
+
+// Clicks or taps whatever is there.
+pub fn press_at(tab: BrowserTab, at: Point, by_finger: Bool) {
+  if by_finger {
+    (target, x, y) = on_top(tab, at)
+    tab.finger_down(target, x, y)
+    tab.finger_up()
+  } else {
+    move_mouse(tab, at)
+    tab.pointer_down()
+    tab.pointer_up()
+  }
 }
 
 // A place in the view, from its top left corner.

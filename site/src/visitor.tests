@@ -20,6 +20,10 @@ pub fn walls(tab: BrowserTab) -> Int { tab.count(css("#floor [data-mark=wall]"))
 
 pub fn bridges(tab: BrowserTab) -> Int { tab.count(css("#floor [data-mark=bridge]")) }
 
+pub fn barriers(tab: BrowserTab) -> Int { walls(tab) + bridges(tab) }
+
+pub fn saved_design(tab: BrowserTab) -> Text? { tab.stored(:local, "kolam-design") }
+
 pub fn start_pattern(tab: BrowserTab, name: Str) {
   tab.click("New")
   tab.click(name)

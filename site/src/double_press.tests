@@ -1,10 +1,17 @@
-import test_tabs { css, wait }
+// The first half of a double click or tap can take away what it was aimed at.
+import random { Rng }
+import test_tabs { BrowserTab, css, wait }
 import ./design_code { encode }
-import ./onlooker { middle_of, open_on, press_at }
+import ./onlooker { Device, Point, middle_of, open_on, press_at }
+import ./patterns { Pattern }
 import ./row_counts { design_from_rows, read_counts }
-import ./visitor { barriers, counts, dab, heading, start_rows }
+import ./visitor { barriers, counts, dab, heading, saved_design, start_rows }
 
 with test_tabs
+
+fn open_link(tab: BrowserTab) {
+  tab.visit("/#{encode(design_from_rows(read_counts("3 5 3")))}")
+}
 
 test "a double click on Crossroads opens it as it's pictured, in one step of Undo" {
   tab = open_on(:desktop)
@@ -30,11 +37,103 @@ test "a double tap on Mat opens it as it's pictured" {
 test "a double click on Keep mine keeps mine, and a click a second later paints" {
   tab = open_on(:desktop)
   start_rows(tab, "9 ".repeat(9))
-  tab.visit("/#{encode(design_from_rows(read_counts("3 5 3")))}")
+  open_link(tab)
   wait(1s)
   tab.double_click("Keep mine")
   expect counts(tab).starts_with("81 dots") and barriers(tab) == 0 and heading(tab) == "9 loops"
   wait(1s)
   dab(tab, -7, -8)
   expect barriers(tab) == 4 and tab.count(css("#floor [d='M-700 -842V-758']")) == 1
+}
+
+type WayOut =
+  | pattern
+  | earlier_kolam
+  | row_counts
+  | empty_floor
+  | close_new
+  | close_help
+  | beside_new
+  | beside_help
+  | keep_mine
+  | open_link
+  | set_some_dots
+
+// Goes as far as the press that takes this way out, and returns where that is.
+fn approach(tab: BrowserTab, way: WayOut, device: Device, edit rng: Rng) -> Point {
+  match way {
+    :close_help | :beside_help => tab.click("Help")
+    :keep_mine | :open_link => open_link(tab)
+    else => tab.click("New")
+  }
+
+  wait(1s)
+  target = match way {
+    :pattern => Pattern.all[rng.below(Pattern.all.size)].label
+    :earlier_kolam => "Earlier kolam 1, 49 dots"
+    :row_counts => {
+      tab.type("Row counts", "5 5 5")
+      "Start from these rows"
+    }
+    :empty_floor => "Empty 9 × 9"
+    :close_new | :close_help => "Close"
+    :beside_new | :beside_help => {
+      x = tab.bounding_box(css("dialog")).x - 3.0
+      return Point { x, y: F64(device.height) * (0.25 + 0.35 * rng.float()) }
+    }
+    :keep_mine => "Keep mine"
+    :open_link => "Open it"
+    :set_some_dots => {
+      tab.click("Empty 9 × 9")
+      wait(1s)
+      tab.click("Guide")
+      "Set some dots"
+    }
+  }
+
+  tab.hover(target)
+  middle_of(tab.bounding_box(target))
+}
+
+test "whatever a press takes away, the second half of a double one does nothing to what's behind" {
+  set_time_limit(3m)
+  (way, device) = (each(WayOut.all), each(Device.desktop, Device.phone))
+  var rng = random.new(10 * Int(way) + Int(device))
+  tab = open_on(device)
+  for side in [7, 9] {
+    start_rows(tab, "{side} ".repeat(side))
+    wait(1s)
+  }
+
+  tab.click("Erase")
+  at = approach(tab, way, device, edit rng)
+  press_at(tab, at, device.has_touch)
+  expect tab.count(css("dialog, .empty-floor")) == 0
+  (screen, design) = (tab.screen(), saved_design(tab))
+
+  // The hand may be slow, and a finger doesn't come down in quite the same place.
+  wait(Duration.from_ms(rng.below(700)))
+  slip = rng.float() * if device.has_touch { 20.0 } else { 3.0 }
+  press_at(tab, Point { x: at.x + slip, y: at.y + slip }, device.has_touch)
+  expect tab.screen() == screen and saved_design(tab) == design
+  expect tab.count(css("#floor:focus, .zoomable-frame:focus")) == 0
+}
+
+test "a press works as usual if it's a second later, or somewhere else, or by the keys" {
+  tab = open_on(:desktop)
+  tab.click("New")
+  wait(1s)
+  at = middle_of(tab.bounding_box("Crossroads"))
+  for _ in 0..2 { press_at(tab, at, by_finger: false) }
+  design = saved_design(tab)
+  match each("later", "elsewhere", "keys") {
+    "later" => {
+      wait(1s)
+      press_at(tab, at, by_finger: false)
+    }
+    "elsewhere" => tab.click("Clear barriers")
+    else => tab.press_in("Clear barriers", "enter")
+  }
+
+  expect saved_design(tab) != design
 }

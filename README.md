@@ -78,6 +78,8 @@ The site has Wasm in it, so a host that sends a content policy has to use the re
   floor is moved some other way, the view's edge pushes the cursor along.
 - If the floor moves while a brush is down, as by the wheel or a finger beside it, that stroke is
   taken back.
+- However a click or a tap closes a dialog, the second half of a double one does nothing to the page
+  behind. A fresh press a second later works as usual.
 - Links, saved and kept designs, courtyards and the place in the guide from before oblong grids, or
   from before *Rotate*, all open as they were.
 - These are accepted as they are: the line can be on the border at a spacing under 2 cm, *Join them
@@ -167,6 +169,9 @@ These are only tested. Generated designs are square or oblong, from 3 to 25 a si
   with right. A turned mirror is a change to the design, even if every dot and barrier looks the same.
 - *Rotate* shows the whole floor in its view, and doesn't scroll the page. On a phone you scroll up
   to see it, but the button stays under the finger for the next press.
+- The second half of a double press is one within three quarters of a second of the first, and 6
+  pixels, or 40 for a finger. It's dropped after *Set some dots* too, since that also puts the floor
+  under the pointer.
 - For an even grid, start from *Temple tower*, *Empty 8 × 8* or even row counts.
 - Between row counts, and at either end, several separators count as one.
 - With room for 26 dots, *Fill* doesn't say that room is left over, since an odd number would stop at

@@ -13,6 +13,7 @@ import ./help { Help }
 import ./keys
 import ./ornaments { Powder }
 import ./player
+import ./presses
 import ./sharing
 import ./sheet { PrintScreen }
 import ./studio
@@ -60,7 +61,11 @@ task show_sheet_to_printer {
 }
 
 view Page() {
-  <div class="app" on.keydown={if @listener.press(event, @commands) is some(id) { keys.run(id) }}>
+  <div
+    class="app"
+    on.mount={presses.listen()}
+    on.keydown={if @listener.press(event, @commands) is some(id) { keys.run(id) }}
+  >
     <TopBar/>
     <main>
       <tabs.Panel id="screens" class="screen"><CurrentScreen/></tabs.Panel>

@@ -14,10 +14,10 @@ pub table Device | width: Int | height: Int | has_touch: Bool {
 }
 
 pub fn open_on(device: Device, address: Str = "/") -> BrowserTab {
-  open_window(device.width, device.height, device.has_touch, address: address)
+  open_window(device.width, device.height, has_touch: device.has_touch, address: address)
 }
 
-pub fn open_window(width: Int, height: Int, has_touch: Bool, address: Str = "/") -> BrowserTab {
+pub fn open_window(width: Int, height: Int, has_touch: Bool = false, address: Str = "/") -> BrowserTab {
   tab = open_blank_tab()
   if has_touch { tab.add_touch_screen() }
   tab.resize(width, height)
@@ -55,6 +55,13 @@ pub fn press_at(tab: BrowserTab, at: Point, by_finger: Bool) {
     tab.pointer_down()
     tab.pointer_up()
   }
+}
+
+// Turns the wheel at the window's left edge, where there's nothing to scroll but the page.
+pub fn scroll_page(tab: BrowserTab, down: F64) {
+  move_mouse(tab, Point { x: 2.0, y: 150.0 })
+  tab.scroll_by(whole_page, 0.0, down)
+  wait(1s)
 }
 
 // A place in the view, from its top left corner.

@@ -1,7 +1,12 @@
 // What is being pressed has to stay under the hand, whatever the press does to the design.
+import random { Rng }
 import test_tabs { BrowserTab, css, wait }
-import ./onlooker { middle_of, open_window, press_at, scroll_page }
-import ./visitor { counts, grid, heading, start_pattern, start_rows, symmetry }
+import ./design { Design, GridSize }
+import ./design_code { encode }
+import ./onlooker { Screen, any_screen, middle_of, open_window, press_at, scroll_page }
+import ./sketch { Recipe, Scatter }
+import ./symmetry { Symmetry }
+import ./visitor { counts, grid, heading, start_pattern, start_rows }
 
 with test_tabs
 
@@ -17,7 +22,7 @@ test "on a phone that's scrolled to the bottom, two taps on Rotate make a half t
   start_rows(tab, "21 23 25")
   scroll_page(tab, 5000.0)
   press_twice(tab, "Rotate", 1s, by_finger: true)
-  expect grid(tab) == "25 × 3" and symmetry(tab) == "Mirror"
+  expect grid(tab) == "25 × 3" and visitor.symmetry(tab) == "Mirror"
   dots = (tab.attribute(css("#floor .dots"), "d") else "").split('M').list()
   expect [" -200h0", " 0h0", " 200h0"].map(row => dots.count(dot => dot.ends_with(row)))
     == [25, 23, 21]
@@ -26,7 +31,7 @@ test "on a phone that's scrolled to the bottom, two taps on Rotate make a half t
 test "on a laptop, two clicks on Surprise me leave the dots and the symmetry" {
   tab = open_window(1366, 650)
   press_twice(tab, "Surprise me", 3s, by_finger: false)
-  expect counts(tab).starts_with("41 dots") and symmetry(tab) == "Quarter turn"
+  expect counts(tab).starts_with("41 dots") and visitor.symmetry(tab) == "Quarter turn"
 }
 
 test "with the panel scrolled to its end, two clicks on Fewer columns take off four" {
@@ -36,7 +41,7 @@ test "with the panel scrolled to its end, two clicks on Fewer columns take off f
   wait(1s)
   press_twice(tab, "Fewer columns", 3s, by_finger: false)
   expect grid(tab) == "3 × 7" and counts(tab).starts_with("21 dots")
-  expect symmetry(tab) == "Two mirrors"
+  expect visitor.symmetry(tab) == "Two mirrors"
 }
 
 test "with the page at its bottom, two taps on More rows add four" {
@@ -46,4 +51,78 @@ test "with the page at its bottom, two taps on More rows add four" {
   press_twice(tab, "More rows", 3s, by_finger: true)
   expect grid(tab) == "11 × 15" and counts(tab).starts_with("41 dots")
   expect heading(tab) == "One unbroken loop"
+}
+
+// These have no loops, one or dozens, and suggestions or an obstacle, so the advice is of any
+// length.
+fn any_design(edit rng: Rng) -> Design {
+  Recipe {
+    size: GridSize(3 + rng.below(9)),
+    rows: if rng.chance(0.5) { GridSize(3 + rng.below(9)) } else { none },
+    symmetry: Symmetry.all[rng.below(Symmetry.all.size)],
+    scatter: Scatter.all[rng.below(Scatter.all.size)],
+    seed: u16(rng.below(1000)),
+  }.design()
+}
+
+const buttons: List<Text> = [
+  "Surprise me", "Clear barriers", "None", "Mirror", "Two mirrors", "Half turn", "Quarter turn",
+  "Four mirrors", "Rotate", "Fewer columns", "More columns", "Fewer rows", "More rows",
+]
+
+// Scrolls by `down` from a place where the button can be seen, unless that loses sight of it.
+fn scroll_about(tab: BrowserTab, button: Str, down: F64, screen: Screen) {
+  tab.scroll_by(button, 0.0, down)
+  wait(1s)
+  at = middle_of(tab.bounding_box(button))
+  if not (at.is_in(screen.box()) and at.is_in(tab.bounding_box(css(".panel")))) {
+    tab.hover(button)
+  }
+}
+
+fn expect_press_to_leave(tab: BrowserTab, button: Str, screen: Screen) {
+  (before, stage) = (tab.bounding_box(button), tab.bounding_box(css(".stage")))
+  press_at(tab, middle_of(before), screen.has_touch)
+  wait(1s)
+  after = tab.bounding_box(button)
+  expect after.x.is_near(before.x, 2.0) and after.y.is_near(before.y, 2.0)
+  expect tab.bounding_box(css(".stage")) == stage
+}
+
+test "in any window, however it's scrolled, a press leaves its button and the page where they were" {
+  set_time_limit(3m)
+  var rng = random.new(each(0..10))
+  screen = any_screen(edit rng)
+  tab = screen.open(address: "/#{encode(any_design(edit rng))}")
+  tab.set_frame_rate(10)
+  var order = copy buttons
+  rng.shuffle(edit order)
+  for button in order {
+    if tab.is_disabled(button) { continue }
+    down = [-5000.0, 5000.0, 400.0 * rng.float() - 200.0][rng.below(3)]
+    scroll_about(tab, button, down, screen)
+    expect_press_to_leave(tab, button, screen)
+  }
+}
+
+test "a message that a press brings up doesn't cover its button, at the window's foot or its top" {
+  set_time_limit(3m)
+  (button, message) = each(
+    ("Surprise me", "The search found no other weave for these dots."),
+    ("None", "Your changes couldn't be saved on this device."),
+  )
+
+  screen = Screen { width: each(320, 844), height: 300, has_touch: true }
+  tab = screen.open(address: "/#3.mirror.AAAAAQAAAA")
+  tab.set_frame_rate(10)
+  tab.set_storage_full(true)
+  tab.hover(button)
+  height = each(70.0, 155.0, 250.0)
+  scroll_about(tab, button, middle_of(tab.bounding_box(button)).y - height, screen)
+  at = middle_of(tab.bounding_box(button))
+  expect at.y.is_near(height, 2.0)
+  press_at(tab, at, by_finger: true)
+  wait(1s)
+  expect tab.is_visible(message)
+  expect not tab.bounding_boxes(css(".toast, #notices")).any(box => at.is_in(box))
 }

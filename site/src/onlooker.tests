@@ -1,4 +1,5 @@
 // What tests of the view share: the ways to move the floor, and to find it on the screen.
+import random { Rng }
 import test_tabs { BoundingBox, BrowserTab, css, open_blank_tab, wait }
 import ./brush { Position }
 import ./curve { scale }
@@ -25,8 +26,34 @@ pub fn open_window(width: Int, height: Int, has_touch: Bool = false, address: St
   tab
 }
 
+pub data Screen { width: Int, height: Int, has_touch: Bool }
+
+// A phone either way up, a tablet, a laptop or a monitor, from 320 × 300 up.
+pub fn any_screen(edit rng: Rng) -> Screen {
+  (width, height) = match rng.below(4) {
+    0 => (320 + rng.below(200), 300 + rng.below(700))
+    1 => (520 + rng.below(301), 300 + rng.below(1000))
+    2 => (821 + rng.below(200), 300 + rng.below(300))
+    else => (821 + rng.below(1200), 300 + rng.below(900))
+  }
+
+  Screen { width, height, has_touch: rng.chance(0.5) }
+}
+
+pub fn Screen.open(self, address: Str = "/") -> BrowserTab {
+  open_window(@width, @height, has_touch: @has_touch, address: address)
+}
+
+pub fn Screen.box(self) -> BoundingBox {
+  BoundingBox { x: 0.0, y: 0.0, width: F64(@width), height: F64(@height) }
+}
+
 // A place in the window, which stays where it is whatever the page does.
 pub data Point { x: F64, y: F64 }
+
+pub fn Point.is_in(self, box: BoundingBox) -> Bool {
+  box.x <= @x <= box.x + box.width and box.y <= @y <= box.y + box.height
+}
 
 pub fn middle_of(box: BoundingBox) -> Point {
   Point { x: box.x + box.width / 2.0, y: box.y + box.height / 2.0 }

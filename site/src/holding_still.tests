@@ -3,10 +3,12 @@ import random { Rng }
 import test_tabs { BrowserTab, css, wait }
 import ./design { Design, GridSize }
 import ./design_code { encode }
-import ./onlooker { Screen, any_screen, middle_of, open_window, press_at, scroll_page }
+import ./onlooker {
+  Point, Screen, any_screen, hold_at, look, middle_of, move_to, open_window, press_at, scroll_page,
+}
 import ./sketch { Recipe, Scatter }
 import ./symmetry { Symmetry }
-import ./visitor { counts, grid, heading, start_pattern, start_rows }
+import ./visitor { barriers, counts, dab, grid, heading, start_pattern, start_rows }
 
 with test_tabs
 
@@ -125,4 +127,21 @@ test "a message that a press brings up doesn't cover its button, at the window's
   wait(1s)
   expect tab.is_visible(message)
   expect not tab.bounding_boxes(css(".toast, #notices")).any(box => at.is_in(box))
+}
+
+test "on a tablet that's scrolled down, a shaky tap of Erase takes just the wall" {
+  tab = open_window(820, 1180, has_touch: true)
+  start_rows(tab, "13 ".repeat(15))
+  tab.click("None")
+  dab(tab, 0, 13)
+  expect barriers(tab) == 1
+  tab.click("Erase")
+  scroll_page(tab, look(tab).point_of(0, 13).y - 20.0)
+  at = look(tab).point_of(0, 13)
+  hold_at(tab, at, by_finger: true)
+  wait(100ms)
+  move_to(tab, Point { x: at.x + 2.0, y: at.y }, by_finger: true)
+  tab.finger_up()
+  expect counts(tab).starts_with("195 dots") and barriers(tab) == 0
+  expect heading(tab) == "One unbroken loop"
 }

@@ -66,27 +66,32 @@ fn on_top(tab: BrowserTab, at: Point) -> (Text, F64, F64) {
   (target, at.x - box.x, at.y - box.y)
 }
 
-pub fn move_mouse(tab: BrowserTab, to: Point) {
+// Moves the mouse, or the finger that's down.
+pub fn move_to(tab: BrowserTab, to: Point, by_finger: Bool = false) {
   (target, x, y) = on_top(tab, to)
+  if by_finger { tab.finger_move(target, x, y) } else { tab.point_at(target, x, y) }
+}
+
+pub fn hold_at(tab: BrowserTab, at: Point, by_finger: Bool = false) {
+  (target, x, y) = on_top(tab, at)
+  if by_finger { return tab.finger_down(target, x, y) }
   tab.point_at(target, x, y)
+  tab.pointer_down()
+}
+
+pub fn let_go(tab: BrowserTab, by_finger: Bool = false) {
+  if by_finger { tab.finger_up() } else { tab.pointer_up() }
 }
 
 // Clicks or taps whatever is there.
 pub fn press_at(tab: BrowserTab, at: Point, by_finger: Bool) {
-  if by_finger {
-    (target, x, y) = on_top(tab, at)
-    tab.finger_down(target, x, y)
-    tab.finger_up()
-  } else {
-    move_mouse(tab, at)
-    tab.pointer_down()
-    tab.pointer_up()
-  }
+  hold_at(tab, at, by_finger: by_finger)
+  let_go(tab, by_finger: by_finger)
 }
 
 // Turns the wheel at the window's left edge, where there's nothing to scroll but the page.
 pub fn scroll_page(tab: BrowserTab, down: F64) {
-  move_mouse(tab, Point { x: 2.0, y: 150.0 })
+  move_to(tab, Point { x: 2.0, y: 150.0 })
   tab.scroll_by(whole_page, 0.0, down)
   wait(1s)
 }
@@ -120,6 +125,11 @@ pub fn Sight.pixel_of(self, x: F64, y: F64) -> Pixel {
     x: @floor.x - @view.x + (@corner.x + x) * @unit(),
     y: @floor.y - @view.y + (@corner.y + y) * @unit(),
   }
+}
+
+pub fn Sight.point_of(self, x: Int, y: Int) -> Point {
+  at = @pixel_of(F64(x), F64(y))
+  Point { x: @view.x + at.x, y: @view.y + at.y }
 }
 
 pub fn Sight.shows(self, x: Int, y: Int) -> Bool {

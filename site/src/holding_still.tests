@@ -1,10 +1,12 @@
 // What is being pressed has to stay under the hand, whatever the press does to the design.
 import random { Rng }
 import test_tabs { BrowserTab, css, wait }
+import ./brush { Brush }
 import ./design { Design, GridSize }
 import ./design_code { encode }
 import ./onlooker {
-  Point, Screen, any_screen, hold_at, look, middle_of, move_to, open_window, press_at, scroll_page,
+  Point, Screen, any_screen, hold_at, let_go, look, middle_of, move_to, open_window, press_at,
+  scroll_page,
 }
 import ./sketch { Recipe, Scatter }
 import ./symmetry { Symmetry }
@@ -144,4 +146,31 @@ test "on a tablet that's scrolled down, a shaky tap of Erase takes just the wall
   tab.finger_up()
   expect counts(tab).starts_with("195 dots") and barriers(tab) == 0
   expect heading(tab) == "One unbroken loop"
+}
+
+// Half of the windows are tall and narrow, since only those show the floor and the page's end at
+// once.
+test "in any window, however it's scrolled, no stroke moves the floor" {
+  set_time_limit(3m)
+  seed = each(0..10)
+  var rng = random.new(seed)
+  tall = Screen { width: 320 + rng.below(501), height: 1200, has_touch: rng.chance(0.5) }
+  screen = if seed % 2 == 0 { tall } else { any_screen(edit rng) }
+  design = any_design(edit rng)
+  tab = screen.open(address: "/#{encode(design)}")
+  tab.set_frame_rate(10)
+  (right, bottom) = (design.grid.columns - 1, design.grid.rows - 1)
+  for brush in Brush.all {
+    tab.press(brush.label[..1].lower_ascii())
+    scroll_page(tab, look(tab).point_of(0, bottom).y - 20.0)
+    sight = look(tab)
+    hold_at(tab, sight.point_of(-right, bottom), by_finger: screen.has_touch)
+    for x in [-right, 0, right] {
+      move_to(tab, sight.point_of(x, bottom), by_finger: screen.has_touch)
+      expect look(tab).floor == sight.floor
+    }
+
+    let_go(tab, by_finger: screen.has_touch)
+    expect look(tab).floor == sight.floor
+  }
 }

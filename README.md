@@ -78,6 +78,10 @@ The site has Wasm in it, so a host that sends a content policy has to use the re
   floor is moved some other way, the view's edge pushes the cursor along.
 - If the floor moves while a brush is down, as by the wheel or a finger beside it, that stroke is
   taken back.
+- After a press of *Surprise me*, *Clear barriers*, a symmetry, a grid size button or *Rotate*, that
+  button is where it was in the window, within 2 pixels, in every window and however it's scrolled. So
+  a second press in the same place presses that button and no other.
+- Painting never moves the floor in the window.
 - However a click or a tap closes a dialog, the second half of a double one does nothing to the page
   behind. A fresh press a second later works as usual.
 - Links, saved and kept designs, courtyards and the place in the guide from before oblong grids, or
@@ -172,6 +176,8 @@ These are only tested. Generated designs are square or oblong, from 3 to 25 a si
 - The second half of a double press is one within three quarters of a second of the first, and 6
   pixels, or 40 for a finger. It's dropped after *Set some dots* too, since that also puts the floor
   under the pointer.
+- So that nothing below them moves, the loop count and the advice always take the same height. Short
+  advice leaves a gap, and the longest scrolls by itself.
 - For an even grid, start from *Temple tower*, *Empty 8 × 8* or even row counts.
 - Between row counts, and at either end, several separators count as one.
 - With room for 26 dots, *Fill* doesn't say that room is left over, since an odd number would stop at

@@ -32,8 +32,10 @@ pub view DesignScreen(on.done) {
     <Lamps are_lit={studio.loops.size == 1}/>
   </div>
   <div class="panel">
-    <LoopCount/>
-    <Advice on.done={on.done()}/>
+    <div class="findings">
+      <LoopCount/>
+      <Advice on.done={on.done()}/>
+    </div>
     <section><BarrierButtons/></section>
     <SymmetryPicker/>
     <GridSizer/>

@@ -22,9 +22,6 @@ pub view SymmetryPicker() {
         </button>
       }
     </div>
-    if studio.design.grid.columns != studio.design.grid.rows {
-      <small class="muted">"Quarter turn and Four mirrors need a square grid."</small>
-    }
   </section>
 }
 
@@ -67,11 +64,13 @@ pub view GridSizer() {
         <ResizeButton label="More rows" rows={1}><Icon name={icons.plus}/></ResizeButton>
       </div>
     </div>
-    if studio.design.symmetry.needs_square() {
-      <small class="muted">
+    <small class="muted">
+      if studio.design.symmetry.needs_square() {
         "With {studio.design.symmetry.label}, columns and rows change together."
-      </small>
-    }
+      } else if @grid.columns != @grid.rows {
+        "Quarter turn and Four mirrors need a square grid."
+      }
+    </small>
   </section>
 }
 

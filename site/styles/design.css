@@ -1,4 +1,5 @@
 /* The design screen. */
+.panel:has(.findings) { gap: 0.75rem; padding-block: 1rem }
 .panel .tally { gap: 0.35rem }
 .tally.whole h2 { color: var(--primary-text) }
 
@@ -50,8 +51,22 @@
 .sizer output { margin-inline-start: 0.35rem; font: 400 1rem var(--font-sans) }
 .sizer .pair > div { display: flex; align-items: center; gap: 0.35rem }
 
-/* It takes up the slack, so that the controls below stay put as the advice changes. */
-.advice { flex: 1 0 auto; outline: none }
+/* No height in the panel depends on the design. If one did, a press would move its own button, and
+   a stroke would move the floor of a page that's scrolled to its end. The findings have room for two
+   rows of chips and three suggestions, and scroll by themselves if there's more. */
+.findings { flex: 1 0 auto; display: flex; flex-direction: column; gap: 0.75rem; height: 22.75rem; margin: -0.25rem -1.25rem; padding: 0.25rem 1.25rem; overflow-y: auto }
+.panel .findings + section { padding-top: 0.9rem; border-top: 1px solid var(--rule) }
+.sizer small { height: 1lh }
+
+/* Nor may the browser scroll to follow something that has moved inside one of these. */
+.findings, .zoomable { overflow-anchor: none }
+
+@media (pointer: coarse), (max-width: 820px) {
+  .findings { height: 24.25rem }
+  .sizer small { height: 2lh }
+}
+
+.advice { outline: none }
 :is(.advice, .sizer) header { display: flex; align-items: center; justify-content: space-between; gap: 0.5rem }
 .advice ol { display: grid; gap: 0.35rem; margin: 0; padding: 0; list-style: none }
 .advice li { margin: 0 }

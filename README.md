@@ -177,7 +177,8 @@ These are only tested. Generated designs are square or oblong, from 3 to 25 a si
   pixels, or 40 for a finger. It's dropped after *Set some dots* too, since that also puts the floor
   under the pointer.
 - So that nothing below them moves, the loop count and the advice always take the same height. Short
-  advice leaves a gap, and the longest scrolls by itself.
+  advice leaves a gap, and the longest scrolls by itself. When a button below them is pressed in the
+  window's lower half, messages come up at its top, so as not to cover that button.
 - For an even grid, start from *Temple tower*, *Empty 8 × 8* or even row counts.
 - Between row counts, and at either end, several separators count as one.
 - With room for 26 dots, *Fill* doesn't say that room is left over, since an odd number would stop at

@@ -63,6 +63,7 @@ task show_sheet_to_printer {
 view Page() {
   <div
     class="app"
+    class.messages-on-top={presses.are_messages_on_top}
     on.mount={presses.listen()}
     on.keydown={if @listener.press(event, @commands) is some(id) { keys.run(id) }}
   >

@@ -45,6 +45,10 @@
 .panel p { margin: 0 }
 .pair { display: grid; grid-template-columns: 1fr 1fr; gap: 0.35rem }
 
+.messages-on-top .toasts { --toasts-inset: 1rem 1rem auto auto }
+body:has(.messages-on-top) #notices { inset-block: 1rem auto }
+body:has(#notices p) .messages-on-top .toasts { --toasts-inset: 5.5rem 1rem auto auto }
+
 @media screen and (max-width: 940px) {
   .actions span { position: absolute; width: 1px; overflow: hidden; clip-path: inset(50%); white-space: nowrap }
 }

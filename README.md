@@ -76,8 +76,8 @@ The site has Wasm in it, so a host that sends a content policy has to use the re
   between two dots, since it could otherwise show only the floor's margin. A 3 × 3 stops at four times.
 - The arrow keys keep their cursor as near the middle of the view as the floor's edges allow. If the
   floor is moved some other way, the view's edge pushes the cursor along.
-- If the floor moves while a brush is down, as by the wheel or a finger beside it, that stroke is
-  taken back.
+- If the floor moves while a brush is down, within its view or by any scrolling of the page, that
+  stroke is taken back and adds nothing to Undo. So scrolling never changes the kolam.
 - After a press of *Surprise me*, *Clear barriers*, a symmetry, a grid size button or *Rotate*, that
   button is where it was in the window, within 2 pixels, in every window and however it's scrolled. So
   a second press in the same place presses that button and no other.

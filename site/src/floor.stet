@@ -26,13 +26,6 @@ pub view Floor(picked_loop: Int?) {
     @zoom = Zoom.new()
   }
 
-  // A floor that slid under a brush would take a trail of marks that the hand never made.
-  task take_back_stroke {
-    restart on @zoom
-
-    studio.cancel_stroke()
-  }
-
   // A whole floor is all in view and can't be moved, so only an enlarged one has to be measured.
   task follow_view_size {
     run while @zoom.scale > 1.0
@@ -62,6 +55,7 @@ pub view Floor(picked_loop: Int?) {
 view Surface(picked_loop: Int?, framing: Framing, shown: Zoom, on.reach: Spot) {
   // Only the pointer that began a stroke goes on with it, so a resting palm paints nothing.
   var pointer_id = 0
+  var floor_at_press: page.Rect? = none
   var hover: Position? = none
   var cursor: Spot? = none
 
@@ -72,6 +66,18 @@ view Surface(picked_loop: Int?, framing: Framing, shown: Zoom, on.reach: Spot) {
     framing.nearest_in_view(spot, shown)
   } else {
     none
+  }
+
+  // A floor that slid under a brush would take a trail of marks that the hand never made.
+  fn take_back_if_moved() {
+    if page.rect("#floor") != @floor_at_press { studio.cancel_stroke() }
+  }
+
+  // The pointer's handlers look too, since one may run before this has heard.
+  task watch_floor {
+    run while studio.is_brushing
+
+    await page.watch_rect("#floor", _ => take_back_if_moved())
   }
 
   fn position_of(event: PointerEvent) -> Position {
@@ -88,15 +94,23 @@ view Surface(picked_loop: Int?, framing: Framing, shown: Zoom, on.reach: Spot) {
     event.stop_propagation()
     if event.button != 0 or (studio.is_brushing and event.id != @pointer_id) { return }
     (@pointer_id, @hover, @cursor) = (event.id, none, none)
+    @floor_at_press = page.rect("#floor")
     studio.begin_stroke(position_of(event))
   }
 
   fn move(event: PointerEvent) {
     if studio.is_brushing {
+      take_back_if_moved()
       if event.id == @pointer_id { studio.extend_stroke(position_of(event)) }
     } else if not event.touch {
       @hover = position_of(event)
     }
+  }
+
+  fn release(event: PointerEvent) {
+    if event.id != @pointer_id { return }
+    take_back_if_moved()
+    studio.end_stroke()
   }
 
   fn press_key(event: KeyEvent) {
@@ -125,7 +139,7 @@ view Surface(picked_loop: Int?, framing: Framing, shown: Zoom, on.reach: Spot) {
     tabindex="0"
     on.pointerdown={press(event)}
     on.pointermove={move(event)}
-    on.pointerup={if event.id == @pointer_id { studio.end_stroke() }}
+    on.pointerup={release(event)}
     on.pointercancel={if event.id == @pointer_id { studio.cancel_stroke() }}
     on.pointerleave={@hover = none}
     on.keydown={press_key(event)}

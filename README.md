@@ -82,6 +82,8 @@ The site has Wasm in it, so a host that sends a content policy has to use the re
   button is where it was in the window, within 2 pixels, in every window and however it's scrolled. So
   a second press in the same place presses that button and no other.
 - Painting never moves the floor in the window.
+- In *Design* and *Guide*, a square grid is at least 200 pixels across in any window of 320 × 300 or
+  more, and at least 260 at 844 × 390. The page may scroll down for that, but not sideways.
 - However a click or a tap closes a dialog, the second half of a double one does nothing to the page
   behind. A fresh press a second later works as usual.
 - Links, saved and kept designs, courtyards and the place in the guide from before oblong grids, or

@@ -1,7 +1,7 @@
 // The floor has to be large enough to paint and to follow, even on a phone that's held sideways.
 import random
 import test_tabs { BrowserTab, css }
-import ./onlooker { Screen, any_screen, floor, is_inside, open_window, whole_page }
+import ./onlooker { Screen, any_screen, floor, frame, is_inside, open_window, whole_page }
 import ./visitor { heading }
 
 with test_tabs
@@ -42,6 +42,9 @@ test "in any window, a square grid is at least 200 across, and the page doesn't 
       expect 200.0 <= box.width and box.height <= F64(height)
       expect not tab.overflows_horizontally(whole_page)
     }
+
+    view = tab.bounding_box(frame)
+    for box in tab.bounding_boxes(css(".lamp, .stage button")) { expect not box.overlaps(view) }
   }
 }
 

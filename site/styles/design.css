@@ -61,7 +61,7 @@
 /* Nor may the browser scroll to follow something that has moved inside one of these. */
 .findings, .zoomable { overflow-anchor: none }
 
-@media (pointer: coarse), (max-width: 820px) {
+@media (pointer: coarse), (max-width: 820px), (max-height: 500px) {
   .findings { height: 24.25rem }
   .sizer small { height: 2lh }
 }

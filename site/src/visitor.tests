@@ -1,5 +1,7 @@
 // What page tests share: the things that someone does on the page, and what they read off it.
 import test_tabs { BrowserTab, css }
+import ./design { Design }
+import ./design_code { decode }
 
 // Points at a spot of the floor.
 pub fn point(tab: BrowserTab, x: Int, y: Int) {
@@ -22,7 +24,10 @@ pub fn bridges(tab: BrowserTab) -> Int { tab.count(css("#floor [data-mark=bridge
 
 pub fn barriers(tab: BrowserTab) -> Int { walls(tab) + bridges(tab) }
 
-pub fn saved_design(tab: BrowserTab) -> Text? { tab.stored(:local, "kolam-design") }
+pub fn saved_design(tab: BrowserTab) -> Design {
+  code = tab.stored(:local, "kolam-design") else panic("no design is saved")
+  decode(code.replace("\"", "")) else panic("the saved design can't be read")
+}
 
 pub fn start_pattern(tab: BrowserTab, name: Str) {
   tab.click("New")

@@ -1,9 +1,14 @@
 // A spot that's outside the floor's view, or outside the window, is never painted.
-import test_tabs { css }
+import random { Rng }
+import test_tabs { BoundingBox, BrowserTab, css }
+import ./design { Design, Grid, GridSize }
+import ./design_code { encode }
 import ./grid { Spot }
 import ./onlooker {
-  Point, Screen, floor, hold_at, is_inside, let_go, look, move_to, open_on, scroll_page,
+  Point, Screen, Sight, any_screen, floor, frame, hold_at, is_inside, let_go, look, middle_of,
+  move_to, open_on, scroll_page,
 }
+import ./sketch { full }
 import ./visitor { counts, saved_design, start_rows }
 
 with test_tabs
@@ -45,4 +50,146 @@ test "a drag from M13 past the edge of an enlarged view rubs out as far as P13, 
   design = saved_design(tab)
   for x in 0..=6 by 2 { expect not design.has_dot(Spot { x, y: 0 }) }
   for x in 10..=24 by 2 { expect design.has_dot(Spot { x, y: 0 }) }
+}
+
+// A full grid of any size, enlarged up to four times and moved about.
+fn open_any_view(screen: Screen, edit rng: Rng) -> BrowserTab {
+  grid = Grid { columns: GridSize(3 + rng.below(13)), rows: GridSize(3 + rng.below(13)) }
+  tab = screen.open(address: "/#{encode(full(grid))}")
+  tab.set_frame_rate(10)
+  for _ in 0..rng.below(3) { tab.press_in(frame, "+") }
+  tab.scroll_by(frame, 200.0 * rng.float() - 100.0, 200.0 * rng.float() - 100.0)
+  tab
+}
+
+// Scrolls the page, as far as it goes, so that the window's top cuts through the view or is above
+// it.
+fn scroll_into_part(tab: BrowserTab, edit rng: Rng) {
+  view = look(tab).view
+  scroll_page(tab, view.y + view.height * (1.2 * rng.float() - 0.5))
+}
+
+// What two boxes have in common, less a margin all round.
+fn overlap(a: BoundingBox, b: BoundingBox, margin: F64 = 0.0) -> BoundingBox {
+  (x, y) = (max(a.x, b.x) + margin, max(a.y, b.y) + margin)
+  (right, bottom) = (min(a.x + a.width, b.x + b.width), min(a.y + a.height, b.y + b.height))
+  BoundingBox { x, y, width: right - margin - x, height: bottom - margin - y }
+}
+
+// The view of a small grid can be too small for the whole ring.
+fn is_cursor_in(screen: Screen, tab: BrowserTab) -> Bool {
+  (view, ring) = (look(tab).view, tab.bounding_box(cursor))
+  middle_of(ring).is_in(overlap(view, screen.box(), margin: -1.0))
+    and is_inside(overlap(ring, view), screen.box())
+}
+
+test "in any window, each arrow shows the cursor, and a key only paints where it could be seen" {
+  set_time_limit(3m)
+  var rng = random.new(each(0..8))
+  screen = any_screen(edit rng)
+  tab = open_any_view(screen, edit rng)
+  for key in ["up", "left", "down", "right"] {
+    for _ in 0..2 {
+      scroll_page(tab, 1000.0 * rng.float() - 400.0)
+      for _ in 0..=rng.below(8) { tab.press_in(floor, key) }
+      expect is_cursor_in(screen, tab)
+    }
+
+    scroll_page(tab, 1000.0 * rng.float() - 400.0)
+    (before, was_seen) = (saved_design(tab), is_cursor_in(screen, tab))
+    can_paint = tab.texts(css("#cursor-place")) != ["Nothing goes here"]
+    paint_key = if rng.chance(0.5) { "space" } else { "enter" }
+    tab.press(paint_key)
+    expect is_cursor_in(screen, tab) and (saved_design(tab) != before) == (was_seen and can_paint)
+    if not was_seen {
+      tab.press(paint_key)
+      expect (saved_design(tab) != before) == can_paint
+    }
+  }
+}
+
+test "an arrow at the grid's edge brings the cursor back too, and a held Space only brings it back" {
+  screen = Screen { width: 800, height: 600, has_touch: false }
+  tab = screen.open()
+  for _ in 0..10 { tab.press_in(floor, "up") }
+  key = each("up", "space")
+  scroll_page(tab, 400.0)
+  expect not is_cursor_in(screen, tab)
+  tab.key_down(key)
+  tab.key_repeat(key)
+  tab.key_up(key)
+  expect is_cursor_in(screen, tab) and tab.is_disabled("Undo")
+}
+
+// How far a point is from the nearest place on a straight path.
+fn distance(point: Point, from: Point, to: Point) -> F64 {
+  (dx, dy) = (to.x - from.x, to.y - from.y)
+  along =
+    (((point.x - from.x) * dx + (point.y - from.y) * dy) / (dx * dx + dy * dy)).clamp(0.0, 1.0)
+  (from.x + along * dx - point.x).hypot(from.y + along * dy - point.y)
+}
+
+// Half of these are just outside the box, where a brush could still reach something inside.
+fn any_point_about(box: BoundingBox, edit rng: Rng) -> Point {
+  spread = if rng.chance(0.5) { 4.0 } else { 300.0 }
+  Point {
+    x: box.x + [-spread, box.width * rng.float(), box.width + spread][rng.below(3)],
+    y: box.y + [-spread, box.height * rng.float(), box.height + spread][rng.below(3)],
+  }
+}
+
+test "in any window, a drag rubs out the dots in sight that it passes over, and none out of sight" {
+  set_time_limit(3m)
+  var rng = random.new(each(0..10))
+  screen = any_screen(edit rng)
+  tab = open_any_view(screen, edit rng)
+  tab.press("e")
+  design = saved_design(tab)
+  for _ in 0..4 {
+    scroll_into_part(tab, edit rng)
+    sight = look(tab)
+    seen = overlap(sight.view, screen.box())
+    var path = [middle_of(overlap(seen, sight.floor))].list()
+    hold_at(tab, path[0])
+    for _ in 0..5 {
+      next = any_point_about(seen, edit rng)
+      if path.last() == next { continue }
+      move_to(tab, next)
+      path.push(next)
+    }
+
+    let_go(tab)
+    after = saved_design(tab)
+    for dot in design.dots() {
+      at = sight.point_of(dot.x, dot.y)
+      if not at.is_in(overlap(seen, seen, margin: -1.0)) { expect after.has_dot(dot) }
+      is_passed = any i in 1..path.size { distance(at, path[i - 1], path[i]) < 0.4 * sight.unit() }
+      if is_passed and at.is_in(overlap(seen, seen, margin: sight.unit())) {
+        expect not after.has_dot(dot)
+      }
+    }
+
+    tab.press("ctrl+z")
+  }
+}
+
+test "a drag that runs along the outside of the view paints nothing inside it" {
+  tab = open_on(:desktop, "/#{encode(full(Grid { columns: 25, rows: 25 }))}")
+  for _ in 0..2 { tab.click("Zoom in") }
+  tab.click("Erase")
+
+  // This leaves column Q just inside the view's right edge.
+  whole = look(tab)
+  tab.scroll_by(frame, whole.point_of(8, 0).x + 4.0 - whole.view.x - whole.view.width, 0.0)
+  sight = look(tab)
+  expect sight.shows(8, 0)
+  hold_at(tab, sight.point_of(8, 0))
+  for y in [0, 4] {
+    at = sight.point_of(8, y)
+    move_to(tab, Point { x: at.x + 8.0, y: at.y })
+  }
+
+  move_to(tab, sight.point_of(8, 4))
+  let_go(tab)
+  expect [0, 2, 4].map(y => saved_design(tab).has_dot(Spot { x: 8, y })) == [false, true, false]
 }

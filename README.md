@@ -81,7 +81,10 @@ The site has Wasm in it, so a host that sends a content policy has to use the re
 - After a press of *Surprise me*, *Clear barriers*, a symmetry, a grid size button or *Rotate*, that
   button is where it was in the window, within 2 pixels, in every window and however it's scrolled. So
   a second press in the same place presses that button and no other.
-- Painting never moves the floor in the window.
+- Only spots that are in sight are painted, with their twins. A drag paints only while it's inside
+  both the view and the window. Painting never moves the floor in the window.
+- After each arrow key, the cursor is in the window. If it's been scrolled out of sight, the next press
+  of a key that paints only brings it back.
 - In *Design* and *Guide*, a square grid is at least 200 pixels across in any window of 320 × 300 or
   more, and at least 260 at 844 × 390. The page may scroll down for that, but not sideways.
 - However a click or a tap closes a dialog, the second half of a double one does nothing to the page
@@ -181,6 +184,8 @@ These are only tested. Generated designs are square or oblong, from 3 to 25 a si
 - So that nothing below them moves, the loop count and the advice always take the same height. Short
   advice leaves a gap, and the longest scrolls by itself. When a button below them is pressed in the
   window's lower half, messages come up at its top, so as not to cover that button.
+- A brush goes by a spot's middle, so a tap on a dot that's more than half hidden paints nothing. The
+  keys go by the cursor's whole ring.
 - For an even grid, start from *Temple tower*, *Empty 8 × 8* or even row counts.
 - Between row counts, and at either end, several separators count as one.
 - With room for 26 dots, *Fill* doesn't say that room is left over, since an odd number would stop at

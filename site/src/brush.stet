@@ -14,6 +14,18 @@ pub data Position { x: F64, y: F64 }
 
 fn Position.distance_to(self, spot: Spot) -> F64 { (@x - F64(spot.x)).hypot(@y - F64(spot.y)) }
 
+// A rectangle of the floor.
+pub data Patch { top_left: Position, bottom_right: Position }
+
+const whole_floor = Patch {
+  top_left: Position { x: -99.0, y: -99.0 },
+  bottom_right: Position { x: 99.0, y: 99.0 },
+}
+
+fn Patch.has(self, x: F64, y: F64) -> Bool {
+  @top_left.x <= x <= @bottom_right.x and @top_left.y <= y <= @bottom_right.y
+}
+
 // A press may be well off its target. A drag has to pass closer, or a stroke along one row of gaps
 // would catch the rows beside it.
 const press_reach = 1.1
@@ -36,9 +48,11 @@ fn Brush.works_on(self, design: Design, spot: Spot) -> Bool {
 }
 
 // One press and drag. The first spot that it reaches decides what it does: if that already has the
-// brush's mark, the whole stroke rubs such marks out.
+// brush's mark, the whole stroke rubs such marks out. It only paints while the brush is in sight,
+// and only spots that are in sight too.
 pub type Stroke {
   brush: Brush,
+  in_sight: Patch,
   before: Design,
   last: Position,
   is_drag: Bool = false,
@@ -46,8 +60,13 @@ pub type Stroke {
   pub readonly draft: Design,
 }
 
-pub fn Stroke.new(design: Design, brush: Brush, at: Position) -> Stroke {
-  var stroke = Stroke { brush, before: design, last: at, draft: design }
+pub fn Stroke.new(
+  design: Design,
+  brush: Brush,
+  at: Position,
+  in_sight: Patch = whole_floor,
+) -> Stroke {
+  var stroke = Stroke { brush, in_sight, before: design, last: at, draft: design }
   if brush.aim(design, at) is some(spot) { stroke.touch(spot) }
   stroke
 }
@@ -64,6 +83,7 @@ pub fn Stroke.extend(edit self, to: Position) {
   for i in 1..=count {
     share = F64(i) / F64(count)
     at = Position { x: @last.x + dx * share, y: @last.y + dy * share }
+    if not @in_sight.has(at.x, at.y) { continue }
     if @brush.aim(@draft, at, reach: drag_reach) is some(spot) { @touch(spot) }
   }
 
@@ -81,6 +101,7 @@ fn Stroke.begin_drag(edit self) {
 }
 
 fn Stroke.touch(edit self, spot: Spot) {
+  if not @in_sight.has(F64(spot.x), F64(spot.y)) { return }
   has_mark = @draft.mark(spot) == @brush.mark
   is_rubbing_out = @is_rubbing_out else has_mark
   @is_rubbing_out = is_rubbing_out

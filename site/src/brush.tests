@@ -15,6 +15,18 @@ test "one quick drag sets a whole row of dots, and another rubs it out" {
   expect drag(row, :dots, (4.0, -4.0), (-90.0, -4.0)) == Design(square(5), :free)
 }
 
+test "a tap at the edge of sight paints neither the hidden dot that's nearest nor another" {
+  in_sight = Patch {
+    top_left: Position { x: -3.0, y: -3.0 },
+    bottom_right: Position { x: 1.9, y: 3.0 },
+  }
+
+  for (x, dots) in [(0.9, 8), (1.05, 9), (1.8, 9)] {
+    stroke = Stroke(rectangle(3, 3), :eraser, Position { x, y: 0.0 }, in_sight: in_sight)
+    expect stroke.draft.dots().size == dots
+  }
+}
+
 test "a drag between two rows only walls those rows apart" {
   expect drag(rectangle(3, 3), :wall, (-2.0, -1.2), (2.0, -0.8)) == sketch("""
     o o o

@@ -9,6 +9,7 @@ import ./design { Design, Mark }
 import ./drawing { Barriers, Dots, Ghosts, Labels, Lines, Picture, far_corner }
 import ./framing { Framing }
 import ./grid { Side, Spot }
+import ./sight { floor_box, patch_in_sight, position_at, scroll_to_cursor }
 import ./studio
 import ./wording { describe_spot }
 
@@ -37,6 +38,11 @@ pub view Floor(picked_loop: Int?) {
     })
   }
 
+  fn look_at(cursor: Spot) {
+    @zoom = @framing.looking_at(cursor, @zoom.scale)
+    _ = scroll_to_cursor(cursor, @framing.corner, @zoom)
+  }
+
   <Zoomable
     label="View of the floor"
     fills={true}
@@ -47,7 +53,7 @@ pub view Floor(picked_loop: Int?) {
       picked_loop={picked_loop}
       framing={@framing}
       shown={@zoom}
-      on.reach={@zoom = @framing.looking_at(value, @zoom.scale)}
+      on.reach={look_at(value)}
     />
   </Zoomable>
 }
@@ -58,6 +64,9 @@ view Surface(picked_loop: Int?, framing: Framing, shown: Zoom, on.reach: Spot) {
   var floor_at_press: page.Rect? = none
   var hover: Position? = none
   var cursor: Spot? = none
+
+  // A press that had to bring the cursor back into sight paints nothing, however long it's held.
+  var is_key_spent = false
 
   live corner = far_corner(studio.design)
 
@@ -81,10 +90,7 @@ view Surface(picked_loop: Int?, framing: Framing, shown: Zoom, on.reach: Spot) {
   }
 
   fn position_of(event: PointerEvent) -> Position {
-    Position {
-      x: (2.0 * event.x / event.width - 1.0) * F64(@corner.x),
-      y: (2.0 * event.y / event.height - 1.0) * F64(@corner.y),
-    }
+    position_at(event.client_x, event.client_y, floor_box(), @corner)
   }
 
   fn press(event: PointerEvent) {
@@ -94,8 +100,8 @@ view Surface(picked_loop: Int?, framing: Framing, shown: Zoom, on.reach: Spot) {
     event.stop_propagation()
     if event.button != 0 or (studio.is_brushing and event.id != @pointer_id) { return }
     (@pointer_id, @hover, @cursor) = (event.id, none, none)
-    @floor_at_press = page.rect("#floor")
-    studio.begin_stroke(position_of(event))
+    @floor_at_press = floor_box()
+    studio.begin_stroke(position_of(event), patch_in_sight(@corner))
   }
 
   fn move(event: PointerEvent) {
@@ -117,12 +123,13 @@ view Surface(picked_loop: Int?, framing: Framing, shown: Zoom, on.reach: Spot) {
     if event.ctrl or event.meta or event.alt { return }
     if arrow_side(event.key) is some(side) {
       next = @cursor_on_grid?.moved(side) else Spot { x: 0, y: 0 }
-      if studio.design.is_on_grid(next) {
-        @cursor = next
-        on.reach(next)
-      }
+      @cursor = if studio.design.is_on_grid(next) { next } else { @cursor_on_grid }
+      if @cursor is some(spot) { on.reach(spot) }
     } else if event.key is " " | "Enter" and @cursor_on_grid is some(spot) {
-      studio.change_to(studio.settled.painted(spot, next_mark(studio.settled, spot)))
+      @is_key_spent = scroll_to_cursor(spot, @corner, shown) or (event.repeat and @is_key_spent)
+      if not @is_key_spent {
+        studio.change_to(studio.settled.painted(spot, next_mark(studio.settled, spot)))
+      }
     } else {
       return
     }

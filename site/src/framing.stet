@@ -7,7 +7,7 @@ import ./grid { Spot }
 // These are in a Spot's units. The margin lies between the outermost dots and the floor's edge, and
 // the clearance leaves room for the cursor's ring.
 const margin = 2
-const clearance = 0.6
+pub const clearance = 0.6
 
 const max_scale = 8.0
 

@@ -129,13 +129,13 @@ fn distance(point: Point, from: Point, to: Point) -> F64 {
   (from.x + along * dx - point.x).hypot(from.y + along * dy - point.y)
 }
 
-// Half of these are just outside the box, where a brush could still reach something inside.
-fn any_point_about(box: BoundingBox, edit rng: Rng) -> Point {
+// Half of these are just outside the box, where a brush could still reach something inside. A
+// test's pointer can't leave the window.
+fn any_point_about(box: BoundingBox, screen: Screen, edit rng: Rng) -> Point {
   spread = if rng.chance(0.5) { 4.0 } else { 300.0 }
-  Point {
-    x: box.x + [-spread, box.width * rng.float(), box.width + spread][rng.below(3)],
-    y: box.y + [-spread, box.height * rng.float(), box.height + spread][rng.below(3)],
-  }
+  x = box.x + [-spread, box.width * rng.float(), box.width + spread][rng.below(3)]
+  y = box.y + [-spread, box.height * rng.float(), box.height + spread][rng.below(3)]
+  Point { x: x.clamp(1.0, F64(screen.width - 1)), y: y.clamp(1.0, F64(screen.height - 1)) }
 }
 
 test "in any window, a drag rubs out the dots in sight that it passes over, and none out of sight" {
@@ -152,7 +152,7 @@ test "in any window, a drag rubs out the dots in sight that it passes over, and 
     var path = [middle_of(overlap(seen, sight.floor))].list()
     hold_at(tab, path[0])
     for _ in 0..5 {
-      next = any_point_about(seen, edit rng)
+      next = any_point_about(seen, screen, edit rng)
       if path.last() == next { continue }
       move_to(tab, next)
       path.push(next)
@@ -186,7 +186,7 @@ test "a drag that runs along the outside of the view paints nothing inside it" {
   hold_at(tab, sight.point_of(8, 0))
   for y in [0, 4] {
     at = sight.point_of(8, y)
-    move_to(tab, Point { x: at.x + 8.0, y: at.y })
+    move_to(tab, Point { x: at.x + sight.unit() / 2.0, y: at.y })
   }
 
   move_to(tab, sight.point_of(8, 4))

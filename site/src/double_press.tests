@@ -2,7 +2,7 @@
 import random { Rng }
 import test_tabs { BrowserTab, css, wait }
 import ./design_code { encode }
-import ./onlooker { Device, Point, middle_of, open_on, press_at }
+import ./onlooker { Device, Point, middle_of, open_on, open_window, press_at }
 import ./patterns { Pattern }
 import ./row_counts { design_from_rows, read_counts }
 import ./visitor { barriers, counts, dab, heading, saved_design, start_rows }
@@ -44,6 +44,19 @@ test "a double click on Keep mine keeps mine, and a click a second later paints"
   wait(1s)
   dab(tab, -7, -8)
   expect barriers(tab) == 4 and tab.count(css("#floor [d='M-700 -842V-758']")) == 1
+}
+
+test "a double tap beside Help doesn't move the guide's slider behind it" {
+  tab = open_window(1280, 800, has_touch: true)
+  tab.click("Guide")
+  at = middle_of(tab.bounding_box("Steps done"))
+  tab.click("Help")
+  wait(1s)
+  for _ in 0..2 { press_at(tab, at, by_finger: true) }
+  expect tab.count(css("dialog")) == 0 and tab.value("Steps done") == "0"
+  wait(1s)
+  press_at(tab, at, by_finger: true)
+  expect tab.value("Steps done") != "0"
 }
 
 type WayOut =
@@ -100,6 +113,7 @@ test "whatever a press takes away, the second half of a double one does nothing 
   (way, device) = (each(WayOut.all), each(Device.desktop, Device.phone))
   var rng = random.new(10 * Int(way) + Int(device))
   tab = open_on(device)
+  tab.set_frame_rate(10)
   for side in [7, 9] {
     start_rows(tab, "{side} ".repeat(side))
     wait(1s)

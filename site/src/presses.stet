@@ -26,6 +26,17 @@ pub fn listen() {
   window.on_dblclick(event => drop_rest(event), capture: true)
 }
 
+// A slider answers the touch itself. Such a listener slows scrolling, so it's only there if needed.
+task listen_to_touches {
+  run while @recent_click is not none
+
+  window.on_touchstart(
+    event => if @is_dropping { event.prevent_default() },
+    capture: true,
+    passive: false,
+  )
+}
+
 fn begin_press(event: browser.PointerEvent) {
   max_slip = if event.pointer_type == "mouse" { max_mouse_slip } else { max_finger_slip }
   @is_dropping = @recent_click is some(first)

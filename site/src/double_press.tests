@@ -1,11 +1,13 @@
 // The first half of a double click or tap can take away what it was aimed at.
 import random { Rng }
 import test_tabs { BrowserTab, css, wait }
+import ./design { square }
 import ./design_code { encode }
 import ./onlooker { Device, Point, middle_of, open_on, open_window, press_at }
 import ./patterns { Pattern }
 import ./row_counts { design_from_rows, read_counts }
-import ./visitor { barriers, counts, dab, heading, saved_design, start_rows }
+import ./sketch { full }
+import ./visitor { barriers, counts, dab, heading, saved_design, start_pattern, start_rows }
 
 with test_tabs
 
@@ -83,7 +85,7 @@ fn approach(tab: BrowserTab, way: WayOut, device: Device, edit rng: Rng) -> Poin
   wait(1s)
   target = match way {
     :pattern => Pattern.all[rng.below(Pattern.all.size)].label
-    :earlier_kolam => "Earlier kolam 1, 49 dots"
+    :earlier_kolam => "Earlier kolam 1, 81 dots"
     :row_counts => {
       tab.type("Row counts", "5 5 5")
       "Start from these rows"
@@ -112,13 +114,9 @@ test "whatever a press takes away, the second half of a double one does nothing 
   set_time_limit(3m)
   (way, device) = (each(WayOut.all), each(Device.desktop, Device.phone))
   var rng = random.new(10 * Int(way) + Int(device))
-  tab = open_on(device)
+  tab = open_on(device, address: "/#{encode(full(square(9)))}")
   tab.set_frame_rate(10)
-  for side in [7, 9] {
-    start_rows(tab, "{side} ".repeat(side))
-    wait(1s)
-  }
-
+  if way == :earlier_kolam { start_pattern(tab, "Bud") }
   tab.click("Erase")
   at = approach(tab, way, device, edit rng)
   press_at(tab, at, device.has_touch)

@@ -65,6 +65,11 @@ The site has Wasm in it, so a host that sends a content policy has to use the re
   lengths, the spacing and the unit stay as they were entered.
 - A press of *Rotate* is one step of Undo, adds nothing to the earlier kolams, and shows the whole
   floor. If the rotated design is just the same as before, the press does nothing.
+- Under *Mirror*, *Rotate* turns the mirror with the kolam, so after one press the top matches the
+  bottom. The setting is still called *Mirror*, and choosing it from another one always matches left
+  with right. A turned mirror is a change to the design, even if every dot and barrier looks the same.
+- *Rotate* shows the whole floor in its view, and doesn't scroll the page. On a phone you scroll up
+  to see it, but the button stays under the finger for the next press.
 - The floor can be enlarged, and moved about without painting. Across and down, it's centered if it's
   smaller than the view. Otherwise it covers the view, and dragging stops at its edge. As far as that
   allows, + and − keep the point that's in the middle of the view, and a pinch keeps the one that's
@@ -94,6 +99,17 @@ The site has Wasm in it, so a host that sends a content policy has to use the re
 - These are accepted as they are: the line can be on the border at a spacing under 2 cm, *Join them
   for me* sometimes needs another press, and a link clears Redo. If the browser's storage is full, the
   page says that it couldn't save and goes on, so what's replaced then may not outlast a reload.
+- So are these limits:
+  - Each filled courtyard is kept as your work, so trying many spacings can push a hand-made kolam
+    off the list of eight.
+  - A turned *Mirror* can't be chosen again from another setting, and *Mirror* may then add dots.
+  - What a smaller grid cuts off only comes back by Undo, so not after a reload.
+  - On a large grid under a symmetry, *Surprise me* can leave many more loops than there were.
+  - Any change to the design takes the guide back to step 1, even if its steps are the same.
+  - A length isn't used or saved until you press Enter or leave its field.
+  - Pinching with a brush paints. Choose *Move* first.
+  - The sheet is laid out for upright paper, and a tall kolam prints badly on landscape.
+- High-contrast themes aren't supported. In a light one, the dots and the guide's step can't be seen.
 
 ## The rules that it keeps
 
@@ -166,18 +182,16 @@ These are only tested. Generated designs are square or oblong, from 3 to 25 a si
 - That printed labels and step numbers are 6 points or more on A4, and that no number hides another.
 - All the rules about where the floor and the cursor are in the view, and that moving paints nothing.
   They rest on the browser's layout. So wandering.tests enlarges and moves random grids in random
-  windows, and measures what Chromium draws after each step. It looks at the floor within its view,
-  and not at what happens when the whole page scrolls. See REVIEWS.md for what goes wrong then.
+  windows, and measures what Chromium draws after each step.
+- That presses land where they're aimed, which also rests on the browser. In random windows that are
+  scrolled at random, tests check that no press moves its button, no stroke moves the floor, nothing
+  out of sight is painted, and the floor is large enough. Others close each dialog in each way with a
+  double press, and move the floor under a brush in seven ways. None has run on a real phone.
 - The brushes, Move, Undo, links, what a bad length is told, and all that the page draws and prints.
   Page tests read the figures, lists and pictures back, up to a sheet of 2,401 steps.
 
 ## Choices that the brief left open
 
-- Under *Mirror*, *Rotate* turns the mirror with the kolam, so after one press the top matches the
-  bottom. The setting is still called *Mirror*, and choosing it from another one always matches left
-  with right. A turned mirror is a change to the design, even if every dot and barrier looks the same.
-- *Rotate* shows the whole floor in its view, and doesn't scroll the page. On a phone you scroll up
-  to see it, but the button stays under the finger for the next press.
 - The second half of a double press is one within three quarters of a second of the first, and 6
   pixels, or 40 for a finger. It's dropped after *Set some dots* too, since that also puts the floor
   under the pointer.
@@ -185,7 +199,8 @@ These are only tested. Generated designs are square or oblong, from 3 to 25 a si
   advice leaves a gap, and the longest scrolls by itself. When a button below them is pressed in the
   window's lower half, messages come up at its top, so as not to cover that button.
 - A brush goes by a spot's middle, so a tap on a dot that's more than half hidden paints nothing. The
-  keys go by the cursor's whole ring.
+  keys go by the cursor's whole ring. "In sight" takes no account of a message that's over the floor,
+  or of pinching the whole page larger.
 - For an even grid, start from *Temple tower*, *Empty 8 × 8* or even row counts.
 - Between row counts, and at either end, several separators count as one.
 - With room for 26 dots, *Fill* doesn't say that room is left over, since an odd number would stop at

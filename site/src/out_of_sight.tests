@@ -6,7 +6,7 @@ import ./design_code { encode }
 import ./grid { Spot }
 import ./onlooker {
   Point, Screen, Sight, any_screen, floor, frame, hold_at, is_inside, let_go, look, middle_of,
-  move_to, open_on, scroll_page,
+  move_to, open_on, open_window, scroll_page,
 }
 import ./sketch { full }
 import ./visitor { counts, saved_design, start_rows }
@@ -192,4 +192,26 @@ test "a drag that runs along the outside of the view paints nothing inside it" {
   move_to(tab, sight.point_of(8, 4))
   let_go(tab)
   expect [0, 2, 4].map(y => saved_design(tab).has_dot(Spot { x: 8, y })) == [false, true, false]
+}
+
+test "neither a drag nor a key paints under a message" {
+  tab = open_window(390, 500, address: "/#{encode(full(Grid { columns: 9, rows: 9 }))}")
+  tab.click("Copy link")
+  sight = look(tab)
+  message = tab.bounding_box(css(".toast"))
+  expect sight.point_of(0, 6).is_in(message) and not sight.point_of(0, 0).is_in(message)
+  if each("drag", "key") == "drag" {
+    tab.press("e")
+    hold_at(tab, sight.point_of(0, 0))
+    move_to(tab, sight.point_of(0, 6))
+    let_go(tab)
+  } else {
+    for steps in [1, 6] {
+      for _ in 0..steps { tab.press_in(floor, "down") }
+      tab.press("space")
+    }
+  }
+
+  design = saved_design(tab)
+  expect not design.has_dot(Spot { x: 0, y: 0 }) and design.has_dot(Spot { x: 0, y: 6 })
 }

@@ -199,8 +199,8 @@ These are only tested. Generated designs are square or oblong, from 3 to 25 a si
   advice leaves a gap, and the longest scrolls by itself. When a button below them is pressed in the
   window's lower half, messages come up at its top, so as not to cover that button.
 - A brush goes by a spot's middle, so a tap on a dot that's more than half hidden paints nothing. The
-  keys go by the cursor's whole ring. "In sight" takes no account of a message that's over the floor,
-  or of pinching the whole page larger.
+  keys go by the cursor's whole ring. Nothing is painted under a message. The window's edges are
+  taken to be where they are without the browser's own pinch zoom.
 - For an even grid, start from *Temple tower*, *Empty 8 × 8* or even row counts.
 - Between row counts, and at either end, several separators count as one.
 - With room for 26 dots, *Fill* doesn't say that room is left over, since an odd number would stop at

@@ -17,13 +17,17 @@ fn Position.distance_to(self, spot: Spot) -> F64 { (@x - F64(spot.x)).hypot(@y -
 // A rectangle of the floor.
 pub data Patch { top_left: Position, bottom_right: Position }
 
-const whole_floor = Patch {
-  top_left: Position { x: -99.0, y: -99.0 },
-  bottom_right: Position { x: 99.0, y: 99.0 },
-}
-
 fn Patch.has(self, x: F64, y: F64) -> Bool {
   @top_left.x <= x <= @bottom_right.x and @top_left.y <= y <= @bottom_right.y
+}
+
+// What can be seen of the floor: all that's within each of `frames`, and under none of `covers`.
+pub data InSight { frames: List<Patch> = [], covers: List<Patch> = [] }
+
+pub fn InSight.is_covered(self, x: F64, y: F64) -> Bool { @covers.any(cover => cover.has(x, y)) }
+
+fn InSight.has(self, x: F64, y: F64) -> Bool {
+  @frames.all(frame => frame.has(x, y)) and not @is_covered(x, y)
 }
 
 // A press may be well off its target. A drag has to pass closer, or a stroke along one row of gaps
@@ -52,7 +56,7 @@ fn Brush.works_on(self, design: Design, spot: Spot) -> Bool {
 // and only spots that are in sight too.
 pub type Stroke {
   brush: Brush,
-  in_sight: Patch,
+  in_sight: InSight,
   before: Design,
   last: Position,
   is_drag: Bool = false,
@@ -64,7 +68,7 @@ pub fn Stroke.new(
   design: Design,
   brush: Brush,
   at: Position,
-  in_sight: Patch = whole_floor,
+  in_sight: InSight = InSight {},
 ) -> Stroke {
   var stroke = Stroke { brush, in_sight, before: design, last: at, draft: design }
   if brush.aim(design, at) is some(spot) { stroke.touch(spot) }

@@ -16,11 +16,12 @@ test "one quick drag sets a whole row of dots, and another rubs it out" {
 }
 
 test "a tap at the edge of sight paints neither the hidden dot that's nearest nor another" {
-  in_sight = Patch {
+  view = Patch {
     top_left: Position { x: -3.0, y: -3.0 },
     bottom_right: Position { x: 1.9, y: 3.0 },
   }
 
+  in_sight = InSight { frames: [view] }
   for (x, dots) in [(0.9, 8), (1.05, 9), (1.8, 9)] {
     stroke = Stroke(rectangle(3, 3), :eraser, Position { x, y: 0.0 }, in_sight: in_sight)
     expect stroke.draft.dots().size == dots

@@ -9,7 +9,7 @@ import ./design { Design, Mark }
 import ./drawing { Barriers, Dots, Ghosts, Labels, Lines, Picture, far_corner }
 import ./framing { Framing }
 import ./grid { Side, Spot }
-import ./sight { floor_box, patch_in_sight, position_at, scroll_to_cursor }
+import ./sight { floor_box, in_sight, position_at, scroll_to_cursor }
 import ./studio
 import ./wording { describe_spot }
 
@@ -90,7 +90,7 @@ view Surface(picked_loop: Int?, framing: Framing, shown: Zoom, on.reach: Spot) {
   }
 
   fn position_of(event: PointerEvent) -> Position {
-    position_at(event.client_x, event.client_y, floor_box(), @corner)
+    position_at(event.client_x, event.client_y, @corner)
   }
 
   fn press(event: PointerEvent) {
@@ -101,7 +101,7 @@ view Surface(picked_loop: Int?, framing: Framing, shown: Zoom, on.reach: Spot) {
     if event.button != 0 or (studio.is_brushing and event.id != @pointer_id) { return }
     (@pointer_id, @hover, @cursor) = (event.id, none, none)
     @floor_at_press = floor_box()
-    studio.begin_stroke(position_of(event), patch_in_sight(@corner))
+    studio.begin_stroke(position_of(event), in_sight(@corner))
   }
 
   fn move(event: PointerEvent) {
@@ -127,7 +127,7 @@ view Surface(picked_loop: Int?, framing: Framing, shown: Zoom, on.reach: Spot) {
       if @cursor is some(spot) { on.reach(spot) }
     } else if event.key is " " | "Enter" and @cursor_on_grid is some(spot) {
       @is_key_spent = scroll_to_cursor(spot, @corner, shown) or (event.repeat and @is_key_spent)
-      if not @is_key_spent {
+      if not @is_key_spent and not in_sight(@corner).is_covered(F64(spot.x), F64(spot.y)) {
         studio.change_to(studio.settled.painted(spot, next_mark(studio.settled, spot)))
       }
     } else {

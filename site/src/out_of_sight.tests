@@ -197,6 +197,8 @@ test "a drag that runs along the outside of the view paints nothing inside it" {
 test "neither a drag nor a key paints under a message" {
   tab = open_window(390, 500, address: "/#{encode(full(Grid { columns: 9, rows: 9 }))}")
   tab.click("Copy link")
+  tab.focus(floor)
+  scroll_page(tab, -5000.0)
   sight = look(tab)
   message = tab.bounding_box(css(".toast"))
   expect sight.point_of(0, 6).is_in(message) and not sight.point_of(0, 0).is_in(message)
@@ -207,7 +209,7 @@ test "neither a drag nor a key paints under a message" {
     let_go(tab)
   } else {
     for steps in [1, 6] {
-      for _ in 0..steps { tab.press_in(floor, "down") }
+      for _ in 0..steps { tab.press("down") }
       tab.press("space")
     }
   }

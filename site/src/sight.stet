@@ -1,8 +1,8 @@
-// What can be seen of the floor, which is whatever is both in its view and in the window.
+// What can be seen of the floor, which is what's in its view, in the window and under no message.
 import browser
 import page { Rect }
 import extra/zoomable { Zoom }
-import ./brush { Patch, Position }
+import ./brush { InSight, Patch, Position }
 import ./framing { clearance }
 import ./grid { Spot }
 
@@ -12,18 +12,26 @@ fn box_of(selector: Str) -> Rect { page.rect(selector) else panic("the floor isn
 pub fn floor_box() -> Rect { box_of("#floor") }
 
 // The floor reaches from its middle to `corner`.
-pub fn patch_in_sight(corner: Spot) -> Patch {
-  (floor, frame) = (floor_box(), box_of(".zoomable-frame"))
+pub fn in_sight(corner: Spot) -> InSight {
   (width, height) = Window.size()
-  (right, bottom) = (min(frame.x + frame.width, F64(width)), min(frame.y + frame.height, F64(height)))
+  window_box = Rect { x: 0.0, y: 0.0, width: F64(width), height: F64(height) }
+  messages = [".toasts", "#notices"].filter_map(selector => page.rect(selector))
+  InSight {
+    frames: [box_of(".zoomable-frame"), window_box].map(box => patch_under(box, corner)),
+    covers: messages.map(box => patch_under(box, corner)),
+  }
+}
+
+fn patch_under(box: Rect, corner: Spot) -> Patch {
   Patch {
-    top_left: position_at(max(frame.x, 0.0), max(frame.y, 0.0), floor, corner),
-    bottom_right: position_at(right, bottom, floor, corner),
+    top_left: position_at(box.x, box.y, corner),
+    bottom_right: position_at(box.x + box.width, box.y + box.height, corner),
   }
 }
 
 // Which place on the floor is at a point of the window.
-pub fn position_at(x: F64, y: F64, floor: Rect, corner: Spot) -> Position {
+pub fn position_at(x: F64, y: F64, corner: Spot) -> Position {
+  floor = floor_box()
   Position {
     x: (2.0 * (x - floor.x) / floor.width - 1.0) * F64(corner.x),
     y: (2.0 * (y - floor.y) / floor.height - 1.0) * F64(corner.y),

@@ -4,7 +4,7 @@ import json
 import storage
 import extra/undo
 import widgets/toasts
-import ./brush { Brush, Patch, Position, Stroke }
+import ./brush { Brush, InSight, Position, Stroke }
 import ./design { Design }
 import ./design_code { decode, encode }
 import ./loops { trace_loops }
@@ -101,7 +101,7 @@ pub fn pick_up(chosen: Brush) { (@brush, @is_moving) = (chosen, false) }
 
 pub fn put_down_brush() { @is_moving = true }
 
-pub fn begin_stroke(at: Position, in_sight: Patch) {
+pub fn begin_stroke(at: Position, in_sight: InSight) {
   @stroke = Stroke(@settled, @brush, at, in_sight: in_sight)
 }
 

@@ -1,5 +1,5 @@
 /* The design screen. */
-.panel:has(.findings) { gap: 0.75rem; padding-block: 1rem }
+.panel:has(.findings) { gap: 0.75rem; padding-block: 1rem 0.5rem }
 .panel .tally { gap: 0.35rem }
 .tally.whole h2 { color: var(--primary-text) }
 

@@ -1,6 +1,6 @@
 // What Rotate does to the design, and to everything on the page that follows the design.
 import json
-import test_tabs { BrowserTab, css, open_tab }
+import test_tabs { BrowserTab, css, open_tab, wait }
 import ./curve { barrier_data, specks }
 import ./design { Design }
 import ./design_code { decode }
@@ -119,6 +119,10 @@ test "a rotated 25 × 9 fits the courtyard that runs the other way" {
 test "a half turn still holds for what's painted afterwards" {
   tab = open_tab("/")
   start_rows(tab, "4 4 4")
+
+  // Half turn lies just behind the dialog's button, so a click at once could be half of a double
+  // one.
+  wait(1s)
   tab.click("Half turn")
   tab.click("Wall")
   dab(tab, -2, -2)

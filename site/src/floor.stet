@@ -49,12 +49,7 @@ pub view Floor(picked_loop: Int?) {
     most={@framing.largest_scale()}
     zoom={edit @zoom}
   >
-    <Surface
-      picked_loop={picked_loop}
-      framing={@framing}
-      shown={@zoom}
-      on.reach={look_at(value)}
-    />
+    <Surface picked_loop={picked_loop} framing={@framing} shown={@zoom} on.reach={look_at(value)}/>
   </Zoomable>
 }
 

@@ -18,7 +18,12 @@ pub fn open_on(device: Device, address: Str = "/") -> BrowserTab {
   open_window(device.width, device.height, has_touch: device.has_touch, address: address)
 }
 
-pub fn open_window(width: Int, height: Int, has_touch: Bool = false, address: Str = "/") -> BrowserTab {
+pub fn open_window(
+  width: Int,
+  height: Int,
+  has_touch: Bool = false,
+  address: Str = "/",
+) -> BrowserTab {
   tab = open_blank_tab()
   if has_touch { tab.add_touch_screen() }
   tab.resize(width, height)

@@ -50,8 +50,8 @@ fn begin_press(event: browser.PointerEvent) {
 fn end_press(event: MouseEvent) {
   if @is_dropping { return drop_rest(event) }
   target = event.target_element else return
-  @are_messages_on_top =
-    target.closest(".findings ~ section") is some(_) and 2.0 * event.client_y > F64(Window.size().1)
+  @are_messages_on_top = target.closest(".findings ~ section") is not none
+    and 2.0 * event.client_y > F64(Window.size().1)
 
   scene = target.closest("dialog, .stage") else return
   remember(Click { scene, x: event.client_x, y: event.client_y })

@@ -56,14 +56,14 @@
    rows of chips and three suggestions, and scroll by themselves if there's more. */
 .findings { flex: 1 0 auto; display: flex; flex-direction: column; gap: 0.75rem; height: 22.75rem; margin: -0.25rem -1.25rem; padding: 0.25rem 1.25rem; overflow-y: auto }
 .panel .findings + section { padding-top: 0.9rem; border-top: 1px solid var(--rule) }
-.sizer small { height: 1lh }
+.sizer small { height: 1lh; white-space: nowrap }
 
 /* Nor may the browser scroll to follow something that has moved inside one of these. */
 .findings, .zoomable { overflow-anchor: none }
 
 @media (pointer: coarse), (max-width: 820px), (max-height: 500px) {
   .findings { height: 24.25rem }
-  .sizer small { height: 2lh }
+  .sizer small { height: 2lh; white-space: normal }
 }
 
 .advice { outline: none }

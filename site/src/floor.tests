@@ -3,7 +3,7 @@ import ./design { Grid, GridSize }
 import ./design_code { encode }
 import ./onlooker { floor, frame }
 import ./sketch { full, sketch }
-import ./visitor { bridges, counts, dab, point, walls }
+import ./visitor { bridges, counts, dab, heading, point, walls }
 
 with test_tabs
 
@@ -81,6 +81,27 @@ test "the keys reach a dot and a gap, and say what's there" {
   for _ in 0..9 { tab.press("right") }
   tab.press("enter")
   expect tab.texts(place) == ["No dot at I5"] and counts(tab) == "37 dots · 148 segments"
+}
+
+test "a right click, an arrow with Ctrl and Space between four dots all do nothing" {
+  tab = open_tab("/")
+  place = css("#cursor-place")
+  tab.click("Erase")
+
+  // E5 is in the middle of the floor.
+  tab.right_click(floor)
+  tab.focus(floor)
+  for key in ["right", "ctrl+right"] {
+    tab.press(key)
+    expect tab.texts(place) == ["Dot at E5"]
+  }
+
+  for key in ["right", "down"] { tab.press(key) }
+  expect tab.texts(place) == ["Nothing goes here"]
+  tab.press("space")
+  expect counts(tab).starts_with("41 dots")
+    and heading(tab) == "7 loops"
+    and tab.is_disabled("Undo")
 }
 
 test "the floor shows each dot and barrier in its place, under the right labels" {

@@ -1,4 +1,4 @@
-import test_tabs { css, open_tab }
+import test_tabs { css, open_tab, wait }
 import ./visitor { counts, heading, point }
 
 with test_tabs
@@ -12,6 +12,14 @@ test "keys pick a brush, undo and redo" {
   expect heading(tab) == "7 loops"
   tab.press("ctrl+shift+z")
   expect heading(tab) == "One unbroken loop"
+}
+
+test "D chooses Dots, and W chooses Wall" {
+  tab = open_tab("/")
+  for (key, brush) in [("d", "Dots"), ("w", "Wall")] {
+    tab.press(key)
+    expect tab.texts(css(".tray [aria-pressed=true]")) == [brush]
+  }
 }
 
 test "Undo in the middle of a stroke takes back only that stroke" {
@@ -31,6 +39,21 @@ test "in the guide, keys step through it and leave the design alone" {
   tab.click("Guide")
   for key in ["b", "n", "n", "n", "ctrl+z", "b"] { tab.press(key) }
   expect tab.texts(css(".present h2"))[0].starts_with("Step 3 of")
+}
+
+test "in the guide, P plays and pauses, and the lamps are only lit at the end" {
+  tab = open_tab("/")
+  tab.click("Guide")
+  for button in ["Pause", "Play"] {
+    tab.press("p")
+    expect tab.texts(css(".tray .main")) == [button] and tab.count(css(".lamp.lit")) == 0
+  }
+
+  tab.press("p")
+  wait(40s)
+  expect tab.texts(css(".present :is(h2, p)"))
+    == ["Finished", "164 of 164 segments drawn", "Every line is closed. Light the lamps!"]
+  expect tab.count(css(".lamp.lit")) == 2
 }
 
 test "the help shows what each barrier does, and lists the keys" {

@@ -1,5 +1,5 @@
 import test_tabs { BrowserTab, css, open_tab, wait }
-import ./visitor { counts, heading, start_pattern }
+import ./visitor { counts, heading, start_pattern, walls }
 
 with test_tabs
 
@@ -53,6 +53,19 @@ test "a copied link opens the same kolam in another browser" {
   friend.click("Clear barriers")
   friend.reload()
   expect heading(friend) == "7 loops" and friend.count(css("dialog")) == 0
+}
+
+test "a link to the design that's on the floor asks nothing, keeps nothing and is no step of Undo" {
+  tab = open_tab("/")
+  tab.click("Clear barriers")
+  tab.click("Copy link")
+  tab.visit("/#{tab.copied()?.cut('#').1 else panic("no link was copied")}")
+  expect tab.count(css("dialog")) == 0 and walls(tab) == 0
+  tab.click("New")
+  expect tab.count(css(".patterns")) == 1 and tab.count(css(".kept")) == 0
+  tab.click("Close")
+  tab.click("Undo")
+  expect walls(tab) == 8 and tab.is_disabled("Undo")
 }
 
 test "a link asks before it replaces someone's work" {

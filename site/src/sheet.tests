@@ -7,7 +7,7 @@ import ./guide { plan_moves }
 import ./loops { trace_loops }
 import ./patterns { first_design }
 import ./sketch { full, rectangle }
-import ./visitor { start_pattern }
+import ./visitor { start_pattern, start_rows }
 
 with test_tabs
 
@@ -21,6 +21,37 @@ test "the sheet has the dot counts and the measurements" {
     and tab.has_text(css(".overview"), "4.00 × 3.50 m")
   expect tab.texts(css(".figures dd"))[..2] == ["26 cm", "208 cm × 260 cm"]
   expect tab.texts(css("tbody tr"))[3] == "4 9 B–J 123 cm 96 cm"
+}
+
+test "with no room for the dots, the sheet has the rows and the steps, but no measurements" {
+  no_room = "There’s no room for the dots there, so this sheet has no measurements."
+  tab = open_tab("/")
+  start_rows(tab, "1 3 5 3 1")
+  tab.click("Print")
+  steps = tab.texts(css(".pictures li"))
+  expect not steps.is_empty() and tab.count(css(".figures dd")) == 4 and not tab.is_visible(no_room)
+
+  tab.click("Courtyard")
+  expect tab.value("Border (m)") == "0.30"
+  tab.type("Border (m)", "2")
+  tab.click("Print")
+  expect tab.is_visible(no_room) and tab.count(css(".figures")) == 0
+  expect not tab.has_text(css(".sheet"), "flour")
+  expect tab.texts(css("tbody tr")) == ["1 1 C", "2 3 B–D", "3 5 A–E", "4 3 B–D", "5 1 C"]
+  expect tab.texts(css(".pictures li")) == steps
+}
+
+test "an empty floor has no sheet, and leads back to the design" {
+  tab = open_tab("/")
+  start_pattern(tab, "Empty 9 × 9")
+  tab.click("Print")
+  expect tab.count(css(".sheet")) == 0 and tab.is_visible("There are no dots on the floor yet.")
+  tab.click("Set some dots")
+  expect tab.texts(css("[role=tab][aria-selected=true]")) == ["Design"]
+  expect tab.texts(css(".tally h2, .advice p")) == [
+    "An empty floor",
+    "Set some dots with the Dots brush, and the line will find its own way round them.",
+  ]
 }
 
 test "the sheet has every step once, in order, in words and in its picture" {

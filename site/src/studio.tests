@@ -6,7 +6,7 @@ import ./grid { Spot }
 import ./patterns { Pattern }
 import ./sketch { Recipe }
 import ./symmetry { Symmetry }
-import ./visitor { start_pattern }
+import ./visitor { barriers, heading, start_pattern, start_rows, walls }
 
 with test_tabs
 
@@ -109,4 +109,22 @@ test "however it was replaced, and in whichever tab, work is kept until eight ot
   }
 
   expect replaced.size > 8
+}
+
+test "Undo goes back 200 steps, and no further" {
+  set_time_limit(3m)
+  tab = open_tab("/")
+  start_rows(tab, "9 ".repeat(9))
+  tab.click("None")
+  tab.reload()
+  for _ in 0..2 { tab.press_in(css("#floor"), "right") }
+  for _ in 0..201 { tab.press("space") }
+  expect tab.texts(css("#cursor-place")) == ["Crossing between E5 and F5"] and barriers(tab) == 0
+  for _ in 0..200 {
+    expect tab.is_enabled("Undo")
+    tab.press("ctrl+z")
+  }
+
+  expect tab.is_disabled("Undo") and heading(tab) == "8 loops" and walls(tab) == 1
+  expect tab.texts(css("#cursor-place")) == ["A wall between E5 and F5"]
 }

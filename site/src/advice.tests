@@ -1,16 +1,16 @@
 import test_tabs { BrowserTab, css, open_tab }
 import ./brush { Brush }
 import ./design { Grid, GridSize }
-import ./design_code { encode }
 import ./grid { Spot }
 import ./sketch { Recipe, full, rectangle }
 import ./suggestions { suggest }
 import ./symmetry { Symmetry }
-import ./visitor { counts, dab, heading, start_pattern, walls }
+import ./visitor {
+  chosen_symmetry, counts, dab, first_suggestion, heading, link_to, saved_design, start_pattern,
+  walls,
+}
 
 with test_tabs
-
-const first_suggestion = css(".advice li:first-child button")
 
 fn loops_drawn(tab: BrowserTab) -> Int { tab.count(css("#floor .line")) }
 
@@ -23,7 +23,7 @@ test "each suggestion leaves as many loops as it says" {
     tab.click(css(".advice li:nth-child({index + 1}) button"))
     expect promise == "leaves {loops_drawn(tab).with_noun("loop", "loops")}"
     expect loops_drawn(tab) < before
-    expect tab.texts(css(".symmetries [aria-pressed=true]")) == ["Quarter turn"]
+    expect chosen_symmetry(tab) == "Quarter turn"
     tab.click("Undo")
   }
 }
@@ -75,16 +75,16 @@ test "under every brush, a tap on any number does just what its button does" {
       seed: u16(seed),
     }.design()
 
-    tab = open_tab("/#{encode(design)}", browser: "{seed}")
+    tab = open_tab(link_to(design), browser: "{seed}")
     for index, suggestion in suggest(design) {
       tab.click(css(".advice li:nth-child({index + 1}) button"))
-      promised = tab.stored(:local, "kolam-design")
+      promised = saved_design(tab)
       tab.click("Undo")
       for brush in Brush.all {
         tab.click(brush.label)
         if not tab.texts(css(".pointer text")).has("{index + 1}") { continue }
         dab(tab, suggestion.spot.x, suggestion.spot.y)
-        expect tab.stored(:local, "kolam-design") == promised
+        expect saved_design(tab) == promised
         tab.click("Undo")
         brushes_tapped.add(brush)
       }
@@ -120,7 +120,7 @@ test "when the symmetry stands in the way, the page says so" {
 
 test "the symmetry that's offered in place of an obstacle leads to one loop" {
   design = rectangle(3, 3).with_symmetry(:quarter_turn).painted(Spot { x: 0, y: 0 }, :empty)
-  tab = open_tab("/#{encode(design)}")
+  tab = open_tab(link_to(design))
   for (symmetry, reason) in [
     ("Quarter turn", "no dot in the very middle"),
     ("Mirror", "along a mirror are in 2 separate runs"),
@@ -150,11 +150,11 @@ test "each of a hundred surprises changes the Bud's barriers, and nothing else" 
   tab = open_tab("/")
   start_pattern(tab, "Bud")
   for _ in 0..100 {
-    before = tab.stored(:local, "kolam-design")
+    before = saved_design(tab)
     tab.click("Surprise me")
-    expect tab.stored(:local, "kolam-design") != before
+    expect saved_design(tab) != before
     expect heading(tab) == "One unbroken loop" and counts(tab).starts_with("13 dots")
-    expect tab.texts(css(".symmetries [aria-pressed=true]")) == ["Two mirrors"]
+    expect chosen_symmetry(tab) == "Two mirrors"
   }
 }
 
@@ -171,20 +171,20 @@ test "a single dot has no surprise, which is said, and there's nothing to undo" 
 test "a surprise either changes the design or says that it found no other weave" {
   set_time_limit(120s)
   var outcomes = Set<Bool>()
-  for seed in 0..18 {
+  for seed in 0..3 * Symmetry.all.size {
     recipe = Recipe {
-      size: GridSize(3 + seed / 6),
-      symmetry: Symmetry.all[seed % 6],
+      size: GridSize(3 + seed / Symmetry.all.size),
+      symmetry: Symmetry.all[seed % Symmetry.all.size],
       scatter: :heavy,
       seed: u16(seed),
     }
 
     if recipe.design().dots().is_empty() { continue }
-    tab = open_tab("/#{encode(recipe.design())}", browser: "{seed}")
+    tab = open_tab(link_to(recipe.design()), browser: "{seed}")
     for _ in 0..6 {
-      before = tab.stored(:local, "kolam-design")
+      before = saved_design(tab)
       tab.click("Surprise me")
-      is_same = tab.stored(:local, "kolam-design") == before
+      is_same = saved_design(tab) == before
       expect tab.is_visible(no_other_weave) == is_same
       outcomes.add(is_same)
       if is_same { break }
@@ -216,7 +216,7 @@ test "a dot is suggested where no barrier helps, with a reason that agrees with 
   expect tab.texts(css(".pointer text")) == ["1"]
   tab.click(first_suggestion)
   expect heading(tab) == "One unbroken loop" and counts(tab) == "{dots} dots · {4 * dots} segments"
-  expect tab.texts(css(".symmetries [aria-pressed=true]")) == [symmetry]
+  expect chosen_symmetry(tab) == symmetry
 }
 
 test "a ring of eight has no suggestion, since a dot in its middle would leave three loops" {
@@ -232,15 +232,15 @@ test "the largest grids get their suggestions, are joined, and are woven anew" {
   (columns, rows, symmetry) =
     each((25, 25, Symmetry.quarter_turn), (25, 15, :two_mirrors), (6, 24, :mirror))
   design = full(Grid { columns: GridSize(columns), rows: GridSize(rows) }, symmetry: symmetry)
-  tab = open_tab("/#{encode(design)}")
+  tab = open_tab(link_to(design))
   expect tab.count(css(".suggestion")) == 3
   expect tab.texts(css(".suggestion span"))
     == suggest(design).map(it => describe_suggestion(design, it))
   for button in ["Join them for me", "Surprise me"] {
-    before = tab.stored(:local, "kolam-design")
+    before = saved_design(tab)
     tab.click(button)
-    expect tab.stored(:local, "kolam-design") != before and heading(tab) == "One unbroken loop"
+    expect saved_design(tab) != before and heading(tab) == "One unbroken loop"
     expect counts(tab).starts_with("{columns * rows} dots")
-    expect tab.texts(css(".symmetries [aria-pressed=true]")) == [symmetry.label]
+    expect chosen_symmetry(tab) == symmetry.label
   }
 }

@@ -1,10 +1,9 @@
 import test_tabs { css, open_tab }
 import ./curve { path_data }
-import ./design_code { encode }
 import ./loops { trace_loops }
 import ./patterns { first_design }
 import ./sketch { rectangle }
-import ./visitor { counts, heading, start_pattern, start_rows }
+import ./visitor { chosen_tool, counts, heading, link_to, start_pattern, start_rows }
 
 with test_tabs
 
@@ -46,7 +45,7 @@ test "the keys reach every loop that the pointer does, both ways, and keep its c
   // There are more loops than the list has room to show at once.
   var design = rectangle(5, 5)
   for gap in design.gaps() { design.paint(gap, :wall) }
-  tab = open_tab("/#{encode(design)}")
+  tab = open_tab(link_to(design))
   numbers = List.filled_by(25, i => i + 1)
   for (key, reached) in [("right", numbers + [1]), ("left", numbers.reversed())] {
     for number in reached {
@@ -97,5 +96,5 @@ test "the help has the rules for grids, Rotate, row counts, the spacing and Fill
     == ["The grid", "Rotate", "A closer look", "Row counts", "Your spacing", "Fill the courtyard"]
   tab.click("Close")
   tab.press("m")
-  expect tab.texts(css(".tray [aria-pressed=true]")) == ["Move"]
+  expect chosen_tool(tab) == "Move"
 }

@@ -2,18 +2,18 @@
 import random { Rng }
 import test_tabs { BrowserTab, css, wait }
 import ./design { square }
-import ./design_code { encode }
 import ./onlooker { Device, Point, middle_of, open_on, open_window, press_at }
 import ./patterns { Pattern }
 import ./row_counts { design_from_rows, read_counts }
 import ./sketch { full }
-import ./visitor { barriers, counts, dab, heading, saved_design, start_pattern, start_rows }
+import ./visitor {
+  barriers, counts, dab, heading, link_to, saved_design, start_pattern, start_rows,
+}
 
 with test_tabs
 
-fn open_link(tab: BrowserTab) {
-  tab.visit("/#{encode(design_from_rows(read_counts("3 5 3")))}")
-}
+// The page then asks whether to open it.
+fn visit_other_link(tab: BrowserTab) { tab.visit(link_to(design_from_rows(read_counts("3 5 3")))) }
 
 test "a double click on Crossroads opens it as it's pictured, in one step of Undo" {
   tab = open_on(:desktop)
@@ -39,7 +39,7 @@ test "a double tap on Mat opens it as it's pictured" {
 test "a double click on Keep mine keeps mine, and a click a second later paints" {
   tab = open_on(:desktop)
   start_rows(tab, "9 ".repeat(9))
-  open_link(tab)
+  visit_other_link(tab)
   wait(1s)
   tab.double_click("Keep mine")
   expect counts(tab).starts_with("81 dots") and barriers(tab) == 0 and heading(tab) == "9 loops"
@@ -71,14 +71,14 @@ type WayOut =
   | beside_new
   | beside_help
   | keep_mine
-  | open_link
+  | open_it
   | set_some_dots
 
 // Goes as far as the press that takes this way out, and returns where that is.
 fn approach(tab: BrowserTab, way: WayOut, device: Device, edit rng: Rng) -> Point {
   match way {
     :close_help | :beside_help => tab.click("Help")
-    :keep_mine | :open_link => open_link(tab)
+    :keep_mine | :open_it => visit_other_link(tab)
     else => tab.click("New")
   }
 
@@ -97,7 +97,7 @@ fn approach(tab: BrowserTab, way: WayOut, device: Device, edit rng: Rng) -> Poin
       return Point { x, y: F64(device.height) * (0.25 + 0.35 * rng.float()) }
     }
     :keep_mine => "Keep mine"
-    :open_link => "Open it"
+    :open_it => "Open it"
     :set_some_dots => {
       tab.click("Empty 9 × 9")
       wait(1s)
@@ -114,7 +114,7 @@ test "whatever a press takes away, the second half of a double one does nothing 
   set_time_limit(3m)
   (way, device) = (each(WayOut.all), each(Device.desktop, Device.phone))
   var rng = random.new(10 * Int(way) + Int(device))
-  tab = open_on(device, address: "/#{encode(full(square(9)))}")
+  tab = open_on(device, address: link_to(full(square(9))))
   tab.set_frame_rate(10)
   if way == :earlier_kolam { start_pattern(tab, "Bud") }
   tab.click("Erase")

@@ -1,9 +1,8 @@
 import test_tabs { BrowserTab, css, open_blank_tab, open_tab, wait }
 import ./design { Grid, GridSize }
-import ./design_code { encode }
 import ./onlooker { floor, frame }
 import ./sketch { full, sketch }
-import ./visitor { bridges, counts, dab, heading, point, walls }
+import ./visitor { bridges, chosen_tool, counts, cursor_place, dab, heading, link_to, point, walls }
 
 with test_tabs
 
@@ -68,24 +67,22 @@ test "an interrupted touch leaves no marks, and a second finger makes none" {
 
 test "the keys reach a dot and a gap, and say what's there" {
   tab = open_tab("/")
-  place = css("#cursor-place")
   tab.press_in(floor, "right")
-  expect tab.texts(place) == ["Dot at E5"]
+  expect cursor_place(tab) == "Dot at E5"
   tab.press("right")
-  expect tab.texts(place) == ["Crossing between E5 and F5"]
+  expect cursor_place(tab) == "Crossing between E5 and F5"
   for expected in ["A wall", "A bridge", "Crossing"] {
     tab.press("space")
-    expect tab.texts(place) == ["{expected} between E5 and F5"]
+    expect cursor_place(tab) == "{expected} between E5 and F5"
   }
 
   for _ in 0..9 { tab.press("right") }
   tab.press("enter")
-  expect tab.texts(place) == ["No dot at I5"] and counts(tab) == "37 dots · 148 segments"
+  expect cursor_place(tab) == "No dot at I5" and counts(tab) == "37 dots · 148 segments"
 }
 
 test "a right click, an arrow with Ctrl and Space between four dots all do nothing" {
   tab = open_tab("/")
-  place = css("#cursor-place")
   tab.click("Erase")
 
   // E5 is in the middle of the floor.
@@ -93,11 +90,11 @@ test "a right click, an arrow with Ctrl and Space between four dots all do nothi
   tab.focus(floor)
   for key in ["right", "ctrl+right"] {
     tab.press(key)
-    expect tab.texts(place) == ["Dot at E5"]
+    expect cursor_place(tab) == "Dot at E5"
   }
 
   for key in ["right", "down"] { tab.press(key) }
-  expect tab.texts(place) == ["Nothing goes here"]
+  expect cursor_place(tab) == "Nothing goes here"
   tab.press("space")
   expect counts(tab).starts_with("41 dots")
     and heading(tab) == "7 loops"
@@ -112,7 +109,7 @@ test "the floor shows each dot and barrier in its place, under the right labels"
 
     . . o
     """)
-  tab = open_tab("/#{encode(design)}")
+  tab = open_tab(link_to(design))
   expect tab.attribute(css("#floor .dots"), "d") == "M-200 -200h0M0 -200h0M-200 0h0M200 200h0"
   expect tab.attribute(css("#floor [data-mark=bridge]"), "d") == "M-162 -200H-38"
   expect tab.attribute(css("#floor [data-mark=wall]"), "d") == "M-242 -100H-158"
@@ -125,7 +122,7 @@ test "the floor shows each dot and barrier in its place, under the right labels"
 test "an oblong floor has its grid's shape, labels and mirrors, and is painted in its corners" {
   (columns, rows, corner) = each((9, 3, "I3"), (3, 9, "C9"))
   design = full(Grid { columns: GridSize(columns), rows: GridSize(rows) }, symmetry: :two_mirrors)
-  tab = open_tab("/#{encode(design)}")
+  tab = open_tab(link_to(design))
   (box, stage) = (tab.bounding_box(floor), tab.bounding_box(frame))
   expect (box.width / box.height).is_near(F64(columns + 1) / F64(rows + 1), 0.01)
   expect max(box.width - stage.width, box.height - stage.height).is_near(0.0, 1.0)
@@ -140,14 +137,14 @@ test "an oblong floor has its grid's shape, labels and mirrors, and is painted i
     for _ in 0..12 { tab.press_in(floor, key) }
   }
 
-  expect tab.texts(css("#cursor-place")) == ["No dot at {corner}"]
+  expect cursor_place(tab) == "No dot at {corner}"
 }
 
 fn open_on_phone() -> BrowserTab {
   tab = open_blank_tab()
   tab.add_touch_screen()
   tab.resize(360, 740)
-  tab.visit("/#{encode(full(Grid { columns: 25, rows: 25 }))}")
+  tab.visit(link_to(full(Grid { columns: 25, rows: 25 })))
   tab.reload()
   tab
 }
@@ -163,7 +160,7 @@ test "on a phone, the floor is pinched and dragged without painting, and then pa
   expect enlargement(tab).is_near(1.0, 0.01) and not tab.overflows_horizontally(css("html"))
   expect not tab.bounding_box(floor).overlaps(tab.bounding_box(css(".zoomable-buttons")))
   tab.click("Move")
-  expect tab.texts(css(".tray [aria-pressed=true]")) == ["Move"] and tab.count(css(".pointer")) == 0
+  expect chosen_tool(tab) == "Move" and tab.count(css(".pointer")) == 0
   tab.finger_down(frame, 150.0, 170.0)
   tab.finger_down(frame, 190.0, 170.0, finger: 2)
   tab.finger_move(frame, 110.0, 170.0)
@@ -212,7 +209,7 @@ test "the keys' cursor stays in sight on an enlarged floor" {
     expect tab.bounding_box(css(".cursor")).overlaps(tab.bounding_box(frame))
   }
 
-  expect tab.texts(css("#cursor-place")) == ["No dot at A1"] and enlargement(tab) > 2.0
+  expect cursor_place(tab) == "No dot at A1" and enlargement(tab) > 2.0
 }
 
 test "Move takes the brush's aim away, and a mouse then drags the floor and paints nothing" {

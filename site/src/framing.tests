@@ -1,6 +1,6 @@
 import test_tabs { BrowserTab, css }
 import ./onlooker { Device, drag_to_end, enlarge_fully, floor, frame, is_inside, look, open_on }
-import ./visitor { bridges, grid, heading, start_rows, walls }
+import ./visitor { bridges, cursor_place, grid, heading, saved_design, start_rows, walls }
 
 with test_tabs
 
@@ -60,12 +60,12 @@ test "dragging an enlarged 9 × 25 reaches I25 and A1, and paints nothing" {
   set_time_limit(120s)
   device = each(Device.desktop, Device.phone)
   tab = open_rows(device, 9, 25)
-  design = tab.stored(:local, "kolam-design")
+  design = saved_design(tab)
   enlarge_twice(tab)
   tab.click("Move")
   expect drag_to_end(tab, -1.0, -1.0, device.has_touch).shows(8, 24)
   expect drag_to_end(tab, 1.0, 1.0, device.has_touch).shows(-8, -24)
-  expect tab.stored(:local, "kolam-design") == design
+  expect saved_design(tab) == design
 }
 
 test "the keys' cursor is in view after every key, to A1 and then to I25" {
@@ -85,7 +85,7 @@ test "the keys' cursor is in view after every key, to A1 and then to I25" {
       expect is_inside(tab.bounding_box(css(".cursor")), view)
     }
 
-    expect tab.texts(css("#cursor-place")) == ["Dot at {place}"]
+    expect cursor_place(tab) == "Dot at {place}"
   }
 }
 
@@ -122,7 +122,7 @@ test "no lamp is on a dot or a label of a whole 9 × 25 or 25 × 21" {
 test "the arrow keys don't move a whole floor" {
   tab = open_on(:desktop)
   for key in ["left", "left", "left", "up", "up"] { tab.press_in(floor, key) }
-  expect tab.texts(css("#cursor-place")) == ["Dot at D4"]
+  expect cursor_place(tab) == "Dot at D4"
   look(tab).expect_in_middle(0, 0)
 }
 
@@ -139,14 +139,14 @@ test "the wheel pushes the keys' cursor along, so Space paints what can be seen"
   tab = open_rows(:desktop, 9, 25)
   enlarge_twice(tab)
   tab.press_in(floor, "down")
-  expect tab.texts(css("#cursor-place")) == ["Dot at E13"]
+  expect cursor_place(tab) == "Dot at E13"
 
   // A row is 98.6 pixels high, so the view's top edge is then at row 18.9.
   tab.scroll_by(frame, 0.0, 900.0)
   view = look(tab).view
   expect is_inside(tab.bounding_box(css(".cursor")), view)
   tab.press("space")
-  expect tab.texts(css("#cursor-place")) == ["A wall between E19 and E20"]
+  expect cursor_place(tab) == "A wall between E19 and E20"
 }
 
 test "two fingers that move the floor paint nothing, though one of them is on it with a brush" {

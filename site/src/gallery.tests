@@ -1,5 +1,9 @@
 import test_tabs { css, open_tab }
-import ./visitor { counts, dab, grid, heading, start_pattern, start_rows, symmetry }
+import ./design_code { encode }
+import ./visitor {
+  chosen_symmetry, counts, dab, first_suggestion, grid, heading, saved_design, start_pattern,
+  start_rows,
+}
 
 with test_tabs
 
@@ -25,7 +29,7 @@ test "an empty floor comes with the dots brush, and two islands are joined by a 
   dab(tab, -1, -5)
   expect heading(tab) == "3 loops"
   expect tab.texts(css(".suggestion"))[0] == "1 Add a dot at C2 leaves 1 loop"
-  tab.click(css(".advice li:first-child button"))
+  tab.click(first_suggestion)
   expect heading(tab) == "One unbroken loop" and counts(tab) == "8 dots · 32 segments"
 }
 
@@ -34,14 +38,14 @@ test "work that New replaced can be had back after a reload" {
   tab.click("New")
   expect tab.count(css(".kept")) == 0
   tab.click("Close")
-  tab.click(css(".advice li:first-child button"))
-  mine = tab.stored(:local, "kolam-design")
+  tab.click(first_suggestion)
+  mine = saved_design(tab)
   start_pattern(tab, "Mat")
   tab.reload()
   tab.click("New")
   expect tab.texts(css(".kept button")) == ["41 dots"]
   tab.click(css(".kept button"))
-  expect heading(tab) == "3 loops" and tab.stored(:local, "kolam-design") == mine
+  expect heading(tab) == "3 loops" and saved_design(tab) == mine
 
   // The Mat was unchanged, so it isn't kept.
   tab.click("New")
@@ -55,7 +59,7 @@ test "five rows of four are one loop, which a wall parts and its suggestion join
   tab = open_tab("/")
   start_rows(tab, "4 4 4 4 4")
   expect grid(tab) == "4 × 5" and counts(tab).starts_with("20 dots")
-  expect symmetry(tab) == "Two mirrors" and heading(tab) == "One unbroken loop"
+  expect chosen_symmetry(tab) == "Two mirrors" and heading(tab) == "One unbroken loop"
   expect tab.is_disabled("Quarter turn") and tab.is_disabled("Four mirrors")
   dab(tab, 0, 0)
   expect heading(tab) == "2 loops"
@@ -68,7 +72,7 @@ test "row counts are one step to undo, and Enter takes them" {
   tab.type("Row counts", "2, 4, 6")
   tab.press("enter")
   expect grid(tab) == "6 × 3" and counts(tab).starts_with("12 dots")
-  expect symmetry(tab) == "Mirror" and heading(tab) == "3 loops"
+  expect chosen_symmetry(tab) == "Mirror" and heading(tab) == "3 loops"
   tab.click("Undo")
   expect heading(tab) == "7 loops" and tab.is_disabled("Undo")
 }
@@ -103,5 +107,5 @@ test "an old link's design is kept when row counts replace it" {
   tab.click("New")
   expect tab.texts(css(".kept button")) == ["18 dots"]
   tab.click(css(".kept button"))
-  expect tab.stored(:local, "kolam-design") == "\"{code}\""
+  expect encode(saved_design(tab)) == code
 }

@@ -1,8 +1,7 @@
 import test_tabs { BrowserTab, css, open_tab, wait }
-import ./design_code { encode }
 import ./guide { plan_moves }
 import ./sketch { Recipe, sketch }
-import ./visitor { start_pattern }
+import ./visitor { link_to, start_pattern }
 
 with test_tabs
 
@@ -15,7 +14,7 @@ fn open_guide() -> BrowserTab {
 
     . . o
     """)
-  tab = open_tab("/#{encode(design)}")
+  tab = open_tab(link_to(design))
   tab.click("Guide")
   tab
 }
@@ -104,7 +103,7 @@ test "the guide to the largest grid goes on to its last step" {
   moves = plan_moves(design)
   (last, segments) = (moves[moves.size - 1], 4 * design.dots().size)
   loop_count = moves.count(move => move.is_first)
-  tab = open_tab("/#{encode(design)}")
+  tab = open_tab(link_to(design))
   tab.click("Guide")
   tab.type("Steps done", "{moves.size - 1}")
   expect present(tab) == [

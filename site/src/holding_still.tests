@@ -3,14 +3,15 @@ import random { Rng }
 import test_tabs { BrowserTab, css, wait }
 import ./brush { Brush }
 import ./design { Design, GridSize }
-import ./design_code { encode }
 import ./onlooker {
   Point, Screen, any_screen, hold_at, let_go, look, middle_of, move_to, open_window, press_at,
   scroll_page,
 }
 import ./sketch { Recipe, Scatter }
 import ./symmetry { Symmetry }
-import ./visitor { barriers, counts, dab, grid, heading, start_pattern, start_rows }
+import ./visitor {
+  barriers, chosen_symmetry, counts, dab, grid, heading, link_to, start_pattern, start_rows,
+}
 
 with test_tabs
 
@@ -26,7 +27,7 @@ test "on a phone that's scrolled to the bottom, two taps on Rotate make a half t
   start_rows(tab, "21 23 25")
   scroll_page(tab, 5000.0)
   press_twice(tab, "Rotate", 1s, by_finger: true)
-  expect grid(tab) == "25 × 3" and visitor.symmetry(tab) == "Mirror"
+  expect grid(tab) == "25 × 3" and chosen_symmetry(tab) == "Mirror"
   dots = (tab.attribute(css("#floor .dots"), "d") else "").split('M').list()
   expect [" -200h0", " 0h0", " 200h0"].map(row => dots.count(dot => dot.ends_with(row)))
     == [25, 23, 21]
@@ -35,7 +36,7 @@ test "on a phone that's scrolled to the bottom, two taps on Rotate make a half t
 test "on a laptop, two clicks on Surprise me leave the dots and the symmetry" {
   tab = open_window(1366, 650)
   press_twice(tab, "Surprise me", 3s, by_finger: false)
-  expect counts(tab).starts_with("41 dots") and visitor.symmetry(tab) == "Quarter turn"
+  expect counts(tab).starts_with("41 dots") and chosen_symmetry(tab) == "Quarter turn"
 }
 
 test "with the panel scrolled to its end, two clicks on Fewer columns take off four" {
@@ -45,7 +46,7 @@ test "with the panel scrolled to its end, two clicks on Fewer columns take off f
   wait(1s)
   press_twice(tab, "Fewer columns", 3s, by_finger: false)
   expect grid(tab) == "3 × 7" and counts(tab).starts_with("21 dots")
-  expect visitor.symmetry(tab) == "Two mirrors"
+  expect chosen_symmetry(tab) == "Two mirrors"
 }
 
 test "with the page at its bottom, two taps on More rows add four" {
@@ -97,7 +98,7 @@ test "in any window, however it's scrolled, a press leaves its button and the pa
   set_time_limit(3m)
   var rng = random.new(each(0..10))
   screen = any_screen(edit rng)
-  tab = screen.open(address: "/#{encode(any_design(edit rng))}")
+  tab = screen.open(address: link_to(any_design(edit rng)))
   tab.set_frame_rate(10)
   var order = copy buttons
   rng.shuffle(edit order)
@@ -157,7 +158,7 @@ test "in any window, however it's scrolled, no stroke moves the floor" {
   tall = Screen { width: 320 + rng.below(501), height: 1200, has_touch: rng.chance(0.5) }
   screen = if seed % 2 == 0 { tall } else { any_screen(edit rng) }
   design = any_design(edit rng)
-  tab = screen.open(address: "/#{encode(design)}")
+  tab = screen.open(address: link_to(design))
   tab.set_frame_rate(10)
   (right, bottom) = (design.grid.columns - 1, design.grid.rows - 1)
   for brush in Brush.all {

@@ -1,12 +1,12 @@
 import test_tabs { css, open_tab, wait }
-import ./visitor { counts, heading, point }
+import ./visitor { chosen_tool, counts, heading, point }
 
 with test_tabs
 
 test "keys pick a brush, undo and redo" {
   tab = open_tab("/")
   tab.press("b")
-  expect tab.texts(css(".tray [aria-pressed=true]")) == ["Bridge"]
+  expect chosen_tool(tab) == "Bridge"
   tab.click("Join them for me")
   tab.press("ctrl+z")
   expect heading(tab) == "7 loops"
@@ -18,7 +18,7 @@ test "D chooses Dots, and W chooses Wall" {
   tab = open_tab("/")
   for (key, brush) in [("d", "Dots"), ("w", "Wall")] {
     tab.press(key)
-    expect tab.texts(css(".tray [aria-pressed=true]")) == [brush]
+    expect chosen_tool(tab) == brush
   }
 }
 

@@ -1,15 +1,14 @@
 // A spot that's outside the floor's view, or outside the window, is never painted.
 import random { Rng }
 import test_tabs { BoundingBox, BrowserTab, css }
-import ./design { Design, Grid, GridSize }
-import ./design_code { encode }
+import ./design { Grid, GridSize }
 import ./grid { Spot }
 import ./onlooker {
-  Point, Screen, Sight, any_screen, floor, frame, hold_at, is_inside, let_go, look, middle_of,
-  move_to, open_on, open_window, scroll_page,
+  Point, Screen, any_screen, floor, frame, hold_at, is_inside, let_go, look, middle_of, move_to,
+  open_on, open_window, scroll_page,
 }
 import ./sketch { full }
-import ./visitor { counts, saved_design, start_rows }
+import ./visitor { counts, cursor_place, link_to, saved_design, start_rows }
 
 with test_tabs
 
@@ -25,7 +24,7 @@ test "the up arrow keeps the cursor in the window, and Space first brings back o
   scroll_page(tab, -5000.0)
   scroll_page(tab, 250.0)
   for _ in 0..10 { tab.press("up") }
-  expect tab.texts(css("#cursor-place")) == ["Dot at E1"]
+  expect cursor_place(tab) == "Dot at E1"
   expect is_inside(tab.bounding_box(cursor), screen.box())
 
   scroll_page(tab, 100.0)
@@ -33,7 +32,7 @@ test "the up arrow keeps the cursor in the window, and Space first brings back o
   tab.press("space")
   expect is_inside(tab.bounding_box(cursor), screen.box()) and counts(tab).starts_with("81 dots")
   tab.press("space")
-  expect tab.texts(css("#cursor-place")) == ["No dot at E1"] and counts(tab).starts_with("80 dots")
+  expect cursor_place(tab) == "No dot at E1" and counts(tab).starts_with("80 dots")
 }
 
 test "a drag from M13 past the edge of an enlarged view rubs out as far as P13, and not R13" {
@@ -55,7 +54,7 @@ test "a drag from M13 past the edge of an enlarged view rubs out as far as P13, 
 // A full grid of any size, enlarged up to four times and moved about.
 fn open_any_view(screen: Screen, edit rng: Rng) -> BrowserTab {
   grid = Grid { columns: GridSize(3 + rng.below(13)), rows: GridSize(3 + rng.below(13)) }
-  tab = screen.open(address: "/#{encode(full(grid))}")
+  tab = screen.open(address: link_to(full(grid)))
   tab.set_frame_rate(10)
   for _ in 0..rng.below(3) { tab.press_in(frame, "+") }
   tab.scroll_by(frame, 200.0 * rng.float() - 100.0, 200.0 * rng.float() - 100.0)
@@ -97,7 +96,7 @@ test "in any window, each arrow shows the cursor, and a key only paints where it
 
     scroll_page(tab, 1000.0 * rng.float() - 400.0)
     (before, was_seen) = (saved_design(tab), is_cursor_in(screen, tab))
-    can_paint = tab.texts(css("#cursor-place")) != ["Nothing goes here"]
+    can_paint = cursor_place(tab) != "Nothing goes here"
     paint_key = if rng.chance(0.5) { "space" } else { "enter" }
     tab.press(paint_key)
     expect is_cursor_in(screen, tab) and (saved_design(tab) != before) == (was_seen and can_paint)
@@ -174,7 +173,7 @@ test "in any window, a drag rubs out the dots in sight that it passes over, and 
 }
 
 test "a drag that runs along the outside of the view paints nothing inside it" {
-  tab = open_on(:desktop, "/#{encode(full(Grid { columns: 25, rows: 25 }))}")
+  tab = open_on(:desktop, link_to(full(Grid { columns: 25, rows: 25 })))
   for _ in 0..2 { tab.click("Zoom in") }
   tab.click("Erase")
 
@@ -195,7 +194,7 @@ test "a drag that runs along the outside of the view paints nothing inside it" {
 }
 
 test "neither a drag nor a key paints under a message" {
-  tab = open_window(390, 500, address: "/#{encode(full(Grid { columns: 9, rows: 9 }))}")
+  tab = open_window(390, 500, address: link_to(full(Grid { columns: 9, rows: 9 })))
   tab.click("Copy link")
   tab.focus(floor)
   scroll_page(tab, -5000.0)

@@ -1,49 +1,41 @@
 // What Rotate does to the design, and to everything on the page that follows the design.
-import json
 import test_tabs { BrowserTab, css, open_tab, wait }
 import ./curve { barrier_data, specks }
 import ./design { Design }
-import ./design_code { decode }
 import ./onlooker { Device, open_on }
-import ./visitor { bridges, dab, grid, heading, start_pattern, start_rows, symmetry, walls }
+import ./visitor {
+  barriers, chosen_symmetry, copy_link, dab, design_key, first_suggestion, grid, heading,
+  saved_design, start_pattern, start_rows,
+}
 import ./wording { dot_name, gap_name }
 
 with test_tabs
 
-// The design that's saved, which has to be the one that's drawn.
-fn on_floor(tab: BrowserTab) -> Design {
-  saved = tab.stored(:local, "kolam-design") else panic("no design is saved")
-  design = decode(json.decode<Text>(saved)) else panic("the saved design can't be read")
+fn expect_drawn(tab: BrowserTab, design: Design) {
   expect tab.attribute(css("#floor .dots"), "d") == specks(design.dots())
-  expect walls(tab) + bridges(tab) == design.barriers().size
+  expect barriers(tab) == design.barriers().size
   for gap in design.barriers() {
     path = barrier_data(design, gap, design.mark(gap) == :wall)
     expect tab.count(css("#floor [data-mark={design.mark(gap).name}][d='{path}']")) == 1
   }
-
-  design
 }
 
 fn empty_places(tab: BrowserTab) -> List<Text> {
-  design = on_floor(tab)
+  design = saved_design(tab)
+  expect_drawn(tab, design)
   design.spots()
     .filter(spot => design.is_dot_place(spot) and not design.has_dot(spot))
     .map(spot => dot_name(design, spot))
 }
 
-fn barriers(tab: BrowserTab) -> List<Text> {
-  design = on_floor(tab)
+fn barrier_names(tab: BrowserTab) -> List<Text> {
+  design = saved_design(tab)
+  expect_drawn(tab, design)
   design.barriers().map(gap => "{design.mark(gap).name} {gap_name(design, gap)}")
 }
 
 fn loop_lengths(tab: BrowserTab) -> List<Int> {
   tab.texts(css(".loops li")).filter_map(chip => chip.to_int()).sorted()
-}
-
-fn copy_link(tab: BrowserTab) -> Text {
-  tab.click("Copy link")
-  tab.click("Dismiss")
-  "/#{tab.copied()?.cut('#').1 else panic("no link was copied")}"
 }
 
 fn kept(tab: BrowserTab) -> List<Text> {
@@ -72,7 +64,9 @@ test "each press turns every dot and barrier, and four give the same link" {
     ("5 × 3", "E3", "wall between A1 and B1", "bridge between D1 and D2"),
   ] {
     tab.click("Rotate")
-    expect grid(tab) == size and empty_places(tab) == [empty] and barriers(tab) == [first, second]
+    expect grid(tab) == size
+      and empty_places(tab) == [empty]
+      and barrier_names(tab) == [first, second]
     expect loop_lengths(tab) == [12, 44]
     links.push(copy_link(tab))
   }
@@ -104,7 +98,7 @@ test "a rotated 25 × 9 fits the courtyard that runs the other way" {
   expect grid(tab) == "25 × 9"
   tab.click("Rotate")
   expect grid(tab) == "9 × 25" and heading(tab) == "One unbroken loop"
-  expect symmetry(tab) == "Two mirrors"
+  expect chosen_symmetry(tab) == "Two mirrors"
   for screen in ["Print", "Courtyard"] {
     tab.click(screen)
     expect tab.count(css(".warning")) == 0
@@ -126,13 +120,13 @@ test "a half turn still holds for what's painted afterwards" {
   tab.click("Half turn")
   tab.click("Wall")
   dab(tab, -2, -2)
-  expect barriers(tab) == ["wall between A1 and B1", "wall between C3 and D3"]
+  expect barrier_names(tab) == ["wall between A1 and B1", "wall between C3 and D3"]
   tab.click("Rotate")
   expect grid(tab) == "3 × 4"
-    and barriers(tab) == ["wall between C1 and C2", "wall between A3 and A4"]
+    and barrier_names(tab) == ["wall between C1 and C2", "wall between A3 and A4"]
   expect tab.texts(css(".tally :is(h2, p)")) == ["One unbroken loop", "12 dots · 48 segments"]
   dab(tab, -1, -3)
-  expect barriers(tab) == [
+  expect barrier_names(tab) == [
     "wall between A1 and B1",
     "wall between C1 and C2",
     "wall between A3 and A4",
@@ -144,7 +138,8 @@ test "the sheet, the guide, a reload and a link all follow the rotated kolam" {
   tab = open_tab("/")
   start_rows(tab, "3 7 3")
   tab.click("Rotate")
-  rotated = on_floor(tab)
+  rotated = saved_design(tab)
+  expect_drawn(tab, rotated)
   tab.click("Print")
   expect tab.texts(css(".row-counts")) == ["1 · 1 · 3 · 3 · 3 · 1 · 1"]
   expect tab.has_text(css(".overview"), "3 loops in")
@@ -166,7 +161,8 @@ test "the sheet, the guide, a reload and a link all follow the rotated kolam" {
   friend = open_tab(copy_link(tab), browser: "friend")
   tab.reload()
   for each_tab in [tab, friend] {
-    expect grid(each_tab) == "3 × 7" and on_floor(each_tab) == rotated
+    expect grid(each_tab) == "3 × 7" and saved_design(each_tab) == rotated
+    expect_drawn(each_tab, rotated)
     expect loop_lengths(each_tab) == [12, 12, 28]
   }
 }
@@ -175,7 +171,7 @@ test "rotating the first visit's lotus does nothing, to Undo or to Redo" {
   tab = open_tab("/")
   tab.click("Rotate")
   expect heading(tab) == "7 loops" and tab.is_disabled("Undo")
-  expect tab.stored(:local, "kolam-design") is none
+  expect tab.stored(:local, design_key) is none
   tab.click("Clear barriers")
   tab.click("Undo")
   tab.click("Rotate")
@@ -187,14 +183,15 @@ test "a mirror turns with the kolam, for the brush and the suggestions, and outl
   start_rows(tab, "2 4 6")
   tab.click("Rotate")
   tab.reload()
-  expect grid(tab) == "3 × 6" and symmetry(tab) == "Mirror" and heading(tab) == "3 loops"
+  expect grid(tab) == "3 × 6" and chosen_symmetry(tab) == "Mirror" and heading(tab) == "3 loops"
   expect empty_places(tab) == ["B1", "C1", "C2", "C5", "B6", "C6"]
   tab.click("Wall")
   dab(tab, -2, -4)
-  expect barriers(tab) == ["wall between A1 and A2", "wall between A5 and A6"]
+  expect barrier_names(tab) == ["wall between A1 and A2", "wall between A5 and A6"]
   tab.click("Undo")
-  tab.click(css(".advice li:first-child button"))
-  expect heading(tab) == "One unbroken loop" and on_floor(tab).symmetry == :level_mirror
+  tab.click(first_suggestion)
+  expect heading(tab) == "One unbroken loop" and saved_design(tab).symmetry == :level_mirror
+  expect_drawn(tab, saved_design(tab))
 }
 
 test "four presses give back a pattern with one mirror, though there's a reload after each" {
@@ -204,7 +201,7 @@ test "four presses give back a pattern with one mirror, though there's a reload 
   for presses in 1..=4 {
     tab.click("Rotate")
     tab.reload()
-    expect symmetry(tab) == "Mirror"
+    expect chosen_symmetry(tab) == "Mirror"
     if presses % 2 == 1 { expect copy_link(tab) != link }
   }
 

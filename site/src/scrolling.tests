@@ -2,10 +2,9 @@
 import test_tabs { BrowserTab, wait }
 import ./brush { Brush }
 import ./design { square }
-import ./design_code { encode }
 import ./onlooker { Point, frame, hold_at, let_go, look, move_to, open_window, whole_page }
 import ./sketch { full }
-import ./visitor { barriers, counts, saved_design, start_rows }
+import ./visitor { barriers, counts, link_to, saved_design, start_rows }
 
 with test_tabs
 
@@ -31,7 +30,7 @@ test "scrolling with Erase held on C2 leaves all 81 dots" {
 }
 
 fn open_nine_nines(width: Int, height: Int) -> BrowserTab {
-  tab = open_window(width, height, address: "/#{encode(full(square(9)))}")
+  tab = open_window(width, height, address: link_to(full(square(9))))
   tab.set_frame_rate(10)
   tab
 }

@@ -1,14 +1,14 @@
 import test_tabs { css, open_tab }
 import ./design { Grid }
-import ./design_code { encode }
 import ./sketch { full }
-import ./visitor { counts, dab, grid, heading, start_pattern, walls }
+import ./visitor {
+  chosen_symmetry, counts, dab, grid, heading, link_to, saved_design, start_pattern, walls,
+}
 
 with test_tabs
 
 test "a lone dot is repeated when a symmetry is chosen, and Undo brings back both" {
   tab = open_tab("/")
-  chosen = css(".symmetries [aria-pressed=true]")
   tab.click("None")
   tab.click("Dots")
   dab(tab, -8, -6)
@@ -18,22 +18,22 @@ test "a lone dot is repeated when a symmetry is chosen, and Undo brings back bot
     ("Four mirrors", 49),
   ] {
     tab.click(label)
-    expect counts(tab).starts_with("{dots} dots") and tab.texts(chosen) == [label]
+    expect counts(tab).starts_with("{dots} dots") and chosen_symmetry(tab) == label
     tab.click("Undo")
-    expect counts(tab).starts_with("42 dots") and tab.texts(chosen) == ["None"]
+    expect counts(tab).starts_with("42 dots") and chosen_symmetry(tab) == "None"
   }
 }
 
 test "a level mirror is drawn across the floor, and is Mirror until another symmetry is chosen" {
-  tab = open_tab("/#{encode(full(Grid { columns: 3, rows: 5 }, symmetry: :level_mirror))}")
-  level = tab.stored(:local, "kolam-design")
+  tab = open_tab(link_to(full(Grid { columns: 3, rows: 5 }, symmetry: :level_mirror)))
+  level = saved_design(tab)
   expect tab.texts(css(".symmetries button"))
     == ["None", "Mirror", "Two mirrors", "Half turn", "Quarter turn", "Four mirrors"]
-  expect tab.texts(css(".symmetries [aria-pressed=true]")) == ["Mirror"]
+  expect chosen_symmetry(tab) == "Mirror"
   expect tab.attribute("Mirror", "data-tip") == "Rotated, so top and bottom match"
   expect tab.attribute(css(".mirrors path"), "d") == "M-300 0H300"
   tab.click("Mirror")
-  expect tab.stored(:local, "kolam-design") == level
+  expect saved_design(tab) == level
   tab.click("None")
   tab.click("Mirror")
   expect tab.attribute(css(".mirrors path"), "d") == "M0 -500V500"
@@ -57,7 +57,7 @@ test "the grid grows and shrinks between its limits" {
 test "columns and rows change separately, and each change is a step to undo" {
   tab = open_tab("/")
   start_pattern(tab, "Mat")
-  (mat, mat_walls) = (tab.stored(:local, "kolam-design"), walls(tab))
+  (mat, mat_walls) = (saved_design(tab), walls(tab))
   tab.click("More columns")
   expect grid(tab) == "9 × 7" and counts(tab).starts_with("49 dots") and walls(tab) == mat_walls
   expect heading(tab) == "One unbroken loop"
@@ -70,7 +70,7 @@ test "columns and rows change separately, and each change is a step to undo" {
   tab.click("Fewer rows")
   expect tab.is_disabled("Fewer rows") and tab.is_enabled("Fewer columns")
   for _ in 0..3 { tab.click("Undo") }
-  expect tab.stored(:local, "kolam-design") == mat
+  expect saved_design(tab) == mat
 }
 
 test "under a symmetry that needs a square, columns and rows change together" {

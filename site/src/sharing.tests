@@ -1,5 +1,5 @@
-import test_tabs { BrowserTab, css, open_tab, wait }
-import ./visitor { counts, heading, start_pattern, walls }
+import test_tabs { css, open_tab, wait }
+import ./visitor { copy_link, counts, design_key, heading, start_pattern, walls }
 
 with test_tabs
 
@@ -34,20 +34,18 @@ test "a saved design that can't be read is reported, and set aside when the next
   unreadable = each("\"17.free.AAAA\"", "\"3.mirror.AAAA\"", "\{")
   tab = open_tab("/")
   expect not tab.is_visible(notice)
-  tab.store(:local, "kolam-design", unreadable)
+  tab.store(:local, design_key, unreadable)
   tab.reload()
   was_reported = tab.is_visible(notice)
   tab.click("Clear barriers")
-  expect tab.stored(:local, "kolam-design.unread") == unreadable and was_reported
+  expect tab.stored(:local, "{design_key}.unread") == unreadable and was_reported
 }
 
 test "a copied link opens the same kolam in another browser" {
   tab = open_tab("/")
   tab.click("Surprise me")
-  tab.click("Copy link")
-  link = tab.copied() else panic("nothing was copied")
-  expect link.starts_with("http")
-  friend = open_tab("/#{link.cut('#').1 else ""}", browser: "friend")
+  friend = open_tab(copy_link(tab), browser: "friend")
+  expect tab.copied()?.starts_with("http") == true
   expect friend.attribute(css("#floor .line"), "d") == tab.attribute(css("#floor .line"), "d")
 
   friend.click("Clear barriers")
@@ -58,8 +56,7 @@ test "a copied link opens the same kolam in another browser" {
 test "a link to the design that's on the floor asks nothing, keeps nothing and is no step of Undo" {
   tab = open_tab("/")
   tab.click("Clear barriers")
-  tab.click("Copy link")
-  tab.visit("/#{tab.copied()?.cut('#').1 else panic("no link was copied")}")
+  tab.visit(copy_link(tab))
   expect tab.count(css("dialog")) == 0 and walls(tab) == 0
   tab.click("New")
   expect tab.count(css(".patterns")) == 1 and tab.count(css(".kept")) == 0

@@ -2,12 +2,11 @@ import test_tabs { BrowserTab, css, open_tab }
 import ./courtyard { Unit }
 import ./curve { arrow_data, path_data }
 import ./design { Design, Grid, GridSize }
-import ./design_code { encode }
 import ./guide { plan_moves }
 import ./loops { trace_loops }
 import ./patterns { first_design }
 import ./sketch { full, rectangle }
-import ./visitor { start_pattern, start_rows }
+import ./visitor { link_to, start_pattern, start_rows }
 
 with test_tabs
 
@@ -71,7 +70,7 @@ test "the sheet for the largest grid has every step too" {
 test "the sheet for the largest grid has all of its rows, labels and loops" {
   var design = rectangle(25, 25)
   for gap in design.gaps() { design.paint(gap, :wall) }
-  tab = open_tab("/#{encode(design)}")
+  tab = open_tab(link_to(design))
   tab.click("Print")
   expect tab.texts(css("tbody tr"))
     == List.filled_by(25, i => "{i + 1} 25 A–Y {Unit.meters.show(74 + 23 * i)} 62 cm")
@@ -81,7 +80,7 @@ test "the sheet for the largest grid has all of its rows, labels and loops" {
 }
 
 fn expect_every_step(design: Design) {
-  tab = open_tab("/#{encode(design)}")
+  tab = open_tab(link_to(design))
   tab.click("Print")
   moves = plan_moves(design)
   expect tab.texts(css(".pictures li"))
@@ -133,7 +132,7 @@ test "a length that's typed just before the browser's Print is on the sheet" {
 test "a link's question isn't printed in place of the sheet" {
   tab = open_tab("/")
   start_pattern(tab, "Bud")
-  tab.visit("/#{encode(rectangle(3, 3))}")
+  tab.visit(link_to(rectangle(3, 3)))
   expect tab.is_visible("Open the linked kolam?")
   tab.set_printing(true)
   expect tab.is_visible("A kolam of 13 dots") and not tab.is_visible("Open the linked kolam?")
@@ -152,7 +151,7 @@ fn begin(tab: BrowserTab, errand: Errand) {
       tab.type(field, "1.25")
     }
     :reading(dialog) => tab.click(dialog)
-    :asked_about_link => tab.visit("/#{encode(rectangle(3, 3))}")
+    :asked_about_link => tab.visit(link_to(rectangle(3, 3)))
   }
 }
 
@@ -181,7 +180,7 @@ test "on A4, pictures have the grid's shape and fit a page, with labels and numb
   set_time_limit(120s)
   (columns, rows) = each((25, 25), (25, 9), (3, 25), (17, 16), (15, 5), (4, 15), (11, 11), (3, 3))
   design = full(Grid { columns: GridSize(columns), rows: GridSize(rows) })
-  tab = open_tab("/#{encode(design)}")
+  tab = open_tab(link_to(design))
   tab.resize(703, 1032)
   tab.set_printing(true)
   for place in [".overview", "figure:last-child"] {

@@ -1,12 +1,14 @@
 import random
 import test_tabs { BrowserTab, css, open_tab, wait }
-import ./design { square }
 import ./curve { path_data, specks }
+import ./design { square }
 import ./grid { Spot }
 import ./patterns { Pattern }
 import ./sketch { Recipe }
 import ./symmetry { Symmetry }
-import ./visitor { barriers, heading, start_pattern, start_rows, walls }
+import ./visitor {
+  barriers, cursor_place, heading, link_to, saved_design, start_pattern, start_rows, walls,
+}
 
 with test_tabs
 
@@ -14,24 +16,20 @@ with test_tabs
 fn work(number: Int) -> Design {
   Recipe {
     size: 5,
-    symmetry: Symmetry.all[number % 6],
+    symmetry: Symmetry.all[number % Symmetry.all.size],
     scatter: :heavy,
     seed: u16(number),
   }.design().painted(Spot { x: 0, y: 0 }, :dot)
 }
 
-fn open_link(tab: BrowserTab, design: Design) {
-  tab.visit("/#{encode(design)}")
+fn follow_link(tab: BrowserTab, design: Design) {
+  tab.visit(link_to(design))
   if tab.is_visible("Open it") { tab.click("Open it") }
 }
 
 fn choose_kept(tab: BrowserTab, index: Int) {
   tab.click("New")
   tab.click(css(".kept button:nth-child({index + 1})"))
-}
-
-fn is_on_floor(tab: BrowserTab, design: Design) -> Bool {
-  tab.stored(:local, "kolam-design") == json.encode(encode(design))
 }
 
 // Reads back each kept design's number of dots and its picture.
@@ -50,13 +48,15 @@ fn expect_kept(tab: BrowserTab, designs: [Design]) {
   tab.click("Close")
 }
 
+expect Set.of(List.filled_by(24, number => encode(work(number)))).size == 24
+
 test "the last eight designs that links replaced are kept, newest first" {
   tab = open_tab("/")
-  for number in 1..=10 { open_link(tab, work(number)) }
-  expect is_on_floor(tab, work(10))
+  for number in 1..=10 { follow_link(tab, work(number)) }
+  expect saved_design(tab) == work(10)
   expect_kept(tab, [9, 8, 7, 6, 5, 4, 3, 2].map(work))
   choose_kept(tab, 4)
-  expect is_on_floor(tab, work(5))
+  expect saved_design(tab) == work(5)
   expect_kept(tab, [10, 9, 8, 7, 6, 5, 4, 3].map(work))
   start_pattern(tab, "Bud")
   expect_kept(tab, [5, 10, 9, 8, 7, 6, 4, 3].map(work))
@@ -90,9 +90,9 @@ test "however it was replaced, and in whichever tab, work is kept until eight ot
       3 => {
         tab.click("Four mirrors")
         floor = floor.with_symmetry(:four_mirrors)
-        open_link(tab, next)
+        follow_link(tab, next)
       }
-      else => open_link(tab, next)
+      else => follow_link(tab, next)
     }
 
     if not [next, bud, first_design()].has(floor) and not floor.dots().is_empty() {
@@ -104,7 +104,7 @@ test "however it was replaced, and in whichever tab, work is kept until eight ot
     wait(1s)
     witness = tabs[rng.below(2)]
     if rng.chance(0.2) { witness.reload() }
-    expect is_on_floor(witness, floor)
+    expect saved_design(witness) == floor
     expect_kept(witness, replaced[..min(replaced.size, 8)])
   }
 
@@ -119,12 +119,12 @@ test "Undo goes back 200 steps, and no further" {
   tab.reload()
   for _ in 0..2 { tab.press_in(css("#floor"), "right") }
   for _ in 0..201 { tab.press("space") }
-  expect tab.texts(css("#cursor-place")) == ["Crossing between E5 and F5"] and barriers(tab) == 0
+  expect cursor_place(tab) == "Crossing between E5 and F5" and barriers(tab) == 0
   for _ in 0..200 {
     expect tab.is_enabled("Undo")
     tab.press("ctrl+z")
   }
 
   expect tab.is_disabled("Undo") and heading(tab) == "8 loops" and walls(tab) == 1
-  expect tab.texts(css("#cursor-place")) == ["A wall between E5 and F5"]
+  expect cursor_place(tab) == "A wall between E5 and F5"
 }

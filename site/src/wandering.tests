@@ -4,11 +4,10 @@ import random { Rng }
 import test_tabs { BrowserTab, css, open_blank_tab }
 import ./brush { Brush }
 import ./design { Design, Grid, GridSize, Mark }
-import ./design_code { encode }
 import ./grid { Spot }
 import ./onlooker { Pixel, Sight, drag, enlarge_fully, floor, frame, look, open_on, pinch }
 import ./sketch { full }
-import ./visitor { bridges, counts, walls }
+import ./visitor { barriers, counts, link_to, saved_design }
 
 with test_tabs
 
@@ -38,7 +37,7 @@ fn open_in_any_window(design: Design, edit rng: Rng) -> BrowserTab {
   tab = open_blank_tab()
   tab.add_touch_screen()
   resize_at_random(tab, edit rng)
-  tab.visit("/#{encode(design)}")
+  tab.visit(link_to(design))
   tab
 }
 
@@ -243,7 +242,7 @@ test "however the floor is moved, it's framed and unchanged, and any spot can be
   design = any_full_design(edit rng)
   tab = open_in_any_window(design, edit rng)
   tab.click("Move")
-  saved = tab.stored(:local, "kolam-design")
+  saved = saved_design(tab)
   var sight = take_step(tab, :zoom_in, look(tab), edit rng)
   for _ in 0..20 {
     step = Step.all[rng.below(Step.all.size)]
@@ -254,7 +253,7 @@ test "however the floor is moved, it's framed and unchanged, and any spot can be
     if step == :arrows or tab.count(css(".cursor")) > 0 { expect_cursor_in_sight(tab, sight) }
   }
 
-  expect tab.stored(:local, "kolam-design") == saved
+  expect saved_design(tab) == saved
 
   (brush, mark, spots) = if rng.chance(0.5) {
     ("Wall", Mark.wall, design.gaps())
@@ -268,7 +267,7 @@ test "however the floor is moved, it's framed and unchanged, and any spot can be
   at = look(tab).pixel_of(F64(spot.x), F64(spot.y))
   tab.finger_down(frame, at.x, at.y)
   tab.finger_up()
-  expect tab.stored(:local, "kolam-design") == "\"{encode(design.painted(spot, mark))}\""
+  expect saved_design(tab) == design.painted(spot, mark)
 }
 
 type Nudge = wheel | finger_beside | arrow_key | zoom_key
@@ -277,8 +276,8 @@ test "whatever moves the floor while a brush is down, the design is left as it w
   set_time_limit(2m)
   nudge = each(Nudge.all)
   var rng = random.new(Int(nudge))
-  tab = open_on(:desktop, "/#{encode(full(Grid { columns: 5, rows: 25 }))}")
-  saved = tab.stored(:local, "kolam-design")
+  tab = open_on(:desktop, link_to(full(Grid { columns: 5, rows: 25 })))
+  saved = saved_design(tab)
   for brush in Brush.all {
     tab.click(brush.label)
     for _ in 0..2 { tab.click("Zoom in") }
@@ -288,7 +287,7 @@ test "whatever moves the floor while a brush is down, the design is left as it w
     tab.point_at(frame, at.x, at.y)
     tab.pointer_down()
     tab.point_at(frame, at.x + 2.0 * before.unit(), at.y)
-    expect counts(tab) != "125 dots · 500 segments" or walls(tab) + bridges(tab) > 0
+    expect counts(tab) != "125 dots · 500 segments" or barriers(tab) > 0
     match nudge {
       :wheel => tab.scroll_by(frame, 0.0, -200.0)
       :finger_beside =>
@@ -300,7 +299,7 @@ test "whatever moves the floor while a brush is down, the design is left as it w
     expect look(tab).floor != before.floor
     tab.point_at(frame, at.x, at.y)
     tab.pointer_up()
-    expect tab.stored(:local, "kolam-design") == saved
+    expect saved_design(tab) == saved
     tab.click("Show all")
   }
 }

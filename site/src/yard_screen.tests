@@ -1,6 +1,6 @@
 import random
 import test_tabs { BrowserTab, css, open_blank_tab, open_tab, wait }
-import ./visitor { counts, grid, heading, start_pattern, symmetry }
+import ./visitor { chosen_symmetry, copy_link, counts, grid, heading, saved_design, start_pattern }
 
 with test_tabs
 
@@ -427,17 +427,16 @@ test "a courtyard of 12 by 5 meters is filled, once, and that's one step to undo
   expect tab.texts(css("tbody tr"))
     == List.filled_by(9, i => "{i + 1} 25 A–Y {70 + 45 * i} cm 60 cm")
   expect tab.count(css(".warning")) == 0 and not tab.has_text(css("body"), "room is left over")
-  filled = tab.stored(:local, "kolam-design")
+  filled = saved_design(tab)
   tab.click(fill_button)
-  expect tab.stored(:local, "kolam-design") == filled and tab.stored(:local, "kolam-kept") is none
+  expect saved_design(tab) == filled and tab.stored(:local, "kolam-kept") is none
 
-  tab.click("Copy link")
-  friend = open_tab("/#{tab.copied()?.cut('#').1 else ""}", browser: "friend")
+  friend = open_tab(copy_link(tab), browser: "friend")
   tab.click("Design")
   for each_tab in [tab, friend] {
     expect grid(each_tab) == "25 × 9" and counts(each_tab) == "225 dots · 900 segments"
-    expect symmetry(each_tab) == "Two mirrors" and heading(each_tab) == "One unbroken loop"
-    expect each_tab.stored(:local, "kolam-design") == filled
+    expect chosen_symmetry(each_tab) == "Two mirrors" and heading(each_tab) == "One unbroken loop"
+    expect saved_design(each_tab) == filled
   }
 
   tab.click("Undo")

@@ -1,5 +1,6 @@
 import test_tabs { css, open_tab }
 import ./curve { path_data }
+import ./devices { Device }
 import ./loops { trace_loops }
 import ./patterns { first_design }
 import ./sketch { rectangle }
@@ -70,8 +71,7 @@ test "a loop isn't left picked out when its chip goes" {
 
 test "every screen fits a small phone, with the largest pattern and the longest grids" {
   set_time_limit(120s)
-  tab = open_tab("/")
-  tab.resize(360, 740)
+  tab = Device(360, 740).open()
   match each("pattern", "wide", "tall") {
     "pattern" => start_pattern(tab, "Festival")
     "wide" => start_rows(tab, "25 25 25")

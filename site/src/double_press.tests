@@ -2,7 +2,7 @@
 import random { Rng }
 import test_tabs { BrowserTab, css, wait }
 import ./design { square }
-import ./onlooker { Device, Point, middle_of, open_on, open_window, press_at }
+import ./devices { Device, WindowPoint, desktop, middle_of, phone, press_at }
 import ./patterns { Pattern }
 import ./row_counts { design_from_rows, read_counts }
 import ./sketch { full }
@@ -16,7 +16,7 @@ with test_tabs
 fn visit_other_link(tab: BrowserTab) { tab.visit(link_to(design_from_rows(read_counts("3 5 3")))) }
 
 test "a double click on Crossroads opens it as it's pictured, in one step of Undo" {
-  tab = open_on(:desktop)
+  tab = desktop.open()
   tab.click("New")
   tab.double_click("Crossroads")
   expect counts(tab).starts_with("53 dots") and barriers(tab) == 32
@@ -27,7 +27,7 @@ test "a double click on Crossroads opens it as it's pictured, in one step of Und
 }
 
 test "a double tap on Mat opens it as it's pictured" {
-  tab = open_on(:phone)
+  tab = phone.open()
   tab.click("New")
   wait(1s)
   at = middle_of(tab.bounding_box("Mat"))
@@ -37,7 +37,7 @@ test "a double tap on Mat opens it as it's pictured" {
 }
 
 test "a double click on Keep mine keeps mine, and a click a second later paints" {
-  tab = open_on(:desktop)
+  tab = desktop.open()
   start_rows(tab, "9 ".repeat(9))
   visit_other_link(tab)
   wait(1s)
@@ -49,7 +49,7 @@ test "a double click on Keep mine keeps mine, and a click a second later paints"
 }
 
 test "a double tap beside Help doesn't move the guide's slider behind it" {
-  tab = open_window(1280, 800, has_touch: true)
+  tab = Device(1280, 800, has_touch: true).open()
   tab.click("Guide")
   at = middle_of(tab.bounding_box("Steps done"))
   tab.click("Help")
@@ -75,7 +75,7 @@ type WayOut =
   | set_some_dots
 
 // Goes as far as the press that takes this way out, and returns where that is.
-fn approach(tab: BrowserTab, way: WayOut, device: Device, edit rng: Rng) -> Point {
+fn approach(tab: BrowserTab, way: WayOut, device: Device, edit rng: Rng) -> WindowPoint {
   match way {
     :close_help | :beside_help => tab.click("Help")
     :keep_mine | :open_it => visit_other_link(tab)
@@ -94,7 +94,7 @@ fn approach(tab: BrowserTab, way: WayOut, device: Device, edit rng: Rng) -> Poin
     :close_new | :close_help => "Close"
     :beside_new | :beside_help => {
       x = tab.bounding_box(css("dialog")).x - 3.0
-      return Point { x, y: F64(device.height) * (0.25 + 0.35 * rng.float()) }
+      return WindowPoint { x, y: F64(device.height) * (0.25 + 0.35 * rng.float()) }
     }
     :keep_mine => "Keep mine"
     :open_it => "Open it"
@@ -112,9 +112,9 @@ fn approach(tab: BrowserTab, way: WayOut, device: Device, edit rng: Rng) -> Poin
 
 test "whatever a press takes away, the second half of a double one does nothing to what's behind" {
   set_time_limit(3m)
-  (way, device) = (each(WayOut.all), each(Device.desktop, Device.phone))
-  var rng = random.new(10 * Int(way) + Int(device))
-  tab = open_on(device, address: link_to(full(square(9))))
+  (way, device) = (each(WayOut.all), each(desktop, phone))
+  var rng = random.new(10 * Int(way) + Int(device.has_touch))
+  tab = device.open(address: link_to(full(square(9))))
   tab.set_frame_rate(10)
   if way == :earlier_kolam { start_pattern(tab, "Bud") }
   tab.click("Erase")
@@ -126,13 +126,13 @@ test "whatever a press takes away, the second half of a double one does nothing 
   // The hand may be slow, and a finger doesn't come down in quite the same place.
   wait(Duration.from_ms(rng.below(700)))
   slip = rng.float() * if device.has_touch { 20.0 } else { 3.0 }
-  press_at(tab, Point { x: at.x + slip, y: at.y + slip }, device.has_touch)
+  press_at(tab, WindowPoint { x: at.x + slip, y: at.y + slip }, device.has_touch)
   expect tab.screen() == screen and saved_design(tab) == design
   expect tab.count(css("#floor:focus, .zoomable-frame:focus")) == 0
 }
 
 test "a press works as usual if it's a second later, or somewhere else, or by the keys" {
-  tab = open_on(:desktop)
+  tab = desktop.open()
   tab.click("New")
   wait(1s)
   at = middle_of(tab.bounding_box("Crossroads"))

@@ -1,6 +1,7 @@
-import test_tabs { BrowserTab, css, open_blank_tab, open_tab, wait }
-import ./design { Grid, GridSize }
-import ./onlooker { floor, frame }
+import test_tabs { BrowserTab, css, open_tab, wait }
+import ./design { Grid, GridSize, square }
+import ./devices { Device }
+import ./floor_view { floor, frame, look }
 import ./sketch { full, sketch }
 import ./visitor { bridges, chosen_tool, counts, cursor_place, dab, heading, link_to, point, walls }
 
@@ -140,24 +141,18 @@ test "an oblong floor has its grid's shape, labels and mirrors, and is painted i
   expect cursor_place(tab) == "No dot at {corner}"
 }
 
-fn open_on_phone() -> BrowserTab {
-  tab = open_blank_tab()
-  tab.add_touch_screen()
-  tab.resize(360, 740)
-  tab.visit(link_to(full(Grid { columns: 25, rows: 25 })))
+// The reload leaves nothing to undo.
+fn open_largest_grid() -> BrowserTab {
+  tab = Device(360, 740, has_touch: true).open(address: link_to(full(square(25))))
   tab.reload()
   tab
 }
 
-fn enlargement(tab: BrowserTab) -> F64 {
-  wait(1s)
-  tab.bounding_box(floor).width / tab.bounding_box(frame).width
-}
-
 test "on a phone, the floor is pinched and dragged without painting, and then painted where it is" {
   set_time_limit(120s)
-  tab = open_on_phone()
-  expect enlargement(tab).is_near(1.0, 0.01) and not tab.overflows_horizontally(css("html"))
+  tab = open_largest_grid()
+  expect look(tab).enlargement().is_near(1.0, 0.01) and not tab.overflows_horizontally(css("html"))
+  expect tab.bounding_box(floor).width.is_near(tab.bounding_box(frame).width, 1.0)
   expect not tab.bounding_box(floor).overlaps(tab.bounding_box(css(".zoomable-buttons")))
   tab.click("Move")
   expect chosen_tool(tab) == "Move" and tab.count(css(".pointer")) == 0
@@ -167,7 +162,7 @@ test "on a phone, the floor is pinched and dragged without painting, and then pa
   tab.finger_move(frame, 230.0, 170.0, finger: 2)
   tab.finger_up(finger: 2)
   tab.finger_up()
-  expect enlargement(tab).is_near(3.0, 0.1)
+  expect look(tab).enlargement().is_near(3.0, 0.1)
 
   before = tab.bounding_box(floor)
   tab.finger_down(frame, 250.0, 250.0)
@@ -189,15 +184,16 @@ test "on a phone, the floor is pinched and dragged without painting, and then pa
 }
 
 test "the buttons enlarge the floor, which two quick taps of a brush don't, and a new grid shows whole" {
-  tab = open_on_phone()
+  tab = open_largest_grid()
   tab.double_click(floor)
-  expect enlargement(tab).is_near(1.0, 0.01)
+  expect look(tab).enlargement().is_near(1.0, 0.01)
   tab.click("Zoom in")
-  expect enlargement(tab).is_near(2.0, 0.01)
+  expect look(tab).enlargement().is_near(2.0, 0.01)
   dab(tab, 1, 0)
-  expect enlargement(tab).is_near(2.0, 0.01) and tab.count(css("#floor [d='M100 -42V42']")) == 1
+  expect look(tab).enlargement().is_near(2.0, 0.01)
+    and tab.count(css("#floor [d='M100 -42V42']")) == 1
   tab.click("Fewer rows")
-  expect enlargement(tab).is_near(1.0, 0.01)
+  expect look(tab).enlargement().is_near(1.0, 0.01)
 }
 
 test "the keys' cursor stays in sight on an enlarged floor" {
@@ -209,7 +205,7 @@ test "the keys' cursor stays in sight on an enlarged floor" {
     expect tab.bounding_box(css(".cursor")).overlaps(tab.bounding_box(frame))
   }
 
-  expect cursor_place(tab) == "No dot at A1" and enlargement(tab) > 2.0
+  expect cursor_place(tab) == "No dot at A1" and look(tab).enlargement().is_near(4.0, 0.01)
 }
 
 test "Move takes the brush's aim away, and a mouse then drags the floor and paints nothing" {

@@ -1,11 +1,12 @@
 import test_tabs { BrowserTab, css }
-import ./onlooker { Device, drag_to_end, enlarge_fully, floor, frame, is_inside, look, open_on }
+import ./devices { Device, desktop, is_inside, monitor, phone }
+import ./floor_view { drag_to_end, enlarge_fully, floor, frame, look }
 import ./visitor { bridges, cursor_place, grid, heading, saved_design, start_rows, walls }
 
 with test_tabs
 
 fn open_rows(device: Device, columns: Int, rows: Int) -> BrowserTab {
-  tab = open_on(device)
+  tab = device.open()
   start_rows(tab, "{columns} ".repeat(rows))
   tab
 }
@@ -15,7 +16,7 @@ fn enlarge_twice(tab: BrowserTab) {
 }
 
 test "on a first visit, the lotus is in the middle, under the middle of the tools" {
-  tab = open_on(each(Device.desktop, Device.monitor, Device.phone))
+  tab = each(desktop, monitor, phone).open()
   sight = look(tab)
   sight.expect_in_middle(0, 0)
   tools = tab.bounding_box(css(".toolbar"))
@@ -23,7 +24,7 @@ test "on a first visit, the lotus is in the middle, under the middle of the tool
 }
 
 test "a filled courtyard of 9 × 25 keeps E13 in the middle through + and −" {
-  tab = open_on(each(Device.desktop, Device.phone))
+  tab = each(desktop, phone).open()
   tab.click("Courtyard")
   for (field, length) in [("Width (m)", "5"), ("Depth (m)", "12"), ("Spacing (cm)", "45")] {
     tab.type(field, length)
@@ -46,7 +47,7 @@ test "a filled courtyard of 9 × 25 keeps E13 in the middle through + and −" {
 }
 
 test "on a phone, a tap on an enlarged 9 × 25 walls the gap under the finger, and its twin" {
-  tab = open_rows(:phone, 9, 25)
+  tab = open_rows(phone, 9, 25)
   expect heading(tab) == "One unbroken loop"
   enlarge_twice(tab)
   sight = look(tab)
@@ -58,7 +59,7 @@ test "on a phone, a tap on an enlarged 9 × 25 walls the gap under the finger, a
 
 test "dragging an enlarged 9 × 25 reaches I25 and A1, and paints nothing" {
   set_time_limit(120s)
-  device = each(Device.desktop, Device.phone)
+  device = each(desktop, phone)
   tab = open_rows(device, 9, 25)
   design = saved_design(tab)
   enlarge_twice(tab)
@@ -70,7 +71,7 @@ test "dragging an enlarged 9 × 25 reaches I25 and A1, and paints nothing" {
 
 test "the keys' cursor is in view after every key, to A1 and then to I25" {
   set_time_limit(120s)
-  tab = open_rows(:desktop, 9, 25)
+  tab = open_rows(desktop, 9, 25)
   enlarge_twice(tab)
   view = look(tab).view
   tab.focus(floor)
@@ -90,7 +91,7 @@ test "the keys' cursor is in view after every key, to A1 and then to I25" {
 }
 
 test "an enlarged 3 × 25 shows all its columns, and can't be dragged sideways" {
-  tab = open_rows(:desktop, 3, 25)
+  tab = open_rows(desktop, 3, 25)
   enlarge_twice(tab)
   tab.click("Move")
   for across in [0.0, -1.0, 1.0] {
@@ -101,7 +102,7 @@ test "an enlarged 3 × 25 shows all its columns, and can't be dragged sideways" 
 }
 
 test "a 25 × 9 keeps M5 in the middle" {
-  tab = open_rows(each(Device.desktop, Device.phone), 25, 9)
+  tab = open_rows(each(desktop, phone), 25, 9)
   look(tab).expect_in_middle(0, 0)
   for _ in 0..2 {
     tab.click("Zoom in")
@@ -111,7 +112,7 @@ test "a 25 × 9 keeps M5 in the middle" {
 
 test "no lamp is on a dot or a label of a whole 9 × 25 or 25 × 21" {
   (columns, rows) = each((9, 25), (25, 21))
-  tab = open_rows(:desktop, columns, rows)
+  tab = open_rows(desktop, columns, rows)
   lamps = tab.bounding_boxes(css(".lamp"))
   expect lamps.size == 2
   for box in tab.bounding_boxes(css("#floor :is(.dots, .labels text)")) {
@@ -120,14 +121,14 @@ test "no lamp is on a dot or a label of a whole 9 × 25 or 25 × 21" {
 }
 
 test "the arrow keys don't move a whole floor" {
-  tab = open_on(:desktop)
+  tab = desktop.open()
   for key in ["left", "left", "left", "up", "up"] { tab.press_in(floor, key) }
   expect cursor_place(tab) == "Dot at D4"
   look(tab).expect_in_middle(0, 0)
 }
 
 test "a floor that was dragged to its edge is centered when the window grows wider than it" {
-  tab = open_rows(:desktop, 9, 25)
+  tab = open_rows(desktop, 9, 25)
   enlarge_twice(tab)
   tab.click("Move")
   _ = drag_to_end(tab, 1.0, 0.0, by_finger: false)
@@ -136,7 +137,7 @@ test "a floor that was dragged to its edge is centered when the window grows wid
 }
 
 test "the wheel pushes the keys' cursor along, so Space paints what can be seen" {
-  tab = open_rows(:desktop, 9, 25)
+  tab = open_rows(desktop, 9, 25)
   enlarge_twice(tab)
   tab.press_in(floor, "down")
   expect cursor_place(tab) == "Dot at E13"
@@ -150,10 +151,10 @@ test "the wheel pushes the keys' cursor along, so Space paints what can be seen"
 }
 
 test "two fingers that move the floor paint nothing, though one of them is on it with a brush" {
-  tab = open_rows(:phone, 9, 25)
+  tab = open_rows(phone, 9, 25)
   tab.click("Zoom in")
   before = look(tab)
-  gap = before.pixel_of(1.0, 8.0)
+  gap = before.view_point(1.0, 8.0)
   tab.finger_down(frame, 10.0, gap.y)
   tab.finger_down(frame, gap.x, gap.y, finger: 2)
   tab.finger_move(frame, 10.0, gap.y - 100.0)
@@ -165,7 +166,7 @@ test "two fingers that move the floor paint nothing, though one of them is on it
 
 test "Rotate shows the whole floor again, centered, whether or not the grid's size changes" {
   (counts, rotated) = each(("25 ".repeat(9), "9 × 25"), ("1 3 5 5 5", "5 × 5"))
-  tab = open_on(each(Device.phone, Device.desktop))
+  tab = each(phone, desktop).open()
   start_rows(tab, counts)
   enlarge_twice(tab)
   tab.scroll_by(frame, 100.0, 100.0)
@@ -178,7 +179,7 @@ test "Rotate shows the whole floor again, centered, whether or not the grid's si
 }
 
 test "a press of Rotate that changes nothing leaves an enlarged floor where it is" {
-  tab = open_on(:desktop)
+  tab = desktop.open()
   enlarge_twice(tab)
   before = look(tab)
   tab.click("Rotate")
@@ -186,10 +187,10 @@ test "a press of Rotate that changes nothing leaves an enlarged floor where it i
 }
 
 test "a 3 × 3 that's enlarged all the way and scrolled to a corner still shows A1" {
-  tab = open_rows(:desktop, 3, 3)
+  tab = open_rows(desktop, 3, 3)
   enlarge_fully(tab)
   tab.scroll_by(frame, -5000.0, -5000.0)
   sight = look(tab)
-  expect sight.pixel_of(-2.0, -2.0).y <= sight.view.height + 1.0
+  expect sight.view_point(-2.0, -2.0).y <= sight.view.height + 1.0
   expect (sight.floor.height / sight.view.height).is_near(4.0, 0.01)
 }

@@ -3,10 +3,10 @@ import random { Rng }
 import test_tabs { BrowserTab, css, wait }
 import ./brush { Brush }
 import ./design { Design, GridSize }
-import ./onlooker {
-  Point, Screen, any_screen, hold_at, let_go, look, middle_of, move_to, open_window, press_at,
-  scroll_page,
+import ./devices {
+  Device, WindowPoint, any_device, hold_at, let_go, middle_of, move_to, press_at, scroll_page,
 }
+import ./floor_view { look }
 import ./sketch { Recipe, Scatter }
 import ./symmetry { Symmetry }
 import ./visitor {
@@ -23,7 +23,7 @@ fn press_twice(tab: BrowserTab, button: Str, pause: Duration, by_finger: Bool) {
 }
 
 test "on a phone that's scrolled to the bottom, two taps on Rotate make a half turn" {
-  tab = open_window(412, 915, has_touch: true)
+  tab = Device(412, 915, has_touch: true).open()
   start_rows(tab, "21 23 25")
   scroll_page(tab, 5000.0)
   press_twice(tab, "Rotate", 1s, by_finger: true)
@@ -34,13 +34,13 @@ test "on a phone that's scrolled to the bottom, two taps on Rotate make a half t
 }
 
 test "on a laptop, two clicks on Surprise me leave the dots and the symmetry" {
-  tab = open_window(1366, 650)
+  tab = Device(1366, 650).open()
   press_twice(tab, "Surprise me", 3s, by_finger: false)
   expect counts(tab).starts_with("41 dots") and chosen_symmetry(tab) == "Quarter turn"
 }
 
 test "with the panel scrolled to its end, two clicks on Fewer columns take off four" {
-  tab = open_window(1366, 650)
+  tab = Device(1366, 650).open()
   start_pattern(tab, "Mat")
   tab.scroll_by(css(".symmetries"), 0.0, 5000.0)
   wait(1s)
@@ -50,7 +50,7 @@ test "with the panel scrolled to its end, two clicks on Fewer columns take off f
 }
 
 test "with the page at its bottom, two taps on More rows add four" {
-  tab = open_window(390, 800, has_touch: true)
+  tab = Device(390, 800, has_touch: true).open()
   start_pattern(tab, "Lamp")
   scroll_page(tab, 5000.0)
   press_twice(tab, "More rows", 3s, by_finger: true)
@@ -76,18 +76,18 @@ const buttons: List<Text> = [
 ]
 
 // Scrolls by `down` from a place where the button can be seen, unless that loses sight of it.
-fn scroll_about(tab: BrowserTab, button: Str, down: F64, screen: Screen) {
+fn scroll_about(tab: BrowserTab, button: Str, down: F64, device: Device) {
   tab.scroll_by(button, 0.0, down)
   wait(1s)
   at = middle_of(tab.bounding_box(button))
-  if not (at.is_in(screen.box()) and at.is_in(tab.bounding_box(css(".panel")))) {
+  if not (at.is_in(device.box()) and at.is_in(tab.bounding_box(css(".panel")))) {
     tab.hover(button)
   }
 }
 
-fn expect_press_to_leave(tab: BrowserTab, button: Str, screen: Screen) {
+fn expect_press_to_leave(tab: BrowserTab, button: Str, device: Device) {
   (before, stage) = (tab.bounding_box(button), tab.bounding_box(css(".stage")))
-  press_at(tab, middle_of(before), screen.has_touch)
+  press_at(tab, middle_of(before), device.has_touch)
   wait(1s)
   after = tab.bounding_box(button)
   expect after.x.is_near(before.x, 2.0) and after.y.is_near(before.y, 2.0)
@@ -97,16 +97,16 @@ fn expect_press_to_leave(tab: BrowserTab, button: Str, screen: Screen) {
 test "in any window, however it's scrolled, a press leaves its button and the page where they were" {
   set_time_limit(3m)
   var rng = random.new(each(0..10))
-  screen = any_screen(edit rng)
-  tab = screen.open(address: link_to(any_design(edit rng)))
+  device = any_device(edit rng)
+  tab = device.open(address: link_to(any_design(edit rng)))
   tab.set_frame_rate(10)
   var order = copy buttons
   rng.shuffle(edit order)
   for button in order {
     if tab.is_disabled(button) { continue }
     down = [-5000.0, 5000.0, 400.0 * rng.float() - 200.0][rng.below(3)]
-    scroll_about(tab, button, down, screen)
-    expect_press_to_leave(tab, button, screen)
+    scroll_about(tab, button, down, device)
+    expect_press_to_leave(tab, button, device)
   }
 }
 
@@ -117,13 +117,13 @@ test "a message that a press brings up doesn't cover its button, at the window's
     ("None", "Your changes couldn't be saved on this device."),
   )
 
-  screen = Screen { width: each(320, 844), height: 300, has_touch: true }
-  tab = screen.open(address: "/#3.mirror.AAAAAQAAAA")
+  device = Device(each(320, 844), 300, has_touch: true)
+  tab = device.open(address: "/#3.mirror.AAAAAQAAAA")
   tab.set_frame_rate(10)
   tab.set_storage_full(true)
   tab.hover(button)
   height = each(70.0, 155.0, 250.0)
-  scroll_about(tab, button, middle_of(tab.bounding_box(button)).y - height, screen)
+  scroll_about(tab, button, middle_of(tab.bounding_box(button)).y - height, device)
   at = middle_of(tab.bounding_box(button))
   expect at.y.is_near(height, 2.0)
   press_at(tab, at, by_finger: true)
@@ -133,17 +133,17 @@ test "a message that a press brings up doesn't cover its button, at the window's
 }
 
 test "on a tablet that's scrolled down, a shaky tap of Erase takes just the wall" {
-  tab = open_window(820, 1180, has_touch: true)
+  tab = Device(820, 1180, has_touch: true).open()
   start_rows(tab, "13 ".repeat(15))
   tab.click("None")
   dab(tab, 0, 13)
   expect barriers(tab) == 1
   tab.click("Erase")
-  scroll_page(tab, look(tab).point_of(0, 13).y - 20.0)
-  at = look(tab).point_of(0, 13)
+  scroll_page(tab, look(tab).window_point(0, 13).y - 20.0)
+  at = look(tab).window_point(0, 13)
   hold_at(tab, at, by_finger: true)
   wait(100ms)
-  move_to(tab, Point { x: at.x + 2.0, y: at.y }, by_finger: true)
+  move_to(tab, WindowPoint { x: at.x + 2.0, y: at.y }, by_finger: true)
   tab.finger_up()
   expect counts(tab).starts_with("195 dots") and barriers(tab) == 0
   expect heading(tab) == "One unbroken loop"
@@ -155,23 +155,23 @@ test "in any window, however it's scrolled, no stroke moves the floor" {
   set_time_limit(3m)
   seed = each(0..10)
   var rng = random.new(seed)
-  tall = Screen { width: 320 + rng.below(501), height: 1200, has_touch: rng.chance(0.5) }
-  screen = if seed % 2 == 0 { tall } else { any_screen(edit rng) }
+  tall = Device(320 + rng.below(501), 1200, has_touch: rng.chance(0.5))
+  device = if seed % 2 == 0 { tall } else { any_device(edit rng) }
   design = any_design(edit rng)
-  tab = screen.open(address: link_to(design))
+  tab = device.open(address: link_to(design))
   tab.set_frame_rate(10)
   (right, bottom) = (design.grid.columns - 1, design.grid.rows - 1)
   for brush in Brush.all {
     tab.press(brush.label[..1].lower_ascii())
-    scroll_page(tab, look(tab).point_of(0, bottom).y - 20.0)
+    scroll_page(tab, look(tab).window_point(0, bottom).y - 20.0)
     sight = look(tab)
-    hold_at(tab, sight.point_of(-right, bottom), by_finger: screen.has_touch)
+    hold_at(tab, sight.window_point(-right, bottom), by_finger: device.has_touch)
     for x in [-right, 0, right] {
-      move_to(tab, sight.point_of(x, bottom), by_finger: screen.has_touch)
+      move_to(tab, sight.window_point(x, bottom), by_finger: device.has_touch)
       expect look(tab).floor == sight.floor
     }
 
-    let_go(tab, by_finger: screen.has_touch)
+    let_go(tab, by_finger: device.has_touch)
     expect look(tab).floor == sight.floor
   }
 }

@@ -2,11 +2,12 @@
 import random { Rng }
 import test_tabs { BoundingBox, BrowserTab, css }
 import ./design { Grid, GridSize }
-import ./grid { Spot }
-import ./onlooker {
-  Point, Screen, any_screen, floor, frame, hold_at, is_inside, let_go, look, middle_of, move_to,
-  open_on, open_window, scroll_page,
+import ./devices {
+  Device, WindowPoint, any_device, desktop, hold_at, is_inside, let_go, middle_of, move_to,
+  scroll_page,
 }
+import ./floor_view { floor, frame, look }
+import ./grid { Spot }
 import ./sketch { full }
 import ./visitor { counts, cursor_place, link_to, saved_design, start_rows }
 
@@ -16,8 +17,8 @@ const cursor = css(".cursor")
 
 test "the up arrow keeps the cursor in the window, and Space first brings back one that's not" {
   set_time_limit(2m)
-  screen = Screen { width: 800, height: 600, has_touch: false }
-  tab = screen.open()
+  device = Device(800, 600)
+  tab = device.open()
   start_rows(tab, "9 ".repeat(9))
   tab.click("None")
   tab.focus(floor)
@@ -25,26 +26,30 @@ test "the up arrow keeps the cursor in the window, and Space first brings back o
   scroll_page(tab, 250.0)
   for _ in 0..10 { tab.press("up") }
   expect cursor_place(tab) == "Dot at E1"
-  expect is_inside(tab.bounding_box(cursor), screen.box())
+  expect is_inside(tab.bounding_box(cursor), device.box())
 
   scroll_page(tab, 100.0)
-  expect not tab.bounding_box(cursor).overlaps(screen.box())
+  expect not tab.bounding_box(cursor).overlaps(device.box())
   tab.press("space")
-  expect is_inside(tab.bounding_box(cursor), screen.box()) and counts(tab).starts_with("81 dots")
+  expect is_inside(tab.bounding_box(cursor), device.box()) and counts(tab).starts_with("81 dots")
   tab.press("space")
   expect cursor_place(tab) == "No dot at E1" and counts(tab).starts_with("80 dots")
 }
 
 test "a drag from M13 past the edge of an enlarged view rubs out as far as P13, and not R13" {
   set_time_limit(2m)
-  tab = open_on(:desktop)
+  tab = desktop.open()
   start_rows(tab, "25 ".repeat(25))
   tab.click("None")
   for _ in 0..2 { tab.click("Zoom in") }
   tab.click("Erase")
   sight = look(tab)
-  hold_at(tab, sight.point_of(0, 0))
-  move_to(tab, Point { x: sight.view.x + sight.view.width + 300.0, y: sight.point_of(0, 0).y })
+  hold_at(tab, sight.window_point(0, 0))
+  move_to(tab, WindowPoint {
+    x: sight.view.x + sight.view.width + 300.0,
+    y: sight.window_point(0, 0).y,
+  })
+
   let_go(tab)
   design = saved_design(tab)
   for x in 0..=6 by 2 { expect not design.has_dot(Spot { x, y: 0 }) }
@@ -52,9 +57,9 @@ test "a drag from M13 past the edge of an enlarged view rubs out as far as P13, 
 }
 
 // A full grid of any size, enlarged up to four times and moved about.
-fn open_any_view(screen: Screen, edit rng: Rng) -> BrowserTab {
+fn open_any_view(device: Device, edit rng: Rng) -> BrowserTab {
   grid = Grid { columns: GridSize(3 + rng.below(13)), rows: GridSize(3 + rng.below(13)) }
-  tab = screen.open(address: link_to(full(grid)))
+  tab = device.open(address: link_to(full(grid)))
   tab.set_frame_rate(10)
   for _ in 0..rng.below(3) { tab.press_in(frame, "+") }
   tab.scroll_by(frame, 200.0 * rng.float() - 100.0, 200.0 * rng.float() - 100.0)
@@ -76,30 +81,30 @@ fn overlap(a: BoundingBox, b: BoundingBox, margin: F64 = 0.0) -> BoundingBox {
 }
 
 // The view of a small grid can be too small for the whole ring.
-fn is_cursor_in(screen: Screen, tab: BrowserTab) -> Bool {
+fn is_cursor_in(device: Device, tab: BrowserTab) -> Bool {
   (view, ring) = (look(tab).view, tab.bounding_box(cursor))
-  middle_of(ring).is_in(overlap(view, screen.box(), margin: -1.0))
-    and is_inside(overlap(ring, view), screen.box())
+  middle_of(ring).is_in(overlap(view, device.box(), margin: -1.0))
+    and is_inside(overlap(ring, view), device.box())
 }
 
 test "in any window, each arrow shows the cursor, and a key only paints where it could be seen" {
   set_time_limit(3m)
   var rng = random.new(each(0..8))
-  screen = any_screen(edit rng)
-  tab = open_any_view(screen, edit rng)
+  device = any_device(edit rng)
+  tab = open_any_view(device, edit rng)
   for key in ["up", "left", "down", "right"] {
     for _ in 0..2 {
       scroll_page(tab, 1000.0 * rng.float() - 400.0)
       for _ in 0..=rng.below(8) { tab.press_in(floor, key) }
-      expect is_cursor_in(screen, tab)
+      expect is_cursor_in(device, tab)
     }
 
     scroll_page(tab, 1000.0 * rng.float() - 400.0)
-    (before, was_seen) = (saved_design(tab), is_cursor_in(screen, tab))
+    (before, was_seen) = (saved_design(tab), is_cursor_in(device, tab))
     can_paint = cursor_place(tab) != "Nothing goes here"
     paint_key = if rng.chance(0.5) { "space" } else { "enter" }
     tab.press(paint_key)
-    expect is_cursor_in(screen, tab) and (saved_design(tab) != before) == (was_seen and can_paint)
+    expect is_cursor_in(device, tab) and (saved_design(tab) != before) == (was_seen and can_paint)
     if not was_seen {
       tab.press(paint_key)
       expect (saved_design(tab) != before) == can_paint
@@ -108,20 +113,20 @@ test "in any window, each arrow shows the cursor, and a key only paints where it
 }
 
 test "an arrow at the grid's edge brings the cursor back too, and a held Space only brings it back" {
-  screen = Screen { width: 800, height: 600, has_touch: false }
-  tab = screen.open()
+  device = Device(800, 600)
+  tab = device.open()
   for _ in 0..10 { tab.press_in(floor, "up") }
   key = each("up", "space")
   scroll_page(tab, 400.0)
-  expect not is_cursor_in(screen, tab)
+  expect not is_cursor_in(device, tab)
   tab.key_down(key)
   tab.key_repeat(key)
   tab.key_up(key)
-  expect is_cursor_in(screen, tab) and tab.is_disabled("Undo")
+  expect is_cursor_in(device, tab) and tab.is_disabled("Undo")
 }
 
 // How far a point is from the nearest place on a straight path.
-fn distance(point: Point, from: Point, to: Point) -> F64 {
+fn distance(point: WindowPoint, from: WindowPoint, to: WindowPoint) -> F64 {
   (dx, dy) = (to.x - from.x, to.y - from.y)
   along =
     (((point.x - from.x) * dx + (point.y - from.y) * dy) / (dx * dx + dy * dy)).clamp(0.0, 1.0)
@@ -130,28 +135,28 @@ fn distance(point: Point, from: Point, to: Point) -> F64 {
 
 // Half of these are just outside the box, where a brush could still reach something inside. A
 // test's pointer can't leave the window.
-fn any_point_about(box: BoundingBox, screen: Screen, edit rng: Rng) -> Point {
+fn any_point_about(box: BoundingBox, device: Device, edit rng: Rng) -> WindowPoint {
   spread = if rng.chance(0.5) { 4.0 } else { 300.0 }
   x = box.x + [-spread, box.width * rng.float(), box.width + spread][rng.below(3)]
   y = box.y + [-spread, box.height * rng.float(), box.height + spread][rng.below(3)]
-  Point { x: x.clamp(1.0, F64(screen.width - 1)), y: y.clamp(1.0, F64(screen.height - 1)) }
+  WindowPoint { x: x.clamp(1.0, F64(device.width - 1)), y: y.clamp(1.0, F64(device.height - 1)) }
 }
 
 test "in any window, a drag rubs out the dots in sight that it passes over, and none out of sight" {
   set_time_limit(3m)
   var rng = random.new(each(0..10))
-  screen = any_screen(edit rng)
-  tab = open_any_view(screen, edit rng)
+  device = any_device(edit rng)
+  tab = open_any_view(device, edit rng)
   tab.press("e")
   design = saved_design(tab)
   for _ in 0..4 {
     scroll_into_part(tab, edit rng)
     sight = look(tab)
-    seen = overlap(sight.view, screen.box())
+    seen = overlap(sight.view, device.box())
     var path = [middle_of(overlap(seen, sight.floor))].list()
     hold_at(tab, path[0])
     for _ in 0..5 {
-      next = any_point_about(seen, screen, edit rng)
+      next = any_point_about(seen, device, edit rng)
       if path.last() == next { continue }
       move_to(tab, next)
       path.push(next)
@@ -160,7 +165,7 @@ test "in any window, a drag rubs out the dots in sight that it passes over, and 
     let_go(tab)
     after = saved_design(tab)
     for dot in design.dots() {
-      at = sight.point_of(dot.x, dot.y)
+      at = sight.window_point(dot.x, dot.y)
       if not at.is_in(overlap(seen, seen, margin: -1.0)) { expect after.has_dot(dot) }
       is_passed = any i in 1..path.size { distance(at, path[i - 1], path[i]) < 0.4 * sight.unit() }
       if is_passed and at.is_in(overlap(seen, seen, margin: sight.unit())) {
@@ -173,38 +178,38 @@ test "in any window, a drag rubs out the dots in sight that it passes over, and 
 }
 
 test "a drag that runs along the outside of the view paints nothing inside it" {
-  tab = open_on(:desktop, link_to(full(Grid { columns: 25, rows: 25 })))
+  tab = desktop.open(address: link_to(full(Grid { columns: 25, rows: 25 })))
   for _ in 0..2 { tab.click("Zoom in") }
   tab.click("Erase")
 
   // This leaves column Q just inside the view's right edge.
   whole = look(tab)
-  tab.scroll_by(frame, whole.point_of(8, 0).x + 4.0 - whole.view.x - whole.view.width, 0.0)
+  tab.scroll_by(frame, whole.window_point(8, 0).x + 4.0 - whole.view.x - whole.view.width, 0.0)
   sight = look(tab)
   expect sight.shows(8, 0)
-  hold_at(tab, sight.point_of(8, 0))
+  hold_at(tab, sight.window_point(8, 0))
   for y in [0, 4] {
-    at = sight.point_of(8, y)
-    move_to(tab, Point { x: at.x + sight.unit() / 2.0, y: at.y })
+    at = sight.window_point(8, y)
+    move_to(tab, WindowPoint { x: at.x + sight.unit() / 2.0, y: at.y })
   }
 
-  move_to(tab, sight.point_of(8, 4))
+  move_to(tab, sight.window_point(8, 4))
   let_go(tab)
   expect [0, 2, 4].map(y => saved_design(tab).has_dot(Spot { x: 8, y })) == [false, true, false]
 }
 
 test "neither a drag nor a key paints under a message" {
-  tab = open_window(390, 500, address: link_to(full(Grid { columns: 9, rows: 9 })))
+  tab = Device(390, 500).open(address: link_to(full(Grid { columns: 9, rows: 9 })))
   tab.click("Copy link")
   tab.focus(floor)
   scroll_page(tab, -5000.0)
   sight = look(tab)
   message = tab.bounding_box(css(".toast"))
-  expect sight.point_of(0, 6).is_in(message) and not sight.point_of(0, 0).is_in(message)
+  expect sight.window_point(0, 6).is_in(message) and not sight.window_point(0, 0).is_in(message)
   if each("drag", "key") == "drag" {
     tab.press("e")
-    hold_at(tab, sight.point_of(0, 0))
-    move_to(tab, sight.point_of(0, 6))
+    hold_at(tab, sight.window_point(0, 0))
+    move_to(tab, sight.window_point(0, 6))
     let_go(tab)
   } else {
     for steps in [1, 6] {

@@ -1,7 +1,8 @@
 // The floor has to be large enough to paint and to follow, even on a phone that's held sideways.
 import random
 import test_tabs { BrowserTab, css }
-import ./onlooker { Screen, any_screen, floor, frame, is_inside, open_window, whole_page }
+import ./devices { Device, any_device, is_inside, whole_page }
+import ./floor_view { floor, frame }
 import ./visitor { heading }
 
 with test_tabs
@@ -17,7 +18,7 @@ fn least_across(tab: BrowserTab) -> F64 {
 test "a phone that's held sideways has a floor that can be painted" {
   set_time_limit(2m)
   (width, height, least) = each((844, 300, 200.0), (915, 330, 200.0), (844, 390, 260.0))
-  tab = open_window(width, height, has_touch: true)
+  tab = Device(width, height, has_touch: true).open()
   expect least_across(tab) >= least
   tab.finger_down(floor, -100.0, -200.0)
   tab.finger_up()
@@ -28,12 +29,12 @@ test "in any window, a square grid is at least 200 across, and the page doesn't 
   set_time_limit(3m)
   has_touch = each(true, false)
   var rng = random.new(Int(has_touch))
-  tab = open_window(320, 300, has_touch: has_touch)
+  tab = Device(320, 300, has_touch: has_touch).open()
 
   // Move has the longest hint.
   tab.click("Move")
   corners = [(320, 300), (820, 300), (821, 300), (821, 500), (821, 501), (2000, 300)]
-  drawn = List.filled_by(20, _ => any_screen(edit rng)).map(screen => (screen.width, screen.height))
+  drawn = List.filled_by(20, _ => any_device(edit rng)).map(it => (it.width, it.height))
   for (width, height) in drawn + corners {
     tab.resize(width, height)
     for (screen, picture) in [("Guide", css("#guide")), ("Design", floor)] {
@@ -50,14 +51,14 @@ test "in any window, a square grid is at least 200 across, and the page doesn't 
 
 test "in the shortest windows, every button can be brought into sight" {
   set_time_limit(2m)
-  screen = Screen { width: each(320, 844), height: 300, has_touch: true }
-  tab = screen.open()
+  device = Device(each(320, 844), 300, has_touch: true)
+  tab = device.open()
   for stage in ["Design", "Guide"] {
     tab.click(stage)
     for text in tab.texts(css("main button")).filter(text => not text.is_empty()) {
       button = css("main button", text: text)
       tab.hover(button)
-      expect is_inside(tab.bounding_box(button), screen.box())
+      expect is_inside(tab.bounding_box(button), device.box())
     }
   }
 }
@@ -66,5 +67,5 @@ test "an upright phone or a laptop gives the floor all the room that it has" {
   (width, height, least) =
     each((320, 568, 304.0), (390, 800, 374.0), (1280, 800, 640.0), (1366, 650, 490.0))
 
-  expect least_across(open_window(width, height, has_touch: width < height)) >= least
+  expect least_across(Device(width, height, has_touch: width < height).open()) >= least
 }

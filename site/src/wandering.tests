@@ -1,11 +1,12 @@
 // Enlarges and moves floors of all shapes at random, in windows of all shapes, and measures what
 // the browser draws against the owner's rules.
 import random { Rng }
-import test_tabs { BrowserTab, css, open_blank_tab }
+import test_tabs { BrowserTab, css }
 import ./brush { Brush }
 import ./design { Design, Grid, GridSize, Mark }
+import ./devices { any_tall_device, desktop, resize_to }
+import ./floor_view { Sight, ViewPoint, drag, enlarge_fully, floor, frame, look, pinch }
 import ./grid { Spot }
-import ./onlooker { Pixel, Sight, drag, enlarge_fully, floor, frame, look, open_on, pinch }
 import ./sketch { full }
 import ./visitor { barriers, counts, link_to, saved_design }
 
@@ -24,25 +25,8 @@ fn any_full_design(edit rng: Rng) -> Design {
   full(Grid { columns: any_side(edit rng), rows: any_side(edit rng) })
 }
 
-// A phone either way up, a tablet or a monitor. The view is never below the window's bottom edge.
-fn resize_at_random(tab: BrowserTab, edit rng: Rng) {
-  match rng.below(4) {
-    0 => tab.resize(320 + rng.below(500), 760 + rng.below(500))
-    1 => tab.resize(821 + rng.below(280), 360 + rng.below(1000))
-    else => tab.resize(1101 + rng.below(1000), 500 + rng.below(900))
-  }
-}
-
-fn open_in_any_window(design: Design, edit rng: Rng) -> BrowserTab {
-  tab = open_blank_tab()
-  tab.add_touch_screen()
-  resize_at_random(tab, edit rng)
-  tab.visit(link_to(design))
-  tab
-}
-
-fn any_pixel(sight: Sight, edit rng: Rng) -> Pixel {
-  Pixel {
+fn any_view_point(sight: Sight, edit rng: Rng) -> ViewPoint {
+  ViewPoint {
     x: sight.view.width * (0.05 + 0.9 * rng.float()),
     y: sight.view.height * (0.05 + 0.9 * rng.float()),
   }
@@ -76,7 +60,7 @@ fn expect_framed(sight: Sight) {
 }
 
 // The view's very edge counts, to the nearest pixel.
-fn expect_in_view(at: Pixel, sight: Sight) {
+fn expect_in_view(at: ViewPoint, sight: Sight) {
   expect -0.5 <= at.x <= sight.view.width + 0.5
   expect -0.5 <= at.y <= sight.view.height + 0.5
 }
@@ -85,28 +69,27 @@ fn expect_in_view(at: Pixel, sight: Sight) {
 fn expect_cursor_in_sight(tab: BrowserTab, sight: Sight) {
   ring = tab.bounding_box(css(".cursor"))
   (x, y) = (ring.x + ring.width / 2.0, ring.y + ring.height / 2.0)
-  expect_in_view(Pixel { x: x - sight.view.x, y: y - sight.view.y }, sight)
-}
-
-// At 1, the whole floor just fits.
-fn enlargement(sight: Sight) -> F64 {
-  max(sight.floor.width / sight.view.width, sight.floor.height / sight.view.height)
+  expect_in_view(ViewPoint { x: x - sight.view.x, y: y - sight.view.y }, sight)
 }
 
 // It stops at eight times, or once the view is no larger one way than the space between two dots.
 fn most_enlargement(sight: Sight) -> F64 {
-  min(enlargement(sight) * min(sight.view.width, sight.view.height) / (2.0 * sight.unit()), 8.0)
+  min(sight.enlargement() * min(sight.view.width, sight.view.height) / (2.0 * sight.unit()), 8.0)
 }
 
 type Step = zoom_in | zoom_out | drag | pinch | wheel | arrows | resize
 
 fn take_step(tab: BrowserTab, step: Step, before: Sight, edit rng: Rng) -> Sight {
   match step {
-    :zoom_in =>
-      press_button(tab, "Zoom in", min(2.0 * enlargement(before), most_enlargement(before)), before)
-    :zoom_out => press_button(tab, "Zoom out", max(enlargement(before) / 2.0, 1.0), before)
+    :zoom_in => press_button(
+      tab,
+      "Zoom in",
+      min(2.0 * before.enlargement(), most_enlargement(before)),
+      before,
+    )
+    :zoom_out => press_button(tab, "Zoom out", max(before.enlargement() / 2.0, 1.0), before)
     :drag => {
-      (from, to) = (any_pixel(before, edit rng), any_pixel(before, edit rng))
+      (from, to) = (any_view_point(before, edit rng), any_view_point(before, edit rng))
 
       // A shorter drag is a tap.
       if (to.x - from.x).hypot(to.y - from.y) < 20.0 { return before }
@@ -125,26 +108,26 @@ fn take_step(tab: BrowserTab, step: Step, before: Sight, edit rng: Rng) -> Sight
       expect_same_enlargement(look(tab), before)
     }
     :resize => {
-      resize_at_random(tab, edit rng)
+      resize_to(tab, any_tall_device(edit rng))
       sight = look(tab)
-      expect enlargement(sight).is_near(min(enlargement(before), most_enlargement(sight)), 0.01)
+      expect sight.enlargement().is_near(min(before.enlargement(), most_enlargement(sight)), 0.01)
       sight
     }
   }
 }
 
 fn press_button(tab: BrowserTab, button: Str, wanted: F64, before: Sight) -> Sight {
-  if wanted.is_near(enlargement(before), 0.001) { return before }
+  if wanted.is_near(before.enlargement(), 0.001) { return before }
   tab.click(button)
   sight = look(tab)
-  expect enlargement(sight).is_near(wanted, 0.01)
+  expect sight.enlargement().is_near(wanted, 0.01)
   across(sight).expect_grown_about(before.middle().x, across(before))
   down(sight).expect_grown_about(before.middle().y, down(before))
   sight
 }
 
 fn expect_same_enlargement(sight: Sight, before: Sight) -> Sight {
-  expect enlargement(sight).is_near(enlargement(before), 0.01)
+  expect sight.enlargement().is_near(before.enlargement(), 0.01)
   sight
 }
 
@@ -155,17 +138,17 @@ fn expect_moved(sight: Sight, dx: F64, dy: F64, before: Sight) -> Sight {
 }
 
 fn pinch_at_random(tab: BrowserTab, before: Sight, edit rng: Rng) -> Sight {
-  resting = any_pixel(before, edit rng)
-  from = Pixel {
+  resting = any_view_point(before, edit rng)
+  from = ViewPoint {
     x: resting.x + if resting.x < before.middle().x { 60.0 } else { -60.0 },
     y: resting.y,
   }
 
-  wanted = (enlargement(before) * (0.6 + 1.4 * rng.float())).clamp(1.0, most_enlargement(before))
-  if wanted.is_near(enlargement(before), 0.2 * wanted) { return before }
-  pinch(tab, resting, from, wanted / enlargement(before))
+  wanted = (before.enlargement() * (0.6 + 1.4 * rng.float())).clamp(1.0, most_enlargement(before))
+  if wanted.is_near(before.enlargement(), 0.2 * wanted) { return before }
+  pinch(tab, resting, from, wanted / before.enlargement())
   sight = look(tab)
-  expect enlargement(sight).is_near(wanted, 0.01)
+  expect sight.enlargement().is_near(wanted, 0.01)
 
   // While the floor is smaller than the view it's held in the middle, and slips under the fingers.
   for (span, was, pixel) in [
@@ -182,14 +165,14 @@ fn pinch_at_random(tab: BrowserTab, before: Sight, edit rng: Rng) -> Sight {
 fn fetch(tab: BrowserTab, spot: Spot) {
   for _ in 0..20 {
     sight = look(tab)
-    (at, middle) = (sight.pixel_of(F64(spot.x), F64(spot.y)), sight.middle())
+    (at, middle) = (sight.view_point(F64(spot.x), F64(spot.y)), sight.middle())
     if (at.x - middle.x).abs() < middle.x - 2.0 and (at.y - middle.y).abs() < middle.y - 2.0 {
       return
     }
 
     dx = (middle.x - at.x).clamp(5.0 - middle.x, middle.x - 5.0)
     dy = (middle.y - at.y).clamp(5.0 - middle.y, middle.y - 5.0)
-    drag(tab, middle, Pixel { x: middle.x + dx, y: middle.y + dy }, by_finger: false)
+    drag(tab, middle, ViewPoint { x: middle.x + dx, y: middle.y + dy }, by_finger: false)
   }
 
   panic("a spot can't be dragged into view")
@@ -198,12 +181,13 @@ fn fetch(tab: BrowserTab, spot: Spot) {
 test "the whole floor is centered, and as large as fits" {
   set_time_limit(2m)
   var rng = random.new(each(0..16))
-  tab = open_in_any_window(any_full_design(edit rng), edit rng)
+  design = any_full_design(edit rng)
+  tab = any_tall_device(edit rng).open(address: link_to(design))
   for _ in 0..6 {
     sight = look(tab)
     expect_framed(sight)
-    expect enlargement(sight).is_near(1.0, 0.01)
-    resize_at_random(tab, edit rng)
+    expect sight.enlargement().is_near(1.0, 0.01)
+    resize_to(tab, any_tall_device(edit rng))
   }
 }
 
@@ -212,15 +196,15 @@ test "enlarged all the way, each corner of the floor shows its dot, and the keys
   set_time_limit(2m)
   var rng = random.new(each(0..8))
   grid = Grid { columns: GridSize(3 + rng.below(7)), rows: GridSize(3 + rng.below(7)) }
-  tab = open_in_any_window(full(grid), edit rng)
+  tab = any_tall_device(edit rng).open(address: link_to(full(grid)))
   enlarge_fully(tab)
   tab.press_in(floor, "down")
   for (x, y) in [(-1.0, -1.0), (1.0, -1.0), (1.0, 1.0), (-1.0, 1.0)] {
     tab.scroll_by(frame, 20000.0 * x, 20000.0 * y)
     sight = look(tab)
-    expect_in_view(sight.pixel_of(x * F64(grid.columns - 1), y * F64(grid.rows - 1)), sight)
+    expect_in_view(sight.view_point(x * F64(grid.columns - 1), y * F64(grid.rows - 1)), sight)
     expect_cursor_in_sight(tab, sight)
-    resize_at_random(tab, edit rng)
+    resize_to(tab, any_tall_device(edit rng))
   }
 }
 
@@ -228,11 +212,12 @@ test "enlarged all the way, each corner of the floor shows its dot, and the keys
 test "no lamp or button is on the view, in any window" {
   set_time_limit(2m)
   var rng = random.new(0)
-  tab = open_in_any_window(any_full_design(edit rng), edit rng)
+  design = any_full_design(edit rng)
+  tab = any_tall_device(edit rng).open(address: link_to(design))
   for _ in 0..60 {
     view = tab.bounding_box(frame)
     for box in tab.bounding_boxes(css(".lamp, button")) { expect not box.overlaps(view) }
-    resize_at_random(tab, edit rng)
+    resize_to(tab, any_tall_device(edit rng))
   }
 }
 
@@ -240,7 +225,7 @@ test "however the floor is moved, it's framed and unchanged, and any spot can be
   set_time_limit(5m)
   var rng = random.new(each(0..12))
   design = any_full_design(edit rng)
-  tab = open_in_any_window(design, edit rng)
+  tab = any_tall_device(edit rng).open(address: link_to(design))
   tab.click("Move")
   saved = saved_design(tab)
   var sight = take_step(tab, :zoom_in, look(tab), edit rng)
@@ -264,7 +249,7 @@ test "however the floor is moved, it's framed and unchanged, and any spot can be
   spot = spots[rng.below(spots.size)]
   fetch(tab, spot)
   tab.click(brush)
-  at = look(tab).pixel_of(F64(spot.x), F64(spot.y))
+  at = look(tab).view_point(F64(spot.x), F64(spot.y))
   tab.finger_down(frame, at.x, at.y)
   tab.finger_up()
   expect saved_design(tab) == design.painted(spot, mark)
@@ -276,14 +261,14 @@ test "whatever moves the floor while a brush is down, the design is left as it w
   set_time_limit(2m)
   nudge = each(Nudge.all)
   var rng = random.new(Int(nudge))
-  tab = open_on(:desktop, link_to(full(Grid { columns: 5, rows: 25 })))
+  tab = desktop.open(address: link_to(full(Grid { columns: 5, rows: 25 })))
   saved = saved_design(tab)
   for brush in Brush.all {
     tab.click(brush.label)
     for _ in 0..2 { tab.click("Zoom in") }
     tab.scroll_by(frame, 0.0, 300.0)
     before = look(tab)
-    at = before.pixel_of(F64(2 * rng.below(4) - 4), F64(2 * rng.below(4) + 4))
+    at = before.view_point(F64(2 * rng.below(4) - 4), F64(2 * rng.below(4) + 4))
     tab.point_at(frame, at.x, at.y)
     tab.pointer_down()
     tab.point_at(frame, at.x + 2.0 * before.unit(), at.y)
@@ -291,7 +276,7 @@ test "whatever moves the floor while a brush is down, the design is left as it w
     match nudge {
       :wheel => tab.scroll_by(frame, 0.0, -200.0)
       :finger_beside =>
-        drag(tab, Pixel { x: 10.0, y: 100.0 }, Pixel { x: 10.0, y: 300.0 }, by_finger: true)
+        drag(tab, ViewPoint { x: 10.0, y: 100.0 }, ViewPoint { x: 10.0, y: 300.0 }, by_finger: true)
       :arrow_key => tab.press("down")
       :zoom_key => tab.press_in(frame, "-")
     }

@@ -106,3 +106,20 @@ pub fn is_inside(box: BoundingBox, outer: BoundingBox) -> Bool {
     and box.x + box.width <= outer.x + outer.width + 0.5
     and box.y + box.height <= outer.y + outer.height + 0.5
 }
+
+// What two boxes have in common, less a margin all round.
+pub fn overlap(a: BoundingBox, b: BoundingBox, margin: F64 = 0.0) -> BoundingBox {
+  (x, y) = (max(a.x, b.x) + margin, max(a.y, b.y) + margin)
+  (right, bottom) = (min(a.x + a.width, b.x + b.width), min(a.y + a.height, b.y + b.height))
+  BoundingBox { x, y, width: right - margin - x, height: bottom - margin - y }
+}
+
+// Scrolls by `down` from a place where the button can be seen, unless that loses sight of it.
+pub fn scroll_about(tab: BrowserTab, button: Str, down: F64, device: Device) {
+  tab.scroll_by(button, 0.0, down)
+  wait(1s)
+  at = middle_of(tab.bounding_box(button))
+  if not (at.is_in(device.box()) and at.is_in(tab.bounding_box(css(".panel")))) {
+    tab.hover(button)
+  }
+}

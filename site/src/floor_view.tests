@@ -1,11 +1,16 @@
 // Helpers that find the floor in its view as the browser has drawn it, and move it about.
+import random { Rng }
 import test_tabs { BoundingBox, BrowserTab, css, wait }
 import ./brush { Position }
 import ./curve { scale }
-import ./devices { WindowPoint }
+import ./design { Grid, GridSize }
+import ./devices { Device, WindowPoint, middle_of }
+import ./sketch { full }
+import ./visitor { link_to, start_rows }
 
 pub const floor = css("#floor")
 pub const frame = css(".zoomable-frame")
+pub const ring = css(".cursor")
 
 // In pixels from the top left corner of the floor's view.
 pub data ViewPoint { x: F64, y: F64 }
@@ -57,6 +62,38 @@ pub fn Sight.expect_in_middle(self, x: Int, y: Int) {
   at = @view_point(F64(x), F64(y))
   expect at.x.is_near(@middle().x, 2.0)
   expect at.y.is_near(@middle().y, 2.0)
+}
+
+// The view's very edge counts, to the nearest pixel.
+pub fn Sight.expect_in_view(self, at: ViewPoint) {
+  expect -0.5 <= at.x <= @view.width + 0.5
+  expect -0.5 <= at.y <= @view.height + 0.5
+}
+
+// The view of a small grid can be too small for the whole ring, so this looks for its middle.
+pub fn expect_cursor_in_view(tab: BrowserTab, sight: Sight) {
+  middle = middle_of(tab.bounding_box(ring))
+  sight.expect_in_view(ViewPoint { x: middle.x - sight.view.x, y: middle.y - sight.view.y })
+}
+
+pub fn open_rows(device: Device, columns: Int, rows: Int) -> BrowserTab {
+  tab = device.open()
+  start_rows(tab, "{columns} ".repeat(rows))
+  tab
+}
+
+// A full grid of any size, enlarged up to four times and moved about.
+pub fn open_any_view(device: Device, edit rng: Rng) -> BrowserTab {
+  grid = Grid { columns: GridSize(3 + rng.below(13)), rows: GridSize(3 + rng.below(13)) }
+  tab = device.open(address: link_to(full(grid)))
+  tab.set_frame_rate(10)
+  for _ in 0..rng.below(3) { tab.press_in(frame, "+") }
+  tab.scroll_by(frame, 200.0 * rng.float() - 100.0, 200.0 * rng.float() - 100.0)
+  tab
+}
+
+pub fn enlarge_twice(tab: BrowserTab) {
+  for _ in 0..2 { tab.click("Zoom in") }
 }
 
 pub fn enlarge_fully(tab: BrowserTab) {

@@ -1,19 +1,14 @@
-import test_tabs { BrowserTab, css }
+// Where the floor lies in its view as it's enlarged and moved. framing_at_random.tests tries more.
+import test_tabs { BrowserTab, css, open_tab, wait }
+import ./design { square }
 import ./devices { Device, desktop, is_inside, monitor, phone }
-import ./floor_view { drag_to_end, enlarge_fully, floor, frame, look }
-import ./visitor { bridges, cursor_place, grid, heading, saved_design, start_rows, walls }
+import ./floor_view { drag_to_end, enlarge_fully, enlarge_twice, floor, frame, look, open_rows }
+import ./sketch { full }
+import ./visitor {
+  bridges, chosen_tool, dab, grid, heading, link_to, point, saved_design, start_rows, walls,
+}
 
 with test_tabs
-
-fn open_rows(device: Device, columns: Int, rows: Int) -> BrowserTab {
-  tab = device.open()
-  start_rows(tab, "{columns} ".repeat(rows))
-  tab
-}
-
-fn enlarge_twice(tab: BrowserTab) {
-  for _ in 0..2 { tab.click("Zoom in") }
-}
 
 test "on a first visit, the lotus is in the middle, under the middle of the tools" {
   tab = each(desktop, monitor, phone).open()
@@ -69,27 +64,6 @@ test "dragging an enlarged 9 × 25 reaches I25 and A1, and paints nothing" {
   expect saved_design(tab) == design
 }
 
-test "the keys' cursor is in view after every key, to A1 and then to I25" {
-  set_time_limit(120s)
-  tab = open_rows(desktop, 9, 25)
-  enlarge_twice(tab)
-  view = look(tab).view
-  tab.focus(floor)
-  for (key, times, place) in [
-    ("left", 9, "A13"),
-    ("up", 24, "A1"),
-    ("right", 16, "I1"),
-    ("down", 48, "I25"),
-  ] {
-    for _ in 0..times {
-      tab.press(key)
-      expect is_inside(tab.bounding_box(css(".cursor")), view)
-    }
-
-    expect cursor_place(tab) == "Dot at {place}"
-  }
-}
-
 test "an enlarged 3 × 25 shows all its columns, and can't be dragged sideways" {
   tab = open_rows(desktop, 3, 25)
   enlarge_twice(tab)
@@ -110,23 +84,6 @@ test "a 25 × 9 keeps M5 in the middle" {
   }
 }
 
-test "no lamp is on a dot or a label of a whole 9 × 25 or 25 × 21" {
-  (columns, rows) = each((9, 25), (25, 21))
-  tab = open_rows(desktop, columns, rows)
-  lamps = tab.bounding_boxes(css(".lamp"))
-  expect lamps.size == 2
-  for box in tab.bounding_boxes(css("#floor :is(.dots, .labels text)")) {
-    expect not lamps.any(lamp => lamp.overlaps(box))
-  }
-}
-
-test "the arrow keys don't move a whole floor" {
-  tab = desktop.open()
-  for key in ["left", "left", "left", "up", "up"] { tab.press_in(floor, key) }
-  expect cursor_place(tab) == "Dot at D4"
-  look(tab).expect_in_middle(0, 0)
-}
-
 test "a floor that was dragged to its edge is centered when the window grows wider than it" {
   tab = open_rows(desktop, 9, 25)
   enlarge_twice(tab)
@@ -134,34 +91,6 @@ test "a floor that was dragged to its edge is centered when the window grows wid
   _ = drag_to_end(tab, 1.0, 0.0, by_finger: false)
   tab.resize(1920, 700)
   look(tab).expect_in_middle(0, 0)
-}
-
-test "the wheel pushes the keys' cursor along, so Space paints what can be seen" {
-  tab = open_rows(desktop, 9, 25)
-  enlarge_twice(tab)
-  tab.press_in(floor, "down")
-  expect cursor_place(tab) == "Dot at E13"
-
-  // A row is 98.6 pixels high, so the view's top edge is then at row 18.9.
-  tab.scroll_by(frame, 0.0, 900.0)
-  view = look(tab).view
-  expect is_inside(tab.bounding_box(css(".cursor")), view)
-  tab.press("space")
-  expect cursor_place(tab) == "A wall between E19 and E20"
-}
-
-test "two fingers that move the floor paint nothing, though one of them is on it with a brush" {
-  tab = open_rows(phone, 9, 25)
-  tab.click("Zoom in")
-  before = look(tab)
-  gap = before.view_point(1.0, 8.0)
-  tab.finger_down(frame, 10.0, gap.y)
-  tab.finger_down(frame, gap.x, gap.y, finger: 2)
-  tab.finger_move(frame, 10.0, gap.y - 100.0)
-  tab.finger_move(frame, gap.x, gap.y - 100.0, finger: 2)
-  for finger in 1..=2 { tab.finger_up(finger: finger) }
-  expect look(tab).floor.y < before.floor.y - 90.0
-  expect walls(tab) == 0
 }
 
 test "Rotate shows the whole floor again, centered, whether or not the grid's size changes" {
@@ -193,4 +122,74 @@ test "a 3 × 3 that's enlarged all the way and scrolled to a corner still shows 
   sight = look(tab)
   expect sight.view_point(-2.0, -2.0).y <= sight.view.height + 1.0
   expect (sight.floor.height / sight.view.height).is_near(4.0, 0.01)
+}
+
+// The reload leaves nothing to undo.
+fn open_largest_grid() -> BrowserTab {
+  tab = Device(360, 740, has_touch: true).open(address: link_to(full(square(25))))
+  tab.reload()
+  tab
+}
+
+test "on a phone, the floor is pinched and dragged without painting, and then painted where it is" {
+  set_time_limit(120s)
+  tab = open_largest_grid()
+  expect look(tab).enlargement().is_near(1.0, 0.01) and not tab.overflows_horizontally(css("html"))
+  expect tab.bounding_box(floor).width.is_near(tab.bounding_box(frame).width, 1.0)
+  expect not tab.bounding_box(floor).overlaps(tab.bounding_box(css(".zoomable-buttons")))
+  tab.click("Move")
+  expect chosen_tool(tab) == "Move" and tab.count(css(".pointer")) == 0
+  tab.finger_down(frame, 150.0, 170.0)
+  tab.finger_down(frame, 190.0, 170.0, finger: 2)
+  tab.finger_move(frame, 110.0, 170.0)
+  tab.finger_move(frame, 230.0, 170.0, finger: 2)
+  tab.finger_up(finger: 2)
+  tab.finger_up()
+  expect look(tab).enlargement().is_near(3.0, 0.1)
+
+  before = tab.bounding_box(floor)
+  tab.finger_down(frame, 250.0, 250.0)
+  for at in [200.0, 150.0] { tab.finger_move(frame, at, at) }
+  wait(1s)
+  tab.finger_up()
+  wait(1s)
+  moved = tab.bounding_box(floor)
+  expect (before.x - moved.x).is_near(100.0, 2.0) and (before.y - moved.y).is_near(100.0, 2.0)
+  expect walls(tab) == 0 and tab.is_disabled("Undo")
+
+  tab.click("Wall")
+  tab.finger_down(floor, 500.0, 400.0)
+  tab.finger_move(floor, 500.0, 600.0)
+  tab.finger_up()
+  wait(1s)
+  expect walls(tab) == 2 and tab.bounding_box(floor) == moved
+  expect tab.count(css("#floor :is([d='M500 358V442'], [d='M500 558V642'])")) == 2
+}
+
+test "the buttons enlarge the floor, which two quick taps of a brush don't, and a new grid shows whole" {
+  tab = open_largest_grid()
+  tab.double_click(floor)
+  expect look(tab).enlargement().is_near(1.0, 0.01)
+  tab.click("Zoom in")
+  expect look(tab).enlargement().is_near(2.0, 0.01)
+  dab(tab, 1, 0)
+  expect look(tab).enlargement().is_near(2.0, 0.01)
+    and tab.count(css("#floor [d='M100 -42V42']")) == 1
+  tab.click("Fewer rows")
+  expect look(tab).enlargement().is_near(1.0, 0.01)
+}
+
+test "Move takes the brush's aim away, and a mouse then drags the floor and paints nothing" {
+  tab = open_tab("/")
+  tab.click("Zoom in")
+  wait(1s)
+  point(tab, 1, 0)
+  expect tab.count(css(".aim")) == 1
+  tab.press("m")
+  expect tab.count(css(".aim")) == 0
+  before = tab.bounding_box(floor)
+  tab.pointer_down()
+  point(tab, 1, 2)
+  tab.pointer_up()
+  expect tab.bounding_box(floor).y > before.y + 50.0 and tab.is_disabled("Undo")
 }

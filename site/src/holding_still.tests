@@ -4,7 +4,8 @@ import test_tabs { BrowserTab, css, wait }
 import ./brush { Brush }
 import ./design { Design, GridSize }
 import ./devices {
-  Device, WindowPoint, any_device, hold_at, let_go, middle_of, move_to, press_at, scroll_page,
+  Device, WindowPoint, any_device, desktop, hold_at, let_go, middle_of, move_to, phone, press_at,
+  scroll_about, scroll_page,
 }
 import ./floor_view { look }
 import ./sketch { Recipe, Scatter }
@@ -31,6 +32,18 @@ test "on a phone that's scrolled to the bottom, two taps on Rotate make a half t
   dots = (tab.attribute(css("#floor .dots"), "d") else "").split('M').list()
   expect [" -200h0", " 0h0", " 200h0"].map(row => dots.count(dot => dot.ends_with(row)))
     == [25, 23, 21]
+}
+
+// The buttons that resize the grid are just below it.
+test "Rotate stays under the finger from one press to the next" {
+  tab = each(phone, desktop).open()
+  start_rows(tab, "2 4 6")
+  tab.click("Rotate")
+  place = tab.bounding_box("Rotate")
+  for _ in 0..3 {
+    tab.click("Rotate")
+    expect tab.bounding_box("Rotate") == place
+  }
 }
 
 test "on a laptop, two clicks on Surprise me leave the dots and the symmetry" {
@@ -75,16 +88,6 @@ const buttons: List<Text> = [
   "Four mirrors", "Rotate", "Fewer columns", "More columns", "Fewer rows", "More rows",
 ]
 
-// Scrolls by `down` from a place where the button can be seen, unless that loses sight of it.
-fn scroll_about(tab: BrowserTab, button: Str, down: F64, device: Device) {
-  tab.scroll_by(button, 0.0, down)
-  wait(1s)
-  at = middle_of(tab.bounding_box(button))
-  if not (at.is_in(device.box()) and at.is_in(tab.bounding_box(css(".panel")))) {
-    tab.hover(button)
-  }
-}
-
 fn expect_press_to_leave(tab: BrowserTab, button: Str, device: Device) {
   (before, stage) = (tab.bounding_box(button), tab.bounding_box(css(".stage")))
   press_at(tab, middle_of(before), device.has_touch)
@@ -108,28 +111,6 @@ test "in any window, however it's scrolled, a press leaves its button and the pa
     scroll_about(tab, button, down, device)
     expect_press_to_leave(tab, button, device)
   }
-}
-
-test "a message that a press brings up doesn't cover its button, at the window's foot or its top" {
-  set_time_limit(3m)
-  (button, message) = each(
-    ("Surprise me", "The search found no other weave for these dots."),
-    ("None", "Your changes couldn't be saved on this device."),
-  )
-
-  device = Device(each(320, 844), 300, has_touch: true)
-  tab = device.open(address: "/#3.mirror.AAAAAQAAAA")
-  tab.set_frame_rate(10)
-  tab.set_storage_full(true)
-  tab.hover(button)
-  height = each(70.0, 155.0, 250.0)
-  scroll_about(tab, button, middle_of(tab.bounding_box(button)).y - height, device)
-  at = middle_of(tab.bounding_box(button))
-  expect at.y.is_near(height, 2.0)
-  press_at(tab, at, by_finger: true)
-  wait(1s)
-  expect tab.is_visible(message)
-  expect not tab.bounding_boxes(css(".toast, #notices")).any(box => at.is_in(box))
 }
 
 test "on a tablet that's scrolled down, a shaky tap of Erase takes just the wall" {

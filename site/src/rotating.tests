@@ -2,7 +2,6 @@
 import test_tabs { BrowserTab, css, open_tab, wait }
 import ./curve { barrier_data, specks }
 import ./design { Design }
-import ./devices { desktop, phone }
 import ./visitor {
   barriers, chosen_symmetry, copy_link, dab, design_key, first_suggestion, grid, heading,
   saved_design, start_pattern, start_rows,
@@ -206,16 +205,4 @@ test "four presses give back a pattern with one mirror, though there's a reload 
   }
 
   expect copy_link(tab) == link and kept(tab) == []
-}
-
-// The buttons that resize the grid are just below it.
-test "the button stays under the finger from one press to the next" {
-  tab = each(phone, desktop).open()
-  start_rows(tab, "2 4 6")
-  tab.click("Rotate")
-  place = tab.bounding_box("Rotate")
-  for _ in 0..3 {
-    tab.click("Rotate")
-    expect tab.bounding_box("Rotate") == place
-  }
 }

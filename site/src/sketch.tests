@@ -1,5 +1,5 @@
 // Helpers that tests share, to draw designs as text and to generate them.
-import random
+import random { Rng }
 import ./design { Design, Grid, GridSize, Mark, max_size, min_size, square }
 import ./grid { Spot }
 import ./symmetry { Symmetry }
@@ -98,4 +98,17 @@ pub fn every_grid() -> List<Design> {
   }
 
   designs
+}
+
+// The narrowest and the widest are where a slip shows most, so they come up often.
+fn any_side(edit rng: Rng) -> GridSize {
+  GridSize(match rng.below(4) {
+    0 => 3
+    1 => 25
+    else => 4 + rng.below(21)
+  })
+}
+
+pub fn any_full_design(edit rng: Rng) -> Design {
+  full(Grid { columns: any_side(edit rng), rows: any_side(edit rng) })
 }

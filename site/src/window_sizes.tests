@@ -1,9 +1,10 @@
-// The floor has to be large enough to paint and to follow, even on a phone that's held sideways.
+// In any window, the floor is large enough to paint and to follow, and nothing hides it.
 import random
 import test_tabs { BrowserTab, css }
-import ./devices { Device, any_device, is_inside, whole_page }
-import ./floor_view { floor, frame }
-import ./visitor { heading }
+import ./devices { Device, any_device, any_tall_device, desktop, is_inside, resize_to, whole_page }
+import ./floor_view { floor, frame, open_rows }
+import ./sketch { any_full_design }
+import ./visitor { heading, link_to }
 
 with test_tabs
 
@@ -68,4 +69,27 @@ test "an upright phone or a laptop gives the floor all the room that it has" {
     each((320, 568, 304.0), (390, 800, 374.0), (1280, 800, 640.0), (1366, 650, 490.0))
 
   expect least_across(Device(width, height, has_touch: width < height).open()) >= least
+}
+
+test "no lamp is on a dot or a label of a whole 9 × 25 or 25 × 21" {
+  (columns, rows) = each((9, 25), (25, 21))
+  tab = open_rows(desktop, columns, rows)
+  lamps = tab.bounding_boxes(css(".lamp"))
+  expect lamps.size == 2
+  for box in tab.bounding_boxes(css("#floor :is(.dots, .labels text)")) {
+    expect not lamps.any(lamp => lamp.overlaps(box))
+  }
+}
+
+// A dot or a label can be brought to any part of the view, so all of it has to be clear.
+test "no lamp or button is on the view, in any window" {
+  set_time_limit(2m)
+  var rng = random.new(0)
+  design = any_full_design(edit rng)
+  tab = any_tall_device(edit rng).open(address: link_to(design))
+  for _ in 0..60 {
+    view = tab.bounding_box(frame)
+    for box in tab.bounding_boxes(css(".lamp, button")) { expect not box.overlaps(view) }
+    resize_to(tab, any_tall_device(edit rng))
+  }
 }

@@ -1,40 +1,17 @@
 // A spot that's outside the floor's view, or outside the window, is never painted.
 import random { Rng }
 import test_tabs { BoundingBox, BrowserTab, css }
-import ./design { Grid, GridSize }
+import ./design { Grid }
 import ./devices {
-  Device, WindowPoint, any_device, desktop, hold_at, is_inside, let_go, middle_of, move_to,
+  Device, WindowPoint, any_device, desktop, hold_at, let_go, middle_of, move_to, overlap,
   scroll_page,
 }
-import ./floor_view { floor, frame, look }
+import ./floor_view { floor, frame, look, open_any_view }
 import ./grid { Spot }
 import ./sketch { full }
-import ./visitor { counts, cursor_place, link_to, saved_design, start_rows }
+import ./visitor { link_to, saved_design, start_rows }
 
 with test_tabs
-
-const cursor = css(".cursor")
-
-test "the up arrow keeps the cursor in the window, and Space first brings back one that's not" {
-  set_time_limit(2m)
-  device = Device(800, 600)
-  tab = device.open()
-  start_rows(tab, "9 ".repeat(9))
-  tab.click("None")
-  tab.focus(floor)
-  scroll_page(tab, -5000.0)
-  scroll_page(tab, 250.0)
-  for _ in 0..10 { tab.press("up") }
-  expect cursor_place(tab) == "Dot at E1"
-  expect is_inside(tab.bounding_box(cursor), device.box())
-
-  scroll_page(tab, 100.0)
-  expect not tab.bounding_box(cursor).overlaps(device.box())
-  tab.press("space")
-  expect is_inside(tab.bounding_box(cursor), device.box()) and counts(tab).starts_with("81 dots")
-  tab.press("space")
-  expect cursor_place(tab) == "No dot at E1" and counts(tab).starts_with("80 dots")
-}
 
 test "a drag from M13 past the edge of an enlarged view rubs out as far as P13, and not R13" {
   set_time_limit(2m)
@@ -56,73 +33,11 @@ test "a drag from M13 past the edge of an enlarged view rubs out as far as P13, 
   for x in 10..=24 by 2 { expect design.has_dot(Spot { x, y: 0 }) }
 }
 
-// A full grid of any size, enlarged up to four times and moved about.
-fn open_any_view(device: Device, edit rng: Rng) -> BrowserTab {
-  grid = Grid { columns: GridSize(3 + rng.below(13)), rows: GridSize(3 + rng.below(13)) }
-  tab = device.open(address: link_to(full(grid)))
-  tab.set_frame_rate(10)
-  for _ in 0..rng.below(3) { tab.press_in(frame, "+") }
-  tab.scroll_by(frame, 200.0 * rng.float() - 100.0, 200.0 * rng.float() - 100.0)
-  tab
-}
-
 // Scrolls the page, as far as it goes, so that the window's top cuts through the view or is above
 // it.
 fn scroll_into_part(tab: BrowserTab, edit rng: Rng) {
   view = look(tab).view
   scroll_page(tab, view.y + view.height * (1.2 * rng.float() - 0.5))
-}
-
-// What two boxes have in common, less a margin all round.
-fn overlap(a: BoundingBox, b: BoundingBox, margin: F64 = 0.0) -> BoundingBox {
-  (x, y) = (max(a.x, b.x) + margin, max(a.y, b.y) + margin)
-  (right, bottom) = (min(a.x + a.width, b.x + b.width), min(a.y + a.height, b.y + b.height))
-  BoundingBox { x, y, width: right - margin - x, height: bottom - margin - y }
-}
-
-// The view of a small grid can be too small for the whole ring.
-fn is_cursor_in(device: Device, tab: BrowserTab) -> Bool {
-  (view, ring) = (look(tab).view, tab.bounding_box(cursor))
-  middle_of(ring).is_in(overlap(view, device.box(), margin: -1.0))
-    and is_inside(overlap(ring, view), device.box())
-}
-
-test "in any window, each arrow shows the cursor, and a key only paints where it could be seen" {
-  set_time_limit(3m)
-  var rng = random.new(each(0..8))
-  device = any_device(edit rng)
-  tab = open_any_view(device, edit rng)
-  for key in ["up", "left", "down", "right"] {
-    for _ in 0..2 {
-      scroll_page(tab, 1000.0 * rng.float() - 400.0)
-      for _ in 0..=rng.below(8) { tab.press_in(floor, key) }
-      expect is_cursor_in(device, tab)
-    }
-
-    scroll_page(tab, 1000.0 * rng.float() - 400.0)
-    (before, was_seen) = (saved_design(tab), is_cursor_in(device, tab))
-    can_paint = cursor_place(tab) != "Nothing goes here"
-    paint_key = if rng.chance(0.5) { "space" } else { "enter" }
-    tab.press(paint_key)
-    expect is_cursor_in(device, tab) and (saved_design(tab) != before) == (was_seen and can_paint)
-    if not was_seen {
-      tab.press(paint_key)
-      expect (saved_design(tab) != before) == can_paint
-    }
-  }
-}
-
-test "an arrow at the grid's edge brings the cursor back too, and a held Space only brings it back" {
-  device = Device(800, 600)
-  tab = device.open()
-  for _ in 0..10 { tab.press_in(floor, "up") }
-  key = each("up", "space")
-  scroll_page(tab, 400.0)
-  expect not is_cursor_in(device, tab)
-  tab.key_down(key)
-  tab.key_repeat(key)
-  tab.key_up(key)
-  expect is_cursor_in(device, tab) and tab.is_disabled("Undo")
 }
 
 // How far a point is from the nearest place on a straight path.

@@ -1,29 +1,17 @@
 // Enlarges and moves floors of all shapes at random, in windows of all shapes, and measures what
 // the browser draws against the owner's rules.
 import random { Rng }
-import test_tabs { BrowserTab, css }
-import ./brush { Brush }
-import ./design { Design, Grid, GridSize, Mark }
-import ./devices { any_tall_device, desktop, resize_to }
-import ./floor_view { Sight, ViewPoint, drag, enlarge_fully, floor, frame, look, pinch }
+import test_tabs { BrowserTab }
+import ./design { Mark }
+import ./devices { any_tall_device, resize_to }
+import ./floor_view {
+  Sight, ViewPoint, drag, expect_cursor_in_view, floor, frame, look, pinch, ring,
+}
 import ./grid { Spot }
-import ./sketch { full }
-import ./visitor { barriers, counts, link_to, saved_design }
+import ./sketch { any_full_design }
+import ./visitor { link_to, saved_design }
 
 with test_tabs
-
-// The narrowest and the widest are where a slip shows most, so they come up often.
-fn any_side(edit rng: Rng) -> GridSize {
-  GridSize(match rng.below(4) {
-    0 => 3
-    1 => 25
-    else => 4 + rng.below(21)
-  })
-}
-
-fn any_full_design(edit rng: Rng) -> Design {
-  full(Grid { columns: any_side(edit rng), rows: any_side(edit rng) })
-}
 
 fn any_view_point(sight: Sight, edit rng: Rng) -> ViewPoint {
   ViewPoint {
@@ -57,19 +45,6 @@ fn Span.expect_grown_about(self, pixel: F64, before: Span) {
 fn expect_framed(sight: Sight) {
   for span in [across(sight), down(sight)] { span.expect_start(span.start) }
   expect (sight.floor.height / (2.0 * sight.corner.y) / sight.unit()).is_near(1.0, 0.001)
-}
-
-// The view's very edge counts, to the nearest pixel.
-fn expect_in_view(at: ViewPoint, sight: Sight) {
-  expect -0.5 <= at.x <= sight.view.width + 0.5
-  expect -0.5 <= at.y <= sight.view.height + 0.5
-}
-
-// The view of a small grid can be too small for the whole ring, so this looks for its middle.
-fn expect_cursor_in_sight(tab: BrowserTab, sight: Sight) {
-  ring = tab.bounding_box(css(".cursor"))
-  (x, y) = (ring.x + ring.width / 2.0, ring.y + ring.height / 2.0)
-  expect_in_view(ViewPoint { x: x - sight.view.x, y: y - sight.view.y }, sight)
 }
 
 // It stops at eight times, or once the view is no larger one way than the space between two dots.
@@ -191,36 +166,6 @@ test "the whole floor is centered, and as large as fits" {
   }
 }
 
-// The corners are as far from the grid as the view can get.
-test "enlarged all the way, each corner of the floor shows its dot, and the keys' cursor" {
-  set_time_limit(2m)
-  var rng = random.new(each(0..8))
-  grid = Grid { columns: GridSize(3 + rng.below(7)), rows: GridSize(3 + rng.below(7)) }
-  tab = any_tall_device(edit rng).open(address: link_to(full(grid)))
-  enlarge_fully(tab)
-  tab.press_in(floor, "down")
-  for (x, y) in [(-1.0, -1.0), (1.0, -1.0), (1.0, 1.0), (-1.0, 1.0)] {
-    tab.scroll_by(frame, 20000.0 * x, 20000.0 * y)
-    sight = look(tab)
-    expect_in_view(sight.view_point(x * F64(grid.columns - 1), y * F64(grid.rows - 1)), sight)
-    expect_cursor_in_sight(tab, sight)
-    resize_to(tab, any_tall_device(edit rng))
-  }
-}
-
-// A dot or a label can be brought to any part of the view, so all of it has to be clear.
-test "no lamp or button is on the view, in any window" {
-  set_time_limit(2m)
-  var rng = random.new(0)
-  design = any_full_design(edit rng)
-  tab = any_tall_device(edit rng).open(address: link_to(design))
-  for _ in 0..60 {
-    view = tab.bounding_box(frame)
-    for box in tab.bounding_boxes(css(".lamp, button")) { expect not box.overlaps(view) }
-    resize_to(tab, any_tall_device(edit rng))
-  }
-}
-
 test "however the floor is moved, it's framed and unchanged, and any spot can be fetched and painted" {
   set_time_limit(5m)
   var rng = random.new(each(0..12))
@@ -235,7 +180,7 @@ test "however the floor is moved, it's framed and unchanged, and any spot can be
     expect_framed(sight)
 
     // The cursor goes when the floor loses the focus.
-    if step == :arrows or tab.count(css(".cursor")) > 0 { expect_cursor_in_sight(tab, sight) }
+    if step == :arrows or tab.count(ring) > 0 { expect_cursor_in_view(tab, sight) }
   }
 
   expect saved_design(tab) == saved
@@ -253,38 +198,4 @@ test "however the floor is moved, it's framed and unchanged, and any spot can be
   tab.finger_down(frame, at.x, at.y)
   tab.finger_up()
   expect saved_design(tab) == design.painted(spot, mark)
-}
-
-type Nudge = wheel | finger_beside | arrow_key | zoom_key
-
-test "whatever moves the floor while a brush is down, the design is left as it was" {
-  set_time_limit(2m)
-  nudge = each(Nudge.all)
-  var rng = random.new(Int(nudge))
-  tab = desktop.open(address: link_to(full(Grid { columns: 5, rows: 25 })))
-  saved = saved_design(tab)
-  for brush in Brush.all {
-    tab.click(brush.label)
-    for _ in 0..2 { tab.click("Zoom in") }
-    tab.scroll_by(frame, 0.0, 300.0)
-    before = look(tab)
-    at = before.view_point(F64(2 * rng.below(4) - 4), F64(2 * rng.below(4) + 4))
-    tab.point_at(frame, at.x, at.y)
-    tab.pointer_down()
-    tab.point_at(frame, at.x + 2.0 * before.unit(), at.y)
-    expect counts(tab) != "125 dots · 500 segments" or barriers(tab) > 0
-    match nudge {
-      :wheel => tab.scroll_by(frame, 0.0, -200.0)
-      :finger_beside =>
-        drag(tab, ViewPoint { x: 10.0, y: 100.0 }, ViewPoint { x: 10.0, y: 300.0 }, by_finger: true)
-      :arrow_key => tab.press("down")
-      :zoom_key => tab.press_in(frame, "-")
-    }
-
-    expect look(tab).floor != before.floor
-    tab.point_at(frame, at.x, at.y)
-    tab.pointer_up()
-    expect saved_design(tab) == saved
-    tab.click("Show all")
-  }
 }

@@ -2,7 +2,7 @@
 import icons { Icon }
 import widgets/toasts
 import ./brush { Position, Stroke }
-import ./curve { scale }
+import ./curve { units_per_spot }
 import ./design_code { encode }
 import ./drawing { Ghosts }
 import ./loops { trace_loops }
@@ -105,7 +105,7 @@ pub view Pointers() {
     if index == @considered {
       <g class="considered"><Ghosts design={studio.settled} spot={spot} mark={suggestion.mark}/></g>
     } else if not studio.is_moving and is_one_tap(suggestion) {
-      <g class="pointer" transform="translate({spot.x * scale} {spot.y * scale})">
+      <g class="pointer" transform="translate({spot.x * units_per_spot} {spot.y * units_per_spot})">
         <circle r="36"/>
         <text>"{index + 1}"</text>
       </g>

@@ -1,7 +1,7 @@
 // Scales a design to a courtyard. Lengths on the ground are counted in ticks, the finest marks that
 // anyone would read off a tape: half a centimeter, or a quarter of an inch.
 import json { Json }
-import ./curve { radius, scale }
+import ./curve { radius, units_per_spot }
 import ./design { Design, is_orderly }
 import ./grid { Spot }
 
@@ -223,7 +223,7 @@ pub spec fn is_clear(courtyard: Courtyard, layout: Layout, dot: Spot, reach: Int
     to_border(courtyard, courtyard.width, layout.column_at(dot.x)),
     to_border(courtyard, courtyard.depth, layout.row_at(dot.y)),
   )
-  gap * 2 * scale >= 100 * reach * layout.spacing
+  gap * 2 * units_per_spot >= 100 * reach * layout.spacing
 }
 
 // How far a place along one side is from the nearer border, in hundredths of a tick.

@@ -4,12 +4,13 @@ import ./design { Design }
 import ./grid { Spot, turned }
 import ./line { Step, passage }
 
-// Drawings have this many units for each unit of a Spot, so that their numbers can be whole.
-pub const scale = 100
+// From one spot to the next is this many of a drawing's units, so that its numbers can be whole.
+pub const units_per_spot = 100
 
 // A circle of this radius, centered on a dot, just touches the four segments round it.
 pub const radius = 71
 
+// In a drawing's units, from the middle of the grid.
 pub data Point { x: Int, y: Int }
 
 // The SVG path of some steps that follow each other.
@@ -36,19 +37,19 @@ fn half(design: Design, toward: Step, is_clockwise: Bool, to: Point) -> Text {
 
 pub fn middle_point(step: Step) -> Point {
   (start, end) = (step.start(), step.end())
-  Point { x: (start.x + end.x) * scale / 2, y: (start.y + end.y) * scale / 2 }
+  Point { x: (start.x + end.x) * units_per_spot / 2, y: (start.y + end.y) * units_per_spot / 2 }
 }
 
 fn start_point(design: Design, step: Step) -> Point { end_point(design, step.reversed()) }
 
 // A line that's turned by a barrier stops short of it, on the side that it came from.
 fn end_point(design: Design, step: Step) -> Point {
-  (x, y) = (step.end().x * scale, step.end().y * scale)
-  clearance = scale - radius
+  (x, y) = (step.end().x * units_per_spot, step.end().y * units_per_spot)
+  inset = units_per_spot - radius
   match passage(design, step) {
     :cross => Point { x, y }
-    :curl => Point { x: x - step.exit.dx * clearance, y: y - step.exit.dy * clearance }
-    :glide => Point { x: x + step.entry().dx * clearance, y: y + step.entry().dy * clearance }
+    :curl => Point { x: x - step.exit.dx * inset, y: y - step.exit.dy * inset }
+    :glide => Point { x: x + step.entry().dx * inset, y: y + step.entry().dy * inset }
   }
 }
 
@@ -77,7 +78,7 @@ pub fn curve_length(design: Design, steps: [Step]) -> F64 {
 
 // The SVG path of a barrier, which is a short stroke through its gap.
 pub fn barrier_data(design: Design, gap: Spot, is_wall: Bool) -> Text {
-  (x, y) = (gap.x * scale, gap.y * scale)
+  (x, y) = (gap.x * units_per_spot, gap.y * units_per_spot)
   is_between_columns = design.beside(gap).0.y == gap.y
   reach = if is_wall { 42 } else { 62 }
   if is_between_columns == is_wall {
@@ -89,7 +90,7 @@ pub fn barrier_data(design: Design, gap: Spot, is_wall: Bool) -> Text {
 
 // One SVG path with a speck at each spot, which keeps a page of many pictures light.
 pub fn specks(spots: [Spot]) -> Text {
-  spots.map(spot => "M{spot.x * scale} {spot.y * scale}h0").join("")
+  spots.map(spot => "M{spot.x * units_per_spot} {spot.y * units_per_spot}h0").join("")
 }
 
 // Each loop's hue is a golden angle on from the last, so that neighbors in the list are far apart.

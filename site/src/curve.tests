@@ -58,7 +58,10 @@ expect Set.of(List.filled_by(625, index => "{loop_hue(index)}")).size == 625
 // The courtyard leaves just this much room for the line.
 test "no step ends further than the radius beyond the outermost dots" (recipe: Recipe) {
   design = recipe.design()
-  (xs, ys) = (design.dots().map(dot => dot.x * scale), design.dots().map(dot => dot.y * scale))
+  (xs, ys) = (
+    design.dots().map(dot => dot.x * units_per_spot),
+    design.dots().map(dot => dot.y * units_per_spot),
+  )
   (left, right) = (xs.min() else return, xs.max() else return)
   (top, bottom) = (ys.min() else return, ys.max() else return)
   for step in trace_loops(design).flat_map(found => found.steps) {

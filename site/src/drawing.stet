@@ -1,13 +1,16 @@
 // The layers that every picture of a kolam is made of. They go inside an <svg>.
-import ./curve { barrier_data, loop_hue, path_data, scale, specks }
+import ./curve { barrier_data, loop_hue, path_data, units_per_spot, specks }
 import ./design { Design, Mark }
 import ./grid { Spot }
 import ./loops { Loop }
 import ./wording { column_name, row_number }
 
-// A picture reaches from its middle to this corner, which leaves room for its labels.
+// Between the outermost dots and a picture's edge, in a Spot's units. The labels go there.
+pub const margin = 2
+
+// A picture reaches from its middle to this corner.
 pub fn far_corner(design: Design) -> Spot {
-  Spot { x: design.grid.columns + 1, y: design.grid.rows + 1 }
+  Spot { x: design.grid.columns - 1 + margin, y: design.grid.rows - 1 + margin }
 }
 
 // A picture has its grid's shape. A style sheet fits it to a box by `--shape`, which is its width
@@ -21,7 +24,8 @@ pub view Picture(design: Design, children: view(), ...svg) {
 }
 
 fn view_box(corner: Spot) -> Text {
-  "{-corner.x * scale} {-corner.y * scale} {2 * corner.x * scale} {2 * corner.y * scale}"
+  (right, bottom) = (corner.x * units_per_spot, corner.y * units_per_spot)
+  "{-right} {-bottom} {2 * right} {2 * bottom}"
 }
 
 // A kolam that's all one loop is drawn in plain rice flour.
@@ -55,20 +59,22 @@ pub view Ghosts(design: Design, spot: Spot, mark: Mark) {
     if mark is :wall | :bridge {
       <path d={barrier_data(design, twin, mark == :wall)}/>
     } else {
-      <circle cx={twin.x * scale} cy={twin.y * scale} r="36"/>
+      <circle cx={twin.x * units_per_spot} cy={twin.y * units_per_spot} r="36"/>
     }
   }
 }
 
 pub view Labels(design: Design) {
   live grid = design.grid
+  live top = -@grid.rows * units_per_spot - units_per_spot / 2
+  live left = -@grid.columns * units_per_spot - units_per_spot / 2
 
   <g class="labels" aria-hidden="true" style.--grid-size={@grid.longer_side()}>
     for x in 1 - @grid.columns..@grid.columns by 2 {
-      <text x={x * scale} y={-@grid.rows * scale - scale / 2}>{column_name(design, x)}</text>
+      <text x={x * units_per_spot} y={@top}>{column_name(design, x)}</text>
     }
     for y in 1 - @grid.rows..@grid.rows by 2 {
-      <text x={-@grid.columns * scale - scale / 2} y={y * scale}>"{row_number(design, y)}"</text>
+      <text x={@left} y={y * units_per_spot}>"{row_number(design, y)}"</text>
     }
   </g>
 }

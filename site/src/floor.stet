@@ -4,7 +4,7 @@ import extra/zoomable { Zoom, Zoomable }
 import extra/zoomable/zoom { Extent }
 import ./advice { Pointers }
 import ./brush { Position }
-import ./curve { scale, specks }
+import ./curve { units_per_spot, specks }
 import ./design { Design, Mark }
 import ./drawing { Barriers, Dots, Ghosts, Labels, Lines, Picture, far_corner }
 import ./framing { Framing }
@@ -161,7 +161,7 @@ view Surface(picked_loop: Int?, framing: Framing, shown: Zoom, on.reach: Spot) {
       <g class="aim"><Ghosts design={studio.design} spot={spot} mark={studio.brush.mark}/></g>
     }
     if @cursor_on_grid is some(spot) {
-      <circle class="cursor" cx={spot.x * scale} cy={spot.y * scale} r="52"/>
+      <circle class="cursor" cx={spot.x * units_per_spot} cy={spot.y * units_per_spot} r="52"/>
     }
   </Picture>
   <p class="sr-only" id="cursor-place" aria-live="polite">
@@ -194,8 +194,8 @@ view UnusedPlaces(design: Design) {
 }
 
 view Mirrors(design: Design) {
-  live right = design.grid.columns * scale
-  live bottom = design.grid.rows * scale
+  live right = design.grid.columns * units_per_spot
+  live bottom = design.grid.rows * units_per_spot
 
   <g class="mirrors">
     if design.symmetry is :mirror | :two_mirrors | :four_mirrors {

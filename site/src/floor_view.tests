@@ -2,7 +2,7 @@
 import random { Rng }
 import test_tabs { BoundingBox, BrowserTab, css, wait }
 import ./brush { Position }
-import ./curve { scale }
+import ./curve { units_per_spot }
 import ./design { Grid, GridSize }
 import ./devices { Device, WindowPoint, middle_of }
 import ./sketch { full }
@@ -27,7 +27,7 @@ pub fn look(tab: BrowserTab) -> Sight {
   Sight {
     view: tab.bounding_box(frame),
     floor: tab.bounding_box(floor),
-    corner: Position { x: -edges[0] / F64(scale), y: -edges[1] / F64(scale) },
+    corner: Position { x: -edges[0] / F64(units_per_spot), y: -edges[1] / F64(units_per_spot) },
   }
 }
 

@@ -2,11 +2,10 @@
 // any other Zoom just as it's given.
 import extra/gestures { Motion }
 import extra/zoomable/zoom { Extent, Zoom }
+import ./drawing { margin }
 import ./grid { Spot }
 
-// These are in a Spot's units. The margin lies between the outermost dots and the floor's edge, and
-// the clearance leaves room for the cursor's ring.
-const margin = 2
+// This is in a Spot's units, and leaves room for the cursor's ring.
 pub const clearance = 0.6
 
 const max_scale = 8.0

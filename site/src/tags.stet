@@ -1,5 +1,5 @@
 // Places the tags that number the moves in a picture, so that none hides another.
-import ./curve { Point, middle_point, scale }
+import ./curve { Point, middle_point, units_per_spot }
 import ./design { Grid }
 import ./guide { Move }
 
@@ -35,7 +35,7 @@ fn free_tag(size: Int, number: Int, move: Move, placed: [Tag]) -> Tag {
 
   var tag = choices.first_where(it => placed.all(other => are_apart(it, other))) else choices[0]
   while not placed.all(other => are_apart(tag, other)) {
-    tag.middle.y += if tag.anchor.y < 0 { scale } else { -scale }
+    tag.middle.y += if tag.anchor.y < 0 { units_per_spot } else { -units_per_spot }
   }
 
   tag

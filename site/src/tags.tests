@@ -11,7 +11,7 @@ fn expect_clear_tags(design: Design) -> Int {
     for i, tag in tags {
       expect tag.number == from + i + 1 and moves[from + i].steps.map(middle_point).has(tag.anchor)
       expect tags[..i].all(other => are_apart(tag, other))
-      expect tag.middle.y.abs() + tag.height / 2 <= (design.grid.rows + 1) * scale
+      expect tag.middle.y.abs() + tag.height / 2 <= (design.grid.rows + 1) * units_per_spot
       if tag.middle != tag.anchor { moved += 1 }
     }
   }

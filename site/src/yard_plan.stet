@@ -1,6 +1,6 @@
-// A plan of the courtyard with the kolam in it, drawn to scale.
+// A plan of the courtyard with the kolam in it, drawn to units_per_spot.
 import ./courtyard { Courtyard, Layout, Length }
-import ./curve { scale }
+import ./curve { units_per_spot }
 import ./design { Design }
 import ./drawing { Dots, Lines }
 import ./loops { trace_loops }
@@ -48,7 +48,8 @@ fn plan_length(courtyard: Courtyard, length: Length) -> F64 {
 // Moves the design's first column and row to where the layout puts them.
 fn placement(courtyard: Courtyard, layout: Layout) -> Text {
   tick = plan_length(courtyard, 1) / F64(courtyard.unit.ticks)
-  zoom = tick * F64(layout.spacing) / F64(2 * scale)
+  factor = tick * F64(layout.spacing) / F64(2 * units_per_spot)
   (left, top) = (tick * F64(layout.from_left), tick * F64(layout.from_top))
-  "translate({left} {top}) scale({zoom}) translate({-layout.extent.left * scale} {-layout.extent.top * scale})"
+  (x, y) = (layout.extent.left * units_per_spot, layout.extent.top * units_per_spot)
+  "translate({left} {top}) scale({factor}) translate({-x} {-y})"
 }

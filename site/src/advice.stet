@@ -1,7 +1,7 @@
 // The suggestions for joining loops, in the panel and on the floor.
 import icons { Icon }
 import widgets/toasts
-import ./brush { Position, Stroke }
+import ./brush { Stroke }
 import ./curve { units_per_spot }
 import ./design_code { encode }
 import ./drawing { Ghosts }
@@ -114,7 +114,6 @@ pub view Pointers() {
 }
 
 fn is_one_tap(suggestion: Suggestion) -> Bool {
-  at = Position { x: F64(suggestion.spot.x), y: F64(suggestion.spot.y) }
-  Stroke(studio.settled, studio.brush, at).draft
+  Stroke(studio.settled, studio.brush, suggestion.spot.position()).draft
     == studio.settled.painted(suggestion.spot, suggestion.mark)
 }

@@ -1,33 +1,13 @@
 // Turns a pointer's path over the floor into marks.
 import ./design { Design, Mark }
-import ./grid { Spot }
+import ./grid { Position, Spot }
+import ./sight { InSight }
 
 pub table Brush | label: Str | mark: Mark | hint: Str {
   dots          | "Dots"     | :dot       | "Tap or drag to set dots. Start on a dot to rub dots out."
   wall          | "Wall"     | :wall      | "Tap or drag between two dots. A wall turns the line back round each."
   bridge        | "Bridge"   | :bridge    | "Tap or drag between two dots. The line runs along a bridge, on both sides."
   eraser        | "Erase"    | :empty     | "Tap or drag over dots, walls and bridges to rub them out."
-}
-
-// A place on the floor in a Spot's units, which needn't be whole.
-pub data Position { x: F64, y: F64 }
-
-fn Position.distance_to(self, spot: Spot) -> F64 { (@x - F64(spot.x)).hypot(@y - F64(spot.y)) }
-
-// A rectangle of the floor.
-pub data Patch { top_left: Position, bottom_right: Position }
-
-fn Patch.has(self, x: F64, y: F64) -> Bool {
-  @top_left.x <= x <= @bottom_right.x and @top_left.y <= y <= @bottom_right.y
-}
-
-// What can be seen of the floor: all that's within each of `frames`, and under none of `covers`.
-pub data InSight { frames: List<Patch> = [], covers: List<Patch> = [] }
-
-pub fn InSight.is_covered(self, x: F64, y: F64) -> Bool { @covers.any(cover => cover.has(x, y)) }
-
-fn InSight.has(self, x: F64, y: F64) -> Bool {
-  @frames.all(frame => frame.has(x, y)) and not @is_covered(x, y)
 }
 
 // A press may be well off its target. A drag has to pass closer, or a stroke along one row of gaps
@@ -87,7 +67,7 @@ pub fn Stroke.extend(edit self, to: Position) {
   for i in 1..=count {
     share = F64(i) / F64(count)
     at = Position { x: @last.x + dx * share, y: @last.y + dy * share }
-    if not @in_sight.has(at.x, at.y) { continue }
+    if not @in_sight.has(at) { continue }
     if @brush.aim(@draft, at, reach: drag_reach) is some(spot) { @touch(spot) }
   }
 
@@ -105,7 +85,7 @@ fn Stroke.begin_drag(edit self) {
 }
 
 fn Stroke.touch(edit self, spot: Spot) {
-  if not @in_sight.has(F64(spot.x), F64(spot.y)) { return }
+  if not @in_sight.has(spot.position()) { return }
   has_mark = @draft.mark(spot) == @brush.mark
   is_rubbing_out = @is_rubbing_out else has_mark
   @is_rubbing_out = is_rubbing_out

@@ -1,6 +1,7 @@
 import random
 import ./design { square }
 import ./grid { Side }
+import ./sight { Patch }
 import ./sketch { Recipe, rectangle, sketch }
 
 fn drag(design: Design, brush: Brush, from: (F64, F64), to: (F64, F64)) -> Design {

@@ -1,17 +1,20 @@
 // The floor that the design is painted on, by a pointer or by the keys.
+import browser
 import page
 import extra/zoomable { Zoom, Zoomable }
 import extra/zoomable/zoom { Extent }
 import ./advice { Pointers }
-import ./brush { Position }
 import ./curve { units_per_spot, specks }
 import ./design { Design, Mark }
 import ./drawing { Barriers, Dots, Ghosts, Labels, Lines, Picture, far_corner }
 import ./framing { Framing }
-import ./grid { Side, Spot }
-import ./sight { floor_box, in_sight, position_at, scroll_to_cursor }
+import ./grid { Position, Side, Spot }
+import ./sight { floor_box, in_sight, nearest_in_view, position_at, scroll_needed }
 import ./studio
 import ./wording { describe_spot }
+
+// This is in a Spot's units, and leaves room for the cursor's ring.
+const clearance = 0.6
 
 // `picked_loop` is drawn in full, while the others fade.
 pub view Floor(picked_loop: Int?) {
@@ -40,7 +43,9 @@ pub view Floor(picked_loop: Int?) {
 
   fn look_at(cursor: Spot) {
     @zoom = @framing.looking_at(cursor, @zoom.scale)
-    _ = scroll_to_cursor(cursor, @framing.corner, @zoom)
+    if scroll_needed(cursor, clearance, @framing, @zoom) is some(pixels) {
+      window.scroll_by(top: pixels)
+    }
   }
 
   <Zoomable
@@ -67,7 +72,7 @@ view Surface(picked_loop: Int?, framing: Framing, shown: Zoom, on.reach: Spot) {
 
   // When the floor is moved by other means, the view's edge pushes the cursor along.
   live cursor_on_grid = if @cursor is some(spot) and studio.design.is_on_grid(spot) {
-    framing.nearest_in_view(spot, shown)
+    nearest_in_view(spot, clearance, framing, shown)
   } else {
     none
   }
@@ -121,8 +126,13 @@ view Surface(picked_loop: Int?, framing: Framing, shown: Zoom, on.reach: Spot) {
       @cursor = if studio.design.is_on_grid(next) { next } else { @cursor_on_grid }
       if @cursor is some(spot) { on.reach(spot) }
     } else if event.key is " " | "Enter" and @cursor_on_grid is some(spot) {
-      @is_key_spent = scroll_to_cursor(spot, @corner, shown) or (event.repeat and @is_key_spent)
-      if not @is_key_spent and not in_sight(@corner).is_covered(F64(spot.x), F64(spot.y)) {
+      if not event.repeat { @is_key_spent = false }
+      if scroll_needed(spot, clearance, framing, shown) is some(pixels) {
+        window.scroll_by(top: pixels)
+        @is_key_spent = true
+      }
+
+      if not @is_key_spent and not in_sight(@corner).is_covered(spot.position()) {
         studio.change_to(studio.settled.painted(spot, next_mark(studio.settled, spot)))
       }
     } else {

@@ -1,10 +1,10 @@
 // Helpers that find the floor in its view as the browser has drawn it, and move it about.
 import random { Rng }
 import test_tabs { BoundingBox, BrowserTab, css, wait }
-import ./brush { Position }
 import ./curve { units_per_spot }
 import ./design { Grid, GridSize }
 import ./devices { Device, WindowPoint, middle_of }
+import ./grid { Position }
 import ./sketch { full }
 import ./visitor { link_to, start_rows }
 

@@ -3,10 +3,7 @@
 import extra/gestures { Motion }
 import extra/zoomable/zoom { Extent, Zoom }
 import ./drawing { margin }
-import ./grid { Spot }
-
-// This is in a Spot's units, and leaves room for the cursor's ring.
-pub const clearance = 0.6
+import ./grid { Position, Spot }
 
 const max_scale = 8.0
 
@@ -14,15 +11,18 @@ const max_scale = 8.0
 // floor when it's shown whole.
 pub data Framing { corner: Spot, across: Extent, down: Extent }
 
-// How much of the floor the view takes in one way, in a Spot's units.
-fn view_size(edge: Int, extent: Extent, scale: F64) -> F64 {
-  F64(2 * edge) * extent.frame / (extent.picture * scale)
+// How much of the floor the view takes in, across and down, in a Spot's units.
+pub fn Framing.view_size(self, scale: F64) -> (F64, F64) {
+  (
+    F64(2 * @corner.x) * @across.frame / (@across.picture * scale),
+    F64(2 * @corner.y) * @down.frame / (@down.picture * scale),
+  )
 }
 
 // A small grid stops short, or the view could hold nothing but its margin.
 pub fn Framing.largest_scale(self) -> F64 {
-  narrowest = min(view_size(@corner.x, @across, 1.0), view_size(@corner.y, @down, 1.0))
-  min(narrowest / F64(margin), max_scale)
+  (width, height) = @view_size(1.0)
+  min(min(width, height) / F64(margin), max_scale)
 }
 
 // The nearest Zoom at which the floor, each way, is centered or covers the view.
@@ -31,27 +31,15 @@ pub fn Framing.settled(self, take wanted: Zoom) -> Zoom {
   wanted
 }
 
+// The place on the floor that's in the middle of the view. A Zoom measures that from 0 at one edge
+// to 1 at the other.
+pub fn Framing.middle(self, zoom: Zoom) -> Position {
+  Position { x: (2.0 * zoom.x - 1.0) * F64(@corner.x), y: (2.0 * zoom.y - 1.0) * F64(@corner.y) }
+}
+
 // Puts a spot as near the middle of the view as the floor's edges allow.
 pub fn Framing.looking_at(self, spot: Spot, scale: F64) -> Zoom {
   x = F64(@corner.x + spot.x) / F64(2 * @corner.x)
   y = F64(@corner.y + spot.y) / F64(2 * @corner.y)
   @settled(Zoom.new(scale: scale, x: x, y: y))
-}
-
-// The spot itself if it's well in view, or else the nearest on the grid that is.
-pub fn Framing.nearest_in_view(self, spot: Spot, shown: Zoom) -> Spot {
-  Spot {
-    x: nearest_line(spot.x, @corner.x, shown.x, view_size(@corner.x, @across, shown.scale)),
-    y: nearest_line(spot.y, @corner.y, shown.y, view_size(@corner.y, @down, shown.scale)),
-  }
-}
-
-fn nearest_line(line: Int, edge: Int, middle: F64, size: F64) -> Int {
-  center = (2.0 * middle - 1.0) * F64(edge)
-
-  // Where the view is too small for the ring, the line that's nearest its center has to do.
-  reach = max(size / 2.0 - clearance, 0.5)
-  first = (center - reach).ceil().to_int_clamped(margin - edge, edge - margin)
-  last = (center + reach).floor().to_int_clamped(margin - edge, edge - margin)
-  min(max(line, first), last)
 }

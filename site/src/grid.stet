@@ -30,3 +30,10 @@ pub fn Spot.moved(self, side: Side, moves: Int = 1) -> Spot {
 
 // Where a quarter turn clockwise about the middle carries this spot.
 pub fn Spot.rotated(self) -> Spot { Spot { x: -@y, y: @x } }
+
+// A place on the floor in a Spot's units, which needn't be whole.
+pub data Position { x: F64, y: F64 }
+
+pub fn Spot.position(self) -> Position { Position { x: F64(@x), y: F64(@y) } }
+
+pub fn Position.distance_to(self, spot: Spot) -> F64 { (@x - F64(spot.x)).hypot(@y - F64(spot.y)) }

@@ -4,12 +4,14 @@ import json
 import storage
 import extra/undo
 import widgets/toasts
-import ./brush { Brush, InSight, Position, Stroke }
+import ./brush { Brush, Stroke }
 import ./design { Design }
 import ./design_code { decode, encode }
+import ./grid { Position }
 import ./loops { trace_loops }
 import ./patterns { first_design, is_ready_made }
 import ./shelf { Shelf }
+import ./sight { InSight }
 
 live saved_code =
   storage.slot("kolam-design", "", from_text: read_code, on.outside_change: forget_history())

@@ -24,7 +24,7 @@
 .unused { stroke: var(--flour); stroke-width: 14; opacity: 0.2 }
 .mirrors { stroke: var(--turmeric); stroke-width: 4; stroke-dasharray: 4 22; opacity: 0.45 }
 .aim { fill: none; stroke: var(--flour); stroke-width: 12; opacity: 0.55 }
-.cursor { fill: none; stroke: var(--turmeric); stroke-width: 10 }
+.cursor { fill: none; stroke: var(--turmeric) }
 .brush-icon { width: 1.15rem; stroke: currentColor }
 
 /* Zoomable centers, enlarges and stops the box round the floor, so that box has to be just the

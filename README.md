@@ -175,9 +175,9 @@ These hold for every design. The files are in site/src/.
 | *Join them for me*, *Surprise me* and *Clear barriers* keep the dots, the grid and the symmetry. | weave.stet, design.stet |
 | Whatever *Join them for me* finds has fewer loops, and whatever *Surprise me* finds is another weave. Both are checked on every call. | weave.stet |
 | The guide covers each segment once. It follows each loop in turn from its start to its end, with no break, and each step is rightly marked with its loop and as first or last. | guide.stet |
-| The dots are centered in the courtyard, to half a centimeter or a quarter inch. A spacing *fits* if it leaves them half a spacing from the border. Yours is used whenever it fits, and otherwise the widest that does, and yours is reported as too wide just then. There's no room only if none fits. | courtyard.stet |
-| Every dot is inside the border. At a spacing of at least 2 cm or 1 in, so is the line's curl round it. | courtyard.stet |
-| A number is taken as a spacing just when its rule allows, and then exactly. | courtyard.stet |
+| The dots are centered in the courtyard, to half a centimeter or a quarter inch. A spacing *fits* if it leaves them half a spacing from the border. Yours is used whenever it fits, and otherwise the widest that does, and yours is reported as too wide just then. There's no room only if none fits. | layout.stet |
+| Every dot is inside the border. At a spacing of at least 2 cm or 1 in, so is the line's curl round it. | layout.stet |
+| A number is taken as a spacing just when its rule allows, and then exactly. | units.stet |
 | A change of unit rounds and refuses just as its rule says, unless it's going back to the numbers that were converted. Going there and back gives exactly the same numbers. | conversion.stet |
 | *Fill* gives the rectangle that its rule says, with two mirrors, at exactly your spacing and with every curl inside the border. It reports room left over just when two more dots would fit, and is refused just when there's no spacing or no room for 3 × 3. | fill.stet |
 | A filled courtyard is one loop. That's checked on every call, which weaves again until it is, and a test shows that this ends for all 144 sizes. | fill.stet |

@@ -6,7 +6,9 @@ import widgets/shortcuts
 import widgets/tabs
 import widgets/toasts
 import widgets/tooltips
+import ./courtyard_screen { CourtyardScreen }
 import ./design_screen { DesignScreen }
+import ./empty_floor { EmptyFloor }
 import ./gallery { Gallery }
 import ./guide_screen { GuideScreen }
 import ./help { Help }
@@ -17,7 +19,6 @@ import ./presses
 import ./sharing
 import ./sheet { PrintScreen }
 import ./studio
-import ./yard_screen { EmptyFloor, YardScreen }
 
 const config = site.Config { wasm: ["site/src/searches"] }
 
@@ -126,7 +127,7 @@ view CurrentScreen() {
 
   match @screen {
     :design => <DesignScreen on.done={show(:courtyard)}/>
-    :courtyard => <YardScreen on.set_dots={show(:design)}/>
+    :courtyard => <CourtyardScreen on.set_dots={show(:design)}/>
     :guide => <GuideScreen/>
     :print => <PrintScreen/>
   }

@@ -1,5 +1,6 @@
 // Converts a courtyard between meters and feet.
-import ./courtyard { Courtyard, Dimension, Hundredths, Length, Lengths, Spacing, Unit }
+import ./courtyard { Courtyard, Dimension, Lengths }
+import ./units { Hundredths, Length, Spacing, Unit }
 
 // A unit's length, in tenths of a millimeter.
 table size(unit: Unit) -> Int {

@@ -1,13 +1,13 @@
 // Makes a kolam of the courtyard's own shape, at the spacing that was chosen.
 import random
-import ./courtyard {
-  Courtyard, Extent, Length, Spacing, fits, fits_with_its_grid, is_clear, place_dots,
-}
+import ./courtyard { Courtyard }
 import ./curve { radius }
 import ./design { Design, Grid, GridSize, max_size, min_size }
 import ./grid { Spot }
+import ./layout { Extent, fits, fits_with_its_grid, is_clear, place_dots }
 import ./loops { trace_loops }
 import ./row_counts { Count, design_from_rows }
+import ./units { Length, Spacing }
 import ./weave { weave_walls }
 
 pub type Refusal = no_spacing | too_little_room

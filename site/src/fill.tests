@@ -1,5 +1,5 @@
-import ./courtyard { Hundredths }
 import ./design_code { encode }
+import ./units { Hundredths }
 
 fn size_at(centimeters: F64, width: Length = 4, depth: Length = 3.5) -> Text {
   spacing = Spacing((2.0 * centimeters).to_int() else panic("it's no number"))

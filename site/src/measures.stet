@@ -1,11 +1,12 @@
 // The figures that someone needs on the day: the dots in each row, where they go, and how much
 // flour the line takes.
 import fields
-import ./courtyard { Layout, Unit }
 import ./curve { curve_length }
 import ./design { Design }
 import ./grid { Spot }
+import ./layout { Layout }
 import ./loops { trace_loops }
+import ./units { Unit }
 import ./wording { column_name, row_number }
 
 // A guess for a line about as wide as a finger. Hands differ.

@@ -1,5 +1,6 @@
+import ./courtyard { Courtyard }
 import ./design { Grid, square }
-import ./courtyard { Courtyard, Extent, extent_of, lay_out, place_dots }
+import ./layout { Extent, extent_of, lay_out, place_dots }
 import ./sketch { Recipe, every_grid, sketch }
 
 expect [0.1, 5.0, 5.1, 95.1, 100.1].map(flour_weight)

@@ -1,14 +1,14 @@
 // The sheet to print and take to the courtyard.
 import icons { Icon }
+import ./courtyard_state { Field }
 import ./drawing { Dots, Labels, Lines, Picture }
+import ./figures { DotTable, Figures }
 import ./guide { moves_per_picture }
 import ./measures { dot_rows }
 import ./player
 import ./progress { Progress }
 import ./studio
 import ./wording { describe_move }
-import ./yard { Field }
-import ./yard_screen { DotTable, Figures }
 
 pub view PrintScreen() {
   live grid = studio.settled.grid
@@ -43,7 +43,7 @@ pub view PrintScreen() {
 
 view Overview() {
   live design = studio.settled
-  live courtyard = yard.courtyard
+  live courtyard = courtyard_state.courtyard
   live counts = dot_rows(@design, @courtyard.unit, none).map(row => "{row.count}")
 
   <header class="overview">
@@ -60,7 +60,7 @@ view Overview() {
         "for a courtyard of {@courtyard.width} × {@courtyard.depth} {@courtyard.unit.symbol}."
       </p>
       <RefusedEntries/>
-      if yard.layout is none {
+      if courtyard_state.layout is none {
         <p class="alert warning">
           "There’s no room for the dots there, so this sheet has no measurements."
         </p>
@@ -71,20 +71,21 @@ view Overview() {
 }
 
 view RefusedEntries() {
-  if yard.refused.is_empty() { return }
+  if courtyard_state.refused.is_empty() { return }
 
   <div class="alert warning refused">
-    for field in yard.fields.filter(it => yard.refused.has(it)) key field.noun() {
+    for field in courtyard_state.fields.filter(it => courtyard_state.refused.has(it))
+        key field.noun() {
       <p>"The entry for the {field.noun()} was refused, so this sheet uses {used_for(field)}."</p>
     }
   </div>
 }
 
 fn used_for(field: Field) -> Text {
-  unit = yard.courtyard.unit
+  unit = courtyard_state.courtyard.unit
   match field {
-    :length(dimension) => "{yard.courtyard.length(dimension)} {unit.symbol}"
-    :spacing => yard.layout.map(layout => unit.show(layout.spacing)) else "none"
+    :length(dimension) => "{courtyard_state.courtyard.length(dimension)} {unit.symbol}"
+    :spacing => courtyard_state.layout.map(layout => unit.show(layout.spacing)) else "none"
   }
 }
 

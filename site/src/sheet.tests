@@ -1,11 +1,11 @@
 import test_tabs { BrowserTab, css, open_tab }
-import ./courtyard { Unit }
 import ./curve { arrow_data, path_data }
 import ./design { Design, Grid, GridSize }
 import ./guide { plan_moves }
 import ./loops { trace_loops }
 import ./patterns { first_design }
 import ./sketch { full, rectangle }
+import ./units { Unit }
 import ./visitor { link_to, start_pattern, start_rows }
 
 with test_tabs

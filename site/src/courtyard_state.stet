@@ -1,13 +1,13 @@
-// The courtyard that was measured, the entries that were refused, and how the design lies in it.
+// The page's saved courtyard, the entries that were refused, and how the design lies in it.
 import editing { Draft }
 import storage
 import widgets/toasts
 import ./conversion { in_unit }
-import ./courtyard {
-  Courtyard, Dimension, Hundredths, Length, Unit, place_dots, spacing_passed_over,
-}
+import ./courtyard { Courtyard, Dimension }
 import ./fill { fill }
+import ./layout { place_dots, spacing_passed_over }
 import ./studio
+import ./units { Hundredths, Length, Unit }
 
 pub type Field = length(Dimension) | spacing
 

@@ -1,17 +1,22 @@
 // The screen where the design is scaled to the courtyard.
 import browser
-import extra/data_table
-import ./courtyard { Dimension, Unit }
-import ./measures { dot_rows, figures, grams_per_meter, is_cramped }
+import ./courtyard { Dimension }
+import ./courtyard_plan { CourtyardPlan }
+import ./courtyard_state { Entry, Field }
+import ./empty_floor { EmptyFloor }
+import ./figures { DotTable, Figures }
 import ./studio
-import ./yard { Entry, Field }
-import ./yard_plan { YardPlan }
+import ./units { Unit }
 
-pub view YardScreen(on.set_dots) {
+pub view CourtyardScreen(on.set_dots) {
   <div class="stage">
     <div class="canvas">
-      if yard.layout is some(layout) {
-        <YardPlan design={studio.settled} courtyard={yard.courtyard} layout={layout}/>
+      if courtyard_state.layout is some(layout) {
+        <CourtyardPlan
+          design={studio.settled}
+          courtyard={courtyard_state.courtyard}
+          layout={layout}
+        />
       } else if studio.settled.dots().is_empty() {
         <EmptyFloor on.set_dots={on.set_dots()}/>
       } else {
@@ -26,7 +31,7 @@ pub view YardScreen(on.set_dots) {
       <h2>"Your courtyard"</h2>
       <Measurements/>
     </section>
-    if yard.layout is not none {
+    if courtyard_state.layout is not none {
       <section><Figures/></section>
     }
     if not studio.settled.dots().is_empty() {
@@ -38,17 +43,13 @@ pub view YardScreen(on.set_dots) {
   </div>
 }
 
-pub view EmptyFloor(on.set_dots) {
-  <div class="empty-floor">
-    <p class="notice">"There are no dots on the floor yet."</p>
-    <button class="primary" on.click={on.set_dots()}>"Set some dots"</button>
-  </div>
-}
-
 view Measurements() {
   <div class="segmented" role="group" aria-label="Unit">
     for unit in Unit.all {
-      <button aria-pressed={unit == yard.courtyard.unit} on.click={yard.choose_unit(unit)}>
+      <button
+        aria-pressed={unit == courtyard_state.courtyard.unit}
+        on.click={courtyard_state.choose_unit(unit)}
+      >
         {unit.label}
       </button>
     }
@@ -66,46 +67,46 @@ view Measurements() {
       id="fill"
       class="primary"
       on.mousedown={event.prevent_default()}
-      on.click={fill_courtyard()}
+      on.click={finish_typing_and_fill()}
     >
       "Fill the courtyard"
     </button>
   </div>
 }
 
-action fill_courtyard() {
+action finish_typing_and_fill() {
   skip if running
 
   document.active_element?.blur()
   await next_draw()
   Window.focus("fill")
-  yard.fill_courtyard()
+  courtyard_state.fill_courtyard()
 }
 
 view LengthField(field: Field) {
-  var entry = yard.entry_for(field)
+  var entry = courtyard_state.entry_for(field)
   var is_typing = false
 
-  live message =
-    yard.refused.get(field).map(refused => explain_refusal(field, refused, yard.courtyard.unit))
+  live message = courtyard_state.refused.get(field)
+    .map(refused => explain_refusal(field, refused, courtyard_state.courtyard.unit))
 
   task follow_courtyard {
     run while not @is_typing
-    restart on yard.entry_for(field)
+    restart on courtyard_state.entry_for(field)
 
-    @entry = yard.entry_for(field)
+    @entry = courtyard_state.entry_for(field)
   }
 
   fn finish_typing() {
-    if @is_typing { yard.enter(field, @entry) }
+    if @is_typing { courtyard_state.enter(field, @entry) }
     @is_typing = false
   }
 
   <div>
     <label>
       match field {
-        :length(dimension) => "{dimension.label} ({yard.courtyard.unit.symbol})"
-        :spacing => "Spacing ({yard.courtyard.unit.small_symbol})"
+        :length(dimension) => "{dimension.label} ({courtyard_state.courtyard.unit.symbol})"
+        :spacing => "Spacing ({courtyard_state.courtyard.unit.small_symbol})"
       }
       <input
         inputmode="decimal"
@@ -136,45 +137,4 @@ fn explain_refusal(field: Field, entry: Entry, unit: Unit) -> Text {
   } else {
     "Enter a length from 0 to 500."
   }
-}
-
-pub view Figures() {
-  layout = yard.layout else return
-  unit = yard.courtyard.unit
-
-  if yard.too_wide is some(chosen) {
-    <p class="alert warning too-wide" role="status">
-      "A spacing of {unit.write_spacing(chosen)} {unit.small_symbol} doesn’t fit, so this is the widest that does, {unit.show(layout.spacing)}."
-    </p>
-  }
-  <dl class="figures">
-    for figure in figures(studio.settled, unit, layout) {
-      <div><dt>{figure.label}</dt><dd>{figure.value}</dd></div>
-    }
-  </dl>
-  <small class="muted">
-    "The flour is a guess, at {grams_per_meter} g for each meter of line."
-  </small>
-  if is_cramped(unit, layout) {
-    <p class="alert warning">
-      "These dots are too close to draw between. Use fewer, or more room."
-    </p>
-  }
-}
-
-pub view DotTable() {
-  live rows = dot_rows(studio.settled, yard.courtyard.unit, yard.layout)
-  live columns = [
-    data_table.column("row", "Row", sortable: false),
-    data_table.column("count", "Dots", sortable: false),
-    data_table.column("columns", "Columns", sortable: false, cell_class: "wrap"),
-    data_table.column("from_top", "Down", sortable: false, numeric: true),
-    data_table.column("from_left", "Across", sortable: false, numeric: true),
-  ]
-  live table = data_table.table(@rows, row => "{row.row}", @columns)
-
-  <data_table.Table table={@table} label="Dots in each row" cards={false} class="dot-table"/>
-  <small class="muted">
-    "Down and Across reach each row’s first dot, from the courtyard’s far edge and its left edge."
-  </small>
 }

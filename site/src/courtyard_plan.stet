@@ -1,14 +1,16 @@
 // A plan of the courtyard with the kolam in it, drawn to units_per_spot.
-import ./courtyard { Courtyard, Layout, Length }
+import ./courtyard { Courtyard }
 import ./curve { units_per_spot }
 import ./design { Design }
 import ./drawing { Dots, Lines }
+import ./layout { Layout }
 import ./loops { trace_loops }
+import ./units { Length }
 
 // The courtyard's longer side is this many of the plan's units.
 const long_side = 1000.0
 
-pub view YardPlan(design: Design, courtyard: Courtyard, layout: Layout) {
+pub view CourtyardPlan(design: Design, courtyard: Courtyard, layout: Layout) {
   live width = plan_length(courtyard, courtyard.width)
   live depth = plan_length(courtyard, courtyard.depth)
   live border = plan_length(courtyard, courtyard.border)

@@ -2,18 +2,7 @@
 import ./courtyard { Courtyard, Dimension, Lengths }
 import ./units { Hundredths, Length, Spacing, Unit }
 
-// A unit's length, in tenths of a millimeter.
-table size(unit: Unit) -> Int {
-  :meters => 10000
-  :feet   => 3048
-}
-
-// A tick's length, in twentieths of a millimeter.
-table tick_size(unit: Unit) -> Int {
-  :meters => 100
-  :feet   => 127
-}
-
+// These two have their own numbers, so that the claims don't share a slip in Unit's.
 spec fn microns(hundredths: Int, unit: Unit) -> Int {
   if unit == :meters { 10000 * hundredths } else { 3048 * hundredths }
 }
@@ -108,9 +97,12 @@ fn convert_all(lengths: Lengths, from: Unit, to: Unit) -> Lengths? {
 }
 
 fn convert(length: Length, from: Unit, to: Unit) -> Length? {
-  Length.of(Hundredths.units((length.units * size(from) + size(to) / 2) / size(to)))
+  Length.of(Hundredths.units(divide_to_nearest(length.units * from.size, to.size)))
 }
 
 fn convert_spacing(ticks: Spacing, from: Unit, to: Unit) -> Spacing? {
-  Spacing.of((2 * Int(ticks) * tick_size(from) + tick_size(to)) / (2 * tick_size(to)))
+  Spacing.of(divide_to_nearest(Int(ticks) * from.size * to.ticks, to.size * from.ticks))
 }
+
+// Halves are rounded up.
+fn divide_to_nearest(number: Int, divisor: Int) -> Int { (2 * number + divisor) / (2 * divisor) }

@@ -1,10 +1,23 @@
+// The model has its own numbers, so that it doesn't share a slip in Unit's.
+table meters_in(unit: Unit) -> F64 {
+  :meters => 1.0
+  :feet   => 0.3048
+}
+
+table meters_in_tick(unit: Unit) -> F64 {
+  :meters => 0.005
+  :feet   => 0.00635
+}
+
+expect Unit.all.all(unit => unit.in_meters() == meters_in(unit))
+
 test "every length converts as floating point says, and comes back exactly" {
   for (from, to) in [(Unit.meters, Unit.feet), (:feet, :meters)] {
     for hundredths in 0..=50000 {
       courtyard = Courtyard { unit: from, depth: Length(Hundredths.units(hundredths)) }
 
       // The nudge keeps an exact half from being rounded down.
-      wanted = (F64(hundredths) * from.in_meters / to.in_meters + 0.000001).round()
+      wanted = (F64(hundredths) * meters_in(from) / meters_in(to) + 0.000001).round()
       there = in_unit(courtyard, to) else {
         expect wanted > 50000.0
         continue
@@ -24,8 +37,7 @@ test "every spacing converts as floating point says, and comes back exactly" {
   for (from, to, least, most) in [(Unit.meters, Unit.feet, 10, 508), (:feet, :meters, 8, 400)] {
     for ticks in least..=most {
       courtyard = Courtyard { unit: from, spacing: Spacing(ticks) }
-      meters = F64(ticks) / F64(from.ticks) * from.in_meters
-      wanted = (meters / to.in_meters * F64(to.ticks) + 0.000001).round()
+      wanted = (F64(ticks) * meters_in_tick(from) / meters_in_tick(to) + 0.000001).round()
       there = in_unit(courtyard, to) else panic("it was refused")
       expect there.spacing.map(it => F64(it)) == wanted and in_unit(there, from) == courtyard
     }

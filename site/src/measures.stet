@@ -60,7 +60,7 @@ pub fn figures(design: Design, unit: Unit, layout: Layout) -> List<Figure> {
     Figure { label: "Dot spacing", value: unit.show(layout.spacing) },
     Figure { label: "Dots span", value: "{across} × {down}" },
     Figure { label: "Length of line", value: "{length.to_fixed(1)} {unit.symbol}" },
-    Figure { label: "Rice flour", value: "about {flour_weight(length * unit.in_meters)}" },
+    Figure { label: "Rice flour", value: "about {flour_weight(length * unit.in_meters())}" },
   ]
 }
 
@@ -76,5 +76,5 @@ fn flour_weight(meters: F64) -> Text {
 
 // Fingers can't pour a line between dots that are closer than about five centimeters.
 pub fn is_cramped(unit: Unit, layout: Layout) -> Bool {
-  F64(layout.spacing) / F64(unit.ticks) * unit.in_meters < 0.05
+  F64(layout.spacing) / F64(unit.ticks) * unit.in_meters() < 0.05
 }

@@ -3,14 +3,16 @@
 // quarter of an inch.
 import json { Json }
 
-// A spacing is entered in the small unit.
-pub table Unit | label: Str | symbol: Str | ticks: Int | in_meters: F64 | small_symbol: Str
+// `size` is in tenths of a millimeter. A spacing is entered in the small unit.
+pub table Unit | label: Str | symbol: Str | size: Int | ticks: Int | small_symbol: Str
     | small_ticks: Int {
-  meters | "Meters" | "m"  | 200 | 1.0    | "cm" | 2
-  feet   | "Feet"   | "ft" | 48  | 0.3048 | "in" | 4
+  meters | "Meters" | "m"  | 10000 | 200 | "cm" | 2
+  feet   | "Feet"   | "ft" | 3048  | 48  | "in" | 4
 }
 
 pub Unit is Json
+
+pub fn Unit.in_meters(self) -> F64 { F64(@size) / F64(Unit.meters.size) }
 
 pub type Hundredths = Decimal(2)
 pub type Length = Hundredths where 0 <= it <= 500

@@ -14,7 +14,7 @@ expect Unit.all.all(unit => unit.in_meters() == meters_in(unit))
 test "every length converts as floating point says, and comes back exactly" {
   for (from, to) in [(Unit.meters, Unit.feet), (:feet, :meters)] {
     for hundredths in 0..=50000 {
-      courtyard = Courtyard { unit: from, depth: Length(Hundredths.units(hundredths)) }
+      courtyard = Courtyard(Lengths { depth: Length(Hundredths.units(hundredths)) }, unit: from)
 
       // The nudge keeps an exact half from being rounded down.
       wanted = (F64(hundredths) * meters_in(from) / meters_in(to) + 0.000001).round()
@@ -23,7 +23,7 @@ test "every length converts as floating point says, and comes back exactly" {
         continue
       }
 
-      expect F64(there.depth.units) == wanted and in_unit(there, from) == courtyard
+      expect F64(there.lengths().depth.units) == wanted and in_unit(there, from) == courtyard
     }
   }
 }
@@ -36,24 +36,25 @@ test "old lengths that don't agree with the present ones are ignored" {
 test "every spacing converts as floating point says, and comes back exactly" {
   for (from, to, least, most) in [(Unit.meters, Unit.feet, 10, 508), (:feet, :meters, 8, 400)] {
     for ticks in least..=most {
-      courtyard = Courtyard { unit: from, spacing: Spacing(ticks) }
+      courtyard = Courtyard(Lengths { spacing: Spacing(ticks) }, unit: from)
       wanted = (F64(ticks) * meters_in_tick(from) / meters_in_tick(to) + 0.000001).round()
       there = in_unit(courtyard, to) else panic("it was refused")
-      expect there.spacing.map(it => F64(it)) == wanted and in_unit(there, from) == courtyard
+      expect there.lengths().spacing.map(it => F64(it)) == wanted
+        and in_unit(there, from) == courtyard
     }
   }
 }
 
 test "changing the spacing, or any length, makes all four convert afresh" {
-  var courtyard = in_unit(Courtyard { spacing: 40 }, :feet) else panic("it was refused")
-  courtyard.choose_spacing(31)
-  expect in_unit(courtyard, :meters)?.spacing == 40
+  var courtyard = in_unit(Courtyard(Lengths { spacing: 40 }), :feet) else panic("it was refused")
+  courtyard.measure(Lengths { ..courtyard.lengths(), spacing: 31 })
+  expect in_unit(courtyard, :meters)?.lengths().spacing == 40
   if each(true, false) {
-    courtyard.measure(:width, 20)
+    courtyard.measure(Lengths { ..courtyard.lengths(), width: 20 })
   } else {
-    courtyard.choose_spacing(none)
-    courtyard.choose_spacing(31)
+    courtyard.measure(Lengths { ..courtyard.lengths(), spacing: none })
+    courtyard.measure(Lengths { ..courtyard.lengths(), spacing: 31 })
   }
 
-  expect in_unit(courtyard, :meters)?.spacing == 39
+  expect in_unit(courtyard, :meters)?.lengths().spacing == 39
 }

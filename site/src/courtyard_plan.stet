@@ -11,9 +11,10 @@ import ./units { Length }
 const long_side = 1000.0
 
 pub view CourtyardPlan(design: Design, courtyard: Courtyard, layout: Layout) {
-  live width = plan_length(courtyard, courtyard.width)
-  live depth = plan_length(courtyard, courtyard.depth)
-  live border = plan_length(courtyard, courtyard.border)
+  live lengths = courtyard.lengths()
+  live width = plan_length(courtyard, @lengths.width)
+  live depth = plan_length(courtyard, @lengths.depth)
+  live border = plan_length(courtyard, @lengths.border)
 
   <svg
     class="plan"
@@ -35,16 +36,17 @@ pub view CourtyardPlan(design: Design, courtyard: Courtyard, layout: Layout) {
     </g>
     <g class="dimensions">
       <path d="M0 -40v20m0 -10H{@width}m0 -10v20M-40 0h20m-10 0V{@depth}m-10 0h20"/>
-      <text x={@width / 2.0} y="-48">"{courtyard.width} {courtyard.unit.symbol}"</text>
+      <text x={@width / 2.0} y="-48">"{@lengths.width} {courtyard.unit.symbol}"</text>
       <text transform="translate(-48 {@depth / 2.0}) rotate(-90)">
-        "{courtyard.depth} {courtyard.unit.symbol}"
+        "{@lengths.depth} {courtyard.unit.symbol}"
       </text>
     </g>
   </svg>
 }
 
 fn plan_length(courtyard: Courtyard, length: Length) -> F64 {
-  long_side * F64(length.units) / F64(max(courtyard.width, courtyard.depth).units)
+  lengths = courtyard.lengths()
+  long_side * F64(length.units) / F64(max(lengths.width, lengths.depth).units)
 }
 
 // Moves the design's first column and row to where the layout puts them.

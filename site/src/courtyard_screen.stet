@@ -1,9 +1,9 @@
 // The screen where the design is scaled to the courtyard.
 import browser
-import ./courtyard { Dimension }
 import ./courtyard_plan { CourtyardPlan }
-import ./courtyard_state { Entry, Field }
+import ./courtyard_state
 import ./empty_floor { EmptyFloor }
+import ./entries { Field }
 import ./figures { DotTable, Figures }
 import ./studio
 import ./units { Unit }
@@ -55,7 +55,7 @@ view Measurements() {
     }
   </div>
   <div class="measurements">
-    for dimension in Dimension.all { <LengthField field={:length(dimension)}/> }
+    for field in [Field.width, :depth, :border] { <LengthField field={field}/> }
   </div>
   <small class="muted">"The border is left clear on every side, for people to walk on."</small>
   <div class="spacing">
@@ -87,8 +87,8 @@ view LengthField(field: Field) {
   var entry = courtyard_state.entry_for(field)
   var is_typing = false
 
-  live message = courtyard_state.refused.get(field)
-    .map(refused => explain_refusal(field, refused, courtyard_state.courtyard.unit))
+  live unit = courtyard_state.courtyard.unit
+  live message = courtyard_state.refused.get(field).map(it => field.explain_refusal(it, @unit))
 
   task follow_courtyard {
     run while not @is_typing
@@ -104,37 +104,20 @@ view LengthField(field: Field) {
 
   <div>
     <label>
-      match field {
-        :length(dimension) => "{dimension.label} ({courtyard_state.courtyard.unit.symbol})"
-        :spacing => "Spacing ({courtyard_state.courtyard.unit.small_symbol})"
-      }
+      "{field.label} ({field.symbol(@unit)})"
       <input
         inputmode="decimal"
-        placeholder={if field == :spacing { "Widest that fits" } else { none }}
+        placeholder={field.placeholder}
         value={edit @entry}
         aria-invalid={@message is not none}
-        aria-describedby="message-{field.noun()}"
+        aria-describedby="message-{field.name}"
         on.input={@is_typing = true}
         on.keydown.enter={finish_typing()}
         on.blur={finish_typing()}
       />
     </label>
-    <div id="message-{field.noun()}" aria-live="polite">
+    <div id="message-{field.name}" aria-live="polite">
       if @message is some(message) { <small class="field-error">{message}</small> }
     </div>
   </div>
-}
-
-fn explain_refusal(field: Field, entry: Entry, unit: Unit) -> Text {
-  if field == :spacing {
-    range = if unit == :meters { "5 to 254 cm, in halves" } else { "2 to 100 in, in quarters" }
-    return "Enter a plain number from {range}, or leave it blank."
-  }
-
-  if entry.text().is_blank() { return "This is required." }
-  if entry.value() is none {
-    "Enter a plain number such as 1.50, with at most 2 decimal places."
-  } else {
-    "Enter a length from 0 to 500."
-  }
 }

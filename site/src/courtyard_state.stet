@@ -1,24 +1,13 @@
 // The page's saved courtyard, the entries that were refused, and how the design lies in it.
-import editing { Draft }
 import storage
 import widgets/toasts
 import ./conversion { in_unit }
-import ./courtyard { Courtyard, Dimension }
+import ./courtyard { Courtyard }
+import ./entries { Entry, Field }
 import ./fill { fill }
 import ./layout { place_dots, spacing_passed_over }
 import ./studio
-import ./units { Hundredths, Length, Unit }
-
-pub type Field = length(Dimension) | spacing
-
-pub const fields: List<Field> = [:length(:width), :length(:depth), :length(:border), :spacing]
-
-pub fn Field.noun(self) -> Str {
-  if self is :length(dimension) { dimension.name } else { "spacing" }
-}
-
-// What a field holds, which needn't be a number.
-pub type Entry = Draft<Hundredths>
+import ./units { Unit }
 
 live saved = storage.slot("kolam-courtyard", Courtyard {})
 
@@ -36,40 +25,18 @@ task forget_refused {
   @refused.clear()
 }
 
-pub fn entry_for(field: Field) -> Entry {
-  if @refused.get(field) is some(entry) { return entry }
-  if field is :length(dimension) { return Entry.of(@courtyard.length(dimension)) }
-  var written = Entry.blank()
-  if @courtyard.spacing is some(ticks) {
-    editing.enter(edit written, @courtyard.unit.write_spacing(ticks))
-  }
-
-  written
-}
+pub fn entry_for(field: Field) -> Entry { @refused.get(field) else field.entry(@courtyard) }
 
 pub fn enter(field: Field, entry: Entry) {
-  is_taken = match field {
-    :length(dimension) => take_length(dimension, entry)
-    :spacing => take_spacing(entry)
+  unit = @courtyard.unit
+  if field.read(entry, unit, @courtyard) is none {
+    @refused[field] = entry
+    return
   }
 
-  if is_taken { _ = @refused.swap_remove(field) } else { @refused[field] = entry }
-}
-
-fn take_length(dimension: Dimension, entry: Entry) -> Bool {
-  length = Length.of(entry.value() else return false) else return false
-  @saved.change(it => it.measure(dimension, length))
-  true
-}
-
-fn take_spacing(entry: Entry) -> Bool {
-  unit = @courtyard.unit
-  spacing = if entry.value() is some(number) { unit.read_spacing(number) } else { none }
-  if spacing is none and not entry.text().is_blank() { return false }
-
-  // Another tab may just have changed the unit, in which these ticks would be another length.
-  @saved.change(it => if it.unit == unit { it.choose_spacing(spacing) })
-  true
+  // It's read again into the newest courtyard, which keeps what another tab has just entered.
+  @saved.change(it => if field.read(entry, unit, it) is some(lengths) { it.measure(lengths) })
+  _ = @refused.swap_remove(field)
 }
 
 pub fn choose_unit(unit: Unit) {
@@ -83,9 +50,9 @@ pub fn choose_unit(unit: Unit) {
 }
 
 pub fn fill_courtyard() {
-  if fields.first_where(field => @refused.has(field)) is some(field) {
+  if Field.all.first_where(field => @refused.has(field)) is some(field) {
     return decline(
-      "The entry for the {field.noun()} was refused. Correct it, and then fill the courtyard."
+      "The entry for the {field.name} was refused. Correct it, and then fill the courtyard."
     )
   }
 

@@ -17,7 +17,7 @@ pub data Filling { design: Design, has_room_left: Bool }
 
 // Whether a rectangle of so many dots fits at the chosen spacing.
 spec fn has_room_for(courtyard: Courtyard, columns: Int, rows: Int) -> Bool {
-  courtyard.spacing is some(spacing)
+  courtyard.lengths().spacing is some(spacing)
     and 1 <= columns <= 27
     and 1 <= rows <= 27
     and fits(courtyard, Extent { left: 0, top: 0, columns, rows }, spacing)
@@ -42,13 +42,14 @@ pub fn fill(courtyard: Courtyard) -> Filling {
   // It's laid out at exactly the chosen spacing, with the dots and their curls inside the border.
   claim if succeeds {
     place_dots(result.design, courtyard) is some(layout)
-      and courtyard.spacing == layout.spacing
+      and courtyard.lengths().spacing == layout.spacing
       and every dot in result.design.dots() { is_clear(courtyard, layout, dot, radius) }
   }
 
-  spacing = courtyard.spacing else fail Refusal.no_spacing
-  columns = most_dots(courtyard, courtyard.width, spacing)
-  rows = most_dots(courtyard, courtyard.depth, spacing)
+  lengths = courtyard.lengths()
+  spacing = lengths.spacing else fail Refusal.no_spacing
+  columns = most_dots(courtyard, lengths.width, spacing)
+  rows = most_dots(courtyard, lengths.depth, spacing)
   if min(columns, rows) < min_size { fail Refusal.too_little_room }
   grid = Grid { columns: GridSize(min(columns, max_size)), rows: GridSize(min(rows, max_size)) }
   design = woven_rectangle(grid)

@@ -1,9 +1,10 @@
+import ./courtyard { Lengths }
 import ./design_code { encode }
 import ./units { Hundredths }
 
 fn size_at(centimeters: F64, width: Length = 4, depth: Length = 3.5) -> Text {
   spacing = Spacing((2.0 * centimeters).to_int() else panic("it's no number"))
-  Filling { design, has_room_left } = fill(Courtyard { width, depth, spacing })
+  Filling { design, has_room_left } = fill(Courtyard(Lengths { width, depth, spacing }))
   "{design.grid.columns} × {design.grid.rows}{if has_room_left { ", with room left" } else { "" }}"
 }
 
@@ -24,8 +25,9 @@ test "every size is one loop, woven of crossings and walls, and the same in any 
     for rows in 3..=25 by 2 {
       (width, depth) =
         (Length(Hundredths.units(100 * columns)), Length(Hundredths.units(100 * rows)))
-      design = fill(Courtyard { width, depth, border: 0, spacing: 200 }).design
-      expect design == fill(Courtyard { unit: :feet, width, depth, border: 0, spacing: 47 }).design
+      design = fill(Courtyard(Lengths { width, depth, border: 0, spacing: 200 })).design
+      expect design
+        == fill(Courtyard(Lengths { width, depth, border: 0, spacing: 47 }, unit: :feet)).design
       expect design.dots().size == columns * rows and trace_loops(design).size == 1
       walls = design.barriers().count(gap => design.mark(gap) == :wall)
       expect walls == design.barriers().size and 2 * walls <= design.gaps().size <= 5 * walls

@@ -48,9 +48,10 @@ pub data Layout { extent: Extent, spacing: Int, from_left: Int, from_top: Int }
 
 // Each dot needs a square as wide as the spacing, and its part of the line stays inside that.
 pub spec fn fits(courtyard: Courtyard, extent: Extent, spacing: Int) -> Bool {
-  borders = 2 * courtyard.border.units * courtyard.unit.ticks
-  100 * spacing * extent.columns + borders <= courtyard.width.units * courtyard.unit.ticks
-    and 100 * spacing * extent.rows + borders <= courtyard.depth.units * courtyard.unit.ticks
+  lengths = courtyard.lengths()
+  borders = 2 * lengths.border.units * courtyard.unit.ticks
+  100 * spacing * extent.columns + borders <= lengths.width.units * courtyard.unit.ticks
+    and 100 * spacing * extent.rows + borders <= lengths.depth.units * courtyard.unit.ticks
 }
 
 spec fn is_widest(courtyard: Courtyard, extent: Extent, spacing: Int) -> Bool {
@@ -59,7 +60,7 @@ spec fn is_widest(courtyard: Courtyard, extent: Extent, spacing: Int) -> Bool {
 
 // It's the chosen spacing whenever that fits, and otherwise the widest that does.
 spec fn is_right_spacing(courtyard: Courtyard, extent: Extent, spacing: Int) -> Bool {
-  if courtyard.spacing is some(chosen) and fits(courtyard, extent, chosen) {
+  if courtyard.lengths().spacing is some(chosen) and fits(courtyard, extent, chosen) {
     spacing == chosen
   } else {
     is_widest(courtyard, extent, spacing)
@@ -71,8 +72,9 @@ pub fn widest_spacing(courtyard: Courtyard, extent: Extent) -> Int? {
   claim (result is none) == not fits(courtyard, extent, 1)
   claim if result is some(spacing) { is_widest(courtyard, extent, spacing) }
 
-  across = courtyard.room(courtyard.width) / extent.columns
-  down = courtyard.room(courtyard.depth) / extent.rows
+  lengths = courtyard.lengths()
+  across = courtyard.room(lengths.width) / extent.columns
+  down = courtyard.room(lengths.depth) / extent.rows
   spacing = min(across, down)
   if spacing >= 1 { spacing } else { none }
 }
@@ -108,7 +110,7 @@ pub fn place_dots(design: Design, courtyard: Courtyard) -> Layout? {
 
 // Dots that fit at the chosen spacing with their whole grid are laid out at that spacing.
 pub proof fn fits_with_its_grid(design: Design, courtyard: Courtyard, spacing: Spacing) {
-  require courtyard.spacing == spacing and not design.dots().is_empty()
+  require courtyard.lengths().spacing == spacing and not design.dots().is_empty()
   require fits(
     courtyard,
     Extent { left: 0, top: 0, columns: design.grid.columns, rows: design.grid.rows },
@@ -131,8 +133,8 @@ proof fn keeps_clear(courtyard: Courtyard, layout: Layout, dot: Spot) {
 // Whether everything within this reach of a dot, in a drawing's units, is inside the border.
 pub spec fn is_clear(courtyard: Courtyard, layout: Layout, dot: Spot, reach: Int) -> Bool {
   gap = min(
-    to_border(courtyard, courtyard.width, layout.column_at(dot.x)),
-    to_border(courtyard, courtyard.depth, layout.row_at(dot.y)),
+    to_border(courtyard, courtyard.lengths().width, layout.column_at(dot.x)),
+    to_border(courtyard, courtyard.lengths().depth, layout.row_at(dot.y)),
   )
   gap * 2 * units_per_spot >= 100 * reach * layout.spacing
 }
@@ -140,14 +142,15 @@ pub spec fn is_clear(courtyard: Courtyard, layout: Layout, dot: Spot, reach: Int
 // How far a place along one side is from the nearer border, in hundredths of a tick.
 spec fn to_border(courtyard: Courtyard, side: Length, at: Int) -> Int {
   ticks = courtyard.unit.ticks
-  min(100 * at, side.units * ticks - 100 * at) - courtyard.border.units * ticks
+  min(100 * at, side.units * ticks - 100 * at) - courtyard.lengths().border.units * ticks
 }
 
 spec fn is_best(courtyard: Courtyard, layout: Layout) -> Bool {
+  lengths = courtyard.lengths()
   (extent, spacing) = (layout.extent, layout.spacing)
   is_right_spacing(courtyard, extent, spacing)
-    and is_centered(courtyard, courtyard.width, layout.from_left, spacing * (extent.columns - 1))
-    and is_centered(courtyard, courtyard.depth, layout.from_top, spacing * (extent.rows - 1))
+    and is_centered(courtyard, lengths.width, layout.from_left, spacing * (extent.columns - 1))
+    and is_centered(courtyard, lengths.depth, layout.from_top, spacing * (extent.rows - 1))
 }
 
 // What's left before a span and after it differ by a tick at most.
@@ -161,24 +164,22 @@ pub fn lay_out(courtyard: Courtyard, extent: Extent) -> Layout? {
   claim (result is none) == not fits(courtyard, extent, 1)
   claim if result is some(layout) { layout.extent == extent and is_best(courtyard, layout) }
 
+  lengths = courtyard.lengths()
   widest = try widest_spacing(courtyard, extent)
-  spacing = if courtyard.spacing is some(chosen) and chosen <= widest {
-    Int(chosen)
-  } else {
-    widest
-  }
+  spacing = if lengths.spacing is some(chosen) and chosen <= widest { Int(chosen) } else { widest }
 
   Layout {
     extent,
     spacing,
-    from_left: centered(courtyard, courtyard.width, spacing * (extent.columns - 1)),
-    from_top: centered(courtyard, courtyard.depth, spacing * (extent.rows - 1)),
+    from_left: centered(courtyard, lengths.width, spacing * (extent.columns - 1)),
+    from_top: centered(courtyard, lengths.depth, spacing * (extent.rows - 1)),
   }
 }
 
 // The spacing that was chosen, if the design is laid out at another since that one is too wide.
 pub fn spacing_passed_over(design: Design, courtyard: Courtyard) -> Spacing? {
-  claim if place_dots(design, courtyard) is some(layout) and courtyard.spacing is some(chosen) {
+  claim if place_dots(design, courtyard) is some(layout)
+      and courtyard.lengths().spacing is some(chosen) {
     if fits(courtyard, layout.extent, chosen) {
       layout.spacing == chosen and result is none
     } else {
@@ -189,7 +190,7 @@ pub fn spacing_passed_over(design: Design, courtyard: Courtyard) -> Spacing? {
   }
 
   layout = try place_dots(design, courtyard)
-  if courtyard.spacing == layout.spacing { none } else { courtyard.spacing }
+  if courtyard.lengths().spacing == layout.spacing { none } else { courtyard.lengths().spacing }
 }
 
 // Where a span starts if it's in the middle of a side, to the nearest tick.

@@ -1,4 +1,4 @@
-import ./courtyard { Courtyard }
+import ./courtyard { Courtyard, Lengths }
 import ./design { Grid, square }
 import ./layout { Extent, extent_of, lay_out, place_dots }
 import ./sketch { Recipe, every_grid, sketch }
@@ -18,8 +18,10 @@ test "rows with holes, in a design that's off the grid's middle" {
 
     . . . . .
     """)
-  layout =
-    lay_out(Courtyard { width: 5, depth: 5, border: 0.5 }, extent_of(design) else panic("no dots"))
+  layout = lay_out(
+    Courtyard(Lengths { width: 5, depth: 5, border: 0.5 }),
+    extent_of(design) else panic("no dots"),
+  )
   expect dot_rows(design, :meters, layout) == [
     DotRow { row: 2, count: 3, columns: "B–C, E", from_top: "150 cm", from_left: "100 cm" },
     DotRow { row: 4, count: 3, columns: "C–E", from_top: "350 cm", from_left: "200 cm" },
@@ -64,7 +66,7 @@ test "the far corner of the largest grid is measured from the courtyard's edges"
   design = Design(square(25), :free)
     .painted(Spot { x: -24, y: -24 }, :dot)
     .painted(Spot { x: 24, y: 24 }, :dot)
-  layout = place_dots(design, Courtyard { width: 30, depth: 27, border: 1 })
+  layout = place_dots(design, Courtyard(Lengths { width: 30, depth: 27, border: 1 }))
   expect dot_rows(design, :meters, layout) == [
     DotRow { row: 1, count: 1, columns: "A", from_top: "150 cm", from_left: "300 cm" },
     DotRow { row: 25, count: 1, columns: "Y", from_top: "2550 cm", from_left: "2700 cm" },

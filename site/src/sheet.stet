@@ -1,7 +1,8 @@
 // The sheet to print and take to the courtyard.
 import icons { Icon }
-import ./courtyard_state { Field }
+import ./courtyard_state
 import ./drawing { Dots, Labels, Lines, Picture }
+import ./entries { Field }
 import ./figures { DotTable, Figures }
 import ./guide { moves_per_picture }
 import ./measures { dot_rows }
@@ -44,6 +45,7 @@ pub view PrintScreen() {
 view Overview() {
   live design = studio.settled
   live courtyard = courtyard_state.courtyard
+  live lengths = @courtyard.lengths()
   live counts = dot_rows(@design, @courtyard.unit, none).map(row => "{row.count}")
 
   <header class="overview">
@@ -57,7 +59,7 @@ view Overview() {
       <p class="row-counts">{@counts.join(" · ")}</p>
       <p>
         "{studio.loops.size.with_noun("loop", "loops")} in {player.moves.size.with_noun("step", "steps")}, "
-        "for a courtyard of {@courtyard.width} × {@courtyard.depth} {@courtyard.unit.symbol}."
+        "for a courtyard of {@lengths.width} × {@lengths.depth} {@courtyard.unit.symbol}."
       </p>
       <RefusedEntries/>
       if courtyard_state.layout is none {
@@ -74,19 +76,11 @@ view RefusedEntries() {
   if courtyard_state.refused.is_empty() { return }
 
   <div class="alert warning refused">
-    for field in courtyard_state.fields.filter(it => courtyard_state.refused.has(it))
-        key field.noun() {
-      <p>"The entry for the {field.noun()} was refused, so this sheet uses {used_for(field)}."</p>
+    for field in Field.all.filter(it => courtyard_state.refused.has(it)) {
+      used = field.length_used(courtyard_state.courtyard, courtyard_state.layout)
+      <p>"The entry for the {field.name} was refused, so this sheet uses {used}."</p>
     }
   </div>
-}
-
-fn used_for(field: Field) -> Text {
-  unit = courtyard_state.courtyard.unit
-  match field {
-    :length(dimension) => "{courtyard_state.courtyard.length(dimension)} {unit.symbol}"
-    :spacing => courtyard_state.layout.map(layout => unit.show(layout.spacing)) else "none"
-  }
 }
 
 view StepPicture(from: Int) {

@@ -1,4 +1,4 @@
-import ./courtyard { Courtyard }
+import ./courtyard { Courtyard, Lengths }
 import ./design { Grid, Mark, square }
 import ./fill { fill }
 import ./guide { plan_moves }
@@ -111,7 +111,7 @@ test "the words are enough on every grid" {
 }
 
 test "the words are enough for a filled courtyard's 900 segments" {
-  design = fill(Courtyard { width: 12, depth: 5, spacing: 90 }).design
+  design = fill(Courtyard(Lengths { width: 12, depth: 5, spacing: 90 })).design
   expect design.dots().size == 225
   draw_from_words(design)
 }

@@ -8,14 +8,15 @@ import widgets/toasts
 import widgets/tooltips
 import ./courtyard_screen { CourtyardScreen }
 import ./design_screen { DesignScreen }
+import ./double_press
 import ./empty_floor { EmptyFloor }
 import ./gallery { Gallery }
 import ./guide_screen { GuideScreen }
 import ./help { Help }
 import ./keys
+import ./messages
 import ./ornaments { Powder }
 import ./player
-import ./presses
 import ./sharing
 import ./sheet { PrintScreen }
 import ./studio
@@ -47,6 +48,11 @@ fn show(chosen: Screen) {
   @screen = chosen
 }
 
+fn listen_to_presses() {
+  double_press.listen()
+  messages.listen()
+}
+
 // The browser's own Print command should get the sheet too, whichever screen is showing.
 task show_sheet_to_printer {
   loop {
@@ -64,8 +70,8 @@ task show_sheet_to_printer {
 view Page() {
   <div
     class="app"
-    class.messages-on-top={presses.are_messages_on_top}
-    on.mount={presses.listen()}
+    class.messages-on-top={messages.are_on_top}
+    on.mount={listen_to_presses()}
     on.keydown={if @listener.press(event, @commands) is some(id) { keys.run(id) }}
   >
     <TopBar/>

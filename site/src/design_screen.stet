@@ -36,7 +36,7 @@ pub view DesignScreen(on.done) {
       <LoopCount/>
       <Advice on.done={on.done()}/>
     </div>
-    <section><BarrierButtons/></section>
+    <section class="pressed-often"><BarrierButtons/></section>
     <SymmetryPicker/>
     <GridSizer/>
   </div>

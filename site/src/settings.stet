@@ -5,7 +5,7 @@ import ./studio
 import ./symmetry { Symmetry }
 
 pub view SymmetryPicker() {
-  <section>
+  <section class="pressed-often">
     <h3>"Symmetry"</h3>
     <div class="symmetries" role="group" aria-label="Symmetry">
       for symmetry in studio.design.symmetry.choices() {
@@ -40,7 +40,7 @@ fn petals(symmetry: Symmetry) -> Text {
 pub view GridSizer() {
   live grid = studio.design.grid
 
-  <section class="sizer">
+  <section class="sizer pressed-often">
     <header>
       <h3>"Grid " <output>"{@grid.columns} × {@grid.rows}"</output></h3>
       <button

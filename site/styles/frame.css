@@ -45,6 +45,9 @@
 .panel p { margin: 0 }
 .pair { display: grid; grid-template-columns: 1fr 1fr; gap: 0.35rem }
 
+/* Messages keep the same 1rem from the window's top as from its foot (messages.stet says when they
+   move). Stet's own notice, such as that it couldn't save, takes two lines in the narrowest window,
+   or nearly 4rem. So while there's one, the toasts start at 5.5rem, just below it. */
 .messages-on-top .toasts { --toasts-inset: 1rem 1rem auto auto }
 body:has(.messages-on-top) #notices { inset-block: 1rem auto }
 body:has(#notices p) .messages-on-top .toasts { --toasts-inset: 5.5rem 1rem auto auto }

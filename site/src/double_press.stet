@@ -1,5 +1,5 @@
-// Keeps a second press off whatever the first one put under the pointer. Stet does that for the
-// second half of a double click on a control, but not for the floor or a message.
+// Keeps the second half of a double click or tap off whatever the first half uncovered. Stet does
+// that for controls, but the floor isn't one.
 import browser
 import page
 
@@ -12,11 +12,9 @@ const max_finger_slip = 40.0
 data Click { scene: Element, x: F64, y: F64 }
 
 var recent_click: Click? = none
-var is_dropping = false
 
-// Messages come up at the window's foot. They go to its top when the last click was down there, on
-// one of the buttons that are pressed again and again.
-pub var are_messages_on_top = false
+// Whether the latest press was such a second half.
+pub var is_dropping = false
 
 // The window hears each event before anything on the page does.
 pub fn listen() {
@@ -49,11 +47,7 @@ fn begin_press(event: browser.PointerEvent) {
 
 fn end_press(event: MouseEvent) {
   if @is_dropping { return drop_rest(event) }
-  target = event.target_element else return
-  @are_messages_on_top = target.closest(".findings ~ section") is not none
-    and 2.0 * event.client_y > F64(Window.size().1)
-
-  scene = target.closest("dialog, .stage") else return
+  scene = event.target_element?.closest("dialog, .stage") else return
   remember(Click { scene, x: event.client_x, y: event.client_y })
 }
 

@@ -2,6 +2,7 @@
 @import "./styles/frame.css";
 @import "./styles/drawing.css";
 @import "./styles/design.css";
+@import "./styles/window_sizes.css";
 @import "./styles/dialogs.css";
 @import "./styles/courtyard.css";
 @import "./styles/guide.css";

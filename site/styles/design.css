@@ -37,12 +37,6 @@
 .canvas .zoomable-buttons { inset: 0 0 auto auto; flex-direction: column }
 .stage:has(.zoomable) { --lamp-width: 2.75rem; --lamp-inset: 0.625rem }
 
-@media screen and (max-width: 820px) {
-  .canvas:has(> .zoomable) { height: calc(min(100vw - 1rem, 70dvh) + 2.75rem) }
-  .canvas > .zoomable { padding: 0 0 2.75rem }
-  .canvas .zoomable-buttons { inset: auto 0 0; flex-direction: row; justify-content: center }
-}
-
 .symmetries { display: grid; grid-template-columns: repeat(3, 1fr); gap: 0.35rem }
 .symmetries button { flex-direction: column; gap: 0.15rem; height: auto; padding: 0.4rem 0.2rem; font-size: 0.8rem; background: var(--raised) }
 .symmetries svg { width: 1.5rem; height: 1.5rem; fill: var(--primary-text) }
@@ -60,11 +54,6 @@
 
 /* Nor may the browser scroll to follow something that has moved inside one of these. */
 .findings, .zoomable { overflow-anchor: none }
-
-@media (pointer: coarse), (max-width: 820px), (max-height: 500px) {
-  .findings { height: 24.25rem }
-  .sizer small { height: 2lh; white-space: normal }
-}
 
 .advice { outline: none }
 :is(.advice, .sizer) header { display: flex; align-items: center; justify-content: space-between; gap: 0.5rem }

@@ -52,38 +52,7 @@
 body:has(.messages-on-top) #notices { inset-block: 1rem auto }
 body:has(#notices p) .messages-on-top .toasts { --toasts-inset: 5.5rem 1rem auto auto }
 
+/* Here the bar has no room for its buttons' words, which are left for screen readers. */
 @media screen and (max-width: 940px) {
   .actions span { position: absolute; width: 1px; overflow: hidden; clip-path: inset(50%); white-space: nowrap }
-}
-
-@media screen and (max-width: 820px) {
-  .app { display: block; height: auto; min-height: 100dvh }
-  .bar { flex-wrap: wrap; gap: 0.25rem; padding: 0.5rem 0.75rem 0 }
-  .bar h1 { gap: 0.4rem; font-size: 1.05rem }
-  .actions button { padding-inline: 0.5rem }
-  .bar [role="tablist"] { order: 1; flex-basis: 100%; justify-content: space-around; margin-block: 0 -1px }
-  .screen { display: block }
-  .stage { padding: 0.75rem 0.5rem }
-  .canvas { flex: none; height: min(100vw - 1rem, 70dvh) }
-  .hint { min-height: 2lh }
-}
-
-@media screen and (max-width: 820px), screen and (max-height: 500px) {
-  .toolbar { gap: 0.35rem }
-  .tray button { gap: 0.25rem; padding-inline: 0.5rem; font-size: 0.8rem }
-  .labels { --label-zoom: 1.5 }
-}
-
-/* On a phone that's held sideways, the kolam keeps its size and the page scrolls. The stage sets the
-   page's height, and the panel is narrower so that the tools take one row. */
-@media screen and (min-width: 821px) and (max-height: 500px) {
-  .app:has(#floor, #guide) {
-    height: auto;
-    min-height: 100dvh;
-
-    .screen { grid-template-columns: minmax(0, 1fr) 22rem }
-    .stage { gap: 0.25rem; padding-block: 0.5rem }
-    .canvas { min-height: clamp(208px, 100dvh - 128px, 272px) }
-    .panel { contain: size }
-  }
 }

@@ -7,7 +7,7 @@ import ./design_code { encode }
 import ./drawing { Ghosts }
 import ./loops { trace_loops }
 import ./obstacles { describe_obstacle }
-import ./searches { design_of }
+import ./searches { design_of, fresh_seed }
 import ./studio
 import ./suggestions { Suggestion }
 import ./wording { describe_suggestion }
@@ -23,19 +23,10 @@ fn accept(suggestion: Suggestion) {
   studio.change_to(studio.settled.painted(suggestion.spot, suggestion.mark))
 }
 
-fn fresh_seed() -> Int { Random.below(1 << 40) }
-
 fn join_all() {
   match searches.joined(encode(studio.settled), fresh_seed()) {
     some(joined) => studio.change_to(design_of(joined))
     none => toasts.show("The search found no barriers that would join these loops.")
-  }
-}
-
-pub fn weave_again() {
-  match searches.rewoven(encode(studio.settled), fresh_seed()) {
-    some(woven) => studio.change_to(design_of(woven))
-    none => toasts.show("The search found no other weave for these dots.")
   }
 }
 

@@ -1,9 +1,12 @@
 // The screen where the design is painted and its loops are joined.
 import icons { Icon }
-import ./advice { Advice, weave_again }
+import widgets/toasts
+import ./advice { Advice }
 import ./curve { loop_hue }
+import ./design_code { encode }
 import ./floor { Floor }
 import ./ornaments { Lamps }
+import ./searches { design_of, fresh_seed }
 import ./settings { GridSizer, SymmetryPicker }
 import ./studio
 import ./toolbar { Toolbar }
@@ -42,12 +45,19 @@ pub view DesignScreen(on.done) {
   </div>
 }
 
+fn surprise_me() {
+  match searches.surprise_for(encode(studio.settled), fresh_seed()) {
+    some(woven) => studio.change_to(design_of(woven))
+    none => toasts.show("The search found no other weave for these dots.")
+  }
+}
+
 view BarrierButtons() {
   <div class="pair">
     <button
       disabled={studio.settled.dots().is_empty()}
       data-tip="Weave new barriers between the same dots"
-      on.click={weave_again()}
+      on.click={surprise_me()}
     >
       <Icon name={icons.dices}/>
       "Surprise me"

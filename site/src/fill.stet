@@ -8,7 +8,7 @@ import ./layout { Extent, fits, fits_with_its_grid, is_clear, place_dots }
 import ./loops { trace_loops }
 import ./row_counts { Count, design_from_rows }
 import ./units { Length, Spacing }
-import ./weave { weave_walls }
+import ./weave { add_walls }
 
 pub type Refusal = no_spacing | too_little_room
 
@@ -77,7 +77,7 @@ fn woven_rectangle(grid: Grid) -> Design {
   dots = design_from_rows(List.filled(grid.rows, Count(grid.columns)))
   var rng = random.new(100 * Int(grid.columns) + grid.rows)
   loop {
-    woven = weave_walls(dots, edit rng)
+    woven = add_walls(dots, edit rng)
 
     // Each pattern has walls in a fifth of its gaps or more, and a weave with fewer looks bare.
     is_rich = 5 * woven.barriers().size >= woven.gaps().size

@@ -3,7 +3,7 @@ import random
 import ./design { Design, GridSize, square }
 import ./grid { Spot }
 import ./symmetry { Symmetry }
-import ./weave { reweave }
+import ./weave { best_weave }
 
 // `seed` picks the barriers. Each was chosen by eye.
 pub table Pattern | label: Str     | rows: Str                            | symmetry: Symmetry | seed: Int {
@@ -19,7 +19,7 @@ pub table Pattern | label: Str     | rows: Str                            | symm
 
 pub fn Pattern.design(self) -> Design {
   var rng = random.new(@seed)
-  reweave(@bare_dots(), edit rng)
+  best_weave(@bare_dots(), edit rng)
 }
 
 fn Pattern.bare_dots(self) -> Design {

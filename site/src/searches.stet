@@ -4,7 +4,7 @@ import random
 import ./design { Design }
 import ./design_code { decode, encode }
 import ./suggestions { Suggestion, suggest }
-import ./weave { join_loops, other_weave }
+import ./weave { different_weave, join_loops }
 
 export fn suggestions_for(code: Str) -> List<Suggestion> { suggest(design_of(code)) }
 
@@ -13,9 +13,11 @@ export fn joined(code: Str, seed: Int) -> Text? {
   encode(try join_loops(design_of(code), edit rng))
 }
 
-export fn rewoven(code: Str, seed: Int) -> Text? {
+export fn surprise_for(code: Str, seed: Int) -> Text? {
   var rng = random.new(seed)
-  encode(try other_weave(design_of(code), edit rng))
+  encode(try different_weave(design_of(code), edit rng))
 }
 
 pub fn design_of(code: Str) -> Design { decode(code) else panic("a design didn't read back") }
+
+pub fn fresh_seed() -> Int { Random.below(1 << 40) }

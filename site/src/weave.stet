@@ -70,12 +70,13 @@ fn tidied(changed: Design, original: Design) -> Design {
   tidy
 }
 
-// Other barriers for the same dots, or none if weaving keeps coming back to these.
-pub fn other_weave(design: Design, edit rng: Rng) -> Design? {
+// Surprise me gives these: other barriers for the same dots, or none if weaving keeps coming back
+// to these.
+pub fn different_weave(design: Design, edit rng: Rng) -> Design? {
   claim if result is some(woven) { woven != design and have_same_dots(woven, design) }
 
   for repeats in 0..max_repeats {
-    woven = reweave(design, edit rng)
+    woven = best_weave(design, edit rng)
 
     // Trying again mustn't give more loops than the weave that was passed over.
     is_worse = repeats > 0 and trace_loops(woven).size > trace_loops(design).size
@@ -86,21 +87,22 @@ pub fn other_weave(design: Design, edit rng: Rng) -> Design? {
 }
 
 // Barriers for the same dots, woven afresh, with as few loops as a few tries can find.
-pub fn reweave(design: Design, edit rng: Rng) -> Design {
+pub fn best_weave(design: Design, edit rng: Rng) -> Design {
   claim have_same_dots(result, design)
 
   fewest_possible = count_islands(design)
-  var best = weave_once(design, edit rng)
+  var best = scatter_and_join(design, edit rng)
   for _ in 0..3 {
     if trace_loops(best).size == fewest_possible and best != design { break }
-    rival = weave_once(design, edit rng)
+    rival = scatter_and_join(design, edit rng)
     if trace_loops(rival).size <= trace_loops(best).size { best = rival }
   }
 
   best
 }
 
-fn weave_once(design: Design, edit rng: Rng) -> Design {
+// One try at a weave. It clears the barriers, scatters walls, and joins the loops that they leave.
+fn scatter_and_join(design: Design, edit rng: Rng) -> Design {
   claim have_same_dots(result, design)
 
   var woven = design.without_barriers()
@@ -114,9 +116,10 @@ fn weave_once(design: Design, edit rng: Rng) -> Design {
   join_loops(woven, edit rng) else woven
 }
 
-// Adds walls at random, up to a third of the gaps, leaving out each that would make more loops. On
-// a large grid, that gives one loop without bridges far sooner than joining random walls does.
-pub fn weave_walls(design: Design, edit rng: Rng) -> Design {
+// Fill weaves by this. It adds walls at random, up to a third of the gaps, leaving out each that
+// would make more loops. On a large grid, that gives one loop without bridges far sooner than
+// joining random walls does.
+pub fn add_walls(design: Design, edit rng: Rng) -> Design {
   claim have_same_dots(result, design)
 
   var woven = copy design, count = trace_loops(design).size

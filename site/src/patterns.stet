@@ -2,6 +2,7 @@
 import random
 import ./design { Design, GridSize, square }
 import ./grid { Spot }
+import ./row_counts { centered_rows, read_counts }
 import ./symmetry { Symmetry }
 import ./weave { best_weave }
 
@@ -22,14 +23,10 @@ pub fn Pattern.design(self) -> Design {
   best_weave(@bare_dots(), edit rng)
 }
 
+// A pattern's grid is square, even if its rows are narrower.
 fn Pattern.bare_dots(self) -> Design {
-  counts = @rows.words().list().map(word => word.to_int() else panic("a row isn't a number"))
-  var design = Design(square(GridSize(counts.size)), @symmetry)
-  for row, count in counts {
-    for x in 1 - count..count by 2 { design.paint(Spot { x, y: 2 * row + 1 - counts.size }, :dot) }
-  }
-
-  design
+  counts = read_counts(@rows) catch _ { panic("a pattern's rows can't be read") }
+  centered_rows(counts, square(GridSize(counts.size)), @symmetry)
 }
 
 // A first visit starts with a lotus whose loops are still to be joined.

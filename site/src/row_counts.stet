@@ -1,7 +1,7 @@
 // Tradition names a kolam by the dots in each of its rows, as in "1 3 5 3 1".
 import ./design { Design, Grid, GridSize, Mark, max_size, min_size }
 import ./grid { Spot }
-import ./symmetry { Symmetry }
+import ./symmetry { Symmetry, are_twins }
 
 pub type Count = Int where 1 <= it <= max_size
 
@@ -69,23 +69,51 @@ pub fn design_from_rows(counts: [Count]) -> Design {
   }
 
   symmetry: Symmetry = if counts.reversed() == counts { :two_mirrors } else { :mirror }
+  centered_rows(counts, grid, symmetry)
+}
+
+// The rows in the middle of this grid, with whatever else the symmetry makes of them.
+pub fn centered_rows(counts: [Count], grid: Grid, symmetry: Symmetry) -> Design {
+  require grid.allows(symmetry)
+  claim result.grid == grid and result.symmetry == symmetry
+  claim every spot: Spot {
+    if is_in_rows(counts, spot) and result.is_dot_place(spot) { result.has_dot(spot) }
+  }
+
+  claim has_only_rows(result, counts)
+
   var design = Design(grid, symmetry)
-  spots = design.spots()
-  for at, spot in spots {
-    invariant every other: Spot {
-      design.mark(other) == :empty or (design.has_dot(other) and is_in_rows(counts, other))
-    }
+  for row, count in counts {
+    invariant has_only_rows(design, counts)
+    invariant has_rows_up_to(design, counts, -max_size, 2 * row + 1 - counts.size)
 
-    invariant every i in 0..at {
-      if is_in_rows(counts, spots[i]) { design.has_dot(spots[i]) }
-    }
+    y = 2 * row + 1 - counts.size
+    for x in 1 - count..count by 2 {
+      invariant has_only_rows(design, counts) and has_rows_up_to(design, counts, x, y)
 
-    if spot.y.abs() < counts.size and spot.x.abs() < counts[(spot.y + counts.size - 1) / 2] {
-      design.paint(spot, :dot)
+      design.paint(Spot { x, y }, :dot)
     }
   }
 
   design
+}
+
+// Each mark is a dot of these rows, or a twin of one.
+spec fn has_only_rows(design: Design, counts: [Count]) -> Bool {
+  every spot: Spot {
+    design.mark(spot) == :empty
+      or (design.has_dot(spot) and any twin: Spot {
+        are_twins(design.symmetry, twin, spot) and is_in_rows(counts, twin)
+      })
+  }
+}
+
+// Each of the rows' dots that's read before this place has been set, if the grid has room for it.
+spec fn has_rows_up_to(design: Design, counts: [Count], x: Int, y: Int) -> Bool {
+  every spot: Spot {
+    is_before = spot.y < y or (spot.y == y and spot.x < x)
+    if is_before and is_in_rows(counts, spot) and design.is_dot_place(spot) { design.has_dot(spot) }
+  }
 }
 
 // Too few lines for a grid get an empty one on each side.

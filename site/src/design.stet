@@ -1,5 +1,5 @@
 // A design is the dots and barriers on a grid. It always has the symmetry that was chosen.
-import ./grid { Side, Spot, turned }
+import ./grid { Side, Spot, is_read_before, turned }
 import ./symmetry { Symmetry, are_twins }
 
 part proofs/design
@@ -137,8 +137,6 @@ pub fn Design.is_gap(self, spot: Spot) -> Bool {
   (first, second) = @beside(spot)
   @has_dot(first) and @has_dot(second)
 }
-
-pub spec fn is_read_before(a: Spot, b: Spot) -> Bool { a.y < b.y or (a.y == b.y and a.x < b.x) }
 
 spec fn is_in_reading_order(spots: [Spot]) -> Bool {
   opaque

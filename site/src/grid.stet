@@ -37,3 +37,5 @@ pub data Position { x: F64, y: F64 }
 pub fn Spot.position(self) -> Position { Position { x: F64(@x), y: F64(@y) } }
 
 pub fn Position.distance_to(self, spot: Spot) -> F64 { (@x - F64(spot.x)).hypot(@y - F64(spot.y)) }
+
+pub spec fn is_read_before(a: Spot, b: Spot) -> Bool { a.y < b.y or (a.y == b.y and a.x < b.x) }

@@ -2,7 +2,6 @@ import random
 import ./design { Grid, GridSize, Mark, square }
 import ./loops { trace_loops }
 import ./sketch { Recipe, every_grid, full, rectangle, sketch }
-import ./suggestions { one_of_each }
 import ./weave { join_loops }
 
 const opening = "No single wall or bridge helps."
@@ -152,7 +151,7 @@ test "the search never gets round an obstacle" (recipe: Recipe, seed: u8) {
 // Every way to put these marks on these spots.
 fn paintings(design: Design, spots: [Spot], marks: [Mark]) -> List<Design> {
   var designs: List<Design> = [design]
-  for spot in one_of_each(design, spots) {
+  for spot in design.symmetry.one_of_each(spots) {
     designs = designs.flat_map(partial => marks.map(mark => partial.painted(spot, mark)))
   }
 

@@ -1,8 +1,6 @@
 // Finds single changes that join loops. A change is repeated at its twins, where it may part the
 // loops that it has just joined, so each one is tried out before it's offered.
-import ./design {
-  Design, Mark, have_same_dots, is_orderly, is_read_before, mark_after, twin_can_hold,
-}
+import ./design { Design, Mark, have_same_dots, is_orderly, mark_after, twin_can_hold }
 import ./grid { Side, Spot }
 import ./islands { stepping_stones }
 import ./line { Segment, Step, moves_like_light, next_step, retraces, segment_count }
@@ -10,7 +8,7 @@ import ./loops {
   Loop, is_closed, is_tracing, line_keeps_owner, owner, place_in, segment_is_owned, step_is_owned,
   times_in, times_traced, trace_loops,
 }
-import ./symmetry { Symmetry, are_twins }
+import ./symmetry { are_twins, is_first_twin }
 
 part proofs/new_dots
 part proofs/suggestions
@@ -33,29 +31,49 @@ spec fn is_honest(design: Design, suggestion: Suggestion) -> Bool {
     and not design.has_dot(suggestion.spot)
 }
 
+// Painting this mark here, with its twins, leaves at least as many loops as there are.
+spec fn joins_nothing(design: Design, spot: Spot, mark: Mark) -> Bool {
+  if trace_loops(design.painted(spot, mark)) returns traced {
+    traced.size >= trace_loops(design).size
+  }
+}
+
+// That covers adding, changing and removing one.
+spec fn no_barrier_helps(design: Design) -> Bool {
+  every gap in design.gaps() {
+    every mark: Mark { joins_nothing(design, gap, mark) }
+  }
+}
+
+spec fn no_dot_helps(design: Design) -> Bool {
+  every place in design.spots() { joins_nothing(design, place, :dot) }
+}
+
 // The changes that leave the fewest loops come first.
 pub fn suggest(design: Design) -> List<Suggestion> {
   claim every suggestion in result { is_honest(design, suggestion) }
 
-  // Something is suggested whenever adding, changing or removing one barrier could help.
-  claim if result.is_empty() {
-    every gap in design.gaps() {
-      every mark: Mark {
-        if trace_loops(design.painted(gap, mark)) returns traced {
-          traced.size >= trace_loops(design).size
-        }
-      }
-    }
-  }
-
-  // The same goes for one new dot.
+  // Something is suggested whenever one barrier could help, or one new dot.
+  claim if result.is_empty() { no_barrier_helps(design) }
   claim if result.is_empty() { no_dot_helps(design) }
+
+  var found = helpful_changes(design)
+  if found.is_empty() { found = helpful_dots(design) }
+  found.sort_by(suggestion => suggestion.loop_count)
+  found.truncate(max_suggestions)
+  found
+}
+
+// Changes that leave fewer loops, at the gaps where loops meet and the places between islands.
+fn helpful_changes(design: Design) -> List<Suggestion> {
+  claim every suggestion in result { is_honest(design, suggestion) }
+  claim if result.is_empty() { no_barrier_helps(design) }
 
   loops = trace_loops(design)
   var found = List<Suggestion>()
   meetings = meeting_places(design, loops)
   spec places = meetings
-  spots = meetings + one_of_each(design, stepping_stones(design))
+  spots = meetings + design.symmetry.one_of_each(stepping_stones(design))
   for at, spot in spots {
     invariant every suggestion in found { is_honest(design, suggestion) }
     invariant if found.is_empty() {
@@ -70,30 +88,11 @@ pub fn suggest(design: Design) -> List<Suggestion> {
 
   // If no place where loops meet has helped, no other gap can.
   prove is_tracing(design, loops)
-  prove if found.is_empty() {
-    every gap in design.gaps() {
-      every mark: Mark {
-        if trace_loops(design.painted(gap, mark)) returns traced { traced.size >= loops.size }
-      }
-    }
-  } by {
-    no_gap_helps(design, loops, places)
+  prove if found.is_empty() { no_barrier_helps(design) } by {
+    no_other_gap_helps(design, loops, places)
   }
 
-  if found.is_empty() { found = helpful_dots(design) }
-  found.sort_by(suggestion => suggestion.loop_count)
-  found.truncate(max_suggestions)
   found
-}
-
-spec fn no_dot_helps(design: Design) -> Bool {
-  every place in design.spots() { is_no_place_for_dot(design, place) }
-}
-
-spec fn is_no_place_for_dot(design: Design, place: Spot) -> Bool {
-  if trace_loops(design.painted(place, :dot)) returns traced {
-    traced.size >= trace_loops(design).size
-  }
 }
 
 // Every new dot that leaves fewer loops, with one for each set of twins.
@@ -125,7 +124,7 @@ fn joining_places(design: Design, loops: [Loop]) -> List<Spot> {
 
   owners = number_segments(design, loops)
   unused = design.spots().filter(spot => design.is_dot_place(spot) and not design.has_dot(spot))
-  places = one_of_each(design, unused)
+  places = design.symmetry.one_of_each(unused)
     .filter(place => design.symmetry.twins(place).any(twin => could_join(design, owners, twin)))
   prove every first: Spot {
     every place: Spot {
@@ -199,7 +198,7 @@ pub fn meeting_places(design: Design, loops: [Loop]) -> List<Spot> {
   claim has_every_meeting(design, loops, result)
 
   owners = number_segments(design, loops)
-  meetings = one_of_each(design, design.gaps())
+  meetings = design.symmetry.one_of_each(design.gaps())
     .filter(gap => design.symmetry.twins(gap).any(twin => is_meeting(design, owners, twin)))
   places = meetings.sorted_by(gap => gap.x * gap.x + gap.y * gap.y)
   prove every first: Spot {
@@ -270,15 +269,4 @@ fn segments_at(design: Design, gap: Spot) -> List<Segment> {
   }
 
   List.filled_by(4, i => Segment { dot: if i < 2 { first } else { second }, side: sides[i] })
-}
-
-// Keeps the first of each set of twins, since painting one paints them all.
-pub fn one_of_each(design: Design, spots: [Spot]) -> List<Spot> {
-  claim every spot: Spot {
-    result.has(spot) == (spots.has(spot) and is_first_twin(design.symmetry, spot))
-  }
-
-  spots.filter(spot => {
-    design.symmetry.twins(spot).all(twin => (spot.y, spot.x) <= (twin.y, twin.x))
-  })
 }

@@ -2,6 +2,7 @@ import random
 import ./design { GridSize, square }
 import ./islands { count_islands }
 import ./sketch { Recipe, full, rectangle, sketch }
+import ./symmetry { Symmetry }
 import ./weave { join_loops }
 
 expect suggest(Design(square(3), :free)) == []
@@ -72,7 +73,7 @@ test "two dots are joined wherever they are on the largest grid" {
 // A plain model, which tries a dot on every empty place. Gives how many last resorts there are.
 fn expect_best_dots(design: Design) -> Int {
   count = trace_loops(design).size
-  helpful = one_of_each(design, full(design.grid).dots())
+  helpful = design.symmetry.one_of_each(full(design.grid).dots())
     .filter(spot => not design.has_dot(spot))
     .map(spot => Suggestion {
       spot,

@@ -1,5 +1,5 @@
 // The symmetries that a design can be held to.
-import ./grid { Spot }
+import ./grid { Spot, is_read_before }
 
 // `mirror` stands upright, and matches left with right. `level_mirror` matches top with bottom.
 pub table Symmetry | label: Str {
@@ -73,3 +73,16 @@ pub fn Symmetry.twins(self, spot: Spot) -> List<Spot> {
 }
 
 fn at(x: Int, y: Int) -> Spot { Spot { x, y } }
+
+pub spec fn is_first_twin(symmetry: Symmetry, spot: Spot) -> Bool {
+  every twin: Spot {
+    if are_twins(symmetry, spot, twin) { not is_read_before(twin, spot) }
+  }
+}
+
+// Keeps the first of each set of twins, since painting one paints them all.
+pub fn Symmetry.one_of_each(self, spots: [Spot]) -> List<Spot> {
+  claim every spot: Spot { result.has(spot) == (spots.has(spot) and is_first_twin(self, spot)) }
+
+  spots.filter(spot => @twins(spot).all(twin => (spot.y, spot.x) <= (twin.y, twin.x)))
+}

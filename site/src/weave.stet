@@ -3,7 +3,7 @@ import random { Rng }
 import ./design { Design, Mark, have_same_dots, have_same_gaps }
 import ./islands { count_islands }
 import ./loops { trace_loops }
-import ./suggestions { meeting_places, one_of_each }
+import ./suggestions { meeting_places }
 
 // How many changes in a row may fail to join anything before the search gives up, and before it
 // starts to try bridges.
@@ -60,7 +60,7 @@ fn tidied(changed: Design, original: Design) -> Design {
 
   var tidy = copy changed
   count = trace_loops(changed).size
-  for gap in one_of_each(original, original.gaps()) {
+  for gap in original.symmetry.one_of_each(original.gaps()) {
     proof have_same_gaps(tidy, original)
     if tidy.mark(gap) == original.mark(gap) { continue }
     trial = tidy.painted(gap, original.mark(gap))
@@ -107,7 +107,7 @@ fn scatter_and_join(design: Design, edit rng: Rng) -> Design {
 
   var woven = design.without_barriers()
   density = 0.15 + 0.25 * rng.float()
-  for gap in one_of_each(design, design.gaps()) {
+  for gap in design.symmetry.one_of_each(design.gaps()) {
     invariant have_same_dots(woven, design)
 
     if rng.chance(density) { woven.paint(gap, :wall) }
@@ -123,7 +123,7 @@ pub fn add_walls(design: Design, edit rng: Rng) -> Design {
   claim have_same_dots(result, design)
 
   var woven = copy design, count = trace_loops(design).size
-  var gaps = one_of_each(design, design.gaps()), walls = 0
+  var gaps = design.symmetry.one_of_each(design.gaps()), walls = 0
   rng.shuffle(edit gaps)
   for gap in gaps {
     trial = woven.painted(gap, :wall)

@@ -110,11 +110,11 @@ proof fn no_other_dot_helps(design: Design, loops: [Loop], places: [Spot]) {
   require every place in places { trace_loops(design.painted(place, :dot)).size >= loops.size }
   claim no_dot_helps(design)
 
-  prove every place in design.spots() { is_no_place_for_dot(design, place) } by {
+  prove every place in design.spots() { joins_nothing(design, place, :dot) } by {
     has_first_twin(design, place)
     prove every first: Spot {
       if are_twins(design.symmetry, place, first) and is_first_twin(design.symmetry, first) {
-        is_no_place_for_dot(design, place)
+        joins_nothing(design, place, :dot)
       }
     } by {
       dot_is_no_help(design, loops, places, place, first)
@@ -128,7 +128,7 @@ proof fn dot_is_no_help(design: Design, loops: [Loop], places: [Spot], place: Sp
   require design.is_on_grid(place)
     and are_twins(design.symmetry, place, first)
     and is_first_twin(design.symmetry, first)
-  claim is_no_place_for_dot(design, place)
+  claim joins_nothing(design, place, :dot)
 
   spec after = design.painted(place, :dot)
   is_orderly(design)

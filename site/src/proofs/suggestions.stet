@@ -196,12 +196,6 @@ spec fn is_numbered_up_to(
   }
 }
 
-spec fn is_first_twin(symmetry: Symmetry, spot: Spot) -> Bool {
-  every twin: Spot {
-    if are_twins(symmetry, spot, twin) { not is_read_before(twin, spot) }
-  }
-}
-
 // Only one loop passes through a gap, unless the first of its twins is one of these places.
 spec fn has_every_meeting(design: Design, loops: [Loop], places: [Spot]) -> Bool {
   opaque
@@ -223,24 +217,18 @@ proof fn has_first_twin(design: Design, gap: Spot) {
   }
 }
 
-proof fn no_gap_helps(design: Design, loops: [Loop], places: [Spot]) {
+proof fn no_other_gap_helps(design: Design, loops: [Loop], places: [Spot]) {
   require identical(loops, trace_loops(design)) and has_every_meeting(design, loops, places)
   require every place in places { is_no_help(design, place, loops.size) }
-  claim every gap in design.gaps() {
-    every mark: Mark {
-      if trace_loops(design.painted(gap, mark)) returns traced { traced.size >= loops.size }
-    }
-  }
+  claim no_barrier_helps(design)
 
   prove every gap in design.gaps() {
-    every mark: Mark {
-      if trace_loops(design.painted(gap, mark)) returns traced { traced.size >= loops.size }
-    }
+    every mark: Mark { joins_nothing(design, gap, mark) }
   } by {
     has_first_twin(design, gap)
     prove every first: Spot {
       if are_twins(design.symmetry, gap, first) and is_first_twin(design.symmetry, first) {
-        if trace_loops(design.painted(gap, mark)) returns traced { traced.size >= loops.size }
+        joins_nothing(design, gap, mark)
       }
     } by {
       mark_is_no_help(design, loops, places, gap, first, mark)
@@ -261,7 +249,7 @@ proof fn mark_is_no_help(
   require design.is_gap(gap)
     and are_twins(design.symmetry, gap, first)
     and is_first_twin(design.symmetry, first)
-  claim if trace_loops(design.painted(gap, mark)) returns traced { traced.size >= loops.size }
+  claim joins_nothing(design, gap, mark)
 
   spec after = design.painted(gap, mark)
   is_orderly(design)

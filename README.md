@@ -23,6 +23,28 @@ The page is written in Stet. Run these from the project's top folder.
 
 The site has Wasm in it, so a host that sends a content policy has to use the release's policy.txt.
 
+## An example
+
+1. Press *New*, type `1 3 5 3 1` in *Row counts*, and press *Start from these rows*. The page shows 13
+   dots and 52 segments, in 3 loops.
+2. Press the first suggestion, "Add a wall between B2 and C2". The two mirrors make that four walls, and
+   the page says "One unbroken loop".
+3. Press *Fit it to your courtyard*. Leave that at 4.00 × 3.50 m with a border of 0.30 m, type `50` in
+   *Spacing (cm)*, and press Enter. The dots span 200 cm × 200 cm, and the line is 16.3 m long and takes
+   about 200 g of rice flour. *Down* and *Across* reach each row's first dot, from the far edge and the
+   left edge.
+
+   | Row | Dots | Columns | Down | Across |
+   |-|-|-|-|-|
+   | 1 | 1 | C | 75 cm | 200 cm |
+   | 2 | 3 | B–D | 125 cm | 150 cm |
+   | 3 | 5 | A–E | 175 cm | 100 cm |
+   | 4 | 3 | B–D | 225 cm | 150 cm |
+   | 5 | 1 | C | 275 cm | 200 cm |
+
+4. Open *Print*, and press *Print this sheet*. It has those figures, and "1 loop in 13 steps". The first
+   step is "Start above C1. Curl clockwise round C1 until you’re below it."
+
 ## The rules
 
 ### Grids and symmetry
@@ -34,15 +56,16 @@ The site has Wasm in it, so a host that sends a content policy has to use the re
 - *Quarter turn* and *Four mirrors* need a square grid. On an oblong one they can't be chosen and aren't
   advised, and while either is chosen, columns and rows change together.
 - *Rotate* turns the kolam and its grid a quarter clockwise, as one step of Undo, and four presses give
-  back the same design. The labels and the courtyard don't turn, and nothing joins the earlier kolams.
-  If the design would be just the same, the press does nothing.
+  back the same design. The labels don't turn, the courtyard stays as it was entered, and nothing joins
+  the earlier kolams. If the design would be just the same, the press does nothing.
 - *Rotate* turns a *Mirror* too, so that the top matches the bottom. That counts as a change even if
   every mark looks the same, and the setting keeps its name.
 
 ### Joining loops
 
+- Pressing a suggestion, or tapping its number on the floor, makes just that change.
 - If no barrier helps and no dot joins two groups, the page suggests up to three other places where a
-  new dot leaves fewer loops, fewest first. It never suggests rubbing out a dot.
+  new dot and its twins leave fewer loops, fewest first. It never suggests rubbing out a dot.
 - Once no barrier helps, the page says why, and names the symmetries under which the same dots can be
   one loop, unless a suggested dot would make one. Dots can't be one loop if they're in separate groups,
   or in separate runs along a mirror. Nor can they if several lie on a diagonal of four mirrors, or if
@@ -175,11 +198,11 @@ These hold for every design. The files are in site/src/.
 | *Join them for me*, *Surprise me* and *Clear barriers* keep the dots, the grid and the symmetry. | weave.stet, design.stet |
 | Whatever *Join them for me* finds has fewer loops, and whatever *Surprise me* finds is another weave. Both are checked on every call. | weave.stet |
 | The guide covers each segment once. It follows each loop in turn from its start to its end, with no break, and each step is rightly marked with its loop and as first or last. | guide.stet |
-| The dots are centered in the courtyard, to half a centimeter or a quarter inch. A spacing *fits* if it leaves them half a spacing from the border. Yours is used whenever it fits, and otherwise the widest that does, and yours is reported as too wide just then. There's no room only if none fits. | layout.stet |
-| Every dot is inside the border. At a spacing of at least 2 cm or 1 in, so is the line's curl round it. | layout.stet |
+| The smallest rectangle that holds the dots is centered in the courtyard, to half a centimeter or a quarter inch. A spacing *fits* if it leaves that half a spacing or more from the border. Yours is used whenever it fits. Otherwise the widest that fits is used, and only then is yours reported as too wide. There's said to be no room only if none fits. | layout.stet |
+| Every dot is inside the border. At a spacing of at least 2 cm or 1 in, each also has room for the line's curl round it. | layout.stet |
 | A number is taken as a spacing just when its rule allows, and then exactly. | units.stet |
 | A change of unit rounds and refuses just as its rule says, unless it's going back to the numbers that were converted. Going there and back gives exactly the same numbers. | conversion.stet |
-| *Fill* gives the rectangle that its rule says, with two mirrors, at exactly your spacing and with every curl inside the border. It reports room left over just when two more dots would fit, and is refused just when there's no spacing or no room for 3 × 3. | fill.stet |
+| *Fill* gives the rectangle that its rule says, with two mirrors, at exactly your spacing and with room for every curl inside the border. It reports room left over just when two more dots would fit, and is refused just when there's no spacing or no room for 3 × 3. | fill.stet |
 | A filled courtyard is one loop. That's checked on every call, which weaves again until it is, and a test shows that this ends for all 144 sizes. | fill.stet |
 | There are at most eight earlier kolams, and none twice. One that's kept goes to the front, and only the last of eight can be dropped. | shelf.stet |
 
@@ -196,9 +219,10 @@ symmetry.
 - Tests check the figures that you measure from: the dot counts, each row's *Down* and *Across*, the span
   and the line's length. They also check that the curve keeps to its room, and how typed lengths and row
   counts are read or refused.
-- Tests check the order of the suggestions, when a dot is suggested, and the reason that's given when no
-  barrier helps. Where no obstacle is named, a test builds one loop from the same dots. Where one is, a
-  search fails to get round it, and on the smallest grids, under a symmetry, every barrier is tried.
+- Tests check the order of the suggestions, when a dot is suggested, the count of separate groups, and
+  the reason that's given when no barrier helps. Where no obstacle is named, a test builds one loop from
+  the same dots. Where one is, a search fails to get round it, and on the smallest grids, under a
+  symmetry, every barrier is tried.
 - *Join them for me* and *Surprise me* are random searches, so only tests show that they find anything.
   Tests also pin the patterns' weaves, and show that *Fill* uses only walls and repeats its weave.
 - A test follows the guide's words alone, and has to draw each segment once.
@@ -211,6 +235,15 @@ symmetry.
   another.
 
 ## For the next programmer
+
+Each file in site/src/ begins by saying what it's for, and app.stet is the place to start. The page's
+state is mostly in studio.stet for the design, courtyard_state.stet for the courtyard and player.stet
+for the guide. site/styles/window_sizes.css explains the three layouts.
+
+Tests are filed by subject, and readme.tests follows the example above. They share four files of
+helpers: sketch.tests makes designs, visitor.tests works and reads the page, devices.tests opens
+windows, and floor_view.tests measures the floor. The whole run takes about 7 minutes, so while you
+work, run one file, as in `stet test site/src/cursor.tests`.
 
 The page uses Stet's look, icons, tabs, dialog, toasts, tooltips, shortcuts, extra/undo, extra/data_table
 and extra/zoomable. It leaves menus, since each choice has few enough options to show them all.

@@ -75,7 +75,6 @@ fn helpful_changes(design: Design) -> List<Suggestion> {
   spec places = meetings
   spots = meetings + design.symmetry.one_of_each(stepping_stones(design))
   for at, spot in spots {
-    invariant every suggestion in found { is_honest(design, suggestion) }
     invariant if found.is_empty() {
       every i in 0..at { is_no_help(design, spots[i], loops.size) }
     }

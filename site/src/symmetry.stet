@@ -82,7 +82,9 @@ pub spec fn is_first_twin(symmetry: Symmetry, spot: Spot) -> Bool {
 
 // Keeps the first of each set of twins, since painting one paints them all.
 pub fn Symmetry.one_of_each(self, spots: [Spot]) -> List<Spot> {
-  claim every spot: Spot { result.has(spot) == (spots.has(spot) and is_first_twin(self, spot)) }
+  claim every spot: Spot {
+    result.has(spot) == (spots.has(spot) and is_first_twin(self, spot))
+  }
 
   spots.filter(spot => @twins(spot).all(twin => (spot.y, spot.x) <= (twin.y, twin.x)))
 }

@@ -242,7 +242,7 @@ for the guide. site/styles/window_sizes.css explains the three layouts.
 
 Tests are filed by subject, and readme.tests follows the example above. They share four files of
 helpers: sketch.tests makes designs, visitor.tests works and reads the page, devices.tests opens
-windows, and floor_view.tests measures the floor. The whole run takes about 7 minutes, so while you
+windows, and floor_view.tests measures the floor. The whole run takes about 6 minutes, so while you
 work, run one file, as in `stet test site/src/cursor.tests`.
 
 The page uses Stet's look, icons, tabs, dialog, toasts, tooltips, shortcuts, extra/undo, extra/data_table
